@@ -1,0 +1,22 @@
+# Notes
+
+## Open questions
+SPEC.md is a short brief. These are the readings that were chosen, for the owner to confirm.
+
+- **What does the per-reader limit count?** Boxes in each round. There's no separate limit for a day.
+- **What happens to the open items in a box with a closed file?** The box is fetched, and staff hand
+  over only the items on its slip. This is called an extract.
+- **May a box with a fragile original be issued whole?** No, since that would hand over the original.
+  It's an extract too.
+- **Is shelf order for the day or for a round?** For a round, since a porter walks the shelves once
+  in each.
+- **Can a reader order again for the same visit?** Yes. A visit is one ticket on one date, and its
+  earlier orders count towards the rules below.
+
+## Rules that must always hold
+1. A box that contains a closed file, or a copy of part of one, is never issued whole.
+2. Nobody is handed a closed document or a fragile original.
+3. No box is requested twice for one visit.
+4. Every reference is either assigned to a delivery or refused with a reason.
+5. No round brings a reader more boxes than the limit, and nothing is ordered for a round too late.
+6. Item 10 always sorts after item 9, and each round's slips are in shelf order.
