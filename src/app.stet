@@ -1,9 +1,11 @@
 // The order form's state, and what a reader can do to it. This module knows nothing of the screen.
+import ./catalog { Catalog }
 import ./reference { Request }
 
-pub type App { pub readonly requests: List<Request> = [] }
+// The state is copied for every key, so whatever can be large is Frozen.
+pub type App { pub readonly catalog: Frozen<Catalog>, pub readonly requests: List<Request> = [] }
 
-pub fn App.new() -> App { App {} }
+pub fn App.new(take archive: Catalog) -> App { App { catalog: Frozen.of(archive) } }
 
 // Adds the requests that aren't on the form already.
 pub fn App.add(edit self, requests: [Request]) {

@@ -4,16 +4,27 @@
 import cli
 import io
 import screen_io { ScreenIo }
+import system
 import terminal
 import extra/term_ui as ui
 import ./app { App }
+import ./catalog { Catalog }
 import ./view { Screen }
 
 // Orders documents for a visit to the reading room.
-data Options is cli.Cli {}
+data Options {
+  catalog: cli.File?,  // the archive's catalog, in JSON. Without one, a small sample is used
+}
+
+Options is cli.Cli { catalog as "CATALOG" }
 
 // How long the program has to finish after a signal such as SIGTERM.
 const time_to_stop = 5s
+
+fn load_catalog(file: cli.File?) -> Catalog {
+  path = file?.path() else return Catalog.sample()
+  Catalog.parse(io.read(path) catch e { fail catalog.Invalid { reason: "{e}" } })
+}
 
 // Takes over the terminal, runs the view until it ends, and then puts the terminal back.
 fn run_on_screen(edit form: Screen) -> ui.Ending {
@@ -27,8 +38,12 @@ fn run_on_screen(edit form: Screen) -> ui.Ending {
 }
 
 fn main() -> u8 {
-  _ = cli.read<Options>("slips") catch e { return cli.report(e) }
-  var form = Screen.new(App.new())
+  options = cli.read<Options>("slips") catch e { return cli.report(e) }
+  archive = load_catalog(options.catalog) catch e {
+    return io.report(1, "slips: can't use the catalog: {system.unquoted_line(e.reason)}")
+  }
+
+  var form = Screen.new(App.new(archive))
   ending = run_on_screen(edit form) catch e {
     return io.report(1, "slips: can't use the terminal: {e}")
   }

@@ -1,9 +1,10 @@
 // These tests run the real main on a fake terminal. Time is simulated, so waiting takes no time.
 import sockets { FakeSignals }
-import system { FakeEnv, FakeLog, FakeStdin, FakeStdout }
+import system { FakeDisk, FakeEnv, FakeLog, FakeStdin, FakeStdout }
 import unix { FakeTerminal }
 
 with Env = FakeEnv.new(),
+  Fs, Disk = FakeDisk.new(),
   Log = FakeLog.new(),
   Signals = FakeSignals.new(),
   Stdin = FakeStdin { input: [], stays_open: true },
@@ -15,7 +16,7 @@ test "q quits, and the terminal is put back" {
   run_as_written()
   Stdin.after(2s, "q")
   expect main() == 0 and Terminal.mode is :normal
-  expect Stdout.out.contains("Requests")
+  expect Stdout.out.contains("Sample Record Office")
 }
 
 test "Ctrl-C isn't a success" {
@@ -34,4 +35,12 @@ test "the terminal is put back after SIGTERM" {
 test "it says so if there's no terminal" {
   Terminal.attached = false
   expect main() == 1 and Log.lines.any(line => line.contains("can't use the terminal"))
+}
+
+test "a catalog that's missing or damaged is reported" {
+  Env.arguments = ["catalog.json"]
+  expect main() == 1 and Log.lines.any(line => line.contains("no such file"))
+
+  io.save("catalog.json", `{"archive": 1}`)
+  expect main() == 1 and Log.lines.any(line => line.contains("archive"))
 }

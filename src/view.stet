@@ -23,6 +23,7 @@ pub fn Screen.new(take app: App) -> Screen { Screen { app } }
 // This runs again after every key or timer, so change the state only inside a handler, such as
 // `if ui.is_pressed(…)` or `if ui.every(…)`.
 pub fn Screen.show(edit self) {
+  @header()
   @order_page()
   if ui.is_pressed(:char('a'), help: "add") { @open(:add) }
   if ui.is_pressed(:char('q'), help: "quit") { ui.quit() }
@@ -32,6 +33,12 @@ pub fn Screen.show(edit self) {
     none => {}
     some(:add) => @add_dialog()
   }
+}
+
+fn Screen.header(self) {
+  ui.row(padding: (1, 0), style: Style { color: :black, background: :cyan }, () => {
+    ui.label(@app.catalog.archive, style: Style { bold: true }, width: :fill)
+  })
 }
 
 fn Screen.order_page(edit self) {

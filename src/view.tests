@@ -1,8 +1,10 @@
 // A Session runs the view with no terminal.
+import ./catalog { Catalog }
+
 type Desk { screen: Screen, session: ui.Session }
 
 fn Desk.new() -> Desk {
-  Desk { screen: Screen.new(App.new()), session: ui.Session.new((80, 24)) }
+  Desk { screen: Screen.new(App.new(Catalog.sample())), session: ui.Session.new((80, 24)) }
 }
 
 // Types these keys, and returns the text on the screen.

@@ -1,0 +1,130 @@
+// What the archive holds, where it's kept, and when the porters deliver.
+import json { Json }
+import time { Date, TimeOfDay }
+import ./natural
+import ./reference { Number }
+
+// These are printed on slips, where a line break could pass for an instruction to the porter.
+pub type Label = Text where is_one_line(it), "must be one line of text"
+
+fn is_one_line(text: Str) -> Bool {
+  not text.is_blank() and not text.chars.any(char => char.is_unsafe_to_print())
+}
+
+pub type Limit = Int where it >= 1
+
+// A delivery round takes the orders that are placed before `order_by` on the day.
+pub data Round { order_by: TimeOfDay, arrives: TimeOfDay }
+  where order_by <= arrives, "can't arrive before its order_by"
+
+// `box` holds the original, and `copy_box` holds a copy, such as a microfilm.
+pub data Item {
+  number: Number,
+  title: Label,
+  box: Label,
+  fragile: Bool = false,
+  copy_box: Label? = none,
+}
+
+// A file opens on the day that it's closed until.
+pub data File { number: Number, title: Label, closed_until: Date? = none, items: List<Item> }
+
+pub data Series { code: Label, title: Label, files: List<File> }
+
+// A catalog as it's written, in any order and not yet checked.
+pub data Listing {
+  archive: Label,
+  boxes_per_round: Limit,
+  rounds: List<Round>,
+  shelves: Map<Label, Label>,
+  series: List<Series>,
+}
+
+Listing is Json
+
+// Rounds, series, files and items are in order, with no repeats. Every box has a shelf.
+pub type Catalog {
+  pub readonly archive: Text,
+  pub readonly boxes_per_round: Limit,
+  pub readonly rounds: List<Round>,
+  pub readonly series: List<Series>,
+  shelves: Map<Label, Label>,
+}
+
+pub data Invalid { reason: Text }
+
+// An unknown field is refused, since a misspelled closed_until would open a closed file.
+pub fn Catalog.parse(bytes: [u8]) -> Catalog {
+  Catalog.new(json.decode_strict<Listing>(bytes) catch e { fail Invalid { reason: "{e}" } })
+}
+
+pub fn Catalog.new(take listing: Listing) -> Catalog {
+  // A box with two spellings would be fetched twice, and one of them could hide a closed file.
+  if first_repeat(listing.shelves.keys(), box => natural.key(box)) is some(box) {
+    fail Invalid { reason: "{box} is listed twice" }
+  }
+
+  if listing.rounds.is_empty() { fail Invalid { reason: "there are no rounds" } }
+  if first_repeat(listing.rounds, round => round.arrives) is some(round) {
+    fail Invalid { reason: "two rounds arrive at {round.arrives}" }
+  }
+
+  for edit series in listing.series { series.check_and_sort(listing.shelves) }
+  if first_repeat(listing.series, series => copy series.code) is some(series) {
+    fail Invalid { reason: "{series.code} is listed twice" }
+  }
+
+  listing.rounds.sort_by(round => round.arrives)
+  listing.series.sort_by(series => natural.key(series.code))
+  Listing { archive, boxes_per_round, rounds, shelves, series } = take listing
+  Catalog { archive, boxes_per_round, rounds, series, shelves }
+}
+
+// An empty series or file is refused, since a request for it would be neither met nor refused.
+fn Series.check_and_sort(edit self, shelves: Map<Label, Label>) {
+  @code = reference.series_code(@code)
+    else fail Invalid { reason: "the code {@code} may have only letters, digits and spaces" }
+  if @files.is_empty() { fail Invalid { reason: "{@code} has no files" } }
+  if first_repeat(@files, file => file.number) is some(file) {
+    fail Invalid { reason: "{@code}/{file.number} is listed twice" }
+  }
+
+  @files.sort_by(file => file.number)
+  for edit file in @files { file.check_and_sort("{@code}/{file.number}", shelves) }
+}
+
+fn File.check_and_sort(edit self, name: Str, shelves: Map<Label, Label>) {
+  if @items.is_empty() { fail Invalid { reason: "{name} has no items" } }
+  if first_repeat(@items, item => item.number) is some(item) {
+    fail Invalid { reason: "{name}/{item.number} is listed twice" }
+  }
+
+  @items.sort_by(item => item.number)
+  for item in @items {
+    for box in [item.box, item.copy_box else item.box] {
+      if not shelves.has(box) {
+        fail Invalid { reason: "{name}/{item.number} is in {box}, which has no shelf" }
+      }
+    }
+  }
+}
+
+fn first_repeat<T: Copy, K: Key + Copy + Owned>(values: [T], key: fn(T) -> K) -> T? {
+  var seen = Set<K>()
+  for value in values {
+    if not seen.add(key(value)) { return value }
+  }
+
+  none
+}
+
+pub fn Catalog.shelf_of(self, box: Str) -> Text {
+  @shelves.get(box) else panic("every box in the catalog has a shelf")
+}
+
+const sample_json: [u8] = embed "../sample/catalog.json"
+
+// A small invented archive, for trying the program.
+pub fn Catalog.sample() -> Catalog {
+  Catalog.parse(sample_json) catch _ { panic("the sample is a valid catalog") }
+}

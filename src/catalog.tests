@@ -1,0 +1,53 @@
+// Returns why the sample is refused once `original` has been changed to `changed`.
+fn problem_after(original: Str, changed: Str) -> Text {
+  _ = Catalog.parse(sample_json.replace(original, changed)) catch e { return e.reason }
+  "accepted"
+}
+
+test "series, files, items and rounds are put in order" {
+  var listing = json.decode<Listing>(sample_json)
+  listing.rounds.reverse()
+  for edit series in listing.series {
+    series.code = series.code.lower_ascii()
+    series.files.reverse()
+    for edit file in series.files { file.items.reverse() }
+  }
+
+  sorted = Catalog.new(listing)
+  expect sorted == Catalog.sample()
+  expect sorted.series.map(series => copy series.code) == ["ADM 9", "ADM 10", "HO 45", "RAIL 2"]
+  expect sorted.series[2].files.map(file => file.number) == [8, 9, 10, 11, 12]
+  expect sorted.series[2].files[1].items.map(item => item.number).is_sorted()
+}
+
+test "nothing may be listed twice, however it's spelled" {
+  expect problem_after(`"ADM 10"`, `"adm09"`) == "ADM 9 is listed twice"
+  expect problem_after(`8, "title": "Street`, `9, "title": "Street`) == "HO 45/9 is listed twice"
+  expect problem_after(`2, "title": "Gas`, `1, "title": "Gas`) == "HO 45/8/1 is listed twice"
+  expect problem_after(`"Box 12": `, `"box-11": `) == "box-11 is listed twice"
+  expect problem_after("11:15", "13:45").starts_with("two rounds arrive at 13:45")
+}
+
+test "every box needs a shelf" {
+  expect problem_after(`"Box 8": `, `"Box 7": `) == "HO 45/8/1 is in Box 8, which has no shelf"
+  expect problem_after(`"Film 1": `, `"Film 3": `) == "HO 45/9/7 is in Film 1, which has no shelf"
+}
+
+test "a value that can't be right is refused" {
+  expect problem_after("closed_until", "closed_till").contains("Did you mean closed_until?")
+  expect problem_after("2062-01-01", "2062-02-30").contains("closed_until")
+  expect problem_after(`round": 3`, `round": 0`).contains("boxes_per_round")
+  expect problem_after("09:45", "08:45").contains("can't arrive before")
+  expect problem_after("List of crew", `List\nIssue whole`).contains("one line")
+  expect problem_after("HO 45", "HO/45").contains("only letters, digits and spaces")
+}
+
+test "nothing may be empty" {
+  var listing = json.decode<Listing>(sample_json)
+  listing.series[0].files[0].items.clear()
+  expect Catalog.new(listing) fails Invalid { reason: "HO 45/8 has no items" }
+  listing.series[0].files.clear()
+  expect Catalog.new(listing) fails Invalid { reason: "HO 45 has no files" }
+  listing.rounds.clear()
+  expect Catalog.new(listing) fails Invalid { reason: "there are no rounds" }
+}
