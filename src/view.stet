@@ -2,10 +2,13 @@
 import extra/term_ui as ui
 import extra/tui { Style }
 import ./app { App }
+import ./expand { Entry }
 import ./reference
 
 const muted = Style { dim: true }
 const bad = Style { color: :red }
+
+const max_request_rows = 6
 
 type Dialog = add
 
@@ -49,13 +52,36 @@ fn Screen.order_page(edit self) {
     })
   }
 
-  ui.panel("Requests", () => {
+  ui.panel("Requests", height: :fixed(min(requests.size, max_request_rows) + 2), () => {
     @selected_request = ui.list("requests", requests.size, @selected_request, index => {
       ui.label("{requests[index]}")
     })
   })
 
+  entries = @app.entries.value[@selected_request]
+  ui.panel("{requests[@selected_request]}", () => {
+    ui.scroll_list(
+      "entries of {requests[@selected_request]}",
+      entries.size,
+      takes_focus: false,
+      index => { entry_row(entries[index]) },
+    )
+  })
+
   if ui.is_pressed(:char('d'), help: "delete") { @app.remove(@selected_request) }
+}
+
+fn entry_row(entry: Entry) {
+  ui.row(gap: 2, () => {
+    ui.label("{entry.reference()}", width: :fixed(16))
+    match entry {
+      :listed(document) => {
+        ui.label(document.item.title, width: :fill)
+        ui.label(document.item.box)
+      }
+      :missing(_) => ui.label("not in the catalog", style: bad)
+    }
+  })
 }
 
 fn Screen.open(edit self, dialog: Dialog) {

@@ -33,3 +33,9 @@ test "a mistake is explained, and can be corrected" {
   _ = desk.press("\x7f12\r")
   expect desk.requests() == "HO 45/9/10-12"
 }
+
+test "the selected request is shown item by item" {
+  var desk = Desk.new()
+  screen = desk.press("aHO 45/10/2-4\r")
+  expect screen.contains("Terms of settlement") and screen.contains("not in the catalog")
+}
