@@ -6,6 +6,7 @@ import io
 import screen_io { ScreenIo }
 import system
 import terminal
+import zone { Zone }
 import extra/term_ui as ui
 import ./app { App }
 import ./catalog { Catalog }
@@ -27,9 +28,11 @@ fn load_catalog(file: cli.File?) -> Catalog {
 }
 
 // Takes over the terminal, runs the view until it ends, and then puts the terminal back.
-fn run_on_screen(edit form: Screen) -> ui.Ending {
+fn run_on_screen(edit form: Screen, local_zone: Zone) -> ui.Ending {
   (ending, received) = terminal.full_screen(time_to_stop, screen => with ScreenIo = screen.io() {
-    ui.run(edit form, (edit draft, edit provider) => with ui.View = edit provider { draft.show() })
+    ui.run(edit form, (edit draft, edit provider) => with ui.View = edit provider {
+      draft.show(local_zone.to_local(Clock.now()))
+    })
   })
 
   // If a signal stopped the program, it exits by that signal once main has returned.
@@ -43,8 +46,9 @@ fn main() -> u8 {
     return io.report(1, "slips: can't use the catalog: {system.unquoted_line(e.reason)}")
   }
 
-  var form = Screen.new(App.new(archive))
-  ending = run_on_screen(edit form) catch e {
+  local_zone = zone.local(system.time_zone()) catch e { return io.report(1, "slips: {e}") }
+  var form = Screen.new(App.new(archive, local_zone.to_local(Clock.now())))
+  ending = run_on_screen(edit form, local_zone) catch e {
     return io.report(1, "slips: can't use the terminal: {e}")
   }
 

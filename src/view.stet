@@ -1,39 +1,51 @@
 // What the screen shows, and what each key does.
+import zone { LocalTime }
 import extra/term_ui as ui
 import extra/tui { Style }
 import ./app { App }
 import ./expand { Entry }
 import ./reference
+import ./visit
 
 const muted = Style { dim: true }
 const bad = Style { color: :red }
 
 const max_request_rows = 6
 
-type Dialog = add
+type Dialog = visit | add
 
 pub type Screen {
   pub readonly app: App,
   selected_request: Size = 0,
   dialog: Dialog? = none,
   typed_reference: Text = "",
+  typed_ticket: Text = "",
+  typed_day: Text = "",
   // Why the open dialog couldn't accept what was typed.
   problem: Text = "",
 }
 
-pub fn Screen.new(take app: App) -> Screen { Screen { app } }
+pub fn Screen.new(take app: App) -> Screen {
+  var screen = Screen { app }
+  screen.open_visit_dialog()
+  screen
+}
 
 // This runs again after every key or timer, so change the state only inside a handler, such as
 // `if ui.is_pressed(…)` or `if ui.every(…)`.
-pub fn Screen.show(edit self) {
+pub fn Screen.show(edit self, now: LocalTime) {
+  if ui.every("clock", 1s) { @app.set_time(now) }
+
   @header()
   @order_page()
   if ui.is_pressed(:char('a'), help: "add") { @open(:add) }
+  if ui.is_pressed(:char('v'), help: "visit") { @open_visit_dialog() }
   if ui.is_pressed(:char('q'), help: "quit") { ui.quit() }
   ui.key_help()
 
   match @dialog {
     none => {}
+    some(:visit) => @visit_dialog()
     some(:add) => @add_dialog()
   }
 }
@@ -41,6 +53,8 @@ pub fn Screen.show(edit self) {
 fn Screen.header(self) {
   ui.row(padding: (1, 0), style: Style { color: :black, background: :cyan }, () => {
     ui.label(@app.catalog.archive, style: Style { bold: true }, width: :fill)
+    reader = if @app.visit is some(chosen) { "Reader {chosen.ticket}" } else { "No ticket yet" }
+    ui.label("{reader}, visiting on {@app.day()}")
   })
 }
 
@@ -94,6 +108,42 @@ fn Screen.dialog_footer(edit self, keys: Str) {
   if not @problem.is_empty() { ui.text(@problem, style: bad) }
   ui.label(keys, style: muted)
   if ui.is_pressed(:escape) { @dialog = none }
+}
+
+fn Screen.open_visit_dialog(edit self) {
+  @typed_ticket = if @app.visit is some(chosen) { chosen.ticket } else { "" }
+  @typed_day = "{@app.day()}"
+  @open(:visit)
+}
+
+fn Screen.visit_dialog(edit self) {
+  ui.dialog("visit", "Your visit", width: :fixed(60), gap: 1, () => {
+    if field("Reader's ticket", edit @typed_ticket) { ui.focus("Date of visit") }
+    if field("Date of visit", edit @typed_day) { @accept_visit() }
+    @dialog_footer("Enter continue  Tab other field  Esc cancel")
+  })
+}
+
+// An input with a title beside it. Returns true when Enter is pressed.
+fn field(title: Str, edit value: Text) -> Bool {
+  var is_entered = false
+  ui.row(() => {
+    ui.label(title, width: :fixed(17))
+    is_entered = ui.text_input(title, edit value)
+  })
+
+  is_entered
+}
+
+fn Screen.accept_visit(edit self) {
+  chosen = visit.parse(@typed_ticket, @typed_day, @app.now.date) catch mistake {
+    @problem = mistake.message
+    if mistake is :bad_ticket { ui.focus("Reader's ticket") }
+    return
+  }
+
+  @app.set_visit(chosen)
+  @dialog = none
 }
 
 fn Screen.add_dialog(edit self) {

@@ -1,16 +1,29 @@
 // A Session runs the view with no terminal.
 import ./catalog { Catalog }
+import ./fixtures { today_at }
 
-type Desk { screen: Screen, session: ui.Session }
+type Desk { screen: Screen, session: ui.Session, now: LocalTime }
 
+fn Desk.at_start() -> Desk {
+  now = today_at(8, 0)
+  Desk {
+    screen: Screen.new(App.new(Catalog.sample(), now)),
+    session: ui.Session.new((80, 24)),
+    now,
+  }
+}
+
+// A desk at which reader R1 is ordering for today.
 fn Desk.new() -> Desk {
-  Desk { screen: Screen.new(App.new(Catalog.sample())), session: ui.Session.new((80, 24)) }
+  var desk = Desk.at_start()
+  _ = desk.press("r1\r\r")
+  desk
 }
 
 // Types these keys, and returns the text on the screen.
 fn Desk.press(edit self, keys: Str) -> Text {
   @session.send_keys(keys)
-  @session.render((edit provider) => with ui.View = edit provider { @screen.show() }).text()
+  @session.render((edit provider) => with ui.View = edit provider { @screen.show(@now) }).text()
 }
 
 fn Desk.requests(self) -> Text { @screen.app.requests.map(request => "{request}").join("; ") }
@@ -38,4 +51,14 @@ test "the selected request is shown item by item" {
   var desk = Desk.new()
   screen = desk.press("aHO 45/10/2-4\r")
   expect screen.contains("Terms of settlement") and screen.contains("not in the catalog")
+}
+
+test "the form starts by asking about the visit" {
+  var desk = Desk.at_start()
+  expect desk.press("\r\r").contains("A ticket has only letters and digits")
+  expect desk.press("r7\r\x7f5\r").contains("That day has passed")
+  expect desk.press("\x7f9\r").contains("Reader R7, visiting on 2027-01-09")
+
+  _ = desk.press("v8")
+  expect desk.press("\x1b").contains("Reader R7, visiting on 2027-01-09")
 }

@@ -29,8 +29,8 @@ fn main() {
   :started(child) = exec.start(program, options) else panic("it didn't start")
   terminal = Exec.stream(child, :input) else panic("it has no terminal")
   var screen = tui.Pane.new(80, 24, 0)
-  wait_for(terminal, edit screen, "Nothing is on the form yet")
-  terminal.add("aho45/9/9-10\r".bytes)
+  wait_for(terminal, edit screen, "Your visit")
+  terminal.add("r1\r\raho45/9/9-10\r".bytes)
   wait_for(terminal, edit screen, "HO 45/9/9-10")
   terminal.add("q".bytes)
 
