@@ -1,0 +1,72 @@
+// What a reader may see on a given day.
+import time { Date }
+import ./catalog { Catalog, File }
+import ./expand { Document }
+
+// Where a document is taken from.
+pub data Source { box: Text, is_copy: Bool }
+
+pub type Access = allowed(Source) | closed(until: Date) | fragile_with_no_copy
+
+pub fn decide(document: Document, day: Date) -> Access {
+  // Nobody is handed a closed document or a fragile original.
+  claim if result is :allowed(source) { is_safe(document, source, day) }
+
+  // Nothing else is withheld, and a copy only stands in for what's fragile.
+  claim match result {
+    :allowed(source) => source.is_copy == document.item.fragile
+    :closed(until) => document.closed_until == some(until) and day < until
+    :fragile_with_no_copy => document.item.fragile and document.item.copy_box is none
+  }
+
+  if document.closed_until is some(until) and day < until { return :closed(until) }
+  if not document.item.fragile {
+    return :allowed(Source { box: document.item.box, is_copy: false })
+  }
+
+  box = document.item.copy_box else return :fragile_with_no_copy
+  :allowed(Source { box, is_copy: true })
+}
+
+pub spec fn is_safe(document: Document, source: Source, day: Date) -> Bool {
+  item = document.item
+  has_opened(document.closed_until, day)
+    and if source.is_copy {
+      item.copy_box == some(source.box)
+    } else {
+      item.box == source.box and not item.fragile
+    }
+}
+
+spec fn has_opened(closed_until: Date?, day: Date) -> Bool {
+  if closed_until is some(until) { until <= day } else { true }
+}
+
+// This looks at the whole catalog, since a box can hold parts of any files, whatever was asked for.
+pub fn can_issue_whole(archive: Catalog, box: Str, day: Date) -> Bool {
+  claim result == holds_nothing_restricted(archive, box, day)
+
+  not archive.series.any(series => series.files.any(file => restricts(file, box, day)))
+}
+
+fn restricts(file: File, box: Str, day: Date) -> Bool {
+  if file.closed_until is some(until) and day < until {
+    file.items.any(item => item.box == box or (item.copy_box is some(other) and other == box))
+  } else {
+    file.items.any(item => item.fragile and item.box == box)
+  }
+}
+
+// Everything in the box is open, whether it's an original or a copy, and no original is fragile.
+pub spec fn holds_nothing_restricted(archive: Catalog, box: Str, day: Date) -> Bool {
+  every series in archive.series {
+    every file in series.files {
+      every item in file.items {
+        holds_original = item.box == box
+        holds_copy = item.copy_box is some(other) and other == box
+        (if holds_original or holds_copy { has_opened(file.closed_until, day) })
+          and not (holds_original and item.fragile)
+      }
+    }
+  }
+}
