@@ -20,3 +20,9 @@ SPEC.md is a short brief. These are the readings that were chosen, for the owner
 4. Every reference is either assigned to a delivery or refused with a reason.
 5. No round brings a reader more boxes than the limit, and nothing is ordered for a round too late.
 6. Item 10 always sorts after item 9, and each round's slips are in shelf order.
+
+## Other rules
+- A file opens on its `closed_until` date, which is compared with the day of the visit.
+- A copy is issued only in place of a fragile original. A fragile item with no copy is refused.
+- A round takes orders until, but not at, its `order_by` time, by the computer's local clock.
+- Numbers in a range that the catalog lacks are refused as one range, and count as one refusal.

@@ -1,9 +1,11 @@
 // The order form's state, and what a reader can do to it. This module knows nothing of the screen.
-import time { Date }
+import time { Date, TimeOfDay }
 import zone { LocalTime }
 import ./catalog { Catalog }
 import ./expand { Entry }
+import ./plan { Line, Plan }
 import ./reference { Request }
+import ./schedule
 import ./visit { Visit }
 
 // The state is copied for every key, so whatever can be large is Frozen.
@@ -13,8 +15,9 @@ pub type App {
   // A reader can try the form before giving a ticket.
   pub readonly visit: Visit? = none,
   pub readonly requests: List<Request> = [],
-  // What each request expands to.
-  pub readonly entries: Frozen<List<List<Entry>>> = Frozen.of([]),
+  pub readonly plan: Frozen<Plan> = Frozen.of(Plan {}),
+  // Where each request's lines start in the plan, and then where the last one's end.
+  line_starts: List<Size> = [0],
 }
 
 pub fn App.new(take archive: Catalog, now: LocalTime) -> App {
@@ -23,7 +26,12 @@ pub fn App.new(take archive: Catalog, now: LocalTime) -> App {
 
 pub fn App.day(self) -> Date { @visit?.day else @now.date }
 
-pub fn App.set_time(edit self, now: LocalTime) { @now = now }
+// Plans again if a round has closed.
+pub fn App.set_time(edit self, now: LocalTime) {
+  before = (@day(), @open_rounds())
+  @now = now
+  if (@day(), @open_rounds()) != before { @update() }
+}
 
 pub fn App.set_visit(edit self, take chosen: Visit) {
   @visit = chosen
@@ -43,6 +51,30 @@ pub fn App.remove(edit self, index: Size) {
   @update()
 }
 
+// Swaps two requests, which changes whose boxes come first.
+pub fn App.swap(edit self, first: Size, second: Size) {
+  require first < @requests.size and second < @requests.size
+
+  @requests.swap(first, second)
+  @update()
+}
+
+// The part of the plan that answers one request.
+pub fn App.lines_of(self, index: Size) -> [Line] {
+  require index < @requests.size
+
+  @plan.lines[@line_starts[index]..@line_starts[index + 1]]
+}
+
+fn App.open_rounds(self) -> List<TimeOfDay> { schedule.open_rounds(@catalog.rounds, @day(), @now) }
+
 fn App.update(edit self) {
-  @entries = Frozen.of(@requests.map(request => expand.entries(@catalog, request)))
+  var entries = List<Entry>()
+  @line_starts = [0]
+  for request in @requests {
+    entries.append(expand.entries(@catalog, request))
+    @line_starts.push(entries.size)
+  }
+
+  @plan = Frozen.of(plan.make(@catalog, entries, @day(), @open_rounds()))
 }

@@ -15,7 +15,8 @@ pub type Limit = Int where it >= 1
 
 // A delivery round takes the orders that are placed before `order_by` on the day.
 pub data Round { order_by: TimeOfDay, arrives: TimeOfDay }
-  where order_by <= arrives, "can't arrive before its order_by"
+  where order_by <= arrives, "can't arrive before its order_by",
+    arrives.second == 0 and arrives.ms == 0, "must arrive on a whole minute"
 
 // `box` holds the original, and `copy_box` holds a copy, such as a microfilm.
 pub data Item {

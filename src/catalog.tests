@@ -38,6 +38,7 @@ test "a value that can't be right is refused" {
   expect problem_after("2062-01-01", "2062-02-30").contains("closed_until")
   expect problem_after(`round": 3`, `round": 0`).contains("boxes_per_round")
   expect problem_after("09:45", "08:45").contains("can't arrive before")
+  expect problem_after("09:45", "09:45:30").contains("whole minute")
   expect problem_after("List of crew", `List\nIssue whole`).contains("one line")
   expect problem_after("HO 45", "HO/45").contains("only letters, digits and spaces")
 }

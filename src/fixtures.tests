@@ -1,6 +1,9 @@
 // What the tests of several modules share.
 import time { Date, TimeOfDay }
 import zone { LocalTime }
+import ./catalog { Catalog }
+import ./expand { Entry }
+import ./reference
 
 pub const today = Date { year: 2027, month: 1, day: 6 }
 
@@ -10,4 +13,12 @@ pub fn at(hour: Int, minute: Int) -> TimeOfDay {
 
 pub fn today_at(hour: Int, minute: Int) -> LocalTime {
   LocalTime { date: today, time: at(hour, minute) }
+}
+
+// What these lines of a form expand to in the sample catalog.
+pub fn sample_entries(lines: [Str]) -> List<Entry> {
+  archive = Catalog.sample()
+  lines
+    .flat_map(line => reference.parse(line))
+    .flat_map(request => expand.entries(archive, request))
 }

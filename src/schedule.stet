@@ -5,6 +5,10 @@ import ./catalog { Limit, Round }
 
 pub data Booking { box: Text, arrives: TimeOfDay }
 
+pub fn clock(time_of_day: TimeOfDay) -> Text {
+  "{time_of_day.hour.zero_pad(2)}:{time_of_day.minute.zero_pad(2)}"
+}
+
 // Returns the rounds on this day that still take orders.
 pub fn open_rounds(rounds: [Round], day: Date, now: LocalTime) -> List<TimeOfDay> {
   claim every arrives in result {

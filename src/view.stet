@@ -1,16 +1,20 @@
 // What the screen shows, and what each key does.
+import unicode
 import zone { LocalTime }
 import extra/term_ui as ui
 import extra/tui { Style }
 import ./app { App }
-import ./expand { Entry }
-import ./reference
+import ./plan { Line }
+import ./reference { Request }
+import ./schedule
 import ./visit
 
 const muted = Style { dim: true }
+const good = Style { color: :green }
 const bad = Style { color: :red }
 
 const max_request_rows = 6
+const reference_columns = 14
 
 type Dialog = visit | add
 
@@ -59,41 +63,74 @@ fn Screen.header(self) {
 }
 
 fn Screen.order_page(edit self) {
-  requests = @app.requests
-  if requests.is_empty() {
+  count = @app.requests.size
+  if count == 0 {
     return ui.panel("Requests", height: :fill, padding: (1, 1), () => {
       ui.text("Nothing is on the form yet. Press a to add a reference.")
     })
   }
 
-  ui.panel("Requests", height: :fixed(min(requests.size, max_request_rows) + 2), () => {
-    @selected_request = ui.list("requests", requests.size, @selected_request, index => {
-      ui.label("{requests[index]}")
+  ui.panel("Requests, most wanted first", height: :fixed(min(count, max_request_rows) + 2), () => {
+    @selected_request = ui.list("requests", count, @selected_request, index => {
+      request_row(@app.requests[index], @app.lines_of(index))
     })
   })
 
-  entries = @app.entries.value[@selected_request]
-  ui.panel("{requests[@selected_request]}", () => {
-    ui.scroll_list(
-      "entries of {requests[@selected_request]}",
-      entries.size,
-      takes_focus: false,
-      index => { entry_row(entries[index]) },
-    )
-  })
-
-  if ui.is_pressed(:char('d'), help: "delete") { @app.remove(@selected_request) }
+  selected = @selected_request
+  lines_panel(@app.requests[selected], @app.lines_of(selected))
+  if ui.is_pressed(:char('d'), help: "delete") { @app.remove(selected) }
+  if ui.is_pressed(:char('+'), help: "sooner") and selected > 0 { @move_request(selected - 1) }
+  if ui.is_pressed(:char('-'), help: "later") and selected + 1 < count {
+    @move_request(selected + 1)
+  }
 }
 
-fn entry_row(entry: Entry) {
+fn Screen.move_request(edit self, to: Size) {
+  @app.swap(@selected_request, to)
+  @selected_request = to
+}
+
+fn request_row(request: Request, lines: [Line]) {
+  coming = lines.count(line => line.outcome is :assigned(_, _))
+  ui.row(gap: 2, padding: (1, 0), () => {
+    ui.label("{request}", width: :fill)
+    if coming > 0 {
+      ui.label("{coming.with_noun("item", "items")} coming", style: good)
+    }
+
+    if coming < lines.size { ui.label("{lines.size - coming} refused", style: bad) }
+  })
+}
+
+// The focus stays on the list of requests, so it's Page Up and Page Down that scroll these.
+fn lines_panel(request: Request, lines: [Line]) {
+  name = "lines of {request}"
+  ui.panel("{request}", padding: (1, 0), () => {
+    ui.scroll_list(name, lines.size, takes_focus: false, index => line_row(lines[index]))
+  })
+
+  ui.intercept_keys(event => {
+    (first, end) = ui.visible_items(name)
+    match event {
+      :key(:page_down, :plain) => ui.scroll_by(name, end - first)
+      :key(:page_up, :plain) => ui.scroll_by(name, first - end)
+      else => return false
+    }
+
+    true
+  })
+}
+
+fn line_row(line: Line) {
   ui.row(gap: 2, () => {
-    ui.label("{entry.reference()}", width: :fixed(16))
-    match entry {
-      :listed(document) => {
-        ui.label(document.item.title, width: :fill)
-        ui.label(document.item.box)
+    ui.label(unicode.pad_end("{line.entry.reference()}", reference_columns))
+    ui.label(if line.entry is :listed(document) { document.item.title } else { "" }, width: :fill)
+    match line.outcome {
+      :refused(reason) => ui.label("{reason}", style: bad)
+      :assigned(source, arrives) => {
+        ui.label(if source.is_copy { "copy in {source.box}" } else { source.box })
+        ui.label(schedule.clock(arrives), style: good)
       }
-      :missing(_) => ui.label("not in the catalog", style: bad)
     }
   })
 }

@@ -62,3 +62,39 @@ test "the form starts by asking about the visit" {
   _ = desk.press("v8")
   expect desk.press("\x1b").contains("Reader R7, visiting on 2027-01-09")
 }
+
+// Moves the clock on, and returns the text on the screen.
+fn Desk.wait_until(edit self, now: LocalTime) -> Text {
+  @now = now
+  @session.advance(1s)
+  @press("")
+}
+
+// Returns the row that has this text, with single spaces and no border.
+fn row_with(screen: Str, text: Str) -> Text {
+  row = screen.lines().first_where(line => line.contains(text)) else panic("no {text} in {screen}")
+  row.replace("│", " ").words().list().join(" ")
+}
+
+test "moving a request up brings its box sooner" {
+  var desk = Desk.new()
+  screen = desk.press("aRAIL 2/1/1-3\raHO 45/12\r")
+  expect row_with(screen, "Warnings") == "HO 45/12/1 Warnings issued Box 12 11:15"
+  expect row_with(desk.press("++"), "Warnings").ends_with("09:45")
+  expect row_with(desk.press("--"), "Warnings").ends_with("11:15")
+}
+
+test "the form is planned again as the rounds close" {
+  var desk = Desk.new()
+  expect row_with(desk.press("aHO 45/12\r"), "Warnings").ends_with("09:45")
+  expect row_with(desk.wait_until(today_at(9, 0)), "Warnings").ends_with("11:15")
+  expect row_with(desk.wait_until(today_at(15, 0)), "Warnings")
+    .ends_with("too late for the last round")
+}
+
+test "Page Down scrolls a long request" {
+  var desk = Desk.new()
+  expect not desk.press("aHO 45\r").contains("HO 45/12/3")
+  expect desk.press("\x1b[6~").contains("HO 45/12/3")
+  expect desk.press("\x1b[5~").contains("HO 45/8/1")
+}
