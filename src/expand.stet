@@ -1,10 +1,17 @@
 // Turns a request into the documents that it names, and the parts that the catalog doesn't have.
 import time { Date }
-import ./catalog { Catalog, File, Item }
+import ./catalog { Catalog, File, Item, Series }
 import ./reference { Number, Request, Span }
 
-// An item, with what it takes from its series and its file.
-pub data Document { series: Text, file: Number, closed_until: Date?, item: Item }
+// An item, with what it takes from its series and its file. `series_index` is the series' position
+// in the catalog.
+pub data Document {
+  series: Text,
+  series_index: Size,
+  file: Number,
+  closed_until: Date?,
+  item: Item,
+}
 
 // Numbers that are missing one after another make one entry, so a range can be of any size.
 pub type Entry = listed(Document) | missing(Request)
@@ -21,33 +28,40 @@ pub fn Entry.reference(self) -> Request {
 
 // The entries are in the catalog's order.
 pub fn entries(archive: Catalog, request: Request) -> List<Entry> {
-  series = archive.series.first_where(series => series.code == request.series)
+  index = archive.series.find_where(series => series.code == request.series)
     else return [:missing(request)]
+  series = archive.series[index]
 
   match request.scope {
-    :everything => series.files.flat_map(file => whole_file(series.code, file))
+    :everything => series.files.flat_map(file => whole_file(series, index, file))
     :files(span) => divide(span, series.files.map(file => file.number)).flat_map(piece => {
       match piece.index {
-        some(index) => whole_file(series.code, series.files[index])
+        some(at) => whole_file(series, index, series.files[at])
         none => [:missing(Request { ..request, scope: :files(piece.span) })]
       }
     })
     :items(number, span) => {
       file = series.files.first_where(file => file.number == number) else return [:missing(request)]
       divide(span, file.items.map(item => item.number)).map(piece => match piece.index {
-        some(index) => listed(series.code, file, file.items[index])
+        some(at) => listed(series, index, file, file.items[at])
         none => :missing(Request { ..request, scope: :items(number, piece.span) })
       })
     }
   }
 }
 
-fn listed(series: Str, file: File, item: Item) -> Entry {
-  :listed(Document { series, file: file.number, closed_until: file.closed_until, item })
+fn listed(series: Series, series_index: Size, file: File, item: Item) -> Entry {
+  :listed(Document {
+    series: series.code,
+    series_index,
+    file: file.number,
+    closed_until: file.closed_until,
+    item,
+  })
 }
 
-fn whole_file(series: Str, file: File) -> List<Entry> {
-  file.items.map(item => listed(series, file, item))
+fn whole_file(series: Series, series_index: Size, file: File) -> List<Entry> {
+  file.items.map(item => listed(series, series_index, file, item))
 }
 
 // Either one of the catalog's numbers, with its index, or a gap between them.

@@ -2,6 +2,7 @@
 import time { Date, TimeOfDay }
 import ./access { Source }
 import ./catalog { Catalog }
+import ./delivery { Delivery, Pull }
 import ./expand { Entry }
 import ./schedule { Booking }
 
@@ -23,19 +24,131 @@ pub type Outcome = assigned(Source, arrives: TimeOfDay) | refused(Refusal)
 
 pub data Line { entry: Entry, outcome: Outcome }
 
-pub data Plan { lines: List<Line> = [] }
+// There's a line for each entry, and a delivery for each box, in the order of the porters' slips.
+pub data Plan { lines: List<Line> = [], deliveries: List<Delivery> = [] }
 
 // Boxes are given places in the order of the entries. `rounds` are those that still take orders.
 pub fn make(archive: Catalog, entries: [Entry], day: Date, rounds: [TimeOfDay]) -> Plan {
-  // Every entry is answered.
+  // Every entry is answered, and what's promised is on a slip.
   claim result.lines.size == entries.size
   claim every index, line in result.lines { line.entry == entries[index] }
+  claim every line in result.lines { is_kept(line, result.deliveries) }
+
+  // A refusal's reason is true, so nothing is turned down that could have come.
+  claim every line in result.lines {
+    if line.outcome is :refused(reason) {
+      is_reason(
+        reason,
+        line.entry,
+        day,
+        rounds,
+        bookings_of(result.deliveries),
+        archive.boxes_per_round,
+      )
+    }
+  }
+
+  // A box with anything closed or fragile in it is never issued whole, and no slip lists such a
+  // thing.
+  claim every trip in result.deliveries {
+    trip.is_whole == access.holds_nothing_restricted(archive, trip.box, day)
+  }
+
+  claim every trip in result.deliveries {
+    every pull in trip.pulls {
+      access.is_safe(pull.document, Source { box: trip.box, is_copy: pull.is_copy }, day)
+    }
+  }
+
+  // No box is requested twice, and each is in a round that's open and within the limit.
+  claim schedule.has_no_box_twice(bookings_of(result.deliveries))
+  claim schedule.is_within_limit(bookings_of(result.deliveries), rounds, archive.boxes_per_round)
+
+  claim every trip in result.deliveries { delivery.has_items_in_order(trip.pulls) }
 
   wanted = entries.filter_map(entry => box_for(entry, day))
-  bookings = schedule.fit(wanted, rounds, archive.boxes_per_round)
-  Plan {
-    lines: entries.map(entry => Line { entry, outcome: outcome(entry, day, rounds, bookings) }),
+  bookings = schedule.in_shelf_order(archive, schedule.fit(wanted, rounds, archive.boxes_per_round))
+  lines = entries.map(entry => Line { entry, outcome: outcome(entry, day, rounds, bookings) })
+  prove every line in lines {
+    if line.outcome is :refused(:rounds_full) {
+      schedule.are_full(bookings, rounds, archive.boxes_per_round)
+    }
   }
+
+  Plan { lines, deliveries: deliveries_for(archive, day, bookings, lines) }
+}
+
+fn deliveries_for(
+  archive: Catalog,
+  day: Date,
+  bookings: [Booking],
+  lines: [Line],
+) -> List<Delivery> {
+  claim result.size == bookings.size and bookings_of(result) == bookings
+  claim every index, trip in result { is_delivery_of(trip, bookings[index], archive, day, lines) }
+
+  bookings.map(booking => Delivery.new(archive, day, booking, pulls_from(booking.box, lines)))
+}
+
+spec fn bookings_of(deliveries: [Delivery]) -> List<Booking> {
+  deliveries.map(trip => Booking { box: trip.box, arrives: trip.arrives })
+}
+
+spec fn is_delivery_of(
+  trip: Delivery,
+  booking: Booking,
+  archive: Catalog,
+  day: Date,
+  lines: [Line],
+) -> Bool {
+  trip.box == booking.box
+    and trip.arrives == booking.arrives
+    and trip.is_whole == access.holds_nothing_restricted(archive, trip.box, day)
+    and delivery.has_items_in_order(trip.pulls)
+    and (every line in lines {
+      if line.pull_from(trip.box) is some(pull) { trip.pulls.has(pull) }
+    })
+    and (every pull in trip.pulls {
+      any line in lines { line.pull_from(trip.box) == some(pull) }
+    })
+}
+
+spec fn is_kept(line: Line, deliveries: [Delivery]) -> Bool {
+  :assigned(source, arrives) = line.outcome else return true
+  :listed(document) = line.entry else return false
+  any trip in deliveries {
+    trip.box == source.box
+      and trip.arrives == arrives
+      and trip.pulls.has(Pull { document, is_copy: source.is_copy })
+  }
+}
+
+spec fn is_reason(
+  reason: Refusal,
+  entry: Entry,
+  day: Date,
+  rounds: [TimeOfDay],
+  bookings: [Booking],
+  limit: Int,
+) -> Bool {
+  :listed(document) = entry else return reason is :not_in_catalog
+  match reason {
+    :not_in_catalog => false
+    :closed(until) => document.closed_until == some(until) and day < until
+    :fragile => document.item.fragile and document.item.copy_box is none
+    :too_late => rounds.size == 0
+    :rounds_full => schedule.are_full(bookings, rounds, limit)
+  }
+}
+
+fn pulls_from(box: Text, lines: [Line]) -> List<Pull> {
+  lines.filter_map(line => line.pull_from(box))
+}
+
+fn Line.pull_from(self, box: Text) -> Pull? {
+  :listed(document) = @entry else return none
+  :assigned(source, _) = @outcome else return none
+  if source.box == box { Pull { document, is_copy: source.is_copy } } else { none }
 }
 
 fn box_for(entry: Entry, day: Date) -> Text? {
@@ -44,6 +157,10 @@ fn box_for(entry: Entry, day: Date) -> Text? {
 }
 
 fn outcome(entry: Entry, day: Date, rounds: [TimeOfDay], bookings: [Booking]) -> Outcome {
+  claim if result is :assigned(source, _) {
+    entry is :listed(document) and access.is_safe(document, source, day)
+  }
+
   :listed(document) = entry else return :refused(:not_in_catalog)
   match access.decide(document, day) {
     :closed(until) => :refused(:closed(until))

@@ -33,3 +33,35 @@ test "what's refused takes no room" {
   found = outcomes(["ADM 10/2", "ADM 9/1/3", "HO 45/11", "RAIL 2/1/1-3"], [ten])
   expect found.last() == some(original("Box 33", ten))
 }
+
+// Describes each delivery by its hour, its shelf, how it's issued and the numbers of its items.
+fn deliveries(lines: [Str], rounds: [TimeOfDay]) -> List<Text> {
+  make(Catalog.sample(), sample_entries(lines), today, rounds).deliveries.map(trip => {
+    issue = if trip.is_whole { "whole" } else { "extract" }
+    "{trip.arrives.hour} {trip.shelf} {issue} {trip.pulls.map(pull => pull.document.item.number)}"
+  })
+}
+
+test "overlapping requests fetch a box once, and list an item once" {
+  expect deliveries(["HO 45/9/10-12", "HO 45/9/9-10"], [at(10, 0)])
+    == ["10 A-9-10 whole [9, 10, 11, 12]"]
+}
+
+test "an open file that shares a box with a closed one comes as an extract" {
+  expect deliveries(["HO 45/10"], [at(10, 0)]) == ["10 A-10-1 extract [1, 2, 4]"]
+}
+
+test "each round's deliveries are in shelf order" {
+  expect deliveries(
+    ["HO 45/12/1", "HO 45/9/9,8", "RAIL 2/1/10,9", "ADM 9/3/2"],
+    [at(10, 0), at(14, 0)],
+  )
+    == [
+      "10 A-9-9 extract [8]",
+      "10 A-9-10 whole [9]",
+      "10 A-10-2 whole [1]",
+      "14 A-2-4 whole [2]",
+      "14 C-4-9 whole [9]",
+      "14 C-4-10 whole [10]",
+    ]
+}

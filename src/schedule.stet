@@ -1,7 +1,8 @@
 // Fits boxes into delivery rounds. A round is known by the time at which it arrives.
 import time { Date, TimeOfDay }
 import zone { LocalTime }
-import ./catalog { Limit, Round }
+import ./catalog { Catalog, Limit, Round }
+import ./natural
 
 pub data Booking { box: Text, arrives: TimeOfDay }
 
@@ -31,11 +32,8 @@ spec fn is_in_time(round: Round, day: Date, now: LocalTime) -> Bool {
 // wanted many times.
 pub fn fit(wanted: [Text], rounds: [TimeOfDay], limit: Limit) -> List<Booking> {
   claim has_no_box_twice(result)
-  claim every booking in result {
-    wanted.has(booking.box)
-      and rounds.has(booking.arrives)
-      and load(result, booking.arrives) <= limit
-  }
+  claim is_within_limit(result, rounds, limit)
+  claim every booking in result { wanted.has(booking.box) }
 
   // A box is left out only if there's no room for it.
   claim every box in wanted { is_booked(result, box) or are_full(result, rounds, limit) }
@@ -51,7 +49,7 @@ pub fn fit(wanted: [Text], rounds: [TimeOfDay], limit: Limit) -> List<Booking> {
 }
 
 // The number of boxes that a round brings.
-pub fn load(bookings: [Booking], round: TimeOfDay) -> Size {
+fn load(bookings: [Booking], round: TimeOfDay) -> Size {
   bookings.count(booking => booking.arrives == round)
 }
 
@@ -61,10 +59,30 @@ pub spec fn has_no_box_twice(bookings: [Booking]) -> Bool {
   }
 }
 
+pub spec fn is_within_limit(bookings: [Booking], rounds: [TimeOfDay], limit: Int) -> Bool {
+  every booking in bookings {
+    rounds.has(booking.arrives)
+      and bookings.count(other => other.arrives == booking.arrives) <= limit
+  }
+}
+
 pub spec fn is_booked(bookings: [Booking], box: Text) -> Bool {
   any booking in bookings { booking.box == box }
 }
 
 pub spec fn are_full(bookings: [Booking], rounds: [TimeOfDay], limit: Int) -> Bool {
   every round in rounds { bookings.count(booking => booking.arrives == round) >= limit }
+}
+
+// Round by round, and within a round in the order that a porter passes the shelves.
+pub fn in_shelf_order(archive: Catalog, bookings: [Booking]) -> List<Booking> {
+  claim is_permutation(result, bookings)
+  claim every round: TimeOfDay {
+    result.count(booking => booking.arrives == round)
+      == bookings.count(booking => booking.arrives == round)
+  }
+
+  bookings.sorted_by(booking => {
+    (booking.arrives, natural.key(archive.shelf_of(booking.box)), natural.key(booking.box))
+  })
 }
