@@ -3,9 +3,11 @@ import time { Date, TimeOfDay }
 import zone { LocalTime }
 import ./catalog { Catalog }
 import ./expand { Entry }
+import ./paper { Paper }
 import ./plan { Line, Plan }
 import ./reference { Request }
 import ./schedule
+import ./slips
 import ./visit { Visit }
 
 // The state is copied for every key, so whatever can be large is Frozen.
@@ -16,6 +18,7 @@ pub type App {
   pub readonly visit: Visit? = none,
   pub readonly requests: List<Request> = [],
   pub readonly plan: Frozen<Plan> = Frozen.of(Plan {}),
+  pub readonly slips: Frozen<Paper> = Frozen.of(Paper {}),
   // Where each request's lines start in the plan, and then where the last one's end.
   line_starts: List<Size> = [0],
 }
@@ -77,4 +80,5 @@ fn App.update(edit self) {
   }
 
   @plan = Frozen.of(plan.make(@catalog, entries, @day(), @open_rounds()))
+  if @visit is some(chosen) { @slips = Frozen.of(slips.write(chosen, @plan.deliveries)) }
 }

@@ -16,12 +16,13 @@ pub data Document {
 // Numbers that are missing one after another make one entry, so a range can be of any size.
 pub type Entry = listed(Document) | missing(Request)
 
+pub fn Document.reference(self) -> Request {
+  Request { series: @series, scope: :items(@file, Span.single(@item.number)) }
+}
+
 pub fn Entry.reference(self) -> Request {
   match self {
-    :listed(document) => Request {
-      series: document.series,
-      scope: :items(document.file, Span.single(document.item.number)),
-    }
+    :listed(document) => document.reference()
     :missing(request) => request
   }
 }

@@ -4,6 +4,7 @@ import zone { LocalTime }
 import extra/term_ui as ui
 import extra/tui { Style }
 import ./app { App }
+import ./paper { Emphasis, Paper }
 import ./plan { Line }
 import ./reference { Request }
 import ./schedule
@@ -16,10 +17,23 @@ const bad = Style { color: :red }
 const max_request_rows = 6
 const reference_columns = 14
 
+table Page | title: Str       | key: Char {
+  order    | "Order"          | '1'
+  slips    | "Porters' slips" | '2'
+}
+
+table style_of(emphasis: Emphasis) -> Style {
+  :plain   => Style {}
+  :heading => Style { color: :cyan, bold: true }
+  :warning => bad
+  :faint   => muted
+}
+
 type Dialog = visit | add
 
 pub type Screen {
   pub readonly app: App,
+  page: Page = :order,
   selected_request: Size = 0,
   dialog: Dialog? = none,
   typed_reference: Text = "",
@@ -41,7 +55,12 @@ pub fn Screen.show(edit self, now: LocalTime) {
   if ui.every("clock", 1s) { @app.set_time(now) }
 
   @header()
-  @order_page()
+  @page_tabs()
+  match @page {
+    :order => @order_page()
+    :slips => @paper_page(@app.slips, "There's nothing to fetch.")
+  }
+
   if ui.is_pressed(:char('a'), help: "add") { @open(:add) }
   if ui.is_pressed(:char('v'), help: "visit") { @open_visit_dialog() }
   if ui.is_pressed(:char('q'), help: "quit") { ui.quit() }
@@ -62,12 +81,46 @@ fn Screen.header(self) {
   })
 }
 
+fn Screen.page_tabs(edit self) {
+  ui.row(
+    gap: 1,
+    () => for page in Page.all {
+      ui.row(() => {
+        ui.label(" {page.key} {page.title} ", style: Style { reverse: page == @page })
+        if ui.is_clicked() { @page = page }
+      })
+
+      if ui.is_pressed(:char(page.key)) { @page = page }
+    },
+  )
+
+  count = Page.all.size
+  if ui.is_pressed(:right) { @page = Page.all[(Int(@page) + 1) % count] }
+  if ui.is_pressed(:left) { @page = Page.all[(Int(@page) + count - 1) % count] }
+}
+
+fn empty_page(message: Str) {
+  ui.panel("", height: :fill, padding: (1, 1), () => ui.text(message))
+}
+
+fn Screen.paper_page(self, sheet: Paper, if_empty: Str) {
+  if @app.visit is none {
+    return empty_page("Press v to give your reader's ticket first.")
+  }
+
+  if sheet.rows.is_empty() { return empty_page(if_empty) }
+
+  ui.panel("", padding: (1, 0), () => {
+    ui.scroll_list(@page.name, sheet.rows.size, index => {
+      ui.text(sheet.rows[index].text, style: style_of(sheet.rows[index].emphasis))
+    })
+  })
+}
+
 fn Screen.order_page(edit self) {
   count = @app.requests.size
   if count == 0 {
-    return ui.panel("Requests", height: :fill, padding: (1, 1), () => {
-      ui.text("Nothing is on the form yet. Press a to add a reference.")
-    })
+    return empty_page("Nothing is on the form yet. Press a to add a reference.")
   }
 
   ui.panel("Requests, most wanted first", height: :fixed(min(count, max_request_rows) + 2), () => {
@@ -201,6 +254,7 @@ fn Screen.add_typed_reference(edit self) {
 
   @app.add(requests)
   @selected_request = @app.requests.find(requests[0]) else panic("it has just been added")
+  @page = :order
   @typed_reference.clear()
   @dialog = none
 }

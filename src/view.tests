@@ -98,3 +98,10 @@ test "Page Down scrolls a long request" {
   expect desk.press("\x1b[6~").contains("HO 45/12/3")
   expect desk.press("\x1b[5~").contains("HO 45/8/1")
 }
+
+test "a digit or an arrow turns to another page" {
+  var desk = Desk.new()
+  expect desk.press("aHO 45/10\r2").contains("DO NOT ISSUE THE BOX")
+  expect desk.press("\x1b[C").contains("3 items coming")
+  expect desk.press("d\x1b[D").contains("There's nothing to fetch")
+}
