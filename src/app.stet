@@ -8,6 +8,7 @@ import ./plan { Line, Plan }
 import ./reference { Request }
 import ./schedule
 import ./slips
+import ./timetable
 import ./visit { Visit }
 
 // The state is copied for every key, so whatever can be large is Frozen.
@@ -19,6 +20,7 @@ pub type App {
   pub readonly requests: List<Request> = [],
   pub readonly plan: Frozen<Plan> = Frozen.of(Plan {}),
   pub readonly slips: Frozen<Paper> = Frozen.of(Paper {}),
+  pub readonly timetable: Frozen<Paper> = Frozen.of(Paper {}),
   // Where each request's lines start in the plan, and then where the last one's end.
   line_starts: List<Size> = [0],
 }
@@ -80,5 +82,8 @@ fn App.update(edit self) {
   }
 
   @plan = Frozen.of(plan.make(@catalog, entries, @day(), @open_rounds()))
-  if @visit is some(chosen) { @slips = Frozen.of(slips.write(chosen, @plan.deliveries)) }
+  if @visit is some(chosen) {
+    @slips = Frozen.of(slips.write(chosen, @plan.deliveries))
+    @timetable = Frozen.of(timetable.write(chosen, @plan))
+  }
 }

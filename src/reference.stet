@@ -79,3 +79,48 @@ pub fn parse(line: Str) -> List<Request> {
     else => fail Mistake.too_deep
   }
 }
+
+// Sorts the requests, and joins those that overlap or follow on, so that 10, 9 and 8-9 become 8-10.
+pub fn merged(requests: [Request]) -> List<Request> {
+  // Most arrive in order, so joining them first leaves far fewer to sort.
+  join_neighbors(join_neighbors(requests).sorted_by(request => request.place()))
+}
+
+// A key for sorting, by which a whole series or file comes before its parts.
+pub fn Request.place(self) -> (List<natural.Part>, Int, Int) {
+  series = natural.key(@series)
+  match @scope {
+    :everything => (series, -1, -1)
+    :files(files) => (series, files.first, -1)
+    :items(file, items) => (series, file, items.first)
+  }
+}
+
+fn join_neighbors(requests: [Request]) -> List<Request> {
+  var joined = List<Request>()
+  for request in requests {
+    if joined.last() is some(last)
+        and last.series == request.series
+        and last.scope.join(request.scope) is some(scope) {
+      joined[joined.size - 1].scope = scope
+    } else {
+      joined.push(request)
+    }
+  }
+
+  joined
+}
+
+fn Scope.join(self, next: Scope) -> Scope? {
+  match (self, next) {
+    (:everything, :everything) => :everything
+    (:files(a), :files(b)) => :files(try a.join(b))
+    (:items(file, a), :items(other, b)) if file == other => :items(file, try a.join(b))
+    else => none
+  }
+}
+
+fn Span.join(self, next: Span) -> Span? {
+  if next.first < @first or next.first - 1 > @last { return none }
+  Span { first: @first, last: max(@last, next.last) }
+}

@@ -29,3 +29,32 @@ test "any line gives requests or a reason" (line: Text) {
   requests = parse(line) catch _ { return }
   expect not requests.is_empty()
 }
+
+test "requests are sorted by their numbers, and joined" {
+  requests =
+    ["A 10", "A 9/10/1", "A 9/9/10,9,12,8-9", "A 10", "A 9/1-2,3"].flat_map(line => parse(line))
+  expect "{merged(requests)}" == "[A 9/1-3, A 9/9/8-10, A 9/9/12, A 9/10/1, A 10]"
+}
+
+type Small = Int where 0 <= it <= 12
+
+test "joining keeps exactly the same items" (ranges: List<(Bool, Small, Small)>) {
+  requests = ranges.map(((is_first, a, b)) => Request {
+    series: "A",
+    scope: :items(if is_first { 9 } else { 10 }, Span { first: min(a, b), last: max(a, b) }),
+  })
+
+  var expected = items_of(requests).sorted()
+  expected.dedup()
+  expect items_of(merged(requests)) == expected
+}
+
+fn items_of(requests: [Request]) -> List<(Int, Int)> {
+  var items = List<(Int, Int)>()
+  for request in requests {
+    :items(file, span) = request.scope else panic("only items are asked for")
+    for item in span.first..=span.last { items.push((file, item)) }
+  }
+
+  items
+}

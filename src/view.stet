@@ -17,9 +17,10 @@ const bad = Style { color: :red }
 const max_request_rows = 6
 const reference_columns = 14
 
-table Page | title: Str       | key: Char {
-  order    | "Order"          | '1'
-  slips    | "Porters' slips" | '2'
+table Page  | title: Str       | key: Char {
+  order     | "Order"          | '1'
+  timetable | "Timetable"      | '2'
+  slips     | "Porters' slips" | '3'
 }
 
 table style_of(emphasis: Emphasis) -> Style {
@@ -58,7 +59,8 @@ pub fn Screen.show(edit self, now: LocalTime) {
   @page_tabs()
   match @page {
     :order => @order_page()
-    :slips => @paper_page(@app.slips, "There's nothing to fetch.")
+    :timetable => @paper_page(@app.timetable)
+    :slips => @paper_page(@app.slips)
   }
 
   if ui.is_pressed(:char('a'), help: "add") { @open(:add) }
@@ -103,12 +105,12 @@ fn empty_page(message: Str) {
   ui.panel("", height: :fill, padding: (1, 1), () => ui.text(message))
 }
 
-fn Screen.paper_page(self, sheet: Paper, if_empty: Str) {
+fn Screen.paper_page(self, sheet: Paper) {
   if @app.visit is none {
     return empty_page("Press v to give your reader's ticket first.")
   }
 
-  if sheet.rows.is_empty() { return empty_page(if_empty) }
+  if sheet.rows.is_empty() { return empty_page("There's nothing to fetch.") }
 
   ui.panel("", padding: (1, 0), () => {
     ui.scroll_list(@page.name, sheet.rows.size, index => {

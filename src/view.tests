@@ -101,7 +101,8 @@ test "Page Down scrolls a long request" {
 
 test "a digit or an arrow turns to another page" {
   var desk = Desk.new()
-  expect desk.press("aHO 45/10\r2").contains("DO NOT ISSUE THE BOX")
+  expect desk.press("aHO 45/10\r2").contains("Box 11, these items only")
+  expect desk.press("3").contains("DO NOT ISSUE THE BOX")
   expect desk.press("\x1b[C").contains("3 items coming")
   expect desk.press("d\x1b[D").contains("There's nothing to fetch")
 }

@@ -1,0 +1,61 @@
+// The reader's timetable, which says what arrives when, and what won't come and why.
+import unicode
+import ./arrival { Arrival }
+import ./natural
+import ./paper { Paper }
+import ./plan { Line, Plan, Refusal }
+import ./reference { Request }
+import ./schedule
+import ./visit { Visit }
+
+pub fn write(for_visit: Visit, planned: Plan) -> Paper {
+  var page = Paper {}
+  page.add("Timetable for reader {for_visit.ticket} on {for_visit.day}", :heading)
+  add_arrivals(edit page, planned.deliveries.map(trip => Arrival.new(trip)))
+  add_refusals(edit page, planned.lines)
+  page
+}
+
+fn add_arrivals(edit page: Paper, arrivals: [Arrival]) {
+  if arrivals.is_empty() { return page.add("Nothing is coming.") }
+
+  sorted = arrivals.sorted_by(each => (each.booking.arrives, natural.key(each.booking.box)))
+  for round in sorted.chunks_by(each => each.booking.arrives) {
+    page.add("")
+    page.add(
+      "{schedule.clock(round[0].booking.arrives)}  {round.size.with_noun("box", "boxes")}",
+      :heading,
+    )
+    for each in round {
+      page.add(
+        "  {each.booking.box}, {if each.is_whole { "whole box" } else { "these items only" }}"
+      )
+      for request in each.originals { page.add("    {request}") }
+      for request in each.copies {
+        page.add("    {request} (a copy, as the original is fragile)")
+      }
+    }
+  }
+}
+
+fn add_refusals(edit page: Paper, lines: [Line]) {
+  var by_reason = Map<Refusal, List<Request>>()
+  for line in lines {
+    if line.outcome is :refused(reason) {
+      by_reason.get_or_insert(reason, []).push(line.entry.reference())
+    }
+  }
+
+  if by_reason.is_empty() { return }
+
+  var refusals = List<(Request, Refusal)>()
+  for reason, requests in by_reason {
+    for request in reference.merged(requests) { refusals.push((request, reason)) }
+  }
+
+  refusals.sort_by(((request, _)) => request.place())
+  rows: List<List<Text>> = refusals.map(((request, reason)) => ["{request}", "{reason}"])
+  page.add("")
+  page.add("Refused", :warning)
+  for row in unicode.format_table(rows, []).lines() { page.add("  {row}") }
+}
