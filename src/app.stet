@@ -56,6 +56,10 @@ pub fn App.remove(edit self, index: Size) {
   @update()
 }
 
+pub fn App.toggle(edit self, request: Request) {
+  if @requests.find(request) is some(index) { @remove(index) } else { @add([request]) }
+}
+
 // Swaps two requests, which changes whose boxes come first.
 pub fn App.swap(edit self, first: Size, second: Size) {
   require first < @requests.size and second < @requests.size

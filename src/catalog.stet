@@ -65,6 +65,7 @@ pub fn Catalog.new(take listing: Listing) -> Catalog {
     fail Invalid { reason: "{box} is listed twice" }
   }
 
+  if listing.series.is_empty() { fail Invalid { reason: "there are no series" } }
   if listing.rounds.is_empty() { fail Invalid { reason: "there are no rounds" } }
   if first_repeat(listing.rounds, round => round.arrives) is some(round) {
     fail Invalid { reason: "two rounds arrive at {round.arrives}" }

@@ -51,4 +51,6 @@ test "nothing may be empty" {
   expect Catalog.new(listing) fails Invalid { reason: "HO 45 has no files" }
   listing.rounds.clear()
   expect Catalog.new(listing) fails Invalid { reason: "there are no rounds" }
+  listing.series.clear()
+  expect Catalog.new(listing) fails Invalid { reason: "there are no series" }
 }

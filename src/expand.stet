@@ -16,6 +16,16 @@ pub data Document {
 // Numbers that are missing one after another make one entry, so a range can be of any size.
 pub type Entry = listed(Document) | missing(Request)
 
+pub fn Document.new(series: Series, series_index: Size, file: File, item: Item) -> Document {
+  Document {
+    series: series.code,
+    series_index,
+    file: file.number,
+    closed_until: file.closed_until,
+    item,
+  }
+}
+
 pub fn Document.reference(self) -> Request {
   Request { series: @series, scope: :items(@file, Span.single(@item.number)) }
 }
@@ -44,25 +54,15 @@ pub fn entries(archive: Catalog, request: Request) -> List<Entry> {
     :items(number, span) => {
       file = series.files.first_where(file => file.number == number) else return [:missing(request)]
       divide(span, file.items.map(item => item.number)).map(piece => match piece.index {
-        some(at) => listed(series, index, file, file.items[at])
+        some(at) => :listed(Document.new(series, index, file, file.items[at]))
         none => :missing(Request { ..request, scope: :items(number, piece.span) })
       })
     }
   }
 }
 
-fn listed(series: Series, series_index: Size, file: File, item: Item) -> Entry {
-  :listed(Document {
-    series: series.code,
-    series_index,
-    file: file.number,
-    closed_until: file.closed_until,
-    item,
-  })
-}
-
 fn whole_file(series: Series, series_index: Size, file: File) -> List<Entry> {
-  file.items.map(item => listed(series, series_index, file, item))
+  file.items.map(item => :listed(Document.new(series, series_index, file, item)))
 }
 
 // Either one of the catalog's numbers, with its index, or a gap between them.

@@ -4,6 +4,7 @@ import zone { LocalTime }
 import extra/term_ui as ui
 import extra/tui { Style }
 import ./app { App }
+import ./browser { Browser }
 import ./paper { Emphasis, Paper }
 import ./plan { Line }
 import ./reference { Request }
@@ -21,6 +22,7 @@ table Page  | title: Str       | key: Char {
   order     | "Order"          | '1'
   timetable | "Timetable"      | '2'
   slips     | "Porters' slips" | '3'
+  catalog   | "Catalog"        | '4'
 }
 
 table style_of(emphasis: Emphasis) -> Style {
@@ -36,6 +38,7 @@ pub type Screen {
   pub readonly app: App,
   page: Page = :order,
   selected_request: Size = 0,
+  browser: Browser = Browser.new(),
   dialog: Dialog? = none,
   typed_reference: Text = "",
   typed_ticket: Text = "",
@@ -61,6 +64,7 @@ pub fn Screen.show(edit self, now: LocalTime) {
     :order => @order_page()
     :timetable => @paper_page(@app.timetable)
     :slips => @paper_page(@app.slips)
+    :catalog => @catalog_page()
   }
 
   if ui.is_pressed(:char('a'), help: "add") { @open(:add) }
@@ -122,7 +126,9 @@ fn Screen.paper_page(self, sheet: Paper) {
 fn Screen.order_page(edit self) {
   count = @app.requests.size
   if count == 0 {
-    return empty_page("Nothing is on the form yet. Press a to add a reference.")
+    return empty_page(
+      "Nothing is on the form yet. Press a to add a reference, or 4 to choose from the catalog."
+    )
   }
 
   ui.panel("Requests, most wanted first", height: :fixed(min(count, max_request_rows) + 2), () => {
@@ -187,6 +193,33 @@ fn line_row(line: Line) {
         ui.label(schedule.clock(arrives), style: good)
       }
     }
+  })
+}
+
+fn Screen.catalog_page(edit self) {
+  count = @browser.row_count(@app.catalog)
+  title = @browser.title(@app.catalog, @app.day())
+  ui.panel(title, () => {
+    @browser.selected = ui.list(title, count, @browser.selected, index => {
+      row = @browser.row(@app.catalog, @app.day(), index)
+      catalog_row(row, is_on_form: @app.requests.has(row.request))
+    })
+  })
+
+  if ui.is_pressed(:char(' '), help: "tick") {
+    @app.toggle(@browser.row(@app.catalog, @app.day(), @browser.selected).request)
+  }
+
+  if @browser.can_open() and ui.is_pressed(:enter, help: "open") { @browser.open() }
+  if not @browser.is_at_top() and ui.is_pressed(:escape, help: "back") { @browser.go_back() }
+}
+
+fn catalog_row(row: browser.Row, is_on_form: Bool) {
+  ui.row(gap: 1, padding: (1, 0), () => {
+    ui.label(if is_on_form { "[x]" } else { "[ ]" })
+    ui.label(unicode.pad_end("{row.request}", reference_columns))
+    ui.label(row.title, width: :fill)
+    ui.label(row.note, style: Style { color: :yellow })
   })
 }
 

@@ -2,6 +2,8 @@
 import ./catalog { Catalog }
 import ./fixtures { today_at }
 
+const down = "\x1b[B"
+
 type Desk { screen: Screen, session: ui.Session, now: LocalTime }
 
 fn Desk.at_start() -> Desk {
@@ -103,6 +105,27 @@ test "a digit or an arrow turns to another page" {
   var desk = Desk.new()
   expect desk.press("aHO 45/10\r2").contains("Box 11, these items only")
   expect desk.press("3").contains("DO NOT ISSUE THE BOX")
-  expect desk.press("\x1b[C").contains("3 items coming")
-  expect desk.press("d\x1b[D").contains("There's nothing to fetch")
+  expect desk.press("\x1b[C\x1b[C").contains("3 items coming")
+  expect desk.press("d\x1b[D\x1b[D").contains("There's nothing to fetch")
+}
+
+test "requests can be ticked off in the catalog" {
+  var desk = Desk.new()
+  screen = desk.press("4{down}\r")
+  expect screen.contains("Admiralty: courts martial")
+  expect row_with(screen, "Gannet").ends_with("closed until 2033-01-01")
+
+  expect row_with(desk.press(" "), "Mutiny").starts_with("[x] ADM 10/1")
+  _ = desk.press("\r{down} {down}  ")
+  _ = desk.press("\x1b")
+  _ = desk.press("\x1b")
+  _ = desk.press("{down} ")
+  expect desk.requests() == "ADM 10/1; ADM 10/1/2; HO 45"
+}
+
+test "the catalog says which items are fragile" {
+  var desk = Desk.new()
+  screen = desk.press("4\r\r")
+  expect row_with(screen, "Master's log").ends_with("fragile, so a copy is issued")
+  expect row_with(screen, "Muster book").ends_with("fragile, and has no copy")
 }
