@@ -26,3 +26,5 @@ SPEC.md is a short brief. These are the readings that were chosen, for the owner
 - A copy is issued only in place of a fragile original. A fragile item with no copy is refused.
 - A round takes orders until, but not at, its `order_by` time, by the computer's local clock.
 - Numbers in a range that the catalog lacks are refused as one range, and count as one refusal.
+- If an earlier order brings a box whole, more items from it need no slip. If it's an extract, more
+  items from it are refused, and the reader is told to ask staff.

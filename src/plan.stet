@@ -1,12 +1,20 @@
 // Decides what becomes of everything that a reader has asked for.
 import time { Date, TimeOfDay }
 import ./access { Source }
+import ./arrival { Arrival }
 import ./catalog { Catalog }
 import ./delivery { Delivery, Pull }
 import ./expand { Entry }
-import ./schedule { Booking }
+import ./schedule { Booking, Capacity }
 
-pub type Refusal = not_in_catalog | closed(until: Date) | fragile | too_late | rounds_full
+pub type Refusal =
+  | not_in_catalog
+  | closed(until: Date)
+  | fragile
+  | too_late
+  | rounds_full
+  // An earlier order takes other items out of the same box, and a second slip would fetch it twice.
+  | box_already_ordered
 
 pub Refusal is Shown {
   fn text(self) -> Text {
@@ -16,36 +24,41 @@ pub Refusal is Shown {
       :fragile => "fragile, and has no copy"
       :too_late => "too late for the last round"
       :rounds_full => "over your limit of boxes"
+      :box_already_ordered => "box already ordered, so ask staff"
     }
   }
 }
 
-pub type Outcome = assigned(Source, arrives: TimeOfDay) | refused(Refusal)
+pub type Outcome =
+  | assigned(Source, arrives: TimeOfDay)
+  | ordered_earlier(Source, arrives: TimeOfDay)
+  | refused(Refusal)
 
 pub data Line { entry: Entry, outcome: Outcome }
 
 // There's a line for each entry, and a delivery for each box, in the order of the porters' slips.
 pub data Plan { lines: List<Line> = [], deliveries: List<Delivery> = [] }
 
-// Boxes are given places in the order of the entries. `rounds` are those that still take orders.
-pub fn make(archive: Catalog, entries: [Entry], day: Date, rounds: [TimeOfDay]) -> Plan {
-  // Every entry is answered, and what's promised is on a slip.
+// Boxes are given places in the order of the entries. `rounds` are those that still take orders,
+// and `earlier` is what has been ordered for the same visit.
+pub fn make(
+  archive: Catalog,
+  entries: [Entry],
+  day: Date,
+  rounds: [TimeOfDay],
+  earlier: [Arrival] = [],
+) -> Plan {
+  spec room = capacity(archive, rounds, earlier)
+
+  // Every entry is answered, and what's promised is on a slip or in an earlier order.
   claim result.lines.size == entries.size
   claim every index, line in result.lines { line.entry == entries[index] }
   claim every line in result.lines { is_kept(line, result.deliveries) }
+  claim every line in result.lines { is_kept_by_earlier(line, earlier) }
 
   // A refusal's reason is true, so nothing is turned down that could have come.
   claim every line in result.lines {
-    if line.outcome is :refused(reason) {
-      is_reason(
-        reason,
-        line.entry,
-        day,
-        rounds,
-        bookings_of(result.deliveries),
-        archive.boxes_per_round,
-      )
-    }
+    has_true_reason(line, day, bookings_of(result.deliveries), room)
   }
 
   // A box with anything closed or fragile in it is never issued whole, and no slip lists such a
@@ -61,21 +74,32 @@ pub fn make(archive: Catalog, entries: [Entry], day: Date, rounds: [TimeOfDay]) 
   }
 
   // No box is requested twice, and each is in a round that's open and within the limit.
-  claim schedule.has_no_box_twice(bookings_of(result.deliveries))
-  claim schedule.is_within_limit(bookings_of(result.deliveries), rounds, archive.boxes_per_round)
+  claim schedule.has_no_box_twice(bookings_of(result.deliveries), room.earlier)
+  claim schedule.is_within_limit(bookings_of(result.deliveries), room)
 
   claim every trip in result.deliveries { delivery.has_items_in_order(trip.pulls) }
 
   wanted = entries.filter_map(entry => box_for(entry, day))
-  bookings = schedule.in_shelf_order(archive, schedule.fit(wanted, rounds, archive.boxes_per_round))
-  lines = entries.map(entry => Line { entry, outcome: outcome(entry, day, rounds, bookings) })
+  bookings =
+    schedule.in_shelf_order(archive, schedule.fit(wanted, capacity(archive, rounds, earlier)))
+  lines =
+    entries.map(entry => Line { entry, outcome: outcome(entry, day, rounds, bookings, earlier) })
   prove every line in lines {
-    if line.outcome is :refused(:rounds_full) {
-      schedule.are_full(bookings, rounds, archive.boxes_per_round)
-    }
+    if line.outcome is :refused(:rounds_full) { schedule.is_full(bookings, room) }
   }
 
   Plan { lines, deliveries: deliveries_for(archive, day, bookings, lines) }
+}
+
+fn capacity(archive: Catalog, rounds: [TimeOfDay], earlier: [Arrival]) -> Capacity {
+  claim result.rounds == rounds and result.limit == archive.boxes_per_round
+  claim result.earlier == earlier.map(each => copy each.booking)
+
+  Capacity {
+    rounds: copy rounds,
+    limit: archive.boxes_per_round,
+    earlier: earlier.map(each => copy each.booking),
+  }
 }
 
 fn deliveries_for(
@@ -123,21 +147,27 @@ spec fn is_kept(line: Line, deliveries: [Delivery]) -> Bool {
   }
 }
 
-spec fn is_reason(
-  reason: Refusal,
-  entry: Entry,
-  day: Date,
-  rounds: [TimeOfDay],
-  bookings: [Booking],
-  limit: Int,
-) -> Bool {
-  :listed(document) = entry else return reason is :not_in_catalog
+spec fn is_kept_by_earlier(line: Line, earlier: [Arrival]) -> Bool {
+  :ordered_earlier(source, arrives) = line.outcome else return true
+  :listed(document) = line.entry else return false
+  any each in earlier {
+    each.booking.box == source.box
+      and each.booking.arrives == arrives
+      and each.brings(document, source.is_copy)
+  }
+}
+
+spec fn has_true_reason(line: Line, day: Date, bookings: [Booking], room: Capacity) -> Bool {
+  :refused(reason) = line.outcome else return true
+  :listed(document) = line.entry else return reason is :not_in_catalog
   match reason {
     :not_in_catalog => false
     :closed(until) => document.closed_until == some(until) and day < until
     :fragile => document.item.fragile and document.item.copy_box is none
-    :too_late => rounds.size == 0
-    :rounds_full => schedule.are_full(bookings, rounds, limit)
+    :too_late => room.rounds.size == 0
+    :rounds_full => schedule.is_full(bookings, room)
+    :box_already_ordered =>
+      box_for(line.entry, day) is some(box) and schedule.is_booked(room.earlier, box)
   }
 }
 
@@ -156,7 +186,13 @@ fn box_for(entry: Entry, day: Date) -> Text? {
   if access.decide(document, day) is :allowed(source) { source.box } else { none }
 }
 
-fn outcome(entry: Entry, day: Date, rounds: [TimeOfDay], bookings: [Booking]) -> Outcome {
+fn outcome(
+  entry: Entry,
+  day: Date,
+  rounds: [TimeOfDay],
+  bookings: [Booking],
+  earlier: [Arrival],
+) -> Outcome {
   claim if result is :assigned(source, _) {
     entry is :listed(document) and access.is_safe(document, source, day)
   }
@@ -165,9 +201,15 @@ fn outcome(entry: Entry, day: Date, rounds: [TimeOfDay], bookings: [Booking]) ->
   match access.decide(document, day) {
     :closed(until) => :refused(:closed(until))
     :fragile_with_no_copy => :refused(:fragile)
-    :allowed(source) => match bookings.first_where(booking => booking.box == source.box) {
-      some(booking) => :assigned(source, booking.arrives)
-      none => :refused(if rounds.is_empty() { :too_late } else { :rounds_full })
+    :allowed(source) => {
+      if earlier.first_where(each => each.booking.box == source.box) is some(ordered) {
+        if not ordered.brings(document, source.is_copy) { return :refused(:box_already_ordered) }
+        return :ordered_earlier(source, ordered.booking.arrives)
+      }
+
+      booking = bookings.first_where(booking => booking.box == source.box)
+        else return :refused(if rounds.is_empty() { :too_late } else { :rounds_full })
+      :assigned(source, booking.arrives)
     }
   }
 }

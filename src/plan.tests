@@ -65,3 +65,20 @@ test "each round's deliveries are in shelf order" {
       "14 C-4-10 whole [10]",
     ]
 }
+
+test "a later order fetches no box again, and shares the limit" {
+  (archive, ten) = (Catalog.sample(), at(10, 0))
+  first = make(archive, sample_entries(["HO 45/8/1", "HO 45/10/1"]), today, [ten])
+  earlier = first.deliveries.map(trip => Arrival.new(trip))
+
+  entries = sample_entries(["HO 45/8/2", "HO 45/10/1-2", "RAIL 2/1/1-2"])
+  second = make(archive, entries, today, [ten], earlier)
+  expect second.deliveries.map(trip => copy trip.box) == ["Box 31"]
+  expect second.lines.map(line => line.outcome) == [
+    :ordered_earlier(Source { box: "Box 8", is_copy: false }, ten),
+    :ordered_earlier(Source { box: "Box 11", is_copy: false }, ten),
+    :refused(:box_already_ordered),
+    original("Box 31", ten),
+    :refused(:rounds_full),
+  ]
+}

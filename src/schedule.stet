@@ -28,20 +28,30 @@ spec fn is_in_time(round: Round, day: Date, now: LocalTime) -> Bool {
   now.date < day or (now.date == day and now.time < round.order_by)
 }
 
-// Gives each box the first round that has room, in the order that they're wanted. A box may be
+// The rounds that still take orders, and the boxes that the visit's earlier orders have booked.
+pub data Capacity { rounds: List<TimeOfDay>, limit: Limit, earlier: List<Booking> = [] }
+
+// Gives each new box the first round that has room, in the order that they're wanted. A box may be
 // wanted many times.
-pub fn fit(wanted: [Text], rounds: [TimeOfDay], limit: Limit) -> List<Booking> {
-  claim has_no_box_twice(result)
-  claim is_within_limit(result, rounds, limit)
+pub fn fit(wanted: [Text], capacity: Capacity) -> List<Booking> {
+  claim has_no_box_twice(result, capacity.earlier)
+  claim is_within_limit(result, capacity)
   claim every booking in result { wanted.has(booking.box) }
 
   // A box is left out only if there's no room for it.
-  claim every box in wanted { is_booked(result, box) or are_full(result, rounds, limit) }
+  claim every box in wanted {
+    is_booked(capacity.earlier, box) or is_booked(result, box) or is_full(result, capacity)
+  }
 
   var bookings = List<Booking>()
   for box in wanted {
+    if capacity.earlier.any(booking => booking.box == box) { continue }
     if bookings.any(booking => booking.box == box) { continue }
-    arrives = rounds.first_where(round => load(bookings, round) < limit) else break
+
+    arrives = capacity.rounds.first_where(round => {
+      load(capacity.earlier, round) + load(bookings, round) < capacity.limit
+    }) else break
+
     bookings.push(Booking { box, arrives })
   }
 
@@ -53,25 +63,33 @@ fn load(bookings: [Booking], round: TimeOfDay) -> Size {
   bookings.count(booking => booking.arrives == round)
 }
 
-pub spec fn has_no_box_twice(bookings: [Booking]) -> Bool {
-  every i in 0..bookings.size {
-    every j in 0..i { bookings[i].box != bookings[j].box }
+pub spec fn has_no_box_twice(bookings: [Booking], earlier: [Booking]) -> Bool {
+  (every booking in bookings { not is_booked(earlier, booking.box) })
+    and every i in 0..bookings.size {
+      every j in 0..i { bookings[i].box != bookings[j].box }
+    }
+}
+
+pub spec fn is_within_limit(bookings: [Booking], capacity: Capacity) -> Bool {
+  every booking in bookings {
+    capacity.rounds.has(booking.arrives)
+      and total_in(booking.arrives, bookings, capacity.earlier) <= capacity.limit
   }
 }
 
-pub spec fn is_within_limit(bookings: [Booking], rounds: [TimeOfDay], limit: Int) -> Bool {
-  every booking in bookings {
-    rounds.has(booking.arrives)
-      and bookings.count(other => other.arrives == booking.arrives) <= limit
+pub spec fn is_full(bookings: [Booking], capacity: Capacity) -> Bool {
+  every round in capacity.rounds {
+    total_in(round, bookings, capacity.earlier) >= capacity.limit
   }
+}
+
+spec fn total_in(round: TimeOfDay, bookings: [Booking], earlier: [Booking]) -> Int {
+  bookings.count(booking => booking.arrives == round)
+    + earlier.count(booking => booking.arrives == round)
 }
 
 pub spec fn is_booked(bookings: [Booking], box: Text) -> Bool {
   any booking in bookings { booking.box == box }
-}
-
-pub spec fn are_full(bookings: [Booking], rounds: [TimeOfDay], limit: Int) -> Bool {
-  every round in rounds { bookings.count(booking => booking.arrives == round) >= limit }
 }
 
 // Round by round, and within a round in the order that a porter passes the shelves.

@@ -10,7 +10,8 @@ test "a round closes at its order_by time" {
 }
 
 test "boxes fill the rounds in turn, and a repeat takes no room" {
-  bookings = fit(["d", "a", "d", "c", "b", "a", "e"], [at(10, 0), at(14, 0)], 2)
+  bookings =
+    fit(["d", "a", "d", "c", "b", "a", "e"], Capacity { rounds: [at(10, 0), at(14, 0)], limit: 2 })
   expect bookings.map(booking => "{booking.box}{booking.arrives.hour}")
     == ["d10", "a10", "c14", "b14"]
 }

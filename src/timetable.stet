@@ -8,12 +8,30 @@ import ./reference { Request }
 import ./schedule
 import ./visit { Visit }
 
-pub fn write(for_visit: Visit, planned: Plan) -> Paper {
+pub fn write(for_visit: Visit, planned: Plan, earlier: [Arrival] = []) -> Paper {
   var page = Paper {}
   page.add("Timetable for reader {for_visit.ticket} on {for_visit.day}", :heading)
-  add_arrivals(edit page, planned.deliveries.map(trip => Arrival.new(trip)))
+  arrivals = earlier.map(each => with_requests(each, planned.lines))
+    + planned.deliveries.map(trip => Arrival.new(trip))
+  add_arrivals(edit page, arrivals)
   add_refusals(edit page, planned.lines)
   page
+}
+
+// Adds what's now wanted from a box that was ordered earlier.
+fn with_requests(take ordered: Arrival, lines: [Line]) -> Arrival {
+  for line in lines {
+    if line.outcome is :ordered_earlier(source, _) and source.box == ordered.booking.box {
+      edit requests = if source.is_copy { ordered.copies } else { ordered.originals }
+      requests.push(line.entry.reference())
+    }
+  }
+
+  Arrival {
+    ..ordered,
+    originals: reference.merged(ordered.originals),
+    copies: reference.merged(ordered.copies),
+  }
 }
 
 fn add_arrivals(edit page: Paper, arrivals: [Arrival]) {

@@ -37,3 +37,22 @@ test "the timetable accounts for everything that was asked for" {
 
     """
 }
+
+test "the timetable includes the visit's earlier orders" {
+  first = plan.make(Catalog.sample(), sample_entries(["HO 45/8/1"]), today, [at(9, 45)])
+  earlier = first.deliveries.map(trip => Arrival.new(trip))
+  entries = sample_entries(["HO 45/8/2", "HO 45/12"])
+  second = plan.make(Catalog.sample(), entries, today, [at(13, 45)], earlier)
+  expect write(Visit { ticket: "R1", day: today }, second, earlier).text() == """
+    Timetable for reader R1 on 2027-01-06
+
+    09:45  1 box
+      Box 8, whole box
+        HO 45/8/1-2
+
+    13:45  1 box
+      Box 12, whole box
+        HO 45/12/1-3
+
+    """
+}

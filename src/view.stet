@@ -152,7 +152,7 @@ fn Screen.move_request(edit self, to: Size) {
 }
 
 fn request_row(request: Request, lines: [Line]) {
-  coming = lines.count(line => line.outcome is :assigned(_, _))
+  coming = lines.count(line => line.outcome is not :refused(_))
   ui.row(gap: 2, padding: (1, 0), () => {
     ui.label("{request}", width: :fill)
     if coming > 0 {
@@ -188,7 +188,7 @@ fn line_row(line: Line) {
     ui.label(if line.entry is :listed(document) { document.item.title } else { "" }, width: :fill)
     match line.outcome {
       :refused(reason) => ui.label("{reason}", style: bad)
-      :assigned(source, arrives) => {
+      :assigned(source, arrives) | :ordered_earlier(source, arrives) => {
         ui.label(if source.is_copy { "copy in {source.box}" } else { source.box })
         ui.label(schedule.clock(arrives), style: good)
       }
