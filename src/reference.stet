@@ -32,6 +32,13 @@ pub Request is Shown {
   }
 }
 
+pub Request is FromText {
+  fn read(text: Str) -> Request? {
+    [request] = (parse(text) catch _ { return none }) else return none
+    request
+  }
+}
+
 pub table Mistake | message: Str {
   bad_series      | "Start with a series, such as HO 45."
   bad_number      | "Files and items are whole numbers, such as 9, or ranges, such as 9-12."

@@ -1,0 +1,78 @@
+// Placed orders. Each is a folder, such as orders/2027-01-06/R1/2 for that reader's second of the
+// day.
+import error
+import file_trees
+import io
+import json { Json }
+import system
+import ./arrival { Arrival }
+import ./paper { Paper }
+import ./visit { Visit }
+
+// What a later order for the same visit has to know of this one.
+data Record { arrivals: List<Arrival> }
+Record is Json { is_saved = true }
+
+// All that has been ordered for one visit.
+pub data History { last_number: Int = 0, arrivals: List<Arrival> = [] }
+
+// `number` follows the last in the history that the order was planned around.
+pub data Order {
+  visit: Visit,
+  number: Int,
+  arrivals: List<Arrival>,
+  slips: Paper,
+  timetable: Paper,
+}
+
+pub data Unreadable { reason: Text }
+
+pub type NotPlaced = out_of_date | failed(reason: Text)
+
+fn folder_for(orders: Path, chosen: Visit) -> Path { "{orders}/{chosen.day}/{chosen.ticket}" }
+
+// A damaged order is an error, since leaving it out could fetch its boxes again.
+pub fn load(orders: Path, chosen: Visit) -> History {
+  folder = folder_for(orders, chosen)
+  names = io.list_names(folder) catch e {
+    if e.reason is :missing { return History {} }
+    fail Unreadable { reason: "{e}" }
+  }
+
+  var history = History {}
+  for name in names {
+    // Other names are unfinished saves, or notes that staff have left.
+    number = name.to_int() else continue
+    saved = io.read("{folder}/{name}/order.json") catch e { fail Unreadable { reason: "{e}" } }
+    record = json.decode<Record>(saved) catch e { fail Unreadable { reason: "order {name}: {e}" } }
+    history.arrivals.append(record.arrivals)
+    history.last_number = max(history.last_number, number)
+  }
+
+  history
+}
+
+// The order's folder appears whole or not at all, and never replaces another. So of two terminals
+// that planned around the same history, only one can place its order. Returns the folder.
+pub fn place(orders: Path, order: Order) -> Path {
+  parent = folder_for(orders, order.visit)
+
+  // A run that crashed may have left these unsynced, and each call only mends its deepest folder.
+  levels: List<Path> = [orders, "{orders}/{order.visit.day}", parent]
+  for level in levels {
+    io.make_folders(level) catch e { fail NotPlaced.failed("{e}") }
+  }
+
+  folder: Path = "{parent}/{order.number}"
+  options = system.TreeOptions { max_total_bytes: Size.largest(), mode: 0o666 }
+  file_trees.save_tree_with(folder, options, (edit tree) => {
+    tree.add_file("order.json", add => add(json.encode(Record { arrivals: order.arrivals })))
+    tree.add_file("slips.txt", add => add(order.slips.text()))
+    tree.add_file("timetable.txt", add => add(order.timetable.text()))
+  }) catch e {
+    if e is error.Error { code: "exists", .. } { fail NotPlaced.out_of_date }
+    fail NotPlaced.failed("{e}")
+  }
+
+  folder
+}

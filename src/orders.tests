@@ -1,0 +1,66 @@
+import sim
+import system { FakeDisk }
+import unix { FakeProcess }
+import ./fixtures { at, today }
+import ./reference
+import ./schedule { Booking }
+
+with Fs, Disk, FileInfo, FileControl = FakeDisk.new(), Process = FakeProcess.new()
+
+const reader = Visit { ticket: "R1", day: today }
+
+fn order_for(box: Str, number: Int) -> Order {
+  arrival = Arrival {
+    booking: Booking { box, arrives: at(9, 45) },
+    is_whole: false,
+    originals: reference.parse("HO 45/9/1-6,8"),
+    copies: [],
+  }
+
+  var slips = Paper {}
+  slips.add("Fetch {box}")
+  Order { visit: reader, number, arrivals: [arrival], slips, timetable: Paper {} }
+}
+
+test "a visit's orders are read back, and no other visit's" {
+  expect load("orders", reader) == History {}
+  for number in 1..=10 { _ = place("orders", order_for("Box {number}", number)) }
+
+  history = load("orders", reader)
+  expect history.last_number == 10 and history.arrivals.size == 10
+  expect history.arrivals.has(order_for("Box 9", 9).arrivals[0])
+  expect io.read_text("orders/2027-01-06/R1/9/slips.txt") == "Fetch Box 9\n"
+  expect load("orders", Visit { ..reader, ticket: "R2" }) == History {}
+  expect load("orders", Visit { ..reader, day: today.with_day(7) }) == History {}
+}
+
+test "an order that didn't know of another is refused" {
+  _ = place("orders", order_for("Box 1", 1))
+  expect place("orders", order_for("Box 2", 1)) fails :out_of_date
+  expect load("orders", reader).arrivals == order_for("Box 1", 1).arrivals
+}
+
+test "a damaged order isn't passed over" {
+  folder = place("orders", order_for("Box 1", 1))
+  io.save("{folder}/order.json", "\{")
+  expect load("orders", reader) fails Unreadable { .. }
+  io.remove("{folder}/order.json")
+  expect load("orders", reader) fails Unreadable { .. }
+}
+
+test "whatever fails, an order is saved whole or not at all" {
+  var is_placed = false
+  simulate(() => {
+    is_placed = sim.with_crashes(() => {
+      _ = place("orders", order_for("Box 1", 1)) catch _ { return false }
+      true
+    })
+  })
+
+  Disk.restart(Sim.below(9))
+  history = load("orders", reader)
+  if is_placed or history != History {} {
+    expect history == History { last_number: 1, arrivals: order_for("Box 1", 1).arrivals }
+    expect io.read_text("orders/2027-01-06/R1/1/slips.txt") == "Fetch Box 1\n"
+  }
+}
