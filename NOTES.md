@@ -28,3 +28,7 @@ SPEC.md is a short brief. These are the readings that were chosen, for the owner
 - Numbers in a range that the catalog lacks are refused as one range, and count as one refusal.
 - If an earlier order brings a box whole, more items from it need no slip. If it's an extract, more
   items from it are refused, and the reader is told to ask staff.
+- A ticket is letters and digits, in any case. It isn't checked against a list of readers.
+- If a round closes, or another terminal orders for the same visit, while a reader is confirming,
+  nothing is placed until they confirm the new plan.
+- A visit whose saved orders can't be read can't order more until staff mend them.

@@ -1,8 +1,10 @@
 // The order form's state, and what a reader can do to it. This module knows nothing of the screen.
 import time { Date, TimeOfDay }
 import zone { LocalTime }
+import ./arrival { Arrival }
 import ./catalog { Catalog }
 import ./expand { Entry }
+import ./orders { History, Order }
 import ./paper { Paper }
 import ./plan { Line, Plan }
 import ./reference { Request }
@@ -17,6 +19,7 @@ pub type App {
   pub readonly now: LocalTime,
   // A reader can try the form before giving a ticket.
   pub readonly visit: Visit? = none,
+  pub readonly history: Frozen<History> = Frozen.of(History {}),
   pub readonly requests: List<Request> = [],
   pub readonly plan: Frozen<Plan> = Frozen.of(Plan {}),
   pub readonly slips: Frozen<Paper> = Frozen.of(Paper {}),
@@ -31,15 +34,18 @@ pub fn App.new(take archive: Catalog, now: LocalTime) -> App {
 
 pub fn App.day(self) -> Date { @visit?.day else @now.date }
 
-// Plans again if a round has closed.
-pub fn App.set_time(edit self, now: LocalTime) {
+// Plans again, and returns true, if a round has closed.
+pub fn App.set_time(edit self, now: LocalTime) -> Bool {
   before = (@day(), @open_rounds())
   @now = now
-  if (@day(), @open_rounds()) != before { @update() }
+  has_changed = (@day(), @open_rounds()) != before
+  if has_changed { @update() }
+  has_changed
 }
 
-pub fn App.set_visit(edit self, take chosen: Visit) {
+pub fn App.set_visit(edit self, take chosen: Visit, take history: History) {
   @visit = chosen
+  @history = Frozen.of(history)
   @update()
 }
 
@@ -75,6 +81,19 @@ pub fn App.lines_of(self, index: Size) -> [Line] {
   @plan.lines[@line_starts[index]..@line_starts[index + 1]]
 }
 
+// The order that the form amounts to, if it has a ticket and anything to fetch.
+pub fn App.order(self) -> Order? {
+  if @plan.deliveries.is_empty() { return none }
+
+  Order {
+    visit: try @visit,
+    number: @history.last_number + 1,
+    arrivals: @plan.deliveries.map(trip => Arrival.new(trip)),
+    slips: @slips.value,
+    timetable: @timetable.value,
+  }
+}
+
 fn App.open_rounds(self) -> List<TimeOfDay> { schedule.open_rounds(@catalog.rounds, @day(), @now) }
 
 fn App.update(edit self) {
@@ -85,9 +104,9 @@ fn App.update(edit self) {
     @line_starts.push(entries.size)
   }
 
-  @plan = Frozen.of(plan.make(@catalog, entries, @day(), @open_rounds()))
+  @plan = Frozen.of(plan.make(@catalog, entries, @day(), @open_rounds(), @history.arrivals))
   if @visit is some(chosen) {
     @slips = Frozen.of(slips.write(chosen, @plan.deliveries))
-    @timetable = Frozen.of(timetable.write(chosen, @plan))
+    @timetable = Frozen.of(timetable.write(chosen, @plan, @history.arrivals))
   }
 }

@@ -15,9 +15,10 @@ import ./view { Screen }
 // Orders documents for a visit to the reading room.
 data Options {
   catalog: cli.File?,  // the archive's catalog, in JSON. Without one, a small sample is used
+  orders: cli.File?,   // the folder that orders are saved in. The default is ./orders
 }
 
-Options is cli.Cli { catalog as "CATALOG" }
+Options is cli.Cli { catalog as "CATALOG", orders as "--orders FOLDER" }
 
 // How long the program has to finish after a signal such as SIGTERM.
 const time_to_stop = 5s
@@ -47,7 +48,8 @@ fn main() -> u8 {
   }
 
   local_zone = zone.local(system.time_zone()) catch e { return io.report(1, "slips: {e}") }
-  var form = Screen.new(App.new(archive, local_zone.to_local(Clock.now())))
+  orders_folder: Path = options.orders?.path() else "orders"
+  var form = Screen.new(App.new(archive, local_zone.to_local(Clock.now())), orders_folder)
   ending = run_on_screen(edit form, local_zone) catch e {
     return io.report(1, "slips: can't use the terminal: {e}")
   }

@@ -5,6 +5,7 @@ import extra/term_ui as ui
 import extra/tui { Style }
 import ./app { App }
 import ./browser { Browser }
+import ./orders
 import ./paper { Emphasis, Paper }
 import ./plan { Line }
 import ./reference { Request }
@@ -16,6 +17,7 @@ const good = Style { color: :green }
 const bad = Style { color: :red }
 
 const max_request_rows = 6
+const dialog_width: ui.Length = :fixed(66)
 const reference_columns = 14
 
 table Page  | title: Str       | key: Char {
@@ -32,10 +34,11 @@ table style_of(emphasis: Emphasis) -> Style {
   :faint   => muted
 }
 
-type Dialog = visit | add
+type Dialog = visit | add | place | quit | notice(title: Text, message: Text)
 
 pub type Screen {
   pub readonly app: App,
+  orders_folder: Path,
   page: Page = :order,
   selected_request: Size = 0,
   browser: Browser = Browser.new(),
@@ -47,8 +50,8 @@ pub type Screen {
   problem: Text = "",
 }
 
-pub fn Screen.new(take app: App) -> Screen {
-  var screen = Screen { app }
+pub fn Screen.new(take app: App, take orders_folder: Path) -> Screen {
+  var screen = Screen { app, orders_folder }
   screen.open_visit_dialog()
   screen
 }
@@ -56,7 +59,7 @@ pub fn Screen.new(take app: App) -> Screen {
 // This runs again after every key or timer, so change the state only inside a handler, such as
 // `if ui.is_pressed(…)` or `if ui.every(…)`.
 pub fn Screen.show(edit self, now: LocalTime) {
-  if ui.every("clock", 1s) { @app.set_time(now) }
+  if ui.every("clock", 1s) { @keep_time(now) }
 
   @header()
   @page_tabs()
@@ -68,14 +71,28 @@ pub fn Screen.show(edit self, now: LocalTime) {
   }
 
   if ui.is_pressed(:char('a'), help: "add") { @open(:add) }
+  if ui.is_pressed(:char('p'), help: "place order") { @ask_to_place() }
   if ui.is_pressed(:char('v'), help: "visit") { @open_visit_dialog() }
-  if ui.is_pressed(:char('q'), help: "quit") { ui.quit() }
+  if ui.is_pressed(:char('q'), help: "quit") {
+    if @app.plan.deliveries.is_empty() { ui.quit() } else { @open(:quit) }
+  }
+
   ui.key_help()
 
   match @dialog {
     none => {}
     some(:visit) => @visit_dialog()
     some(:add) => @add_dialog()
+    some(:place) => @place_dialog(now)
+    some(:quit) => @quit_dialog()
+    some(:notice(title, message)) => @notice_dialog(title, message)
+  }
+}
+
+// A reader never confirms an order that has changed since they asked to place it.
+fn Screen.keep_time(edit self, now: LocalTime) {
+  if @app.set_time(now) and @dialog is some(:place) {
+    @open(:notice("Not placed", "A round has just closed. Check the new times, and press p again."))
   }
 }
 
@@ -114,7 +131,7 @@ fn Screen.paper_page(self, sheet: Paper) {
     return empty_page("Press v to give your reader's ticket first.")
   }
 
-  if sheet.rows.is_empty() { return empty_page("There's nothing to fetch.") }
+  if sheet.rows.is_empty() { return empty_page("There's nothing new to fetch.") }
 
   ui.panel("", padding: (1, 0), () => {
     ui.scroll_list(@page.name, sheet.rows.size, index => {
@@ -242,7 +259,7 @@ fn Screen.open_visit_dialog(edit self) {
 }
 
 fn Screen.visit_dialog(edit self) {
-  ui.dialog("visit", "Your visit", width: :fixed(60), gap: 1, () => {
+  ui.dialog("visit", "Your visit", width: dialog_width, gap: 1, () => {
     if field("Reader's ticket", edit @typed_ticket) { ui.focus("Date of visit") }
     if field("Date of visit", edit @typed_day) { @accept_visit() }
     @dialog_footer("Enter continue  Tab other field  Esc cancel")
@@ -267,12 +284,17 @@ fn Screen.accept_visit(edit self) {
     return
   }
 
-  @app.set_visit(chosen)
+  history = orders.load(@orders_folder, chosen) catch e {
+    @problem = "Your earlier orders can't be read, so please ask staff: {e.reason}"
+    return
+  }
+
+  @app.set_visit(chosen, history)
   @dialog = none
 }
 
 fn Screen.add_dialog(edit self) {
-  ui.dialog("add", "Add a reference", width: :fixed(60), gap: 1, () => {
+  ui.dialog("add", "Add a reference", width: dialog_width, gap: 1, () => {
     ui.text(
       "Type series/file/items, as in HO 45/9/3-10,12. Stop early for whole files, as in HO 45/9-11, or for a whole series."
     )
@@ -292,4 +314,78 @@ fn Screen.add_typed_reference(edit self) {
   @page = :order
   @typed_reference.clear()
   @dialog = none
+}
+
+fn Screen.ask_to_place(edit self) {
+  if @app.visit is none { return @open_visit_dialog() }
+  if @app.plan.deliveries.is_empty() {
+    return @open(:notice("Not placed", "There's nothing new to fetch."))
+  }
+
+  @open(:place)
+}
+
+fn Screen.place_dialog(edit self, now: LocalTime) {
+  ui.dialog("place", "Place this order?", width: dialog_width, gap: 1, () => {
+    for round in @app.plan.deliveries.chunks_by(trip => trip.arrives) {
+      ui.text("{schedule.clock(round[0].arrives)}  {round.map(trip => copy trip.box).join(", ")}")
+    }
+
+    refused = @app.plan.lines.count(line => line.outcome is :refused(_))
+    if refused > 0 {
+      ui.text("{refused} refused. The timetable says why.", style: bad)
+    }
+
+    ui.text("An order can be added to later, but not withdrawn.")
+    @dialog_footer("y place it  Esc go back")
+    if ui.is_pressed(:char('y')) {
+      @keep_time(now)
+      if @dialog is some(:place) { @place_order() }
+    }
+  })
+}
+
+fn Screen.place_order(edit self) {
+  order = @app.order() else panic("the dialog opens only if there's an order")
+  @open(save(@orders_folder, order))
+
+  // Even a save that failed may have gone through, so the folder has the last word.
+  history = orders.load(@orders_folder, order.visit) catch e {
+    // The form may now be out of date, but `orders.place` would refuse it.
+    return @open(:notice("Please ask staff", "Your orders can't be read back: {e.reason}"))
+  }
+
+  @app.set_visit(order.visit, history)
+  if history.last_number >= order.number { @page = :timetable }
+}
+
+// Returns what to tell the reader.
+fn save(orders_folder: Path, order: orders.Order) -> Dialog {
+  folder = orders.place(orders_folder, order) catch e {
+    return match e {
+      :out_of_date => :notice(
+        "Not placed",
+        "Another order has been placed for this visit. Check the form, and press p again.",
+      )
+      :failed(reason) => :notice("Please ask staff", "The order couldn't be saved safely: {reason}")
+    }
+  }
+
+  :notice("Order placed", "The porters' slips and your timetable are in {folder.display()}")
+}
+
+fn Screen.quit_dialog(edit self) {
+  ui.dialog("quit", "Leave without ordering?", width: dialog_width, gap: 1, () => {
+    ui.text("The order hasn't been placed, so these boxes won't be fetched.")
+    @dialog_footer("y leave  Esc go back")
+    if ui.is_pressed(:char('y')) { ui.quit() }
+  })
+}
+
+fn Screen.notice_dialog(edit self, title: Str, message: Str) {
+  ui.dialog("notice", title, width: dialog_width, gap: 1, () => {
+    ui.text(message)
+    @dialog_footer("Enter continue")
+    if ui.is_pressed(:enter) { @dialog = none }
+  })
 }

@@ -1,6 +1,11 @@
 // A Session runs the view with no terminal.
+import io
+import system { FakeDisk }
+import unix { FakeProcess }
 import ./catalog { Catalog }
 import ./fixtures { today_at }
+
+with Fs, Disk, FileInfo, FileControl = FakeDisk.new(), Process = FakeProcess.new()
 
 const down = "\x1b[B"
 
@@ -9,7 +14,7 @@ type Desk { screen: Screen, session: ui.Session, now: LocalTime }
 fn Desk.at_start() -> Desk {
   now = today_at(8, 0)
   Desk {
-    screen: Screen.new(App.new(Catalog.sample(), now)),
+    screen: Screen.new(App.new(Catalog.sample(), now), "orders"),
     session: ui.Session.new((80, 24)),
     now,
   }
@@ -106,7 +111,7 @@ test "a digit or an arrow turns to another page" {
   expect desk.press("aHO 45/10\r2").contains("Box 11, these items only")
   expect desk.press("3").contains("DO NOT ISSUE THE BOX")
   expect desk.press("\x1b[C\x1b[C").contains("3 items coming")
-  expect desk.press("d\x1b[D\x1b[D").contains("There's nothing to fetch")
+  expect desk.press("d\x1b[D\x1b[D").contains("There's nothing new to fetch")
 }
 
 test "requests can be ticked off in the catalog" {
@@ -128,4 +133,66 @@ test "the catalog says which items are fragile" {
   screen = desk.press("4\r\r")
   expect row_with(screen, "Master's log").ends_with("fragile, so a copy is issued")
   expect row_with(screen, "Muster book").ends_with("fragile, and has no copy")
+}
+
+// Returns the first row of each slip in one of R1's orders.
+fn saved_slips(number: Int) -> List<Text> {
+  text = io.read_text("orders/2027-01-06/R1/{number}/slips.txt")
+  text.lines().filter(line => line.contains("Shelf")).map(line => "{line}")
+}
+
+test "an order is placed once, and can be added to from another terminal" {
+  var desk = Desk.new()
+  expect desk.press("aHO 45/8/1\rp").contains("09:45  Box 8")
+  expect desk.press("y").contains("Order placed")
+  expect desk.press("\rp").contains("nothing new to fetch")
+
+  var later = Desk.new()
+  expect later.press("2").contains("Box 8, whole box")
+  expect later.press("aHO 45/8,12\rpy").contains("Order placed")
+  expect saved_slips(1) == ["09:45 round  Shelf A-9-2  Box 8"]
+  expect saved_slips(2) == ["09:45 round  Shelf A-10-2  Box 12"]
+}
+
+test "a form that has missed another order is planned again" {
+  var first = Desk.new(), second = Desk.new()
+  _ = second.press("aHO 45/8,12\rp")
+  expect first.press("aHO 45/8\rpy").contains("Order placed")
+  expect second.press("y").contains("Another order has been placed")
+  expect second.press("\rpy").contains("Order placed")
+  expect saved_slips(2) == ["09:45 round  Shelf A-10-2  Box 12"]
+}
+
+test "an order isn't placed for a round that closed while the reader was deciding" {
+  var desk = Desk.new()
+  _ = desk.press("aHO 45/8\rp")
+  desk.now = today_at(9, 0)
+  expect desk.press("y").contains("A round has just closed") and not io.exists("orders")
+
+  _ = desk.press("\rpy")
+  expect saved_slips(1) == ["11:15 round  Shelf A-9-2  Box 8"]
+}
+
+test "an order that can't be saved stays on the form" {
+  var desk = Desk.new()
+  Fs.free_bytes = 0
+  expect desk.press("aHO 45/8\rpy").contains("couldn't be saved")
+  Fs.free_bytes = 1 << 20
+  expect desk.press("\rpy").contains("Order placed")
+}
+
+test "a visit whose orders can't be read can't order more" {
+  io.make_folders("orders/2027-01-06/R1/1")
+  var desk = Desk.at_start()
+  expect desk.press("r1\r\r").contains("can't be read")
+  _ = desk.press("\x1b")
+  expect desk.press("aHO 45/8\rp").contains("Your visit")
+}
+
+test "leaving asks first if an order would be lost" {
+  var desk = Desk.new()
+  expect desk.press("aHO 45/8\rq").contains("Leave without ordering?")
+    and not desk.session.has_quit()
+  _ = desk.press("y")
+  expect desk.session.has_quit() and not io.exists("orders")
 }
