@@ -1,0 +1,152 @@
+// The dialogs, which take every key while they're open.
+part of view
+
+fn Screen.open(edit self, dialog: Dialog) {
+  @dialog = dialog
+  @problem.clear()
+}
+
+// The last rows of a dialog, which say what's wrong and which keys work.
+fn Screen.dialog_footer(edit self, keys: Str) {
+  if not @problem.is_empty() { ui.text(@problem, style: bad) }
+  ui.label(keys, style: muted)
+  if ui.is_pressed(:escape) { @dialog = none }
+}
+
+fn Screen.open_visit_dialog(edit self) {
+  @typed_ticket = if @app.visit is some(chosen) { chosen.ticket } else { "" }
+  @typed_day = "{@app.day()}"
+  @open(:visit)
+}
+
+fn Screen.visit_dialog(edit self) {
+  ui.dialog("visit", "Your visit", width: dialog_width, gap: 1, () => {
+    if field("Reader's ticket", edit @typed_ticket) { ui.focus("Date of visit") }
+    if field("Date of visit", edit @typed_day) { @accept_visit() }
+    @dialog_footer("Enter continue  Tab other field  Esc cancel")
+  })
+}
+
+// An input with a title beside it. Returns true when Enter is pressed.
+fn field(title: Str, edit value: Text) -> Bool {
+  var is_entered = false
+  ui.row(() => {
+    ui.label(title, width: :fixed(17))
+    is_entered = ui.text_input(title, edit value)
+  })
+
+  is_entered
+}
+
+fn Screen.accept_visit(edit self) {
+  chosen = visit.parse(@typed_ticket, @typed_day, @app.now.date) catch mistake {
+    @problem = mistake.message
+    if mistake is :bad_ticket { ui.focus("Reader's ticket") }
+    return
+  }
+
+  history = orders.load(@orders_folder, chosen) catch e {
+    @problem = "Your earlier orders can't be read, so please ask staff: {e.reason}"
+    return
+  }
+
+  @app.set_visit(chosen, history)
+  @dialog = none
+}
+
+fn Screen.add_dialog(edit self) {
+  ui.dialog("add", "Add a reference", width: dialog_width, gap: 1, () => {
+    ui.text(
+      "Type series/file/items, as in HO 45/9/3-10,12. Stop early for whole files, as in HO 45/9-11, or for a whole series."
+    )
+    if ui.text_input("reference", edit @typed_reference) { @add_typed_reference() }
+    @dialog_footer("Enter add  Esc cancel")
+  })
+}
+
+fn Screen.add_typed_reference(edit self) {
+  requests = reference.parse(@typed_reference) catch mistake {
+    @problem = mistake.message
+    return
+  }
+
+  @app.add(requests)
+  @selected_request = @app.requests.find(requests[0]) else panic("it has just been added")
+  @page = :order
+  @typed_reference.clear()
+  @dialog = none
+}
+
+fn Screen.ask_to_place(edit self) {
+  if @app.visit is none { return @open_visit_dialog() }
+  if @app.plan.deliveries.is_empty() {
+    return @open(:notice("Not placed", "There's nothing new to fetch."))
+  }
+
+  @open(:place)
+}
+
+fn Screen.place_dialog(edit self, now: LocalTime) {
+  ui.dialog("place", "Place this order?", width: dialog_width, gap: 1, () => {
+    for round in @app.plan.deliveries.chunks_by(trip => trip.arrives) {
+      ui.text("{schedule.clock(round[0].arrives)}  {round.map(trip => copy trip.box).join(", ")}")
+    }
+
+    refused = @app.plan.lines.count(line => line.outcome is :refused(_))
+    if refused > 0 {
+      ui.text("{refused} refused. The timetable says why.", style: bad)
+    }
+
+    ui.text("An order can be added to later, but not withdrawn.")
+    @dialog_footer("y place it  Esc go back")
+    if ui.is_pressed(:char('y')) {
+      @keep_time(now)
+      if @dialog is some(:place) { @place_order() }
+    }
+  })
+}
+
+fn Screen.place_order(edit self) {
+  order = @app.order() else panic("the dialog opens only if there's an order")
+  @open(save(@orders_folder, order))
+
+  // Even a save that failed may have gone through, so the folder has the last word.
+  history = orders.load(@orders_folder, order.visit) catch e {
+    // The form may now be out of date, but `orders.place` would refuse it.
+    return @open(:notice("Please ask staff", "Your orders can't be read back: {e.reason}"))
+  }
+
+  @app.set_visit(order.visit, history)
+  if history.last_number >= order.number { @page = :timetable }
+}
+
+// Returns what to tell the reader.
+fn save(orders_folder: Path, order: orders.Order) -> Dialog {
+  folder = orders.place(orders_folder, order) catch e {
+    return match e {
+      :out_of_date => :notice(
+        "Not placed",
+        "Another order has been placed for this visit. Check the form, and press p again.",
+      )
+      :failed(reason) => :notice("Please ask staff", "The order couldn't be saved safely: {reason}")
+    }
+  }
+
+  :notice("Order placed", "The porters' slips and your timetable are in {folder.display()}")
+}
+
+fn Screen.quit_dialog(edit self) {
+  ui.dialog("quit", "Leave without ordering?", width: dialog_width, gap: 1, () => {
+    ui.text("The order hasn't been placed, so these boxes won't be fetched.")
+    @dialog_footer("y leave  Esc go back")
+    if ui.is_pressed(:char('y')) { ui.quit() }
+  })
+}
+
+fn Screen.notice_dialog(edit self, title: Str, message: Str) {
+  ui.dialog("notice", title, width: dialog_width, gap: 1, () => {
+    ui.text(message)
+    @dialog_footer("Enter continue")
+    if ui.is_pressed(:enter) { @dialog = none }
+  })
+}
