@@ -31,7 +31,8 @@ fn Screen.visit_dialog(edit self) {
 fn field(title: Str, edit value: Text) -> Bool {
   var is_entered = false
   ui.row(() => {
-    ui.label(title, width: :fixed(17))
+    ui.label(title, width: :fixed(16))
+    ui.label("> ", style: muted)
     is_entered = ui.text_input(title, edit value)
   })
 
@@ -59,7 +60,7 @@ fn Screen.add_dialog(edit self) {
     ui.text(
       "Type series/file/items, as in HO 45/9/3-10,12. Stop early for whole files, as in HO 45/9-11, or for a whole series."
     )
-    if ui.text_input("reference", edit @typed_reference) { @add_typed_reference() }
+    if field("Reference", edit @typed_reference) { @add_typed_reference() }
     @dialog_footer("Enter add  Esc cancel")
   })
 }
@@ -88,9 +89,11 @@ fn Screen.ask_to_place(edit self) {
 
 fn Screen.place_dialog(edit self, now: LocalTime) {
   ui.dialog("place", "Place this order?", width: dialog_width, gap: 1, () => {
-    for round in @app.plan.deliveries.chunks_by(trip => trip.arrives) {
-      ui.text("{schedule.clock(round[0].arrives)}  {round.map(trip => copy trip.box).join(", ")}")
-    }
+    ui.column(() => {
+      for round in @app.plan.deliveries.chunks_by(trip => trip.arrives) {
+        ui.text("{schedule.clock(round[0].arrives)}  {round.map(trip => copy trip.box).join(", ")}")
+      }
+    })
 
     refused = @app.plan.lines.count(line => line.outcome is :refused(_))
     if refused > 0 {

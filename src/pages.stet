@@ -34,7 +34,7 @@ fn Screen.order_page(edit self) {
   })
 
   selected = @selected_request
-  lines_panel(@app.requests[selected], @app.lines_of(selected))
+  @lines_panel(@app.requests[selected], @app.lines_of(selected))
   if ui.is_pressed(:char('d'), help: "delete") { @app.remove(selected) }
   if ui.is_pressed(:char('+'), help: "sooner") and selected > 0 { @move_request(selected - 1) }
   if ui.is_pressed(:char('-'), help: "later") and selected + 1 < count {
@@ -60,12 +60,13 @@ fn request_row(request: Request, lines: [Line]) {
 }
 
 // The focus stays on the list of requests, so it's Page Up and Page Down that scroll these.
-fn lines_panel(request: Request, lines: [Line]) {
+fn Screen.lines_panel(self, request: Request, lines: [Line]) {
   name = "lines of {request}"
   ui.panel("{request}", padding: (1, 0), () => {
     ui.scroll_list(name, lines.size, takes_focus: false, index => line_row(lines[index]))
   })
 
+  if @dialog is not none { return }
   ui.intercept_keys(event => {
     (first, end) = ui.visible_items(name)
     match event {
@@ -115,6 +116,6 @@ fn catalog_row(row: browser.Row, is_on_form: Bool) {
     ui.label(if is_on_form { "[x]" } else { "[ ]" })
     ui.label(unicode.pad_end("{row.request}", reference_columns))
     ui.label(row.title, width: :fill)
-    ui.label(row.note, style: Style { color: :yellow })
+    ui.label(row.note, style: caution)
   })
 }

@@ -1,9 +1,8 @@
 // What the screen shows, and what each key does.
-import unicode
-import zone { LocalTime }
-
 part pages, dialogs
 
+import unicode
+import zone { LocalTime }
 import extra/term_ui as ui
 import extra/tui { Style }
 import ./app { App }
@@ -17,6 +16,7 @@ import ./visit
 
 const muted = Style { dim: true }
 const good = Style { color: :green }
+const caution = Style { color: :yellow }
 const bad = Style { color: :red }
 
 const max_request_rows = 6
@@ -108,17 +108,23 @@ fn Screen.header(self) {
 }
 
 fn Screen.page_tabs(edit self) {
-  ui.row(
-    gap: 1,
-    () => for page in Page.all {
+  ui.row(gap: 1, () => {
+    for page in Page.all {
       ui.row(() => {
         ui.label(" {page.key} {page.title} ", style: Style { reverse: page == @page })
         if ui.is_clicked() { @page = page }
       })
 
       if ui.is_pressed(:char(page.key)) { @page = page }
-    },
-  )
+    }
+
+    // The timetable looks the same before and after the order is placed.
+    waiting = @app.plan.deliveries.size
+    ui.spacer()
+    if waiting > 0 {
+      ui.label("{waiting.with_noun("box", "boxes")} not ordered yet ", style: caution)
+    }
+  })
 
   count = Page.all.size
   if ui.is_pressed(:right) { @page = Page.all[(Int(@page) + 1) % count] }

@@ -196,3 +196,20 @@ test "leaving asks first if an order would be lost" {
   _ = desk.press("y")
   expect desk.session.has_quit() and not io.exists("orders")
 }
+
+test "the screen says when boxes haven't been ordered yet" {
+  var desk = Desk.new()
+  expect desk.press("aHO 45/8,12\r2").contains("2 boxes not ordered yet")
+  expect not desk.press("py\r").contains("not ordered yet")
+}
+
+test "no run of keys breaks the form, however small the screen" (choices: List<u8>, is_tiny: Bool) {
+  var desk = Desk.new()
+  if is_tiny { desk.session.resize((12, 4)) }
+  _ = desk.press("aHO 45/8-12,9\r")
+  for choice in choices.first_items(40) {
+    events = desk.session.active_events()
+    desk.session.send_event(events[choice % events.size])
+    _ = desk.press("")
+  }
+}
