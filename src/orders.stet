@@ -9,6 +9,9 @@ import ./arrival { Arrival }
 import ./paper { Paper }
 import ./visit { Visit }
 
+// How long to wait for another terminal that's saving an order for the same visit.
+const time_to_wait = 30s
+
 // What a later order for the same visit has to know of this one.
 data Record { arrivals: List<Arrival> }
 Record is Json { is_saved = true }
@@ -62,6 +65,9 @@ pub fn place(orders: Path, order: Order) -> Path {
   for level in levels {
     io.make_folders(level) catch e { fail NotPlaced.failed("{e}") }
   }
+
+  // Without this, a save that overlaps another fails as busy, before the other can be read back.
+  _turn = io.lock("{parent}/", wait: time_to_wait) catch e { fail NotPlaced.failed("{e}") }
 
   folder: Path = "{parent}/{order.number}"
   options = system.TreeOptions { max_total_bytes: Size.largest(), mode: 0o666 }

@@ -1,5 +1,6 @@
 import sim
 import system { FakeDisk }
+import tasks
 import unix { FakeProcess }
 import ./fixtures { at, today }
 import ./reference
@@ -63,4 +64,14 @@ test "whatever fails, an order is saved whole or not at all" {
     expect history == History { last_number: 1, arrivals: order_for("Box 1", 1).arrivals }
     expect io.read_text("orders/2027-01-06/R1/1/slips.txt") == "Fetch Box 1\n"
   }
+}
+
+test "of several orders at the same moment, one is placed and the rest are out of date" {
+  results = tasks.map_index(3, index => {
+    _ = place("orders", order_for("Box {index}", 1)) catch e { return "{e}" }
+    "placed"
+  })
+
+  expect results.sorted() == ["out_of_date", "out_of_date", "placed"]
+  expect load("orders", reader).arrivals.size == 1
 }
