@@ -1,40 +1,31 @@
-// Types into the built program, PROGRAM, on a terminal of its own, and checks what it draws.
-//
-// Keep this to starting, a key or two and quitting. Test whole screens with a ui.Session.
-import exec
-import net
-import settings
-import tasks
-import extra/tui
+// Two terminals place an order for the same box and the same visit at once. One slip is written.
+import io
+import ./driver { Desk }
 
-// Plays the program's output on `screen`, which is a terminal emulator, until that shows `text`.
-fn wait_for(terminal: net.Conn, edit screen: tui.Pane, text: Str) {
-  while not screen.frame(0).text().contains(text) {
-    output = tasks.limit_waits(10s, () => terminal.next()) catch _ { none }
-    _ = screen.push(output else panic("it didn't show {text}, but {screen.frame(0).text()}"))
-  }
-}
+const sample: [u8] = embed "../sample/catalog.json"
 
 fn main() {
-  program = settings.program("PROGRAM") else panic("PROGRAM isn't set")
-  options = exec.Start {
-    input: :terminal,
-    output: :terminal,
-    rows: 24,
-    columns: 80,
-    input_permit: exec.any_input(),
+  io.save("catalog.json", sample)
+  var desks = [Desk.start(), Desk.start()]
+  for edit desk in desks {
+    desk.press("aho45/9/9-10\rp")
+    desk.wait_for("Place this order?")
   }
 
-  // To pass arguments, write "{program} ARG" in place of `program`.
-  :started(child) = exec.start(program, options) else panic("it didn't start")
-  terminal = Exec.stream(child, :input) else panic("it has no terminal")
-  var screen = tui.Pane.new(80, 24, 0)
-  wait_for(terminal, edit screen, "Your visit")
-  terminal.add("r1\r\raho45/9/9-10\r".bytes)
-  wait_for(terminal, edit screen, "HO 45/9/9-10")
-  terminal.add("q".bytes)
+  for edit desk in desks { desk.press("y") }
+  for edit desk in desks { desk.wait_for("Enter continue") }
+  if desks.count(desk => desk.shows("Order placed")) != 1 { panic("exactly one should be placed") }
 
-  // Read to the end, since it can't end while the terminal's buffer is full.
-  while tasks.limit_waits(10s, () => terminal.next()) is not none {}
-  if not exec.wait_for_end(child) is :exited(0) { panic("it didn't end cleanly") }
+  if not desks.any(desk => desk.shows("Another order has been placed")) {
+    panic("the other should be told why: {desks.map(desk => desk.text()).join("\n")}")
+  }
+
+  for edit desk in desks {
+    desk.press("\r")
+    desk.quit()
+  }
+
+  if io.list_names("orders/2900-01-01/R1") != ["1"] { panic("there should be one order") }
+  slips = io.read_text("orders/2900-01-01/R1/1/slips.txt")
+  if not slips.starts_with("09:45 round  Shelf A-9-10  Box 10\n") { panic("the slips are {slips}") }
 }

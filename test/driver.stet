@@ -1,0 +1,52 @@
+// Runs the built program, PROGRAM, on a terminal of its own.
+import exec
+import net
+import settings
+import tasks
+import extra/tui
+
+const patience = 60s
+
+// `screen` is a terminal emulator, on which the program's output is played.
+pub type Desk { child: exec.Child, terminal: net.ConnId, screen: tui.Pane }
+
+// Starts the program on catalog.json, and gives a ticket and a day that's far off.
+pub fn Desk.start() -> Desk {
+  program = settings.program("PROGRAM") else panic("PROGRAM isn't set")
+  options = exec.Start {
+    input: :terminal,
+    output: :terminal,
+    rows: 24,
+    columns: 80,
+    input_permit: exec.any_input(),
+  }
+
+  :started(child) = exec.start("{program} catalog.json", options) else panic("it didn't start")
+  terminal = Exec.stream(child, :input) else panic("it has no terminal")
+  var desk = Desk { child, terminal, screen: tui.Pane.new(80, 24, 0) }
+  desk.wait_for("Your visit")
+  desk.press("r1\r\x152900-01-01\r")
+  desk.wait_for("Reader R1, visiting on 2900-01-01")
+  desk
+}
+
+pub fn Desk.press(edit self, keys: Str) { @terminal.add(keys.bytes) }
+
+pub fn Desk.text(self) -> Text { @screen.frame(0).text() }
+
+pub fn Desk.shows(self, text: Str) -> Bool { @text().contains(text) }
+
+pub fn Desk.wait_for(edit self, text: Str) {
+  while not @shows(text) {
+    output = tasks.limit_waits(patience, () => @terminal.next()) catch _ { none }
+    _ = @screen.push(output else panic("it didn't show {text}, but {@text()}"))
+  }
+}
+
+pub fn Desk.quit(edit self) {
+  @press("q")
+
+  // Read to the end, since it can't end while the terminal's buffer is full.
+  while tasks.limit_waits(patience, () => @terminal.next()) is not none {}
+  if not exec.wait_for_end(@child) is :exited(0) { panic("it didn't end cleanly") }
+}
