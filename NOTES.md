@@ -32,3 +32,5 @@ SPEC.md is a short brief. These are the readings that were chosen, for the owner
 - If a round closes, or another terminal orders for the same visit, while a reader is confirming,
   nothing is placed until they confirm the new plan.
 - A visit whose saved orders can't be read can't order more until staff mend them.
+- Any day from today on can be visited. The program knows nothing of weekends or holidays.
+- A placed order can't be withdrawn, and a form that hasn't been placed isn't saved.
