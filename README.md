@@ -62,5 +62,6 @@ These hold for the plan that the form makes, whatever the catalog, the items and
   proved: that dividing a range into items and gaps passes over no number.
 - That boxes take the earliest round with room, that slips are in shelf order, and whether an earlier
   order already brings an item. Random visits are compared with a plain model.
-- The wording and order of the slips and the timetable, the screen, and reading the clock.
+- The wording and order of the slips and the timetable, the screen, and giving the plan the right
+  day, time and earlier orders.
 - Saving orders and reading them back, including crashes, power cuts and two terminals at once.

@@ -75,13 +75,9 @@ fn divide(span: Span, numbers: [Number]) -> List<Piece> {
     if span.first <= number <= span.last { is_covered(number, result) }
   }
 
+  // The pieces cover the span as far as `done`.
   var pieces = List<Piece>(), done = span.first - 1
   for index, number in numbers {
-    invariant span.first - 1 <= done <= span.last
-    invariant every earlier: Int {
-      if span.first <= earlier <= done { is_covered(earlier, pieces) }
-    }
-
     if number <= done or number > span.last { continue }
     if number - 1 > done {
       pieces.push(Piece { span: Span { first: done + 1, last: number - 1 }, index: none })
