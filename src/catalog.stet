@@ -51,6 +51,39 @@ pub type Catalog {
   pub readonly series: List<Series>,
   shelves: Map<Label, Label>,
 }
+  claim every j in 0..@rounds.size {
+    every i in 0..j { @rounds[i].arrives < @rounds[j].arrives }
+  }
+
+  // A reference names at most one thing, and never an empty one.
+  claim every j in 0..@series.size {
+    every i in 0..j { @series[i].code != @series[j].code }
+  }
+
+  claim every series in @series { has_files_in_order(series) }
+
+  // ADM 9 comes before ADM 10.
+  claim has_codes_in_order(@series)
+
+spec fn has_codes_in_order(series: [Series]) -> Bool {
+  series.sorted((a, b) => natural.key(a.code) < natural.key(b.code))
+}
+
+pub spec fn has_files_in_order(series: Series) -> Bool {
+  files = series.files
+  files.size > 0
+    and (every j in 0..files.size {
+      every i in 0..j { files[i].number < files[j].number }
+    })
+    and every file in files { has_items_in_order(file) }
+}
+
+pub spec fn has_items_in_order(file: File) -> Bool {
+  items = file.items
+  items.size > 0 and every j in 0..items.size {
+    every i in 0..j { items[i].number < items[j].number }
+  }
+}
 
 pub data Invalid { reason: Text }
 
@@ -60,6 +93,22 @@ pub fn Catalog.parse(bytes: [u8]) -> Catalog {
 }
 
 pub fn Catalog.new(take listing: Listing) -> Catalog {
+  // Sorting loses and invents nothing, so every closure date and fragile mark is the archive's own.
+  claim if succeeds {
+    (every written in (old listing).series {
+      any series in result.series { is_same_series(written, series) }
+    })
+      and every series in result.series {
+        any written in (old listing).series { is_same_series(written, series) }
+      }
+  }
+
+  claim if succeeds {
+    result.boxes_per_round == (old listing).boxes_per_round
+      and is_permutation(result.rounds, (old listing).rounds)
+      and result.shelves == (old listing).shelves
+  }
+
   // A box with two spellings would be fetched twice, and one of them could hide a closed file.
   if first_repeat(listing.shelves.keys(), box => natural.key(box)) is some(box) {
     fail Invalid { reason: "{box} is listed twice" }
@@ -77,13 +126,38 @@ pub fn Catalog.new(take listing: Listing) -> Catalog {
   }
 
   listing.rounds.sort_by(round => round.arrives)
-  listing.series.sort_by(series => natural.key(series.code))
+  sort_by_code(edit listing.series)
   Listing { archive, boxes_per_round, rounds, shelves, series } = take listing
   Catalog { archive, boxes_per_round, rounds, series, shelves }
 }
 
+fn sort_by_code(edit series: List<Series>) {
+  claim is_permutation(series, old series) and has_codes_in_order(series)
+
+  series.sort_by(each => natural.key(each.code))
+}
+
+spec fn is_same_series(written: Series, sorted: Series) -> Bool {
+  reference.series_code(written.code) is some(code)
+    and sorted.code == code
+    and (every a in written.files {
+      any b in sorted.files { is_same_file(a, b) }
+    })
+    and every b in sorted.files {
+      any a in written.files { is_same_file(a, b) }
+    }
+}
+
+spec fn is_same_file(written: File, sorted: File) -> Bool {
+  sorted.number == written.number
+    and sorted.closed_until == written.closed_until
+    and is_permutation(sorted.items, written.items)
+}
+
 // An empty series or file is refused, since a request for it would be neither met nor refused.
 fn Series.check_and_sort(edit self, shelves: Map<Label, Label>) {
+  claim if succeeds { has_files_in_order(self) and is_same_series(old self, self) }
+
   @code = reference.series_code(@code)
     else fail Invalid { reason: "the code {@code} may have only letters, digits and spaces" }
   if @files.is_empty() { fail Invalid { reason: "{@code} has no files" } }
@@ -96,6 +170,9 @@ fn Series.check_and_sort(edit self, shelves: Map<Label, Label>) {
 }
 
 fn File.check_and_sort(edit self, name: Str, shelves: Map<Label, Label>) {
+  claim if succeeds { has_items_in_order(self) }
+  claim is_same_file(old self, self)
+
   if @items.is_empty() { fail Invalid { reason: "{name} has no items" } }
   if first_repeat(@items, item => item.number) is some(item) {
     fail Invalid { reason: "{name}/{item.number} is listed twice" }
@@ -112,6 +189,12 @@ fn File.check_and_sort(edit self, name: Str, shelves: Map<Label, Label>) {
 }
 
 fn first_repeat<T: Copy, K: Key + Copy + Owned>(values: [T], key: fn(T) -> K) -> T? {
+  claim if result is none {
+    every j in 0..values.size {
+      every i in 0..j { key(values[i]) != key(values[j]) }
+    }
+  }
+
   var seen = Set<K>()
   for value in values {
     if not seen.add(key(value)) { return value }
