@@ -37,20 +37,21 @@ pub fn Entry.reference(self) -> Request {
   }
 }
 
-// The entries are in the catalog's order.
 pub fn entries(archive: Catalog, request: Request) -> List<Entry> {
+  // The entries are exactly what the request names, as the catalog has it.
+  claim every entry in result { is_true_to(archive, entry) }
+  claim every entry in result { is_part_of(request, entry) }
+  claim lists_every_item(archive, request, result)
+  claim answers_every_number(request, result)
+  claim is_in_order(result)
+
   index = archive.series.find_where(series => series.code == request.series)
     else return [:missing(request)]
   series = archive.series[index]
 
   match request.scope {
-    :everything => series.files.flat_map(file => whole_file(series, index, file))
-    :files(span) => divide(span, series.files.map(file => file.number)).flat_map(piece => {
-      match piece.index {
-        some(at) => whole_file(series, index, series.files[at])
-        none => [:missing(Request { ..request, scope: :files(piece.span) })]
-      }
-    })
+    :everything => whole_series(series, index)
+    :files(span) => some_files(series, index, span)
     :items(number, span) => {
       file = series.files.first_where(file => file.number == number) else return [:missing(request)]
       divide(span, file.items.map(item => item.number)).map(piece => match piece.index {
@@ -58,6 +59,105 @@ pub fn entries(archive: Catalog, request: Request) -> List<Entry> {
         none => :missing(Request { ..request, scope: :items(number, piece.span) })
       })
     }
+  }
+}
+
+fn whole_series(series: Series, series_index: Size) -> List<Entry> {
+  proved require catalog.has_files_in_order(series)
+
+  claim is_in_order(result)
+  claim every entry in result {
+    entry is :listed(document)
+      and document.series_index == series_index
+      and is_in_series(series, document)
+  }
+
+  claim every file in series.files { lists_file(series, file, result) }
+
+  var found = List<Entry>()
+  for at, file in series.files {
+    invariant is_in_order(found)
+    invariant every entry in found {
+      entry is :listed(document) and at > 0 and document.file <= series.files[at - 1].number
+    }
+
+    invariant every entry in found {
+      entry is :listed(document)
+        and document.series_index == series_index
+        and is_in_series(series, document)
+    }
+
+    invariant every done in 0..at { lists_file(series, series.files[done], found) }
+
+    found.append(whole_file(series, series_index, file))
+  }
+
+  found
+}
+
+fn some_files(series: Series, series_index: Size, span: Span) -> List<Entry> {
+  proved require catalog.has_files_in_order(series)
+
+  claim is_in_order(result)
+  claim every entry in result { is_from_files(series, series_index, span, entry) }
+  claim every file in series.files {
+    if span.first <= file.number <= span.last { lists_file(series, file, result) }
+  }
+
+  claim every file: Int {
+    if span.first <= file <= span.last {
+      any entry in result { is_about_file(entry, file) }
+    }
+  }
+
+  pieces = divide(span, series.files.map(file => file.number))
+  var found = List<Entry>()
+  for at, piece in pieces {
+    invariant is_in_order(found)
+    invariant every entry in found {
+      if entry is :listed(document) { at > 0 and document.file <= pieces[at - 1].span.last }
+    }
+
+    invariant every entry in found { is_from_files(series, series_index, span, entry) }
+    invariant every done in 0..at {
+      if pieces[done].index is some(index) { lists_file(series, series.files[index], found) }
+    }
+
+    invariant every done in 0..at {
+      any entry in found {
+        every file: Int {
+          if pieces[done].span.first <= file <= pieces[done].span.last {
+            is_about_file(entry, file)
+          }
+        }
+      }
+    }
+
+    match piece.index {
+      some(index) => found.append(whole_file(series, series_index, series.files[index]))
+      none => found.push(:missing(Request { series: series.code, scope: :files(piece.span) }))
+    }
+  }
+
+  found
+}
+
+spec fn is_from_files(series: Series, series_index: Size, span: Span, entry: Entry) -> Bool {
+  match entry {
+    :listed(document) => document.series_index == series_index
+      and is_in_series(series, document)
+      and span.first <= document.file <= span.last
+    :missing(gap) => gap.series == series.code
+      and gap.scope is :files(absent)
+      and span.first <= absent.first
+      and absent.last <= span.last
+      and every file in series.files { file.number < absent.first or absent.last < file.number }
+  }
+}
+
+spec fn lists_file(series: Series, file: File, found: [Entry]) -> Bool {
+  every item in file.items {
+    any entry in found { is_listing_of(entry, series.code, file.number, item) }
   }
 }
 
@@ -70,6 +170,21 @@ data Piece { span: Span, index: Size? }
 
 // Divides a span among the catalog's numbers, which are in order, and the gaps between them.
 fn divide(span: Span, numbers: [Number]) -> List<Piece> {
+  proved require every j in 0..numbers.size {
+    every i in 0..j { numbers[i] < numbers[j] }
+  }
+
+  claim every piece in result { is_piece_of(span, numbers, piece) }
+  claim every j in 0..result.size {
+    every i in 0..j { result[i].span.last < result[j].span.first }
+  }
+
+  claim every index, number in numbers {
+    if span.first <= number <= span.last {
+      any piece in result { piece.index == some(index) }
+    }
+  }
+
   // No number in a range is passed over.
   claim every number: Int {
     if span.first <= number <= span.last { is_covered(number, result) }
@@ -78,6 +193,13 @@ fn divide(span: Span, numbers: [Number]) -> List<Piece> {
   // The pieces cover the span as far as `done`.
   var pieces = List<Piece>(), done = span.first - 1
   for index, number in numbers {
+    invariant done < span.first or (index > 0 and done <= numbers[index - 1])
+    invariant every at in 0..index {
+      if span.first <= numbers[at] <= span.last {
+        any piece in pieces { piece.index == some(at) }
+      }
+    }
+
     if number <= done or number > span.last { continue }
     if number - 1 > done {
       pieces.push(Piece { span: Span { first: done + 1, last: number - 1 }, index: none })
@@ -94,6 +216,112 @@ fn divide(span: Span, numbers: [Number]) -> List<Piece> {
   pieces
 }
 
+spec fn is_piece_of(span: Span, numbers: [Number], piece: Piece) -> Bool {
+  span.first <= piece.span.first and piece.span.last <= span.last and match piece.index {
+    some(at) => at < numbers.size and piece.span.first == numbers[at] == piece.span.last
+    none => every number in numbers { number < piece.span.first or piece.span.last < number }
+  }
+}
+
 spec fn is_covered(number: Int, pieces: [Piece]) -> Bool {
   any piece in pieces { piece.span.first <= number <= piece.span.last }
+}
+
+// A listed document is the catalog's own, and the catalog has nothing of what's called missing.
+pub spec fn is_true_to(archive: Catalog, entry: Entry) -> Bool {
+  match entry {
+    :listed(document) => is_in_catalog(archive, document)
+    :missing(gap) => every series in archive.series {
+      every file in series.files {
+        every item in file.items { not gap.names(series.code, file.number, item.number) }
+      }
+    }
+  }
+}
+
+// The closure date is that of the item's own file, and the boxes and fragility are the item's own.
+pub spec fn is_in_catalog(archive: Catalog, document: Document) -> Bool {
+  series = archive.series.get(document.series_index) else return false
+  is_in_series(series, document)
+}
+
+spec fn is_in_series(series: Series, document: Document) -> Bool {
+  series.code == document.series and any file in series.files {
+    file.number == document.file
+      and file.closed_until == document.closed_until
+      and file.items.has(document.item)
+  }
+}
+
+// The entry goes no further than the request does.
+pub spec fn is_part_of(request: Request, entry: Entry) -> Bool {
+  match entry {
+    :listed(document) => request.names(document.series, document.file, document.item.number)
+    :missing(gap) => every file: Int {
+      every item: Int {
+        if gap.names(gap.series, file, item) { request.names(gap.series, file, item) }
+      }
+    }
+  }
+}
+
+pub spec fn lists_every_item(archive: Catalog, request: Request, found: [Entry]) -> Bool {
+  every series in archive.series {
+    every file in series.files {
+      every item in file.items {
+        if request.names(series.code, file.number, item.number) {
+          any entry in found { is_listing_of(entry, series.code, file.number, item) }
+        }
+      }
+    }
+  }
+}
+
+spec fn is_listing_of(entry: Entry, series: Text, file: Int, item: Item) -> Bool {
+  entry is :listed(document)
+    and document.series == series
+    and document.file == file
+    and document.item == item
+}
+
+// Each number in the request's range has an entry, whether or not the catalog has that number.
+pub spec fn answers_every_number(request: Request, found: [Entry]) -> Bool {
+  match request.scope {
+    :everything => found.size > 0
+    :files(span) => every file: Int {
+      if span.first <= file <= span.last {
+        any entry in found { is_about_file(entry, file) }
+      }
+    }
+    :items(file, span) => every item: Int {
+      if span.first <= item <= span.last {
+        any entry in found { is_about_item(entry, file, item) }
+      }
+    }
+  }
+}
+
+// No document is listed twice, and item 10 comes after item 9, as file 10 does after file 9.
+pub spec fn is_in_order(found: [Entry]) -> Bool {
+  every j in 0..found.size {
+    every i in 0..j {
+      if found[i] is :listed(a) and found[j] is :listed(b) {
+        a.file < b.file or (a.file == b.file and a.item.number < b.item.number)
+      }
+    }
+  }
+}
+
+spec fn is_about_file(entry: Entry, file: Int) -> Bool {
+  match entry {
+    :listed(document) => document.file == file
+    :missing(gap) => gap.scope is :files(span) and span.first <= file <= span.last
+  }
+}
+
+spec fn is_about_item(entry: Entry, file: Int, item: Int) -> Bool {
+  match entry {
+    :listed(document) => document.file == file and document.item.number == item
+    :missing(gap) => gap.names(gap.series, file, item)
+  }
 }

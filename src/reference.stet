@@ -22,6 +22,15 @@ pub type Scope = everything | files(Span) | items(Number, Span)
 // What a reader asks for, which may or may not be in the catalog.
 pub data Request { series: Text, scope: Scope }
 
+// Whether the request includes the item with these numbers, should there be one.
+pub spec fn Request.names(self, series: Text, file: Int, item: Int) -> Bool {
+  @series == series and match @scope {
+    :everything => true
+    :files(files) => files.first <= file <= files.last
+    :items(number, items) => number == file and items.first <= item <= items.last
+  }
+}
+
 pub Request is Shown {
   fn text(self) -> Text {
     match @scope {
