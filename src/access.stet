@@ -32,10 +32,29 @@ pub spec fn is_safe(document: Document, source: Source, day: Date) -> Bool {
   item = document.item
   has_opened(document.closed_until, day)
     and if source.is_copy {
-      item.copy_box == some(source.box)
+      item.copy_box == some(source.box) and item.fragile
     } else {
       item.box == source.box and not item.fragile
     }
+}
+
+// This goes by the reference alone, as a porter does, and trusts nothing else in the document.
+// Whatever the catalog has under that reference is open, and is in the source's box. It's issued as
+// a copy exactly if it's fragile.
+pub spec fn is_safe_in(archive: Catalog, document: Document, source: Source, day: Date) -> Bool {
+  every series in archive.series {
+    every file in series.files {
+      every item in file.items {
+        if series.code == document.series
+            and file.number == document.file
+            and item.number == document.item.number {
+          has_opened(file.closed_until, day)
+            and source.is_copy == item.fragile
+            and some(source.box) == if source.is_copy { item.copy_box } else { some(item.box) }
+        }
+      }
+    }
+  }
 }
 
 spec fn has_opened(closed_until: Date?, day: Date) -> Bool {

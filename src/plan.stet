@@ -48,6 +48,8 @@ pub fn make(
   rounds: [TimeOfDay],
   earlier: [Arrival] = [],
 ) -> Plan {
+  proved require every entry in entries { expand.is_true_to(archive, entry) }
+
   spec room = capacity(archive, rounds, earlier)
 
   // Every entry is answered, and what's promised is on a slip or in an earlier order.
@@ -72,6 +74,22 @@ pub fn make(
       access.is_safe(pull.document, Source { box: trip.box, is_copy: pull.is_copy }, day)
     }
   }
+
+  // That holds by the catalog's own dates and marks, and for what an earlier order is said to
+  // bring.
+  claim every trip in result.deliveries {
+    every pull in trip.pulls {
+      expand.is_in_catalog(archive, pull.document)
+        and access.is_safe_in(
+          archive,
+          pull.document,
+          Source { box: trip.box, is_copy: pull.is_copy },
+          day,
+        )
+    }
+  }
+
+  claim every line in result.lines { promises_what_is_safe(line, archive, day) }
 
   // No box is requested twice, and each is in a round that's open and within the limit.
   claim schedule.has_no_box_twice(bookings_of(result.deliveries), room.earlier)
@@ -157,6 +175,14 @@ spec fn is_kept_by_earlier(line: Line, earlier: [Arrival]) -> Bool {
   }
 }
 
+spec fn promises_what_is_safe(line: Line, archive: Catalog, day: Date) -> Bool {
+  match line.outcome {
+    :assigned(source, _) | :ordered_earlier(source, _) =>
+      line.entry is :listed(document) and access.is_safe_in(archive, document, source, day)
+    :refused(_) => true
+  }
+}
+
 spec fn has_true_reason(line: Line, day: Date, bookings: [Booking], room: Capacity) -> Bool {
   :refused(reason) = line.outcome else return true
   :listed(document) = line.entry else return reason is :not_in_catalog
@@ -193,7 +219,7 @@ fn outcome(
   bookings: [Booking],
   earlier: [Arrival],
 ) -> Outcome {
-  claim if result is :assigned(source, _) {
+  claim if result is :assigned(source, _) | :ordered_earlier(source, _) {
     entry is :listed(document) and access.is_safe(document, source, day)
   }
 
