@@ -4,7 +4,7 @@ import ./access { Source }
 import ./arrival { Arrival }
 import ./catalog { Catalog }
 import ./delivery { Delivery, Pull }
-import ./expand { Entry }
+import ./expand { Document, Entry }
 import ./schedule { Booking, Capacity }
 
 pub type Refusal =
@@ -58,9 +58,12 @@ pub fn make(
   claim every line in result.lines { is_kept(line, result.deliveries) }
   claim every line in result.lines { is_kept_by_earlier(line, earlier) }
 
+  // Nothing is fetched that wasn't asked for.
+  claim every trip in result.deliveries { is_asked_for(trip, result.lines) }
+
   // A refusal's reason is true, so nothing is turned down that could have come.
   claim every line in result.lines {
-    has_true_reason(line, day, bookings_of(result.deliveries), room)
+    has_true_reason(line, day, bookings_of(result.deliveries), room, earlier)
   }
 
   // A box with anything closed or fragile in it is never issued whole, and no slip lists such a
@@ -106,6 +109,15 @@ pub fn make(
     if line.outcome is :refused(:rounds_full) { schedule.is_full(bookings, room) }
   }
 
+  prove every line in lines { promises_what_is_safe(line, archive, day) }
+  prove every booking in bookings {
+    wanted.has(booking.box) and not schedule.is_booked(room.earlier, booking.box)
+  }
+
+  prove every booking in bookings {
+    any line in lines { box_for(line.entry, day) == some(booking.box) }
+  }
+
   Plan { lines, deliveries: deliveries_for(archive, day, bookings, lines) }
 }
 
@@ -126,8 +138,21 @@ fn deliveries_for(
   bookings: [Booking],
   lines: [Line],
 ) -> List<Delivery> {
+  proved require schedule.has_no_box_twice(bookings, [])
+  proved require every line in lines {
+    if line.outcome is :assigned(source, arrives) {
+      line.entry is :listed(_) and bookings.has(Booking { box: source.box, arrives })
+    }
+  }
+
+  proved require every booking in bookings {
+    any line in lines { line.pull_from(booking.box) is not none }
+  }
+
   claim result.size == bookings.size and bookings_of(result) == bookings
   claim every index, trip in result { is_delivery_of(trip, bookings[index], archive, day, lines) }
+  claim every line in lines { is_kept(line, result) }
+  claim every trip in result { is_asked_for(trip, lines) }
 
   bookings.map(booking => Delivery.new(archive, day, booking, pulls_from(booking.box, lines)))
 }
@@ -183,18 +208,54 @@ spec fn promises_what_is_safe(line: Line, archive: Catalog, day: Date) -> Bool {
   }
 }
 
-spec fn has_true_reason(line: Line, day: Date, bookings: [Booking], room: Capacity) -> Bool {
+spec fn is_asked_for(trip: Delivery, lines: [Line]) -> Bool {
+  trip.pulls.size > 0 and every pull in trip.pulls {
+    any line in lines {
+      line.entry is :listed(document)
+        and document == pull.document
+        and line.outcome is :assigned(source, arrives)
+        and source.box == trip.box
+        and source.is_copy == pull.is_copy
+        and arrives == trip.arrives
+    }
+  }
+}
+
+spec fn has_true_reason(
+  line: Line,
+  day: Date,
+  bookings: [Booking],
+  room: Capacity,
+  earlier: [Arrival],
+) -> Bool {
   :refused(reason) = line.outcome else return true
   :listed(document) = line.entry else return reason is :not_in_catalog
   match reason {
     :not_in_catalog => false
     :closed(until) => document.closed_until == some(until) and day < until
     :fragile => document.item.fragile and document.item.copy_box is none
-    :too_late => room.rounds.size == 0
-    :rounds_full => schedule.is_full(bookings, room)
-    :box_already_ordered =>
-      box_for(line.entry, day) is some(box) and schedule.is_booked(room.earlier, box)
+    :too_late => room.rounds.size == 0 and needs_another_box(document, day, bookings, room)
+    :rounds_full => room.rounds.size > 0
+      and schedule.is_full(bookings, room)
+      and needs_another_box(document, day, bookings, room)
+    :box_already_ordered => access.decide(document, day) is :allowed(source)
+      and schedule.is_booked(room.earlier, source.box)
+      and every each in earlier {
+        if each.booking.box == source.box { not each.brings(document, source.is_copy) }
+      }
   }
+}
+
+// The reader may see the document, but its box isn't among those that are coming.
+spec fn needs_another_box(
+  document: Document,
+  day: Date,
+  bookings: [Booking],
+  room: Capacity,
+) -> Bool {
+  access.decide(document, day) is :allowed(source)
+    and not schedule.is_booked(bookings, source.box)
+    and not schedule.is_booked(room.earlier, source.box)
 }
 
 fn pulls_from(box: Text, lines: [Line]) -> List<Pull> {
@@ -228,9 +289,14 @@ fn outcome(
     :closed(until) => :refused(:closed(until))
     :fragile_with_no_copy => :refused(:fragile)
     :allowed(source) => {
-      if earlier.first_where(each => each.booking.box == source.box) is some(ordered) {
-        if not ordered.brings(document, source.is_copy) { return :refused(:box_already_ordered) }
+      if earlier.first_where(
+        each => each.booking.box == source.box and each.brings(document, source.is_copy)
+      ) is some(ordered) {
         return :ordered_earlier(source, ordered.booking.arrives)
+      }
+
+      if earlier.any(each => each.booking.box == source.box) {
+        return :refused(:box_already_ordered)
       }
 
       booking = bookings.first_where(booking => booking.box == source.box)

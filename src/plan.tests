@@ -82,3 +82,18 @@ test "a later order fetches no box again, and shares the limit" {
     :refused(:rounds_full),
   ]
 }
+
+// Staff could get this by merging the folders of two terminals that didn't share one.
+test "an item comes if any earlier order brings it, even if its box was ordered twice" {
+  archive = Catalog.sample()
+  earlier = [("HO 45/10/1", at(10, 0)), ("HO 45/10/2", at(14, 0))].map(((line, arrives)) => {
+    Arrival.new(make(archive, sample_entries([line]), today, [arrives]).deliveries[0])
+  })
+
+  planned = make(archive, sample_entries(["HO 45/10"]), today, [at(15, 0)], earlier)
+  expect planned.lines.map(line => line.outcome) == [
+    :ordered_earlier(Source { box: "Box 11", is_copy: false }, at(10, 0)),
+    :ordered_earlier(Source { box: "Box 11", is_copy: false }, at(14, 0)),
+    :refused(:box_already_ordered),
+  ]
+}
