@@ -49,6 +49,7 @@ pub fn make(
   earlier: [Arrival] = [],
 ) -> Plan {
   proved require every entry in entries { expand.is_true_to(archive, entry) }
+  proved require schedule.is_by_time(rounds)
 
   spec room = capacity(archive, rounds, earlier)
 
@@ -98,11 +99,14 @@ pub fn make(
   claim schedule.has_no_box_twice(bookings_of(result.deliveries), room.earlier)
   claim schedule.is_within_limit(bookings_of(result.deliveries), room)
 
+  // Boxes come as early as they can, and those that are wanted first come first.
+  claim schedule.takes_earliest_rounds(bookings_of(result.deliveries), room)
+  claim keeps_turns(entries, day, bookings_of(result.deliveries), room.earlier)
+
   claim every trip in result.deliveries { delivery.has_items_in_order(trip.pulls) }
 
-  wanted = entries.filter_map(entry => box_for(entry, day))
   bookings =
-    schedule.in_shelf_order(archive, schedule.fit(wanted, capacity(archive, rounds, earlier)))
+    schedule.in_shelf_order(archive, book(entries, day, capacity(archive, rounds, earlier)))
   lines =
     entries.map(entry => Line { entry, outcome: outcome(entry, day, rounds, bookings, earlier) })
   prove every line in lines {
@@ -110,15 +114,64 @@ pub fn make(
   }
 
   prove every line in lines { promises_what_is_safe(line, archive, day) }
-  prove every booking in bookings {
-    wanted.has(booking.box) and not schedule.is_booked(room.earlier, booking.box)
-  }
-
+  prove every booking in bookings { not schedule.is_booked(room.earlier, booking.box) }
   prove every booking in bookings {
     any line in lines { box_for(line.entry, day) == some(booking.box) }
   }
 
   Plan { lines, deliveries: deliveries_for(archive, day, bookings, lines) }
+}
+
+fn book(entries: [Entry], day: Date, room: Capacity) -> List<Booking> {
+  proved require schedule.is_by_time(room.rounds)
+
+  claim schedule.has_no_box_twice(result, room.earlier) and schedule.is_within_limit(result, room)
+  claim schedule.takes_earliest_rounds(result, room)
+  claim keeps_turns(entries, day, result, room.earlier)
+  claim every booking in result {
+    any entry in entries { box_for(entry, day) == some(booking.box) }
+  }
+
+  claim every entry in entries {
+    if box_for(entry, day) is some(box) {
+      schedule.is_booked(room.earlier, box)
+        or schedule.is_booked(result, box)
+        or schedule.is_full(result, room)
+    }
+  }
+
+  wanted = entries.filter_map(entry => box_for(entry, day))
+  bookings = schedule.fit(wanted, room)
+
+  // Each entry's box stands in `wanted` just after the boxes of the entries before it.
+  prove every booking in bookings {
+    every at, entry in entries {
+      if box_for(entry, day) is some(box)
+          and every before in 0..at { box_for(entries[before], day) != some(booking.box) } {
+        schedule.comes_by(booking.arrives, box, bookings, room.earlier)
+      }
+    }
+  } by {
+    spec sooner = entries[..at].filter_map(each => box_for(each, day))
+    prove sooner.size < wanted.size
+      and wanted[..sooner.size] == sooner
+      and some(wanted[sooner.size]) == box_for(entry, day)
+    prove not sooner.has(booking.box)
+  }
+
+  bookings
+}
+
+// No entry's box is overtaken, or crowded out, by a box that only later entries need.
+spec fn keeps_turns(entries: [Entry], day: Date, bookings: [Booking], earlier: [Booking]) -> Bool {
+  every booking in bookings {
+    every at, entry in entries {
+      if box_for(entry, day) is some(box)
+          and every before in 0..at { box_for(entries[before], day) != some(booking.box) } {
+        schedule.comes_by(booking.arrives, box, bookings, earlier)
+      }
+    }
+  }
 }
 
 fn capacity(archive: Catalog, rounds: [TimeOfDay], earlier: [Arrival]) -> Capacity {

@@ -20,11 +20,19 @@ pub fn open_rounds(rounds: [Round], day: Date, now: LocalTime) -> List<TimeOfDay
     if is_in_time(round, day, now) { result.has(round.arrives) }
   }
 
+  claim if rounds.sorted((a, b) => a.arrives < b.arrives) { is_by_time(result) }
+
   if day < now.date { return [] }
   rounds.filter(round => day > now.date or round.order_by > now.time).map(round => round.arrives)
 }
 
-spec fn is_in_time(round: Round, day: Date, now: LocalTime) -> Bool {
+pub spec fn is_by_time(rounds: [TimeOfDay]) -> Bool {
+  every j in 0..rounds.size {
+    every i in 0..j { rounds[i] <= rounds[j] }
+  }
+}
+
+pub spec fn is_in_time(round: Round, day: Date, now: LocalTime) -> Bool {
   now.date < day or (now.date == day and now.time < round.order_by)
 }
 
@@ -34,6 +42,8 @@ pub data Capacity { rounds: List<TimeOfDay>, limit: Limit, earlier: List<Booking
 // Gives each new box the first round that has room, in the order that they're wanted. A box may be
 // wanted many times.
 pub fn fit(wanted: [Text], capacity: Capacity) -> List<Booking> {
+  proved require is_by_time(capacity.rounds)
+
   claim has_no_box_twice(result, capacity.earlier)
   claim is_within_limit(result, capacity)
   claim every booking in result { wanted.has(booking.box) }
@@ -43,8 +53,34 @@ pub fn fit(wanted: [Text], capacity: Capacity) -> List<Booking> {
     is_booked(capacity.earlier, box) or is_booked(result, box) or is_full(result, capacity)
   }
 
+  claim takes_earliest_rounds(result, capacity)
+
+  // No box is overtaken by one that's first wanted after it.
+  claim every booking in result {
+    every at in 0..wanted.size {
+      if not wanted[..at].has(booking.box) {
+        comes_by(booking.arrives, wanted[at], result, capacity.earlier)
+      }
+    }
+  }
+
   var bookings = List<Booking>()
-  for box in wanted {
+  for index, box in wanted {
+    invariant takes_earliest_rounds(bookings, capacity)
+    invariant is_within_limit(bookings, capacity)
+    invariant every booking in bookings { wanted[..index].has(booking.box) }
+    invariant every at in 0..index {
+      is_booked(capacity.earlier, wanted[at]) or is_booked(bookings, wanted[at])
+    }
+
+    invariant every booking in bookings {
+      every at in 0..index {
+        if not wanted[..at].has(booking.box) {
+          comes_by(booking.arrives, wanted[at], bookings, capacity.earlier)
+        }
+      }
+    }
+
     if capacity.earlier.any(booking => booking.box == box) { continue }
     if bookings.any(booking => booking.box == box) { continue }
 
@@ -52,6 +88,7 @@ pub fn fit(wanted: [Text], capacity: Capacity) -> List<Booking> {
       load(capacity.earlier, round) + load(bookings, round) < capacity.limit
     }) else break
 
+    prove every booking in bookings { booking.arrives <= arrives }
     bookings.push(Booking { box, arrives })
   }
 
@@ -81,6 +118,28 @@ pub spec fn is_full(bookings: [Booking], capacity: Capacity) -> Bool {
   every round in capacity.rounds {
     total_in(round, bookings, capacity.earlier) >= capacity.limit
   }
+}
+
+// No box waits for a later round while an earlier one has room.
+pub spec fn takes_earliest_rounds(bookings: [Booking], capacity: Capacity) -> Bool {
+  every booking in bookings {
+    every round in capacity.rounds {
+      if round < booking.arrives {
+        total_in(round, bookings, capacity.earlier) >= capacity.limit
+      }
+    }
+  }
+}
+
+// The box arrives no later than this, unless an earlier order has settled its time.
+pub spec fn comes_by(
+  latest: TimeOfDay,
+  box: Text,
+  bookings: [Booking],
+  earlier: [Booking],
+) -> Bool {
+  is_booked(earlier, box)
+    or any booking in bookings { booking.box == box and booking.arrives <= latest }
 }
 
 spec fn total_in(round: TimeOfDay, bookings: [Booking], earlier: [Booking]) -> Int {
