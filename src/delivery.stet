@@ -13,6 +13,7 @@ pub data Delivery { box: Text, shelf: Text, arrives: TimeOfDay, is_whole: Bool, 
 
 pub fn Delivery.new(archive: Catalog, day: Date, booking: Booking, pulls: [Pull]) -> Delivery {
   claim result.box == booking.box and result.arrives == booking.arrives
+  claim result.shelf == archive.shelf_of(booking.box)
   claim result.is_whole == access.holds_nothing_restricted(archive, booking.box, day)
   claim every pull in pulls { result.pulls.has(pull) }
   claim every pull in result.pulls { pulls.has(pull) }

@@ -103,6 +103,12 @@ pub fn make(
   claim schedule.takes_earliest_rounds(bookings_of(result.deliveries), room)
   claim keeps_turns(entries, day, bookings_of(result.deliveries), room.earlier)
 
+  // The slips are in shelf order, by the shelves that the catalog gives.
+  claim every trip in result.deliveries { trip.shelf == archive.shelf_of(trip.box) }
+  claim result.deliveries.sorted(
+    (a, b) => schedule.is_fetched_before(a.arrives, a.shelf, b.arrives, b.shelf)
+  )
+
   claim every trip in result.deliveries { delivery.has_items_in_order(trip.pulls) }
 
   bookings =
@@ -223,6 +229,7 @@ spec fn is_delivery_of(
 ) -> Bool {
   trip.box == booking.box
     and trip.arrives == booking.arrives
+    and trip.shelf == archive.shelf_of(trip.box)
     and trip.is_whole == access.holds_nothing_restricted(archive, trip.box, day)
     and delivery.has_items_in_order(trip.pulls)
     and (every line in lines {

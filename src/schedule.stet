@@ -159,7 +159,38 @@ pub fn in_shelf_order(archive: Catalog, bookings: [Booking]) -> List<Booking> {
       == bookings.count(booking => booking.arrives == round)
   }
 
-  bookings.sorted_by(booking => {
-    (booking.arrives, natural.key(archive.shelf_of(booking.box)), natural.key(booking.box))
+  claim result.sorted((a, b) => {
+    is_fetched_before(a.arrives, archive.shelf_of(a.box), b.arrives, archive.shelf_of(b.box))
   })
+
+  by_box = bookings.sorted_by(booking => natural.key(booking.box))
+  stops = by_box.map(booking => Stop { booking, shelf: archive.shelf_of(booking.box) })
+  route = in_walking_order(stops)
+  prove every stop in route { stop.shelf == archive.shelf_of(stop.booking.box) }
+  route.map(stop => copy stop.booking)
+}
+
+data Stop { booking: Booking, shelf: Text }
+
+// Boxes on the same shelf keep the order that they had.
+fn in_walking_order(stops: [Stop]) -> List<Stop> {
+  claim is_permutation(result, stops)
+  claim result.sorted(
+    (a, b) => is_fetched_before(a.booking.arrives, a.shelf, b.booking.arrives, b.shelf)
+  )
+
+  route = stops.sorted_by(stop => (stop.booking.arrives, natural.key(stop.shelf)))
+  prove route.sorted(
+    (a, b) => (a.booking.arrives, natural.key(a.shelf)) < (b.booking.arrives, natural.key(b.shelf))
+  )
+  route
+}
+
+pub spec fn is_fetched_before(
+  round: TimeOfDay,
+  shelf: Str,
+  other_round: TimeOfDay,
+  other_shelf: Str,
+) -> Bool {
+  round < other_round or (round == other_round and natural.key(shelf) < natural.key(other_shelf))
 }
