@@ -17,7 +17,7 @@ pub fn Delivery.new(archive: Catalog, day: Date, booking: Booking, pulls: [Pull]
   claim result.is_whole == access.holds_nothing_restricted(archive, booking.box, day)
   claim every pull in pulls { result.pulls.has(pull) }
   claim every pull in result.pulls { pulls.has(pull) }
-  claim has_items_in_order(result.pulls)
+  claim if are_consistent(pulls) { has_items_in_order(result.pulls) }
 
   Delivery {
     box: booking.box,
@@ -32,22 +32,32 @@ pub fn Delivery.new(archive: Catalog, day: Date, booking: Booking, pulls: [Pull]
 fn in_catalog_order(pulls: [Pull]) -> List<Pull> {
   claim every pull in pulls { result.has(pull) }
   claim every pull in result { pulls.has(pull) }
-  claim has_items_in_order(result)
+  claim if are_consistent(pulls) { has_items_in_order(result) }
 
-  var sorted = pulls.sorted_by(pull => {
-    (pull.document.series_index, pull.document.file, pull.document.item.number)
-  })
-
+  var sorted = pulls.sorted_by(pull => pull.place())
   sorted.dedup()
   sorted
 }
 
-// Within a file, item 10 never comes before item 9.
+fn Pull.place(self) -> (Size, Int, Int) {
+  (@document.series_index, @document.file, @document.item.number)
+}
+
+// Pulls of the same item are alike in everything else too.
+pub spec fn are_consistent(pulls: [Pull]) -> Bool {
+  every a in pulls {
+    every b in pulls {
+      if a.place() == b.place() { a == b }
+    }
+  }
+}
+
+// No item is listed twice. Series are in the catalog's order, and files and items are by number.
 pub spec fn has_items_in_order(pulls: [Pull]) -> Bool {
   every later in 0..pulls.size {
     every earlier in 0..later {
       (a, b) = (pulls[earlier].document, pulls[later].document)
-      if a.series_index == b.series_index and a.file == b.file { a.item.number <= b.item.number }
+      (a.series_index, a.file, a.item.number) < (b.series_index, b.file, b.item.number)
     }
   }
 }

@@ -198,6 +198,7 @@ fn deliveries_for(
   lines: [Line],
 ) -> List<Delivery> {
   proved require schedule.has_no_box_twice(bookings, [])
+  proved require every line in lines { is_from_catalog(line, archive) }
   proved require every line in lines {
     if line.outcome is :assigned(source, arrives) {
       line.entry is :listed(_) and bookings.has(Booking { box: source.box, arrives })
@@ -212,6 +213,10 @@ fn deliveries_for(
   claim every index, trip in result { is_delivery_of(trip, bookings[index], archive, day, lines) }
   claim every line in lines { is_kept(line, result) }
   claim every trip in result { is_asked_for(trip, lines) }
+
+  prove every booking in bookings { delivery.are_consistent(pulls_from(booking.box, lines)) } by {
+    pulls_are_consistent(archive, booking.box, lines)
+  }
 
   bookings.map(booking => Delivery.new(archive, day, booking, pulls_from(booking.box, lines)))
 }
@@ -316,6 +321,18 @@ spec fn needs_another_box(
   access.decide(document, day) is :allowed(source)
     and not schedule.is_booked(bookings, source.box)
     and not schedule.is_booked(room.earlier, source.box)
+}
+
+spec fn is_from_catalog(line: Line, archive: Catalog) -> Bool {
+  :listed(document) = line.entry else return true
+  :assigned(source, _) = line.outcome else return true
+  expand.is_in_catalog(archive, document) and source.is_copy == document.item.fragile
+}
+
+proof fn pulls_are_consistent(archive: Catalog, box: Text, lines: [Line]) {
+  require every line in lines { is_from_catalog(line, archive) }
+
+  claim delivery.are_consistent(pulls_from(box, lines))
 }
 
 fn pulls_from(box: Text, lines: [Line]) -> List<Pull> {
