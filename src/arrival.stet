@@ -12,6 +12,13 @@ pub data Arrival {
 }
 
 pub fn Arrival.new(trip: Delivery) -> Arrival {
+  claim result.booking.box == trip.box and result.booking.arrives == trip.arrives
+  claim result.is_whole == trip.is_whole
+
+  // The timetable and the saved order have the same items as the slip.
+  claim lists_pulls(result.originals, trip, is_copy: false)
+  claim lists_pulls(result.copies, trip, is_copy: true)
+
   Arrival {
     booking: Booking { box: trip.box, arrives: trip.arrives },
     is_whole: trip.is_whole,
@@ -22,6 +29,14 @@ pub fn Arrival.new(trip: Delivery) -> Arrival {
 
 // Returns whether the reader gets this document, which is in the box, without another slip.
 pub fn Arrival.brings(self, document: Document, is_copy: Bool) -> Bool {
+  spec listed = if is_copy { @copies } else { @originals }
+
+  claim if reference.are_items(listed) {
+    result
+      == (@is_whole
+        or reference.any_names(listed, document.series, document.file, document.item.number))
+  }
+
   @is_whole or (if is_copy { @copies } else { @originals }).any(request => {
     request.series == document.series
       and request.scope is :items(file, items)
@@ -31,7 +46,24 @@ pub fn Arrival.brings(self, document: Document, is_copy: Bool) -> Bool {
 }
 
 fn references(trip: Delivery, is_copy: Bool) -> List<Request> {
+  claim lists_pulls(result, trip, is_copy)
+
   reference.merged(
     trip.pulls.filter(pull => pull.is_copy == is_copy).map(pull => pull.document.reference())
   )
+}
+
+spec fn lists_pulls(listed: [Request], trip: Delivery, is_copy: Bool) -> Bool {
+  reference.are_items(listed) and reference.are_in_order(listed) and every series: Text {
+    every file: Int {
+      every item: Int {
+        reference.any_names(listed, series, file, item) == any pull in trip.pulls {
+          pull.is_copy == is_copy
+            and pull.document.series == series
+            and pull.document.file == file
+            and pull.document.item.number == item
+        }
+      }
+    }
+  }
 }

@@ -98,23 +98,80 @@ pub fn parse(line: Str) -> List<Request> {
 
 // Sorts the requests, and joins those that overlap or follow on, so that 10, 9 and 8-9 become 8-10.
 pub fn merged(requests: [Request]) -> List<Request> {
+  claim name_the_same(requests, result)
+  claim if are_items(requests) { are_items(result) }
+  claim are_in_order(result)
+
   // Most arrive in order, so joining them first leaves far fewer to sort.
-  join_neighbors(join_neighbors(requests).sorted_by(request => request.place()))
+  join_neighbors(in_order(join_neighbors(requests)))
+}
+
+fn in_order(requests: [Request]) -> List<Request> {
+  claim is_permutation(result, requests) and are_in_order(result)
+
+  // This is `place`, written out because the prover only follows a sort whose key it can see.
+  sorted = requests.sorted_by(request => (natural.key(request.series), request.scope.start()))
+  prove sorted.sorted(
+    (a, b) => (natural.key(a.series), a.scope.start()) < (natural.key(b.series), b.scope.start())
+  )
+  sorted
+}
+
+pub spec fn any_names(requests: [Request], series: Text, file: Int, item: Int) -> Bool {
+  any request in requests { request.names(series, file, item) }
+}
+
+pub spec fn name_the_same(some_requests: [Request], others: [Request]) -> Bool {
+  every series: Text {
+    every file: Int {
+      every item: Int {
+        any_names(some_requests, series, file, item) == any_names(others, series, file, item)
+      }
+    }
+  }
+}
+
+pub spec fn are_items(requests: [Request]) -> Bool {
+  every request in requests { request.scope is :items(_, _) }
+}
+
+// Within a series, file 10 never comes before file 9, nor item 10 before item 9 of the same file.
+pub spec fn are_in_order(requests: [Request]) -> Bool {
+  requests.sorted((a, b) => {
+    a.series == b.series
+      and a.scope is :items(file, items)
+      and b.scope is :items(other_file, others)
+      and (file, items.first) < (other_file, others.first)
+  })
 }
 
 // A key for sorting, by which a whole series or file comes before its parts.
-pub fn Request.place(self) -> (List<natural.Part>, Int, Int) {
-  series = natural.key(@series)
-  match @scope {
-    :everything => (series, -1, -1)
-    :files(files) => (series, files.first, -1)
-    :items(file, items) => (series, file, items.first)
+pub fn Request.place(self) -> (List<natural.Part>, (Int, Int)) {
+  (natural.key(@series), @scope.start())
+}
+
+fn Scope.start(self) -> (Int, Int) {
+  match self {
+    :everything => (-1, -1)
+    :files(files) => (files.first, -1)
+    :items(file, items) => (file, items.first)
   }
 }
 
 fn join_neighbors(requests: [Request]) -> List<Request> {
+  claim name_the_same(requests, result)
+  claim if are_items(requests) { are_items(result) }
+  claim if are_in_order(requests) { are_in_order(result) }
+
   var joined = List<Request>()
-  for request in requests {
+  for at, request in requests {
+    invariant name_the_same(requests[..at], joined)
+    invariant if are_items(requests) { are_items(joined) }
+    invariant if are_in_order(requests) { are_in_order(joined) }
+    invariant every each in joined {
+      any first in requests[..at] { starts_alike(first, each) }
+    }
+
     if joined.last() is some(last)
         and last.series == request.series
         and last.scope.join(request.scope) is some(scope) {
@@ -125,6 +182,15 @@ fn join_neighbors(requests: [Request]) -> List<Request> {
   }
 
   joined
+}
+
+spec fn starts_alike(first: Request, joined: Request) -> Bool {
+  if joined.scope is :items(file, items) {
+    first.series == joined.series
+      and first.scope is :items(other_file, others)
+      and other_file == file
+      and others.first == items.first
+  }
 }
 
 fn Scope.join(self, next: Scope) -> Scope? {
