@@ -18,48 +18,150 @@ pub type App {
   pub readonly catalog: Frozen<Catalog>,
   pub readonly now: LocalTime,
   // A reader can try the form before giving a ticket.
-  pub readonly visit: Visit? = none,
-  pub readonly history: Frozen<History> = Frozen.of(History {}),
-  pub readonly requests: List<Request> = [],
-  pub readonly plan: Frozen<Plan> = Frozen.of(Plan {}),
-  pub readonly slips: Frozen<Paper> = Frozen.of(Paper {}),
-  pub readonly timetable: Frozen<Paper> = Frozen.of(Paper {}),
+  pub readonly visit: Visit?,
+  pub readonly history: Frozen<History>,
+  pub readonly requests: List<Request>,
+  pub readonly plan: Frozen<Plan>,
+  pub readonly slips: Frozen<Paper>,
+  pub readonly timetable: Frozen<Paper>,
   // Where each request's lines start in the plan, and then where the last one's end.
-  line_starts: List<Size> = [0],
+  line_starts: List<Size>,
+}
+  // The plan answers the requests that are on the form now, one after another, and nothing else.
+  claim is_expansion(@catalog, @requests, entries_of(@plan), @line_starts)
+  claim every entry in entries_of(@plan) { expand.is_true_to(@catalog, entry) }
+
+  // It's never out of date, whatever has happened to the form, the clock or the visit's orders.
+  claim @plan.value == plan.make(
+    @catalog,
+    entries_of(@plan),
+    day_of(@visit, @now),
+    schedule.open_rounds(@catalog.rounds, day_of(@visit, @now), @now),
+    @history.arrivals,
+  )
+
+  claim if @visit is some(chosen) {
+    @slips.value == slips.write(chosen, @plan.deliveries)
+      and @timetable.value == timetable.write(chosen, @plan, @history.arrivals)
+  }
+
+spec fn entries_of(planned: Plan) -> List<Entry> { planned.lines.map(line => line.entry) }
+
+spec fn is_expansion(
+  archive: Catalog,
+  requests: [Request],
+  entries: [Entry],
+  starts: [Size],
+) -> Bool {
+  starts.size == requests.size + 1
+    and starts[0] == 0
+    and starts[requests.size] == entries.size
+    and every index, request in requests {
+      (start, end) = (starts[index], starts[index + 1])
+      start <= end <= entries.size and entries[start..end] == expand.entries(archive, request)
+    }
 }
 
 pub fn App.new(take archive: Catalog, now: LocalTime) -> App {
-  App { catalog: Frozen.of(archive), now }
+  App.planned(Frozen.of(archive), now, none, Frozen.of(History {}), [])
 }
 
-pub fn App.day(self) -> Date { @visit?.day else @now.date }
+fn App.planned(
+  take archive: Frozen<Catalog>,
+  now: LocalTime,
+  take chosen: Visit?,
+  take history: Frozen<History>,
+  take requests: List<Request>,
+) -> App {
+  (entries, line_starts) = expand_all(archive, requests)
+  day = day_of(chosen, now)
+  planned = plan.make(
+    archive,
+    entries,
+    day,
+    schedule.open_rounds(archive.rounds, day, now),
+    history.arrivals,
+  )
+  prove entries_of(planned) == entries
+
+  var porters_slips = Paper {}, readers_timetable = Paper {}
+  if chosen is some(for_visit) {
+    porters_slips = slips.write(for_visit, planned.deliveries)
+    readers_timetable = timetable.write(for_visit, planned, history.arrivals)
+  }
+
+  App {
+    catalog: archive,
+    now,
+    visit: chosen,
+    history,
+    requests,
+    plan: Frozen.of(planned),
+    slips: Frozen.of(porters_slips),
+    timetable: Frozen.of(readers_timetable),
+    line_starts,
+  }
+}
+
+fn expand_all(archive: Catalog, requests: [Request]) -> (List<Entry>, List<Size>) {
+  claim is_expansion(archive, requests, result.0, result.1)
+  claim every entry in result.0 { expand.is_true_to(archive, entry) }
+
+  var entries = List<Entry>(), starts: List<Size> = [0]
+  for at, request in requests {
+    invariant is_expansion(archive, requests[..at], entries, starts)
+
+    entries.append(expand.entries(archive, request))
+    starts.push(entries.size)
+  }
+
+  (entries, starts)
+}
+
+fn day_of(chosen: Visit?, now: LocalTime) -> Date { chosen?.day else now.date }
+
+pub fn App.day(self) -> Date { day_of(@visit, @now) }
 
 // Plans again, and returns true, if a round has closed.
 pub fn App.set_time(edit self, now: LocalTime) -> Bool {
-  before = (@day(), @open_rounds())
-  @now = now
-  has_changed = (@day(), @open_rounds()) != before
-  if has_changed { @update() }
+  claim @now == now
+
+  day = day_of(@visit, now)
+  has_changed = day != @day() or schedule.open_rounds(@catalog.rounds, day, now) != @open_rounds()
+  if has_changed {
+    self = App.planned(@catalog, now, @visit, @history, @requests)
+  } else {
+    @now = now
+  }
+
   has_changed
 }
 
 pub fn App.set_visit(edit self, take chosen: Visit, take history: History) {
-  @visit = chosen
-  @history = Frozen.of(history)
-  @update()
+  claim @visit == some(old chosen) and @history.value == old history and @requests == old @requests
+
+  self = App.planned(@catalog, @now, chosen, Frozen.of(history), @requests)
 }
 
 // Adds the requests that aren't on the form already.
-pub fn App.add(edit self, requests: [Request]) {
-  for request in requests { @requests.push_unique(request) }
-  @update()
+pub fn App.add(edit self, added: [Request]) {
+  claim (old @requests).is_prefix_of(@requests)
+  claim every request in added { @requests.has(request) }
+  claim every request in @requests { (old @requests).has(request) or added.has(request) }
+
+  var requests = copy @requests
+  for request in added { requests.push_unique(request) }
+  @set_requests(requests)
 }
 
 pub fn App.remove(edit self, index: Size) {
   require index < @requests.size
 
-  @requests.remove(index)
-  @update()
+  claim @requests == (old @requests).without(index)
+
+  var requests = copy @requests
+  requests.remove(index)
+  @set_requests(requests)
 }
 
 pub fn App.toggle(edit self, request: Request) {
@@ -70,8 +172,13 @@ pub fn App.toggle(edit self, request: Request) {
 pub fn App.swap(edit self, first: Size, second: Size) {
   require first < @requests.size and second < @requests.size
 
-  @requests.swap(first, second)
-  @update()
+  var requests = copy @requests
+  requests.swap(first, second)
+  @set_requests(requests)
+}
+
+fn App.set_requests(edit self, take requests: List<Request>) {
+  self = App.planned(@catalog, @now, @visit, @history, requests)
 }
 
 // The part of the plan that answers one request.
@@ -83,6 +190,17 @@ pub fn App.lines_of(self, index: Size) -> [Line] {
 
 // The order that the form amounts to, if it has a ticket and anything to fetch.
 pub fn App.order(self) -> Order? {
+  claim (result is none) == (@visit is none or @plan.deliveries.size == 0)
+
+  // What's saved for later orders to plan around is what the porters are told to fetch.
+  claim if result is some(order) {
+    some(order.visit) == @visit
+      and order.number == @history.last_number + 1
+      and order.slips == @slips.value
+      and order.timetable == @timetable.value
+      and order.arrivals == @plan.deliveries.map(trip => Arrival.new(trip))
+  }
+
   if @plan.deliveries.is_empty() { return none }
 
   Order {
@@ -95,18 +213,3 @@ pub fn App.order(self) -> Order? {
 }
 
 fn App.open_rounds(self) -> List<TimeOfDay> { schedule.open_rounds(@catalog.rounds, @day(), @now) }
-
-fn App.update(edit self) {
-  var entries = List<Entry>()
-  @line_starts = [0]
-  for request in @requests {
-    entries.append(expand.entries(@catalog, request))
-    @line_starts.push(entries.size)
-  }
-
-  @plan = Frozen.of(plan.make(@catalog, entries, @day(), @open_rounds(), @history.arrivals))
-  if @visit is some(chosen) {
-    @slips = Frozen.of(slips.write(chosen, @plan.deliveries))
-    @timetable = Frozen.of(timetable.write(chosen, @plan, @history.arrivals))
-  }
-}
