@@ -4,6 +4,7 @@ import ./fixtures { at, today, today_at }
 import ./reference { Scope, Span }
 
 // These straddle 9 and 10, and are few, so that boxes are shared and requests overlap.
+type SeriesNumber = Int where 9 <= it <= 10
 type Small = Int where 8 <= it <= 11
 type BoxNumber = Int where 7 <= it <= 12
 type PerRound = Int where 1 <= it <= 3
@@ -14,85 +15,146 @@ table Closure    | until: Date? {
   opens_tomorrow | Date { ..today, day: 7 }
 }
 
-data Holding { file: Small, item: Small, box: BoxNumber, is_fragile: Bool, copy_box: BoxNumber? }
-data World { holdings: List<Holding>, closures: [Closure; 4], limit: PerRound }
+// Series 9 is ADM 9. A whole file has -1 for its item, and a whole series for its file too.
+data Name { series: Int, file: Int = -1, item: Int = -1 }
+Name is Ordered
 
-type Step = series | files(Small, Small) | items(Small, Small, Small) | place | wait
-
-// The higher a box's number, the earlier its shelf.
-fn shelf_number(box: Int) -> Int { 19 - box }
-
-fn World.find(self, file: Int, item: Int) -> Holding? {
-  @holdings.first_where(holding => holding.file == file and holding.item == item)
+data Holding {
+  series: SeriesNumber,
+  file: Small,
+  item: Small,
+  box: BoxNumber,
+  is_fragile: Bool,
+  copy_box: BoxNumber?,
 }
 
-fn World.is_closed(self, file: Small) -> Bool { @closures[file - 8] is :opens_tomorrow }
+fn Holding.name(self) -> Name { Name { series: @series, file: @file, item: @item } }
 
-fn World.catalog(self) -> Catalog {
+fn Holding.title(self) -> Text { "Paper {@series}.{@file}.{@item}" }
+
+// Each box is on a shelf such as S-9-10, which it may share.
+data World {
+  holdings: List<Holding>,
+  closures: [Closure; 8],
+  shelves: [(SeriesNumber, Small); 6],
+  limit: PerRound,
+}
+
+type Ask = series | files(Small, Small) | items(Small, Small, Small)
+type Step = ask(SeriesNumber, Ask) | remove(u8) | swap(u8, u8) | place | wait
+
+fn World.shelf(self, box: Int) -> (Int, Int) { (@shelves[box - 7].0, @shelves[box - 7].1) }
+
+fn World.shelf_label(self, box: Int) -> Text { "S-{@shelf(box).0}-{@shelf(box).1}" }
+
+fn World.closure(self, series: Int, file: Int) -> Closure { @closures[(series - 9) * 4 + file - 8] }
+
+fn World.is_closed(self, holding: Holding) -> Bool {
+  @closure(holding.series, holding.file) is :opens_tomorrow
+}
+
+fn World.files(self, series: Int) -> List<File> {
   var files = List<File>()
   for number in reverse 8..12 {
-    items = @holdings.filter(holding => holding.file == number).map(holding => Item {
+    held = @holdings.filter(holding => holding.series == series and holding.file == number)
+    items = held.reversed().map(holding => Item {
       number: holding.item,
-      title: "An item",
+      title: holding.title(),
       box: "Box {holding.box}",
       fragile: holding.is_fragile,
       copy_box: if holding.copy_box is some(box) { "Box {box}" } else { none },
     })
 
     if items.is_empty() { continue }
-    files.push(File { number, title: "A file", closed_until: @closures[number - 8].until, items })
+    files.push(File {
+      number,
+      title: "A file",
+      closed_until: @closure(series, number).until,
+      items,
+    })
   }
 
+  files
+}
+
+// Everything is listed backwards, which the catalog has to put right.
+fn World.catalog(self) -> Catalog {
   var shelves = Map<catalog.Label, catalog.Label>()
-  for box in 7..=12 { shelves["Box {box}"] = "S-{shelf_number(box)}" }
+  for box in 7..=12 { shelves["Box {box}"] = @shelf_label(box) }
 
   Catalog.new(Listing {
     archive: "Model",
     boxes_per_round: @limit,
-    rounds: [9, 10].map(hour => Round { order_by: at(hour, 0), arrives: at(hour, 30) }),
+    rounds: [10, 9].map(hour => Round { order_by: at(hour, 0), arrives: at(hour, 30) }),
     shelves,
-    series: [Series { code: "A", title: "A series", files }],
+    series: [10, 9]
+      .map(number => Series { code: "ADM {number}", title: "A series", files: @files(number) })
+      .filter(series => not series.files.is_empty()),
   })
 }
 
-// A box on a slip, with the file and number of each item that's wanted from it.
-data Trip { hour: Int, box: Int, is_whole: Bool, items: List<(Int, Int)> }
-
-data Model { world: World, hour: Int = 8, wanted: List<Holding> = [], placed: List<Trip> = [] }
-
-fn Model.ask(edit self, files: (Int, Int), items: (Int, Int)) {
-  for file in files.0..=files.1 {
-    for item in items.0..=items.1 {
-      if @world.find(file, item) is some(holding) { @wanted.push(holding) }
+// The names that a request stands for, in order, whether or not the archive has them.
+fn World.names(self, series: Int, scope: Scope) -> List<Name> {
+  held = @holdings.filter(holding => holding.series == series).map(holding => holding.name())
+  var names = List<Name>()
+  match scope {
+    :everything => names.append(if held.is_empty() { [Name { series }] } else { held })
+    :files(span) => for file in span.first..=span.last {
+      items = held.filter(name => name.file == file)
+      names.append(if items.is_empty() { [Name { series, file }] } else { items })
+    }
+    :items(file, span) => for item in span.first..=span.last {
+      names.push(Name { series, file, item })
     }
   }
+
+  names
 }
 
-// Returns the new trips, and for each wanted item the hour at which it comes, if it does.
-fn Model.plan(self) -> (List<Trip>, List<Int?>) {
-  var trips = List<Trip>(), hours = List<Int?>()
-  for holding in @wanted { hours.push(@fetch(holding, edit trips)) }
+// A box on a slip, with each item that's wanted from it, and whether that's a copy.
+data Trip { hour: Int, box: Int, is_whole: Bool, items: List<(Name, Bool)> }
+
+type Answer = comes(hour: Int) | refused(reason: Text)
+
+data Model { world: World, hour: Int = 8, asked: List<(Int, Scope)> = [], placed: List<Trip> = [] }
+
+// Returns the new trips, and the answer for each name that's asked for.
+fn Model.plan(self) -> (List<Trip>, List<(Name, Answer)>) {
+  var trips = List<Trip>(), answers = List<(Name, Answer)>()
+  for (series, scope) in @asked {
+    for name in @world.names(series, scope) { answers.push((name, @fetch(name, edit trips))) }
+  }
+
   for edit trip in trips { trip.items.sort() }
-  (trips.sorted_by(trip => (trip.hour, shelf_number(trip.box))), hours)
+  (trips.sorted_by(trip => (trip.hour, @world.shelf(trip.box), trip.box)), answers)
 }
 
-fn Model.fetch(self, holding: Holding, edit trips: List<Trip>) -> Int? {
-  if @world.is_closed(holding.file) { return none }
+fn Model.fetch(self, name: Name, edit trips: List<Trip>) -> Answer {
+  holding = @world.holdings.first_where(holding => holding.name() == name)
+    else return :refused("not in the catalog")
+  if @world.is_closed(holding) { return :refused("closed until 2027-01-07") }
 
-  box: Int = if holding.is_fragile { try holding.copy_box } else { holding.box }
-  item: (Int, Int) = (holding.file, holding.item)
+  box: Int = if holding.is_fragile {
+    holding.copy_box else return :refused("fragile, and has no copy")
+  } else {
+    holding.box
+  }
+
+  item = (name, holding.is_fragile)
   if @placed.first_where(trip => trip.box == box) is some(trip) {
-    return if trip.is_whole or trip.items.has(item) { trip.hour } else { none }
+    if trip.is_whole or trip.items.has(item) { return :comes(trip.hour) }
+    return :refused("box already ordered, so ask staff")
   }
 
   if not trips.any(trip => trip.box == box) {
-    hour = try [9, 10].first_where(hour => {
+    if @hour >= 10 { return :refused("too late for the last round") }
+    hour = [9, 10].first_where(hour => {
       @hour < hour and (@placed + trips).count(trip => trip.hour == hour) < @world.limit
-    })
+    }) else return :refused("over your limit of boxes")
 
     is_whole = not @world.holdings.any(other => {
       is_inside = other.box == box or (other.copy_box is some(copy_box) and copy_box == box)
-      (is_inside and @world.is_closed(other.file)) or (other.box == box and other.is_fragile)
+      (is_inside and @world.is_closed(other)) or (other.box == box and other.is_fragile)
     })
 
     trips.push(Trip { hour, box, is_whole, items: [] })
@@ -100,68 +162,107 @@ fn Model.fetch(self, holding: Holding, edit trips: List<Trip>) -> Int? {
 
   edit trip = trips.first_where(trip => trip.box == box) else panic("it has been added")
   trip.items.push_unique(item)
-  trip.hour
+  :comes(trip.hour)
 }
 
-fn App.as_model_plan(self) -> (List<Trip>, List<Int?>) {
-  trips = @plan.deliveries.map(trip => Trip {
-    hour: trip.arrives.hour,
-    box: trip.box.trim_prefix("Box ").to_int() else panic("boxes are numbered"),
-    is_whole: trip.is_whole,
-    items: trip.pulls.map(pull => (Int(pull.document.file), Int(pull.document.item.number))),
-  })
+fn number_in(text: Str) -> Int { text.to_int() else panic("{text} isn't a number") }
 
-  hours: List<Int?> = @plan.lines
-    .filter(line => line.entry is :listed(_))
-    .map(line => match line.outcome {
-      :assigned(_, arrives) | :ordered_earlier(_, arrives) => some(Int(arrives.hour))
-      :refused(_) => none
-    })
-
-  (trips, hours)
+fn numbers_in(range: Str) -> List<Int> {
+  (first, last) = range.cut('-')
+  List.filled_by(
+    number_in(last else first) - number_in(first) + 1,
+    index => number_in(first) + index,
+  )
 }
 
-fn ask(edit app: App, edit model: Model, scope: Scope) {
-  request = Request { series: "A", scope }
-  if app.requests.has(request) { return }
-
-  app.add([request])
-  match scope {
-    :everything => model.ask((8, 11), (8, 11))
-    :files(span) => model.ask((span.first, span.last), (8, 11))
-    :items(file, span) => model.ask((file, file), (span.first, span.last))
+// Reads a printed reference, such as ADM 9/10/8-11, without the program's own parser.
+fn names_in(printed: Str) -> List<Name> {
+  levels = printed.trim_prefix("ADM ").split('/').list()
+  series = number_in(levels[0])
+  match levels {
+    [_] => [Name { series }]
+    [_, files] => numbers_in(files).map(file => Name { series, file })
+    [_, file, items] => numbers_in(items).map(item => Name { series, file: number_in(file), item })
+    else => panic("{printed} isn't a reference")
   }
 }
 
-test "a visit goes as the model says" (drawn: World, first: Holding, steps: List<Step>) {
-  var world = copy drawn
-  world.holdings.push(first)
-  world.holdings.sort_by(holding => (holding.file, -holding.item))
-  world.holdings.dedup_by(holding => (holding.file, holding.item))
+fn App.as_model_plan(self) -> (List<Trip>, List<(Name, Answer)>) {
+  trips = @plan.deliveries.map(trip => Trip {
+    hour: trip.arrives.hour,
+    box: number_in(trip.box.trim_prefix("Box ")),
+    is_whole: trip.is_whole,
+    items: trip.pulls.map(pull => (names_in("{pull.document.reference()}")[0], pull.is_copy)),
+  })
 
-  reader = Visit { ticket: "R1", day: today }
+  answers = @plan.lines.flat_map(line => {
+    answer: Answer = match line.outcome {
+      :assigned(_, arrives) | :ordered_earlier(_, arrives) => :comes(arrives.hour)
+      :refused(reason) => :refused("{reason}")
+    }
+
+    names_in("{line.entry.reference()}").map(name => (name, copy answer))
+  })
+
+  (trips, answers)
+}
+
+table Ask.scope(self) -> Scope {
+  :series            => :everything
+  :files(a, b)       => :files(Span { first: min(a, b), last: max(a, b) })
+  :items(file, a, b) => :items(file, Span { first: min(a, b), last: max(a, b) })
+}
+
+const reader = Visit { ticket: "R1", day: today }
+
+fn take_step(edit app: App, edit model: Model, step: Step) {
+  count = model.asked.size
+  match step {
+    :ask(series, ask) => {
+      app.add([Request { series: "ADM {series}", scope: ask.scope() }])
+      model.asked.push_unique((series, ask.scope()))
+    }
+    :remove(index) => if count > 0 {
+      app.remove(index % count)
+      _ = model.asked.remove(index % count)
+    }
+    :swap(a, b) => if count > 0 {
+      app.swap(a % count, b % count)
+      model.asked.swap(a % count, b % count)
+    }
+    :wait => {
+      model.hour += 1
+      _ = app.set_time(today_at(model.hour, 0))
+    }
+    :place => {
+      model.placed.append(model.plan().0)
+      order = app.order() else return
+      app.set_visit(reader, History {
+        last_number: order.number,
+        arrivals: app.history.arrivals + order.arrivals,
+      })
+    }
+  }
+}
+
+// `more` and `first` give the steps something to act on, as generated lists are mostly short.
+test "a visit goes as the model says" (
+  drawn: World,
+  more: [Holding; 16],
+  is_sparse: Bool,
+  first: [(SeriesNumber, Ask); 3],
+  steps: List<Step>,
+) {
+  var world = copy drawn
+  world.holdings.extend(more.first_items(if is_sparse { 1 } else { 16 }))
+  world.holdings.sort_by(holding => holding.name())
+  world.holdings.dedup_by(holding => holding.name())
+
   var app = App.new(world.catalog(), today_at(8, 0)), model = Model { world }
   app.set_visit(reader, History {})
 
-  for step in steps.first_items(15) {
-    match step {
-      :series => ask(edit app, edit model, :everything)
-      :files(a, b) => ask(edit app, edit model, :files(Span { first: min(a, b), last: max(a, b) }))
-      :items(file, a, b) =>
-        ask(edit app, edit model, :items(file, Span { first: min(a, b), last: max(a, b) }))
-      :wait => {
-        model.hour += 1
-        _ = app.set_time(today_at(model.hour, 0))
-      }
-      :place => if app.order() is some(order) {
-        model.placed.append(model.plan().0)
-        app.set_visit(reader, History {
-          last_number: order.number,
-          arrivals: app.history.arrivals + order.arrivals,
-        })
-      }
-    }
-
+  for step in first.map(((series, ask)) => Step.ask(series, ask)) + steps.first_items(15) {
+    take_step(edit app, edit model, step)
     expect app.as_model_plan() == model.plan()
     for index, _ in app.requests { expect not app.lines_of(index).is_empty() }
   }
