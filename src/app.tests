@@ -19,6 +19,8 @@ table Closure    | until: Date? {
 data Name { series: Int, file: Int = -1, item: Int = -1 }
 Name is Ordered
 
+fn Name.title(self) -> Text { "Paper {@series}.{@file}.{@item}" }
+
 data Holding {
   series: SeriesNumber,
   file: Small,
@@ -29,8 +31,6 @@ data Holding {
 }
 
 fn Holding.name(self) -> Name { Name { series: @series, file: @file, item: @item } }
-
-fn Holding.title(self) -> Text { "Paper {@series}.{@file}.{@item}" }
 
 // Each box is on a shelf such as S-9-10, which it may share.
 data World {
@@ -59,7 +59,7 @@ fn World.files(self, series: Int) -> List<File> {
     held = @holdings.filter(holding => holding.series == series and holding.file == number)
     items = held.reversed().map(holding => Item {
       number: holding.item,
-      title: holding.title(),
+      title: holding.name().title(),
       box: "Box {holding.box}",
       fragile: holding.is_fragile,
       copy_box: if holding.copy_box is some(box) { "Box {box}" } else { none },
@@ -207,6 +207,106 @@ fn App.as_model_plan(self) -> (List<Trip>, List<(Name, Answer)>) {
   (trips, answers)
 }
 
+// A paper's rows, each split into its columns, which are two or more spaces apart.
+fn cells_of(sheet: Paper) -> List<List<Text>> {
+  sheet.text().lines().filter(line => not line.is_blank()).map(line => {
+    line.split_text("  ").filter(cell => not cell.is_blank()).map(cell => "{cell.trim()}")
+  })
+}
+
+fn Model.slips(self) -> List<List<Text>> {
+  trips = @plan().0
+  var rows = List<List<Text>>()
+  for index, trip in trips {
+    if index > 0 { rows.push(["- ".repeat(29) + "-"]) }
+    rows.push([
+      "{trip.hour.zero_pad(2)}:30 round",
+      "Shelf {@world.shelf_label(trip.box)}",
+      "Box {trip.box}",
+    ])
+    rows.push(["Slip {index + 1} of {trips.size} for reader R1 on 2027-01-06"])
+    if trip.is_whole {
+      rows.push(["Issue the whole box. The reader asked for:"])
+    } else {
+      rows.push(["DO NOT ISSUE THE BOX. Take out and issue only:"])
+    }
+
+    for (name, is_copy) in trip.items {
+      rows.push([
+        "ADM {name.series}/{name.file}/{name.item}",
+        "{if is_copy { "COPY of " } else { "" }}{name.title()}",
+      ])
+    }
+  }
+
+  rows
+}
+
+// What a reader learns from a timetable. Each refusal is a row, which may stand for several names.
+data Reading { trips: List<Trip> = [], refusals: List<(List<Name>, Text)> = [] }
+
+fn read_timetable(sheet: Paper) -> Reading {
+  var reading = Reading {}, hour = 0, counts = List<(Int, Int)>(), is_refused = false
+  for row in cells_of(sheet)[1..] {
+    match row {
+      ["Nothing is coming."] => counts.push((hour, 0))
+      ["Refused"] => is_refused = true
+      [range, reason] if is_refused => reading.refusals.push((names_in(range), reason))
+      [clock, count] => {
+        hour = number_in(clock.trim_suffix(":30"))
+        counts.push((hour, number_in(count.cut(' ').0)))
+      }
+      [text] if text.strip_prefix("Box ") is some(rest) => {
+        (box, issue) = rest.cut_text(", ")
+        is_whole = issue == some("whole box")
+        if not is_whole and issue != some("these items only") { panic("can't read {text}") }
+        reading.trips.push(Trip { hour, box: number_in(box), is_whole, items: [] })
+      }
+      [text] if not is_refused => {
+        range = text.trim_suffix(" (a copy, as the original is fragile)")
+        edit trip = reading.trips[reading.trips.size - 1]
+        for name in names_in(range) { trip.items.push((name, range != text)) }
+      }
+      else => panic("can't read {row}")
+    }
+  }
+
+  if counts.is_empty()
+      or counts.any(((round, count)) => reading.trips.count(trip => trip.hour == round) != count) {
+    panic("the boxes are miscounted")
+  }
+
+  reading
+}
+
+// The placed trips and the new ones, as the timetable should list them.
+fn Model.arrivals(self) -> List<Trip> {
+  (new_trips, answers) = @plan()
+  var trips = @placed + new_trips
+  for holding in @world.holdings {
+    if not answers.any(((name, answer)) => name == holding.name() and answer is :comes(_)) {
+      continue
+    }
+
+    box: Int = if holding.is_fragile {
+      holding.copy_box else panic("it comes")
+    } else {
+      holding.box
+    }
+
+    edit trip = trips.first_where(trip => trip.box == box) else panic("it comes")
+    trip.items.push_unique((holding.name(), holding.is_fragile))
+  }
+
+  for edit trip in trips { trip.items.sort_by(((name, is_copy)) => (is_copy, name)) }
+  trips.sorted_by(trip => (trip.hour, trip.box))
+}
+
+fn Model.refusals(self) -> Set<(Name, Text)> {
+  Set.of(@plan().1
+    .filter_map(((name, answer)) => if answer is :refused(reason) { (name, reason) } else { none }))
+}
+
 table Ask.scope(self) -> Scope {
   :series            => :everything
   :files(a, b)       => :files(Span { first: min(a, b), last: max(a, b) })
@@ -265,6 +365,14 @@ test "a visit goes as the model says" (
     take_step(edit app, edit model, step)
     expect app.as_model_plan() == model.plan()
     for index, _ in app.requests { expect not app.lines_of(index).is_empty() }
+
+    // The porter and the reader see only the printed words.
+    expect cells_of(app.slips) == model.slips()
+    reading = read_timetable(app.timetable)
+    expect reading.trips == model.arrivals()
+    refused = reading.refusals.flat_map(((names, reason)) => names.map(name => (name, copy reason)))
+    expect Set.of(refused) == model.refusals() and refused.size == model.refusals().size
+    expect reading.refusals.map(((names, _)) => names[0]).is_sorted()
   }
 
   boxes = app.history.arrivals.map(each => copy each.booking.box)

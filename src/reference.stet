@@ -109,10 +109,10 @@ pub fn merged(requests: [Request]) -> List<Request> {
 fn in_order(requests: [Request]) -> List<Request> {
   claim is_permutation(result, requests) and are_in_order(result)
 
-  // This is `place`, written out because the prover only follows a sort whose key it can see.
-  sorted = requests.sorted_by(request => (natural.key(request.series), request.scope.start()))
+  // Whole files are kept together, or an item between two of them would stop them being joined.
+  sorted = requests.sorted_by(request => (natural.key(request.series), request.scope.rank()))
   prove sorted.sorted(
-    (a, b) => (natural.key(a.series), a.scope.start()) < (natural.key(b.series), b.scope.start())
+    (a, b) => (natural.key(a.series), a.scope.rank()) < (natural.key(b.series), b.scope.rank())
   )
   sorted
 }
@@ -149,6 +149,8 @@ pub spec fn are_in_order(requests: [Request]) -> Bool {
 pub fn Request.place(self) -> (List<natural.Part>, (Int, Int)) {
   (natural.key(@series), @scope.start())
 }
+
+fn Scope.rank(self) -> (Bool, (Int, Int)) { (self is :items(_, _), @start()) }
 
 fn Scope.start(self) -> (Int, Int) {
   match self {

@@ -56,3 +56,17 @@ test "the timetable includes the visit's earlier orders" {
 
     """
 }
+
+test "a missing file is refused once, however the requests overlap" {
+  entries = sample_entries(["ADM 9/4-6", "ADM 9/5/1", "ADM 9/6"])
+  planned = plan.make(Catalog.sample(), entries, today, [at(9, 45)])
+  expect write(Visit { ticket: "R1", day: today }, planned).text() == """
+    Timetable for reader R1 on 2027-01-06
+    Nothing is coming.
+
+    Refused
+      ADM 9/4-6  not in the catalog
+      ADM 9/5/1  not in the catalog
+
+    """
+}
