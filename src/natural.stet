@@ -8,11 +8,19 @@ pub Part is Ordered
 
 fn Part.from_run(run: Str) -> Part {
   if not run.bytes.all(byte => byte.is_digit()) {
-    return Part { is_word: true, digit_count: 0, text: unicode.upper(run) }
+    return Part { is_word: true, digit_count: 0, text: in_capitals(run) }
   }
 
   digits = run[min(run.skip(0, "0"), run.size - 1)..]
   Part { is_word: false, digit_count: digits.size, text: digits }
+}
+
+// A few capitals, such as that of ΐ, have separate accents. Those aren't letters, and would stop
+// the word from being read back, so such a letter stays as it is.
+fn in_capitals(word: Str) -> Text {
+  capitals = unicode.upper(word)
+  if capitals.chars.all(char => unicode.is_letter(char)) { return capitals }
+  word.char_list().map(char => "{unicode.upper_char(char)}").join("")
 }
 
 // Splits a label into its words and numbers. Case, spaces, punctuation and leading zeros are lost.

@@ -36,6 +36,8 @@ fn folder_for(orders: Path, chosen: Visit) -> Path { "{orders}/{chosen.day}/{cho
 
 // A damaged order is an error, since leaving it out could fetch its boxes again.
 pub fn load(orders: Path, chosen: Visit) -> History {
+  claim if succeeds { io.read never failed and json.decode never failed }
+
   folder = folder_for(orders, chosen)
   names = io.list_names(folder) catch e {
     if e.reason is :missing { return History {} }

@@ -75,3 +75,27 @@ test "of several orders at the same moment, one is placed and the rest are out o
   expect results.sorted() == ["out_of_date", "out_of_date", "placed"]
   expect load("orders", reader).arrivals.size == 1
 }
+
+// The capital of ΐ is a letter and two accents, which a series can't be spelled with.
+test "an order is read back, whatever the letters in its series" {
+  var order = order_for("Box 1", 1)
+  order.arrivals[0].originals = reference.parse("{each("Straße", "Μαΐου", "ǰ", "文書")} 1/9/1")
+  _ = place("orders", order)
+  expect load("orders", reader).arrivals == order.arrivals
+}
+
+test "any order is read back as it was placed" (drawn: List<Arrival>) {
+  var arrivals = copy drawn
+  for edit each in arrivals {
+    for edit request in each.originals {
+      request.series = reference.series_code(request.series) else "HO 45"
+    }
+
+    for edit request in each.copies {
+      request.series = reference.series_code(request.series) else "HO 45"
+    }
+  }
+
+  _ = place("orders", Order { ..order_for("Box 1", 1), arrivals })
+  expect load("orders", reader) == History { last_number: 1, arrivals }
+}

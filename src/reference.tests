@@ -58,3 +58,13 @@ fn items_of(requests: [Request]) -> List<(Int, Int)> {
 
   items
 }
+
+// A saved order names its series in this spelling, and has to be read back.
+test "a series in any letter has a spelling that can be typed back" {
+  for number in 0..0x20000 {
+    char = Char.of(u32(number)) else continue
+    if not unicode.is_letter(char) { continue }
+    code = series_code("a{char}1") else panic("{char} is a letter")
+    expect series_code(code) == some(code)
+  }
+}
