@@ -1,7 +1,6 @@
 // Runs the built program, PROGRAM, on a terminal of its own.
 import exec
 import net
-import settings
 import tasks
 import extra/tui
 
@@ -10,10 +9,14 @@ const patience = 60s
 // `screen` is a terminal emulator, on which the program's output is played.
 pub type Desk { child: exec.Child, terminal: net.ConnId, screen: tui.Pane }
 
-// Starts the program on catalog.json, and gives a ticket and a day that's far off.
-pub fn Desk.start() -> Desk {
-  program = settings.program("PROGRAM") else panic("PROGRAM isn't set")
+// Starts the program on the folder's catalog.json, and gives a ticket and a day that's far off.
+pub fn Desk.start(folder: Path = ".", orders: Text? = none) -> Desk {
+  program = Env.get("PROGRAM") else panic("PROGRAM isn't set")
+  var words: List<Text> = ["catalog.json"]
+  if orders is some(path) { words.append(["--orders", path]) }
+
   options = exec.Start {
+    folder,
     input: :terminal,
     output: :terminal,
     rows: 24,
@@ -21,7 +24,8 @@ pub fn Desk.start() -> Desk {
     input_permit: exec.any_input(),
   }
 
-  :started(child) = exec.start("{program} catalog.json", options) else panic("it didn't start")
+  :started(child) =
+    exec.start(exec.any_program(program, words), options) else panic("it didn't start")
   terminal = Exec.stream(child, :input) else panic("it has no terminal")
   var desk = Desk { child, terminal, screen: tui.Pane.new(80, 24, 0) }
   desk.wait_for("Your visit")
