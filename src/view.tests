@@ -213,3 +213,65 @@ test "no run of keys breaks the form, however small the screen" (choices: List<u
     _ = desk.press("")
   }
 }
+
+table Wish | line: Str {
+  whole    | "HO 45/8"
+  extract  | "HO 45/10/1"
+  beside   | "HO 45/10/2"
+  closed   | "HO 45/10-11"
+  fragile  | "ADM 9/1"
+  many     | "RAIL 2/1/6-10"
+}
+
+type Move = order(Wish) | ask(Wish) | confirm | change_ticket(is_r1: Bool) | restart | wait
+
+// Closes any dialog, and then types the keys.
+fn Desk.start_afresh(edit self, keys: Str) {
+  if @screen.dialog is not none { _ = @press("\x1b") }
+  _ = @press(keys)
+}
+
+// The first row of each slip that the porters have for this reader.
+fn slips_for(ticket: Str) -> List<Text> {
+  folder: Path = "orders/2027-01-06/{ticket}"
+  if not io.exists(folder) { return [] }
+  io.list_names(folder).flat_map(name => {
+    text = io.read_text("{folder}/{name}/slips.txt")
+    text.lines().filter(line => line.contains("Shelf")).map(line => "{line}")
+  })
+}
+
+test "however two terminals take turns, the porters fetch no box twice and keep the limit" (
+  moves: [(Bool, Move); 10],
+) {
+  var desks = [Desk.new(), Desk.new()], hour = 8
+  for (is_first, move) in moves {
+    edit desk = desks[if is_first { 0 } else { 1 }]
+    desk.now = today_at(hour, 0)
+    before = slips_for("R1") + slips_for("R2")
+    match move {
+      :order(wish) => desk.start_afresh("a{wish.line}\rpy")
+      :ask(wish) => desk.start_afresh("a{wish.line}\rp")
+      :confirm => _ = desk.press("y")
+      :change_ticket(is_r1) => desk.start_afresh("v\x15{if is_r1 { "r1" } else { "r2" }}\r\r")
+      :restart => desk = Desk.new()
+      :wait => hour += 1
+    }
+
+    for ticket in ["R1", "R2"] {
+      rows = slips_for(ticket)
+      expect Set.of(rows.map(row => "{row[5..]}")).size == rows.size
+      for row in rows {
+        expect rows.count(other => other[..5] == row[..5]) <= 3
+
+        // A new slip is for a round that still takes orders.
+        if not before.has(row) {
+          expect Catalog.sample().rounds.any(
+            round => row.starts_with(schedule.clock(round.arrives))
+              and desk.now.time < round.order_by
+          )
+        }
+      }
+    }
+  }
+}
