@@ -154,6 +154,19 @@ test "an order is placed once, and can be added to from another terminal" {
   expect saved_slips(2) == ["09:45 round  Shelf A-10-2  Box 12"]
 }
 
+test "changing the ticket or the day plans around that visit's own orders" {
+  var desk = Desk.new()
+  expect desk.press("aHO 45/8\rpy").contains("Order placed")
+
+  other_visit = each("\x15r2\r\r", "\r\x152027-01-07\r")
+  expect desk.press("\rv{other_visit}").contains("1 box not ordered yet")
+  expect desk.press("aHO 45/12\rpy").contains("Order placed")
+
+  // The first visit has Box 8 already, but not Box 12.
+  expect desk.press("\rv\x15r1\r\x152027-01-06\rpy").contains("Order placed")
+  expect saved_slips(2) == ["09:45 round  Shelf A-10-2  Box 12"]
+}
+
 test "a form that has missed another order is planned again" {
   var first = Desk.new(), second = Desk.new()
   _ = second.press("aHO 45/8,12\rp")
