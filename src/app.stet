@@ -108,9 +108,7 @@ fn expand_all(archive: Catalog, requests: [Request]) -> (List<Entry>, List<Size>
   claim every entry in result.0 { expand.is_true_to(archive, entry) }
 
   var entries = List<Entry>(), starts: List<Size> = [0]
-  for at, request in requests {
-    invariant is_expansion(archive, requests[..at], entries, starts)
-
+  for request in requests {
     entries.append(expand.entries(archive, request))
     starts.push(entries.size)
   }

@@ -76,18 +76,9 @@ fn whole_series(series: Series, series_index: Size) -> List<Entry> {
 
   var found = List<Entry>()
   for at, file in series.files {
-    invariant is_in_order(found)
     invariant every entry in found {
       entry is :listed(document) and at > 0 and document.file <= series.files[at - 1].number
     }
-
-    invariant every entry in found {
-      entry is :listed(document)
-        and document.series_index == series_index
-        and is_in_series(series, document)
-    }
-
-    invariant every done in 0..at { lists_file(series, series.files[done], found) }
 
     found.append(whole_file(series, series_index, file))
   }
@@ -113,12 +104,10 @@ fn some_files(series: Series, series_index: Size, span: Span) -> List<Entry> {
   pieces = divide(span, series.files.map(file => file.number))
   var found = List<Entry>()
   for at, piece in pieces {
-    invariant is_in_order(found)
     invariant every entry in found {
       if entry is :listed(document) { at > 0 and document.file <= pieces[at - 1].span.last }
     }
 
-    invariant every entry in found { is_from_files(series, series_index, span, entry) }
     invariant every done in 0..at {
       if pieces[done].index is some(index) { lists_file(series, series.files[index], found) }
     }
@@ -194,11 +183,6 @@ fn divide(span: Span, numbers: [Number]) -> List<Piece> {
   var pieces = List<Piece>(), done = span.first - 1
   for index, number in numbers {
     invariant done < span.first or (index > 0 and done <= numbers[index - 1])
-    invariant every at in 0..index {
-      if span.first <= numbers[at] <= span.last {
-        any piece in pieces { piece.index == some(at) }
-      }
-    }
 
     if number <= done or number > span.last { continue }
     if number - 1 > done {

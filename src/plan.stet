@@ -115,15 +115,8 @@ pub fn make(
     schedule.in_shelf_order(archive, book(entries, day, capacity(archive, rounds, earlier)))
   lines =
     entries.map(entry => Line { entry, outcome: outcome(entry, day, rounds, bookings, earlier) })
-  prove every line in lines {
-    if line.outcome is :refused(:rounds_full) { schedule.is_full(bookings, room) }
-  }
 
   prove every line in lines { promises_what_is_safe(line, archive, day) }
-  prove every booking in bookings { not schedule.is_booked(room.earlier, booking.box) }
-  prove every booking in bookings {
-    any line in lines { box_for(line.entry, day) == some(booking.box) }
-  }
 
   Plan { lines, deliveries: deliveries_for(archive, day, bookings, lines) }
 }

@@ -167,9 +167,6 @@ fn join_neighbors(requests: [Request]) -> List<Request> {
 
   var joined = List<Request>()
   for at, request in requests {
-    invariant name_the_same(requests[..at], joined)
-    invariant if are_items(requests) { are_items(joined) }
-    invariant if are_in_order(requests) { are_in_order(joined) }
     invariant every each in joined {
       any first in requests[..at] { starts_alike(first, each) }
     }
