@@ -12,6 +12,9 @@ SPEC.md is a short brief. These are the readings that were chosen, for the owner
   in each.
 - **Can a reader order again for the same visit?** Yes. A visit is one ticket on one date, and its
   earlier orders count towards the rules below.
+- **What if the catalog changes after an order is placed?** The order stands, and staff have to
+  recall its slips. So a box that was ordered whole still goes out whole if one of its files has
+  since been closed, and a box that has been renamed counts as another box.
 
 ## Rules that must always hold
 1. A box that contains a closed file, or a copy of part of one, is never issued whole.
@@ -28,6 +31,7 @@ SPEC.md is a short brief. These are the readings that were chosen, for the owner
 - Numbers in a range that the catalog lacks are refused as one range, and count as one refusal.
 - If an earlier order brings a box whole, more items from it need no slip. If it's an extract, more
   items from it are refused, and the reader is told to ask staff.
+- A series is shown in capitals, except for a letter such as ΐ, which has no capital of its own.
 - A ticket is letters and digits, in any case. It isn't checked against a list of readers.
 - If a round closes, or another terminal orders for the same visit, while a reader is confirming,
   nothing is placed until they confirm the new plan.

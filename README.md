@@ -46,22 +46,57 @@ A catalog of a million items opens in half a second and takes 260 MB. Asking for
 takes two seconds and over 1 GB.
 
 ## What's proved
-These hold for the plan that the form makes, whatever the catalog, the items and the earlier orders:
+The proofs start from the catalog, the requests, the time and the earlier orders as they were read.
+They end at the plan, and at the ranges of items that are printed and saved for each box. They cover
+the calls that return, so they don't rule out a crash.
 
+**The catalog**
+- One that's accepted has the same files, items, closure dates and shelves as were read. It has no
+  repeated series, file or item and no empty series or file, and it's in order.
+
+**Requests**
+- A request expands to exactly the items that it names in the catalog, each once and in order. The
+  catalog has nothing of what's called missing, and no number in a range is passed over.
+- The form's plan always answers the requests that are on it, for the day of its visit, the time
+  that it was last given and the earlier orders that it last read. Its papers are written from that
+  plan, and so is the order that it offers to place.
+- Each item is in a new delivery at the time shown, is brought by an earlier order, or is refused.
+  Every delivery has an item, and has only items that were asked for.
+- A refusal's reason is true. "Over your limit" means that every open round is full and the item's
+  box isn't coming. "Box already ordered" means that it was, and no earlier order brings the item.
+
+**What's issued**
 - A box is marked to be issued whole exactly when it holds no part of a closed file, no copy of one
   and no fragile original.
-- No delivery lists a closed document or a fragile original.
+- Every item that the plan says is coming, by a new order or an earlier one, is open by the date of
+  its own file in the catalog. It comes from the box that the catalog gives, and as a copy exactly
+  if the catalog marks it fragile.
+
+**Rounds and order**
 - No box is in two deliveries, or in a delivery and one of the visit's earlier orders.
-- Each item is in a new delivery at the time shown, is in a box that was ordered earlier, or is
-  refused. It's refused as closed, as fragile or for lack of room only if that's so.
 - A box is only put in a round that still takes orders, and never takes that round over the limit.
-- In a delivery, each file's items are in numerical order.
+- No box waits for a later round while an earlier open one has room, and no new box is overtaken or
+  crowded out by one that's first wanted after it.
+- Deliveries are by round, and then by shelf. How two shelves' labels compare is only tested.
+- A delivery lists each item once, by series, file and number. Its ranges, such as `9-12`, have
+  exactly those items, with copies apart from originals, and each series' ranges are in order.
+
+**Earlier orders**
+- If reading or decoding one of them fails, none is used, so a damaged order is never left out.
 
 ## What's only tested
-- Reading references and the catalog, and expanding one against the other. Just one step of that is
-  proved: that dividing a range into items and gaps passes over no number.
-- That boxes take the earliest round with room, that slips are in shelf order, and whether an earlier
-  order already brings an item. Random visits are compared with a plain model.
-- The wording and order of the slips and the timetable, the screen, and giving the plan the right
-  day, time and earlier orders.
-- Saving orders and reading them back, including crashes, power cuts and two terminals at once.
+- Reading a typed reference, a ticket and the catalog's JSON, and finding a box's shelf.
+- That labels compare by their words and numbers, so that A-9 is before A-10 and ADM 9 before ADM 10.
+  Random labels are compared with what they were made to mean.
+- The printed slips and timetable. After each step of random visits to two series, their text is
+  compared with a plain model: whole or not, every item and copy, every refusal, and their order.
+- The screen and its keys, including giving the form the right time and the right visit's orders.
+- Saving orders, finding them and reading them back, including crashes and power cuts. So "no box
+  twice" is only tested between terminals: in random turns, at the same moment, and with the built
+  program in different folders that share one by `--orders`.
+
+## What's checked as it runs
+- That every box in the catalog has a shelf, and that a label is one line, when the catalog is read.
+- That no other order has taken the same number, when an order is saved.
+
+Nothing checks that all terminals were given the same folder and the same catalog.

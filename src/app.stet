@@ -116,7 +116,12 @@ fn expand_all(archive: Catalog, requests: [Request]) -> (List<Entry>, List<Size>
   (entries, starts)
 }
 
-fn day_of(chosen: Visit?, now: LocalTime) -> Date { chosen?.day else now.date }
+fn day_of(chosen: Visit?, now: LocalTime) -> Date {
+  // Closure dates are judged on the day of the visit, and not on the day of the order.
+  claim if chosen is some(for_visit) { result == for_visit.day }
+
+  chosen?.day else now.date
+}
 
 pub fn App.day(self) -> Date { day_of(@visit, @now) }
 
