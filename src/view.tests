@@ -11,18 +11,27 @@ const down = "\x1b[B"
 
 type Desk { screen: Screen, session: ui.Session, now: LocalTime }
 
-fn Desk.at_start() -> Desk {
+const sample_json: [u8] = embed "../sample/catalog.json"
+
+// The sample catalog, once staff have changed some of its text.
+fn sample_with(original: Str, changed: Str) -> Catalog {
+  Catalog.parse(sample_json.replace(original, changed))
+}
+
+fn Desk.at_start(take archive: Catalog) -> Desk {
   now = today_at(8, 0)
   Desk {
-    screen: Screen.new(App.new(Catalog.sample(), now), "orders"),
+    screen: Screen.new(App.new(archive, now), "orders"),
     session: ui.Session.new((80, 24)),
     now,
   }
 }
 
 // A desk at which reader R1 is ordering for today.
-fn Desk.new() -> Desk {
-  var desk = Desk.at_start()
+fn Desk.new() -> Desk { Desk.using(Catalog.sample()) }
+
+fn Desk.using(take archive: Catalog) -> Desk {
+  var desk = Desk.at_start(archive)
   _ = desk.press("r1\r\r")
   desk
 }
@@ -61,7 +70,7 @@ test "the selected request is shown item by item" {
 }
 
 test "the form starts by asking about the visit" {
-  var desk = Desk.at_start()
+  var desk = Desk.at_start(Catalog.sample())
   expect desk.press("\r\r").contains("A ticket has only letters and digits")
   expect desk.press("r7\r\x7f5\r").contains("That day has passed")
   expect desk.press("\x7f9\r").contains("Reader R7, visiting on 2027-01-09")
@@ -176,6 +185,25 @@ test "a form that has missed another order is planned again" {
   expect saved_slips(2) == ["09:45 round  Shelf A-10-2  Box 12"]
 }
 
+test "a box that was ordered whole isn't promised once it holds a closed file" {
+  var desk = Desk.new()
+  expect desk.press("aHO 45/8/1\rpy").contains("Order placed")
+
+  var later = Desk.using(sample_with(`pondence", "box": "Box 11"`, `pondence", "box": "Box 8"`))
+  expect row_with(later.press("aHO 45/8/2\r"), "Gas").ends_with("box already ordered, so ask staff")
+  expect row_with(later.press("2"), "Box 8") == "Box 8, ask staff, as the catalog has changed"
+}
+
+test "an item that was ordered earlier isn't on the timetable once its file is closed" {
+  var desk = Desk.new()
+  expect desk.press("aHO 45/10/1\rpy").contains("Order placed")
+
+  var later = Desk.using(sample_with(`1926",`, `1926", "closed_until": "2090-01-01",`))
+  screen = later.press("2")
+  expect not screen.contains("HO 45/10/1")
+  expect row_with(screen, "Box 11") == "Box 11, ask staff, as the catalog has changed"
+}
+
 test "an order isn't placed for a round that closed while the reader was deciding" {
   var desk = Desk.new()
   _ = desk.press("aHO 45/8\rp")
@@ -196,7 +224,7 @@ test "an order that can't be saved stays on the form" {
 
 test "a visit whose orders can't be read can't order more" {
   io.make_folders("orders/2027-01-06/R1/1")
-  var desk = Desk.at_start()
+  var desk = Desk.at_start(Catalog.sample())
   expect desk.press("r1\r\r").contains("can't be read")
   _ = desk.press("\x1b")
   expect desk.press("aHO 45/8\rp").contains("Your visit")
