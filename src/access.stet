@@ -2,6 +2,7 @@
 import time { Date }
 import ./catalog { Catalog, File }
 import ./expand { Document }
+import ./reference { Request }
 
 // Where a document is taken from.
 pub data Source { box: Text, is_copy: Bool }
@@ -48,6 +49,21 @@ pub spec fn is_safe_in(archive: Catalog, document: Document, source: Source, day
         if series.code == document.series
             and file.number == document.file
             and item.number == document.item.number {
+          has_opened(file.closed_until, day)
+            and source.is_copy == item.fragile
+            and some(source.box) == if source.is_copy { item.copy_box } else { some(item.box) }
+        }
+      }
+    }
+  }
+}
+
+// The same, of every item that a request names.
+pub spec fn names_only_safe(archive: Catalog, request: Request, source: Source, day: Date) -> Bool {
+  every series in archive.series {
+    every file in series.files {
+      every item in file.items {
+        if request.names(series.code, file.number, item.number) {
           has_opened(file.closed_until, day)
             and source.is_copy == item.fragile
             and some(source.box) == if source.is_copy { item.copy_box } else { some(item.box) }

@@ -41,7 +41,23 @@ data World {
 }
 
 type Ask = series | files(Small, Small) | items(Small, Small, Small)
-type Step = ask(SeriesNumber, Ask) | remove(u8) | swap(u8, u8) | place | wait
+
+// What staff may do to the catalog between one run of the program and the next.
+type Change = closure(SeriesNumber, Small, Closure) | holding(Holding) | withdraw(u8)
+
+type Step = ask(SeriesNumber, Ask) | remove(u8) | swap(u8, u8) | place | wait | change(Change)
+
+fn World.apply(edit self, change: Change) {
+  match change {
+    :closure(series, file, closure) => @closures[(series - 9) * 4 + file - 8] = closure
+    :holding(holding) => {
+      @holdings.retain(other => other.name() != holding.name())
+      @holdings.push(holding)
+      @holdings.sort_by(each => each.name())
+    }
+    :withdraw(index) => if @holdings.size > 1 { _ = @holdings.remove(index % @holdings.size) }
+  }
+}
 
 fn World.shelf(self, box: Int) -> (Int, Int) { (@shelves[box - 7].0, @shelves[box - 7].1) }
 
@@ -51,6 +67,13 @@ fn World.closure(self, series: Int, file: Int) -> Closure { @closures[(series - 
 
 fn World.is_closed(self, holding: Holding) -> Bool {
   @closure(holding.series, holding.file) is :opens_tomorrow
+}
+
+fn World.can_issue_whole(self, box: Int) -> Bool {
+  not @holdings.any(other => {
+    is_inside = other.box == box or (other.copy_box is some(copy_box) and copy_box == box)
+    (is_inside and @is_closed(other)) or (other.box == box and other.is_fragile)
+  })
 }
 
 fn World.files(self, series: Int) -> List<File> {
@@ -118,6 +141,25 @@ type Answer = comes(hour: Int) | refused(reason: Text)
 
 data Model { world: World, hour: Int = 8, asked: List<(Int, Scope)> = [], placed: List<Trip> = [] }
 
+// A placed trip brings nothing if its slip is wrong by the catalog as it is now.
+fn Model.earlier(self) -> List<Trip> {
+  @placed.map(trip => {
+    is_right = (not trip.is_whole or @world.can_issue_whole(trip.box))
+      and trip.items.all(((name, is_copy)) => @world.holdings.any(holding => {
+        holding.name() == name
+          and not @world.is_closed(holding)
+          and holding.is_fragile == is_copy
+          and if is_copy {
+            holding.copy_box is some(box) and box == trip.box
+          } else {
+            holding.box == trip.box
+          }
+      }))
+
+    if is_right { trip } else { Trip { ..trip, is_whole: false, items: [] } }
+  })
+}
+
 // Returns the new trips, and the answer for each name that's asked for.
 fn Model.plan(self) -> (List<Trip>, List<(Name, Answer)>) {
   var trips = List<Trip>(), answers = List<(Name, Answer)>()
@@ -141,7 +183,7 @@ fn Model.fetch(self, name: Name, edit trips: List<Trip>) -> Answer {
   }
 
   item = (name, holding.is_fragile)
-  if @placed.first_where(trip => trip.box == box) is some(trip) {
+  if @earlier().first_where(trip => trip.box == box) is some(trip) {
     if trip.is_whole or trip.items.has(item) { return :comes(trip.hour) }
     return :refused("box already ordered, so ask staff")
   }
@@ -152,12 +194,7 @@ fn Model.fetch(self, name: Name, edit trips: List<Trip>) -> Answer {
       @hour < hour and (@placed + trips).count(trip => trip.hour == hour) < @world.limit
     }) else return :refused("over your limit of boxes")
 
-    is_whole = not @world.holdings.any(other => {
-      is_inside = other.box == box or (other.copy_box is some(copy_box) and copy_box == box)
-      (is_inside and @world.is_closed(other)) or (other.box == box and other.is_fragile)
-    })
-
-    trips.push(Trip { hour, box, is_whole, items: [] })
+    trips.push(Trip { hour, box, is_whole: @world.can_issue_whole(box), items: [] })
   }
 
   edit trip = trips.first_where(trip => trip.box == box) else panic("it has been added")
@@ -243,7 +280,11 @@ fn Model.slips(self) -> List<List<Text>> {
 }
 
 // What a reader learns from a timetable. Each refusal is a row, which may stand for several names.
-data Reading { trips: List<Trip> = [], refusals: List<(List<Name>, Text)> = [] }
+data Reading {
+  trips: List<Trip> = [],
+  in_doubt: List<Int> = [],
+  refusals: List<(List<Name>, Text)> = [],
+}
 
 fn read_timetable(sheet: Paper) -> Reading {
   var reading = Reading {}, hour = 0, counts = List<(Int, Int)>(), is_refused = false
@@ -259,7 +300,12 @@ fn read_timetable(sheet: Paper) -> Reading {
       [text] if text.strip_prefix("Box ") is some(rest) => {
         (box, issue) = rest.cut_text(", ")
         is_whole = issue == some("whole box")
-        if not is_whole and issue != some("these items only") { panic("can't read {text}") }
+        if issue == some("ask staff, as the catalog has changed") {
+          reading.in_doubt.push(number_in(box))
+        } else if not is_whole and issue != some("these items only") {
+          panic("can't read {text}")
+        }
+
         reading.trips.push(Trip { hour, box: number_in(box), is_whole, items: [] })
       }
       [text] if not is_refused => {
@@ -282,7 +328,7 @@ fn read_timetable(sheet: Paper) -> Reading {
 // The placed trips and the new ones, as the timetable should list them.
 fn Model.arrivals(self) -> List<Trip> {
   (new_trips, answers) = @plan()
-  var trips = @placed + new_trips
+  var trips = @earlier() + new_trips
   for holding in @world.holdings {
     if not answers.any(((name, answer)) => name == holding.name() and answer is :comes(_)) {
       continue
@@ -342,6 +388,13 @@ fn take_step(edit app: App, edit model: Model, step: Step) {
         arrivals: app.history.arrivals + order.arrivals,
       })
     }
+    :change(change) => {
+      model.world.apply(change)
+      var restarted = App.new(model.world.catalog(), app.now)
+      restarted.set_visit(reader, app.history.value)
+      restarted.add(app.requests)
+      app = restarted
+    }
   }
 }
 
@@ -370,6 +423,8 @@ test "a visit goes as the model says" (
     expect cells_of(app.slips) == model.slips()
     reading = read_timetable(app.timetable)
     expect reading.trips == model.arrivals()
+    expect reading.in_doubt
+      == reading.trips.filter(trip => trip.items.is_empty()).map(trip => trip.box)
     refused = reading.refusals.flat_map(((names, reason)) => names.map(name => (name, copy reason)))
     expect Set.of(refused) == model.refusals() and refused.size == model.refusals().size
     expect reading.refusals.map(((names, _)) => names[0]).is_sorted()

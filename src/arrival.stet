@@ -1,4 +1,7 @@
 // A delivery as the reader knows it: which box, when, and what's been asked for from it.
+import time { Date }
+import ./access { Source }
+import ./catalog { Catalog }
 import ./delivery { Delivery }
 import ./expand { Document }
 import ./reference { Request }
@@ -43,6 +46,17 @@ pub fn Arrival.brings(self, document: Document, is_copy: Bool) -> Bool {
       and file == document.file
       and items.first <= document.item.number <= items.last
   })
+}
+
+// All that it hands over, asked for or not, is open by this catalog, and no original is fragile.
+pub spec fn Arrival.is_safe(self, archive: Catalog, day: Date) -> Bool {
+  (if @is_whole { access.holds_nothing_restricted(archive, @booking.box, day) })
+    and (every request in @originals {
+      access.names_only_safe(archive, request, Source { box: @booking.box, is_copy: false }, day)
+    })
+    and every request in @copies {
+      access.names_only_safe(archive, request, Source { box: @booking.box, is_copy: true }, day)
+    }
 }
 
 fn references(trip: Delivery, is_copy: Bool) -> List<Request> {

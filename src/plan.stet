@@ -51,6 +51,9 @@ pub fn make(
   proved require every entry in entries { expand.is_true_to(archive, entry) }
   proved require schedule.is_by_time(rounds)
 
+  // Nothing is promised on the strength of a slip that hands over something closed or fragile.
+  proved require every each in earlier { each.is_safe(archive, day) }
+
   spec room = capacity(archive, rounds, earlier)
 
   // Every entry is answered, and what's promised is on a slip or in an earlier order.
