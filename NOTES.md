@@ -12,9 +12,11 @@ SPEC.md is a short brief. These are the readings that were chosen, for the owner
   in each.
 - **Can a reader order again for the same visit?** Yes. A visit is one ticket on one date, and its
   earlier orders count towards the rules below.
-- **What if the catalog changes after an order is placed?** The order stands, and staff have to
-  recall its slips. So a box that was ordered whole still goes out whole if one of its files has
-  since been closed, and a box that has been renamed counts as another box.
+- **What if the catalog changes after an order is placed?** Its slips stand until staff recall them,
+  and nothing tells staff which to recall. So a box that was ordered whole still goes out whole if
+  one of its files has since been closed. A terminal that's running keeps the old catalog until it's
+  started again. A box that has been renamed counts as another box, and a round whose time has moved
+  counts as another round, with a limit of its own.
 
 ## Rules that must always hold
 1. A box that contains a closed file, or a copy of part of one, is never issued whole.
@@ -31,6 +33,8 @@ SPEC.md is a short brief. These are the readings that were chosen, for the owner
 - Numbers in a range that the catalog lacks are refused as one range, and count as one refusal.
 - If an earlier order brings a box whole, more items from it need no slip. If it's an extract, more
   items from it are refused, and the reader is told to ask staff.
+- If an earlier order's slip is wrong by the catalog as it is now, the timetable promises nothing
+  from its box and tells the reader to ask staff. Items from that box are refused in the same way.
 - A series is shown in capitals, except for a letter such as ΐ, which has no capital of its own.
 - A ticket is letters and digits, in any case. It isn't checked against a list of readers.
 - If a round closes, or another terminal orders for the same visit, while a reader is confirming,

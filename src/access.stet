@@ -58,7 +58,16 @@ pub spec fn is_safe_in(archive: Catalog, document: Document, source: Source, day
   }
 }
 
-// The same, of every item that a request names.
+// Returns whether the catalog has all that the request names, and would issue it from this source.
+pub fn comes_from(archive: Catalog, request: Request, source: Source, day: Date) -> Bool {
+  claim if result { names_only_safe(archive, request, source, day) }
+
+  expand.entries(archive, request).all(entry => {
+    entry is :listed(document) and decide(document, day) == :allowed(source)
+  })
+}
+
+// What `is_safe_in` says of one document, this says of every item that a request names.
 pub spec fn names_only_safe(archive: Catalog, request: Request, source: Source, day: Date) -> Bool {
   every series in archive.series {
     every file in series.files {

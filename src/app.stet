@@ -37,12 +37,13 @@ pub type App {
     entries_of(@plan),
     day_of(@visit, @now),
     schedule.open_rounds(@catalog.rounds, day_of(@visit, @now), @now),
-    @history.arrivals,
+    rechecked(@catalog, day_of(@visit, @now), @history),
   )
 
   claim if @visit is some(chosen) {
     @slips.value == slips.write(chosen, @plan.deliveries)
-      and @timetable.value == timetable.write(chosen, @plan, @history.arrivals)
+      and @timetable.value
+        == timetable.write(chosen, @plan, rechecked(@catalog, chosen.day, @history))
   }
 
 spec fn entries_of(planned: Plan) -> List<Entry> { planned.lines.map(line => line.entry) }
@@ -75,19 +76,15 @@ fn App.planned(
 ) -> App {
   (entries, line_starts) = expand_all(archive, requests)
   day = day_of(chosen, now)
-  planned = plan.make(
-    archive,
-    entries,
-    day,
-    schedule.open_rounds(archive.rounds, day, now),
-    history.arrivals,
-  )
+  earlier = rechecked(archive, day, history)
+  planned =
+    plan.make(archive, entries, day, schedule.open_rounds(archive.rounds, day, now), earlier)
   prove entries_of(planned) == entries
 
   var porters_slips = Paper {}, readers_timetable = Paper {}
   if chosen is some(for_visit) {
     porters_slips = slips.write(for_visit, planned.deliveries)
-    readers_timetable = timetable.write(for_visit, planned, history.arrivals)
+    readers_timetable = timetable.write(for_visit, planned, earlier)
   }
 
   App {
@@ -114,6 +111,16 @@ fn expand_all(archive: Catalog, requests: [Request]) -> (List<Entry>, List<Size>
   }
 
   (entries, starts)
+}
+
+fn rechecked(archive: Catalog, day: Date, history: History) -> List<Arrival> {
+  claim every each in result { each.is_safe(archive, day) }
+
+  // Every box that has been ordered still counts, towards the limit and against a second slip.
+  claim result.size == history.arrivals.size
+  claim every index, each in result { each.booking == history.arrivals[index].booking }
+
+  history.arrivals.map(each => each.rechecked(archive, day))
 }
 
 fn day_of(chosen: Visit?, now: LocalTime) -> Date {

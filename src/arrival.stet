@@ -48,6 +48,30 @@ pub fn Arrival.brings(self, document: Document, is_copy: Bool) -> Bool {
   })
 }
 
+// The catalog may have changed since the slip was written. If the slip is now wrong, staff have to
+// recall it, so it keeps its place in the round, but the reader can count on nothing from it.
+pub fn Arrival.rechecked(self, archive: Catalog, day: Date) -> Arrival {
+  claim result.is_safe(archive, day)
+  claim result.booking == @booking and (result == self or result.is_in_doubt())
+
+  box = @booking.box
+  is_right = (not @is_whole or access.can_issue_whole(archive, box, day))
+    and @originals.all(
+      each => access.comes_from(archive, each, Source { box, is_copy: false }, day)
+    )
+    and @copies.all(each => access.comes_from(archive, each, Source { box, is_copy: true }, day))
+  if is_right {
+    self
+  } else {
+    Arrival { booking: @booking, is_whole: false, originals: [], copies: [] }
+  }
+}
+
+// Every slip has an item, so only `rechecked` leaves an arrival with nothing.
+pub fn Arrival.is_in_doubt(self) -> Bool {
+  not @is_whole and @originals.is_empty() and @copies.is_empty()
+}
+
 // All that it hands over, asked for or not, is open by this catalog, and no original is fragile.
 pub spec fn Arrival.is_safe(self, archive: Catalog, day: Date) -> Bool {
   (if @is_whole { access.holds_nothing_restricted(archive, @booking.box, day) })

@@ -13,7 +13,8 @@ pub type Refusal =
   | fragile
   | too_late
   | rounds_full
-  // An earlier order takes other items out of the same box, and a second slip would fetch it twice.
+  // An earlier order has the box but doesn't bring this item, and a second slip would fetch it
+  // twice.
   | box_already_ordered
 
 pub Refusal is Shown {
