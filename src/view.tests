@@ -204,6 +204,15 @@ test "an item that was ordered earlier isn't on the timetable once its file is c
   expect row_with(screen, "Box 11") == "Box 11, ask staff, as the catalog has changed"
 }
 
+test "a box isn't fetched again when the catalog spells it another way" {
+  var desk = Desk.new()
+  expect desk.press("aHO 45/8/1\rpy").contains("Order placed")
+
+  var later = Desk.using(sample_with(`"Box 8"`, `"BOX 08"`))
+  expect later.press("aHO 45/8\rp").contains("nothing new to fetch")
+  expect row_with(later.press("\r2"), "BOX 08") == "BOX 08, whole box"
+}
+
 test "an order isn't placed for a round that closed while the reader was deciding" {
   var desk = Desk.new()
   _ = desk.press("aHO 45/8\rp")
