@@ -15,6 +15,12 @@ table Closure    | until: Date? {
   opens_tomorrow | Date { ..today, day: 7 }
 }
 
+table Spelling | before_number: Str {
+  plain        | "Box "
+  padded       | "Box 00"
+  capitals     | "BOX-"
+}
+
 // Series 9 is ADM 9. A whole file has -1 for its item, and a whole series for its file too.
 data Name { series: Int, file: Int = -1, item: Int = -1 }
 Name is Ordered
@@ -38,12 +44,17 @@ data World {
   closures: [Closure; 8],
   shelves: [(SeriesNumber, Small); 6],
   limit: PerRound,
+  spelling: Spelling,
 }
 
 type Ask = series | files(Small, Small) | items(Small, Small, Small)
 
 // What staff may do to the catalog between one run of the program and the next.
-type Change = closure(SeriesNumber, Small, Closure) | holding(Holding) | withdraw(u8)
+type Change =
+  | closure(SeriesNumber, Small, Closure)
+  | holding(Holding)
+  | withdraw(u8)
+  | respell(Spelling)
 
 type Step = ask(SeriesNumber, Ask) | remove(u8) | swap(u8, u8) | place | wait | change(Change)
 
@@ -56,7 +67,15 @@ fn World.apply(edit self, change: Change) {
       @holdings.sort_by(each => each.name())
     }
     :withdraw(index) => if @holdings.size > 1 { _ = @holdings.remove(index % @holdings.size) }
+    :respell(spelling) => @spelling = spelling
   }
+}
+
+fn World.label(self, box: Int) -> Text { "{@spelling.before_number}{box}" }
+
+// The number of the box that a label names, in any spelling.
+fn box_in(label: Str) -> Int? {
+  Spelling.all.filter_map(spelling => label.strip_prefix(spelling.before_number)?.to_int()).first()
 }
 
 fn World.shelf(self, box: Int) -> (Int, Int) { (@shelves[box - 7].0, @shelves[box - 7].1) }
@@ -83,9 +102,9 @@ fn World.files(self, series: Int) -> List<File> {
     items = held.reversed().map(holding => Item {
       number: holding.item,
       title: holding.name().title(),
-      box: "Box {holding.box}",
+      box: @label(holding.box),
       fragile: holding.is_fragile,
-      copy_box: if holding.copy_box is some(box) { "Box {box}" } else { none },
+      copy_box: if holding.copy_box is some(box) { @label(box) } else { none },
     })
 
     if items.is_empty() { continue }
@@ -103,7 +122,7 @@ fn World.files(self, series: Int) -> List<File> {
 // Everything is listed backwards, which the catalog has to put right.
 fn World.catalog(self) -> Catalog {
   var shelves = Map<catalog.Label, catalog.Label>()
-  for box in 7..=12 { shelves["Box {box}"] = @shelf_label(box) }
+  for box in 7..=12 { shelves[@label(box)] = @shelf_label(box) }
 
   Catalog.new(Listing {
     archive: "Model",
@@ -227,7 +246,7 @@ fn names_in(printed: Str) -> List<Name> {
 fn App.as_model_plan(self) -> (List<Trip>, List<(Name, Answer)>) {
   trips = @plan.deliveries.map(trip => Trip {
     hour: trip.arrives.hour,
-    box: number_in(trip.box.trim_prefix("Box ")),
+    box: box_in(trip.box) else panic("{trip.box} isn't a box"),
     is_whole: trip.is_whole,
     items: trip.pulls.map(pull => (names_in("{pull.document.reference()}")[0], pull.is_copy)),
   })
@@ -259,7 +278,7 @@ fn Model.slips(self) -> List<List<Text>> {
     rows.push([
       "{trip.hour.zero_pad(2)}:30 round",
       "Shelf {@world.shelf_label(trip.box)}",
-      "Box {trip.box}",
+      @world.label(trip.box),
     ])
     rows.push(["Slip {index + 1} of {trips.size} for reader R1 on 2027-01-06"])
     if trip.is_whole {
@@ -297,16 +316,16 @@ fn read_timetable(sheet: Paper) -> Reading {
         hour = number_in(clock.trim_suffix(":30"))
         counts.push((hour, number_in(count.cut(' ').0)))
       }
-      [text] if text.strip_prefix("Box ") is some(rest) => {
-        (box, issue) = rest.cut_text(", ")
+      [text] if box_in(text.cut(',').0) is some(box) => {
+        issue = text.cut_text(", ").1
         is_whole = issue == some("whole box")
         if issue == some("ask staff, as the catalog has changed") {
-          reading.in_doubt.push(number_in(box))
+          reading.in_doubt.push(box)
         } else if not is_whole and issue != some("these items only") {
           panic("can't read {text}")
         }
 
-        reading.trips.push(Trip { hour, box: number_in(box), is_whole, items: [] })
+        reading.trips.push(Trip { hour, box, is_whole, items: [] })
       }
       [text] if not is_refused => {
         range = text.trim_suffix(" (a copy, as the original is fragile)")
@@ -430,6 +449,6 @@ test "a visit goes as the model says" (
     expect reading.refusals.map(((names, _)) => names[0]).is_sorted()
   }
 
-  boxes = app.history.arrivals.map(each => copy each.booking.box)
-  expect Set.of(boxes).size == boxes.size
+  boxes = app.history.arrivals.filter_map(each => box_in(each.booking.box))
+  expect Set.of(boxes).size == app.history.arrivals.size
 }
