@@ -118,7 +118,7 @@ fn rechecked(archive: Catalog, day: Date, history: History) -> List<Arrival> {
 
   // Every box that has been ordered still counts, towards the limit and against a second slip.
   claim result.size == history.arrivals.size
-  claim every index, each in result { each.booking == history.arrivals[index].booking }
+  claim every index, each in result { each.booking == history.arrivals[index].booking_in(archive) }
 
   history.arrivals.map(each => each.rechecked(archive, day))
 }

@@ -52,19 +52,26 @@ pub fn Arrival.brings(self, document: Document, is_copy: Bool) -> Bool {
 // recall it, so it keeps its place in the round, but the reader can count on nothing from it.
 pub fn Arrival.rechecked(self, archive: Catalog, day: Date) -> Arrival {
   claim result.is_safe(archive, day)
-  claim result.booking == @booking and (result == self or result.is_in_doubt())
+  claim result.booking == @booking_in(archive)
+  claim result == Arrival { ..self, booking: result.booking } or result.is_in_doubt()
 
-  box = @booking.box
+  booking = @booking_in(archive)
+  box = booking.box
   is_right = (not @is_whole or access.can_issue_whole(archive, box, day))
     and @originals.all(
       each => access.comes_from(archive, each, Source { box, is_copy: false }, day)
     )
     and @copies.all(each => access.comes_from(archive, each, Source { box, is_copy: true }, day))
   if is_right {
-    self
+    Arrival { ..self, booking }
   } else {
-    Arrival { booking: @booking, is_whole: false, originals: [], copies: [] }
+    Arrival { booking, is_whole: false, originals: [], copies: [] }
   }
+}
+
+// The same box in the same round, as this catalog spells it.
+pub fn Arrival.booking_in(self, archive: Catalog) -> Booking {
+  Booking { ..@booking, box: archive.spelling_of(@booking.box) }
 }
 
 // Every slip has an item, so only `rechecked` leaves an arrival with nothing.

@@ -207,6 +207,15 @@ pub fn Catalog.shelf_of(self, box: Str) -> Text {
   @shelves.get(box) else panic("every box in the catalog has a shelf")
 }
 
+// Returns this catalog's label for a box that an earlier one may have spelled another way.
+pub fn Catalog.spelling_of(self, box: Text) -> Text {
+  claim natural.key(result) == natural.key(box)
+
+  if @shelves.has(box) { return box }
+  wanted = natural.key(box)
+  @shelves.keys().first_where(known => natural.key(known) == wanted) else box
+}
+
 const sample_json: [u8] = embed "../sample/catalog.json"
 
 // A small invented archive, for trying the program.
