@@ -28,6 +28,20 @@ test "nothing may be listed twice, however it's spelled" {
   expect problem_after("11:15", "13:45").starts_with("two rounds arrive at 13:45")
 }
 
+fn problem_with_boxes(first: Str, second: Str) -> Text {
+  problem_after(`"Box 8": `, "\"{first}\": \"A-1\", \"{second}\": \"A-1\", \"Box 8\": ")
+}
+
+test "labels that are printed alike can't be two boxes" {
+  other = each("Boi\u{302}te 1", "Bo\u{ee}\u{ad}te 1")
+  expect problem_with_boxes("Bo\u{ee}te 1", other) == "{other} is listed twice"
+}
+
+test "boxes may differ by a digit or a mark of any script" {
+  (first, second) = each(("箱１", "箱２"), ("ป่า 1", "ป้า 1"), ("Box 1", "Box 1½"))
+  expect problem_with_boxes(first, second) == "accepted"
+}
+
 test "every box needs a shelf" {
   expect problem_after(`"Box 8": `, `"Box 7": `) == "HO 45/8/1 is in Box 8, which has no shelf"
   expect problem_after(`"Film 1": `, `"Film 3": `) == "HO 45/9/7 is in Film 1, which has no shelf"

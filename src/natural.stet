@@ -44,6 +44,7 @@ expect key("A-9") < key("A-10")
 expect key("A-9-30") < key("A-10-2") and key("A-10") < key("B-1")
 expect key("A-9") < key("A-9b") and key("A-9b") < key("A-10")
 expect key("a 007") == key("A7") and key("A-00") == key("A0") and key("A-1-2") != key("A-12")
+expect key("棚９-2") < key("棚１０-1")
 expect key("99999999999999999999") < key("100000000000000000000")
 
 test "labels are in the order of their numbers" (a: u64, b: u64) {
