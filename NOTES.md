@@ -35,8 +35,9 @@ SPEC.md is a short brief. These are the readings that were chosen, for the owner
   items from it are refused, and the reader is told to ask staff.
 - If an earlier order's slip is wrong by the catalog as it is now, the timetable promises nothing
   from its box and tells the reader to ask staff. Items from that box are refused in the same way.
-- Labels that differ only in case, spaces, punctuation or leading zeros name the same box.
-- A series is shown in capitals, except for a letter such as ΐ, which has no capital of its own.
+- Labels name the same box if they differ only in case, spaces, punctuation, leading zeros, the script
+  of their digits, characters that don't show or how an accent is encoded.
+- A series is shown in capitals, with the digits 0 to 9.
 - A ticket is letters and digits, in any case. It isn't checked against a list of readers.
 - If a round closes, or another terminal orders for the same visit, while a reader is confirming,
   nothing is placed until they confirm the new plan.

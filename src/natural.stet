@@ -8,32 +8,43 @@ pub Part is Ordered
 
 fn Part.from_run(run: Str) -> Part {
   if not run.bytes.all(byte => byte.is_digit()) {
-    return Part { is_word: true, digit_count: 0, text: in_capitals(run) }
+    return Part { is_word: true, digit_count: 0, text: unicode.nfc(unicode.upper(run)) }
   }
 
   digits = run[min(run.skip(0, "0"), run.size - 1)..]
   Part { is_word: false, digit_count: digits.size, text: digits }
 }
 
-// A few capitals, such as that of ΐ, have separate accents. Those aren't letters, and would stop
-// the word from being read back, so such a letter stays as it is.
-fn in_capitals(word: Str) -> Text {
-  capitals = unicode.upper(word)
-  if capitals.chars.all(char => unicode.is_letter(char)) { return capitals }
-  word.char_list().map(char => "{unicode.upper_char(char)}").join("")
+// Anything but a letter, a mark on one or a numeral, in whatever script.
+pub fn is_separator(char: Char) -> Bool { unicode.category(char).label[0] is not 'L' | 'M' | 'N' }
+
+// Labels that are printed alike can differ in characters that don't show, or in how an accent is
+// encoded.
+fn as_printed(label: Str) -> Text {
+  var shown = ""
+  for char in label.chars {
+    if not unicode.is_default_ignorable(char) { shown.push_char(char) }
+  }
+
+  unicode.nfc(shown)
 }
 
-// Splits a label into its words and numbers. Case, spaces, punctuation and leading zeros are lost.
+// Splits a label into its words and numbers. Case, spaces, punctuation, leading zeros and the
+// script of a digit are lost.
 pub fn key(label: Str) -> List<Part> {
   var parts = List<Part>(), run = ""
-  for char in label.chars {
-    is_separator = not char.is_digit() and not unicode.is_letter(char)
-    if run.bytes.last() is some(last) and (is_separator or last.is_digit() != char.is_digit()) {
+  for char in as_printed(label).chars {
+    if run.bytes.last() is some(last)
+        and (is_separator(char) or last.is_digit() != unicode.is_digit(char)) {
       parts.push(Part.from_run(run))
       run.clear()
     }
 
-    if not is_separator { run.push_char(char) }
+    if unicode.digit_value(char) is some(digit) {
+      run.add_int(digit)
+    } else if not is_separator(char) {
+      run.push_char(char)
+    }
   }
 
   if not run.is_empty() { parts.push(Part.from_run(run)) }

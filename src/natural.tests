@@ -80,7 +80,9 @@ test "every letter, mark and number that shows counts in a label, however it's e
     found = key(label)
     expect key(unicode.nfd(label)) == found
 
-    counts = unicode.category(char).label[0] is 'L' | 'M' | 'N'
+    // A few symbols, such as musical notes, are always encoded as another symbol and a mark.
+    counts =
+      unicode.nfc("{char}").chars.any(part => unicode.category(part).label[0] is 'L' | 'M' | 'N')
     expect (found != plain) == (counts and not unicode.is_default_ignorable(char))
   }
 }

@@ -76,7 +76,7 @@ test "of several orders at the same moment, one is placed and the rest are out o
   expect load("orders", reader).arrivals.size == 1
 }
 
-// The capital of ΐ is a letter and two accents, which a series can't be spelled with.
+// The capitals of ΐ and ǰ have accents that are characters of their own.
 test "an order is read back, whatever the letters in its series" {
   var order = order_for("Box 1", 1)
   order.arrivals[0].originals = reference.parse("{each("Straße", "Μαΐου", "ǰ", "文書")} 1/9/1")

@@ -59,9 +59,10 @@ pub table Mistake | message: Str {
 
 // Returns the one spelling of a series that the program uses, so that ho45 is HO 45.
 pub fn series_code(written: Str) -> Text? {
-  is_plain = written.chars.all(char => char == ' ' or char.is_digit() or unicode.is_letter(char))
-  if not is_plain or written.is_blank() { return none }
-  natural.key(written).map(part => part.text).join(" ")
+  is_plain = written.chars.all(char => char == ' ' or not natural.is_separator(char))
+  parts = natural.key(written)
+  if not is_plain or parts.is_empty() { return none }
+  parts.map(part => part.text).join(" ")
 }
 
 fn parse_number(written: Str) -> Number {

@@ -12,7 +12,7 @@ test "spelling is forgiven" {
 }
 
 test "a line that makes no sense is refused with a reason" {
-  expect parse(each("", " ", "/1", "HO-45/1", "HO 45, FO 1")) fails :bad_series
+  expect parse(each("", " ", "\u{fe0f}", "/1", "HO-45/1", "HO 45, FO 1")) fails :bad_series
   expect parse(each("A/", "A/x", "A/1/", "A/1/-3", "A/1/+3", "A/1/1-2-3", "A/1,")) fails :bad_number
   expect parse("A/1/1-9223372036854775808") fails :huge_number
   expect parse("A/1/10-9") fails :backward_range
@@ -63,8 +63,12 @@ fn items_of(requests: [Request]) -> List<(Int, Int)> {
 test "a series in any letter has a spelling that can be typed back" {
   for number in 0..0x20000 {
     char = Char.of(u32(number)) else continue
-    if not unicode.is_letter(char) { continue }
-    code = series_code("a{char}1") else panic("{char} is a letter")
+    if natural.is_separator(char) { continue }
+    code = series_code("a{char}1") else panic("{char} isn't a separator")
     expect series_code(code) == some(code)
   }
+}
+
+test "a series that was saved with a small ΐ among its capitals is still the same series" {
+  expect series_code("ΜΑΐΟΥ 1") is some(code) and series_code("Μαΐου 1") == some(code)
 }
