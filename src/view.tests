@@ -185,6 +185,16 @@ test "a form that has missed another order is planned again" {
   expect saved_slips(2) == ["09:45 round  Shelf A-10-2  Box 12"]
 }
 
+test "a form that has missed an order is planned again, even if staff have recalled the first" {
+  var first = Desk.new(), second = Desk.new()
+  _ = second.press("aHO 45/12\rp")
+  _ = first.press("aHO 45/8\rpy\raHO 45/12\rpy")
+  io.remove_tree("orders/2027-01-06/R1/1")
+
+  expect second.press("y").contains("Not placed")
+  expect slips_for("R1") == ["09:45 round  Shelf A-10-2  Box 12"]
+}
+
 test "a box that was ordered whole isn't promised once it holds a closed file" {
   var desk = Desk.new()
   expect desk.press("aHO 45/8/1\rpy").contains("Order placed")
