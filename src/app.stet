@@ -205,7 +205,7 @@ pub fn App.order(self) -> Order? {
   // What's saved for later orders to plan around is what the porters are told to fetch.
   claim if result is some(order) {
     some(order.visit) == @visit
-      and order.number == @history.last_number + 1
+      and order.follows == @history.value
       and order.slips == @slips.value
       and order.timetable == @timetable.value
       and order.arrivals == @plan.deliveries.map(trip => Arrival.new(trip))
@@ -215,7 +215,7 @@ pub fn App.order(self) -> Order? {
 
   Order {
     visit: try @visit,
-    number: @history.last_number + 1,
+    follows: @history.value,
     arrivals: @plan.deliveries.map(trip => Arrival.new(trip)),
     slips: @slips.value,
     timetable: @timetable.value,

@@ -403,7 +403,7 @@ fn take_step(edit app: App, edit model: Model, step: Step) {
       model.placed.append(model.plan().0)
       order = app.order() else return
       app.set_visit(reader, History {
-        last_number: order.number,
+        last_number: order.number(),
         arrivals: app.history.arrivals + order.arrivals,
       })
     }

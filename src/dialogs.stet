@@ -120,7 +120,7 @@ fn Screen.place_order(edit self) {
   }
 
   @app.set_visit(order.visit, history)
-  if history.last_number >= order.number { @page = :timetable }
+  if history.last_number >= order.number() { @page = :timetable }
 }
 
 // Returns what to tell the reader.

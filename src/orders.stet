@@ -19,14 +19,16 @@ Record is Json { is_saved = true }
 // All that has been ordered for one visit.
 pub data History { last_number: Int = 0, arrivals: List<Arrival> = [] }
 
-// `number` follows the last in the history that the order was planned around.
+// `follows` is the history that the order was planned around.
 pub data Order {
   visit: Visit,
-  number: Int,
+  follows: History,
   arrivals: List<Arrival>,
   slips: Paper,
   timetable: Paper,
 }
+
+pub fn Order.number(self) -> Int { @follows.last_number + 1 }
 
 pub data Unreadable { reason: Text }
 
@@ -60,6 +62,11 @@ pub fn load(orders: Path, chosen: Visit) -> History {
 // The order's folder appears whole or not at all, and never replaces another. So of two terminals
 // that planned around the same history, only one can place its order. Returns the folder.
 pub fn place(orders: Path, order: Order) -> Path {
+  // It's saved only if the visit's orders are still those that it was planned around.
+  claim before file_trees.save_tree_with(_, _, _) {
+    last load(orders, order.visit) returned found and found == order.follows
+  }
+
   parent = folder_for(orders, order.visit)
 
   // A run that crashed may have left these unsynced, and each call only mends its deepest folder.
@@ -71,7 +78,7 @@ pub fn place(orders: Path, order: Order) -> Path {
   // Without this, a save that overlaps another fails as busy, before the other can be read back.
   _turn = io.lock("{parent}/", wait: time_to_wait) catch e { fail NotPlaced.failed("{e}") }
 
-  folder: Path = "{parent}/{order.number}"
+  folder: Path = "{parent}/{order.number()}"
   options = system.TreeOptions { max_total_bytes: Size.largest(), mode: 0o666 }
   file_trees.save_tree_with(folder, options, (edit tree) => {
     tree.add_file("order.json", add => add(json.encode(Record { arrivals: order.arrivals })))

@@ -10,7 +10,7 @@ with Fs, Disk, FileInfo, FileControl = FakeDisk.new(), Process = FakeProcess.new
 
 const reader = Visit { ticket: "R1", day: today }
 
-fn order_for(box: Str, number: Int) -> Order {
+fn order_for(box: Str, take follows: History = History {}) -> Order {
   arrival = Arrival {
     booking: Booking { box, arrives: at(9, 45) },
     is_whole: false,
@@ -20,29 +20,31 @@ fn order_for(box: Str, number: Int) -> Order {
 
   var slips = Paper {}
   slips.add("Fetch {box}")
-  Order { visit: reader, number, arrivals: [arrival], slips, timetable: Paper {} }
+  Order { visit: reader, follows, arrivals: [arrival], slips, timetable: Paper {} }
 }
 
 test "a visit's orders are read back, and no other visit's" {
   expect load("orders", reader) == History {}
-  for number in 1..=10 { _ = place("orders", order_for("Box {number}", number)) }
+  for number in 1..=10 {
+    _ = place("orders", order_for("Box {number}", load("orders", reader)))
+  }
 
   history = load("orders", reader)
   expect history.last_number == 10 and history.arrivals.size == 10
-  expect history.arrivals.has(order_for("Box 9", 9).arrivals[0])
+  expect history.arrivals.has(order_for("Box 9").arrivals[0])
   expect io.read_text("orders/2027-01-06/R1/9/slips.txt") == "Fetch Box 9\n"
   expect load("orders", Visit { ..reader, ticket: "R2" }) == History {}
   expect load("orders", Visit { ..reader, day: today.with_day(7) }) == History {}
 }
 
 test "an order that didn't know of another is refused" {
-  _ = place("orders", order_for("Box 1", 1))
-  expect place("orders", order_for("Box 2", 1)) fails :out_of_date
-  expect load("orders", reader).arrivals == order_for("Box 1", 1).arrivals
+  _ = place("orders", order_for("Box 1"))
+  expect place("orders", order_for("Box 2")) fails :out_of_date
+  expect load("orders", reader).arrivals == order_for("Box 1").arrivals
 }
 
 test "a damaged order isn't passed over" {
-  folder = place("orders", order_for("Box 1", 1))
+  folder = place("orders", order_for("Box 1"))
   io.save("{folder}/order.json", "\{")
   expect load("orders", reader) fails Unreadable { .. }
   io.remove("{folder}/order.json")
@@ -53,7 +55,7 @@ test "whatever fails, an order is saved whole or not at all" {
   var is_placed = false
   simulate(() => {
     is_placed = sim.with_crashes(() => {
-      _ = place("orders", order_for("Box 1", 1)) catch _ { return false }
+      _ = place("orders", order_for("Box 1")) catch _ { return false }
       true
     })
   })
@@ -61,14 +63,14 @@ test "whatever fails, an order is saved whole or not at all" {
   Disk.restart(Sim.below(9))
   history = load("orders", reader)
   if is_placed or history != History {} {
-    expect history == History { last_number: 1, arrivals: order_for("Box 1", 1).arrivals }
+    expect history == History { last_number: 1, arrivals: order_for("Box 1").arrivals }
     expect io.read_text("orders/2027-01-06/R1/1/slips.txt") == "Fetch Box 1\n"
   }
 }
 
 test "of several orders at the same moment, one is placed and the rest are out of date" {
   results = tasks.map_index(3, index => {
-    _ = place("orders", order_for("Box {index}", 1)) catch e { return "{e}" }
+    _ = place("orders", order_for("Box {index}")) catch e { return "{e}" }
     "placed"
   })
 
@@ -78,7 +80,7 @@ test "of several orders at the same moment, one is placed and the rest are out o
 
 // The capitals of ΐ and ǰ have accents that are characters of their own.
 test "an order is read back, whatever the letters in its series" {
-  var order = order_for("Box 1", 1)
+  var order = order_for("Box 1")
   order.arrivals[0].originals = reference.parse("{each("Straße", "Μαΐου", "ǰ", "文書")} 1/9/1")
   _ = place("orders", order)
   expect load("orders", reader).arrivals == order.arrivals
@@ -96,6 +98,6 @@ test "any order is read back as it was placed" (drawn: List<Arrival>) {
     }
   }
 
-  _ = place("orders", Order { ..order_for("Box 1", 1), arrivals })
+  _ = place("orders", Order { ..order_for("Box 1"), arrivals })
   expect load("orders", reader) == History { last_number: 1, arrivals }
 }

@@ -283,7 +283,14 @@ table Wish | line: Str {
   many     | "RAIL 2/1/6-10"
 }
 
-type Move = order(Wish) | ask(Wish) | confirm | change_ticket(is_r1: Bool) | restart | wait
+type Move =
+  | order(Wish)
+  | ask(Wish)
+  | confirm
+  | change_ticket(is_r1: Bool)
+  | restart
+  | wait
+  | recall(u8)
 
 // Closes any dialog, and then types the keys.
 fn Desk.start_afresh(edit self, keys: Str) {
@@ -301,6 +308,14 @@ fn slips_for(ticket: Str) -> List<Text> {
   })
 }
 
+// Staff take back the slips of one of R1's orders, and remove its folder.
+fn recall_order(choice: u8) {
+  folder: Path = "orders/2027-01-06/R1"
+  if not io.exists(folder) { return }
+  names = io.list_names(folder)
+  if not names.is_empty() { io.remove_tree("{folder}/{names[choice % names.size]}") }
+}
+
 test "however two terminals take turns, the porters fetch no box twice and keep the limit" (
   moves: [(Bool, Move); 10],
 ) {
@@ -316,6 +331,7 @@ test "however two terminals take turns, the porters fetch no box twice and keep 
       :change_ticket(is_r1) => desk.start_afresh("v\x15{if is_r1 { "r1" } else { "r2" }}\r\r")
       :restart => desk = Desk.new()
       :wait => hour += 1
+      :recall(choice) => recall_order(choice)
     }
 
     for ticket in ["R1", "R2"] {
