@@ -39,8 +39,8 @@ SPEC.md is a short brief. These are the readings that were chosen, for the owner
   of their digits, characters that don't show or how an accent is encoded.
 - A series is shown in capitals, with the digits 0 to 9.
 - A ticket is letters and digits, in any case. It isn't checked against a list of readers.
-- If a round closes, or another terminal orders for the same visit, while a reader is confirming,
-  nothing is placed until they confirm the new plan.
+- If a round closes while a reader is confirming, or the visit's saved orders have changed since the
+  form read them, nothing is placed until they confirm the new plan.
 - A visit whose saved orders can't be read can't order more until staff mend them.
 - Any day from today on can be visited. The program knows nothing of weekends or holidays.
 - A placed order can't be withdrawn, and a form that hasn't been placed isn't saved.

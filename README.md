@@ -30,7 +30,8 @@ Give any ticket, such as `R1024`, and a date. Then press `a` and type a referenc
 
 Placing an order writes `slips.txt`, `timetable.txt` and `order.json` in `orders/DATE/TICKET/1`, and
 the visit's next order goes in `2`. Leave those folders in place until the visit is over, and have
-all terminals share them, since they're how the form knows what has been ordered.
+all terminals share them, since they're how the form knows what has been ordered. To recall an
+order, take back all of its slips and then remove its folder. The reader can then order again.
 
 ## The catalog
 It's a JSON file like [sample/catalog.json](sample/catalog.json), and is read when the program starts.

@@ -129,7 +129,7 @@ fn save(orders_folder: Path, order: orders.Order) -> Dialog {
     return match e {
       :out_of_date => :notice(
         "Not placed",
-        "Another order has been placed for this visit. Check the form, and press p again.",
+        "Another order has been placed or recalled for this visit. Check the form, and press p again.",
       )
       :failed(reason) => :notice("Please ask staff", "The order couldn't be saved safely: {reason}")
     }

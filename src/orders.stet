@@ -75,8 +75,10 @@ pub fn place(orders: Path, order: Order) -> Path {
     io.make_folders(level) catch e { fail NotPlaced.failed("{e}") }
   }
 
-  // Without this, a save that overlaps another fails as busy, before the other can be read back.
+  // Terminals take turns, so that no other order is saved between this look and this save.
   _turn = io.lock("{parent}/", wait: time_to_wait) catch e { fail NotPlaced.failed("{e}") }
+  history = load(orders, order.visit) catch e { fail NotPlaced.failed(e.reason) }
+  if history != order.follows { fail NotPlaced.out_of_date }
 
   folder: Path = "{parent}/{order.number()}"
   options = system.TreeOptions { max_total_bytes: Size.largest(), mode: 0o666 }
