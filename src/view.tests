@@ -1,6 +1,7 @@
 // A Session runs the view with no terminal.
 import io
 import system { FakeDisk }
+import tasks
 import unix { FakeProcess }
 import ./catalog { Catalog }
 import ./fixtures { today_at }
@@ -36,10 +37,15 @@ fn Desk.using(take archive: Catalog) -> Desk {
   desk
 }
 
-// Types these keys, and returns the text on the screen.
+// Types these keys, and returns the text on the screen. The desk's clock runs while the form waits.
 fn Desk.press(edit self, keys: Str) -> Text {
   @session.send_keys(keys)
-  @session.render((edit provider) => with ui.View = edit provider { @screen.show(@now) }).text()
+  (start, started_at) = (@now, Clock.monotonic())
+  @session
+    .render((edit provider) => with ui.View = edit provider {
+      @screen.show(start.plus(Clock.monotonic() - started_at) else panic("it's today"))
+    })
+    .text()
 }
 
 fn Desk.requests(self) -> Text { @screen.app.requests.map(request => "{request}").join("; ") }
@@ -228,6 +234,36 @@ test "an order isn't placed for a round that closed while the reader was decidin
   _ = desk.press("aHO 45/8\rp")
   desk.now = today_at(9, 0)
   expect desk.press("y").contains("A round has just closed") and not io.exists("orders")
+
+  _ = desk.press("\rpy")
+  expect saved_slips(1) == ["11:15 round  Shelf A-9-2  Box 8"]
+}
+
+// Types these keys 10 seconds before the hour, while another terminal holds the visit's folder
+// until 10 seconds after it.
+fn Desk.press_while_busy(edit self, keys: Str, hour: Int) -> Text {
+  @now = today_at(hour, 0).plus(-10s) else panic("it's today")
+  folder: Path = "orders/2027-01-06/{@screen.app.visit?.ticket else panic("it has a ticket")}/"
+  io.make_folders(folder)
+  (screen, _) = tasks.all(
+    () => {
+      _ = tasks.sleep(1s)
+      @press(keys)
+    },
+    () => {
+      _turn = io.lock(folder)
+      _ = tasks.sleep(21s)
+    },
+  )
+
+  @now = today_at(hour, 0).plus(10s) else panic("it's today")
+  screen
+}
+
+test "an order isn't placed for a round that closed while it waited for another terminal" {
+  var desk = Desk.new()
+  expect desk.press_while_busy("aHO 45/8\rpy", hour: 9).contains("A round has just closed")
+  expect slips_for("R1").is_empty()
 
   _ = desk.press("\rpy")
   expect saved_slips(1) == ["11:15 round  Shelf A-9-2  Box 8"]
