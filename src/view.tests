@@ -321,6 +321,7 @@ table Wish | line: Str {
 
 type Move =
   | order(Wish)
+  | order_while_busy(Wish)
   | ask(Wish)
   | confirm
   | change_ticket(is_r1: Bool)
@@ -362,6 +363,11 @@ test "however two terminals take turns, the porters fetch no box twice and keep 
     before = slips_for("R1") + slips_for("R2")
     match move {
       :order(wish) => desk.start_afresh("a{wish.line}\rpy")
+      :order_while_busy(wish) => {
+        hour += 1
+        desk.start_afresh("")
+        _ = desk.press_while_busy("a{wish.line}\rpy", hour)
+      }
       :ask(wish) => desk.start_afresh("a{wish.line}\rp")
       :confirm => _ = desk.press("y")
       :change_ticket(is_r1) => desk.start_afresh("v\x15{if is_r1 { "r1" } else { "r2" }}\r\r")
