@@ -132,12 +132,17 @@ fn day_of(chosen: Visit?, now: LocalTime) -> Date {
 
 pub fn App.day(self) -> Date { day_of(@visit, @now) }
 
+// Returns whether the plan would be the same at this time.
+pub fn App.holds_at(self, now: LocalTime) -> Bool {
+  day = day_of(@visit, now)
+  day == @day() and schedule.open_rounds(@catalog.rounds, day, now) == @open_rounds()
+}
+
 // Plans again, and returns true, if a round has closed.
 pub fn App.set_time(edit self, now: LocalTime) -> Bool {
   claim @now == now
 
-  day = day_of(@visit, now)
-  has_changed = day != @day() or schedule.open_rounds(@catalog.rounds, day, now) != @open_rounds()
+  has_changed = not @holds_at(now)
   if has_changed {
     self = App.planned(@catalog, now, @visit, @history, @requests)
   } else {

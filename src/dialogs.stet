@@ -87,7 +87,7 @@ fn Screen.ask_to_place(edit self) {
   @open(:place)
 }
 
-fn Screen.place_dialog(edit self, now: LocalTime) {
+fn Screen.place_dialog(edit self, clock: fn() -> LocalTime) {
   ui.dialog("place", "Place this order?", width: dialog_width, gap: 1, () => {
     ui.column(() => {
       for round in @app.plan.deliveries.chunks_by(trip => trip.arrives) {
@@ -103,15 +103,17 @@ fn Screen.place_dialog(edit self, now: LocalTime) {
     ui.text("An order can be added to later, but not withdrawn.")
     @dialog_footer("y place it  Esc go back")
     if ui.is_pressed(:char('y')) {
-      @keep_time(now)
-      if @dialog is some(:place) { @place_order() }
+      @keep_time(clock())
+      if @dialog is some(:place) { @place_order(clock) }
     }
   })
 }
 
-fn Screen.place_order(edit self) {
+fn Screen.place_order(edit self, clock: fn() -> LocalTime) {
   order = @app.order() else panic("the dialog opens only if there's an order")
-  @open(save(@orders_folder, order))
+  outcome = save(@orders_folder, order, () => @app.holds_at(clock()))
+  @open(outcome)
+  @keep_time(clock())
 
   // Even a save that failed may have gone through, so the folder has the last word.
   history = orders.load(@orders_folder, order.visit) catch e {
@@ -124,13 +126,14 @@ fn Screen.place_order(edit self) {
 }
 
 // Returns what to tell the reader.
-fn save(orders_folder: Path, order: orders.Order) -> Dialog {
-  folder = orders.place(orders_folder, order) catch e {
+fn save(orders_folder: Path, order: orders.Order, is_in_time: fn() -> Bool) -> Dialog {
+  folder = orders.place(orders_folder, order, is_in_time) catch e {
     return match e {
       :out_of_date => :notice(
         "Not placed",
         "Another order has been placed or recalled for this visit. Check the form, and press p again.",
       )
+      :too_late => round_closed
       :failed(reason) => :notice("Please ask staff", "The order couldn't be saved safely: {reason}")
     }
   }

@@ -32,7 +32,7 @@ fn load_catalog(file: cli.File?) -> Catalog {
 fn run_on_screen(edit form: Screen, local_zone: Zone) -> ui.Ending {
   (ending, received) = terminal.full_screen(time_to_stop, screen => with ScreenIo = screen.io() {
     ui.run(edit form, (edit draft, edit provider) => with ui.View = edit provider {
-      draft.show(local_zone.to_local(Clock.now()))
+      draft.show(() => local_zone.to_local(Clock.now()))
     })
   })
 

@@ -32,7 +32,7 @@ pub fn Order.number(self) -> Int { @follows.last_number + 1 }
 
 pub data Unreadable { reason: Text }
 
-pub type NotPlaced = out_of_date | failed(reason: Text)
+pub type NotPlaced = out_of_date | too_late | failed(reason: Text)
 
 fn folder_for(orders: Path, chosen: Visit) -> Path { "{orders}/{chosen.day}/{chosen.ticket}" }
 
@@ -61,7 +61,8 @@ pub fn load(orders: Path, chosen: Visit) -> History {
 
 // The order's folder appears whole or not at all, and never replaces another. So of two terminals
 // that planned around the same history, only one can place its order. Returns the folder.
-pub fn place(orders: Path, order: Order) -> Path {
+// This may have to wait, so it asks `is_in_time` just before it saves.
+pub fn place(orders: Path, order: Order, is_in_time: fn() -> Bool) -> Path {
   // It's saved only if the visit's orders are still those that it was planned around.
   claim before file_trees.save_tree_with(_, _, _) {
     last load(orders, order.visit) returned found and found == order.follows
@@ -79,6 +80,7 @@ pub fn place(orders: Path, order: Order) -> Path {
   _turn = io.lock("{parent}/", wait: time_to_wait) catch e { fail NotPlaced.failed("{e}") }
   history = load(orders, order.visit) catch e { fail NotPlaced.failed(e.reason) }
   if history != order.follows { fail NotPlaced.out_of_date }
+  if not is_in_time() { fail NotPlaced.too_late }
 
   folder: Path = "{parent}/{order.number()}"
   options = system.TreeOptions { max_total_bytes: Size.largest(), mode: 0o666 }

@@ -23,10 +23,12 @@ fn order_for(box: Str, take follows: History = History {}) -> Order {
   Order { visit: reader, follows, arrivals: [arrival], slips, timetable: Paper {} }
 }
 
+fn place_in_time(order: Order) -> Path { place("orders", order, () => true) }
+
 test "a visit's orders are read back, and no other visit's" {
   expect load("orders", reader) == History {}
   for number in 1..=10 {
-    _ = place("orders", order_for("Box {number}", load("orders", reader)))
+    _ = place_in_time(order_for("Box {number}", load("orders", reader)))
   }
 
   history = load("orders", reader)
@@ -38,13 +40,13 @@ test "a visit's orders are read back, and no other visit's" {
 }
 
 test "an order that didn't know of another is refused" {
-  _ = place("orders", order_for("Box 1"))
-  expect place("orders", order_for("Box 2")) fails :out_of_date
+  _ = place_in_time(order_for("Box 1"))
+  expect place_in_time(order_for("Box 2")) fails :out_of_date
   expect load("orders", reader).arrivals == order_for("Box 1").arrivals
 }
 
 test "a damaged order isn't passed over" {
-  folder = place("orders", order_for("Box 1"))
+  folder = place_in_time(order_for("Box 1"))
   io.save("{folder}/order.json", "\{")
   expect load("orders", reader) fails Unreadable { .. }
   io.remove("{folder}/order.json")
@@ -55,7 +57,7 @@ test "whatever fails, an order is saved whole or not at all" {
   var is_placed = false
   simulate(() => {
     is_placed = sim.with_crashes(() => {
-      _ = place("orders", order_for("Box 1")) catch _ { return false }
+      _ = place_in_time(order_for("Box 1")) catch _ { return false }
       true
     })
   })
@@ -70,7 +72,7 @@ test "whatever fails, an order is saved whole or not at all" {
 
 test "of several orders at the same moment, one is placed and the rest are out of date" {
   results = tasks.map_index(3, index => {
-    _ = place("orders", order_for("Box {index}")) catch e { return "{e}" }
+    _ = place_in_time(order_for("Box {index}")) catch e { return "{e}" }
     "placed"
   })
 
@@ -82,7 +84,7 @@ test "of several orders at the same moment, one is placed and the rest are out o
 test "an order is read back, whatever the letters in its series" {
   var order = order_for("Box 1")
   order.arrivals[0].originals = reference.parse("{each("Straße", "Μαΐου", "ǰ", "文書")} 1/9/1")
-  _ = place("orders", order)
+  _ = place_in_time(order)
   expect load("orders", reader).arrivals == order.arrivals
 }
 
@@ -98,6 +100,6 @@ test "any order is read back as it was placed" (drawn: List<Arrival>) {
     }
   }
 
-  _ = place("orders", Order { ..order_for("Box 1"), arrivals })
+  _ = place_in_time(Order { ..order_for("Box 1"), arrivals })
   expect load("orders", reader) == History { last_number: 1, arrivals }
 }

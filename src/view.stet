@@ -39,6 +39,9 @@ table style_of(emphasis: Emphasis) -> Style {
 
 type Dialog = visit | add | place | quit | notice(title: Text, message: Text)
 
+const round_closed: Dialog =
+  :notice("Not placed", "A round has just closed. Check the new times, and press p again.")
+
 pub type Screen {
   pub readonly app: App,
   orders_folder: Path,
@@ -61,8 +64,8 @@ pub fn Screen.new(take app: App, take orders_folder: Path) -> Screen {
 
 // This runs again after every key or timer, so change the state only inside a handler, such as
 // `if ui.is_pressed(…)` or `if ui.every(…)`.
-pub fn Screen.show(edit self, now: LocalTime) {
-  if ui.every("clock", 1s) { @keep_time(now) }
+pub fn Screen.show(edit self, clock: fn() -> LocalTime) {
+  if ui.every("clock", 1s) { @keep_time(clock()) }
 
   @header()
   @page_tabs()
@@ -86,7 +89,7 @@ pub fn Screen.show(edit self, now: LocalTime) {
     none => {}
     some(:visit) => @visit_dialog()
     some(:add) => @add_dialog()
-    some(:place) => @place_dialog(now)
+    some(:place) => @place_dialog(clock)
     some(:quit) => @quit_dialog()
     some(:notice(title, message)) => @notice_dialog(title, message)
   }
@@ -94,9 +97,7 @@ pub fn Screen.show(edit self, now: LocalTime) {
 
 // A reader never confirms an order that has changed since they asked to place it.
 fn Screen.keep_time(edit self, now: LocalTime) {
-  if @app.set_time(now) and @dialog is some(:place) {
-    @open(:notice("Not placed", "A round has just closed. Check the new times, and press p again."))
-  }
+  if @app.set_time(now) and @dialog is some(:place) { @open(round_closed) }
 }
 
 fn Screen.header(self) {

@@ -43,7 +43,7 @@ fn Desk.press(edit self, keys: Str) -> Text {
   (start, started_at) = (@now, Clock.monotonic())
   @session
     .render((edit provider) => with ui.View = edit provider {
-      @screen.show(start.plus(Clock.monotonic() - started_at) else panic("it's today"))
+      @screen.show(() => start.plus(Clock.monotonic() - started_at) else panic("it's today"))
     })
     .text()
 }
