@@ -169,6 +169,11 @@ test "an order is placed once, and can be added to from another terminal" {
   expect saved_slips(2) == ["09:45 round  Shelf A-10-2  Box 12"]
 }
 
+test "what's refused is counted once, however many requests name it" {
+  var desk = Desk.new()
+  expect desk.press("aHO 45/10-11\raHO 45/11\raHO 45/11/1\rp").contains("2 refused. The timetable")
+}
+
 test "changing the ticket or the day plans around that visit's own orders" {
   var desk = Desk.new()
   expect desk.press("aHO 45/8\rpy").contains("Order placed")
