@@ -447,6 +447,9 @@ test "a visit goes as the model says" (
     refused = reading.refusals.flat_map(((names, reason)) => names.map(name => (name, copy reason)))
     expect Set.of(refused) == model.refusals() and refused.size == model.refusals().size
     expect reading.refusals.map(((names, _)) => names[0]).is_sorted()
+    expect timetable.refusal_count(app.plan.lines) == reading.refusals.sum(((names, reason)) => {
+      if reason == "not in the catalog" { 1 } else { names.size }
+    })
   }
 
   boxes = app.history.arrivals.filter_map(each => box_in(each.booking.box))

@@ -95,7 +95,7 @@ fn Screen.place_dialog(edit self, clock: fn() -> LocalTime) {
       }
     })
 
-    refused = @app.plan.lines.count(line => line.outcome is :refused(_))
+    refused = timetable.refusal_count(@app.plan.lines)
     if refused > 0 {
       ui.text("{refused} refused. The timetable says why.", style: bad)
     }

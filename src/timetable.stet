@@ -61,6 +61,9 @@ fn add_arrivals(edit page: Paper, arrivals: [Arrival]) {
   }
 }
 
+// Each item counts as one, and so does a range that the catalog lacks.
+pub fn refusal_count(lines: [Line]) -> Int { lines.count(line => line.outcome is :refused(_)) }
+
 fn add_refusals(edit page: Paper, lines: [Line]) {
   var by_reason = Map<Refusal, List<Request>>()
   for line in lines {

@@ -12,6 +12,7 @@ import ./paper { Emphasis, Paper }
 import ./plan { Line }
 import ./reference { Request }
 import ./schedule
+import ./timetable
 import ./visit
 
 const muted = Style { dim: true }
