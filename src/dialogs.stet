@@ -84,10 +84,10 @@ fn Screen.ask_to_place(edit self) {
     return @open(:notice("Not placed", "There's nothing new to fetch."))
   }
 
-  @open(:place)
+  @open(:place(timetable.refusal_count(@app.plan.lines)))
 }
 
-fn Screen.place_dialog(edit self, clock: fn() -> LocalTime) {
+fn Screen.place_dialog(edit self, refused: Int, clock: fn() -> LocalTime) {
   ui.dialog("place", "Place this order?", width: dialog_width, gap: 1, () => {
     ui.column(() => {
       for round in @app.plan.deliveries.chunks_by(trip => trip.arrives) {
@@ -95,7 +95,6 @@ fn Screen.place_dialog(edit self, clock: fn() -> LocalTime) {
       }
     })
 
-    refused = timetable.refusal_count(@app.plan.lines)
     if refused > 0 {
       ui.text("{refused} refused. The timetable says why.", style: bad)
     }
@@ -104,7 +103,7 @@ fn Screen.place_dialog(edit self, clock: fn() -> LocalTime) {
     @dialog_footer("y place it  Esc go back")
     if ui.is_pressed(:char('y')) {
       @keep_time(clock())
-      if @dialog is some(:place) { @place_order(clock) }
+      if @dialog is some(:place(_)) { @place_order(clock) }
     }
   })
 }

@@ -62,9 +62,18 @@ fn add_arrivals(edit page: Paper, arrivals: [Arrival]) {
 }
 
 // Each item counts as one, and so does a range that the catalog lacks.
-pub fn refusal_count(lines: [Line]) -> Int { lines.count(line => line.outcome is :refused(_)) }
+pub fn refusal_count(lines: [Line]) -> Int {
+  refusals(lines).sum(((request, reason)) => {
+    if reason is not :not_in_catalog and request.scope is :items(_, items) {
+      items.last - items.first + 1
+    } else {
+      1
+    }
+  })
+}
 
-fn add_refusals(edit page: Paper, lines: [Line]) {
+// Requests may overlap, so this joins what's refused for the same reason into ranges.
+fn refusals(lines: [Line]) -> List<(Request, Refusal)> {
   var by_reason = Map<Refusal, List<Request>>()
   for line in lines {
     if line.outcome is :refused(reason) {
@@ -72,15 +81,19 @@ fn add_refusals(edit page: Paper, lines: [Line]) {
     }
   }
 
-  if by_reason.is_empty() { return }
-
-  var refusals = List<(Request, Refusal)>()
+  var joined = List<(Request, Refusal)>()
   for reason, requests in by_reason {
-    for request in reference.merged(requests) { refusals.push((request, reason)) }
+    for request in reference.merged(requests) { joined.push((request, reason)) }
   }
 
-  refusals.sort_by(((request, _)) => request.place())
-  rows: List<List<Text>> = refusals.map(((request, reason)) => ["{request}", "{reason}"])
+  joined.sort_by(((request, _)) => request.place())
+  joined
+}
+
+fn add_refusals(edit page: Paper, lines: [Line]) {
+  rows: List<List<Text>> = refusals(lines).map(((request, reason)) => ["{request}", "{reason}"])
+  if rows.is_empty() { return }
+
   page.add("")
   page.add("Refused", :warning)
   for row in unicode.format_table(rows, []).lines() { page.add("  {row}") }

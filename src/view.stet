@@ -38,7 +38,7 @@ table style_of(emphasis: Emphasis) -> Style {
   :faint   => muted
 }
 
-type Dialog = visit | add | place | quit | notice(title: Text, message: Text)
+type Dialog = visit | add | place(refused: Int) | quit | notice(title: Text, message: Text)
 
 const round_closed: Dialog =
   :notice("Not placed", "A round has just closed. Check the new times, and press p again.")
@@ -90,7 +90,7 @@ pub fn Screen.show(edit self, clock: fn() -> LocalTime) {
     none => {}
     some(:visit) => @visit_dialog()
     some(:add) => @add_dialog()
-    some(:place) => @place_dialog(clock)
+    some(:place(refused)) => @place_dialog(refused, clock)
     some(:quit) => @quit_dialog()
     some(:notice(title, message)) => @notice_dialog(title, message)
   }
@@ -98,7 +98,7 @@ pub fn Screen.show(edit self, clock: fn() -> LocalTime) {
 
 // A reader never confirms an order that has changed since they asked to place it.
 fn Screen.keep_time(edit self, now: LocalTime) {
-  if @app.set_time(now) and @dialog is some(:place) { @open(round_closed) }
+  if @app.set_time(now) and @dialog is some(:place(_)) { @open(round_closed) }
 }
 
 fn Screen.header(self) {
