@@ -1,6 +1,6 @@
 // What a reader may see on a given day.
 import time { Date }
-import ./catalog { Catalog, File }
+import ./catalog { Catalog, File, Item }
 import ./expand { Document }
 import ./reference { Request }
 
@@ -49,9 +49,7 @@ pub spec fn is_safe_in(archive: Catalog, document: Document, source: Source, day
         if series.code == document.series
             and file.number == document.file
             and item.number == document.item.number {
-          has_opened(file.closed_until, day)
-            and source.is_copy == item.fragile
-            and some(source.box) == if source.is_copy { item.copy_box } else { some(item.box) }
+          may_issue(file, item, source, day)
         }
       }
     }
@@ -73,13 +71,17 @@ pub spec fn names_only_safe(archive: Catalog, request: Request, source: Source, 
     every file in series.files {
       every item in file.items {
         if request.names(series.code, file.number, item.number) {
-          has_opened(file.closed_until, day)
-            and source.is_copy == item.fragile
-            and some(source.box) == if source.is_copy { item.copy_box } else { some(item.box) }
+          may_issue(file, item, source, day)
         }
       }
     }
   }
+}
+
+spec fn may_issue(file: File, item: Item, source: Source, day: Date) -> Bool {
+  has_opened(file.closed_until, day)
+    and source.is_copy == item.fragile
+    and some(source.box) == if source.is_copy { item.copy_box } else { some(item.box) }
 }
 
 spec fn has_opened(closed_until: Date?, day: Date) -> Bool {
