@@ -17,6 +17,16 @@ SPEC.md is a short brief. These are the readings that were chosen, for the owner
   one of its files has since been closed. A terminal that's running keeps the old catalog until it's
   started again. A box that has been renamed counts as another box, and a round whose time has moved
   counts as another round, with a limit of its own.
+- **Should a missing orders folder be an error?** It's made when the first order is placed. So a
+  terminal with a mistyped `--orders` starts a folder of its own without a word, and a box can then
+  be requested twice.
+- **Can two readers have one box on the same day?** Both get a slip, even for the same round, since
+  visits know nothing of each other.
+- **Should a round's slips be merged across orders?** They aren't, so shelf order holds within each
+  order's slips, and a porter with several orders has to merge them.
+- **May readers see the titles of closed items?** They do, on the form and in the catalog.
+- **Should a new ticket start an empty form?** The requests stay, so that a mistyped ticket can be
+  corrected. At a shared terminal, the next reader sees them and may order them.
 
 ## Rules that must always hold
 1. A box that contains a closed file, or a copy of part of one, is never issued whole.
@@ -37,6 +47,7 @@ SPEC.md is a short brief. These are the readings that were chosen, for the owner
   from its box and tells the reader to ask staff. Items from that box are refused in the same way.
 - Labels name the same box if they differ only in case, spaces, punctuation, leading zeros, the script
   of their digits, characters that don't show or how an accent is encoded.
+- Words in labels are in Unicode's order, so É comes after Z, and a Roman numeral such as IX is a word.
 - A series is shown in capitals, with the digits 0 to 9.
 - A ticket is letters and digits, in any case. It isn't checked against a list of readers.
 - If a round closes while a reader is confirming, or the visit's saved orders have changed since the

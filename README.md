@@ -44,7 +44,8 @@ It's a JSON file like [sample/catalog.json](sample/catalog.json), and is read wh
   a `copy_box`.
 
 A catalog of a million items opens in half a second and takes 260 MB. Asking for all of them at once
-takes two seconds and over 1 GB.
+takes two seconds and over 1 GB, if a dozen boxes are coming. Each box adds 10 to 30 ms to every
+change of the form, so with a catalog that large, a limit of thousands of boxes takes minutes.
 
 ## What's proved
 The proofs start from the catalog, the requests, the time and the earlier orders as they were read.
@@ -64,11 +65,12 @@ the calls that return, so they don't rule out a crash.
 - Each item is in a new delivery at the time shown, is brought by an earlier order, or is refused.
   Every delivery has an item, and has only items that were asked for.
 - A refusal's reason is true. "Over your limit" means that every open round is full and the item's
-  box isn't coming. "Box already ordered" means that it was, and no earlier order brings the item.
+  box isn't coming. "Box already ordered" means that it was, and that the earlier order either
+  doesn't bring the item or is in doubt (see below).
 
 **What's issued**
-- A box is marked to be issued whole exactly when it holds no part of a closed file, no copy of one
-  and no fragile original.
+- A new slip marks its box to be issued whole exactly when it holds no part of a closed file, no
+  copy of one and no fragile original.
 - Every item that the plan says is coming, by a new order or an earlier one, is open by the date of
   its own file in the catalog. It comes from the box that the catalog gives, and as a copy exactly
   if the catalog marks it fragile.
@@ -84,9 +86,17 @@ the calls that return, so they don't rule out a crash.
 
 **Earlier orders**
 - If reading or decoding one of them fails, none is used, so a damaged order is never left out.
+- If an earlier slip would hand over something that the catalog now has as closed or fragile, it's in
+  doubt: nothing is promised from it, and its box still counts as ordered. The slip itself stands
+  until staff recall it.
+- An order is saved only after the visit's orders have been read again, and found to be the ones that
+  it was planned around.
 
 ## What's only tested
 - Reading a typed reference, a ticket and the catalog's JSON, and finding a box's shelf.
+- That a good catalog is accepted, and that one with a box under two spellings isn't.
+- That an earlier slip isn't put in doubt while it's still right, and that its box is known again if
+  the catalog spells it another way.
 - That labels compare by their words and numbers, so that A-9 is before A-10 and ADM 9 before ADM 10.
   Random labels are compared with what they were made to mean.
 - The printed slips and timetable. After each step of random visits to two series, their text is
@@ -98,6 +108,7 @@ the calls that return, so they don't rule out a crash.
 
 ## What's checked as it runs
 - That every box in the catalog has a shelf, and that a label is one line, when the catalog is read.
-- That no other order has taken the same number, when an order is saved.
+- That no round has closed since the reader confirmed, and that no other order has taken the same
+  number, just before an order is saved.
 
 Nothing checks that all terminals were given the same folder and the same catalog.
