@@ -5,6 +5,8 @@ import ./catalog { Catalog }
 import ./expand { Entry }
 import ./reference
 
+pub const sample_json: [u8] = embed "../sample/catalog.json"
+
 pub const today = Date { year: 2027, month: 1, day: 6 }
 
 pub fn at(hour: Int, minute: Int) -> TimeOfDay {

@@ -4,15 +4,13 @@ import system { FakeDisk }
 import tasks
 import unix { FakeProcess }
 import ./catalog { Catalog }
-import ./fixtures { today_at }
+import ./fixtures { sample_json, today_at }
 
 with Fs, Disk, FileInfo, FileControl = FakeDisk.new(), Process = FakeProcess.new()
 
 const down = "\x1b[B"
 
 type Desk { screen: Screen, session: ui.Session, now: LocalTime }
-
-const sample_json: [u8] = embed "../sample/catalog.json"
 
 // The sample catalog, once staff have changed some of its text.
 fn sample_with(original: Str, changed: Str) -> Catalog {
