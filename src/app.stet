@@ -210,6 +210,7 @@ pub fn App.order(self) -> Order? {
   // What's saved for later orders to plan around is what the porters are told to fetch.
   claim if result is some(order) {
     some(order.visit) == @visit
+      and order.catalog == @catalog
       and order.follows == @history.value
       and order.slips == @slips.value
       and order.timetable == @timetable.value
@@ -220,6 +221,7 @@ pub fn App.order(self) -> Order? {
 
   Order {
     visit: try @visit,
+    catalog: @catalog,
     follows: @history.value,
     arrivals: @plan.deliveries.map(trip => Arrival.new(trip)),
     slips: @slips.value,

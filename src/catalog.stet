@@ -1,4 +1,5 @@
 // What the archive holds, where it's kept, and when the porters deliver.
+import io
 import json { Json }
 import time { Date, TimeOfDay }
 import ./natural
@@ -86,6 +87,18 @@ pub spec fn has_items_in_order(file: File) -> Bool {
 }
 
 pub data Invalid { reason: Text }
+
+// Reads the catalog as it is now. With no file, that's the sample.
+pub fn Catalog.load(file: Path?) -> Catalog {
+  claim if succeeds and file is some(path) {
+    any io.read(from, _) returned contents {
+      from == path and last Catalog.parse(contents) returned parsed and identical(parsed, result)
+    }
+  }
+
+  path = file else return Catalog.sample()
+  Catalog.parse(io.read(path) catch e { fail Invalid { reason: "{e}" } })
+}
 
 // An unknown field is refused, since a misspelled closed_until would open a closed file.
 pub fn Catalog.parse(bytes: [u8]) -> Catalog {

@@ -110,7 +110,7 @@ fn Screen.place_dialog(edit self, refused: Int, clock: fn() -> LocalTime) {
 
 fn Screen.place_order(edit self, clock: fn() -> LocalTime) {
   order = @app.order() else panic("the dialog opens only if there's an order")
-  outcome = save(@orders_folder, order, () => @app.holds_at(clock()))
+  outcome = @save(order, () => @app.holds_at(clock()))
   @open(outcome)
   @keep_time(clock())
 
@@ -125,8 +125,8 @@ fn Screen.place_order(edit self, clock: fn() -> LocalTime) {
 }
 
 // Returns what to tell the reader.
-fn save(orders_folder: Path, order: orders.Order, is_in_time: fn() -> Bool) -> Dialog {
-  folder = orders.place(orders_folder, order, is_in_time) catch e {
+fn Screen.save(self, order: orders.Order, is_in_time: fn() -> Bool) -> Dialog {
+  folder = orders.place(@orders_folder, @catalog_file, order, is_in_time) catch e {
     return match e {
       :out_of_date => :notice(
         "Not placed",

@@ -1,4 +1,5 @@
 // What the tests of several modules share.
+import io
 import time { Date, TimeOfDay }
 import zone { LocalTime }
 import ./catalog { Catalog }
@@ -6,6 +7,11 @@ import ./expand { Entry }
 import ./reference
 
 pub const sample_json: [u8] = embed "../sample/catalog.json"
+
+// Staff change some of the text in catalog.json.
+pub fn edit_catalog(original: Str, changed: Str) {
+  io.save("catalog.json", io.read("catalog.json").replace(original, changed))
+}
 
 pub const today = Date { year: 2027, month: 1, day: 6 }
 

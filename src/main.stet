@@ -2,6 +2,7 @@
 //
 // An archive's order form, on the terminal.
 import cli
+import file_trees
 import io
 import screen_io { ScreenIo }
 import system
@@ -10,6 +11,7 @@ import zone { Zone }
 import extra/term_ui as ui
 import ./app { App }
 import ./catalog { Catalog }
+import ./orders
 import ./view { Screen }
 
 // Orders documents for a visit to the reading room.
@@ -23,10 +25,8 @@ Options is cli.Cli { catalog as "CATALOG", orders as "--orders FOLDER" }
 // How long the program has to finish after a signal such as SIGTERM.
 const time_to_stop = 5s
 
-fn load_catalog(file: cli.File?) -> Catalog {
-  path = file?.path() else return Catalog.sample()
-  Catalog.parse(io.read(path) catch e { fail catalog.Invalid { reason: "{e}" } })
-}
+// There's one way to save an order, so its claims hold for the whole program.
+claim never uses file_trees.save_tree_with except [orders.place]
 
 // Takes over the terminal, runs the view until it ends, and then puts the terminal back.
 fn run_on_screen(edit form: Screen, local_zone: Zone) -> ui.Ending {
@@ -43,13 +43,15 @@ fn run_on_screen(edit form: Screen, local_zone: Zone) -> ui.Ending {
 
 fn main() -> u8 {
   options = cli.read<Options>("slips") catch e { return cli.report(e) }
-  archive = load_catalog(options.catalog) catch e {
+  catalog_file = options.catalog?.path()
+  archive = Catalog.load(catalog_file) catch e {
     return io.report(1, "slips: can't use the catalog: {system.unquoted_line(e.reason)}")
   }
 
   local_zone = zone.local(system.time_zone()) catch e { return io.report(1, "slips: {e}") }
   orders_folder: Path = options.orders?.path() else "orders"
-  var form = Screen.new(App.new(archive, local_zone.to_local(Clock.now())), orders_folder)
+  var form =
+    Screen.new(App.new(archive, local_zone.to_local(Clock.now())), catalog_file, orders_folder)
   ending = run_on_screen(edit form, local_zone) catch e {
     return io.report(1, "slips: can't use the terminal: {e}")
   }

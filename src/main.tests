@@ -4,7 +4,7 @@ import system { FakeDisk, FakeEnv, FakeLog, FakeStdin, FakeStdout }
 import tasks
 import unix { FakeProcess, FakeTerminal }
 import extra/tui
-import ./fixtures { sample_json }
+import ./fixtures { edit_catalog, sample_json }
 
 with Env = FakeEnv.new(),
   Fs, Disk, FileInfo, FileControl = FakeDisk.new(),
@@ -80,10 +80,6 @@ fn press(keys: Str) -> Text {
 
 // The keys that fill in the dialog about the visit.
 fn visit_keys(ticket: Str, day: Str = "2030-03-04") -> Text { "\x15{ticket}\r\x15{day}\r" }
-
-fn edit_catalog(original: Str, changed: Str) {
-  io.save("catalog.json", io.read("catalog.json").replace(original, changed))
-}
 
 fn close_box_8() {
   items = `"items": [{"number": 1, "title": "Names", "box": "Box 8"}]`

@@ -6,6 +6,7 @@ import io
 import json { Json }
 import system
 import ./arrival { Arrival }
+import ./catalog { Catalog }
 import ./paper { Paper }
 import ./visit { Visit }
 
@@ -19,9 +20,10 @@ Record is Json { is_saved = true }
 // All that has been ordered for one visit.
 pub data History { last_number: Int = 0, arrivals: List<Arrival> = [] }
 
-// `follows` is the history that the order was planned around.
+// The order was planned from `catalog`, around the history that it `follows`.
 pub data Order {
   visit: Visit,
+  catalog: Frozen<Catalog>,
   follows: History,
   arrivals: List<Arrival>,
   slips: Paper,
@@ -62,11 +64,18 @@ pub fn load(orders: Path, chosen: Visit) -> History {
 // The order's folder appears whole or not at all, and never replaces another. So of two terminals
 // that planned around the same history, only one can place its order. Returns the folder.
 // This may have to wait, so it asks `is_in_time` just before it saves.
-pub fn place(orders: Path, order: Order, is_in_time: fn() -> Bool) -> Path {
+pub fn place(orders: Path, catalog_file: Path?, order: Order, is_in_time: fn() -> Bool) -> Path {
   // It's saved only if the visit's orders are still those that it was planned around.
   claim before file_trees.save_tree_with(_, _, _) {
     last load(orders, order.visit) returned found and found == order.follows
   }
+
+  // The catalog is still the one that it was planned from, however long it waited for its turn.
+  claim before file_trees.save_tree_with(_, _, _) {
+    last Catalog.load(catalog_file) returned current and current == order.catalog.value
+  }
+
+  claim before Catalog.load(_) { io.lock returned _ }
 
   parent = folder_for(orders, order.visit)
 

@@ -20,10 +20,17 @@ fn order_for(box: Str, take follows: History = History {}) -> Order {
 
   var slips = Paper {}
   slips.add("Fetch {box}")
-  Order { visit: reader, follows, arrivals: [arrival], slips, timetable: Paper {} }
+  Order {
+    visit: reader,
+    catalog: Frozen.of(Catalog.sample()),
+    follows,
+    arrivals: [arrival],
+    slips,
+    timetable: Paper {},
+  }
 }
 
-fn place_in_time(order: Order) -> Path { place("orders", order, () => true) }
+fn place_in_time(order: Order) -> Path { place("orders", none, order, () => true) }
 
 test "a visit's orders are read back, and no other visit's" {
   expect load("orders", reader) == History {}

@@ -45,6 +45,7 @@ const round_closed: Dialog =
 
 pub type Screen {
   pub readonly app: App,
+  catalog_file: Path?,
   orders_folder: Path,
   page: Page = :order,
   selected_request: Size = 0,
@@ -57,8 +58,8 @@ pub type Screen {
   problem: Text = "",
 }
 
-pub fn Screen.new(take app: App, take orders_folder: Path) -> Screen {
-  var screen = Screen { app, orders_folder }
+pub fn Screen.new(take app: App, take catalog_file: Path?, take orders_folder: Path) -> Screen {
+  var screen = Screen { app, catalog_file, orders_folder }
   screen.open_visit_dialog()
   screen
 }

@@ -4,33 +4,32 @@ import system { FakeDisk }
 import tasks
 import unix { FakeProcess }
 import ./catalog { Catalog }
-import ./fixtures { sample_json, today_at }
+import ./fixtures { edit_catalog, sample_json, today_at }
 
-with Fs, Disk, FileInfo, FileControl = FakeDisk.new(), Process = FakeProcess.new()
+fn archives_disk() -> FakeDisk {
+  var disk = FakeDisk.new()
+  disk.write_file("catalog.json", sample_json)
+  disk
+}
+
+with Fs, Disk, FileInfo, FileControl = archives_disk(), Process = FakeProcess.new()
 
 const down = "\x1b[B"
 
 type Desk { screen: Screen, session: ui.Session, now: LocalTime }
 
-// The sample catalog, once staff have changed some of its text.
-fn sample_with(original: Str, changed: Str) -> Catalog {
-  Catalog.parse(sample_json.replace(original, changed))
-}
-
-fn Desk.at_start(take archive: Catalog) -> Desk {
+fn Desk.at_start() -> Desk {
   now = today_at(8, 0)
   Desk {
-    screen: Screen.new(App.new(archive, now), "orders"),
+    screen: Screen.new(App.new(Catalog.load("catalog.json"), now), "catalog.json", "orders"),
     session: ui.Session.new((80, 24)),
     now,
   }
 }
 
 // A desk at which reader R1 is ordering for today.
-fn Desk.new() -> Desk { Desk.using(Catalog.sample()) }
-
-fn Desk.using(take archive: Catalog) -> Desk {
-  var desk = Desk.at_start(archive)
+fn Desk.new() -> Desk {
+  var desk = Desk.at_start()
   _ = desk.press("r1\r\r")
   desk
 }
@@ -74,7 +73,7 @@ test "the selected request is shown item by item" {
 }
 
 test "the form starts by asking about the visit" {
-  var desk = Desk.at_start(Catalog.sample())
+  var desk = Desk.at_start()
   expect desk.press("\r\r").contains("A ticket has only letters and digits")
   expect desk.press("r7\r\x7f5\r").contains("That day has passed")
   expect desk.press("\x7f9\r").contains("Reader R7, visiting on 2027-01-09")
@@ -208,7 +207,8 @@ test "a box that was ordered whole isn't promised once it holds a closed file" {
   var desk = Desk.new()
   expect desk.press("aHO 45/8/1\rpy").contains("Order placed")
 
-  var later = Desk.using(sample_with(`pondence", "box": "Box 11"`, `pondence", "box": "Box 8"`))
+  edit_catalog(`pondence", "box": "Box 11"`, `pondence", "box": "Box 8"`)
+  var later = Desk.new()
   expect row_with(later.press("aHO 45/8/2\r"), "Gas").ends_with("box already ordered, so ask staff")
   expect row_with(later.press("2"), "Box 8") == "Box 8, ask staff, as the catalog has changed"
 }
@@ -217,7 +217,8 @@ test "an item that was ordered earlier isn't on the timetable once its file is c
   var desk = Desk.new()
   expect desk.press("aHO 45/10/1\rpy").contains("Order placed")
 
-  var later = Desk.using(sample_with(`1926",`, `1926", "closed_until": "2090-01-01",`))
+  edit_catalog(`1926",`, `1926", "closed_until": "2090-01-01",`)
+  var later = Desk.new()
   screen = later.press("2")
   expect not screen.contains("HO 45/10/1")
   expect row_with(screen, "Box 11") == "Box 11, ask staff, as the catalog has changed"
@@ -227,7 +228,8 @@ test "a box isn't fetched again when the catalog spells it another way" {
   var desk = Desk.new()
   expect desk.press("aHO 45/8/1\rpy").contains("Order placed")
 
-  var later = Desk.using(sample_with(`"Box 8"`, `"BOX 08"`))
+  edit_catalog(`"Box 8"`, `"BOX 08"`)
+  var later = Desk.new()
   expect later.press("aHO 45/8\rp").contains("nothing new to fetch")
   expect row_with(later.press("\r2"), "BOX 08") == "BOX 08, whole box"
 }
@@ -242,9 +244,11 @@ test "an order isn't placed for a round that closed while the reader was decidin
   expect saved_slips(1) == ["11:15 round  Shelf A-9-2  Box 8"]
 }
 
+fn do_nothing() {}
+
 // Types these keys 10 seconds before the hour, while another terminal holds the visit's folder
-// until 10 seconds after it.
-fn Desk.press_while_busy(edit self, keys: Str, hour: Int) -> Text {
+// until 10 seconds after it. `meanwhile` runs just before it lets go.
+fn Desk.press_while_busy(edit self, keys: Str, hour: Int, meanwhile: fn() = do_nothing) -> Text {
   @now = today_at(hour, 0).plus(-10s) else panic("it's today")
   folder: Path = "orders/2027-01-06/{@screen.app.visit?.ticket else panic("it has a ticket")}/"
   io.make_folders(folder)
@@ -256,6 +260,7 @@ fn Desk.press_while_busy(edit self, keys: Str, hour: Int) -> Text {
     () => {
       _turn = io.lock(folder)
       _ = tasks.sleep(21s)
+      meanwhile()
     },
   )
 
@@ -282,7 +287,7 @@ test "an order that can't be saved stays on the form" {
 
 test "a visit whose orders can't be read can't order more" {
   io.make_folders("orders/2027-01-06/R1/1")
-  var desk = Desk.at_start(Catalog.sample())
+  var desk = Desk.at_start()
   expect desk.press("r1\r\r").contains("can't be read")
   _ = desk.press("\x1b")
   expect desk.press("aHO 45/8\rp").contains("Your visit")
@@ -393,6 +398,61 @@ test "however two terminals take turns, the porters fetch no box twice and keep 
           )
         }
       }
+    }
+  }
+}
+
+// Each edition of the catalog is the sample with one change.
+table Edition   | original: Str                | changed: Str {
+  as_it_was     | "Sample"                     | "Sample"
+  closed_in_box | `pondence", "box": "Box 11"` | `pondence", "box": "Box 8"`
+  closed_file   | `1926",`                     | `1926", "closed_until": "2090-01-01",`
+  fragile_item  | `reply",`                    | `reply", "fragile": true,`
+  moved_shelf   | "A-9-2"                      | "Z-1-1"
+  moved_round   | "09:45"                      | "09:50"
+  lower_limit   | `round": 3`                  | `round": 1`
+  invalid       | "]"                          | ""
+}
+
+// With no edition, the file is missing.
+fn publish(edition: Edition?) {
+  chosen = edition else return io.remove("catalog.json")
+  io.save("catalog.json", sample_json.replace(chosen.original, chosen.changed))
+}
+
+// When staff change the catalog, as a reader goes through the form.
+type Timing = before_visit | before_asking | before_confirming | while_waiting
+
+test "whenever the catalog changes, an order is what a terminal that had just started would save" (
+  rounds: [(Wish, Edition?, Timing); 4],
+) {
+  var desk = Desk.new()
+  reader = desk.screen.app.visit else panic("it has a ticket")
+  for (wish, edition, timing) in rounds {
+    before = orders.load("orders", reader)
+    if timing is :before_visit { publish(edition) }
+    desk.start_afresh("v\r\r")
+    if timing is :before_asking { publish(edition) }
+    desk.start_afresh("a{wish.line}\rp")
+    confirmed = copy desk.screen.app.catalog
+    if timing is :before_confirming { publish(edition) }
+    _ = desk.press_while_busy("y", hour: 8, () => if timing is :while_waiting { publish(edition) })
+
+    expect desk.requests().contains(wish.line)
+    is_saved = orders.load("orders", reader) != before
+    current = Catalog.load("catalog.json") catch _ {
+      expect not is_saved
+      continue
+    }
+
+    var fresh = App.new(current, desk.now)
+    fresh.set_visit(reader, before)
+    fresh.add(desk.screen.app.requests)
+    expect is_saved == (fresh.catalog == confirmed and fresh.order() is not none)
+    if is_saved {
+      folder: Path = "orders/2027-01-06/R1/{before.last_number + 1}"
+      expect io.read_text("{folder}/slips.txt") == fresh.slips.text()
+      expect io.read_text("{folder}/timetable.txt") == fresh.timetable.text()
     }
   }
 }
