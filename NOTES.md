@@ -14,8 +14,7 @@ SPEC.md is a short brief. These are the readings that were chosen, for the owner
   earlier orders count towards the rules below.
 - **What if the catalog changes after an order is placed?** Its slips stand until staff recall them,
   and nothing tells staff which to recall. So a box that was ordered whole still goes out whole if
-  one of its files has since been closed. A terminal that's running keeps the old catalog until it's
-  started again. A box that has been renamed counts as another box, and a round whose time has moved
+  one of its files has since been closed. A box that has been renamed counts as another box, and a round whose time has moved
   counts as another round, with a limit of its own.
 - **Should a missing orders folder be an error?** It's made when the first order is placed. So a
   terminal with a mistyped `--orders` starts a folder of its own without a word, and a box can then
@@ -35,6 +34,7 @@ SPEC.md is a short brief. These are the readings that were chosen, for the owner
 4. Every reference is either assigned to a delivery or refused with a reason.
 5. No round brings a reader more boxes than the limit, and nothing is ordered for a round too late.
 6. Item 10 always sorts after item 9, and each round's slips are in shelf order.
+7. No order is saved from an out-of-date catalog, however long the terminal has been running.
 
 ## Other rules
 - A file opens on its `closed_until` date, which is compared with the day of the visit.
@@ -52,6 +52,9 @@ SPEC.md is a short brief. These are the readings that were chosen, for the owner
 - A ticket is letters and digits, in any case. It isn't checked against a list of readers.
 - If a round closes while a reader is confirming, or the visit's saved orders have changed since the
   form read them, nothing is placed until they confirm the new plan.
+- The catalog has changed if anything that it says has, even about other boxes. Its layout doesn't
+  count. If the form finds that out on saving, it turns to the new timetable.
+- A visit can't be entered while the catalog is missing or invalid. The form stays as it was.
 - A visit whose saved orders can't be read can't order more until staff mend them.
 - Any day from today on can be visited. The program knows nothing of weekends or holidays.
 - A placed order can't be withdrawn, and a form that hasn't been placed isn't saved.

@@ -34,7 +34,10 @@ all terminals share them, since they're how the form knows what has been ordered
 order, take back all of its slips and then remove its folder. The reader can then order again.
 
 ## The catalog
-It's a JSON file like [sample/catalog.json](sample/catalog.json), and is read when the program starts.
+It's a JSON file like [sample/catalog.json](sample/catalog.json). It's read when the program starts,
+when a visit is entered and just before an order is saved. If it has changed since the reader's plan
+was made, they're shown the new plan and confirm again. While it's missing or invalid, nothing is
+placed and the requests stay. Mending the file is enough, without a restart.
 
 - `boxes_per_round` is each reader's limit, and each of the `rounds` has an `order_by` and an
   `arrives` time.
@@ -55,6 +58,8 @@ the calls that return, so they don't rule out a crash.
 **The catalog**
 - One that's accepted has the same files, items, closure dates and shelves as were read. It has no
   repeated series, file or item and no empty series or file, and it's in order.
+- An order is saved only after the terminal has got its turn, read the catalog's file again, and found
+  the catalog that the order was planned from.
 
 **Requests**
 - A request expands to exactly the items that it names in the catalog, each once and in order. The
@@ -101,7 +106,8 @@ the calls that return, so they don't rule out a crash.
   Random labels are compared with what they were made to mean.
 - The printed slips and timetable. After each step of random visits to two series, their text is
   compared with a plain model: whole or not, every item and copy, every refusal, and their order.
-- The screen and its keys, including giving the form the right time and the right visit's orders.
+- The screen and its keys, including giving the form the right time, the right visit's orders and a
+  changed catalog.
 - Saving orders, finding them and reading them back, including crashes and power cuts. So "no box
   twice" is only tested between terminals: in random turns, at the same moment, and with the built
   program in different folders that share one by `--orders`.

@@ -152,6 +152,12 @@ pub fn App.set_time(edit self, now: LocalTime) -> Bool {
   has_changed
 }
 
+pub fn App.set_catalog(edit self, take archive: Catalog) {
+  claim @catalog.value == old archive and @visit == old @visit and @requests == old @requests
+
+  self = App.planned(Frozen.of(archive), @now, @visit, @history, @requests)
+}
+
 pub fn App.set_visit(edit self, take chosen: Visit, take history: History) {
   claim @visit == some(old chosen) and @history.value == old history and @requests == old @requests
 

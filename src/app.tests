@@ -49,7 +49,7 @@ data World {
 
 type Ask = series | files(Small, Small) | items(Small, Small, Small)
 
-// What staff may do to the catalog between one run of the program and the next.
+// What staff may do to the catalog during a visit.
 type Change =
   | closure(SeriesNumber, Small, Closure)
   | holding(Holding)
@@ -409,10 +409,7 @@ fn take_step(edit app: App, edit model: Model, step: Step) {
     }
     :change(change) => {
       model.world.apply(change)
-      var restarted = App.new(model.world.catalog(), app.now)
-      restarted.set_visit(reader, app.history.value)
-      restarted.add(app.requests)
-      app = restarted
+      app.set_catalog(model.world.catalog())
     }
   }
 }

@@ -46,13 +46,23 @@ fn Screen.accept_visit(edit self) {
     return
   }
 
+  current = Catalog.load(@catalog_file) catch e {
+    @problem = unusable_catalog(e.reason)
+    return
+  }
+
   history = orders.load(@orders_folder, chosen) catch e {
     @problem = "Your earlier orders can't be read, so please ask staff: {e.reason}"
     return
   }
 
+  @take_up(current)
   @app.set_visit(chosen, history)
   @dialog = none
+}
+
+fn unusable_catalog(reason: Str) -> Text {
+  "The catalog can't be used, so please ask staff: {reason}"
 }
 
 fn Screen.add_dialog(edit self) {
@@ -110,7 +120,7 @@ fn Screen.place_dialog(edit self, refused: Int, clock: fn() -> LocalTime) {
 
 fn Screen.place_order(edit self, clock: fn() -> LocalTime) {
   order = @app.order() else panic("the dialog opens only if there's an order")
-  outcome = @save(order, () => @app.holds_at(clock()))
+  outcome = @save(order, clock)
   @open(outcome)
   @keep_time(clock())
 
@@ -125,9 +135,20 @@ fn Screen.place_order(edit self, clock: fn() -> LocalTime) {
 }
 
 // Returns what to tell the reader.
-fn Screen.save(self, order: orders.Order, is_in_time: fn() -> Bool) -> Dialog {
-  folder = orders.place(@orders_folder, @catalog_file, order, is_in_time) catch e {
+fn Screen.save(edit self, order: orders.Order, clock: fn() -> LocalTime) -> Dialog {
+  folder = orders.place(
+    @orders_folder,
+    @catalog_file,
+    order,
+    () => @app.holds_at(clock()),
+  ) catch e {
     return match e {
+      :catalog_changed(current) => {
+        @take_up(current)
+        @page = :timetable
+        :place_again("The catalog has changed. Check the new timetable, and press p again.")
+      }
+      :catalog_unusable(reason) => :place_again(unusable_catalog(reason))
       :out_of_date => :notice(
         "Not placed",
         "Another order has been placed or recalled for this visit. Check the form, and press p again.",
@@ -138,6 +159,15 @@ fn Screen.save(self, order: orders.Order, is_in_time: fn() -> Bool) -> Dialog {
   }
 
   :notice("Order placed", "The porters' slips and your timetable are in {folder.display()}")
+}
+
+fn Screen.place_again_dialog(edit self, message: Str) {
+  ui.dialog("place again", "Not placed", width: dialog_width, gap: 1, () => {
+    ui.text(message)
+    @dialog_footer("Enter continue  p place order")
+    if ui.is_pressed(:enter) { @dialog = none }
+    if ui.is_pressed(:char('p')) { @ask_to_place() }
+  })
 }
 
 fn Screen.quit_dialog(edit self) {

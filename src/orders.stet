@@ -34,7 +34,12 @@ pub fn Order.number(self) -> Int { @follows.last_number + 1 }
 
 pub data Unreadable { reason: Text }
 
-pub type NotPlaced = out_of_date | too_late | failed(reason: Text)
+pub type NotPlaced =
+  | catalog_changed(Catalog)
+  | catalog_unusable(reason: Text)
+  | out_of_date
+  | too_late
+  | failed(reason: Text)
 
 fn folder_for(orders: Path, chosen: Visit) -> Path { "{orders}/{chosen.day}/{chosen.ticket}" }
 
@@ -88,6 +93,8 @@ pub fn place(orders: Path, catalog_file: Path?, order: Order, is_in_time: fn() -
   // Terminals take turns, so that no other order is saved between this look and this save.
   _turn = io.lock("{parent}/", wait: time_to_wait) catch e { fail NotPlaced.failed("{e}") }
   history = load(orders, order.visit) catch e { fail NotPlaced.failed(e.reason) }
+  current = Catalog.load(catalog_file) catch e { fail NotPlaced.catalog_unusable(e.reason) }
+  if current != order.catalog.value { fail NotPlaced.catalog_changed(current) }
   if history != order.follows { fail NotPlaced.out_of_date }
   if not is_in_time() { fail NotPlaced.too_late }
 

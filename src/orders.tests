@@ -79,7 +79,7 @@ test "whatever fails, an order is saved whole or not at all" {
 
 test "of several orders at the same moment, one is placed and the rest are out of date" {
   results = tasks.map_index(3, index => {
-    _ = place_in_time(order_for("Box {index}")) catch e { return "{e}" }
+    _ = place_in_time(order_for("Box {index}")) catch :out_of_date { return "out_of_date" }
     "placed"
   })
 

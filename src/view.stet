@@ -7,6 +7,7 @@ import extra/term_ui as ui
 import extra/tui { Style }
 import ./app { App }
 import ./browser { Browser }
+import ./catalog { Catalog }
 import ./orders
 import ./paper { Emphasis, Paper }
 import ./plan { Line }
@@ -38,7 +39,13 @@ table style_of(emphasis: Emphasis) -> Style {
   :faint   => muted
 }
 
-type Dialog = visit | add | place(refused: Int) | quit | notice(title: Text, message: Text)
+type Dialog =
+  | visit
+  | add
+  | place(refused: Int)
+  | place_again(message: Text)
+  | quit
+  | notice(title: Text, message: Text)
 
 const round_closed: Dialog =
   :notice("Not placed", "A round has just closed. Check the new times, and press p again.")
@@ -92,6 +99,7 @@ pub fn Screen.show(edit self, clock: fn() -> LocalTime) {
     some(:visit) => @visit_dialog()
     some(:add) => @add_dialog()
     some(:place(refused)) => @place_dialog(refused, clock)
+    some(:place_again(message)) => @place_again_dialog(message)
     some(:quit) => @quit_dialog()
     some(:notice(title, message)) => @notice_dialog(title, message)
   }
@@ -100,6 +108,13 @@ pub fn Screen.show(edit self, clock: fn() -> LocalTime) {
 // A reader never confirms an order that has changed since they asked to place it.
 fn Screen.keep_time(edit self, now: LocalTime) {
   if @app.set_time(now) and @dialog is some(:place(_)) { @open(round_closed) }
+}
+
+fn Screen.take_up(edit self, take current: Catalog) {
+  if current == @app.catalog.value { return }
+
+  @app.set_catalog(current)
+  @browser = Browser.new()  // It knows its place by positions in the old catalog.
 }
 
 fn Screen.header(self) {

@@ -1,5 +1,6 @@
 // A Session runs the view with no terminal.
 import io
+import json
 import system { FakeDisk }
 import tasks
 import unix { FakeProcess }
@@ -232,6 +233,16 @@ test "a box isn't fetched again when the catalog spells it another way" {
   var later = Desk.new()
   expect later.press("aHO 45/8\rp").contains("nothing new to fetch")
   expect row_with(later.press("\r2"), "BOX 08") == "BOX 08, whole box"
+}
+
+test "the catalog page starts again if the catalog has changed under it" {
+  var desk = Desk.new()
+  expect desk.press("aHO 45/8\r4{down}{down}{down}\rv\r\r").contains("Board minutes")
+
+  var listing = json.decode<catalog.Listing>(sample_json)
+  _ = listing.series.pop()
+  io.save("catalog.json", json.encode(listing))
+  expect desk.press(each("v\r\r", "py\r4")).contains("All series")
 }
 
 test "an order isn't placed for a round that closed while the reader was deciding" {
