@@ -2,6 +2,7 @@
 import sockets { FakeSignals }
 import system { FakeDisk, FakeEnv, FakeLog, FakeStdin, FakeStdout }
 import tasks
+import time
 import unix { FakeProcess, FakeTerminal }
 import extra/tui
 import ./fixtures { edit_catalog, sample_json }
@@ -59,6 +60,7 @@ fn set_up() {
 
 // Runs the form on catalog.json until `reader` has finished with it.
 fn at_terminal(reader: fn()) {
+  Stdout.out = []
   Env.arguments = ["catalog.json"]
   _ = tasks.all(
     () => main(),
@@ -144,4 +146,81 @@ test "entering a visit takes up the catalog afresh, or says why it can't" {
     expect press("\r2").contains("Box 8, these items only HO 45/8/1")
     expect press("py").contains("Order placed")
   })
+}
+
+// Places one order for these references, at a terminal of its own.
+fn place_order(ticket: Str, references: [Str], day: Str = "2030-03-04") {
+  keys = visit_keys(ticket, day) + references.map(each => "a{each}\r").join("") + "py"
+  at_terminal(() => { expect press(keys).contains("Order placed") })
+}
+
+data Printed { exit_code: u8, out: Text = "", errors: List<Text> = [] }
+
+fn run_with(arguments: List<Text>) -> Printed {
+  Env.arguments = arguments
+  Stdout.out = []
+  Log.lines = []
+  exit_code = main()
+  Printed { exit_code, out: Stdout.out.utf8_lossy(), errors: Log.lines }
+}
+
+fn list_recalls() -> Printed {
+  changes = Fs.changes_tried
+  printed = run_with(["catalog.json", "--recalls"])
+  expect Fs.changes_tried == changes
+  printed
+}
+
+const nothing_to_recall = Printed { exit_code: 0, out: "No slips to recall.\n" }
+
+test "staff are told which slips to recall, and which orders can't be read" {
+  set_up()
+  expect list_recalls() == nothing_to_recall
+  place_order("R10", ["HO 45/12", "ADM 10/1"])
+  place_order("R9", ["HO 45/8/1"])
+  expect list_recalls() == nothing_to_recall
+
+  close_box_8()
+  edit_catalog(`accounts",`, `accounts", "fragile": true,`)
+  closed = "2030-03-04  09:45  Box 8  reader R9  order 1  closed\n"
+  fragile = "2030-03-04  09:45  Box 12  reader R10  order 1  fragile\n"
+  expect list_recalls() == Printed { exit_code: 1, out: closed + fragile }
+
+  damaged: Path = "orders/2030-03-04/R9/1/order.json"
+  io.save(damaged, io.read(damaged)[..20])
+  printed = list_recalls()
+  expect printed.exit_code == 1 and printed.out == fragile
+  expect printed.errors is [line] and line.contains("reader R9 order 1")
+}
+
+test "a slip is judged by the day of its visit, and a renamed box has changed" {
+  set_up()
+  place_order("R1", ["HO 45/10/1", "HO 45/12"])
+  edit_catalog(`1926",`, `1926", "closed_until": "2030-03-04",`)
+  expect list_recalls() == nothing_to_recall
+
+  edit_catalog("2030-03-04", "2030-03-05")
+  edit_catalog("Box 12", "Box 12A")
+  expect list_recalls() == Printed {
+    exit_code: 1,
+    out: """
+      2030-03-04  09:45  Box 11  reader R1  order 1  closed
+      2030-03-04  09:45  Box 12  reader R1  order 1  changed
+
+      """,
+  }
+}
+
+test "an order is recalled until its day is over, and then says nothing even if it's damaged" {
+  set_up()
+  today = "{time.date(Clock.now())}"
+  place_order("R1", ["HO 45/8/1"], today)
+  place_order("R3", ["HO 45/8/1"], today)
+  close_box_8()
+  io.save("orders/{today}/R3/1/order.json", "\{")
+  printed = list_recalls()
+  expect printed.out.lines().size == 1 and printed.errors.size == 1
+
+  _ = tasks.sleep(24h)
+  expect list_recalls() == nothing_to_recall
 }
