@@ -1,6 +1,7 @@
 // Compares whole visits with a slow model that's written from the rules, in small random archives.
 import ./catalog { File, Item, Listing, Round, Series }
 import ./fixtures { at, today, today_at }
+import ./recalls
 import ./reference { Scope, Span }
 
 // These straddle 9 and 10, and are few, so that boxes are shared and requests overlap.
@@ -414,7 +415,61 @@ fn take_step(edit app: App, edit model: Model, step: Step) {
   }
 }
 
-// `more` and `first` give the steps something to act on, as generated lists are mostly short.
+// The word that staff should be given for a wrong slip, by what the reader would be handed.
+fn World.harm_of(self, trip: Trip) -> Text {
+  originals = @holdings.filter(each => {
+    each.box == trip.box and (trip.is_whole or trip.items.has((each.name(), false)))
+  })
+
+  copies = @holdings.filter(each => {
+    each.copy_box is some(box)
+      and box == trip.box
+      and (trip.is_whole or trip.items.has((each.name(), true)))
+  })
+
+  if (originals + copies).any(each => @is_closed(each)) { return "closed" }
+  if originals.any(each => each.is_fragile) { "fragile" } else { "changed" }
+}
+
+// `more` gives the steps something to act on, as generated lists are mostly short.
+fn World.filled(self, more: [Holding]) -> World {
+  var world = copy self
+  world.holdings.extend(more)
+  world.holdings.sort_by(holding => holding.name())
+  world.holdings.dedup_by(holding => holding.name())
+  world
+}
+
+test "whatever staff change, the slips to recall are those that the model has as wrong" (
+  drawn: World,
+  more: [Holding; 6],
+  asks: [(SeriesNumber, Ask); 3],
+  changes: [Change; 8],
+) {
+  world = drawn.filled(more)
+  var app = App.new(world.catalog(), today_at(8, 0)), model = Model { world }
+  app.set_visit(reader, History {})
+  for (series, ask) in asks { take_step(edit app, edit model, :ask(series, ask)) }
+  take_step(edit app, edit model, :place)
+  slips =
+    app.history.arrivals.map(arrival => orders.Slip { visit: reader, order_number: 1, arrival })
+
+  for change in changes {
+    take_step(edit app, edit model, :change(change))
+    var expected = List<Text>(), boxes = List<Int>()
+    for index, trip in model.placed {
+      if not model.earlier()[index].items.is_empty() { continue }
+      slip = "2027-01-06  {trip.hour.zero_pad(2)}:30  {world.label(trip.box)}  reader R1  order 1"
+      expected.push("{slip}  {model.world.harm_of(trip)}")
+      boxes.push(trip.box)
+    }
+
+    expect recalls.find(app.catalog, slips).map(recall => "{recall}") == expected
+    expect read_timetable(app.timetable).in_doubt.sorted() == boxes.sorted()
+  }
+}
+
+// `first` gives the steps something to act on too.
 test "a visit goes as the model says" (
   drawn: World,
   more: [Holding; 16],
@@ -422,11 +477,7 @@ test "a visit goes as the model says" (
   first: [(SeriesNumber, Ask); 3],
   steps: List<Step>,
 ) {
-  var world = copy drawn
-  world.holdings.extend(more.first_items(if is_sparse { 1 } else { 16 }))
-  world.holdings.sort_by(holding => holding.name())
-  world.holdings.dedup_by(holding => holding.name())
-
+  world = drawn.filled(more.first_items(if is_sparse { 1 } else { 16 }))
   var app = App.new(world.catalog(), today_at(8, 0)), model = Model { world }
   app.set_visit(reader, History {})
 

@@ -90,6 +90,14 @@ pub spec fn Arrival.is_safe(self, archive: Catalog, day: Date) -> Bool {
     }
 }
 
+// It's safe, and it lists items, all of which the catalog still has.
+pub spec fn Arrival.is_still_right(self, archive: Catalog, day: Date) -> Bool {
+  @is_safe(archive, day)
+    and @originals.size + @copies.size > 0
+    and (every request in @originals { expand.has_all_items(archive, request) })
+    and every request in @copies { expand.has_all_items(archive, request) }
+}
+
 fn references(trip: Delivery, is_copy: Bool) -> List<Request> {
   claim lists_pulls(result, trip, is_copy)
 

@@ -237,6 +237,20 @@ spec fn is_in_series(series: Series, document: Document) -> Bool {
   }
 }
 
+// The request is for a range of items, and the catalog has each of them.
+pub spec fn has_all_items(archive: Catalog, request: Request) -> Bool {
+  :items(file_number, span) = request.scope else return false
+  every number: Int {
+    if span.first <= number <= span.last {
+      any series in archive.series {
+        series.code == request.series and any file in series.files {
+          file.number == file_number and any item in file.items { item.number == number }
+        }
+      }
+    }
+  }
+}
+
 // The entry goes no further than the request does.
 pub spec fn is_part_of(request: Request, entry: Entry) -> Bool {
   match entry {

@@ -32,6 +32,9 @@ pub data Order {
 
 pub fn Order.number(self) -> Int { @follows.last_number + 1 }
 
+// One slip of a saved order.
+pub data Slip { visit: Visit, order_number: Int, arrival: Arrival }
+
 pub data Unreadable { reason: Text }
 
 pub type NotPlaced =

@@ -1,0 +1,40 @@
+// Tells staff which saved slips are wrong by the catalog as it is now.
+import ./arrival { Arrival }
+import ./catalog { Catalog }
+import ./orders { Slip }
+import ./schedule
+
+// The worst that a wrong slip would do.
+pub type Reason = closed | fragile | changed
+
+pub data Recall { slip: Slip, reason: Reason }
+
+pub Recall is Shown {
+  fn text(self) -> Text {
+    (visit, booking) = (@slip.visit, @slip.arrival.booking)
+    trip = "{visit.day}  {schedule.clock(booking.arrives)}  {booking.box}"
+    "{trip}  reader {visit.ticket}  order {@slip.order_number}  {@reason.name}"
+  }
+}
+
+// An order's slips stay in the order that they're given in.
+pub fn find(archive: Catalog, slips: [Slip]) -> List<Recall> {
+  // These are exactly the slips for which a timetable says to ask staff.
+  claim every recall in result { slips.has(recall.slip) }
+  claim every slip in slips {
+    is_listed(slip, result) == slip.arrival.rechecked(archive, slip.visit.day).is_in_doubt()
+  }
+
+  // No slip is missed that hands over something closed or fragile, and none is listed needlessly.
+  claim every slip in slips {
+    arrival = Arrival { ..slip.arrival, booking: slip.arrival.booking_in(archive) }
+    (if not arrival.is_safe(archive, slip.visit.day) { is_listed(slip, result) })
+      and if arrival.is_still_right(archive, slip.visit.day) { not is_listed(slip, result) }
+  }
+
+  []
+}
+
+spec fn is_listed(slip: Slip, recalls: [Recall]) -> Bool {
+  any recall in recalls { recall.slip == slip }
+}
