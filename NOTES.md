@@ -12,9 +12,8 @@ SPEC.md is a short brief. These are the readings that were chosen, for the owner
   in each.
 - **Can a reader order again for the same visit?** Yes. A visit is one ticket on one date, and its
   earlier orders count towards the rules below.
-- **What if the catalog changes after an order is placed?** Its slips stand until staff recall them,
-  and nothing tells staff which to recall. So a box that was ordered whole still goes out whole if
-  one of its files has since been closed. A box that has been renamed counts as another box, and a round whose time has moved
+- **What if the catalog changes after an order is placed?** Its slips stand until staff recall them.
+  A box that has been renamed counts as another box, and a round whose time has moved
   counts as another round, with a limit of its own.
 - **Should a missing orders folder be an error?** It's made when the first order is placed. So a
   terminal with a mistyped `--orders` starts a folder of its own without a word, and a box can then
@@ -35,6 +34,8 @@ SPEC.md is a short brief. These are the readings that were chosen, for the owner
 5. No round brings a reader more boxes than the limit, and nothing is ordered for a round too late.
 6. Item 10 always sorts after item 9, and each round's slips are in shelf order.
 7. No order is saved from an out-of-date catalog, however long the terminal has been running.
+8. Every saved slip for today or later that would hand over something closed or fragile is on the
+   recall list, and no slip that's still right is.
 
 ## Other rules
 - A file opens on its `closed_until` date, which is compared with the day of the visit.
@@ -45,6 +46,9 @@ SPEC.md is a short brief. These are the readings that were chosen, for the owner
   items from it are refused, and the reader is told to ask staff.
 - If an earlier order's slip is wrong by the catalog as it is now, the timetable promises nothing
   from its box and tells the reader to ask staff. Items from that box are refused in the same way.
+- A recall's last word goes by what the catalog now has in the slip's box. So a slip for an item that
+  has left that box is `changed`, even if the item is also closed.
+- With no catalog named, `--recalls` goes by the built-in sample, as the form does.
 - Labels name the same box if they differ only in case, spaces, punctuation, leading zeros, the script
   of their digits, characters that don't show or how an accent is encoded.
 - Words in labels are in Unicode's order, so É comes after Z, and a Roman numeral such as IX is a word.

@@ -33,6 +33,22 @@ the visit's next order goes in `2`. Leave those folders in place until the visit
 all terminals share them, since they're how the form knows what has been ordered. To recall an
 order, take back all of its slips and then remove its folder. The reader can then order again.
 
+## Recalling slips
+A slip that's been written doesn't change with the catalog, so run this after each change:
+
+    tmp/main sample/catalog.json --orders orders --recalls
+
+It opens no screen and changes nothing. It prints a line for each saved slip, for today or later,
+that's wrong by the catalog as it is now. These are the slips for which a timetable says to ask staff.
+
+    2030-03-04  09:45  Box 8  reader R9  order 1  closed
+
+The box is spelled as on the slip. The last word is `closed` if the slip would hand over something
+that's closed on the day of the visit, else `fragile` if it would hand over a fragile original, else
+`changed`. Lines go by date, round, ticket and order, and then as the slips were printed. Each order
+or folder that can't be read is named on standard error. If everything was read and nothing is wrong,
+it prints `No slips to recall.` and exits 0. Otherwise it exits 1.
+
 ## The catalog
 It's a JSON file like [sample/catalog.json](sample/catalog.json). It's read when the program starts,
 when a visit is entered and just before an order is saved. If it has changed since the reader's plan

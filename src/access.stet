@@ -59,6 +59,10 @@ pub spec fn is_safe_in(archive: Catalog, document: Document, source: Source, day
 // Returns whether the catalog has all that the request names, and would issue it from this source.
 pub fn comes_from(archive: Catalog, request: Request, source: Source, day: Date) -> Bool {
   claim if result { names_only_safe(archive, request, source, day) }
+  claim if names_only_safe(archive, request, source, day)
+      and expand.has_all_items(archive, request) {
+    result
+  }
 
   expand.entries(archive, request).all(entry => {
     entry is :listed(document) and decide(document, day) == :allowed(source)

@@ -2,7 +2,7 @@
 import time { Date }
 import ./access { Source }
 import ./catalog { Catalog }
-import ./delivery { Delivery }
+import ./delivery { Delivery, Pull }
 import ./expand { Document }
 import ./reference { Request }
 import ./schedule { Booking }
@@ -48,12 +48,42 @@ pub fn Arrival.brings(self, document: Document, is_copy: Bool) -> Bool {
   })
 }
 
+// All that its slip would take from the box, as this catalog has it, whether or not that's allowed.
+pub fn Arrival.handed_over(self, archive: Catalog) -> List<Pull> {
+  box = @booking_in(archive).box
+  var inside = List<Pull>()
+  for series_index, series in archive.series {
+    for file in series.files {
+      for item in file.items {
+        if item.box == box {
+          inside.push(Pull {
+            document: Document.new(series, series_index, file, item),
+            is_copy: false,
+          })
+        }
+
+        if item.copy_box is some(other) and other == box {
+          inside.push(Pull {
+            document: Document.new(series, series_index, file, item),
+            is_copy: true,
+          })
+        }
+      }
+    }
+  }
+
+  inside.filter(pull => @brings(pull.document, pull.is_copy))
+}
+
 // The catalog may have changed since the slip was written. If the slip is now wrong, staff have to
 // recall it, so it keeps its place in the round, but the reader can count on nothing from it.
 pub fn Arrival.rechecked(self, archive: Catalog, day: Date) -> Arrival {
   claim result.is_safe(archive, day)
   claim result.booking == @booking_in(archive)
   claim result == Arrival { ..self, booking: result.booking } or result.is_in_doubt()
+  claim if Arrival { ..self, booking: result.booking }.is_still_right(archive, day) {
+    not result.is_in_doubt()
+  }
 
   booking = @booking_in(archive)
   box = booking.box

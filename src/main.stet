@@ -7,17 +7,20 @@ import io
 import screen_io { ScreenIo }
 import system
 import terminal
+import time { Date }
 import zone { Zone }
 import extra/term_ui as ui
 import ./app { App }
 import ./catalog { Catalog }
 import ./orders
+import ./recalls
 import ./view { Screen }
 
 // Orders documents for a visit to the reading room.
 data Options {
   catalog: cli.File?,  // the archive's catalog, in JSON. Without one, a small sample is used
   orders: cli.File?,   // the folder that orders are saved in. The default is ./orders
+  recalls: Bool,       // list the saved slips that are now wrong by the catalog, and change nothing
 }
 
 Options is cli.Cli { catalog as "CATALOG", orders as "--orders FOLDER" }
@@ -41,6 +44,20 @@ fn run_on_screen(edit form: Screen, local_zone: Zone) -> ui.Ending {
   ending
 }
 
+// Returns the exit code, which is 0 only if every order was read and none is wrong.
+fn print_recalls(archive: Catalog, orders_folder: Path, today: Date) -> u8 {
+  claim never uses files except [files.read]
+
+  saved = orders.survey(orders_folder, today)
+  wrong = recalls.find(archive, saved.slips)
+  for recall in wrong { Console.print("{recall}") }
+  for problem in saved.problems { Log.line("slips: {system.unquoted_line(problem)}") }
+  if not wrong.is_empty() or not saved.problems.is_empty() { return 1 }
+
+  Console.print("No slips to recall.")
+  0
+}
+
 fn main() -> u8 {
   options = cli.read<Options>("slips") catch e { return cli.report(e) }
   catalog_file = options.catalog?.path()
@@ -50,8 +67,10 @@ fn main() -> u8 {
 
   local_zone = zone.local(system.time_zone()) catch e { return io.report(1, "slips: {e}") }
   orders_folder: Path = options.orders?.path() else "orders"
-  var form =
-    Screen.new(App.new(archive, local_zone.to_local(Clock.now())), catalog_file, orders_folder)
+  now = local_zone.to_local(Clock.now())
+  if options.recalls { return print_recalls(archive, orders_folder, now.date) }
+
+  var form = Screen.new(App.new(archive, now), catalog_file, orders_folder)
   ending = run_on_screen(edit form, local_zone) catch e {
     return io.report(1, "slips: can't use the terminal: {e}")
   }

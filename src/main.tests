@@ -224,3 +224,57 @@ test "an order is recalled until its day is over, and then says nothing even if 
   _ = tasks.sleep(24h)
   expect list_recalls() == nothing_to_recall
 }
+
+test "recalls go by date, round, ticket and order, and then as the slips were printed" {
+  set_up()
+  edit_catalog(`round": 3`, `round": 11`)
+  place_order("R1", ["HO 45/8"], "2030-03-05")
+  for item in 1..=10 { place_order("R10", ["RAIL 2/1/{item}"]) }
+  place_order("R9", ["HO 45/8", "ADM 10/1", "ADM 9/3/2", "RAIL 2/1/1-8", "HO 45/12"])
+  place_order("R09", ["RAIL 2/1/1"])
+  place_order("R09", ["HO 45/8"])
+  for box in [8, 12, 24, 25, 31, 32, 39, 40] { edit_catalog("Box {box}\"", "Crate {box}\"") }
+
+  expect list_recalls().out.replace("  changed", "") == """
+    2030-03-04  09:45  Box 31  reader R09  order 1
+    2030-03-04  09:45  Box 8  reader R09  order 2
+    2030-03-04  09:45  Box 24  reader R9  order 1
+    2030-03-04  09:45  Box 8  reader R9  order 1
+    2030-03-04  09:45  Box 25  reader R9  order 1
+    2030-03-04  09:45  Box 31  reader R9  order 1
+    2030-03-04  09:45  Box 32  reader R9  order 1
+    2030-03-04  09:45  Box 31  reader R10  order 1
+    2030-03-04  09:45  Box 32  reader R10  order 2
+    2030-03-04  09:45  Box 39  reader R10  order 9
+    2030-03-04  09:45  Box 40  reader R10  order 10
+    2030-03-04  11:15  Box 12  reader R9  order 1
+    2030-03-05  09:45  Box 8  reader R1  order 1
+
+    """
+}
+
+test "what can't be read hides no other order, even of the same visit" {
+  set_up()
+  for reference in ["HO 45/12", "ADM 10/1", "HO 45/8"] { place_order("R1", [reference]) }
+  place_order("R2", ["HO 45/8"])
+  io.save("orders/2030-03-04/R1/1/order.json", "")
+  io.remove("orders/2030-03-04/R1/2/order.json")
+  Fs.denied = ["orders/2030-03-04/R2"]
+  printed = list_recalls()
+  expect printed.exit_code == 1 and printed.out == ""
+  expect printed.errors is [first, second, folder]
+    and first.contains("reader R1 order 1")
+    and second.contains("reader R1 order 2")
+    and folder.contains("2030-03-04/R2")
+
+  close_box_8()
+  expect list_recalls()
+    == Printed { ..printed, out: "2030-03-04  09:45  Box 8  reader R1  order 3  closed\n" }
+}
+
+test "notes that staff leave among the orders aren't taken for orders" {
+  set_up()
+  place_order("R1", ["HO 45/8"])
+  for folder in ["", "/2030-03-04", "/2030-03-04/R1"] { Fs.write_file("orders{folder}/README", "") }
+  expect list_recalls() == nothing_to_recall
+}

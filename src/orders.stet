@@ -5,10 +5,11 @@ import file_trees
 import io
 import json { Json }
 import system
+import time { Date }
 import ./arrival { Arrival }
 import ./catalog { Catalog }
 import ./paper { Paper }
-import ./visit { Visit }
+import ./visit { Ticket, Visit }
 
 // How long to wait for another terminal that's saving an order for the same visit.
 const time_to_wait = 30s
@@ -60,13 +61,56 @@ pub fn load(orders: Path, chosen: Visit) -> History {
   for name in names {
     // Other names are unfinished saves, or notes that staff have left.
     number = name.to_int() else continue
-    saved = io.read("{folder}/{name}/order.json") catch e { fail Unreadable { reason: "{e}" } }
-    record = json.decode<Record>(saved) catch e { fail Unreadable { reason: "order {name}: {e}" } }
-    history.arrivals.append(record.arrivals)
+    history.arrivals.append(read_order(folder, name))
     history.last_number = max(history.last_number, number)
   }
 
   history
+}
+
+fn read_order(folder: Path, name: Str) -> List<Arrival> {
+  saved = io.read("{folder}/{name}/order.json") catch e { fail Unreadable { reason: "{e}" } }
+  record = json.decode<Record>(saved) catch e { fail Unreadable { reason: "order {name}: {e}" } }
+  record.arrivals
+}
+
+// Every slip that could be read, and a message for each order or folder that couldn't.
+pub data Survey { slips: List<Slip> = [], problems: List<Text> = [] }
+
+// Reads the orders of all visits from this day on. One that's damaged hides no other.
+pub fn survey(orders: Path, first_day: Date) -> Survey {
+  var found = Survey {}
+  for day_name in found.names_in(orders) {
+    day = Date.parse(day_name) else continue
+    if day < first_day { continue }
+    for name in found.names_in("{orders}/{day_name}") {
+      ticket = Ticket.of(name) else continue
+      found.add_visit(orders, Visit { ticket, day })
+    }
+  }
+
+  found
+}
+
+fn Survey.add_visit(edit self, orders: Path, chosen: Visit) {
+  folder = folder_for(orders, chosen)
+  for name in @names_in(folder) {
+    order_number = name.to_int() else continue
+    arrivals = read_order(folder, name) catch e {
+      @problems.push("can't read {chosen.day} reader {chosen.ticket} order {name}: {e.reason}")
+      continue
+    }
+
+    for arrival in arrivals { @slips.push(Slip { visit: chosen, order_number, arrival }) }
+  }
+}
+
+fn Survey.names_in(edit self, folder: Path) -> List<Text> {
+  io.list_names(folder) catch e {
+    // A file that staff have left, such as README, may have a name that could be a ticket.
+    if e.reason is not :not_folder { @problems.push("can't read the orders in {e}") }
+    []
+  }
 }
 
 // The order's folder appears whole or not at all, and never replaces another. So of two terminals

@@ -1,6 +1,9 @@
 // Tells staff which saved slips are wrong by the catalog as it is now.
+import time { Date, TimeOfDay }
+import ./access
 import ./arrival { Arrival }
 import ./catalog { Catalog }
+import ./natural
 import ./orders { Slip }
 import ./schedule
 
@@ -32,7 +35,31 @@ pub fn find(archive: Catalog, slips: [Slip]) -> List<Recall> {
       and if arrival.is_still_right(archive, slip.visit.day) { not is_listed(slip, result) }
   }
 
-  []
+  claim result.sorted((a, b) => place(a.slip) < place(b.slip))
+
+  slips
+    .filter(slip => slip.arrival.rechecked(archive, slip.visit.day).is_in_doubt())
+    .map(slip => Recall { slip, reason: reason_for(archive, slip) })
+    .sorted_by(recall => place(recall.slip))
+}
+
+// R09 and R9 are two readers, so the ticket's own text keeps their orders apart.
+fn place(slip: Slip) -> (Date, TimeOfDay, List<natural.Part>, Text, Int) {
+  ticket = slip.visit.ticket
+  (slip.visit.day, slip.arrival.booking.arrives, natural.key(ticket), ticket, slip.order_number)
+}
+
+fn reason_for(archive: Catalog, slip: Slip) -> Reason {
+  pulls = slip.arrival.handed_over(archive)
+  if pulls.any(pull => access.decide(pull.document, slip.visit.day) is :closed(_)) {
+    return :closed
+  }
+
+  if pulls.any(pull => pull.document.item.fragile and not pull.is_copy) {
+    :fragile
+  } else {
+    :changed
+  }
 }
 
 spec fn is_listed(slip: Slip, recalls: [Recall]) -> Bool {
