@@ -278,3 +278,29 @@ test "notes that staff leave among the orders aren't taken for orders" {
   for folder in ["", "/2030-03-04", "/2030-03-04/R1"] { Fs.write_file("orders{folder}/README", "") }
   expect list_recalls() == nothing_to_recall
 }
+
+test "a mistyped orders folder is named, and isn't made" {
+  set_up()
+  Stdin.after(1s, "{visit_keys("R1")}aHO 45/12\rpy")
+  Stdin.after(2s, "\x03")
+  printed = run_with(["catalog.json", "--orders", "ordres"])
+  expect not io.exists("ordres")
+  expect printed.exit_code == 1 and printed.errors is [line] and line.contains("ordres")
+  expect run_with(["catalog.json", "--orders", "ordres", "--recalls"]) == printed
+  expect printed.out == ""
+}
+
+test "nothing is placed while the orders folder is away, and it isn't made again" {
+  set_up()
+  at_terminal(() => {
+    _ = press("{visit_keys("R1")}aHO 45/8/1\rp")
+    io.rename("orders", "moved")
+    screen = press("y")
+    expect not io.exists("orders")
+    expect screen.contains("Not placed") and screen.contains("The order wasn't placed")
+    expect press("\rv\r\r").contains("Your earlier orders can't be read")
+
+    io.rename("moved", "orders")
+    expect press("\rpy").contains("Order placed")
+  })
+}
