@@ -45,7 +45,7 @@ fn run_on_screen(edit form: Screen, local_zone: Zone) -> ui.Ending {
 }
 
 // Returns the exit code, which is 0 only if every order was read and none is wrong.
-fn print_recalls(archive: Catalog, orders_folder: Path, today: Date) -> u8 {
+fn print_recalls(archive: Catalog, orders_folder: orders.Folder, today: Date) -> u8 {
   claim never uses files except [files.read]
 
   saved = orders.survey(orders_folder, today)
@@ -66,7 +66,11 @@ fn main() -> u8 {
   }
 
   local_zone = zone.local(system.time_zone()) catch e { return io.report(1, "slips: {e}") }
-  orders_folder: Path = options.orders?.path() else "orders"
+  orders_folder = orders.Folder {
+    path: options.orders?.path() else "orders",
+    is_trial: options.catalog is none and options.orders is none and not options.recalls,
+  }
+
   now = local_zone.to_local(Clock.now())
   if options.recalls { return print_recalls(archive, orders_folder, now.date) }
 

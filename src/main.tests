@@ -304,3 +304,33 @@ test "nothing is placed while the orders folder is away, and it isn't made again
     expect press("\rpy").contains("Order placed")
   })
 }
+
+type FolderState = missing | a_file | present
+
+test "only the trial makes its own orders folder, whatever the arguments" {
+  run_as_written()
+  io.save("catalog.json", sample_json)
+  catalog_words: List<Text> = if each(false, true) { ["catalog.json"] } else { [] }
+  recalls_words: List<Text> = if each(false, true) { ["--recalls"] } else { [] }
+  (folder, orders_words): (Text, List<Text>) =
+    each(("orders", []), ("orders", ["--orders", "orders"]), ("office", ["--orders", "office"]))
+  state = each(FolderState.all)
+  if state is :a_file { io.save("./{folder}", "") }
+  if state is :present { io.make_folders("./{folder}") }
+
+  arguments = catalog_words + recalls_words + orders_words
+  names = io.list_names(".")
+  Stdin.after(1s, "{visit_keys("R1")}aHO 45/12\rpy")
+  Stdin.after(2s, "\x03")
+  printed = run_with(arguments)
+  if arguments.is_empty() {
+    expect io.exists("orders/2030-03-04/R1/1") == (state is not :a_file)
+  } else if state is :present {
+    expect printed.errors.is_empty() and io.list_names(".") == names
+    expect io.exists("./{folder}/2030-03-04/R1/1") == recalls_words.is_empty()
+  } else {
+    expect io.list_names(".") == names
+    expect printed.exit_code == 1 and printed.out == ""
+    expect printed.errors is [line] and line.contains(folder)
+  }
+}

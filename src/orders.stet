@@ -14,6 +14,9 @@ import ./visit { Ticket, Visit }
 // How long to wait for another terminal that's saving an order for the same visit.
 const time_to_wait = 30s
 
+// Where the orders are kept. Only a trial makes its own, since no porter would look in a new one.
+pub data Folder { path: Path, is_trial: Bool = false }
+
 // What a later order for the same visit has to know of this one.
 data Record { arrivals: List<Arrival> }
 Record is Json { is_saved = true }
@@ -45,10 +48,12 @@ pub type NotPlaced =
   | too_late
   | failed(reason: Text)
 
-fn folder_for(orders: Path, chosen: Visit) -> Path { "{orders}/{chosen.day}/{chosen.ticket}" }
+fn folder_for(orders: Folder, chosen: Visit) -> Path {
+  "{orders.path}/{chosen.day}/{chosen.ticket}"
+}
 
 // A damaged order is an error, since leaving it out could fetch its boxes again.
-pub fn load(orders: Path, chosen: Visit) -> History {
+pub fn load(orders: Folder, chosen: Visit) -> History {
   claim if succeeds { io.read never failed and json.decode never failed }
 
   folder = folder_for(orders, chosen)
@@ -78,12 +83,12 @@ fn read_order(folder: Path, name: Str) -> List<Arrival> {
 pub data Survey { slips: List<Slip> = [], problems: List<Text> = [] }
 
 // Reads the orders of all visits from this day on. One that's damaged hides no other.
-pub fn survey(orders: Path, first_day: Date) -> Survey {
+pub fn survey(orders: Folder, first_day: Date) -> Survey {
   var found = Survey {}
-  for day_name in found.names_in(orders) {
+  for day_name in found.names_in(orders.path) {
     day = Date.parse(day_name) else continue
     if day < first_day { continue }
-    for name in found.names_in("{orders}/{day_name}") {
+    for name in found.names_in("{orders.path}/{day_name}") {
       ticket = Ticket.of(name) else continue
       found.add_visit(orders, Visit { ticket, day })
     }
@@ -92,7 +97,7 @@ pub fn survey(orders: Path, first_day: Date) -> Survey {
   found
 }
 
-fn Survey.add_visit(edit self, orders: Path, chosen: Visit) {
+fn Survey.add_visit(edit self, orders: Folder, chosen: Visit) {
   folder = folder_for(orders, chosen)
   for name in @names_in(folder) {
     order_number = name.to_int() else continue
@@ -116,7 +121,7 @@ fn Survey.names_in(edit self, folder: Path) -> List<Text> {
 // The order's folder appears whole or not at all, and never replaces another. So of two terminals
 // that planned around the same history, only one can place its order. Returns the folder.
 // This may have to wait, so it asks `is_in_time` just before it saves.
-pub fn place(orders: Path, catalog_file: Path?, order: Order, is_in_time: fn() -> Bool) -> Path {
+pub fn place(orders: Folder, catalog_file: Path?, order: Order, is_in_time: fn() -> Bool) -> Path {
   // It's saved only if the visit's orders are still those that it was planned around.
   claim before file_trees.save_tree_with(_, _, _) {
     last load(orders, order.visit) returned found and found == order.follows
@@ -129,10 +134,13 @@ pub fn place(orders: Path, catalog_file: Path?, order: Order, is_in_time: fn() -
 
   claim before Catalog.load(_) { io.lock returned _ }
 
+  // That call would also make the orders folder, if it had gone.
+  claim if not orders.is_trial { io.make_folders never called }
+
   parent = folder_for(orders, order.visit)
 
   // A run that crashed may have left these unsynced, and each call only mends its deepest folder.
-  levels: List<Path> = [orders, "{orders}/{order.visit.day}", parent]
+  levels: List<Path> = [orders.path, "{orders.path}/{order.visit.day}", parent]
   for level in levels {
     io.make_folders(level) catch e { fail NotPlaced.failed("{e}") }
   }

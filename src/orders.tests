@@ -6,7 +6,15 @@ import ./fixtures { at, today }
 import ./reference
 import ./schedule { Booking }
 
-with Fs, Disk, FileInfo, FileControl = FakeDisk.new(), Process = FakeProcess.new()
+const office = Folder { path: "orders" }
+
+fn disk_with_office() -> FakeDisk {
+  var disk = FakeDisk.new()
+  disk.folders["orders"] = true
+  disk
+}
+
+with Fs, Disk, FileInfo, FileControl = disk_with_office(), Process = FakeProcess.new()
 
 const reader = Visit { ticket: "R1", day: today }
 
@@ -30,34 +38,34 @@ fn order_for(box: Str, take follows: History = History {}) -> Order {
   }
 }
 
-fn place_in_time(order: Order) -> Path { place("orders", none, order, () => true) }
+fn place_in_time(order: Order) -> Path { place(office, none, order, () => true) }
 
 test "a visit's orders are read back, and no other visit's" {
-  expect load("orders", reader) == History {}
+  expect load(office, reader) == History {}
   for number in 1..=10 {
-    _ = place_in_time(order_for("Box {number}", load("orders", reader)))
+    _ = place_in_time(order_for("Box {number}", load(office, reader)))
   }
 
-  history = load("orders", reader)
+  history = load(office, reader)
   expect history.last_number == 10 and history.arrivals.size == 10
   expect history.arrivals.has(order_for("Box 9").arrivals[0])
   expect io.read_text("orders/2027-01-06/R1/9/slips.txt") == "Fetch Box 9\n"
-  expect load("orders", Visit { ..reader, ticket: "R2" }) == History {}
-  expect load("orders", Visit { ..reader, day: today.with_day(7) }) == History {}
+  expect load(office, Visit { ..reader, ticket: "R2" }) == History {}
+  expect load(office, Visit { ..reader, day: today.with_day(7) }) == History {}
 }
 
 test "an order that didn't know of another is refused" {
   _ = place_in_time(order_for("Box 1"))
   expect place_in_time(order_for("Box 2")) fails :out_of_date
-  expect load("orders", reader).arrivals == order_for("Box 1").arrivals
+  expect load(office, reader).arrivals == order_for("Box 1").arrivals
 }
 
 test "a damaged order isn't passed over" {
   folder = place_in_time(order_for("Box 1"))
   io.save("{folder}/order.json", "\{")
-  expect load("orders", reader) fails Unreadable { .. }
+  expect load(office, reader) fails Unreadable { .. }
   io.remove("{folder}/order.json")
-  expect load("orders", reader) fails Unreadable { .. }
+  expect load(office, reader) fails Unreadable { .. }
 }
 
 test "whatever fails, an order is saved whole or not at all" {
@@ -70,7 +78,7 @@ test "whatever fails, an order is saved whole or not at all" {
   })
 
   Disk.restart(Sim.below(9))
-  history = load("orders", reader)
+  history = load(office, reader)
   if is_placed or history != History {} {
     expect history == History { last_number: 1, arrivals: order_for("Box 1").arrivals }
     expect io.read_text("orders/2027-01-06/R1/1/slips.txt") == "Fetch Box 1\n"
@@ -84,7 +92,7 @@ test "of several orders at the same moment, one is placed and the rest are out o
   })
 
   expect results.sorted() == ["out_of_date", "out_of_date", "placed"]
-  expect load("orders", reader).arrivals.size == 1
+  expect load(office, reader).arrivals.size == 1
 }
 
 // The capitals of ΐ and ǰ have accents that are characters of their own.
@@ -92,7 +100,7 @@ test "an order is read back, whatever the letters in its series" {
   var order = order_for("Box 1")
   order.arrivals[0].originals = reference.parse("{each("Straße", "Μαΐου", "ǰ", "文書")} 1/9/1")
   _ = place_in_time(order)
-  expect load("orders", reader).arrivals == order.arrivals
+  expect load(office, reader).arrivals == order.arrivals
 }
 
 test "any order is read back as it was placed" (drawn: List<Arrival>) {
@@ -108,5 +116,5 @@ test "any order is read back as it was placed" (drawn: List<Arrival>) {
   }
 
   _ = place_in_time(Order { ..order_for("Box 1"), arrivals })
-  expect load("orders", reader) == History { last_number: 1, arrivals }
+  expect load(office, reader) == History { last_number: 1, arrivals }
 }

@@ -53,7 +53,7 @@ const round_closed: Dialog =
 pub type Screen {
   pub readonly app: App,
   catalog_file: Path?,
-  orders_folder: Path,
+  orders_folder: orders.Folder,
   page: Page = :order,
   selected_request: Size = 0,
   browser: Browser = Browser.new(),
@@ -65,7 +65,11 @@ pub type Screen {
   problem: Text = "",
 }
 
-pub fn Screen.new(take app: App, take catalog_file: Path?, take orders_folder: Path) -> Screen {
+pub fn Screen.new(
+  take app: App,
+  take catalog_file: Path?,
+  take orders_folder: orders.Folder,
+) -> Screen {
   var screen = Screen { app, catalog_file, orders_folder }
   screen.open_visit_dialog()
   screen

@@ -10,11 +10,13 @@ import ./fixtures { edit_catalog, sample_json, today_at }
 fn archives_disk() -> FakeDisk {
   var disk = FakeDisk.new()
   disk.write_file("catalog.json", sample_json)
+  disk.folders["orders"] = true
   disk
 }
 
 with Fs, Disk, FileInfo, FileControl = archives_disk(), Process = FakeProcess.new()
 
+const office = orders.Folder { path: "orders" }
 const down = "\x1b[B"
 
 type Desk { screen: Screen, session: ui.Session, now: LocalTime }
@@ -22,7 +24,7 @@ type Desk { screen: Screen, session: ui.Session, now: LocalTime }
 fn Desk.at_start() -> Desk {
   now = today_at(8, 0)
   Desk {
-    screen: Screen.new(App.new(Catalog.load("catalog.json"), now), "catalog.json", "orders"),
+    screen: Screen.new(App.new(Catalog.load("catalog.json"), now), "catalog.json", office),
     session: ui.Session.new((80, 24)),
     now,
   }
@@ -249,7 +251,7 @@ test "an order isn't placed for a round that closed while the reader was decidin
   var desk = Desk.new()
   _ = desk.press("aHO 45/8\rp")
   desk.now = today_at(9, 0)
-  expect desk.press("y").contains("A round has just closed") and not io.exists("orders")
+  expect desk.press("y").contains("A round has just closed") and io.list_names("orders").is_empty()
 
   _ = desk.press("\rpy")
   expect saved_slips(1) == ["11:15 round  Shelf A-9-2  Box 8"]
@@ -309,7 +311,7 @@ test "leaving asks first if an order would be lost" {
   expect desk.press("aHO 45/8\rq").contains("Leave without ordering?")
     and not desk.session.has_quit()
   _ = desk.press("y")
-  expect desk.session.has_quit() and not io.exists("orders")
+  expect desk.session.has_quit() and io.list_names("orders").is_empty()
 }
 
 test "the screen says when boxes haven't been ordered yet" {
@@ -440,7 +442,7 @@ test "whenever the catalog changes, an order is what a terminal that had just st
   var desk = Desk.new()
   reader = desk.screen.app.visit else panic("it has a ticket")
   for (wish, edition, timing) in rounds {
-    before = orders.load("orders", reader)
+    before = orders.load(office, reader)
     if timing is :before_visit { publish(edition) }
     desk.start_afresh("v\r\r")
     if timing is :before_asking { publish(edition) }
@@ -450,7 +452,7 @@ test "whenever the catalog changes, an order is what a terminal that had just st
     _ = desk.press_while_busy("y", hour: 8, () => if timing is :while_waiting { publish(edition) })
 
     expect desk.requests().contains(wish.line)
-    is_saved = orders.load("orders", reader) != before
+    is_saved = orders.load(office, reader) != before
     current = Catalog.load("catalog.json") catch _ {
       expect not is_saved
       continue
