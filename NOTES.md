@@ -15,9 +15,6 @@ SPEC.md is a short brief. These are the readings that were chosen, for the owner
 - **What if the catalog changes after an order is placed?** Its slips stand until staff recall them.
   A box that has been renamed counts as another box, and a round whose time has moved
   counts as another round, with a limit of its own.
-- **Should a missing orders folder be an error?** It's made when the first order is placed. So a
-  terminal with a mistyped `--orders` starts a folder of its own without a word, and a box can then
-  be requested twice.
 - **Can two readers have one box on the same day?** Both get a slip, even for the same round, since
   visits know nothing of each other.
 - **Should a round's slips be merged across orders?** They aren't, so shelf order holds within each
@@ -59,6 +56,7 @@ SPEC.md is a short brief. These are the readings that were chosen, for the owner
 - The catalog has changed if anything that it says has, even about other boxes. Its layout doesn't
   count. If the form finds that out on saving, it turns to the new timetable.
 - A visit can't be entered while the catalog is missing or invalid. The form stays as it was.
-- A visit whose saved orders can't be read can't order more until staff mend them.
+- A visit whose saved orders can't be read can't order more until staff mend them. No visit can be
+  entered while the orders folder is away.
 - Any day from today on can be visited. The program knows nothing of weekends or holidays.
 - A placed order can't be withdrawn, and a form that hasn't been placed isn't saved.

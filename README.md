@@ -7,7 +7,12 @@ reader.
 
     stet build
     tmp/main                                      # tries a small built-in archive
+    mkdir -p orders
     tmp/main sample/catalog.json --orders orders  # names the catalog, and where orders go
+
+Only the trial with no arguments makes its own orders folder, for its first order. Otherwise the folder
+has to exist, even if it's the default `./orders`, or the program names it and exits 1. If it vanishes
+later, nothing is placed until it's back.
 
 Give any ticket, such as `R1024`, and a date. Then press `a` and type a reference:
 

@@ -127,6 +127,7 @@ fn Screen.place_order(edit self, clock: fn() -> LocalTime) {
   // Even a save that failed may have gone through, so the folder has the last word.
   history = orders.load(@orders_folder, order.visit) catch e {
     // The form may now be out of date, but `orders.place` would refuse it.
+    if outcome is :place_again(_) { return }
     return @open(:notice("Please ask staff", "Your orders can't be read back: {e.reason}"))
   }
 
@@ -154,6 +155,7 @@ fn Screen.save(edit self, order: orders.Order, clock: fn() -> LocalTime) -> Dial
         "Another order has been placed or recalled for this visit. Check the form, and press p again.",
       )
       :too_late => round_closed
+      :unavailable(reason) => :place_again("The order wasn't placed, so please ask staff. {reason}")
       :failed(reason) => :notice("Please ask staff", "The order couldn't be saved safely: {reason}")
     }
   }

@@ -71,6 +71,10 @@ fn main() -> u8 {
     is_trial: options.catalog is none and options.orders is none and not options.recalls,
   }
 
+  orders_folder.check() catch e {
+    return io.report(1, "slips: can't use the orders folder: {system.unquoted_line(e.reason)}")
+  }
+
   now = local_zone.to_local(Clock.now())
   if options.recalls { return print_recalls(archive, orders_folder, now.date) }
 

@@ -1,6 +1,7 @@
 // Placed orders. Each is a folder, such as orders/2027-01-06/R1/2 for that reader's second of the
 // day.
 import error
+import file_details
 import file_trees
 import io
 import json { Json }
@@ -41,12 +42,24 @@ pub data Slip { visit: Visit, order_number: Int, arrival: Arrival }
 
 pub data Unreadable { reason: Text }
 
+// Only after `failed` may the order have been saved all the same.
 pub type NotPlaced =
   | catalog_changed(Catalog)
   | catalog_unusable(reason: Text)
   | out_of_date
   | too_late
+  | unavailable(reason: Text)
   | failed(reason: Text)
+
+// Fails unless the folder is there, or is a trial's, which is made for its first order.
+pub fn Folder.check(self) {
+  if @is_trial { return }
+  found = io.stat(@path) catch e { fail Unreadable { reason: "{e}" } }
+  if found?.kind == some(:folder) { return }
+  fail Unreadable {
+    reason: "{io.error(@path, if found is none { :missing } else { :not_folder })}",
+  }
+}
 
 fn folder_for(orders: Folder, chosen: Visit) -> Path {
   "{orders.path}/{chosen.day}/{chosen.ticket}"
@@ -58,8 +71,11 @@ pub fn load(orders: Folder, chosen: Visit) -> History {
 
   folder = folder_for(orders, chosen)
   names = io.list_names(folder) catch e {
-    if e.reason is :missing { return History {} }
-    fail Unreadable { reason: "{e}" }
+    if e.reason is not :missing { fail Unreadable { reason: "{e}" } }
+
+    // The visit has no orders, unless it's the whole orders folder that has gone.
+    orders.check()
+    return History {}
   }
 
   var history = History {}
@@ -137,23 +153,21 @@ pub fn place(orders: Folder, catalog_file: Path?, order: Order, is_in_time: fn()
   // That call would also make the orders folder, if it had gone.
   claim if not orders.is_trial { io.make_folders never called }
 
-  parent = folder_for(orders, order.visit)
-
-  // A run that crashed may have left these unsynced, and each call only mends its deepest folder.
-  levels: List<Path> = [orders.path, "{orders.path}/{order.visit.day}", parent]
-  for level in levels {
-    io.make_folders(level) catch e { fail NotPlaced.failed("{e}") }
+  // Terminals take turns, so that no other order is saved between this look and this save.
+  _turn = wait_for_turn(orders, order.visit) catch e {
+    fail NotPlaced.unavailable("It couldn't be saved: {e}")
   }
 
-  // Terminals take turns, so that no other order is saved between this look and this save.
-  _turn = io.lock("{parent}/", wait: time_to_wait) catch e { fail NotPlaced.failed("{e}") }
-  history = load(orders, order.visit) catch e { fail NotPlaced.failed(e.reason) }
+  history = load(orders, order.visit) catch e {
+    fail NotPlaced.unavailable("Your orders can't be read: {e.reason}")
+  }
+
   current = Catalog.load(catalog_file) catch e { fail NotPlaced.catalog_unusable(e.reason) }
   if current != order.catalog.value { fail NotPlaced.catalog_changed(current) }
   if history != order.follows { fail NotPlaced.out_of_date }
   if not is_in_time() { fail NotPlaced.too_late }
 
-  folder: Path = "{parent}/{order.number()}"
+  folder: Path = "{folder_for(orders, order.visit)}/{order.number()}"
   options = system.TreeOptions { max_total_bytes: Size.largest(), mode: 0o666 }
   file_trees.save_tree_with(folder, options, (edit tree) => {
     tree.add_file("order.json", add => add(json.encode(Record { arrivals: order.arrivals })))
@@ -165,4 +179,21 @@ pub fn place(orders: Folder, catalog_file: Path?, order: Order, is_in_time: fn()
   }
 
   folder
+}
+
+// Makes the visit's folder, and locks it.
+fn wait_for_turn(orders: Folder, chosen: Visit) -> io.Lock {
+  // A run that crashed may have left any of these names unsynced, so each is synced even if it's
+  // there.
+  if orders.is_trial { io.make_folders(orders.path) } else { io.sync_parent(orders.path) }
+
+  folder = folder_for(orders, chosen)
+  levels: List<Path> = ["{orders.path}/{chosen.day}", folder]
+  for level in levels {
+    file_details.make_folder(level, 0o777) catch io.Error { reason: :exists, .. } {
+      io.sync_parent(level)
+    }
+  }
+
+  io.lock("{folder}/", wait: time_to_wait)
 }

@@ -68,20 +68,26 @@ test "a damaged order isn't passed over" {
   expect load(office, reader) fails Unreadable { .. }
 }
 
-test "whatever fails, an order is saved whole or not at all" {
+test "whatever fails, an order is saved whole or not at all" { place_despite_faults(office) }
+
+test "so is the order for which a trial makes its folder" {
+  place_despite_faults(Folder { path: "trial", is_trial: true })
+}
+
+fn place_despite_faults(folder: Folder) {
   var is_placed = false
   simulate(() => {
     is_placed = sim.with_crashes(() => {
-      _ = place_in_time(order_for("Box 1")) catch _ { return false }
+      _ = place(folder, none, order_for("Box 1"), () => true) catch _ { return false }
       true
     })
   })
 
   Disk.restart(Sim.below(9))
-  history = load(office, reader)
+  history = load(folder, reader)
   if is_placed or history != History {} {
     expect history == History { last_number: 1, arrivals: order_for("Box 1").arrivals }
-    expect io.read_text("orders/2027-01-06/R1/1/slips.txt") == "Fetch Box 1\n"
+    expect io.read_text("{folder.path}/2027-01-06/R1/1/slips.txt") == "Fetch Box 1\n"
   }
 }
 

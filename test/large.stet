@@ -26,6 +26,7 @@ fn catalog() -> Text {
 }
 
 fn main() {
+  io.make_folders("orders")
   io.save("catalog.json", catalog())
   var desk = Desk.start()
   desk.press("aFO 371\r")

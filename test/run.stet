@@ -5,6 +5,7 @@ import ./driver { Desk }
 const sample: [u8] = embed "../sample/catalog.json"
 
 fn main() {
+  io.make_folders("orders")
   io.save("catalog.json", sample)
   var desks = [Desk.start(), Desk.start()]
   for edit desk in desks {

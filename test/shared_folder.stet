@@ -15,8 +15,7 @@ fn main() {
     io.save("./{folder}/catalog.json", sample)
   }
 
-  // Both start before the shared folder has been made.
-  io.make_folders("office")
+  io.make_folders("office/placed")
   var east = Desk.start("east", orders: "../office/placed")
   var west = Desk.start("west", orders: "../east/../office/placed/")
   west.press("aHO 45/8,12\rp")
