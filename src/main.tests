@@ -334,3 +334,15 @@ test "only the trial makes its own orders folder, whatever the arguments" {
     expect printed.errors is [line] and line.contains(folder)
   }
 }
+
+test "the next reader doesn't inherit the requests of one who has ordered" {
+  set_up()
+  at_terminal(() => {
+    expect press("{visit_keys("R1")}aHO 45/8/1\rpy").contains("Order placed")
+    expect press("\rv{visit_keys("r1", "2030-03-05")}1").contains("HO 45/8/1 1 item coming")
+    expect press("v{visit_keys("R2")}").contains("Nothing is on the form yet")
+
+    screen = press("aADM 10/1\rv{visit_keys("R3")}")
+    expect screen.contains("Reader R3") and screen.contains("ADM 10/1 3 items coming")
+  })
+}
