@@ -476,3 +476,70 @@ test "whenever the catalog changes, an order is what a terminal that had just st
     }
   }
 }
+
+type Action =
+  | ask(Wish)
+  | leave_half_typed
+  | browse
+  | place
+  | place_on_full_disk
+  | place_after_another_terminal
+  | enter_visit(is_r1: Bool, is_today: Bool)
+
+fn order_count() -> Int {
+  io.walk("orders", _ => true).count(entry => entry.name.ends_with("order.json"))
+}
+
+// The page that's showing, then the catalog, and then the dialog that adds a reference.
+fn Desk.look_around(edit self) -> List<Text> { ["", "4", "a"].map(keys => @press(keys)) }
+
+test "a reader who follows one who has ordered gets a new form, and any other keeps theirs" (
+  actions: [Action; 12],
+) {
+  var desk = Desk.new(), asked = List<Text>(), has_ordered = false
+  var ticket = "r1", visit_keys = "v\r\r"
+  for action in actions {
+    match action {
+      :ask(wish) => {
+        desk.start_afresh("a\x15{wish.line}\r")
+        asked.push_unique(wish.line)
+      }
+      :leave_half_typed => desk.start_afresh("aHO 4")
+      :browse => desk.start_afresh("4{down}\r")
+      :place | :place_on_full_disk | :place_after_another_terminal => {
+        desk.start_afresh("p")
+        if action is :place_after_another_terminal {
+          var other = Desk.new()
+          _ = other.press(visit_keys + asked.map(line => "a{line}\r").join("") + "py")
+        }
+
+        before = order_count()
+        Fs.free_bytes = if action is :place_on_full_disk { 0 } else { 1 << 20 }
+        _ = desk.press("y")
+        Fs.free_bytes = 1 << 20
+        if order_count() > before { has_ordered = true }
+      }
+      :enter_visit(is_r1, is_today) => {
+        previous = replace(edit ticket, if is_r1 { "r1" } else { "r2" })
+        visit_keys = "v\x15{ticket}\r\x152027-01-0{if is_today { 6 } else { 7 }}\r"
+        desk.start_afresh(visit_keys)
+        if has_ordered and ticket != previous {
+          (asked, has_ordered) = ([], false)
+          var fresh = Desk.new()
+          _ = fresh.press(visit_keys)
+          expect desk.look_around() == fresh.look_around()
+        }
+      }
+    }
+
+    expect desk.requests() == asked.join("; ")
+  }
+}
+
+test "an order that went through although its save failed is an order all the same" {
+  var desk = Desk.new()
+  Fs.syncs_before_failure = each(0..12)
+  _ = desk.press("aHO 45/8\rpy")
+  desk.start_afresh("v\x15r2\r\r")
+  expect desk.requests().is_empty() == io.exists("orders/2027-01-06/R1/1")
+}
