@@ -20,8 +20,6 @@ SPEC.md is a short brief. These are the readings that were chosen, for the owner
 - **Should a round's slips be merged across orders?** They aren't, so shelf order holds within each
   order's slips, and a porter with several orders has to merge them.
 - **May readers see the titles of closed items?** They do, on the form and in the catalog.
-- **Should a new ticket start an empty form?** The requests stay, so that a mistyped ticket can be
-  corrected. At a shared terminal, the next reader sees them and may order them.
 
 ## Rules that must always hold
 1. A box that contains a closed file, or a copy of part of one, is never issued whole.
@@ -59,4 +57,6 @@ SPEC.md is a short brief. These are the readings that were chosen, for the owner
 - A visit whose saved orders can't be read can't order more until staff mend them. No visit can be
   entered while the orders folder is away.
 - Any day from today on can be visited. The program knows nothing of weekends or holidays.
+- A form that's emptied for the next reader also loses a half-typed reference and its place in the
+  catalog. An order from another terminal doesn't count as one that was placed from this form.
 - A placed order can't be withdrawn, and a form that hasn't been placed isn't saved.

@@ -33,6 +33,9 @@ Give any ticket, such as `R1024`, and a date. Then press `a` and type a referenc
 | `p` | places the order |
 | `q` | quits |
 
+Once an order has been placed from the form, changing to another ticket empties it. Until then the
+requests stay, so that a mistyped ticket can be corrected. Changing only the date keeps them.
+
 Placing an order writes `slips.txt`, `timetable.txt` and `order.json` in `orders/DATE/TICKET/1`, and
 the visit's next order goes in `2`. Leave those folders in place until the visit is over, and have
 all terminals share them, since they're how the form knows what has been ordered. To recall an

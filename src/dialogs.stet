@@ -56,7 +56,12 @@ fn Screen.accept_visit(edit self) {
     return
   }
 
-  @take_up(current)
+  if @has_ordered and @app.visit?.ticket != some(chosen.ticket) {
+    self = Screen.new(App.new(current, @app.now), @catalog_file, @orders_folder)
+  } else {
+    @take_up(current)
+  }
+
   @app.set_visit(chosen, history)
   @dialog = none
 }
@@ -156,10 +161,14 @@ fn Screen.save(edit self, order: orders.Order, clock: fn() -> LocalTime) -> Dial
       )
       :too_late => round_closed
       :unavailable(reason) => :place_again("The order wasn't placed, so please ask staff. {reason}")
-      :failed(reason) => :notice("Please ask staff", "The order couldn't be saved safely: {reason}")
+      :failed(reason) => {
+        if orders.is_saved(@orders_folder, order) { @has_ordered = true }
+        :notice("Please ask staff", "The order couldn't be saved safely: {reason}")
+      }
     }
   }
 
+  @has_ordered = true
   :notice("Order placed", "The porters' slips and your timetable are in {folder.display()}")
 }
 

@@ -181,6 +181,12 @@ pub fn place(orders: Folder, catalog_file: Path?, order: Order, is_in_time: fn()
   folder
 }
 
+// Returns whether an order whose save failed is known to have gone through all the same.
+pub fn is_saved(orders: Folder, order: Order) -> Bool {
+  history = load(orders, order.visit) catch _ { return false }
+  order.arrivals.all(each => history.arrivals.has(each))
+}
+
 // Makes the visit's folder, and locks it.
 fn wait_for_turn(orders: Folder, chosen: Visit) -> io.Lock {
   // A run that crashed may have left any of these names unsynced, so each is synced even if it's

@@ -54,6 +54,8 @@ pub type Screen {
   pub readonly app: App,
   catalog_file: Path?,
   orders_folder: orders.Folder,
+  // Once this is true, another ticket is another reader, and not a correction.
+  has_ordered: Bool = false,
   page: Page = :order,
   selected_request: Size = 0,
   browser: Browser = Browser.new(),

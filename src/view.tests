@@ -179,11 +179,11 @@ test "changing the ticket or the day plans around that visit's own orders" {
   expect desk.press("aHO 45/8\rpy").contains("Order placed")
 
   other_visit = each("\x15r2\r\r", "\r\x152027-01-07\r")
-  expect desk.press("\rv{other_visit}").contains("1 box not ordered yet")
+  expect desk.press("\rv{other_visit}aHO 45/8\r").contains("1 box not ordered yet")
   expect desk.press("aHO 45/12\rpy").contains("Order placed")
 
   // The first visit has Box 8 already, but not Box 12.
-  expect desk.press("\rv\x15r1\r\x152027-01-06\rpy").contains("Order placed")
+  expect desk.press("\rv\x15r1\r\x152027-01-06\raHO 45/8,12\rpy").contains("Order placed")
   expect saved_slips(2) == ["09:45 round  Shelf A-10-2  Box 12"]
 }
 
