@@ -64,9 +64,20 @@ pub fn comes_from(archive: Catalog, request: Request, source: Source, day: Date)
     result
   }
 
-  expand.entries(archive, request).all(entry => {
-    entry is :listed(document) and decide(document, day) == :allowed(source)
-  })
+  entries = expand.entries(archive, request)
+  prove every entry in entries {
+    if expand.has_all_items(archive, request) { entry is :listed(_) }
+  } by {
+    if expand.has_all_items(archive, request) { expand.leaves_no_gap(archive, request, entry) }
+  }
+
+  prove every entry in entries {
+    if names_only_safe(archive, request, source, day) and entry is :listed(document) {
+      is_safe(document, source, day)
+    }
+  }
+
+  entries.all(entry => entry is :listed(document) and decide(document, day) == :allowed(source))
 }
 
 // What `is_safe_in` says of one document, this says of every item that a request names.

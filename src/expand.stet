@@ -251,6 +251,25 @@ pub spec fn has_all_items(archive: Catalog, request: Request) -> Bool {
   }
 }
 
+// A gap names at least one item, which the catalog would have to both have and lack.
+pub proof fn leaves_no_gap(archive: Catalog, request: Request, entry: Entry) {
+  require has_all_items(archive, request)
+  require is_true_to(archive, entry) and is_part_of(request, entry)
+
+  claim entry is :listed(_)
+
+  if entry is :missing(gap) {
+    (file, item): (Int, Int) = match gap.scope {
+      :everything => (0, 0)
+      :files(span) => (span.first, 0)
+      :items(number, span) => (number, span.first)
+    }
+
+    prove gap.names(gap.series, file, item)
+    prove request.names(gap.series, file, item)
+  }
+}
+
 // The entry goes no further than the request does.
 pub spec fn is_part_of(request: Request, entry: Entry) -> Bool {
   match entry {

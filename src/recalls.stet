@@ -37,10 +37,14 @@ pub fn find(archive: Catalog, slips: [Slip]) -> List<Recall> {
 
   claim result.sorted((a, b) => place(a.slip) < place(b.slip))
 
-  slips
-    .filter(slip => slip.arrival.rechecked(archive, slip.visit.day).is_in_doubt())
-    .map(slip => Recall { slip, reason: reason_for(archive, slip) })
-    .sorted_by(recall => place(recall.slip))
+  wrong = slips.filter(slip => slip.arrival.rechecked(archive, slip.visit.day).is_in_doubt())
+  in_order(wrong).map(slip => Recall { slip, reason: reason_for(archive, slip) })
+}
+
+fn in_order(slips: [Slip]) -> List<Slip> {
+  claim is_permutation(result, slips) and result.sorted((a, b) => place(a) < place(b))
+
+  slips.sorted_by(slip => place(slip))
 }
 
 // R09 and R9 are two readers, so the ticket's own text keeps their orders apart.
