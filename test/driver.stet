@@ -6,12 +6,22 @@ import extra/tui
 
 const patience = 60s
 
+fn command(words: [Text]) -> Command {
+  exec.any_program(Env.get("PROGRAM") else panic("PROGRAM isn't set"), words)
+}
+
+// Runs the program with no terminal. It has to exit with 1. Returns its output and its errors.
+pub fn complaints(words: [Text]) -> (Text, Text) {
+  ran = exec.run(command(words), timeout: patience)
+  if ran.status is not :exited(1) { panic("it should have exited with 1") }
+  (ran.unchecked_output.utf8_lossy(), ran.error.utf8_lossy())
+}
+
 // `screen` is a terminal emulator, on which the program's output is played.
 pub type Desk { child: exec.Child, terminal: net.ConnId, screen: tui.Pane }
 
 // Starts the program on the folder's catalog.json, and gives a ticket and a day that's far off.
 pub fn Desk.start(folder: Path = ".", orders: Text? = none) -> Desk {
-  program = Env.get("PROGRAM") else panic("PROGRAM isn't set")
   var words: List<Text> = ["catalog.json"]
   if orders is some(path) { words.append(["--orders", path]) }
 
@@ -24,8 +34,7 @@ pub fn Desk.start(folder: Path = ".", orders: Text? = none) -> Desk {
     input_permit: exec.any_input(),
   }
 
-  :started(child) =
-    exec.start(exec.any_program(program, words), options) else panic("it didn't start")
+  :started(child) = exec.start(command(words), options) else panic("it didn't start")
   terminal = Exec.stream(child, :input) else panic("it has no terminal")
   var desk = Desk { child, terminal, screen: tui.Pane.new(80, 24, 0) }
   desk.wait_for("Your visit")

@@ -43,4 +43,10 @@ fn main() {
 
   timetable = io.read_text("orders/2900-01-01/R1/1/timetable.txt")
   if timetable.count("over your limit") != file_count - 12 { panic("a refusal is missing") }
+
+  io.save("catalog.json", catalog().replace(`"Box 7"}`, `"Box 7", "fragile": true}`))
+  (recalls, _) = driver.complaints(["catalog.json", "--recalls"])
+  if recalls != "2900-01-01  10:00  Box 7  reader R1  order 1  fragile\n" {
+    panic("the recalls are {recalls}")
+  }
 }
