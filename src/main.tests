@@ -211,6 +211,19 @@ test "a slip is judged by the day of its visit, and a renamed box has changed" {
   }
 }
 
+test "a slip that names something closed or fragile says so, even if its box has been renamed" {
+  set_up()
+  place_order("R1", ["HO 45/10/1", "HO 45/12"])
+  edit_catalog(`1926",`, `1926", "closed_until": "2030-03-05",`)
+  edit_catalog(`accounts",`, `accounts", "fragile": true,`)
+  for box in ["Box 11", "Box 12"] { edit_catalog(box, "{box}A") }
+  expect list_recalls().out == """
+    2030-03-04  09:45  Box 11  reader R1  order 1  closed
+    2030-03-04  09:45  Box 12  reader R1  order 1  fragile
+
+    """
+}
+
 test "an order is recalled until its day is over, and then says nothing even if it's damaged" {
   set_up()
   today = "{time.date(Clock.now())}"
