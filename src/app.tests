@@ -415,16 +415,16 @@ fn take_step(edit app: App, edit model: Model, step: Step) {
   }
 }
 
-// The word that staff should be given for a wrong slip, by what the reader would be handed.
+// The word that staff should be given for a wrong slip. The reader would be handed each item that
+// it names, wherever that is now, and the rest of the box if it's issued whole.
 fn World.harm_of(self, trip: Trip) -> Text {
   originals = @holdings.filter(each => {
-    each.box == trip.box and (trip.is_whole or trip.items.has((each.name(), false)))
+    trip.items.has((each.name(), false)) or (trip.is_whole and each.box == trip.box)
   })
 
   copies = @holdings.filter(each => {
-    each.copy_box is some(box)
-      and box == trip.box
-      and (trip.is_whole or trip.items.has((each.name(), true)))
+    trip.items.has((each.name(), true))
+      or (trip.is_whole and each.copy_box is some(box) and box == trip.box)
   })
 
   if (originals + copies).any(each => @is_closed(each)) { return "closed" }
