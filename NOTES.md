@@ -41,8 +41,8 @@ SPEC.md is a short brief. These are the readings that were chosen, for the owner
   items from it are refused, and the reader is told to ask staff.
 - If an earlier order's slip is wrong by the catalog as it is now, the timetable promises nothing
   from its box and tells the reader to ask staff. Items from that box are refused in the same way.
-- A recall's last word goes by what the catalog now has in the slip's box. So a slip for an item that
-  has left that box is `changed`, even if the item is also closed.
+- A recall's last word counts each item that the slip names, even if the catalog now has it in another
+  box, and all else in a box that's issued whole.
 - With no catalog named, `--recalls` goes by the built-in sample, as the form does.
 - Labels name the same box if they differ only in case, spaces, punctuation, leading zeros, the script
   of their digits, characters that don't show or how an accent is encoded.

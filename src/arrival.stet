@@ -48,9 +48,21 @@ pub fn Arrival.brings(self, document: Document, is_copy: Bool) -> Bool {
   })
 }
 
-// All that its slip would take from the box, as this catalog has it, whether or not that's allowed.
+// All that its slip would hand over, as this catalog has it, whether or not that's allowed. An item
+// that it names counts wherever it is now, since the box may only have been renamed.
 pub fn Arrival.handed_over(self, archive: Catalog) -> List<Pull> {
-  box = @booking_in(archive).box
+  named =
+    pulls_for(archive, @originals, is_copy: false) + pulls_for(archive, @copies, is_copy: true)
+  if @is_whole { named + contents_of(archive, @booking_in(archive).box) } else { named }
+}
+
+fn pulls_for(archive: Catalog, requests: [Request], is_copy: Bool) -> List<Pull> {
+  requests.flat_map(request => expand.entries(archive, request)).filter_map(entry => {
+    if entry is :listed(document) { Pull { document, is_copy } } else { none }
+  })
+}
+
+fn contents_of(archive: Catalog, box: Text) -> List<Pull> {
   var inside = List<Pull>()
   for series_index, series in archive.series {
     for file in series.files {
@@ -72,7 +84,7 @@ pub fn Arrival.handed_over(self, archive: Catalog) -> List<Pull> {
     }
   }
 
-  inside.filter(pull => @brings(pull.document, pull.is_copy))
+  inside
 }
 
 // The catalog may have changed since the slip was written. If the slip is now wrong, staff have to
