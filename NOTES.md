@@ -1,25 +1,7 @@
 # Notes
 
 ## Open questions
-SPEC.md is a short brief. These are the readings that were chosen, for the owner to confirm.
-
-- **What does the per-reader limit count?** Boxes in each round. There's no separate limit for a day.
-- **What happens to the open items in a box with a closed file?** The box is fetched, and staff hand
-  over only the items on its slip. This is called an extract.
-- **May a box with a fragile original be issued whole?** No, since that would hand over the original.
-  It's an extract too.
-- **Is shelf order for the day or for a round?** For a round, since a porter walks the shelves once
-  in each.
-- **Can a reader order again for the same visit?** Yes. A visit is one ticket on one date, and its
-  earlier orders count towards the rules below.
-- **What if the catalog changes after an order is placed?** Its slips stand until staff recall them.
-  A box that has been renamed counts as another box, and a round whose time has moved
-  counts as another round, with a limit of its own.
-- **Can two readers have one box on the same day?** Both get a slip, even for the same round, since
-  visits know nothing of each other.
-- **Should a round's slips be merged across orders?** They aren't, so shelf order holds within each
-  order's slips, and a porter with several orders has to merge them.
-- **May readers see the titles of closed items?** They do, on the form and in the catalog.
+None.
 
 ## Rules that must always hold
 1. A box that contains a closed file, or a copy of part of one, is never issued whole.
@@ -33,6 +15,15 @@ SPEC.md is a short brief. These are the readings that were chosen, for the owner
    recall list, and no slip that's still right is.
 
 ## Other rules
+- The per-reader limit counts the boxes in each round. There's no separate limit for a day.
+- A box with a closed file or a fragile original is fetched, and staff hand over only the items on its
+  slip. This is called an extract.
+- Shelf order is for a round, since a porter walks the shelves once in each. Slips aren't merged across
+  orders, so it holds within each order, and a porter with several has to merge them.
+- A visit is one ticket on one date. A reader can order again for it, and its earlier orders count
+  towards the rules above.
+- Two readers who want one box both get a slip, even for the same round.
+- The titles of closed items are public, on the form and in the catalog.
 - A file opens on its `closed_until` date, which is compared with the day of the visit.
 - A copy is issued only in place of a fragile original. A fragile item with no copy is refused.
 - A round takes orders until, but not at, its `order_by` time, by the computer's local clock.

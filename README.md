@@ -70,6 +70,11 @@ placed and the requests stay. Mending the file is enough, without a restart.
 - A file may be `closed_until` a date. An item is in a `box`, may be `fragile`, and may have a copy in
   a `copy_box`.
 
+**A renamed box and a moved round count as new ones.** So a reader who ordered Box 12 can order it again
+once it's Box 12A, though the old slip is then on the recall list. A round whose `arrives` time has
+changed has a limit of its own, and slips for the old time aren't recalled for that. Another spelling,
+such as `BOX 012`, isn't a new name.
+
 A catalog of a million items opens in half a second and takes 260 MB. Asking for all of them at once
 takes two seconds and over 1 GB, if a dozen boxes are coming. Each box adds 10 to 30 ms to every
 change of the form, so with a catalog that large, a limit of thousands of boxes takes minutes.
