@@ -285,6 +285,18 @@ test "what can't be read hides no other order, even of the same visit" {
     == Printed { ..printed, out: "2030-03-04  09:45  Box 8  reader R1  order 3  closed\n" }
 }
 
+test "an order that was saved before there were recalls is covered too" {
+  set_up()
+  io.make_folders("orders/2030-03-04/R9/1")
+  booking = `"booking":{"box":"Box 8","arrives":"09:45:00"}`
+  rest = `"is_whole":true,"originals":["HO 45/8/1"],"copies":[]`
+  io.save("orders/2030-03-04/R9/1/order.json", `{"arrivals":[{` + "{booking},{rest}" + `}]}`)
+  expect list_recalls() == nothing_to_recall
+
+  close_box_8()
+  expect list_recalls().out == "2030-03-04  09:45  Box 8  reader R9  order 1  closed\n"
+}
+
 test "notes that staff leave among the orders aren't taken for orders" {
   set_up()
   place_order("R1", ["HO 45/8"])
