@@ -78,6 +78,9 @@ such as `BOX 012`, isn't a new name.
 A catalog of a million items opens in half a second and takes 260 MB. Asking for all of them at once
 takes two seconds and over 1 GB, if a dozen boxes are coming. Each box adds 10 to 30 ms to every
 change of the form, so with a catalog that large, a limit of thousands of boxes takes minutes.
+Reading it again adds about a third of a second to entering a visit and to saving an order, and takes
+the memory to 400 MB. `--recalls` takes 10 to 30 ms for each slip there. With the sample catalog, it
+lists 30,000 orders in a second.
 
 ## What's proved
 The proofs start from the catalog, the requests, the time and the earlier orders as they were read.
@@ -126,17 +129,27 @@ the calls that return, so they don't rule out a crash.
 - An order is saved only after the visit's orders have been read again, and found to be the ones that
   it was planned around.
 
+**Recalls**
+- Of the slips that were read, the list has exactly those that a timetable would have in doubt.
+- It has every one that would hand over something closed on the day of the visit, or a fragile original.
+- It has none that's still right. Such a slip hands over nothing closed or fragile, and the catalog has
+  each of its items in its box, as a copy exactly if the item is fragile.
+- Finding and printing the list changes no file.
+
 ## What's only tested
 - Reading a typed reference, a ticket and the catalog's JSON, and finding a box's shelf.
 - That a good catalog is accepted, and that one with a box under two spellings isn't.
-- That an earlier slip isn't put in doubt while it's still right, and that its box is known again if
-  the catalog spells it another way.
+- That an earlier slip's box is known again if the catalog spells it another way.
+- For `--recalls`: finding every slip from today on, naming what can't be read, each line's text and
+  last word, the order of the lines, and the exit code. The lines for one order are compared with a
+  plain model's as a random catalog is changed.
+- That a missing orders folder is refused, and that only the trial makes one.
 - That labels compare by their words and numbers, so that A-9 is before A-10 and ADM 9 before ADM 10.
   Random labels are compared with what they were made to mean.
 - The printed slips and timetable. After each step of random visits to two series, their text is
   compared with a plain model: whole or not, every item and copy, every refusal, and their order.
 - The screen and its keys, including giving the form the right time, the right visit's orders and a
-  changed catalog.
+  changed catalog, and emptying it for the next reader.
 - Saving orders, finding them and reading them back, including crashes and power cuts. So "no box
   twice" is only tested between terminals: in random turns, at the same moment, and with the built
   program in different folders that share one by `--orders`.
@@ -146,4 +159,6 @@ the calls that return, so they don't rule out a crash.
 - That no round has closed since the reader confirmed, and that no other order has taken the same
   number, just before an order is saved.
 
-Nothing checks that all terminals were given the same folder and the same catalog.
+Nothing checks that all terminals, and `--recalls`, were given the same folder and the same catalog.
+The catalog isn't locked, so a change in the instant between its last reading and the save is found
+only by `--recalls`.
