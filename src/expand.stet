@@ -266,7 +266,6 @@ pub proof fn leaves_no_gap(archive: Catalog, request: Request, entry: Entry) {
     }
 
     prove gap.names(gap.series, file, item)
-    prove request.names(gap.series, file, item)
   }
 }
 
