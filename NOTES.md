@@ -1,7 +1,9 @@
 # Notes
 
 ## Open questions
-None.
+- Does a recalled slip still hold the items that it lists, once the catalog has them in another box?
+  The ticket says only that it holds the box that it names. For now it holds both, since a box that
+  has just been renamed may be on the reader's desk. Returning the slip frees them.
 
 ## Rules that must always hold
 1. A box that contains a closed file, or a copy of part of one, is never issued whole.
@@ -11,18 +13,39 @@ None.
 5. No round brings a reader more boxes than the limit, and nothing is ordered for a round too late.
 6. Item 10 always sorts after item 9, and each round's slips are in shelf order.
 7. No order is saved from an out-of-date catalog, however long the terminal has been running.
-8. Every saved slip for today or later that would hand over something closed or fragile is on the
-   recall list, and no slip that's still right is.
+8. Every unreturned slip for today or later that would hand over something closed or fragile is on
+   the recall list, and no slip that's still right is.
+9. Nothing is newly promised to a reader while another holds it that day, however many terminals order
+   at once.
+10. The fetch list has every unreturned slip once, in shelf order, and never tells a porter to hand
+    over anything closed or fragile.
 
 ## Other rules
 - The per-reader limit counts the boxes in each round. There's no separate limit for a day.
 - A box with a closed file or a fragile original is fetched, and staff hand over only the items on its
   slip. This is called an extract.
-- Shelf order is for a round, since a porter walks the shelves once in each. Slips aren't merged across
-  orders, so it holds within each order, and a porter with several has to merge them.
+- Shelf order is for a round, since a porter walks the shelves once in each. It holds within each order's
+  slips, and across all readers in the fetch list.
 - A visit is one ticket on one date. A reader can order again for it, and its earlier orders count
   towards the rules above.
-- Two readers who want one box both get a slip, even for the same round.
+- Until it's returned, a slip holds what it issues for all of its day: the box if it's whole or the
+  slip is recalled, and the items that it lists. Orders from before there were holds do too, even if
+  they clash.
+- Another reader's item is in use if it or its box is held, or if its box would go whole and part is
+  held. That's judged after closure, fragility and the visit's own orders, and before lateness and
+  the limit. It takes no place in a round, and names no ticket.
+- An original and its copy are held apart, since they're two things on two shelves.
+- Holds are read on entering a visit, on `p` and just before saving. The reader confirms again only if
+  that last reading changes what becomes of something on the form, even just a refusal's reason.
+- While any order for a day can't be read, nothing is placed for that day. Other readers can still
+  enter their visits and see their timetables. They're told to ask staff, but not whose order it is.
+- A returned slip still counts towards its round's limit, and its reader can't have that box again
+  that day. Papers that were saved before the return aren't rewritten.
+- A return goes by the box that the slip names, even if it has been renamed. If a visit has two slips
+  for the box, both are returned. An order that can't be read stops no other's return.
+- The fetch list spells a box as the catalog does now, or else as its first slip does. On a past day
+  too, a slip that's wrong by the catalog is marked as recalled.
+- `--round` accepts the time of any of the day's slips, even a returned one.
 - The titles of closed items are public, on the form and in the catalog.
 - A file opens on its `closed_until` date, which is compared with the day of the visit.
 - A copy is issued only in place of a fragile original. A fragile item with no copy is refused.
@@ -41,7 +64,8 @@ None.
 - A series is shown in capitals, with the digits 0 to 9.
 - A ticket is letters and digits, in any case. It isn't checked against a list of readers.
 - If a round closes while a reader is confirming, or the visit's saved orders have changed since the
-  form read them, nothing is placed until they confirm the new plan.
+  form read them, nothing is placed until they confirm the new plan. The form reads them whenever it
+  reads holds, and a return of one of the reader's own boxes is such a change.
 - The catalog has changed if anything that it says has, even about other boxes. Its layout doesn't
   count. If the form finds that out on saving, it turns to the new timetable.
 - A visit can't be entered while the catalog is missing or invalid. The form stays as it was.
