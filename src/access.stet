@@ -107,15 +107,7 @@ spec fn has_opened(closed_until: Date?, day: Date) -> Bool {
 pub fn can_issue_whole(archive: Catalog, box: Str, day: Date) -> Bool {
   claim result == holds_nothing_restricted(archive, box, day)
 
-  not archive.series.any(series => series.files.any(file => restricts(file, box, day)))
-}
-
-fn restricts(file: File, box: Str, day: Date) -> Bool {
-  if file.closed_until is some(until) and day < until {
-    file.items.any(item => item.box == box or (item.copy_box is some(other) and other == box))
-  } else {
-    file.items.any(item => item.fragile and item.box == box)
-  }
+  not archive.restrictions.apply_to(box, day)
 }
 
 // Everything in the box is open, whether it's an original or a copy, and no original is fragile.

@@ -1,5 +1,5 @@
 import ./expand
-import ./fixtures { today }
+import ./fixtures { sample_json, today }
 import ./reference
 
 const last_closed_day = Date { year: 2061, month: 12, day: 31 }
@@ -28,4 +28,20 @@ test "a box isn't issued whole while it holds anything closed or fragile" {
   expect not can_issue_whole(archive, each("Box 9", "Box 11", "Box 26", "Film 2"), today)
   expect not can_issue_whole(archive, "Film 2", last_closed_day)
   expect can_issue_whole(archive, "Film 2", opening_day)
+}
+
+test "a box with parts of two closed files waits for the later one, whichever is listed first" {
+  (original, moved) = each(
+    (`Medical evidence", "box": "Box 26"`, `Medical evidence", "box": "Box 8"`),
+    (`Warnings issued", "box": "Box 12"`, `Warnings issued", "box": "Box 8"`),
+  )
+
+  archive = Catalog.parse(
+    sample_json
+      .replace(`pondence", "box": "Box 11"`, `pondence", "box": "Box 8"`)
+      .replace(`1953",`, `1953", "closed_until": "2033-01-01",`)
+      .replace(original, moved)
+  )
+  expect not can_issue_whole(archive, "Box 8", last_closed_day)
+  expect can_issue_whole(archive, "Box 8", opening_day)
 }

@@ -4,6 +4,7 @@ import json { Json }
 import time { Date, TimeOfDay }
 import ./natural
 import ./reference { Number }
+import ./restrictions { Restrictions }
 
 // These are printed on slips, where a line break could pass for an instruction to the porter.
 pub type Label = Text where is_one_line(it), "must be one line of text"
@@ -50,8 +51,14 @@ pub type Catalog {
   pub readonly boxes_per_round: Limit,
   pub readonly rounds: List<Round>,
   pub readonly series: List<Series>,
+  pub readonly restrictions: Restrictions,
   shelves: Map<Label, Label>,
+  // Each box's label, by the key that all its spellings share.
+  labels: Map<List<natural.Part>, Label>,
 }
+  claim identical(@restrictions, Restrictions.new(@series))
+  claim every key, label in @labels { natural.key(label) == key }
+
   claim every j in 0..@rounds.size {
     every i in 0..j { @rounds[i].arrives < @rounds[j].arrives }
   }
@@ -122,11 +129,7 @@ pub fn Catalog.new(take listing: Listing) -> Catalog {
       and result.shelves == (old listing).shelves
   }
 
-  // A box with two spellings would be fetched twice, and one of them could hide a closed file.
-  if first_repeat(listing.shelves.keys(), box => natural.key(box)) is some(box) {
-    fail Invalid { reason: "{box} is listed twice" }
-  }
-
+  labels = labels_of(listing.shelves)
   if listing.series.is_empty() { fail Invalid { reason: "there are no series" } }
   if listing.rounds.is_empty() { fail Invalid { reason: "there are no rounds" } }
   if first_repeat(listing.rounds, round => round.arrives) is some(round) {
@@ -141,7 +144,20 @@ pub fn Catalog.new(take listing: Listing) -> Catalog {
   listing.rounds.sort_by(round => round.arrives)
   sort_by_code(edit listing.series)
   Listing { archive, boxes_per_round, rounds, shelves, series } = take listing
-  Catalog { archive, boxes_per_round, rounds, series, shelves }
+  restrictions = Restrictions.new(series)
+  Catalog { archive, boxes_per_round, rounds, series, restrictions, shelves, labels }
+}
+
+// A box with two spellings would be fetched twice, and one of them could hide a closed file.
+fn labels_of(shelves: Map<Label, Label>) -> Map<List<natural.Part>, Label> {
+  var labels = Map<List<natural.Part>, Label>()
+  for box, _ in shelves {
+    key = natural.key(box)
+    if labels.has(key) { fail Invalid { reason: "{box} is listed twice" } }
+    labels[key] = box
+  }
+
+  labels
 }
 
 fn sort_by_code(edit series: List<Series>) {
@@ -225,8 +241,7 @@ pub fn Catalog.spelling_of(self, box: Text) -> Text {
   claim natural.key(result) == natural.key(box)
 
   if @shelves.has(box) { return box }
-  wanted = natural.key(box)
-  @shelves.keys().first_where(known => natural.key(known) == wanted) else box
+  @labels.get(natural.key(box)) else box
 }
 
 const sample_json: [u8] = embed "../sample/catalog.json"
