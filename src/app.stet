@@ -4,7 +4,8 @@ import zone { LocalTime }
 import ./arrival { Arrival }
 import ./catalog { Catalog }
 import ./expand { Entry }
-import ./orders { History, Order }
+import ./holds { Holds }
+import ./orders { History, Order, Others }
 import ./paper { Paper }
 import ./plan { Line, Plan }
 import ./reference { Request }
@@ -20,6 +21,9 @@ pub type App {
   // A reader can try the form before giving a ticket.
   pub readonly visit: Visit?,
   pub readonly history: Frozen<History>,
+  pub readonly others: Frozen<Others>,
+  // These are kept so that an edit doesn't go through the whole day's slips again.
+  holds: Frozen<Holds>,
   pub readonly requests: List<Request>,
   pub readonly plan: Frozen<Plan>,
   pub readonly slips: Frozen<Paper>,
@@ -31,13 +35,15 @@ pub type App {
   claim is_expansion(@catalog, @requests, entries_of(@plan), @line_starts)
   claim every entry in entries_of(@plan) { expand.is_true_to(@catalog, entry) }
 
-  // It's never out of date, whatever has happened to the form, the clock or the visit's orders.
+  // It's never out of date, whatever has happened to the form, the clock or the day's orders.
+  claim identical(@holds.value, Holds.new(@catalog, day_of(@visit, @now), @others.arrivals))
   claim @plan.value == plan.make(
     @catalog,
     entries_of(@plan),
     day_of(@visit, @now),
     schedule.open_rounds(@catalog.rounds, day_of(@visit, @now), @now),
     rechecked(@catalog, day_of(@visit, @now), @history),
+    @holds,
   )
 
   claim if @visit is some(chosen) {
@@ -64,7 +70,7 @@ spec fn is_expansion(
 }
 
 pub fn App.new(take archive: Catalog, now: LocalTime) -> App {
-  App.planned(Frozen.of(archive), now, none, Frozen.of(History {}), [])
+  App.planned(Frozen.of(archive), now, none, Frozen.of(History {}), Frozen.of(Others {}), [])
 }
 
 fn App.planned(
@@ -72,13 +78,29 @@ fn App.planned(
   now: LocalTime,
   take chosen: Visit?,
   take history: Frozen<History>,
+  take others: Frozen<Others>,
   take requests: List<Request>,
 ) -> App {
+  holds = Frozen.of(Holds.new(archive, day_of(chosen, now), others.arrivals))
+  App.planned_around(holds, archive, now, chosen, history, others, requests)
+}
+
+fn App.planned_around(
+  take holds: Frozen<Holds>,
+  take archive: Frozen<Catalog>,
+  now: LocalTime,
+  take chosen: Visit?,
+  take history: Frozen<History>,
+  take others: Frozen<Others>,
+  take requests: List<Request>,
+) -> App {
+  proved require identical(holds.value, Holds.new(archive, day_of(chosen, now), others.arrivals))
+
   (entries, line_starts) = expand_all(archive, requests)
   day = day_of(chosen, now)
   earlier = rechecked(archive, day, history)
-  planned =
-    plan.make(archive, entries, day, schedule.open_rounds(archive.rounds, day, now), earlier)
+  rounds = schedule.open_rounds(archive.rounds, day, now)
+  planned = plan.make(archive, entries, day, rounds, earlier, holds)
   prove entries_of(planned) == entries
 
   var porters_slips = Paper {}, readers_timetable = Paper {}
@@ -92,6 +114,8 @@ fn App.planned(
     now,
     visit: chosen,
     history,
+    others,
+    holds,
     requests,
     plan: Frozen.of(planned),
     slips: Frozen.of(porters_slips),
@@ -144,7 +168,7 @@ pub fn App.set_time(edit self, now: LocalTime) -> Bool {
 
   has_changed = not @holds_at(now)
   if has_changed {
-    self = App.planned(@catalog, now, @visit, @history, @requests)
+    self = App.planned(@catalog, now, @visit, @history, @others, @requests)
   } else {
     @now = now
   }
@@ -155,13 +179,19 @@ pub fn App.set_time(edit self, now: LocalTime) -> Bool {
 pub fn App.set_catalog(edit self, take archive: Catalog) {
   claim @catalog.value == old archive and @visit == old @visit and @requests == old @requests
 
-  self = App.planned(Frozen.of(archive), @now, @visit, @history, @requests)
+  self = App.planned(Frozen.of(archive), @now, @visit, @history, @others, @requests)
 }
 
-pub fn App.set_visit(edit self, take chosen: Visit, take history: History) {
+pub fn App.set_visit(
+  edit self,
+  take chosen: Visit,
+  take history: History,
+  take others: Others = Others {},
+) {
   claim @visit == some(old chosen) and @history.value == old history and @requests == old @requests
+  claim @others.value == old others
 
-  self = App.planned(@catalog, @now, chosen, Frozen.of(history), @requests)
+  self = App.planned(@catalog, @now, chosen, Frozen.of(history), Frozen.of(others), @requests)
 }
 
 // Adds the requests that aren't on the form already.
@@ -199,7 +229,7 @@ pub fn App.swap(edit self, first: Size, second: Size) {
 }
 
 fn App.set_requests(edit self, take requests: List<Request>) {
-  self = App.planned(@catalog, @now, @visit, @history, requests)
+  self = App.planned_around(@holds, @catalog, @now, @visit, @history, @others, requests)
 }
 
 // The part of the plan that answers one request.

@@ -57,7 +57,14 @@ type Change =
   | withdraw(u8)
   | respell(Spelling)
 
-type Step = ask(SeriesNumber, Ask) | remove(u8) | swap(u8, u8) | place | wait | change(Change)
+type Step =
+  | ask(SeriesNumber, Ask)
+  | remove(u8)
+  | swap(u8, u8)
+  | place
+  | wait
+  | change(Change)
+  | other_orders(SeriesNumber, Ask)
 
 fn World.apply(edit self, change: Change) {
   match change {
@@ -159,24 +166,45 @@ data Trip { hour: Int, box: Int, is_whole: Bool, items: List<(Name, Bool)> }
 
 type Answer = comes(hour: Int) | refused(reason: Text)
 
-data Model { world: World, hour: Int = 8, asked: List<(Int, Scope)> = [], placed: List<Trip> = [] }
+data Model {
+  world: World,
+  hour: Int = 8,
+  asked: List<(Int, Scope)> = [],
+  placed: List<Trip> = [],
+  others: List<Trip> = [],
+}
 
-// A placed trip brings nothing if its slip is wrong by the catalog as it is now.
+fn Holding.is_in(self, box: Int, is_copy: Bool) -> Bool {
+  if is_copy { @copy_box is some(other) and other == box } else { @box == box }
+}
+
+// Whether a trip's slip is right by the catalog as it is now.
+fn World.is_right(self, trip: Trip) -> Bool {
+  (not trip.is_whole or @can_issue_whole(trip.box))
+    and trip.items.all(((name, is_copy)) => @holdings.any(holding => {
+      holding.name() == name
+        and not @is_closed(holding)
+        and holding.is_fragile == is_copy
+        and holding.is_in(trip.box, is_copy)
+    }))
+}
+
+// A placed trip brings nothing if its slip is wrong.
 fn Model.earlier(self) -> List<Trip> {
   @placed.map(trip => {
-    is_right = (not trip.is_whole or @world.can_issue_whole(trip.box))
-      and trip.items.all(((name, is_copy)) => @world.holdings.any(holding => {
-        holding.name() == name
-          and not @world.is_closed(holding)
-          and holding.is_fragile == is_copy
-          and if is_copy {
-            holding.copy_box is some(box) and box == trip.box
-          } else {
-            holding.box == trip.box
-          }
-      }))
+    if @world.is_right(trip) { trip } else { Trip { ..trip, is_whole: false, items: [] } }
+  })
+}
 
-    if is_right { trip } else { Trip { ..trip, is_whole: false, items: [] } }
+// It or its box is held, or its box would go whole and part is held.
+fn Model.is_in_use(self, item: (Name, Bool), box: Int) -> Bool {
+  @others.any(trip => {
+    holds_box = trip.box == box and (trip.is_whole or not @world.is_right(trip))
+    holds_part = trip.items.any(((name, is_copy)) => {
+      @world.holdings.any(holding => holding.name() == name and holding.is_in(box, is_copy))
+    })
+
+    trip.items.has(item) or holds_box or (@world.can_issue_whole(box) and holds_part)
   })
 }
 
@@ -207,6 +235,8 @@ fn Model.fetch(self, name: Name, edit trips: List<Trip>) -> Answer {
     if trip.is_whole or trip.items.has(item) { return :comes(trip.hour) }
     return :refused("box already ordered, so ask staff")
   }
+
+  if @is_in_use(item, box) { return :refused("in use by another reader") }
 
   if not trips.any(trip => trip.box == box) {
     if @hour >= 10 { return :refused("too late for the last round") }
@@ -403,10 +433,16 @@ fn take_step(edit app: App, edit model: Model, step: Step) {
     :place => {
       model.placed.append(model.plan().0)
       order = app.order() else return
-      app.set_visit(reader, History {
-        last_number: order.number(),
-        arrivals: app.history.arrivals + order.arrivals,
-      })
+      arrivals = app.history.arrivals + order.arrivals
+      app.set_visit(reader, History { last_number: order.number(), arrivals }, app.others.value)
+    }
+    // They take no notice of holds, so that orders may clash, as old ones do.
+    :other_orders(series, ask) => {
+      var other = App.new(app.catalog.value, today_at(8, 0))
+      other.add([Request { series: "ADM {series}", scope: ask.scope() }])
+      arrivals = app.others.arrivals + other.plan.deliveries.map(trip => Arrival.new(trip))
+      app.set_visit(reader, app.history.value, Others { arrivals })
+      model.others.append(Model { world: model.world, asked: [(series, ask.scope())] }.plan().0)
     }
     :change(change) => {
       model.world.apply(change)
@@ -502,4 +538,22 @@ test "a visit goes as the model says" (
 
   boxes = app.history.arrivals.filter_map(each => box_in(each.booking.box))
   expect Set.of(boxes).size == app.history.arrivals.size
+}
+
+test "whatever staff change, what's in use is what the model says" (
+  drawn: World,
+  more: [Holding; 16],
+  asks: [(SeriesNumber, Small, Small); 4],
+  changes: [Change; 6],
+) {
+  world = drawn.filled(more)
+  var app = App.new(world.catalog(), today_at(8, 0)), model = Model { world }
+  var steps: List<Step> = [:ask(9, :series), :ask(10, :series)]
+  for (series, file, item) in asks { steps.push(:other_orders(series, :items(file, 8, item))) }
+  for change in changes { steps.push(:change(change)) }
+
+  for step in steps {
+    take_step(edit app, edit model, step)
+    expect app.as_model_plan() == model.plan()
+  }
 }

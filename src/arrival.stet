@@ -51,9 +51,13 @@ pub fn Arrival.brings(self, document: Document, is_copy: Bool) -> Bool {
 // All that its slip would hand over, as this catalog has it, whether or not that's allowed. An item
 // that it names counts wherever it is now, since the box may only have been renamed.
 pub fn Arrival.handed_over(self, archive: Catalog) -> List<Pull> {
-  named =
-    pulls_for(archive, @originals, is_copy: false) + pulls_for(archive, @copies, is_copy: true)
+  named = @named(archive)
   if @is_whole { named + contents_of(archive, @booking_in(archive).box) } else { named }
+}
+
+// The items that its slip lists, if this catalog still has them.
+pub fn Arrival.named(self, archive: Catalog) -> List<Pull> {
+  pulls_for(archive, @originals, is_copy: false) + pulls_for(archive, @copies, is_copy: true)
 }
 
 fn pulls_for(archive: Catalog, requests: [Request], is_copy: Bool) -> List<Pull> {

@@ -25,6 +25,9 @@ Record is Json { is_saved = true }
 // All that has been ordered for one visit.
 pub data History { last_number: Int = 0, arrivals: List<Arrival> = [] }
 
+// Other readers' slips for the same day. It has no tickets, so the form can't give one away.
+pub data Others { arrivals: List<Arrival> = [] }
+
 // The order was planned from `catalog`, around the history that it `follows`.
 pub data Order {
   visit: Visit,

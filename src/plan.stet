@@ -5,6 +5,7 @@ import ./arrival { Arrival }
 import ./catalog { Catalog }
 import ./delivery { Delivery, Pull }
 import ./expand { Document, Entry }
+import ./holds { Holds }
 import ./schedule { Booking, Capacity }
 
 pub type Refusal =
@@ -16,6 +17,7 @@ pub type Refusal =
   // An earlier order has the box but doesn't bring this item, and a second slip would fetch it
   // twice.
   | box_already_ordered
+  | in_use
 
 pub Refusal is Shown {
   fn text(self) -> Text {
@@ -26,6 +28,7 @@ pub Refusal is Shown {
       :too_late => "too late for the last round"
       :rounds_full => "over your limit of boxes"
       :box_already_ordered => "box already ordered, so ask staff"
+      :in_use => "in use by another reader"
     }
   }
 }
@@ -41,13 +44,14 @@ pub data Line { entry: Entry, outcome: Outcome }
 pub data Plan { lines: List<Line> = [], deliveries: List<Delivery> = [] }
 
 // Boxes are given places in the order of the entries. `rounds` are those that still take orders,
-// and `earlier` is what has been ordered for the same visit.
+// `earlier` is what has been ordered for the same visit, and `holds` are other readers'.
 pub fn make(
   archive: Catalog,
   entries: [Entry],
   day: Date,
   rounds: [TimeOfDay],
   earlier: [Arrival] = [],
+  holds: Holds = Holds.empty(),
 ) -> Plan {
   proved require every entry in entries { expand.is_true_to(archive, entry) }
   proved require schedule.is_by_time(rounds)
@@ -70,6 +74,9 @@ pub fn make(
   claim every line in result.lines {
     has_true_reason(line, day, bookings_of(result.deliveries), room, earlier)
   }
+
+  // Nothing that's held is newly promised, and nothing else is said to be in use.
+  claim every line in result.lines { agrees_with(line, day, holds) }
 
   // A box with anything closed or fragile in it is never issued whole, and no slip lists such a
   // thing.
@@ -105,7 +112,7 @@ pub fn make(
 
   // Boxes come as early as they can, and those that are wanted first come first.
   claim schedule.takes_earliest_rounds(bookings_of(result.deliveries), room)
-  claim keeps_turns(entries, day, bookings_of(result.deliveries), room.earlier)
+  claim keeps_turns(entries, day, holds, bookings_of(result.deliveries), room.earlier)
 
   // The slips are in shelf order, by the shelves that the catalog gives.
   claim every trip in result.deliveries { trip.shelf == archive.shelf_of(trip.box) }
@@ -116,49 +123,51 @@ pub fn make(
   claim every trip in result.deliveries { delivery.has_items_in_order(trip.pulls) }
 
   bookings =
-    schedule.in_shelf_order(archive, book(entries, day, capacity(archive, rounds, earlier)))
-  lines =
-    entries.map(entry => Line { entry, outcome: outcome(entry, day, rounds, bookings, earlier) })
+    schedule.in_shelf_order(archive, book(entries, day, holds, capacity(archive, rounds, earlier)))
+  lines = entries.map(entry => Line {
+    entry,
+    outcome: outcome(entry, day, rounds, bookings, earlier, holds),
+  })
 
   prove every line in lines { promises_what_is_safe(line, archive, day) }
 
   Plan { lines, deliveries: deliveries_for(archive, day, bookings, lines) }
 }
 
-fn book(entries: [Entry], day: Date, room: Capacity) -> List<Booking> {
+fn book(entries: [Entry], day: Date, holds: Holds, room: Capacity) -> List<Booking> {
   proved require schedule.is_by_time(room.rounds)
 
   claim schedule.has_no_box_twice(result, room.earlier) and schedule.is_within_limit(result, room)
   claim schedule.takes_earliest_rounds(result, room)
-  claim keeps_turns(entries, day, result, room.earlier)
+  claim keeps_turns(entries, day, holds, result, room.earlier)
   claim every booking in result {
-    any entry in entries { box_for(entry, day) == some(booking.box) }
+    any entry in entries { box_for(entry, day, holds) == some(booking.box) }
   }
 
   claim every entry in entries {
-    if box_for(entry, day) is some(box) {
+    if box_for(entry, day, holds) is some(box) {
       schedule.is_booked(room.earlier, box)
         or schedule.is_booked(result, box)
         or schedule.is_full(result, room)
     }
   }
 
-  wanted = entries.filter_map(entry => box_for(entry, day))
+  wanted = entries.filter_map(entry => box_for(entry, day, holds))
   bookings = schedule.fit(wanted, room)
 
   // Each entry's box stands in `wanted` just after the boxes of the entries before it.
   prove every booking in bookings {
     every at, entry in entries {
-      if box_for(entry, day) is some(box)
-          and every before in 0..at { box_for(entries[before], day) != some(booking.box) } {
+      if box_for(entry, day, holds) is some(box)
+          and every before in 0..at { box_for(entries[before], day, holds) != some(booking.box) } {
         schedule.comes_by(booking.arrives, box, bookings, room.earlier)
       }
     }
   } by {
-    spec sooner = entries[..at].filter_map(each => box_for(each, day))
+    spec sooner = entries[..at].filter_map(each => box_for(each, day, holds))
     prove sooner.size < wanted.size
       and wanted[..sooner.size] == sooner
-      and some(wanted[sooner.size]) == box_for(entry, day)
+      and some(wanted[sooner.size]) == box_for(entry, day, holds)
     prove not sooner.has(booking.box)
   }
 
@@ -166,11 +175,17 @@ fn book(entries: [Entry], day: Date, room: Capacity) -> List<Booking> {
 }
 
 // No entry's box is overtaken, or crowded out, by a box that only later entries need.
-spec fn keeps_turns(entries: [Entry], day: Date, bookings: [Booking], earlier: [Booking]) -> Bool {
+spec fn keeps_turns(
+  entries: [Entry],
+  day: Date,
+  holds: Holds,
+  bookings: [Booking],
+  earlier: [Booking],
+) -> Bool {
   every booking in bookings {
     every at, entry in entries {
-      if box_for(entry, day) is some(box)
-          and every before in 0..at { box_for(entries[before], day) != some(booking.box) } {
+      if box_for(entry, day, holds) is some(box)
+          and every before in 0..at { box_for(entries[before], day, holds) != some(booking.box) } {
         schedule.comes_by(booking.arrives, box, bookings, earlier)
       }
     }
@@ -305,6 +320,20 @@ spec fn has_true_reason(
       and every each in earlier {
         if each.booking.box == source.box { not each.brings(document, source.is_copy) }
       }
+    :in_use => access.decide(document, day) is :allowed(source)
+      and not schedule.is_booked(room.earlier, source.box)
+  }
+}
+
+// Holds are judged after closure, fragility and the visit's own orders, and before all else.
+spec fn agrees_with(line: Line, day: Date, holds: Holds) -> Bool {
+  :listed(document) = line.entry else return true
+  :allowed(source) = access.decide(document, day) else return true
+  match line.outcome {
+    :assigned(issued, _) => issued == source and not holds.cover(document, source)
+    :refused(:too_late | :rounds_full) => not holds.cover(document, source)
+    :refused(:in_use) => holds.cover(document, source)
+    else => true
   }
 }
 
@@ -342,9 +371,10 @@ fn Line.pull_from(self, box: Text) -> Pull? {
   if source.box == box { Pull { document, is_copy: source.is_copy } } else { none }
 }
 
-fn box_for(entry: Entry, day: Date) -> Text? {
+fn box_for(entry: Entry, day: Date, holds: Holds) -> Text? {
   :listed(document) = entry else return none
-  if access.decide(document, day) is :allowed(source) { source.box } else { none }
+  :allowed(source) = access.decide(document, day) else return none
+  if holds.cover(document, source) { none } else { source.box }
 }
 
 fn outcome(
@@ -353,6 +383,7 @@ fn outcome(
   rounds: [TimeOfDay],
   bookings: [Booking],
   earlier: [Arrival],
+  holds: Holds,
 ) -> Outcome {
   claim if result is :assigned(source, _) | :ordered_earlier(source, _) {
     entry is :listed(document) and access.is_safe(document, source, day)
@@ -372,6 +403,8 @@ fn outcome(
       if earlier.any(each => each.booking.box == source.box) {
         return :refused(:box_already_ordered)
       }
+
+      if holds.cover(document, source) { return :refused(:in_use) }
 
       booking = bookings.first_where(booking => booking.box == source.box)
         else return :refused(if rounds.is_empty() { :too_late } else { :rounds_full })
