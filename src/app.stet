@@ -247,6 +247,7 @@ pub fn App.order(self) -> Order? {
   claim if result is some(order) {
     some(order.visit) == @visit
       and order.catalog == @catalog
+      and order.plan == @plan
       and order.follows == @history.value
       and order.slips == @slips.value
       and order.timetable == @timetable.value
@@ -258,6 +259,7 @@ pub fn App.order(self) -> Order? {
   Order {
     visit: try @visit,
     catalog: @catalog,
+    plan: @plan,
     follows: @history.value,
     arrivals: @plan.deliveries.map(trip => Arrival.new(trip)),
     slips: @slips.value,

@@ -553,7 +553,11 @@ test "whatever staff change, what's in use is what the model says" (
   for change in changes { steps.push(:change(change)) }
 
   for step in steps {
+    before = copy app.plan
     take_step(edit app, edit model, step)
     expect app.as_model_plan() == model.plan()
+    if step is :other_orders(_, _) {
+      expect before.stands_with(today, app.holds) == (before == app.plan)
+    }
   }
 }

@@ -62,7 +62,7 @@ fn Screen.accept_visit(edit self) {
     @take_up(current)
   }
 
-  @app.set_visit(chosen, history)
+  @app.set_visit(chosen, history, orders.load_others(@orders_folder, chosen))
   @dialog = none
 }
 
@@ -94,12 +94,29 @@ fn Screen.add_typed_reference(edit self) {
 }
 
 fn Screen.ask_to_place(edit self) {
-  if @app.visit is none { return @open_visit_dialog() }
+  chosen = @app.visit else return @open_visit_dialog()
+  @read_orders(chosen) catch e {
+    return @open(unavailable("Your orders can't be read: {e.reason}"))
+  }
+
+  if not @app.others.is_complete { return @open(:place_again(holds_unknown)) }
   if @app.plan.deliveries.is_empty() {
     return @open(:notice("Not placed", "There's nothing new to fetch."))
   }
 
   @open(:place(timetable.refusal_count(@app.plan.lines)))
+}
+
+fn Screen.read_orders(edit self, chosen: visit.Visit) {
+  history = orders.load(@orders_folder, chosen)
+  others = orders.load_others(@orders_folder, chosen)
+  if history != @app.history.value or others != @app.others.value {
+    @app.set_visit(chosen, history, others)
+  }
+}
+
+fn unavailable(reason: Str) -> Dialog {
+  :place_again("The order wasn't placed, so please ask staff. {reason}")
 }
 
 fn Screen.place_dialog(edit self, refused: Int, clock: fn() -> LocalTime) {
@@ -130,14 +147,13 @@ fn Screen.place_order(edit self, clock: fn() -> LocalTime) {
   @keep_time(clock())
 
   // Even a save that failed may have gone through, so the folder has the last word.
-  history = orders.load(@orders_folder, order.visit) catch e {
+  @read_orders(order.visit) catch e {
     // The form may now be out of date, but `orders.place` would refuse it.
     if outcome is :place_again(_) { return }
     return @open(:notice("Please ask staff", "Your orders can't be read back: {e.reason}"))
   }
 
-  @app.set_visit(order.visit, history)
-  if history.last_number >= order.number() { @page = :timetable }
+  if @app.history.last_number >= order.number() { @page = :timetable }
 }
 
 // Returns what to tell the reader.
@@ -159,8 +175,15 @@ fn Screen.save(edit self, order: orders.Order, clock: fn() -> LocalTime) -> Dial
         "Not placed",
         "Another order has been placed or recalled for this visit. Check the form, and press p again.",
       )
+      :holds_unknown => :place_again(holds_unknown)
+      :holds_changed => {
+        @page = :timetable
+        :place_again(
+          "Another reader has taken or freed something that you asked for. Check the new timetable, and press p again."
+        )
+      }
       :too_late => round_closed
-      :unavailable(reason) => :place_again("The order wasn't placed, so please ask staff. {reason}")
+      :unavailable(reason) => unavailable(reason)
       :failed(reason) => {
         if orders.is_saved(@orders_folder, order) { @has_ordered = true }
         :notice("Please ask staff", "The order couldn't be saved safely: {reason}")

@@ -154,6 +154,14 @@ fn place_order(ticket: Str, references: [Str], day: Str = "2030-03-04") {
   at_terminal(() => { expect press(keys).contains("Order placed") })
 }
 
+// Places an order that takes no notice of other readers, as all did before there were holds.
+fn place_old_order(ticket: Str, references: [Str], day: Str = "2030-03-04") {
+  others = io.list_names("orders/{day}").filter(name => name != ticket)
+  for name in others { io.rename("orders/{day}/{name}", "./{name}") }
+  place_order(ticket, references, day)
+  for name in others { io.rename("./{name}", "orders/{day}/{name}") }
+}
+
 data Printed { exit_code: u8, out: Text = "", errors: List<Text> = [] }
 
 fn run_with(arguments: List<Text>) -> Printed {
@@ -228,7 +236,7 @@ test "an order is recalled until its day is over, and then says nothing even if 
   set_up()
   today = "{time.date(Clock.now())}"
   place_order("R1", ["HO 45/8/1"], today)
-  place_order("R3", ["HO 45/8/1"], today)
+  place_old_order("R3", ["HO 45/8/1"], today)
   close_box_8()
   io.save("orders/{today}/R3/1/order.json", "\{")
   printed = list_recalls()
@@ -243,9 +251,9 @@ test "recalls go by date, round, ticket and order, and then as the slips were pr
   edit_catalog(`round": 3`, `round": 11`)
   place_order("R1", ["HO 45/8"], "2030-03-05")
   for item in 1..=10 { place_order("R10", ["RAIL 2/1/{item}"]) }
-  place_order("R9", ["HO 45/8", "ADM 10/1", "ADM 9/3/2", "RAIL 2/1/1-8", "HO 45/12"])
-  place_order("R09", ["RAIL 2/1/1"])
-  place_order("R09", ["HO 45/8"])
+  place_old_order("R9", ["HO 45/8", "ADM 10/1", "ADM 9/3/2", "RAIL 2/1/1-8", "HO 45/12"])
+  place_old_order("R09", ["RAIL 2/1/1"])
+  place_old_order("R09", ["HO 45/8"])
   for box in [8, 12, 24, 25, 31, 32, 39, 40] { edit_catalog("Box {box}\"", "Crate {box}\"") }
 
   expect list_recalls().out.replace("  changed", "") == """
@@ -269,7 +277,7 @@ test "recalls go by date, round, ticket and order, and then as the slips were pr
 test "what can't be read hides no other order, even of the same visit" {
   set_up()
   for reference in ["HO 45/12", "ADM 10/1", "HO 45/8"] { place_order("R1", [reference]) }
-  place_order("R2", ["HO 45/8"])
+  place_old_order("R2", ["HO 45/8"])
   io.save("orders/2030-03-04/R1/1/order.json", "")
   io.remove("orders/2030-03-04/R1/2/order.json")
   Fs.denied = ["orders/2030-03-04/R2"]
@@ -369,5 +377,39 @@ test "the next reader doesn't inherit the requests of one who has ordered" {
 
     screen = press("aADM 10/1\rv{visit_keys("R3")}")
     expect screen.contains("Reader R3") and screen.contains("ADM 10/1 3 items coming")
+  })
+}
+
+// A saved paper's words, with single spaces.
+fn words_in(path: Path) -> Text { io.read_text(path).words().list().join(" ") }
+
+test "a box that one reader has is refused to another that day, and takes no place in a round" {
+  set_up()
+  place_order("R1", ["HO 45/8/1"])
+  at_terminal(() => {
+    screen = press("{visit_keys("R2")}aHO 45/8/2\r")
+    expect screen.contains("Gas company's reply in use by another reader")
+    expect press("aRAIL 2/1/1-3\rp").contains("09:45 Box 31, Box 32, Box 33")
+    expect press("y").contains("Order placed")
+    expect not Stdout.out.contains("R1")
+  })
+
+  timetable = words_in("orders/2030-03-04/R2/1/timetable.txt")
+  expect timetable.ends_with("Refused HO 45/8/2 in use by another reader")
+  expect not timetable.contains("R1")
+  expect not words_in("orders/2030-03-04/R2/1/slips.txt").contains("R1")
+
+  place_order("R2", ["HO 45/8/2"], "2030-03-05")
+  expect words_in("orders/2030-03-05/R2/1/timetable.txt")
+    .ends_with("09:45 1 box Box 8, whole box HO 45/8/2")
+}
+
+test "orders from before there were holds hold too, and both stand if they clash" {
+  set_up()
+  place_order("R1", ["HO 45/8/1"])
+  place_old_order("R2", ["HO 45/8/1"])
+  at_terminal(() => {
+    expect press("{visit_keys("R3")}aHO 45/8/2\r").contains("in use by another reader")
+    expect press("v{visit_keys(each("R1", "R2"))}").contains("Gas company's reply Box 8 09:45")
   })
 }

@@ -9,10 +9,12 @@ import system
 import time { Date }
 import ./arrival { Arrival }
 import ./catalog { Catalog }
+import ./holds { Holds }
 import ./paper { Paper }
+import ./plan { Plan }
 import ./visit { Ticket, Visit }
 
-// How long to wait for another terminal that's saving an order for the same visit.
+// How long to wait for another terminal that's saving an order for the same day.
 const time_to_wait = 30s
 
 // Where the orders are kept. Only a trial makes its own, since no porter would look in a new one.
@@ -26,12 +28,14 @@ Record is Json { is_saved = true }
 pub data History { last_number: Int = 0, arrivals: List<Arrival> = [] }
 
 // Other readers' slips for the same day. It has no tickets, so the form can't give one away.
-pub data Others { arrivals: List<Arrival> = [] }
+// It's complete if every order for the day could be read.
+pub data Others { arrivals: List<Arrival> = [], is_complete: Bool = true }
 
 // The order was planned from `catalog`, around the history that it `follows`.
 pub data Order {
   visit: Visit,
   catalog: Frozen<Catalog>,
+  plan: Frozen<Plan>,
   follows: History,
   arrivals: List<Arrival>,
   slips: Paper,
@@ -39,6 +43,10 @@ pub data Order {
 }
 
 pub fn Order.number(self) -> Int { @follows.last_number + 1 }
+
+fn Order.stands_with(self, others: Others) -> Bool {
+  @plan.stands_with(@visit.day, Holds.new(@catalog, @visit.day, others.arrivals))
+}
 
 // One slip of a saved order.
 pub data Slip { visit: Visit, order_number: Int, arrival: Arrival }
@@ -50,6 +58,8 @@ pub type NotPlaced =
   | catalog_changed(Catalog)
   | catalog_unusable(reason: Text)
   | out_of_date
+  | holds_unknown
+  | holds_changed
   | too_late
   | unavailable(reason: Text)
   | failed(reason: Text)
@@ -64,8 +74,10 @@ pub fn Folder.check(self) {
   }
 }
 
+fn folder_for_day(orders: Folder, day: Date) -> Path { "{orders.path}/{day}" }
+
 fn folder_for(orders: Folder, chosen: Visit) -> Path {
-  "{orders.path}/{chosen.day}/{chosen.ticket}"
+  "{folder_for_day(orders, chosen.day)}/{chosen.ticket}"
 }
 
 // A damaged order is an error, since leaving it out could fetch its boxes again.
@@ -92,6 +104,16 @@ pub fn load(orders: Folder, chosen: Visit) -> History {
   history
 }
 
+pub fn load_others(orders: Folder, chosen: Visit) -> Others {
+  claim if result.is_complete { io.read never failed and json.decode never failed }
+
+  found = survey_day(orders, chosen.day)
+  Others {
+    arrivals: found.slips.filter(slip => slip.visit != chosen).map(slip => copy slip.arrival),
+    is_complete: found.problems.is_empty(),
+  }
+}
+
 fn read_order(folder: Path, name: Str) -> List<Arrival> {
   saved = io.read("{folder}/{name}/order.json") catch e { fail Unreadable { reason: "{e}" } }
   record = json.decode<Record>(saved) catch e { fail Unreadable { reason: "order {name}: {e}" } }
@@ -106,14 +128,32 @@ pub fn survey(orders: Folder, first_day: Date) -> Survey {
   var found = Survey {}
   for day_name in found.names_in(orders.path) {
     day = Date.parse(day_name) else continue
-    if day < first_day { continue }
-    for name in found.names_in("{orders.path}/{day_name}") {
-      ticket = Ticket.of(name) else continue
-      found.add_visit(orders, Visit { ticket, day })
-    }
+    if day >= first_day { found.add_day(orders, day) }
   }
 
   found
+}
+
+pub fn survey_day(orders: Folder, day: Date) -> Survey {
+  var found = Survey {}
+  {
+    // The day has no orders if it has no folder, unless it's the whole orders folder that has gone.
+    if io.exists(folder_for_day(orders, day)) { found.add_day(orders, day) } else { orders.check() }
+  } catch e {
+    found.problems.push(match e {
+      io.Error(cause) => "can't read the orders in {cause}"
+      Unreadable(cause) => "can't read the orders in {cause.reason}"
+    })
+  }
+
+  found
+}
+
+fn Survey.add_day(edit self, orders: Folder, day: Date) {
+  for name in @names_in(folder_for_day(orders, day)) {
+    ticket = Ticket.of(name) else continue
+    @add_visit(orders, Visit { ticket, day })
+  }
 }
 
 fn Survey.add_visit(edit self, orders: Folder, chosen: Visit) {
@@ -151,7 +191,15 @@ pub fn place(orders: Folder, catalog_file: Path?, order: Order, is_in_time: fn()
     last Catalog.load(catalog_file) returned current and current == order.catalog.value
   }
 
+  // Every order for the day was read, and what other readers hold leaves the plan as it was.
+  claim before file_trees.save_tree_with(_, _, _) {
+    last load_others(orders, order.visit) returned others
+      and others.is_complete
+      and order.stands_with(others)
+  }
+
   claim before Catalog.load(_) { io.lock returned _ }
+  claim before load_others(_, _) { io.lock returned _ }
 
   // That call would also make the orders folder, if it had gone.
   claim if not orders.is_trial { io.make_folders never called }
@@ -168,6 +216,10 @@ pub fn place(orders: Folder, catalog_file: Path?, order: Order, is_in_time: fn()
   current = Catalog.load(catalog_file) catch e { fail NotPlaced.catalog_unusable(e.reason) }
   if current != order.catalog.value { fail NotPlaced.catalog_changed(current) }
   if history != order.follows { fail NotPlaced.out_of_date }
+
+  others = load_others(orders, order.visit)
+  if not others.is_complete { fail NotPlaced.holds_unknown }
+  if not order.stands_with(others) { fail NotPlaced.holds_changed }
   if not is_in_time() { fail NotPlaced.too_late }
 
   folder: Path = "{folder_for(orders, order.visit)}/{order.number()}"
@@ -190,19 +242,22 @@ pub fn is_saved(orders: Folder, order: Order) -> Bool {
   order.arrivals.all(each => history.arrivals.has(each))
 }
 
-// Makes the visit's folder, and locks it.
+// Makes the visit's folder, and locks the whole day's, since its readers compete for boxes.
 fn wait_for_turn(orders: Folder, chosen: Visit) -> io.Lock {
   // A run that crashed may have left any of these names unsynced, so each is synced even if it's
   // there.
   if orders.is_trial { io.make_folders(orders.path) } else { io.sync_parent(orders.path) }
 
-  folder = folder_for(orders, chosen)
-  levels: List<Path> = ["{orders.path}/{chosen.day}", folder]
+  levels: List<Path> = [folder_for_day(orders, chosen.day), folder_for(orders, chosen)]
   for level in levels {
     file_details.make_folder(level, 0o777) catch io.Error { reason: :exists, .. } {
       io.sync_parent(level)
     }
   }
 
-  io.lock("{folder}/", wait: time_to_wait)
+  lock_day(orders, chosen.day)
+}
+
+fn lock_day(orders: Folder, day: Date) -> io.Lock {
+  io.lock("{folder_for_day(orders, day)}/", wait: time_to_wait)
 }

@@ -31,6 +31,7 @@ fn order_for(box: Str, take follows: History = History {}) -> Order {
   Order {
     visit: reader,
     catalog: Frozen.of(Catalog.sample()),
+    plan: Frozen.of(Plan {}),
     follows,
     arrivals: [arrival],
     slips,

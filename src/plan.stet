@@ -134,6 +134,23 @@ pub fn make(
   Plan { lines, deliveries: deliveries_for(archive, day, bookings, lines) }
 }
 
+// Returns whether the plan would be the same if other readers held these instead.
+pub fn Plan.stands_with(self, day: Date, holds: Holds) -> Bool {
+  claim result == every line in @lines { agrees_with(line, day, holds) }
+
+  @lines.all(line => {
+    :listed(document) = line.entry else return true
+    :allowed(source) = access.decide(document, day) else return true
+    is_held = holds.cover(document, source)
+    match line.outcome {
+      :assigned(issued, _) => issued == source and not is_held
+      :refused(:too_late | :rounds_full) => not is_held
+      :refused(:in_use) => is_held
+      else => true
+    }
+  })
+}
+
 fn book(entries: [Entry], day: Date, holds: Holds, room: Capacity) -> List<Booking> {
   proved require schedule.is_by_time(room.rounds)
 

@@ -50,6 +50,9 @@ type Dialog =
 const round_closed: Dialog =
   :notice("Not placed", "A round has just closed. Check the new times, and press p again.")
 
+// Staff learn which order it is from `--fetch`. A reader isn't told who else is coming.
+const holds_unknown = "An order for this day can't be read, so please ask staff before you order."
+
 pub type Screen {
   pub readonly app: App,
   catalog_file: Path?,
@@ -84,6 +87,7 @@ pub fn Screen.show(edit self, clock: fn() -> LocalTime) {
 
   @header()
   @page_tabs()
+  if not @app.others.is_complete { ui.text(holds_unknown, style: bad) }
   match @page {
     :order => @order_page()
     :timetable => @paper_page(@app.timetable)

@@ -30,10 +30,10 @@ fn Desk.at_start() -> Desk {
   }
 }
 
-// A desk at which reader R1 is ordering for today.
-fn Desk.new() -> Desk {
+// A desk at which this reader is ordering for today.
+fn Desk.new(ticket: Str = "r1") -> Desk {
   var desk = Desk.at_start()
-  _ = desk.press("r1\r\r")
+  _ = desk.press("{ticket}\r\r")
   desk
 }
 
@@ -174,12 +174,21 @@ test "what's refused is counted once, however many requests name it" {
   expect desk.press("aHO 45/10-11\raHO 45/11\raHO 45/11/1\rp").contains("2 refused. The timetable")
 }
 
-test "changing the ticket or the day plans around that visit's own orders" {
+test "changing the ticket plans around that visit's own orders" {
+  var desk = Desk.new()
+  expect desk.press("aHO 45/10/1\rpy").contains("Order placed")
+  expect desk.press("\rv\x15r2\r\raHO 45/10/2\r").contains("1 box not ordered yet")
+  expect desk.press("aHO 45/9/1\rpy").contains("Order placed")
+
+  // The first visit has Box 11 already, but not Box 9.
+  expect desk.press("\rv\x15r1\r\raHO 45/10/1\raHO 45/9/2\rpy").contains("Order placed")
+  expect saved_slips(2) == ["09:45 round  Shelf A-9-9  Box 9"]
+}
+
+test "changing the day plans around that visit's own orders" {
   var desk = Desk.new()
   expect desk.press("aHO 45/8\rpy").contains("Order placed")
-
-  other_visit = each("\x15r2\r\r", "\r\x152027-01-07\r")
-  expect desk.press("\rv{other_visit}aHO 45/8\r").contains("1 box not ordered yet")
+  expect desk.press("\rv\r\x152027-01-07\raHO 45/8\r").contains("1 box not ordered yet")
   expect desk.press("aHO 45/12\rpy").contains("Order placed")
 
   // The first visit has Box 8 already, but not Box 12.
@@ -259,11 +268,11 @@ test "an order isn't placed for a round that closed while the reader was decidin
 
 fn do_nothing() {}
 
-// Types these keys 10 seconds before the hour, while another terminal holds the visit's folder
+// Types these keys 10 seconds before the hour, while another terminal holds the day's folder
 // until 10 seconds after it. `meanwhile` runs just before it lets go.
 fn Desk.press_while_busy(edit self, keys: Str, hour: Int, meanwhile: fn() = do_nothing) -> Text {
   @now = today_at(hour, 0).plus(-10s) else panic("it's today")
-  folder: Path = "orders/2027-01-06/{@screen.app.visit?.ticket else panic("it has a ticket")}/"
+  folder: Path = "orders/2027-01-06/"
   io.make_folders(folder)
   (screen, _) = tasks.all(
     () => {
@@ -381,6 +390,29 @@ fn recall_order(choice: u8) {
   if not names.is_empty() { io.remove_tree("{folder}/{names[choice % names.size]}") }
 }
 
+// By the printed slips, no item is for two readers, and a box that goes whole is on no other slip.
+fn expect_nothing_promised_twice(tickets: [Str]) {
+  var slips = List<List<Text>>()
+  for ticket in tickets {
+    folder: Path = "orders/2027-01-06/{ticket}"
+    if not io.exists(folder) { continue }
+    for name in io.list_names(folder) {
+      for line in io.read_text("{folder}/{name}/slips.txt").lines() {
+        if line.contains("Shelf") { slips.push([]) }
+        slips[slips.size - 1].push(line)
+      }
+    }
+  }
+
+  items = slips.flat_map(slip => slip.filter(line => line.starts_with("  ")))
+  expect Set.of(items.map(line => line.words().list().join(" "))).size == items.size
+  for slip in slips {
+    if slip[2].starts_with("Issue the whole box") {
+      expect slips.count(other => other[0][5..] == slip[0][5..]) == 1
+    }
+  }
+}
+
 test "however two terminals take turns, the porters fetch no box twice and keep the limit" (
   moves: [(Bool, Move); 10],
 ) {
@@ -404,6 +436,7 @@ test "however two terminals take turns, the porters fetch no box twice and keep 
       :recall(choice) => recall_order(choice)
     }
 
+    expect_nothing_promised_twice(["R1", "R2"])
     for ticket in ["R1", "R2"] {
       rows = slips_for(ticket)
       expect Set.of(rows.map(row => "{row[5..]}")).size == rows.size
@@ -542,4 +575,81 @@ test "an order that went through although its save failed is an order all the sa
   _ = desk.press("aHO 45/8\rpy")
   desk.start_afresh("v\x15r2\r\r")
   expect desk.requests().is_empty() == io.exists("orders/2027-01-06/R1/1")
+}
+
+test "an order isn't placed if another reader has taken part of it since it was shown" {
+  var first = Desk.new(), second = Desk.new("r2")
+  _ = first.press("aHO 45/12\rp")
+  _ = second.press("aHO 45/12\raADM 10/1\rp")
+  expect first.press("y").contains("Order placed")
+  expect second.press("y").contains("Not placed") and slips_for("R2").is_empty()
+  expect second.screen.app.timetable.text().contains("HO 45/12/1-3  in use by another reader")
+  expect second.press("{each("", "\r")}py").contains("Order placed")
+  expect slips_for("R2") == ["09:45 round  Shelf B-1-1  Box 25"]
+}
+
+test "another reader's order that leaves the plan as it was doesn't stop it" {
+  var first = Desk.new(), second = Desk.new("r2")
+  _ = first.press("a{each("HO 45/8", "HO 45/10/1")}\rp")
+  _ = second.press("aHO 45/12\raADM 10/1\raHO 45/10/2\rp")
+  expect first.press("y").contains("Order placed")
+  expect second.press("y").contains("Order placed") and slips_for("R2").size == 3
+}
+
+test "an order isn't placed if something that it was refused has been freed" {
+  var first = Desk.new(), second = Desk.new("r2")
+  _ = first.press("aHO 45/12\rpy")
+  expect second.press("aHO 45/12\raADM 10/1\rp").contains("3 refused. The timetable")
+  recall_order(0)
+  expect second.press("y").contains("Not placed") and slips_for("R2").is_empty()
+  expect second.press("py").contains("Order placed") and slips_for("R2").size == 2
+}
+
+test "nothing is placed for a day while any of its orders can't be read" {
+  var first = Desk.new(), second = Desk.new("r2")
+  _ = first.press("aHO 45/8/1\rpy")
+  _ = second.press("aADM 10/1\r")
+  is_confirming = each(false, true)
+  if is_confirming { _ = second.press("p") }
+
+  path: Path = "orders/2027-01-06/R1/1/order.json"
+  saved = io.read(path)
+  if each(false, true) { io.save(path, saved[..20]) } else { Fs.denied = ["orders/2027-01-06/R1"] }
+  screen = second.press(if is_confirming { "y" } else { "py" })
+  expect screen.contains("Not placed") and screen.contains("ask staff")
+  expect not screen.contains("R1") and slips_for("R2").is_empty()
+
+  Fs.denied = []
+  io.save(path, saved)
+  screen_after = second.press("py")
+  expect screen_after.contains("Order placed") and not screen_after.contains("ask staff")
+}
+
+test "of readers who confirm at the same moment, no two are promised one thing" (
+  wishes: [Wish; 3],
+) {
+  tickets: List<Str> = ["R1", "R2", "R3"]
+  var planned = List<orders.Order>()
+  for index, wish in wishes {
+    var desk = Desk.new(tickets[index])
+    _ = desk.press("a{wish.line}\r")
+    planned.push(desk.screen.app.order() else panic("each wish brings something"))
+  }
+
+  are_placed = tasks.map(planned, order => {
+    // A slow look at the clock gives the others time to come between the reading and the save.
+    _ = orders.place(
+      office,
+      "catalog.json",
+      order,
+      () => tasks.sleep(1s) is :woke,
+    ) catch :holds_changed {
+      return false
+    }
+
+    true
+  })
+
+  expect are_placed.has(true)
+  expect_nothing_promised_twice(tickets)
 }
