@@ -65,6 +65,8 @@ type Step =
   | wait
   | change(Change)
   | other_orders(SeriesNumber, Ask)
+  | give_back(u8)
+  | other_gives_back(u8)
 
 fn World.apply(edit self, change: Change) {
   match change {
@@ -162,7 +164,13 @@ fn World.names(self, series: Int, scope: Scope) -> List<Name> {
 }
 
 // A box on a slip, with each item that's wanted from it, and whether that's a copy.
-data Trip { hour: Int, box: Int, is_whole: Bool, items: List<(Name, Bool)> }
+data Trip {
+  hour: Int,
+  box: Int,
+  is_whole: Bool,
+  items: List<(Name, Bool)>,
+  is_returned: Bool = false,
+}
 
 type Answer = comes(hour: Int) | refused(reason: Text)
 
@@ -189,16 +197,20 @@ fn World.is_right(self, trip: Trip) -> Bool {
     }))
 }
 
-// A placed trip brings nothing if its slip is wrong.
+// A placed trip brings nothing if its slip is wrong, or has been returned.
 fn Model.earlier(self) -> List<Trip> {
   @placed.map(trip => {
-    if @world.is_right(trip) { trip } else { Trip { ..trip, is_whole: false, items: [] } }
+    if @world.is_right(trip) and not trip.is_returned {
+      trip
+    } else {
+      Trip { ..trip, is_whole: false, items: [] }
+    }
   })
 }
 
 // It or its box is held, or its box would go whole and part is held.
 fn Model.is_in_use(self, item: (Name, Bool), box: Int) -> Bool {
-  @others.any(trip => {
+  @others.filter(trip => not trip.is_returned).any(trip => {
     holds_box = trip.box == box and (trip.is_whole or not @world.is_right(trip))
     holds_part = trip.items.any(((name, is_copy)) => {
       @world.holdings.any(holding => holding.name() == name and holding.is_in(box, is_copy))
@@ -232,6 +244,7 @@ fn Model.fetch(self, name: Name, edit trips: List<Trip>) -> Answer {
 
   item = (name, holding.is_fragile)
   if @earlier().first_where(trip => trip.box == box) is some(trip) {
+    if trip.is_returned { return :refused("box already returned") }
     if trip.is_whole or trip.items.has(item) { return :comes(trip.hour) }
     return :refused("box already ordered, so ask staff")
   }
@@ -350,13 +363,14 @@ fn read_timetable(sheet: Paper) -> Reading {
       [text] if box_in(text.cut(',').0) is some(box) => {
         issue = text.cut_text(", ").1
         is_whole = issue == some("whole box")
+        is_returned = issue == some("returned")
         if issue == some("ask staff, as the catalog has changed") {
           reading.in_doubt.push(box)
-        } else if not is_whole and issue != some("these items only") {
+        } else if not is_whole and not is_returned and issue != some("these items only") {
           panic("can't read {text}")
         }
 
-        reading.trips.push(Trip { hour, box, is_whole, items: [] })
+        reading.trips.push(Trip { hour, box, is_whole, items: [], is_returned })
       }
       [text] if not is_refused => {
         range = text.trim_suffix(" (a copy, as the original is fragile)")
@@ -444,6 +458,18 @@ fn take_step(edit app: App, edit model: Model, step: Step) {
       app.set_visit(reader, app.history.value, Others { arrivals })
       model.others.append(Model { world: model.world, asked: [(series, ask.scope())] }.plan().0)
     }
+    :give_back(index) => if not model.placed.is_empty() {
+      var history = copy app.history.value
+      history.arrivals[index % model.placed.size].is_returned = true
+      app.set_visit(reader, history, app.others.value)
+      model.placed[index % model.placed.size].is_returned = true
+    }
+    :other_gives_back(index) => if not model.others.is_empty() {
+      var others = copy app.others.value
+      others.arrivals[index % model.others.size].is_returned = true
+      app.set_visit(reader, app.history.value, others)
+      model.others[index % model.others.size].is_returned = true
+    }
     :change(change) => {
       model.world.apply(change)
       app.set_catalog(model.world.catalog())
@@ -527,7 +553,9 @@ test "a visit goes as the model says" (
     reading = read_timetable(app.timetable)
     expect reading.trips == model.arrivals()
     expect reading.in_doubt
-      == reading.trips.filter(trip => trip.items.is_empty()).map(trip => trip.box)
+      == reading.trips
+        .filter(trip => trip.items.is_empty() and not trip.is_returned)
+        .map(trip => trip.box)
     refused = reading.refusals.flat_map(((names, reason)) => names.map(name => (name, copy reason)))
     expect Set.of(refused) == model.refusals() and refused.size == model.refusals().size
     expect reading.refusals.map(((names, _)) => names[0]).is_sorted()
@@ -545,18 +573,20 @@ test "whatever staff change, what's in use is what the model says" (
   more: [Holding; 16],
   asks: [(SeriesNumber, Small, Small); 4],
   changes: [Change; 6],
+  returns: [u8; 3],
 ) {
   world = drawn.filled(more)
   var app = App.new(world.catalog(), today_at(8, 0)), model = Model { world }
   var steps: List<Step> = [:ask(9, :series), :ask(10, :series)]
   for (series, file, item) in asks { steps.push(:other_orders(series, :items(file, 8, item))) }
   for change in changes { steps.push(:change(change)) }
+  for index in returns { steps.push(:other_gives_back(index)) }
 
   for step in steps {
     before = copy app.plan
     take_step(edit app, edit model, step)
     expect app.as_model_plan() == model.plan()
-    if step is :other_orders(_, _) {
+    if step is :other_orders(_, _) | :other_gives_back(_) {
       expect before.stands_with(today, app.holds) == (before == app.plan)
     }
   }

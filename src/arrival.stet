@@ -12,11 +12,12 @@ pub data Arrival {
   is_whole: Bool,
   originals: List<Request>,
   copies: List<Request>,
+  is_returned: Bool = false,
 }
 
 pub fn Arrival.new(trip: Delivery) -> Arrival {
   claim result.booking.box == trip.box and result.booking.arrives == trip.arrives
-  claim result.is_whole == trip.is_whole
+  claim result.is_whole == trip.is_whole and not result.is_returned
 
   // The timetable and the saved order have the same items as the slip.
   claim lists_pulls(result.originals, trip, is_copy: false)
@@ -27,6 +28,7 @@ pub fn Arrival.new(trip: Delivery) -> Arrival {
     is_whole: trip.is_whole,
     originals: references(trip, is_copy: false),
     copies: references(trip, is_copy: true),
+    is_returned: false,
   }
 }
 
@@ -93,25 +95,32 @@ fn contents_of(archive: Catalog, box: Text) -> List<Pull> {
 
 // The catalog may have changed since the slip was written. If the slip is now wrong, staff have to
 // recall it, so it keeps its place in the round, but the reader can count on nothing from it.
+// The same goes for a slip that has been returned, except that there's nothing to recall.
 pub fn Arrival.rechecked(self, archive: Catalog, day: Date) -> Arrival {
   claim result.is_safe(archive, day)
-  claim result.booking == @booking_in(archive)
-  claim result == Arrival { ..self, booking: result.booking } or result.is_in_doubt()
+  claim result.booking == @booking_in(archive) and result.is_returned == @is_returned
+  claim if @is_returned {
+    result.is_empty()
+  } else {
+    result == Arrival { ..self, booking: result.booking } or result.is_in_doubt()
+  }
+
   claim if Arrival { ..self, booking: result.booking }.is_still_right(archive, day) {
     not result.is_in_doubt()
   }
 
   booking = @booking_in(archive)
   box = booking.box
-  is_right = (not @is_whole or access.can_issue_whole(archive, box, day))
+  stands = not @is_returned
+    and (not @is_whole or access.can_issue_whole(archive, box, day))
     and @originals.all(
       each => access.comes_from(archive, each, Source { box, is_copy: false }, day)
     )
     and @copies.all(each => access.comes_from(archive, each, Source { box, is_copy: true }, day))
-  if is_right {
+  if stands {
     Arrival { ..self, booking }
   } else {
-    Arrival { booking, is_whole: false, originals: [], copies: [] }
+    Arrival { ..self, booking, is_whole: false, originals: [], copies: [] }
   }
 }
 
@@ -120,8 +129,10 @@ pub fn Arrival.booking_in(self, archive: Catalog) -> Booking {
   Booking { ..@booking, box: archive.spelling_of(@booking.box) }
 }
 
+pub fn Arrival.is_in_doubt(self) -> Bool { @is_empty() and not @is_returned }
+
 // Every slip has an item, so only `rechecked` leaves an arrival with nothing.
-pub fn Arrival.is_in_doubt(self) -> Bool {
+fn Arrival.is_empty(self) -> Bool {
   not @is_whole and @originals.is_empty() and @copies.is_empty()
 }
 

@@ -19,7 +19,10 @@ pub fn Holds.empty() -> Holds { Holds { boxes: Set(), pieces: Set() } }
 
 pub fn Holds.new(archive: Catalog, day: Date, slips: [Arrival]) -> Holds {
   var holds = Holds.empty()
-  for slip in slips { holds.add(archive, day, slip) }
+  for slip in slips {
+    if not slip.is_returned { holds.add(archive, day, slip) }
+  }
+
   holds
 }
 

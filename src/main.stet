@@ -15,15 +15,30 @@ import ./catalog { Catalog }
 import ./orders
 import ./recalls
 import ./view { Screen }
+import ./visit { Visit }
 
 // Orders documents for a visit to the reading room.
 data Options {
   catalog: cli.File?,  // the archive's catalog, in JSON. Without one, a small sample is used
   orders: cli.File?,   // the folder that orders are saved in. The default is ./orders
   recalls: Bool,       // list the saved slips that are now wrong by the catalog, and change nothing
+  returned: Text?,     // end a reader's hold on this box
+  reader: Text?,       // the reader who has returned it
+  date: Date?,         // the day for --return. The default is today
+}
+  where (returned is none) == (reader is none), "--return and --reader go together",
+    not (recalls and returned is not none), "give only one of --recalls and --return",
+    date is none or returned is not none, "--date needs --return"
+
+Options is cli.Cli {
+  catalog as "CATALOG",
+  orders as "--orders FOLDER",
+  returned as "--return BOX",
+  reader as "--reader TICKET",
+  date as "--date DATE"
 }
 
-Options is cli.Cli { catalog as "CATALOG", orders as "--orders FOLDER" }
+fn Options.opens_form(self) -> Bool { not @recalls and @returned is none }
 
 // How long the program has to finish after a signal such as SIGTERM.
 const time_to_stop = 5s
@@ -58,6 +73,22 @@ fn print_recalls(archive: Catalog, orders_folder: orders.Folder, today: Date) ->
   0
 }
 
+fn return_box(orders_folder: orders.Folder, box: Str, reader: Str, day: Date) -> u8 {
+  ticket = visit.parse_ticket(reader)
+    else return io.report(1, "slips: there's no slip for {reader}, which isn't a ticket")
+  spelling = orders.return_box(orders_folder, Visit { ticket, day }, box) catch e {
+    message = match e {
+      :no_such_slip => "{ticket} has no slip for {box} on {day}"
+      :failed(reason) => "can't return {box} for {ticket}: {reason}"
+    }
+
+    return io.report(1, "slips: {system.unquoted_line(message)}")
+  }
+
+  Console.print("{spelling} returned by {ticket}.")
+  0
+}
+
 fn main() -> u8 {
   options = cli.read<Options>("slips") catch e { return cli.report(e) }
   catalog_file = options.catalog?.path()
@@ -68,7 +99,7 @@ fn main() -> u8 {
   local_zone = zone.local(system.time_zone()) catch e { return io.report(1, "slips: {e}") }
   orders_folder = orders.Folder {
     path: options.orders?.path() else "orders",
-    is_trial: options.catalog is none and options.orders is none and not options.recalls,
+    is_trial: options.catalog is none and options.orders is none and options.opens_form(),
   }
 
   orders_folder.check() catch e {
@@ -77,6 +108,11 @@ fn main() -> u8 {
 
   now = local_zone.to_local(Clock.now())
   if options.recalls { return print_recalls(archive, orders_folder, now.date) }
+
+  day = options.date else now.date
+  if options.returned is some(box) and options.reader is some(reader) {
+    return return_box(orders_folder, box, reader, day)
+  }
 
   var form = Screen.new(App.new(archive, now), catalog_file, orders_folder)
   ending = run_on_screen(edit form, local_zone) catch e {

@@ -1,4 +1,5 @@
 // These tests run the real main on a fake terminal. Time is simulated, so waiting takes no time.
+import json
 import sockets { FakeSignals }
 import system { FakeDisk, FakeEnv, FakeLog, FakeStdin, FakeStdout }
 import tasks
@@ -412,4 +413,110 @@ test "orders from before there were holds hold too, and both stand if they clash
     expect press("{visit_keys("R3")}aHO 45/8/2\r").contains("in use by another reader")
     expect press("v{visit_keys(each("R1", "R2"))}").contains("Gas company's reply Box 8 09:45")
   })
+}
+
+fn run_return(box: Str, ticket: Str) -> Printed {
+  run_with(["catalog.json", "--return", box, "--reader", ticket, "--date", "2030-03-04"])
+}
+
+// Every file and folder among the orders, with what each file holds.
+fn all_saved() -> List<(Text, List<u8>)> {
+  io.walk("orders", _ => true).map(entry => (copy entry.name, io.read(entry.path) catch _ { [] }))
+}
+
+test "a returned box is free for another reader, and still counts for the one who had it" {
+  set_up()
+  place_order("R1", ["RAIL 2/1/1-3"])
+  at_terminal(() => {
+    expect press("{visit_keys("R2")}aRAIL 2/1/1\r").contains("in use by another reader")
+    screen = copy Stdout.out
+    returned = Printed { exit_code: 0, out: "Box 31 returned by R1.\n" }
+    expect run_return("box 031", "r1") == returned
+    saved = all_saved()
+    expect run_return("box 031", "r1") == returned and all_saved() == saved
+
+    Stdout.out = screen
+    expect press("py").contains("Order placed")
+  })
+
+  expect words_in("orders/2030-03-04/R2/1/timetable.txt")
+    .ends_with("09:45 1 box Box 31, whole box RAIL 2/1/1")
+
+  place_order("R1", ["RAIL 2/1/1", "RAIL 2/1/4"])
+  expect io.read_text("orders/2030-03-04/R1/2/timetable.txt") == """
+    Timetable for reader R1 on 2030-03-04
+
+    09:45  3 boxes
+      Box 31, returned
+      Box 32, whole box
+        RAIL 2/1/2
+      Box 33, whole box
+        RAIL 2/1/3
+
+    11:15  1 box
+      Box 34, whole box
+        RAIL 2/1/4
+
+    Refused
+      RAIL 2/1/1  box already returned
+
+    """
+}
+
+test "a return that matches no slip says so, and changes nothing" {
+  set_up()
+  if each(false, true) { place_order("R1", ["HO 45/8"]) }
+  saved = all_saved()
+  (box, ticket) = each(("Box 12", "R1"), ("", "R1"), ("Box 8", "R2"), ("Box 8", "../R1"))
+  printed = run_return(box, ticket)
+  expect printed.exit_code == 1 and printed.out == "" and all_saved() == saved
+  expect printed.errors is [line] and line.contains("no slip")
+}
+
+test "a return is for today unless it's given a date, and goes by the box on the slip" {
+  set_up()
+  place_order("R1", ["HO 45/8"], "{time.date(Clock.now())}")
+  edit_catalog("Box 8", "Box 8A")
+  expect run_return("Box 8", "R1").exit_code == 1
+  expect run_with(["catalog.json", "--return", "Box 8", "--reader", "R1"])
+    == Printed { exit_code: 0, out: "Box 8 returned by R1.\n" }
+  expect list_recalls() == nothing_to_recall
+}
+
+test "an order that can't be read stops no other's return" {
+  set_up()
+  for reference in ["HO 45/12", "HO 45/8"] { place_order("R1", [reference]) }
+  io.save("orders/2030-03-04/R1/1/order.json", "\{")
+  expect run_return("Box 8", "R1") == Printed { exit_code: 0, out: "Box 8 returned by R1.\n" }
+  printed = run_return("Box 12", "R1")
+  expect printed.exit_code == 1 and printed.errors is [line] and line.contains("can't read order 1")
+}
+
+test "a box that would now go whole is in use until another reader's extract is returned" {
+  set_up()
+  place_order("R1", ["HO 45/10/1"])
+  var listing = json.decode<catalog.Listing>(sample_json)
+  listing.series[0].files.retain(file => file.number != 11)
+  io.save("catalog.json", json.encode(listing))
+  at_terminal(() => {
+    expect press("{visit_keys("R2")}aHO 45/10/2\r").contains("in use by another reader")
+  })
+
+  expect run_return("Box 11", "R1").exit_code == 0
+  place_order("R2", ["HO 45/10/2"])
+  expect words_in("orders/2030-03-04/R2/1/timetable.txt").ends_with("Box 11, whole box HO 45/10/2")
+}
+
+test "options that don't go together are refused" {
+  set_up()
+  words: List<Text> = each(
+    ["--return", "Box 8"],
+    ["--reader", "R1"],
+    ["--date", "2030-03-04"],
+    ["--recalls", "--date", "2030-03-04"],
+    ["--recalls", "--return", "Box 8", "--reader", "R1"],
+  )
+
+  printed = run_with(words)
+  expect printed.exit_code == 2 and printed.out == ""
 }

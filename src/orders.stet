@@ -10,6 +10,7 @@ import time { Date }
 import ./arrival { Arrival }
 import ./catalog { Catalog }
 import ./holds { Holds }
+import ./natural
 import ./paper { Paper }
 import ./plan { Plan }
 import ./visit { Ticket, Visit }
@@ -63,6 +64,8 @@ pub type NotPlaced =
   | too_late
   | unavailable(reason: Text)
   | failed(reason: Text)
+
+pub type NotReturned = no_such_slip | failed(reason: Text)
 
 // Fails unless the folder is there, or is a trial's, which is made for its first order.
 pub fn Folder.check(self) {
@@ -241,6 +244,52 @@ pub fn is_saved(orders: Folder, order: Order) -> Bool {
   history = load(orders, order.visit) catch _ { return false }
   order.arrivals.all(each => history.arrivals.has(each))
 }
+
+// Marks the visit's slip for this box as returned, and returns the box as that slip spells it. The
+// mark is in the order's own record, so it goes if staff remove the order.
+pub fn return_box(orders: Folder, chosen: Visit, box: Str) -> Text {
+  claim before io.save(_, _, _) { io.lock returned _ }
+
+  folder = folder_for(orders, chosen)
+  var spelling: Text? = none, failure = NotReturned.no_such_slip
+  {
+    if not io.exists(folder) { fail failure }
+    _turn = lock_day(orders, chosen.day)
+    for name in io.list_names(folder) {
+      if name.to_int() is none { continue }
+      arrivals = read_order(folder, name) catch e {
+        failure = :failed("can't read order {name}, which may have its slip: {e.reason}")
+        continue
+      }
+
+      slip = arrivals.first_where(each => is_for(each, box)) else continue
+      spelling = spelling else slip.booking.box
+      marked = with_return(arrivals, box)
+      if marked != arrivals {
+        io.save("{folder}/{name}/order.json", json.encode(Record { arrivals: marked }))
+      } else {
+        // The run that marked it may have crashed before the mark was safe from a power cut.
+        io.sync("{folder}/{name}")
+      }
+    }
+  } catch io.Error(e) {
+    fail NotReturned.failed("{e}")
+  }
+
+  spelling else fail failure
+}
+
+fn with_return(arrivals: [Arrival], box: Str) -> List<Arrival> {
+  // No slip is lost, and nothing changes but the mark on that box's.
+  claim result.size == arrivals.size
+  claim every index, each in arrivals {
+    result[index] == if is_for(each, box) { Arrival { ..each, is_returned: true } } else { each }
+  }
+
+  arrivals.map(each => Arrival { ..each, is_returned: each.is_returned or is_for(each, box) })
+}
+
+fn is_for(slip: Arrival, box: Str) -> Bool { natural.key(slip.booking.box) == natural.key(box) }
 
 // Makes the visit's folder, and locks the whole day's, since its readers compete for boxes.
 fn wait_for_turn(orders: Folder, chosen: Visit) -> io.Lock {

@@ -125,3 +125,36 @@ test "any order is read back as it was placed" (drawn: List<Arrival>) {
   _ = place_in_time(Order { ..order_for("Box 1"), arrivals })
   expect load(office, reader) == History { last_number: 1, arrivals }
 }
+
+test "whatever fails, a return loses no order, and one that's reported survives a power cut" {
+  _ = place_in_time(order_for("Box 1"))
+  var is_reported = false
+  simulate(() => {
+    is_reported = sim.with_crashes(() => {
+      _ = return_box(office, reader, "Box 1") catch _ { return false }
+      true
+    })
+  })
+
+  Disk.restart(Sim.below(9))
+  out = order_for("Box 1").arrivals[0]
+  found = load(office, reader).arrivals
+  expect found == [Arrival { ..out, is_returned: true }] or (found == [out] and not is_reported)
+}
+
+test "boxes of one order that are returned at the same moment are all marked" {
+  boxes: List<Text> = ["Box 1", "Box 2", "Box 3"]
+  _ = place_in_time(Order {
+    ..order_for("Box 1"),
+    arrivals: boxes.flat_map(box => order_for(box).arrivals),
+  })
+
+  expect tasks.map(boxes, box => return_box(office, reader, box)) == boxes
+  expect load(office, reader).arrivals.map(each => each.is_returned) == [true, true, true]
+}
+
+test "a box that a visit has on two slips is returned on both" {
+  for box in ["Box 1", "BOX 01"] { _ = place_in_time(order_for(box, load(office, reader))) }
+  expect return_box(office, reader, "box1") == "Box 1"
+  expect load(office, reader).arrivals.map(each => each.is_returned) == [true, true]
+}

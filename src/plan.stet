@@ -17,6 +17,7 @@ pub type Refusal =
   // An earlier order has the box but doesn't bring this item, and a second slip would fetch it
   // twice.
   | box_already_ordered
+  | box_already_returned
   | in_use
 
 pub Refusal is Shown {
@@ -28,6 +29,7 @@ pub Refusal is Shown {
       :too_late => "too late for the last round"
       :rounds_full => "over your limit of boxes"
       :box_already_ordered => "box already ordered, so ask staff"
+      :box_already_returned => "box already returned"
       :in_use => "in use by another reader"
     }
   }
@@ -291,6 +293,7 @@ spec fn is_kept_by_earlier(line: Line, earlier: [Arrival]) -> Bool {
     each.booking.box == source.box
       and each.booking.arrives == arrives
       and each.brings(document, source.is_copy)
+      and not each.is_returned
   }
 }
 
@@ -337,6 +340,8 @@ spec fn has_true_reason(
       and every each in earlier {
         if each.booking.box == source.box { not each.brings(document, source.is_copy) }
       }
+    :box_already_returned => access.decide(document, day) is :allowed(source)
+      and any each in earlier { each.booking.box == source.box and each.is_returned }
     :in_use => access.decide(document, day) is :allowed(source)
       and not schedule.is_booked(room.earlier, source.box)
   }
@@ -411,6 +416,10 @@ fn outcome(
     :closed(until) => :refused(:closed(until))
     :fragile_with_no_copy => :refused(:fragile)
     :allowed(source) => {
+      if earlier.any(each => each.booking.box == source.box and each.is_returned) {
+        return :refused(:box_already_returned)
+      }
+
       if earlier.first_where(
         each => each.booking.box == source.box and each.brings(document, source.is_copy)
       ) is some(ordered) {

@@ -28,11 +28,16 @@ pub fn find(archive: Catalog, slips: [Slip]) -> List<Recall> {
     is_listed(slip, result) == slip.arrival.rechecked(archive, slip.visit.day).is_in_doubt()
   }
 
-  // No slip is missed that hands over something closed or fragile, and none is listed needlessly.
+  // No slip that's still out is missed if it hands over something closed or fragile, and none is
+  // listed needlessly.
   claim every slip in slips {
     arrival = Arrival { ..slip.arrival, booking: slip.arrival.booking_in(archive) }
-    (if not arrival.is_safe(archive, slip.visit.day) { is_listed(slip, result) })
-      and if arrival.is_still_right(archive, slip.visit.day) { not is_listed(slip, result) }
+    (if not arrival.is_safe(archive, slip.visit.day) {
+      is_listed(slip, result) != arrival.is_returned
+    })
+      and if arrival.is_returned or arrival.is_still_right(archive, slip.visit.day) {
+        not is_listed(slip, result)
+      }
   }
 
   claim result.sorted((a, b) => place(a.slip) < place(b.slip))

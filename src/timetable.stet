@@ -45,6 +45,11 @@ fn add_arrivals(edit page: Paper, arrivals: [Arrival]) {
       :heading,
     )
     for each in round {
+      if each.is_returned {
+        page.add("  {each.booking.box}, returned")
+        continue
+      }
+
       if each.is_in_doubt() {
         page.add("  {each.booking.box}, ask staff, as the catalog has changed", :warning)
         continue

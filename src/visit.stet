@@ -8,6 +8,8 @@ fn is_ticket(text: Str) -> Bool {
   not text.is_empty() and text.bytes.all(byte => byte is 'A'..='Z' | '0'..='9')
 }
 
+pub fn parse_ticket(typed: Str) -> Ticket? { Ticket.of(typed.trim().upper_ascii()) }
+
 pub data Visit { ticket: Ticket, day: Date }
 
 pub table Mistake | message: Str {
@@ -18,7 +20,7 @@ pub table Mistake | message: Str {
 
 pub fn parse(ticket: Str, day: Str, today: Date) -> Visit {
   visit = Visit {
-    ticket: Ticket.of(ticket.trim().upper_ascii()) else fail Mistake.bad_ticket,
+    ticket: parse_ticket(ticket) else fail Mistake.bad_ticket,
     day: Date.parse(day.trim()) else fail Mistake.bad_date,
   }
 
