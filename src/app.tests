@@ -1,5 +1,6 @@
 // Compares whole visits with a slow model that's written from the rules, in small random archives.
 import ./catalog { File, Item, Listing, Round, Series }
+import ./fetch
 import ./fixtures { at, today, today_at }
 import ./recalls
 import ./reference { Scope, Span }
@@ -568,7 +569,42 @@ test "a visit goes as the model says" (
   expect Set.of(boxes).size == app.history.arrivals.size
 }
 
-test "whatever staff change, what's in use is what the model says" (
+// The fetch list if each of the others' trips is for a reader of its own, numbered from R0.
+fn Model.fetch_list(self) -> List<Text> {
+  var lines = List<Text>()
+  for hour in [9, 10] {
+    due = @others.filter(trip => trip.hour == hour and not trip.is_returned)
+    boxes = Set.of(due.map(trip => trip.box)).keys().sorted_by(box => (@world.shelf(box), box))
+    if boxes.is_empty() { continue }
+    if not lines.is_empty() { lines.push("") }
+    lines.push("2027-01-06  {hour.zero_pad(2)}:30  {boxes.size.with_noun("box", "boxes")}")
+    for box in boxes {
+      lines.push("{@world.shelf_label(box)}  {@world.label(box)}")
+      for index, trip in @others {
+        if trip.box != box or not due.has(trip) { continue }
+        items = trip.items.sorted_by(((name, is_copy)) => (is_copy, name))
+        issue = if trip.is_whole { "whole box" } else { "only {items}" }
+        lines.push(
+          "  R{index}  {if @world.is_right(trip) { issue } else { "DO NOT ISSUE, recalled" }}"
+        )
+      }
+    }
+  }
+
+  lines
+}
+
+// Spells out the ranges in a line of the fetch list, as the model does.
+fn item_by_item(line: Str) -> Text {
+  (start, some(ranges)) = line.cut_text("only ") else return line
+  items = ranges.split_text(", ").list().flat_map(range => {
+    names_in(range.trim_suffix(" (copy)")).map(name => (name, range.ends_with(" (copy)")))
+  })
+
+  "{start}only {items}"
+}
+
+test "whatever staff change, what's in use and what's to fetch are what the model says" (
   drawn: World,
   more: [Holding; 16],
   asks: [(SeriesNumber, Small, Small); 4],
@@ -589,5 +625,14 @@ test "whatever staff change, what's in use is what the model says" (
     if step is :other_orders(_, _) | :other_gives_back(_) {
       expect before.stands_with(today, app.holds) == (before == app.plan)
     }
+
+    var slips = List<orders.Slip>()
+    for index, arrival in app.others.arrivals {
+      ticket = visit.parse_ticket("R{index}") else panic("that's a ticket")
+      slips.push(orders.Slip { visit: Visit { ticket, day: today }, order_number: 1, arrival })
+    }
+
+    printed = fetch.lines(today, fetch.errands(app.catalog, slips.reversed(), none))
+    expect printed.map(line => item_by_item(line)) == model.fetch_list()
   }
 }

@@ -236,6 +236,9 @@ pub fn Catalog.shelf_of(self, box: Str) -> Text {
   @shelves.get(box) else panic("every box in the catalog has a shelf")
 }
 
+// A slip may name a box that the catalog no longer has.
+pub fn Catalog.find_shelf(self, box: Str) -> Text? { copy try @shelves.get(box) }
+
 // Returns this catalog's label for a box that an earlier one may have spelled another way.
 pub fn Catalog.spelling_of(self, box: Text) -> Text {
   claim natural.key(result) == natural.key(box)

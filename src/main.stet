@@ -7,11 +7,12 @@ import io
 import screen_io { ScreenIo }
 import system
 import terminal
-import time { Date }
+import time { Date, TimeOfDay }
 import zone { Zone }
 import extra/term_ui as ui
 import ./app { App }
 import ./catalog { Catalog }
+import ./fetch
 import ./orders
 import ./recalls
 import ./view { Screen }
@@ -22,23 +23,28 @@ data Options {
   catalog: cli.File?,  // the archive's catalog, in JSON. Without one, a small sample is used
   orders: cli.File?,   // the folder that orders are saved in. The default is ./orders
   recalls: Bool,       // list the saved slips that are now wrong by the catalog, and change nothing
+  fetch: Bool,         // list what the porters have to fetch, and change nothing
+  round: Text?,        // keep just the round that arrives at this time, such as 09:45
   returned: Text?,     // end a reader's hold on this box
   reader: Text?,       // the reader who has returned it
-  date: Date?,         // the day for --return. The default is today
+  date: Date?,         // the day for --fetch or --return. The default is today
 }
-  where (returned is none) == (reader is none), "--return and --reader go together",
-    not (recalls and returned is not none), "give only one of --recalls and --return",
-    date is none or returned is not none, "--date needs --return"
+  where [recalls, fetch, returned is not none].count(is_given => is_given) <= 1,
+    "give only one of --recalls, --fetch and --return",
+    (returned is none) == (reader is none), "--return and --reader go together",
+    round is none or fetch, "--round needs --fetch",
+    date is none or fetch or returned is not none, "--date needs --fetch or --return"
 
 Options is cli.Cli {
   catalog as "CATALOG",
   orders as "--orders FOLDER",
+  round as "--round TIME",
   returned as "--return BOX",
   reader as "--reader TICKET",
   date as "--date DATE"
 }
 
-fn Options.opens_form(self) -> Bool { not @recalls and @returned is none }
+fn Options.opens_form(self) -> Bool { not @recalls and not @fetch and @returned is none }
 
 // How long the program has to finish after a signal such as SIGTERM.
 const time_to_stop = 5s
@@ -70,6 +76,36 @@ fn print_recalls(archive: Catalog, orders_folder: orders.Folder, today: Date) ->
   if not wrong.is_empty() or not saved.problems.is_empty() { return 1 }
 
   Console.print("No slips to recall.")
+  0
+}
+
+// Returns the exit code, which is 0 only if every order was read and the round is known.
+fn print_fetch_list(
+  archive: Catalog,
+  orders_folder: orders.Folder,
+  day: Date,
+  typed_round: Text?,
+) -> u8 {
+  claim never uses files except [files.read]
+
+  saved = orders.survey_day(orders_folder, day)
+  for problem in saved.problems { Log.line("slips: {system.unquoted_line(problem)}") }
+
+  var round: TimeOfDay? = none
+  if typed_round is some(typed) {
+    known = archive.rounds.map(each => each.arrives)
+      + saved.slips.map(slip => slip.arrival.booking.arrives)
+    round = known.first_where(arrives => some(arrives) == TimeOfDay.parse(typed))
+    if round is none {
+      return io.report(1, "slips: no round or slip arrives at {system.unquoted_line(typed)}")
+    }
+  }
+
+  errands = fetch.errands(archive, saved.slips, round)
+  for line in fetch.lines(day, errands) { Console.print(line) }
+  if not saved.problems.is_empty() { return 1 }
+
+  if errands.is_empty() { Console.print("Nothing to fetch.") }
   0
 }
 
@@ -110,6 +146,10 @@ fn main() -> u8 {
   if options.recalls { return print_recalls(archive, orders_folder, now.date) }
 
   day = options.date else now.date
+  if options.fetch {
+    return print_fetch_list(archive, orders_folder, day, options.round)
+  }
+
   if options.returned is some(box) and options.reader is some(reader) {
     return return_box(orders_folder, box, reader, day)
   }

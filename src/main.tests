@@ -461,6 +461,9 @@ test "a returned box is free for another reader, and still counts for the one wh
       RAIL 2/1/1  box already returned
 
     """
+
+  expect list_fetches().out.contains("Box 31\n  R2  whole box\nC-4-2")
+  expect run_return("Box 12", "R1").exit_code == 1
 }
 
 test "a return that matches no slip says so, and changes nothing" {
@@ -512,6 +515,9 @@ test "options that don't go together are refused" {
   words: List<Text> = each(
     ["--return", "Box 8"],
     ["--reader", "R1"],
+    ["--round", "09:45"],
+    ["--fetch", "--recalls"],
+    ["--fetch", "--return", "Box 8", "--reader", "R1"],
     ["--date", "2030-03-04"],
     ["--recalls", "--date", "2030-03-04"],
     ["--recalls", "--return", "Box 8", "--reader", "R1"],
@@ -519,4 +525,171 @@ test "options that don't go together are refused" {
 
   printed = run_with(words)
   expect printed.exit_code == 2 and printed.out == ""
+}
+
+fn list_fetches(more: List<Text> = []) -> Printed {
+  changes = Fs.changes_tried
+  words: List<Text> = ["catalog.json", "--fetch", "--date", "2030-03-04"]
+  printed = run_with(words + more)
+  expect Fs.changes_tried == changes
+  printed
+}
+
+const nothing_to_fetch = Printed { exit_code: 0, out: "Nothing to fetch.\n" }
+
+fn place_two_readers_orders() {
+  set_up()
+  place_order("R10", ["HO 45/10/4", "HO 45/8", "ADM 9/1/2"])
+  place_order("R9", ["HO 45/10-11", "ADM 9/2/1", "HO 45/9/9", "HO 45/12"])
+}
+
+test "the fetch list merges all readers' slips, round by round and in shelf order" {
+  place_two_readers_orders()
+  expect words_in("orders/2030-03-04/R9/1/timetable.txt")
+    .ends_with("HO 45/10/4 in use by another reader HO 45/11/1-2 closed until 2062-01-01")
+  expect list_fetches() == Printed {
+    exit_code: 0,
+    out: """
+      2030-03-04  09:45  5 boxes
+      A-2-2  Box 22
+        R9  whole box
+      A-9-2  Box 8
+        R10  whole box
+      A-9-10  Box 10
+        R9  whole box
+      A-10-1  Box 11
+        R9  only HO 45/10/1-2
+        R10  only HO 45/10/4
+      F-1-2  Film 2
+        R10  only ADM 9/1/2 (copy)
+
+      2030-03-04  11:15  1 box
+      A-10-2  Box 12
+        R9  whole box
+
+      """,
+  }
+
+  expect list_fetches(["--round", "13:45"]) == nothing_to_fetch
+  unknown = each("09:54", "09:00", "soon")
+  printed = list_fetches(["--round", unknown])
+  expect printed.exit_code == 1 and printed.out == ""
+  expect printed.errors is [line] and line.contains(unknown)
+}
+
+test "the fetch list goes by the catalog as it is now, and a recalled slip still holds" {
+  place_two_readers_orders()
+  close_box_8()
+  edit_catalog("A-2-2", "G-1")
+  edit_catalog("Box 10", "Box 10A")
+  at_terminal(() => {
+    _ = press(visit_keys("R3"))
+    expect press("a{each("HO 45/8/2", "HO 45/9/10")}\r").contains("in use by another reader")
+  })
+
+  expect list_fetches(["--round", "09:45"]) == Printed {
+    exit_code: 0,
+    out: """
+      2030-03-04  09:45  5 boxes
+      A-9-2  Box 8
+        R10  DO NOT ISSUE, recalled
+      A-10-1  Box 11
+        R9  only HO 45/10/1-2
+        R10  only HO 45/10/4
+      F-1-2  Film 2
+        R10  only ADM 9/1/2 (copy)
+      G-1  Box 22
+        R9  whole box
+      ?  Box 10
+        R9  DO NOT ISSUE, recalled
+
+      """,
+  }
+}
+
+test "an order that's cut short stops the day's orders, and hides no other from the porters" {
+  set_up()
+  place_order("R1", ["HO 45/8/1"])
+  place_order("R2", ["HO 45/12"])
+  damaged: Path = "orders/2030-03-04/R1/1/order.json"
+  io.save(damaged, io.read(damaged)[..20])
+  at_terminal(() => {
+    expect press("{visit_keys("R3")}aADM 10/1\r").contains("ask staff")
+    expect press("py").contains("Not placed") and saved_slips().size == 2
+    expect press("\rv{visit_keys("R3", "2030-03-05")}py").contains("Order placed")
+  })
+
+  printed = list_fetches()
+  expect printed.exit_code == 1
+  expect printed.out == "2030-03-04  09:45  1 box\nA-10-2  Box 12\n  R2  whole box\n"
+  expect printed.errors is [line] and line.contains("reader R1 order 1")
+  expect list_fetches(["--round", "13:45"]) == Printed { ..printed, out: "" }
+}
+
+test "a returned slip isn't recalled, and removing its order undoes the return" {
+  set_up()
+  place_order("R1", ["HO 45/8/1"])
+  close_box_8()
+  expect list_recalls().out == "2030-03-04  09:45  Box 8  reader R1  order 1  closed\n"
+  expect run_return("Box 8", "R1").exit_code == 0
+  expect list_recalls() == nothing_to_recall and list_fetches() == nothing_to_fetch
+
+  place_order("R2", ["HO 45/8/1"])
+  io.remove_tree("orders/2030-03-04/R1/1")
+  place_order("R1", ["HO 45/8/2-3"])
+  expect list_fetches().out == """
+    2030-03-04  09:45  1 box
+    A-9-2  Box 8
+      R1  only HO 45/8/2-3
+      R2  only HO 45/8/1
+
+    """
+}
+
+test "a box is one stop however its slips spell it, and an extract lists originals before copies" {
+  set_up()
+  edit_catalog(
+    `"Box 21", "fragile": true, "copy_box": "Film 1"`,
+    `"Box 21", "fragile": true, "copy_box": "Box 9"`,
+  )
+  edit_catalog("A-10-2", "A-9-9")
+  place_order("R1", ["HO 45/9/8,1-2", "ADM 9/1/1", "HO 45/12", "HO 45/10/1"])
+  for box in [9, 11] { edit_catalog("Box {box}\"", "BOX-0{box}\"") }
+  place_order("R2", ["HO 45/9/3", "HO 45/10/2"])
+  edit_catalog("BOX-011", "Crate 11")
+  expect list_fetches().out == """
+    2030-03-04  09:45  3 boxes
+    A-9-9  BOX-09
+      R1  only HO 45/9/1-2, HO 45/9/8, ADM 9/1/1 (copy)
+      R2  only HO 45/9/3
+    A-9-9  Box 12
+      R1  whole box
+    ?  Box 11
+      R1  DO NOT ISSUE, recalled
+      R2  DO NOT ISSUE, recalled
+
+    """
+}
+
+test "the fetch list is for today unless it's given a date, and knows a round that has moved" {
+  set_up()
+  expect list_fetches() == nothing_to_fetch
+
+  // The clock starts after the first round has closed, so this waits for midnight.
+  now = time.time_of_day(Clock.now())
+  _ = tasks.sleep(24h - Duration.from_ms(now.ms_since_midnight()))
+  today = "{time.date(Clock.now())}"
+  place_order("R1", ["HO 45/8"], today)
+  edit_catalog("09:45", "09:50")
+  expect run_with(["catalog.json", "--fetch", "--round", "09:45"])
+    == Printed { exit_code: 0, out: "{today}  09:45  1 box\nA-9-2  Box 8\n  R1  whole box\n" }
+  expect list_fetches() == nothing_to_fetch and list_fetches(["--round", "09:45"]).exit_code == 1
+}
+
+test "neither command is a trial, so each needs the orders folder" {
+  run_as_written()
+  words: List<Text> = each(["--fetch"], ["--return", "Box 8", "--reader", "R1"])
+  printed = run_with(words)
+  expect printed.exit_code == 1 and printed.out == "" and not io.exists("orders")
+  expect printed.errors is [line] and line.contains("can't use the orders folder")
 }

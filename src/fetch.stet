@@ -1,0 +1,95 @@
+// The porters' list of what to fetch, for all of a day's readers.
+import time { Date, TimeOfDay }
+import ./arrival { Arrival }
+import ./catalog { Catalog }
+import ./natural
+import ./orders { Slip }
+import ./schedule
+
+// A slip, with what it issues and where its box is by the catalog as it is now.
+pub data Errand { slip: Slip, current: Arrival, shelf: Text? }
+
+fn Errand.new(archive: Catalog, slip: Slip) -> Errand {
+  current = slip.arrival.rechecked(archive, slip.visit.day)
+  Errand { slip, current, shelf: archive.find_shelf(current.booking.box) }
+}
+
+// With no round, this is for all of them.
+pub fn errands(archive: Catalog, slips: [Slip], round: TimeOfDay?) -> List<Errand> {
+  // Every slip that hasn't been returned is listed once.
+  claim is_permutation(result.map(errand => errand.slip), slips.filter(slip => is_due(slip, round)))
+
+  // Each is for its own box and round, and is either as it was written or recalled.
+  claim every errand in result {
+    (written, day) = (errand.slip.arrival, errand.slip.visit.day)
+    errand.current == written.rechecked(archive, day)
+      and errand.shelf == archive.find_shelf(written.booking_in(archive).box)
+  }
+
+  // No porter is told to hand over anything closed or fragile.
+  claim every errand in result { errand.current.is_safe(archive, errand.slip.visit.day) }
+
+  claim result.sorted((a, b) => a.place() < b.place())
+
+  in_order(slips.filter(slip => is_due(slip, round)).map(slip => Errand.new(archive, slip)))
+}
+
+fn is_due(slip: Slip, round: TimeOfDay?) -> Bool {
+  not slip.arrival.is_returned and (round is none or round == some(slip.arrival.booking.arrives))
+}
+
+fn in_order(unsorted: [Errand]) -> List<Errand> {
+  claim is_permutation(result, unsorted) and result.sorted((a, b) => a.place() < b.place())
+
+  unsorted.sorted_by(errand => errand.place())
+}
+
+// Where a porter stops: by round, then by shelf, with no shelf last, and then by label.
+data Stop {
+  round: TimeOfDay,
+  has_no_shelf: Bool,
+  shelf: List<natural.Part>,
+  box: List<natural.Part>,
+}
+
+Stop is Ordered
+
+fn Errand.stop(self) -> Stop {
+  Stop {
+    round: @current.booking.arrives,
+    has_no_shelf: @shelf is none,
+    shelf: if @shelf is some(shelf) { natural.key(shelf) } else { [] },
+    box: natural.key(@current.booking.box),
+  }
+}
+
+// R09 and R9 are two readers, so the ticket's own text keeps them apart.
+fn Errand.place(self) -> (Stop, List<natural.Part>, Text, Int) {
+  (@stop(), natural.key(@slip.visit.ticket), @slip.visit.ticket, @slip.order_number)
+}
+
+pub fn lines(day: Date, listed: [Errand]) -> List<Text> {
+  var printed = List<Text>()
+  for round in listed.chunks_by(errand => errand.current.booking.arrives) {
+    stops = round.chunks_by(errand => errand.stop())
+    arrives = schedule.clock(round[0].current.booking.arrives)
+    if not printed.is_empty() { printed.push("") }
+    printed.push("{day}  {arrives}  {stops.size.with_noun("box", "boxes")}")
+    for stop in stops {
+      printed.push("{stop[0].shelf else "?"}  {stop[0].current.booking.box}")
+      for errand in stop {
+        printed.push("  {errand.slip.visit.ticket}  {instruction(errand.current)}")
+      }
+    }
+  }
+
+  printed
+}
+
+fn instruction(current: Arrival) -> Text {
+  if current.is_in_doubt() { return "DO NOT ISSUE, recalled" }
+  if current.is_whole { return "whole box" }
+
+  ranges = current.originals.map(each => "{each}") + current.copies.map(each => "{each} (copy)")
+  "only {ranges.join(", ")}"
+}
