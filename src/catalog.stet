@@ -3,7 +3,7 @@ import io
 import json { Json }
 import time { Date, TimeOfDay }
 import ./natural
-import ./reference { Number }
+import ./reference { Number, Span }
 import ./restrictions { Restrictions }
 
 // These are printed on slips, where a line break could pass for an instruction to the porter.
@@ -55,9 +55,12 @@ pub type Catalog {
   shelves: Map<Label, Label>,
   // Each box's label, by the key that all its spellings share.
   labels: Map<List<natural.Part>, Label>,
+  // Where each series is in `series`, by its code.
+  positions: Map<Text, Size>,
 }
   claim identical(@restrictions, Restrictions.new(@series))
   claim every key, label in @labels { natural.key(label) == key }
+  claim are_positions_of(@series, @positions)
 
   claim every j in 0..@rounds.size {
     every i in 0..j { @rounds[i].arrives < @rounds[j].arrives }
@@ -72,6 +75,11 @@ pub type Catalog {
 
   // ADM 9 comes before ADM 10.
   claim has_codes_in_order(@series)
+
+spec fn are_positions_of(series: [Series], positions: Map<Text, Size>) -> Bool {
+  (every code, index in positions { index < series.size and series[index].code == code })
+    and every each in series { positions.has(each.code) }
+}
 
 spec fn has_codes_in_order(series: [Series]) -> Bool {
   series.sorted((a, b) => natural.key(a.code) < natural.key(b.code))
@@ -145,7 +153,16 @@ pub fn Catalog.new(take listing: Listing) -> Catalog {
   sort_by_code(edit listing.series)
   Listing { archive, boxes_per_round, rounds, shelves, series } = take listing
   restrictions = Restrictions.new(series)
-  Catalog { archive, boxes_per_round, rounds, series, restrictions, shelves, labels }
+  positions = positions_of(series)
+  Catalog { archive, boxes_per_round, rounds, series, restrictions, shelves, labels, positions }
+}
+
+fn positions_of(series: [Series]) -> Map<Text, Size> {
+  claim are_positions_of(series, result)
+
+  var positions = Map<Text, Size>()
+  for index, each in series { positions[each.code] = index }
+  positions
 }
 
 // A box with two spellings would be fetched twice, and one of them could hide a closed file.
@@ -230,6 +247,44 @@ fn first_repeat<T: Copy, K: Key + Copy + Owned>(values: [T], key: fn(T) -> K) ->
   }
 
   none
+}
+
+pub fn Catalog.find_series(self, code: Text) -> Size? {
+  claim match result {
+    some(index) => index < @series.size and @series[index].code == code
+    none => every series in @series { series.code != code }
+  }
+
+  @positions.get(code)
+}
+
+pub fn Series.find_file(self, number: Number) -> Size? {
+  proved require has_files_in_order(self)
+
+  claim match result {
+    some(index) => index < @files.size and @files[index].number == number
+    none => every file in @files { file.number != number }
+  }
+
+  index = @files.partition_point(file => file.number < number)
+  if index < @files.size and @files[index].number == number { index } else { none }
+}
+
+pub fn File.items_within(self, span: Span) -> [Item] {
+  proved require has_items_in_order(self)
+
+  claim every item in result { @items.has(item) }
+  claim every item in @items {
+    if span.first <= item.number <= span.last { result.has(item) }
+  }
+
+  claim every j in 0..result.size {
+    every i in 0..j { result[i].number < result[j].number }
+  }
+
+  start = @items.partition_point(item => item.number < span.first)
+  end = @items.partition_point(item => item.number <= span.last)
+  @items[start..end]
 }
 
 pub fn Catalog.shelf_of(self, box: Str) -> Text {

@@ -45,17 +45,17 @@ pub fn entries(archive: Catalog, request: Request) -> List<Entry> {
   claim answers_every_number(request, result)
   claim is_in_order(result)
 
-  index = archive.series.find_where(series => series.code == request.series)
-    else return [:missing(request)]
+  index = archive.find_series(request.series) else return [:missing(request)]
   series = archive.series[index]
 
   match request.scope {
     :everything => whole_series(series, index)
     :files(span) => some_files(series, index, span)
     :items(number, span) => {
-      file = series.files.first_where(file => file.number == number) else return [:missing(request)]
-      divide(span, file.items.map(item => item.number)).map(piece => match piece.index {
-        some(at) => :listed(Document.new(series, index, file, file.items[at]))
+      file = series.files[series.find_file(number) else return [:missing(request)]]
+      items = file.items_within(span)
+      divide(span, items.map(item => item.number)).map(piece => match piece.index {
+        some(at) => :listed(Document.new(series, index, file, items[at]))
         none => :missing(Request { ..request, scope: :items(number, piece.span) })
       })
     }
