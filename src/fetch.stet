@@ -74,7 +74,7 @@ pub fn lines(day: Date, listed: [Errand]) -> List<Text> {
     stops = round.chunks_by(errand => errand.stop())
     arrives = schedule.clock(round[0].current.booking.arrives)
     if not printed.is_empty() { printed.push("") }
-    printed.push("{day}  {arrives}  {stops.size.with_noun("box", "boxes")}")
+    printed.push("{day}  {arrives}  {stops.size} {if stops.size == 1 { "box" } else { "boxes" }}")
     for stop in stops {
       printed.push("{stop[0].shelf else "?"}  {stop[0].current.booking.box}")
       for errand in stop {

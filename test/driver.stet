@@ -17,11 +17,18 @@ pub fn complaints(words: [Text]) -> (Text, Text) {
   (ran.unchecked_output.utf8_lossy(), ran.error.utf8_lossy())
 }
 
+// The same, for a run that has to exit with 0. Returns its output.
+pub fn output_of(words: [Text]) -> Text {
+  ran = exec.run(command(words), timeout: patience)
+  if ran.status is not :exited(0) { panic("it failed: {ran.error.utf8_lossy()}") }
+  ran.unchecked_output.utf8_lossy()
+}
+
 // `screen` is a terminal emulator, on which the program's output is played.
 pub type Desk { child: exec.Child, terminal: net.ConnId, screen: tui.Pane }
 
 // Starts the program on the folder's catalog.json, and gives a ticket and a day that's far off.
-pub fn Desk.start(folder: Path = ".", orders: Text? = none) -> Desk {
+pub fn Desk.start(folder: Path = ".", orders: Text? = none, ticket: Str = "r1") -> Desk {
   var words: List<Text> = ["catalog.json"]
   if orders is some(path) { words.append(["--orders", path]) }
 
@@ -38,8 +45,8 @@ pub fn Desk.start(folder: Path = ".", orders: Text? = none) -> Desk {
   terminal = Exec.stream(child, :input) else panic("it has no terminal")
   var desk = Desk { child, terminal, screen: tui.Pane.new(80, 24, 0) }
   desk.wait_for("Your visit")
-  desk.press("r1\r\x152900-01-01\r")
-  desk.wait_for("Reader R1, visiting on 2900-01-01")
+  desk.press("{ticket}\r\x152900-01-01\r")
+  desk.wait_for("Reader {ticket.upper_ascii()}, visiting on 2900-01-01")
   desk
 }
 
