@@ -36,7 +36,7 @@ pub type App {
   claim every entry in entries_of(@plan) { expand.is_true_to(@catalog, entry) }
 
   // It's never out of date, whatever has happened to the form, the clock or the day's orders.
-  claim identical(@holds.value, Holds.new(@catalog, day_of(@visit, @now), @others.arrivals))
+  claim @holds.are_those_of(@catalog, day_of(@visit, @now), @others.arrivals)
   claim @plan.value == plan.make(
     @catalog,
     entries_of(@plan),
@@ -45,6 +45,9 @@ pub type App {
     rechecked(@catalog, day_of(@visit, @now), @history),
     @holds,
   )
+
+  // It promises nothing new that another reader holds.
+  claim @plan.takes_nothing_from(@catalog, day_of(@visit, @now), @others.arrivals)
 
   claim if @visit is some(chosen) {
     @slips.value == slips.write(chosen, @plan.deliveries)
@@ -94,7 +97,7 @@ fn App.planned_around(
   take others: Frozen<Others>,
   take requests: List<Request>,
 ) -> App {
-  proved require identical(holds.value, Holds.new(archive, day_of(chosen, now), others.arrivals))
+  proved require holds.are_those_of(archive, day_of(chosen, now), others.arrivals)
 
   (entries, line_starts) = expand_all(archive, requests)
   day = day_of(chosen, now)
@@ -102,6 +105,7 @@ fn App.planned_around(
   rounds = schedule.open_rounds(archive.rounds, day, now)
   planned = plan.make(archive, entries, day, rounds, earlier, holds)
   prove entries_of(planned) == entries
+  proof plan.respects_slips(planned, archive, day, holds, others.arrivals)
 
   var porters_slips = Paper {}, readers_timetable = Paper {}
   if chosen is some(for_visit) {

@@ -59,11 +59,56 @@ pub fn Arrival.handed_over(self, archive: Catalog) -> List<Pull> {
 
 // The items that its slip lists, if this catalog still has them.
 pub fn Arrival.named(self, archive: Catalog) -> List<Pull> {
+  claim every pull in result {
+    expand.is_in_catalog(archive, pull.document)
+      and @lists(pull.document.series, pull.document.file, pull.document.item.number, pull.is_copy)
+  }
+
+  claim has_all_named(archive, @originals, result, is_copy: false)
+  claim has_all_named(archive, @copies, result, is_copy: true)
+
   pulls_for(archive, @originals, is_copy: false) + pulls_for(archive, @copies, is_copy: true)
 }
 
+pub spec fn Arrival.lists(self, series: Text, file: Int, item: Int, is_copy: Bool) -> Bool {
+  if is_copy {
+    reference.any_names(@copies, series, file, item)
+  } else {
+    reference.any_names(@originals, series, file, item)
+  }
+}
+
+spec fn has_all_named(archive: Catalog, requests: [Request], pulls: [Pull], is_copy: Bool) -> Bool {
+  every series in archive.series {
+    every file in series.files {
+      every item in file.items {
+        if reference.any_names(requests, series.code, file.number, item.number) {
+          any pull in pulls {
+            pull.is_copy == is_copy
+              and pull.document.series == series.code
+              and pull.document.file == file.number
+              and pull.document.item == item
+          }
+        }
+      }
+    }
+  }
+}
+
 fn pulls_for(archive: Catalog, requests: [Request], is_copy: Bool) -> List<Pull> {
-  requests.flat_map(request => expand.entries(archive, request)).filter_map(entry => {
+  claim every pull in result {
+    document = pull.document
+    pull.is_copy == is_copy
+      and expand.is_in_catalog(archive, document)
+      and reference.any_names(requests, document.series, document.file, document.item.number)
+  }
+
+  claim has_all_named(archive, requests, result, is_copy)
+
+  entries = requests.flat_map(request => expand.entries(archive, request))
+  prove every request in requests { expand.lists_every_item(archive, request, entries) }
+
+  entries.filter_map(entry => {
     if entry is :listed(document) { Pull { document, is_copy } } else { none }
   })
 }

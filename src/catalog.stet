@@ -58,7 +58,7 @@ pub type Catalog {
   // Where each series is in `series`, by its code.
   positions: Map<Text, Size>,
 }
-  claim identical(@restrictions, Restrictions.new(@series))
+  claim @restrictions.are_those_of(@series)
   claim every key, label in @labels { natural.key(label) == key }
   claim are_positions_of(@series, @positions)
 
@@ -167,6 +167,10 @@ fn positions_of(series: [Series]) -> Map<Text, Size> {
 
 // A box with two spellings would be fetched twice, and one of them could hide a closed file.
 fn labels_of(shelves: Map<Label, Label>) -> Map<List<natural.Part>, Label> {
+  claim if succeeds {
+    every key, label in result { natural.key(label) == key }
+  }
+
   var labels = Map<List<natural.Part>, Label>()
   for box, _ in shelves {
     key = natural.key(box)

@@ -4,34 +4,60 @@ import ./arrival { Arrival }
 import ./catalog { Catalog }
 import ./natural
 import ./orders { Slip }
-import ./schedule
+import ./schedule { Booking }
 
 // A slip, with what it issues and where its box is by the catalog as it is now.
-pub data Errand { slip: Slip, current: Arrival, shelf: Text? }
+pub data Errand { slip: Slip, current: Arrival, shelf: Text?, place: Place }
 
 fn Errand.new(archive: Catalog, slip: Slip) -> Errand {
   current = slip.arrival.rechecked(archive, slip.visit.day)
-  Errand { slip, current, shelf: archive.find_shelf(current.booking.box) }
+  shelf = archive.find_shelf(current.booking.box)
+  Errand { slip, current, shelf, place: place_of(slip, current.booking, shelf) }
 }
 
 // With no round, this is for all of them.
 pub fn errands(archive: Catalog, slips: [Slip], round: TimeOfDay?) -> List<Errand> {
   // Every slip that hasn't been returned is listed once.
-  claim is_permutation(result.map(errand => errand.slip), slips.filter(slip => is_due(slip, round)))
+  claim is_permutation(
+    result.map(errand => errand.slip),
+    slips.filter(slip => {
+      not slip.arrival.is_returned
+        and if round is some(wanted) { slip.arrival.booking.arrives == wanted }
+    }),
+  )
 
   // Each is for its own box and round, and is either as it was written or recalled.
   claim every errand in result {
     (written, day) = (errand.slip.arrival, errand.slip.visit.day)
     errand.current == written.rechecked(archive, day)
       and errand.shelf == archive.find_shelf(written.booking_in(archive).box)
+      and errand.place == place_of(errand.slip, errand.current.booking, errand.shelf)
   }
 
   // No porter is told to hand over anything closed or fragile.
   claim every errand in result { errand.current.is_safe(archive, errand.slip.visit.day) }
 
-  claim result.sorted((a, b) => a.place() < b.place())
+  claim result.sorted((a, b) => a.place < b.place)
 
-  in_order(slips.filter(slip => is_due(slip, round)).map(slip => Errand.new(archive, slip)))
+  // A porter never has to turn back.
+  claim result.sorted((a, b) => is_passed_before(a, b))
+
+  due = slips.filter(slip => is_due(slip, round))
+  unsorted = due.map(slip => Errand.new(archive, slip))
+  prove unsorted.map(errand => errand.slip) == due
+
+  sorted = in_order(unsorted)
+  proof permutation_map(sorted, unsorted, errand => errand.slip)
+  sorted
+}
+
+spec fn is_passed_before(a: Errand, b: Errand) -> Bool {
+  (round, other_round) = (a.slip.arrival.booking.arrives, b.slip.arrival.booking.arrives)
+  if a.shelf is some(shelf) and b.shelf is some(other_shelf) {
+    schedule.is_fetched_before(round, shelf, other_round, other_shelf)
+  } else {
+    round < other_round or (round == other_round and a.shelf is not none)
+  }
 }
 
 fn is_due(slip: Slip, round: TimeOfDay?) -> Bool {
@@ -39,39 +65,26 @@ fn is_due(slip: Slip, round: TimeOfDay?) -> Bool {
 }
 
 fn in_order(unsorted: [Errand]) -> List<Errand> {
-  claim is_permutation(result, unsorted) and result.sorted((a, b) => a.place() < b.place())
+  claim is_permutation(result, unsorted) and result.sorted((a, b) => a.place < b.place)
 
-  unsorted.sorted_by(errand => errand.place())
+  unsorted.sorted_by(errand => errand.place)
 }
 
 // Where a porter stops: by round, then by shelf, with no shelf last, and then by label.
-data Stop {
-  round: TimeOfDay,
-  has_no_shelf: Bool,
-  shelf: List<natural.Part>,
-  box: List<natural.Part>,
-}
+type Stop = (TimeOfDay, Bool, List<natural.Part>, List<natural.Part>)
 
-Stop is Ordered
+// Its readers go by ticket. R09 and R9 are two, so the ticket's own text keeps them apart.
+type Place = (Stop, List<natural.Part>, Text, Int)
 
-fn Errand.stop(self) -> Stop {
-  Stop {
-    round: @current.booking.arrives,
-    has_no_shelf: @shelf is none,
-    shelf: if @shelf is some(shelf) { natural.key(shelf) } else { [] },
-    box: natural.key(@current.booking.box),
-  }
-}
-
-// R09 and R9 are two readers, so the ticket's own text keeps them apart.
-fn Errand.place(self) -> (Stop, List<natural.Part>, Text, Int) {
-  (@stop(), natural.key(@slip.visit.ticket), @slip.visit.ticket, @slip.order_number)
+fn place_of(slip: Slip, booking: Booking, shelf: Text?) -> Place {
+  stop = (booking.arrives, shelf is none, natural.key(shelf else ""), natural.key(booking.box))
+  (stop, natural.key(slip.visit.ticket), slip.visit.ticket, slip.order_number)
 }
 
 pub fn lines(day: Date, listed: [Errand]) -> List<Text> {
   var printed = List<Text>()
   for round in listed.chunks_by(errand => errand.current.booking.arrives) {
-    stops = round.chunks_by(errand => errand.stop())
+    stops = round.chunks_by(errand => errand.place.0)
     arrives = schedule.clock(round[0].current.booking.arrives)
     if not printed.is_empty() { printed.push("") }
     printed.push("{day}  {arrives}  {stops.size} {if stops.size == 1 { "box" } else { "boxes" }}")

@@ -18,8 +18,12 @@ pub type Holds { boxes: Set<Text>, pieces: Set<Piece> }
 pub fn Holds.empty() -> Holds { Holds { boxes: Set(), pieces: Set() } }
 
 pub fn Holds.new(archive: Catalog, day: Date, slips: [Arrival]) -> Holds {
+  claim result.are_those_of(archive, day, slips)
+
   var holds = Holds.empty()
-  for slip in slips {
+  for at, slip in slips {
+    invariant holds.are_those_of(archive, day, slips[..at])
+
     if not slip.is_returned { holds.add(archive, day, slip) }
   }
 
@@ -30,21 +34,103 @@ pub fn Holds.cover(self, document: Document, source: Source) -> Bool {
   @boxes.has(source.box) or @pieces.has(Piece.new(document, source.is_copy))
 }
 
+// What a reader needs of a promise: no slip that's still out lists the item, and any that's for its
+// box is an extract that stands, of a box that won't go whole.
+pub spec fn is_free(
+  archive: Catalog,
+  day: Date,
+  slips: [Arrival],
+  document: Document,
+  source: Source,
+) -> Bool {
+  every slip in slips {
+    if not slip.is_returned {
+      not slip.lists(document.series, document.file, document.item.number, source.is_copy)
+        and if slip.booking_in(archive).box == source.box {
+          not slip.is_whole
+            and not slip.rechecked(archive, day).is_in_doubt()
+            and not access.holds_nothing_restricted(archive, source.box, day)
+        }
+    }
+  }
+}
+
+pub proof fn Holds.leave_free(self, archive: Catalog, day: Date, slips: [Arrival]) {
+  require @are_those_of(archive, day, slips)
+
+  claim every document: Document {
+    every source: Source {
+      if expand.is_in_catalog(archive, document) and not @cover(document, source) {
+        is_free(archive, day, slips, document, source)
+      }
+    }
+  }
+}
+
+pub spec fn Holds.are_those_of(self, archive: Catalog, day: Date, slips: [Arrival]) -> Bool {
+  (every box: Text {
+    @boxes.has(box)
+      == any slip in slips { not slip.is_returned and keeps_box(slip, archive, day, box) }
+  })
+    and every piece: Piece {
+      @pieces.has(piece)
+        == any slip in slips { not slip.is_returned and keeps_piece(slip, archive, piece) }
+    }
+}
+
+// The slip holds all of the box, or holds part of it when it would go whole.
+spec fn keeps_box(slip: Arrival, archive: Catalog, day: Date, box: Text) -> Bool {
+  goes_whole = access.holds_nothing_restricted(archive, box, day)
+  (slip.booking_in(archive).box == box
+      and (slip.is_whole or slip.rechecked(archive, day).is_in_doubt() or goes_whole))
+    or (goes_whole and lists_part_of(slip, archive, box))
+}
+
+spec fn lists_part_of(slip: Arrival, archive: Catalog, box: Text) -> Bool {
+  any series in archive.series {
+    any file in series.files {
+      any item in file.items {
+        (item.box == box and slip.lists(series.code, file.number, item.number, is_copy: false))
+          or (item.copy_box is some(other)
+            and other == box
+            and slip.lists(series.code, file.number, item.number, is_copy: true))
+      }
+    }
+  }
+}
+
+spec fn keeps_piece(slip: Arrival, archive: Catalog, piece: Piece) -> Bool {
+  slip.lists(piece.series, piece.file, piece.item, piece.is_copy) and any series in archive.series {
+    series.code == piece.series and any file in series.files {
+      file.number == piece.file and any item in file.items { item.number == piece.item }
+    }
+  }
+}
+
 fn Holds.add(edit self, archive: Catalog, day: Date, slip: Arrival) {
+  claim every box: Text {
+    @boxes.has(box) == ((old @boxes).has(box) or keeps_box(slip, archive, day, box))
+  }
+
+  claim every piece: Piece {
+    @pieces.has(piece) == ((old @pieces).has(piece) or keeps_piece(slip, archive, piece))
+  }
+
   current = slip.rechecked(archive, day)
-  box = current.booking.box
-  if slip.is_whole or current.is_in_doubt() or access.can_issue_whole(archive, box, day) {
-    _ = @boxes.add(box)
+  named_box = current.booking.box
+  if slip.is_whole or current.is_in_doubt() or access.can_issue_whole(archive, named_box, day) {
+    _ = @boxes.add(named_box)
   }
 
   // An item is held wherever it is now, since its box may only have been renamed.
-  for pull in slip.named(archive) {
-    _ = @pieces.add(Piece.new(pull.document, pull.is_copy))
-    if box_of(pull.document.item, pull.is_copy) is some(home)
-        and access.can_issue_whole(archive, home, day) {
-      _ = @boxes.add(home)
-    }
-  }
+  pulls = slip.named(archive)
+  pieces = pulls.map(pull => Piece.new(pull.document, pull.is_copy))
+  prove every piece: Piece { pieces.has(piece) == keeps_piece(slip, archive, piece) }
+  @pieces.extend(pieces)
+
+  homes = pulls.filter_map(pull => box_of(pull.document.item, pull.is_copy))
+  prove every box: Text { homes.has(box) == lists_part_of(slip, archive, box) }
+  @boxes.extend(homes.filter(box => access.can_issue_whole(archive, box, day)))
 }
 
 fn box_of(item: Item, is_copy: Bool) -> Text? {

@@ -46,7 +46,15 @@ pub data Order {
 pub fn Order.number(self) -> Int { @follows.last_number + 1 }
 
 fn Order.stands_with(self, others: Others) -> Bool {
-  @plan.stands_with(@visit.day, Holds.new(@catalog, @visit.day, others.arrivals))
+  claim if result {
+    @plan.takes_nothing_from(@catalog, @visit.day, others.arrivals)
+  }
+
+  held = Holds.new(@catalog, @visit.day, others.arrivals)
+  if not @plan.stands_with(@visit.day, held) { return false }
+
+  proof plan.respects_slips(@plan, @catalog, @visit.day, held, others.arrivals)
+  true
 }
 
 // One slip of a saved order.

@@ -142,7 +142,7 @@ pub fn Plan.stands_with(self, day: Date, holds: Holds) -> Bool {
 
   @lines.all(line => {
     :listed(document) = line.entry else return true
-    :allowed(source) = access.decide(document, day) else return true
+    :allowed(source) = access.decide(document, day) else return line.outcome is :refused(_)
     is_held = holds.cover(document, source)
     match line.outcome {
       :assigned(issued, _) => issued == source and not is_held
@@ -151,6 +151,32 @@ pub fn Plan.stands_with(self, day: Date, holds: Holds) -> Bool {
       else => true
     }
   })
+}
+
+// Nothing in the catalog that it newly promises is held by one of these slips.
+pub spec fn Plan.takes_nothing_from(self, archive: Catalog, day: Date, slips: [Arrival]) -> Bool {
+  every line in @lines {
+    if line.outcome is :assigned(source, _)
+        and line.entry is :listed(document)
+        and expand.is_in_catalog(archive, document) {
+      holds.is_free(archive, day, slips, document, source)
+    }
+  }
+}
+
+pub proof fn respects_slips(
+  planned: Plan,
+  archive: Catalog,
+  day: Date,
+  held: Holds,
+  slips: [Arrival],
+) {
+  require held.are_those_of(archive, day, slips)
+  require every line in planned.lines { agrees_with(line, day, held) }
+
+  claim planned.takes_nothing_from(archive, day, slips)
+
+  held.leave_free(archive, day, slips)
 }
 
 fn book(entries: [Entry], day: Date, holds: Holds, room: Capacity) -> List<Booking> {
@@ -350,7 +376,7 @@ spec fn has_true_reason(
 // Holds are judged after closure, fragility and the visit's own orders, and before all else.
 spec fn agrees_with(line: Line, day: Date, holds: Holds) -> Bool {
   :listed(document) = line.entry else return true
-  :allowed(source) = access.decide(document, day) else return true
+  :allowed(source) = access.decide(document, day) else return line.outcome is :refused(_)
   match line.outcome {
     :assigned(issued, _) => issued == source and not holds.cover(document, source)
     :refused(:too_late | :rounds_full) => not holds.cover(document, source)

@@ -7,41 +7,89 @@ import ./catalog { File, Item, Series }
 pub type Restrictions { fragile: Set<Text>, closed_until: Map<Text, Date> }
 
 pub fn Restrictions.new(all_series: [Series]) -> Restrictions {
-  claim every box: Text {
-    every day: Date {
-      result.apply_to(box, day) == any series in all_series {
-        any file in series.files { restricts(file, file.items, box, day) }
-      }
-    }
-  }
+  claim result.are_those_of(all_series)
 
   var found = Restrictions { fragile: Set(), closed_until: Map() }
-  for series in all_series {
-    for file in series.files { found.add_file(file) }
+  for at, series in all_series {
+    invariant found.are_those_of(all_series[..at])
+
+    found.add_series(series)
   }
 
   found
+}
+
+pub spec fn Restrictions.are_those_of(self, all_series: [Series]) -> Bool {
+  every box: Text {
+    every day: Date {
+      @apply_to(box, day) == any series in all_series { files_restrict(series.files, box, day) }
+    }
+  }
 }
 
 pub fn Restrictions.apply_to(self, box: Str, day: Date) -> Bool {
   @fragile.has(box) or (@closed_until.get(box) is some(until) and day < until)
 }
 
+fn Restrictions.add_series(edit self, series: Series) {
+  claim every box: Text {
+    every day: Date {
+      @apply_to(box, day)
+        == ((old self).apply_to(box, day) or files_restrict(series.files, box, day))
+    }
+  }
+
+  for at, file in series.files {
+    invariant every box: Text {
+      every day: Date {
+        @apply_to(box, day)
+          == ((old self).apply_to(box, day) or files_restrict(series.files[..at], box, day))
+      }
+    }
+
+    @add_file(file)
+  }
+}
+
 fn Restrictions.add_file(edit self, file: File) {
-  for item in file.items {
+  claim every box: Text {
+    every day: Date {
+      @apply_to(box, day)
+        == ((old self).apply_to(box, day) or items_restrict(file, file.items, box, day))
+    }
+  }
+
+  for at, item in file.items {
+    invariant every box: Text {
+      every day: Date {
+        @apply_to(box, day)
+          == ((old self).apply_to(box, day) or items_restrict(file, file.items[..at], box, day))
+      }
+    }
+
     if item.fragile { _ = @fragile.add(item.box) }
     until = file.closed_until else continue
     @close(item.box, until)
-    if item.copy_box is some(box) { @close(box, until) }
+    if item.copy_box is some(other) { @close(other, until) }
   }
 }
 
 fn Restrictions.close(edit self, box: Text, until: Date) {
+  claim every other: Text {
+    every day: Date {
+      @apply_to(other, day) == ((old self).apply_to(other, day) or (other == box and day < until))
+    }
+  }
+
   edit latest = @closed_until.get_or_insert(box, until)
   if latest < until { latest = until }
 }
 
-spec fn restricts(file: File, items: [Item], box: Text, day: Date) -> Bool {
+spec fn files_restrict(files: [File], box: Text, day: Date) -> Bool {
+  any file in files { items_restrict(file, file.items, box, day) }
+}
+
+spec fn items_restrict(file: File, items: [Item], box: Text, day: Date) -> Bool {
   any item in items {
     is_inside = item.box == box or (item.copy_box is some(other) and other == box)
     (item.fragile and item.box == box)
