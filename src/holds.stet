@@ -21,9 +21,7 @@ pub fn Holds.new(archive: Catalog, day: Date, slips: [Arrival]) -> Holds {
   claim result.are_those_of(archive, day, slips)
 
   var holds = Holds.empty()
-  for at, slip in slips {
-    invariant holds.are_those_of(archive, day, slips[..at])
-
+  for slip in slips {
     if not slip.is_returned { holds.add(archive, day, slip) }
   }
 

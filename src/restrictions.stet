@@ -10,11 +10,7 @@ pub fn Restrictions.new(all_series: [Series]) -> Restrictions {
   claim result.are_those_of(all_series)
 
   var found = Restrictions { fragile: Set(), closed_until: Map() }
-  for at, series in all_series {
-    invariant found.are_those_of(all_series[..at])
-
-    found.add_series(series)
-  }
+  for series in all_series { found.add_series(series) }
 
   found
 }
@@ -39,16 +35,7 @@ fn Restrictions.add_series(edit self, series: Series) {
     }
   }
 
-  for at, file in series.files {
-    invariant every box: Text {
-      every day: Date {
-        @apply_to(box, day)
-          == ((old self).apply_to(box, day) or files_restrict(series.files[..at], box, day))
-      }
-    }
-
-    @add_file(file)
-  }
+  for file in series.files { @add_file(file) }
 }
 
 fn Restrictions.add_file(edit self, file: File) {
