@@ -39,14 +39,53 @@ requests stay, so that a mistyped ticket can be corrected. Changing only the dat
 Placing an order writes `slips.txt`, `timetable.txt` and `order.json` in `orders/DATE/TICKET/1`, and
 the visit's next order goes in `2`. Leave those folders in place until the visit is over, and have
 all terminals share them, since they're how the form knows what has been ordered. To recall an
-order, take back all of its slips and then remove its folder. The reader can then order again.
+order, take back all of its slips and then remove its folder. That undoes its holds and returns too,
+and the reader can then order again.
+
+## Holds and returns
+A saved slip holds what it issues for all of its day: the box if it's whole, and else its listed items.
+A slip on the recall list holds all of the box that it names, as well as its items. Another reader's
+item is refused as `in use by another reader` if it or its box is held, or if its box would go whole
+and part is held. So readers can share an extract's box, but never an item.
+
+The form reads holds on entering a visit, on `p` and just before saving. If that last reading changes
+the plan, the reader confirms again. While any order for a day can't be read, nothing is placed for
+that day, and `--fetch` tells staff which order it is.
+
+    tmp/main sample/catalog.json --orders orders --return "Box 8" --reader R1
+
+This ends that slip's hold, even before its round, and prints `Box 8 returned by R1.` Any spelling of
+the box will do, and repeating it changes nothing. If there's no such slip, it says so and exits 1. A
+returned slip leaves the recall list and the fetch list, but still counts towards its round's limit,
+and its reader can't order that box again that day. The mark is kept in `order.json`. A build from
+before there were holds takes no notice of holds or returns, so replace it on all terminals together.
+
+## The fetch list
+    tmp/main sample/catalog.json --orders orders --fetch
+
+This changes nothing, and prints all readers' unreturned slips, round by round and in shelf order:
+
+    2030-03-04  09:45  3 boxes
+    A-9-2  Box 8
+      R10  whole box
+    A-10-1  Box 11
+      R9  only HO 45/10/1-2
+      R10  only HO 45/10/4
+    ?  Box 10
+      R9  DO NOT ISSUE, recalled
+
+Shelves are the catalog's as it is now, and a box that has none comes last. `--round 09:45` keeps one
+round, and a time that no round or slip has exits 1. Each order that can't be read is named on standard
+error, and makes it exit 1. If all were read and there's no slip, it prints `Nothing to fetch.`
+
+`--fetch` and `--return` open no screen, and are for today unless they're given `--date 2030-03-04`.
 
 ## Recalling slips
 A slip that's been written doesn't change with the catalog, so run this after each change:
 
     tmp/main sample/catalog.json --orders orders --recalls
 
-It opens no screen and changes nothing. It prints a line for each saved slip, for today or later,
+It opens no screen and changes nothing. It prints a line for each unreturned slip, for today or later,
 that's wrong by the catalog as it is now. These are the slips for which a timetable says to ask staff.
 
     2030-03-04  09:45  Box 8  reader R9  order 1  closed
@@ -73,17 +112,19 @@ placed and the requests stay. Mending the file is enough, without a restart.
 **A renamed box and a moved round count as new ones.** So a reader who ordered Box 12 can order it again
 once it's Box 12A, though the old slip is then on the recall list. A round whose `arrives` time has
 changed has a limit of its own, and slips for the old time aren't recalled for that. Another spelling,
-such as `BOX 012`, isn't a new name.
+such as `BOX 012`, isn't a new name. Other readers can't have what the old slip lists until it's
+returned, under its old name.
 
 A catalog of a million items opens in half a second and takes 260 MB. Asking for all of them at once
-takes two seconds and over 1 GB, if a dozen boxes are coming. Each box adds 10 to 30 ms to every
-change of the form, so with a catalog that large, a limit of thousands of boxes takes minutes.
-Reading it again adds about a third of a second to entering a visit and to saving an order, and takes
-the memory to 400 MB. `--recalls` takes 10 to 30 ms for each slip there. With the sample catalog, it
-lists 30,000 orders in a second.
+takes a second or two and over 1 GB, if a dozen boxes are coming. Each box adds to every change of
+such a form, so a limit of thousands of boxes can take minutes. Reading the catalog again takes the
+memory to 400 MB, or to 1 GB if each item has a box of its own. With 3,000 slips in the day, a change
+to a form of a dozen boxes takes about 10 ms, and entering a visit, saving and `--fetch` each take from
+half a second to a second and a half. `--recalls` adds 10 to 30 ms for each whole box that it lists.
+With the sample catalog, it lists 30,000 orders in a second.
 
 ## What's proved
-The proofs start from the catalog, the requests, the time and the earlier orders as they were read.
+The proofs start from the catalog, the requests, the time and the day's orders as they were read.
 They end at the plan, and at the ranges of items that are printed and saved for each box. They cover
 the calls that return, so they don't rule out a crash.
 
@@ -97,13 +138,14 @@ the calls that return, so they don't rule out a crash.
 - A request expands to exactly the items that it names in the catalog, each once and in order. The
   catalog has nothing of what's called missing, and no number in a range is passed over.
 - The form's plan always answers the requests that are on it, for the day of its visit, the time
-  that it was last given and the earlier orders that it last read. Its papers are written from that
-  plan, and so is the order that it offers to place.
+  that it was last given and the orders that it last read. Its papers are written from that plan,
+  and so is the order that it offers to place.
 - Each item is in a new delivery at the time shown, is brought by an earlier order, or is refused.
   Every delivery has an item, and has only items that were asked for.
 - A refusal's reason is true. "Over your limit" means that every open round is full and the item's
   box isn't coming. "Box already ordered" means that it was, and that the earlier order either
-  doesn't bring the item or is in doubt (see below).
+  doesn't bring the item or is in doubt (see below). "Box already returned" means that the visit has
+  a returned slip for it.
 
 **What's issued**
 - A new slip marks its box to be issued whole exactly when it holds no part of a closed file, no
@@ -116,30 +158,54 @@ the calls that return, so they don't rule out a crash.
 - No box is in two deliveries, or in a delivery and one of the visit's earlier orders.
 - A box is only put in a round that still takes orders, and never takes that round over the limit.
 - No box waits for a later round while an earlier open one has room, and no new box is overtaken or
-  crowded out by one that's first wanted after it.
+  crowded out by one that's first wanted after it. An item that's in use doesn't count as wanted.
 - Deliveries are by round, and then by shelf. How two shelves' labels compare is only tested.
 - A delivery lists each item once, by series, file and number. Its ranges, such as `9-12`, have
   exactly those items, with copies apart from originals, and each series' ranges are in order.
 
 **Earlier orders**
 - If reading or decoding one of them fails, none is used, so a damaged order is never left out.
-- If an earlier slip would hand over something that the catalog now has as closed or fragile, it's in
-  doubt: nothing is promised from it, and its box still counts as ordered. The slip itself stands
+- If an unreturned slip would hand over something that the catalog now has as closed or fragile, it's
+  in doubt: nothing is promised from it, and its box still counts as ordered. The slip itself stands
   until staff recall it.
 - An order is saved only after the visit's orders have been read again, and found to be the ones that
   it was planned around.
 
+**Holds and returns**
+- The form newly promises no original or copy that another reader's unreturned slip lists. If such a
+  slip is for the same box, that slip is an extract that isn't recalled, and the box doesn't go whole.
+- An item is "in use" only if such a slip holds it or its box, or holds part of a box that would go
+  whole. It's never said of what's closed, fragile with no copy, or in one of the visit's own boxes,
+  and what's in use is never called too late or over the limit.
+- An order is saved only after the terminal has got its turn and read the other readers' slips again,
+  with none failing to be read or decoded, and only if it promises nothing that they hold.
+- Nothing is promised from a slip that has been returned, and it still counts towards the limit.
+- Marking a return in an order's list of slips loses none, and changes nothing but that box's mark.
+
+**The fetch list**
+- Of the slips that were read, it has each unreturned one for the chosen rounds exactly once.
+- It goes by round and then by the catalog's shelves, with boxes that have no shelf last.
+- Each slip is either as it was written or recalled, and none hands over anything closed or fragile.
+- Finding and printing the list changes no file.
+
 **Recalls**
 - Of the slips that were read, the list has exactly those that a timetable would have in doubt.
-- It has every one that would hand over something closed on the day of the visit, or a fragile original.
-- It has none that's still right. Such a slip hands over nothing closed or fragile, and the catalog has
-  each of its items in its box, as a copy exactly if the item is fragile.
+- It has every unreturned one that would hand over something closed on the day of the visit, or a
+  fragile original.
+- It has none that's returned or still right. A right slip hands over nothing closed or fragile, and
+  the catalog has each of its items in its box, as a copy exactly if the item is fragile.
 - Finding and printing the list changes no file.
 
 ## What's only tested
 - Reading a typed reference, a ticket and the catalog's JSON, and finding a box's shelf.
 - That a good catalog is accepted, and that one with a box under two spellings isn't.
-- That an earlier slip's box is known again if the catalog spells it another way.
+- That a saved slip's box is known again if the catalog spells it another way.
+- Finding all of a day's slips, and that all of its terminals wait for the same turn. So holds between
+  terminals are only tested: in random turns, at the same moment, and with six of the built program.
+- That a reader confirms again exactly when other readers' holds have changed the plan.
+- For `--return`: finding the slip, saving the mark despite crashes and power cuts, and what's printed.
+- For `--fetch`: its text, the order of a shelf's boxes and of a box's readers, `--round`'s errors and
+  the exit code. The text is compared with a plain model's as a random catalog is changed.
 - For `--recalls`: finding every slip from today on, naming what can't be read, each line's text and
   last word, the order of the lines, and the exit code. The lines for one order are compared with a
   plain model's as a random catalog is changed.
@@ -159,6 +225,6 @@ the calls that return, so they don't rule out a crash.
 - That no round has closed since the reader confirmed, and that no other order has taken the same
   number, just before an order is saved.
 
-Nothing checks that all terminals, and `--recalls`, were given the same folder and the same catalog.
+Nothing checks that all terminals, and the staff's commands, were given the same folder and the same catalog.
 The catalog isn't locked, so a change in the instant between its last reading and the save is found
-only by `--recalls`.
+only by `--recalls` and `--fetch`.
