@@ -1,9 +1,9 @@
 # Notes
 
 ## Open questions
-- Does a recalled slip still hold the items that it lists, once the catalog has them in another box?
-  The ticket says only that it holds the box that it names. For now it holds both, since a box that
-  has just been renamed may be on the reader's desk. Returning the slip frees them.
+- Should a return be undone if another reader now holds what the slip issues? The ticket names no
+  exception, but that would break rule 9, so it's refused until the other reader's slip is returned.
+  The same goes for a recalled slip, since it would be good again if the catalog were changed back.
 
 ## Rules that must always hold
 1. A box that contains a closed file, or a copy of part of one, is never issued whole.
@@ -19,6 +19,8 @@
    at once.
 10. The fetch list has every unreturned slip once, in shelf order, and never tells a porter to hand
     over anything closed or fragile.
+11. Undoing a return leaves that slip exactly as it was before the return, and changes no other slip.
+12. A crash while undoing a return never loses or damages an order.
 
 ## Other rules
 - The per-reader limit counts the boxes in each round. There's no separate limit for a day.
@@ -29,8 +31,8 @@
 - A visit is one ticket on one date. A reader can order again for it, and its earlier orders count
   towards the rules above.
 - Until it's returned, a slip holds what it issues for all of its day: the box if it's whole or the
-  slip is recalled, and the items that it lists. Orders from before there were holds do too, even if
-  they clash.
+  slip is recalled, and the items that it lists, wherever they are now. Orders from before there were
+  holds do too, even if they clash.
 - Another reader's item is in use if it or its box is held, or if its box would go whole and part is
   held. That's judged after closure, fragility and the visit's own orders, and before lateness and
   the limit. It takes no place in a round, and names no ticket.
@@ -40,9 +42,15 @@
 - While any order for a day can't be read, nothing is placed for that day. Other readers can still
   enter their visits and see their timetables. They're told to ask staff, but not whose order it is.
 - A returned slip still counts towards its round's limit, and its reader can't have that box again
-  that day. Papers that were saved before the return aren't rewritten.
+  that day, unless the return is undone. Neither a return nor its undoing rewrites saved papers.
 - A return goes by the box that the slip names, even if it has been renamed. If a visit has two slips
   for the box, both are returned. An order that can't be read stops no other's return.
+- Undoing a return finds the slip in the same way, and puts back both of two slips or neither. A slip
+  keeps its order and its round, even if that has passed.
+- Undoing a return is a new promise of what the slip issues: its items, and all of its box if it's
+  whole. An extract stays an extract, so it can share its box even if that would now go whole.
+- No return is undone while another reader's order for that day can't be read, since it may hold the
+  box. One of the reader's own that can't be read doesn't stop it.
 - The fetch list spells a box as the catalog does now, or else as its first slip does. On a past day
   too, a slip that's wrong by the catalog is marked as recalled.
 - `--round` accepts the time of any of the day's slips, even a returned one.
@@ -65,7 +73,7 @@
 - A ticket is letters and digits, in any case. It isn't checked against a list of readers.
 - If a round closes while a reader is confirming, or the visit's saved orders have changed since the
   form read them, nothing is placed until they confirm the new plan. The form reads them whenever it
-  reads holds, and a return of one of the reader's own boxes is such a change.
+  reads holds, and returning one of the reader's own boxes, or undoing that, is such a change.
 - The catalog has changed if anything that it says has, even about other boxes. Its layout doesn't
   count. If the form finds that out on saving, it turns to the new timetable.
 - A visit can't be entered while the catalog is missing or invalid. The form stays as it was.
