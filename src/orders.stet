@@ -259,42 +259,58 @@ pub fn return_box(orders: Folder, chosen: Visit, box: Str) -> Text {
   claim before io.save(_, _, _) { io.lock returned _ }
 
   folder = folder_for(orders, chosen)
-  var spelling: Text? = none, failure = NotReturned.no_such_slip
   {
-    if not io.exists(folder) { fail failure }
+    if not io.exists(folder) { fail NotReturned.no_such_slip }
     _turn = lock_day(orders, chosen.day)
-    for name in io.list_names(folder) {
-      if name.to_int() is none { continue }
-      arrivals = read_order(folder, name) catch e {
-        failure = :failed("can't read order {name}, which may have its slip: {e.reason}")
-        continue
-      }
-
-      slip = arrivals.first_where(each => is_for(each, box)) else continue
-      spelling = spelling else slip.booking.box
-      marked = with_return(arrivals, box)
-      if marked != arrivals {
-        io.save("{folder}/{name}/order.json", json.encode(Record { arrivals: marked }))
-      } else {
-        // The run that marked it may have crashed before the mark was safe from a power cut.
-        io.sync("{folder}/{name}")
-      }
-    }
+    found = find_slips(folder, box)
+    for order in found { save_mark(order, box, is_returned: true) }
+    found[0].slip.booking.box
   } catch io.Error(e) {
     fail NotReturned.failed("{e}")
   }
-
-  spelling else fail failure
 }
 
-fn with_return(arrivals: [Arrival], box: Str) -> List<Arrival> {
+// A saved order that has a slip for some box, and the first such slip.
+data Found { folder: Path, arrivals: List<Arrival>, slip: Arrival }
+
+// Looks through the orders in a visit's folder. One that's damaged hides no other.
+fn find_slips(folder: Path, box: Str) -> List<Found> {
+  claim if succeeds { result.size > 0 }
+
+  var found = List<Found>(), failure = NotReturned.no_such_slip
+  for name in io.list_names(folder) {
+    if name.to_int() is none { continue }
+    arrivals = read_order(folder, name) catch e {
+      failure = :failed("can't read order {name}, which may have its slip: {e.reason}")
+      continue
+    }
+
+    slip = arrivals.first_where(each => is_for(each, box)) else continue
+    found.push(Found { folder: "{folder}/{name}", arrivals, slip })
+  }
+
+  if found.is_empty() { fail failure }
+  found
+}
+
+fn save_mark(order: Found, box: Str, is_returned: Bool) {
+  marked = with_mark(order.arrivals, box, is_returned)
+  if marked != order.arrivals {
+    io.save("{order.folder}/order.json", json.encode(Record { arrivals: marked }))
+  } else {
+    // The run that marked it may have crashed before the mark was safe from a power cut.
+    io.sync(order.folder)
+  }
+}
+
+fn with_mark(arrivals: [Arrival], box: Str, is_returned: Bool) -> List<Arrival> {
   // No slip is lost, and nothing changes but the mark on that box's.
   claim result.size == arrivals.size
   claim every index, each in arrivals {
-    result[index] == if is_for(each, box) { Arrival { ..each, is_returned: true } } else { each }
+    result[index] == if is_for(each, box) { Arrival { ..each, is_returned } } else { each }
   }
 
-  arrivals.map(each => Arrival { ..each, is_returned: each.is_returned or is_for(each, box) })
+  arrivals.map(each => if is_for(each, box) { Arrival { ..each, is_returned } } else { copy each })
 }
 
 fn is_for(slip: Arrival, box: Str) -> Bool { natural.key(slip.booking.box) == natural.key(box) }
