@@ -636,3 +636,49 @@ test "whatever staff change, what's in use and what's to fetch are what the mode
     expect printed.map(line => item_by_item(line)) == model.fetch_list()
   }
 }
+
+// The originals and copies that a slip lists, and all that are in its box if `with_box`.
+fn World.things_in(self, trip: Trip, with_box: Bool) -> List<(Name, Bool)> {
+  @holdings.flat_map(holding => {
+    [false, true]
+      .filter(is_copy => {
+        trip.items.has((holding.name(), is_copy)) or (with_box and holding.is_in(trip.box, is_copy))
+      })
+      .map(is_copy => (holding.name(), is_copy))
+  })
+}
+
+// Whether another reader's trip holds the box of a returned one, or anything that it would issue.
+fn World.stops_undoing(self, other: Trip, returned: Trip) -> Bool {
+  holds_box = other.is_whole or not @is_right(other)
+  held = @things_in(other, holds_box)
+  not other.is_returned
+    and ((other.box == returned.box and (holds_box or returned.is_whole))
+      or @things_in(returned, returned.is_whole).any(thing => held.has(thing)))
+}
+
+test "whatever staff change, a slip's rivals are those that the model says" (
+  drawn: World,
+  more: [Holding; 16],
+  turns: [((SeriesNumber, Small, Small), Change); 5],
+  returned: u8,
+) {
+  world = drawn.filled(more)
+  var app = App.new(world.catalog(), today_at(8, 0)), model = Model { world }
+  var steps = List<Step>()
+  for ((series, file, item), change) in turns {
+    steps.append([:other_orders(series, :items(file, 8, item)), :change(change)])
+  }
+
+  steps.push(:other_gives_back(returned))
+  for step in steps {
+    take_step(edit app, edit model, step)
+    slips = app.others.arrivals
+    for index, trip in model.others {
+      expect holds.find_rival(app.catalog, today, slips[index], slips[index + 1..])
+        == model.others[index + 1..].find_where(other => model.world.stops_undoing(other, trip))
+      expect holds.find_rival(app.catalog, today, slips[index], slips[..index])
+        == model.others[..index].find_where(other => model.world.stops_undoing(other, trip))
+    }
+  }
+}

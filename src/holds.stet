@@ -4,6 +4,7 @@ import ./access { Source }
 import ./arrival { Arrival }
 import ./catalog { Catalog, Item }
 import ./expand { Document }
+import ./natural
 
 // An item's original or its copy. They're on different shelves, so they're held apart.
 data Piece { series: Text, file: Int, item: Int, is_copy: Bool }
@@ -129,6 +130,65 @@ fn Holds.add(edit self, archive: Catalog, day: Date, slip: Arrival) {
   homes = pulls.filter_map(pull => box_of(pull.document.item, pull.is_copy))
   prove every box: Text { homes.has(box) == lists_part_of(slip, archive, box) }
   @boxes.extend(homes.filter(box => access.can_issue_whole(archive, box, day)))
+}
+
+// Returns the position of one of `others` that holds something that `slip` issues. A new order is
+// judged by `Holds.cover`, but this slip is already written, so it's whole only if it says so.
+pub fn find_rival(archive: Catalog, day: Date, slip: Arrival, others: [Arrival]) -> Size? {
+  claim (result is none) == every other in others { not is_rival(other, slip, archive, day) }
+  claim if result is some(at) {
+    at < others.size and is_rival(others[at], slip, archive, day)
+  }
+
+  wanted = Reach.new(archive, slip)
+  others.find_where(other => {
+    held = Reach.new(archive, other)
+    holds_box = other.is_whole or other.rechecked(archive, day).is_in_doubt()
+    not other.is_returned
+      and (held.pieces.has_any(wanted.pieces)
+        or (slip.is_whole and held.extends_to(wanted.box))
+        or (holds_box and wanted.extends_to(held.box)))
+  })
+}
+
+// It's still out, and it lists one of the slip's items, or holds part of a box that the slip issues
+// whole, or holds all of a box that the slip draws on.
+spec fn is_rival(other: Arrival, slip: Arrival, archive: Catalog, day: Date) -> Bool {
+  not other.is_returned
+    and ((any piece: Piece {
+      keeps_piece(other, archive, piece) and keeps_piece(slip, archive, piece)
+    })
+      or (slip.is_whole and draws_on(other, archive, slip.booking_in(archive).box))
+      or ((other.is_whole or other.rechecked(archive, day).is_in_doubt())
+        and draws_on(slip, archive, other.booking_in(archive).box)))
+}
+
+spec fn draws_on(slip: Arrival, archive: Catalog, box: Text) -> Bool {
+  natural.key(slip.booking.box) == natural.key(box) or lists_part_of(slip, archive, box)
+}
+
+// The box that a slip names, the items that it lists, and the boxes that those are in now.
+data Reach { box: Text, pieces: Set<Piece>, homes: Set<Text> }
+
+fn Reach.new(archive: Catalog, slip: Arrival) -> Reach {
+  claim result.box == slip.booking_in(archive).box
+  claim every piece: Piece {
+    result.pieces.has(piece) == keeps_piece(slip, archive, piece)
+  }
+
+  claim every box: Text { result.homes.has(box) == lists_part_of(slip, archive, box) }
+
+  pulls = slip.named(archive)
+  Reach {
+    box: slip.booking_in(archive).box,
+    pieces: Set.of(pulls.map(pull => Piece.new(pull.document, pull.is_copy))),
+    homes: Set.of(pulls.filter_map(pull => box_of(pull.document.item, pull.is_copy))),
+  }
+}
+
+// A box that has left the catalog keeps its slip's spelling, so two slips may spell it differently.
+fn Reach.extends_to(self, box: Text) -> Bool {
+  natural.key(@box) == natural.key(box) or @homes.has(box)
 }
 
 fn box_of(item: Item, is_copy: Bool) -> Text? {
