@@ -173,7 +173,7 @@ fn Screen.save(edit self, order: orders.Order, clock: fn() -> LocalTime) -> Dial
       :catalog_unusable(reason) => :place_again(unusable_catalog(reason))
       :out_of_date => :notice(
         "Not placed",
-        "Another order has been placed or recalled for this visit, or a box returned. Check the form, and press p again.",
+        "Another order has been placed or recalled for this visit, or a box returned, or a return undone. Check the form, and press p again.",
       )
       :holds_unknown => :place_again(holds_unknown)
       :holds_changed => {

@@ -73,7 +73,11 @@ pub type NotPlaced =
   | unavailable(reason: Text)
   | failed(reason: Text)
 
-pub type NotReturned = no_such_slip | failed(reason: Text)
+// Why a return wasn't made, or wasn't undone.
+pub type NotMarked = no_such_slip | failed(reason: Text)
+
+// The box as its slip spells it, and whether there was a return to undo.
+pub data Undone { box: Text, was_returned: Bool }
 
 // Fails unless the folder is there, or is a trial's, which is made for its first order.
 pub fn Folder.check(self) {
@@ -145,11 +149,15 @@ pub fn survey(orders: Folder, first_day: Date) -> Survey {
   found
 }
 
-pub fn survey_day(orders: Folder, day: Date) -> Survey {
+pub fn survey_day(orders: Folder, day: Date, except: Ticket? = none) -> Survey {
   var found = Survey {}
   {
     // The day has no orders if it has no folder, unless it's the whole orders folder that has gone.
-    if io.exists(folder_for_day(orders, day)) { found.add_day(orders, day) } else { orders.check() }
+    if io.exists(folder_for_day(orders, day)) {
+      found.add_day(orders, day, except)
+    } else {
+      orders.check()
+    }
   } catch e {
     found.problems.push(match e {
       io.Error(cause) => "can't read the orders in {cause}"
@@ -160,10 +168,10 @@ pub fn survey_day(orders: Folder, day: Date) -> Survey {
   found
 }
 
-fn Survey.add_day(edit self, orders: Folder, day: Date) {
+fn Survey.add_day(edit self, orders: Folder, day: Date, except: Ticket? = none) {
   for name in @names_in(folder_for_day(orders, day)) {
     ticket = Ticket.of(name) else continue
-    @add_visit(orders, Visit { ticket, day })
+    if some(ticket) != except { @add_visit(orders, Visit { ticket, day }) }
   }
 }
 
@@ -260,13 +268,71 @@ pub fn return_box(orders: Folder, chosen: Visit, box: Str) -> Text {
 
   folder = folder_for(orders, chosen)
   {
-    if not io.exists(folder) { fail NotReturned.no_such_slip }
+    if not io.exists(folder) { fail NotMarked.no_such_slip }
     _turn = lock_day(orders, chosen.day)
     found = find_slips(folder, box)
     for order in found { save_mark(order, box, is_returned: true) }
     found[0].slip.booking.box
   } catch io.Error(e) {
-    fail NotReturned.failed("{e}")
+    fail NotMarked.failed("{e}")
+  }
+}
+
+// Takes the mark off the visit's slip for this box. That promises its reader what it issues all
+// over again, so it's refused if another reader has come to hold any of that.
+pub fn undo_return(orders: Folder, catalog_file: Path?, chosen: Visit, box: Str) -> Undone {
+  folder = folder_for(orders, chosen)
+  {
+    if not io.exists(folder) { fail NotMarked.no_such_slip }
+    _turn = lock_day(orders, chosen.day)
+    found = find_slips(folder, box)
+    returned = found
+      .flat_map(order => copy order.arrivals)
+      .filter(each => is_for(each, box) and each.is_returned)
+    if not returned.is_empty() { check_free(orders, catalog_file, chosen, returned) }
+
+    for order in found {
+      save_mark(order, box, is_returned: false) catch e {
+        restore(found) catch _ {
+          fail NotMarked.failed("{e}, and it may be undone all the same")
+        }
+
+        fail e
+      }
+    }
+
+    Undone { box: found[0].slip.booking.box, was_returned: not returned.is_empty() }
+  } catch io.Error(e) {
+    fail NotMarked.failed("{e}")
+  }
+}
+
+// Fails unless it's known that no other reader holds anything that these slips issue.
+fn check_free(orders: Folder, catalog_file: Path?, chosen: Visit, slips: [Arrival]) {
+  // The catalog may have changed while this run waited for its turn.
+  archive = Catalog.load(catalog_file) catch e {
+    fail NotMarked.failed("can't use the catalog: {e.reason}")
+  }
+
+  others = survey_day(orders, chosen.day, except: chosen.ticket)
+  if others.problems.first() is some(problem) {
+    fail NotMarked.failed("another reader may have it, but {problem}")
+  }
+
+  arrivals = others.slips.map(each => copy each.arrival)
+  for slip in slips {
+    at = holds.find_rival(archive, chosen.day, slip, arrivals) else continue
+    (ticket, box) = (others.slips[at].visit.ticket, arrivals[at].booking.box)
+    fail NotMarked.failed("it's in use by another reader, until {ticket} returns {box}")
+  }
+}
+
+// Puts these orders back as they were found. Even a save that failed may have gone through.
+fn restore(found: [Found]) {
+  for order in found {
+    path: Path = "{order.folder}/order.json"
+    record = Record { arrivals: order.arrivals }
+    if json.decode<Record>(io.read(path)) != record { io.save(path, json.encode(record)) }
   }
 }
 
@@ -277,7 +343,7 @@ data Found { folder: Path, arrivals: List<Arrival>, slip: Arrival }
 fn find_slips(folder: Path, box: Str) -> List<Found> {
   claim if succeeds { result.size > 0 }
 
-  var found = List<Found>(), failure = NotReturned.no_such_slip
+  var found = List<Found>(), failure = NotMarked.no_such_slip
   for name in io.list_names(folder) {
     if name.to_int() is none { continue }
     arrivals = read_order(folder, name) catch e {

@@ -158,3 +158,76 @@ test "a box that a visit has on two slips is returned on both" {
   expect return_box(office, reader, "box1") == "Box 1"
   expect load(office, reader).arrivals.map(each => each.is_returned) == [true, true]
 }
+
+fn undo(box: Str) -> Undone { undo_return(office, none, reader, box) }
+
+test "undoing a return restores that slip, and changes no other" (slips: List<(u8, Bool, Bool)>) {
+  var arrivals = order_for("Box 1").arrivals
+  for (number, is_whole, is_returned) in slips {
+    box = "Box {number % 4 + 2}"
+    arrivals.push(Arrival { ..order_for(box).arrivals[0], is_whole, is_returned })
+  }
+
+  _ = place_in_time(Order { ..order_for("Box 1"), arrivals: arrivals.reversed() })
+  before = load(office, reader)
+  _ = return_box(office, reader, "Box 1")
+  expect undo("box01") == Undone { box: "Box 1", was_returned: true }
+  expect load(office, reader) == before
+}
+
+// Gives the visit two orders with a slip for one box, and returns that box.
+fn return_on_two_slips() {
+  for box in ["Box 1", "BOX 01"] { _ = place_in_time(order_for(box, load(office, reader))) }
+  _ = return_box(office, reader, "Box 1")
+}
+
+fn marks() -> List<Bool> { load(office, reader).arrivals.map(each => each.is_returned) }
+
+test "a return of two slips is undone on both" {
+  return_on_two_slips()
+  expect undo("box1") == Undone { box: "Box 1", was_returned: true }
+  expect marks() == [false, false]
+}
+
+test "an undoing that meets a disk's error changes nothing" {
+  return_on_two_slips()
+  Fs.failing_changes = [each(0..20)]
+  is_undone = undo("Box 1").was_returned catch _ { false }
+  expect marks() == [not is_undone, not is_undone]
+}
+
+test "whatever fails, an undoing loses no order, and one that's reported survives a power cut" {
+  out = order_for("Box 1").arrivals + order_for("Box 2").arrivals
+  _ = place_in_time(Order { ..order_for("Box 1"), arrivals: out })
+  _ = return_box(office, reader, "Box 1")
+  before = load(office, reader).arrivals
+  var is_reported = false
+  simulate(() => {
+    is_reported = sim.with_crashes(() => {
+      _ = undo("Box 1") catch _ { return false }
+      true
+    })
+  })
+
+  Disk.restart(Sim.below(9))
+  found = load(office, reader).arrivals
+  expect found == out or (found == before and not is_reported)
+  expect io.read_text("orders/2027-01-06/R1/1/slips.txt") == "Fetch Box 1\n"
+}
+
+test "returns and undoings in one order at the same moment are all kept" {
+  boxes: List<Text> = ["Box 1", "Box 2", "Box 3"]
+  _ = place_in_time(Order {
+    ..order_for("Box 1"),
+    arrivals: boxes.flat_map(box => order_for(box).arrivals),
+  })
+
+  for box in ["Box 1", "Box 3"] { _ = return_box(office, reader, box) }
+  _ = tasks.map(boxes, box => if box == "Box 2" {
+    return_box(office, reader, box)
+  } else {
+    undo(box).box
+  })
+
+  expect marks() == [false, true, false]
+}
