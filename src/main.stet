@@ -26,25 +26,30 @@ data Options {
   fetch: Bool,         // list what the porters have to fetch, and change nothing
   round: Text?,        // keep just the round that arrives at this time, such as 09:45
   returned: Text?,     // end a reader's hold on this box
+  undone: Text?,       // undo the return of this box, if no other reader has it now
   reader: Text?,       // the reader who has returned it
-  date: Date?,         // the day for --fetch or --return. The default is today
+  date: Date?,         // the day for --fetch, --return or --undo-return. The default is today
 }
-  where [recalls, fetch, returned is not none].count(is_given => is_given) <= 1,
-    "give only one of --recalls, --fetch and --return",
-    (returned is none) == (reader is none), "--return and --reader go together",
+  where [recalls, fetch, returned is not none, undone is not none].count(is_given => is_given) <= 1,
+    "give only one of --recalls, --fetch, --return and --undo-return",
+    (returned is none and undone is none) == (reader is none),
+    "--reader goes together with --return or --undo-return",
     round is none or fetch, "--round needs --fetch",
-    date is none or fetch or returned is not none, "--date needs --fetch or --return"
+    date is none or fetch or reader is not none, "--date needs --fetch, --return or --undo-return"
 
 Options is cli.Cli {
   catalog as "CATALOG",
   orders as "--orders FOLDER",
   round as "--round TIME",
   returned as "--return BOX",
+  undone as "--undo-return BOX",
   reader as "--reader TICKET",
   date as "--date DATE"
 }
 
-fn Options.opens_form(self) -> Bool { not @recalls and not @fetch and @returned is none }
+fn Options.opens_form(self) -> Bool {
+  not @recalls and not @fetch and @returned is none and @undone is none
+}
 
 // How long the program has to finish after a signal such as SIGTERM.
 const time_to_stop = 5s
@@ -109,20 +114,36 @@ fn print_fetch_list(
   0
 }
 
-fn return_box(orders_folder: orders.Folder, box: Str, reader: Str, day: Date) -> u8 {
-  ticket = visit.parse_ticket(reader)
-    else return io.report(1, "slips: there's no slip for {reader}, which isn't a ticket")
-  spelling = orders.return_box(orders_folder, Visit { ticket, day }, box) catch e {
-    message = match e {
-      :no_such_slip => "{ticket} has no slip for {box} on {day}"
-      :failed(reason) => "can't return {box} for {ticket}: {reason}"
-    }
-
-    return io.report(1, "slips: {system.unquoted_line(message)}")
+fn return_box(orders_folder: orders.Folder, box: Str, chosen: Visit) -> u8 {
+  spelling = orders.return_box(orders_folder, chosen, box) catch e {
+    return report_unmarked(e, "return", box, chosen)
   }
 
-  Console.print("{spelling} returned by {ticket}.")
+  Console.print("{spelling} returned by {chosen.ticket}.")
   0
+}
+
+fn undo_return(orders_folder: orders.Folder, catalog_file: Path?, box: Str, chosen: Visit) -> u8 {
+  undone = orders.undo_return(orders_folder, catalog_file, chosen, box) catch e {
+    return report_unmarked(e, "undo the return of", box, chosen)
+  }
+
+  if undone.was_returned {
+    Console.print("Return of {undone.box} by {chosen.ticket} undone.")
+  } else {
+    Console.print("{undone.box} wasn't returned by {chosen.ticket}.")
+  }
+
+  0
+}
+
+fn report_unmarked(failure: orders.NotMarked, action: Str, box: Str, chosen: Visit) -> u8 {
+  message = match failure {
+    :no_such_slip => "{chosen.ticket} has no slip for {box} on {chosen.day}"
+    :failed(reason) => "can't {action} {box} for {chosen.ticket}: {reason}"
+  }
+
+  io.report(1, "slips: {system.unquoted_line(message)}")
 }
 
 fn main() -> u8 {
@@ -150,8 +171,12 @@ fn main() -> u8 {
     return print_fetch_list(archive, orders_folder, day, options.round)
   }
 
-  if options.returned is some(box) and options.reader is some(reader) {
-    return return_box(orders_folder, box, reader, day)
+  if options.reader is some(reader) {
+    ticket = visit.parse_ticket(reader)
+      else return io.report(1, "slips: there's no slip for {reader}, which isn't a ticket")
+    chosen = Visit { ticket, day }
+    if options.returned is some(box) { return return_box(orders_folder, box, chosen) }
+    if options.undone is some(box) { return undo_return(orders_folder, catalog_file, box, chosen) }
   }
 
   var form = Screen.new(App.new(archive, now), catalog_file, orders_folder)

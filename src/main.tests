@@ -521,6 +521,9 @@ test "options that don't go together are refused" {
     ["--date", "2030-03-04"],
     ["--recalls", "--date", "2030-03-04"],
     ["--recalls", "--return", "Box 8", "--reader", "R1"],
+    ["--recalls", "--undo-return", "Box 8", "--reader", "R1"],
+    ["--return", "Box 8", "--undo-return", "Box 8", "--reader", "R1"],
+    ["--undo-return", "Box 8", "--reader", "R1", "--round", "09:45"],
   )
 
   printed = run_with(words)
@@ -686,10 +689,148 @@ test "the fetch list is for today unless it's given a date, and knows a round th
   expect list_fetches() == nothing_to_fetch and list_fetches(["--round", "09:45"]).exit_code == 1
 }
 
-test "neither command is a trial, so each needs the orders folder" {
+test "no staff command is a trial, so each needs the orders folder" {
   run_as_written()
-  words: List<Text> = each(["--fetch"], ["--return", "Box 8", "--reader", "R1"])
+  words: List<Text> = each(
+    ["--fetch"],
+    ["--return", "Box 8", "--reader", "R1"],
+    ["--undo-return", "Box 8", "--reader", "R1"],
+  )
   printed = run_with(words)
   expect printed.exit_code == 1 and printed.out == "" and not io.exists("orders")
   expect printed.errors is [line] and line.contains("can't use the orders folder")
+}
+
+fn run_undo(box: Str, ticket: Str) -> Printed {
+  run_with(["catalog.json", "--undo-return", box, "--reader", ticket, "--date", "2030-03-04"])
+}
+
+fn return_all(boxes: [Str], ticket: Str) {
+  for box in boxes { expect run_return(box, ticket).exit_code == 0 }
+}
+
+// R1 has three boxes, of which Box 31 is returned, and Box 32 was by mistake.
+fn undo_mistaken_return() {
+  set_up()
+  place_order("R1", ["RAIL 2/1/1-3"])
+  return_all(["Box 31"], "R1")
+  saved = all_saved()
+  return_all(["Box 32"], "R1")
+  expect run_undo("box 032", "r1")
+    == Printed { exit_code: 0, out: "Return of Box 32 by R1 undone.\n" }
+  expect all_saved() == saved
+}
+
+test "a slip whose return is undone is back on the fetch list" {
+  undo_mistaken_return()
+  expect list_fetches().out == """
+    2030-03-04  09:45  2 boxes
+    C-4-2  Box 32
+      R1  whole box
+    C-4-3  Box 33
+      R1  whole box
+
+    """
+}
+
+test "once a return is undone, its reader can count on the box, and no other can have it" {
+  undo_mistaken_return()
+  place_order("R1", ["RAIL 2/1/1-2", "RAIL 2/1/4"])
+  expect io.read_text("orders/2030-03-04/R1/2/timetable.txt") == """
+    Timetable for reader R1 on 2030-03-04
+
+    09:45  3 boxes
+      Box 31, returned
+      Box 32, whole box
+        RAIL 2/1/2
+      Box 33, whole box
+        RAIL 2/1/3
+
+    11:15  1 box
+      Box 34, whole box
+        RAIL 2/1/4
+
+    Refused
+      RAIL 2/1/1  box already returned
+
+    """
+
+  expect words_in("orders/2030-03-04/R1/2/slips.txt")
+    .starts_with("11:15 round Shelf C-4-4 Box 34 Slip 1 of 1 ")
+  at_terminal(() => {
+    expect press("{visit_keys("R2")}aRAIL 2/1/2\r").contains("in use by another reader")
+  })
+}
+
+test "undoing a return twice changes nothing, and the box can be returned again" {
+  undo_mistaken_return()
+  saved = all_saved()
+  expect run_undo("box 032", "r1")
+    == Printed { exit_code: 0, out: "Box 32 wasn't returned by R1.\n" }
+  expect all_saved() == saved
+  expect run_return("Box 32", "R1").out == "Box 32 returned by R1.\n"
+  expect list_fetches().out == "2030-03-04  09:45  1 box\nC-4-3  Box 33\n  R1  whole box\n"
+}
+
+fn expect_undoing_refused(box: Str, ticket: Str, reason: Str) {
+  saved = all_saved()
+  printed = run_undo(box, ticket)
+  expect printed.exit_code == 1 and printed.out == "" and all_saved() == saved
+  expect printed.errors is [line] and line.contains(reason)
+}
+
+test "an undoing with no slip, or with the wrong options, changes nothing" {
+  set_up()
+  place_order("R1", ["HO 45/8"])
+  saved = all_saved()
+  for (box, ticket) in [("Box 12", "R1"), ("Box 8", "R7"), ("", "R1"), ("Box 8", "../R1")] {
+    expect_undoing_refused(box, ticket, "no slip")
+  }
+
+  words: List<Text> = ["catalog.json", "--undo-return", "Box 8", "--date", "2030-03-04"]
+  expect run_with(words).exit_code == 2
+  expect run_with(words + ["--reader", "R1", "--fetch"]).exit_code == 2
+  expect all_saved() == saved
+}
+
+test "an extract and a copy are as they were once their returns are undone" {
+  set_up()
+  place_order("R1", ["HO 45/10/1-2", "ADM 9/1/2"])
+  return_all(["Box 11", "Film 2"], "R1")
+  expect list_fetches() == nothing_to_fetch
+  for box in ["Box 11", "Film 2"] { expect run_undo(box, "R1").exit_code == 0 }
+  expect list_fetches().out == """
+    2030-03-04  09:45  2 boxes
+    A-10-1  Box 11
+      R1  only HO 45/10/1-2
+    F-1-2  Film 2
+      R1  only ADM 9/1/2 (copy)
+
+    """
+}
+
+test "a return is undone under the box's old name, and the slip is then recalled" {
+  set_up()
+  place_order("R1", ["HO 45/12"])
+  return_all(["Box 12"], "R1")
+  edit_catalog("Box 12", "Box 12A")
+  expect run_undo("Box 12", "R1")
+    == Printed { exit_code: 0, out: "Return of Box 12 by R1 undone.\n" }
+  expect list_recalls()
+    == Printed { exit_code: 1, out: "2030-03-04  09:45  Box 12  reader R1  order 1  changed\n" }
+}
+
+test "an undoing is for today unless it's given a date, and keeps a round that has passed" {
+  set_up()
+  now = time.time_of_day(Clock.now())
+  _ = tasks.sleep(24h - Duration.from_ms(now.ms_since_midnight()))
+  today = "{time.date(Clock.now())}"
+  place_order("R1", ["HO 45/8"], today)
+  expect run_with(["catalog.json", "--return", "Box 8", "--reader", "R1"]).exit_code == 0
+
+  _ = tasks.sleep(20h)
+  expect_undoing_refused("Box 8", "R1", "no slip")
+  expect run_with(["catalog.json", "--undo-return", "Box 8", "--reader", "R1"]).exit_code == 0
+  expect run_with(["catalog.json", "--fetch"]).out
+    == "{today}  09:45  1 box\nA-9-2  Box 8\n  R1  whole box\n"
 }
