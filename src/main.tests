@@ -834,3 +834,69 @@ test "an undoing is for today unless it's given a date, and keeps a round that h
   expect run_with(["catalog.json", "--fetch"]).out
     == "{today}  09:45  1 box\nA-9-2  Box 8\n  R1  whole box\n"
 }
+
+test "a return isn't undone until another reader who has the box has returned it" {
+  set_up()
+  place_order("R1", ["HO 45/8/1"])
+  return_all(["Box 8"], "R1")
+  place_order("R2", ["HO 45/8/2"])
+  expect_undoing_refused("Box 8", "R1", "in use by another reader, until R2 returns Box 8")
+
+  return_all(["Box 8"], "R2")
+  place_order("R3", ["HO 45/8"], "2030-03-05")
+  expect run_undo("Box 8", "R1").exit_code == 0
+  expect_undoing_refused("Box 8", "R2", "until R1 returns Box 8")
+}
+
+test "an extract's return is undone beside another reader's, unless they share an item" {
+  set_up()
+  place_order("R1", ["HO 45/10/1-2"])
+  return_all(["Box 11"], "R1")
+  place_order("R2", ["HO 45/10/4"])
+  place_order("R3", ["HO 45/10/2"])
+
+  // They're still extracts if a new slip would issue the box whole.
+  if each(false, true) {
+    var listing = json.decode<catalog.Listing>(sample_json)
+    listing.series[0].files.retain(file => file.number != 11)
+    io.save("catalog.json", json.encode(listing))
+  }
+
+  expect_undoing_refused("Box 11", "R1", "until R3 returns Box 11")
+  return_all(["Box 11"], "R3")
+  expect run_undo("Box 11", "R1").exit_code == 0
+  expect list_fetches().out.ends_with("Box 11\n  R1  only HO 45/10/1-2\n  R2  only HO 45/10/4\n")
+}
+
+test "a renamed box isn't put back while another reader has it under its new name" {
+  set_up()
+  place_order("R1", ["HO 45/12/1"])
+  return_all(["Box 12"], "R1")
+  edit_catalog("Box 12", "Box 12A")
+  place_order("R2", [each("HO 45/12/1", "HO 45/12/2")])
+  expect_undoing_refused("Box 12", "R1", "until R2 returns Box 12A")
+}
+
+test "a reader's own order for a renamed box doesn't stop an undoing" {
+  set_up()
+  place_order("R1", ["HO 45/12"])
+  return_all(["Box 12"], "R1")
+  edit_catalog("Box 12", "Box 12A")
+  place_order("R1", ["HO 45/12"])
+  expect run_undo("Box 12", "R1").exit_code == 0
+}
+
+test "another reader's order that can't be read stops an undoing, but the reader's own doesn't" {
+  set_up()
+  for reference in ["HO 45/12", "HO 45/8", "ADM 10/1"] { place_order("R1", [reference]) }
+  place_order("R2", ["RAIL 2/1/1"])
+  return_all(["Box 8"], "R1")
+  for ticket in ["R1", "R2"] { io.save("orders/2030-03-04/{ticket}/1/order.json", "\{") }
+  expect_undoing_refused("Box 8", "R1", "reader R2 order 1")
+  expect_undoing_refused("Box 12", "R1", "can't read order 1")
+  expect run_undo("Box 25", "R1")
+    == Printed { exit_code: 0, out: "Box 25 wasn't returned by R1.\n" }
+
+  io.remove_tree("orders/2030-03-04/R2/1")
+  expect run_undo("Box 8", "R1") == Printed { exit_code: 0, out: "Return of Box 8 by R1 undone.\n" }
+}

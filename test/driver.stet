@@ -24,6 +24,12 @@ pub fn output_of(words: [Text]) -> Text {
   ran.unchecked_output.utf8_lossy()
 }
 
+// The same, for a run that may end either way. Returns its output and then its errors.
+pub fn all_printed(words: [Text]) -> Text {
+  ran = exec.run(command(words), timeout: patience)
+  ran.unchecked_output.utf8_lossy() + ran.error.utf8_lossy()
+}
+
 // `screen` is a terminal emulator, on which the program's output is played.
 pub type Desk { child: exec.Child, terminal: net.ConnId, screen: tui.Pane }
 

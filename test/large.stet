@@ -69,6 +69,13 @@ fn order_on_busy_day() {
       panic("the fetch list is wrong: {list.lines().size} lines from {list.first_bytes(80)}")
     }
   })
+
+  slip: List<Text> = ["Box 20000", "--reader", "T1", "--date", "2900-01-01", "catalog.json"]
+  _ = driver.output_of(["--return"] + slip)
+  finish_within(10s, "--undo-return", () => {
+    printed = driver.output_of(["--undo-return"] + slip)
+    if printed != "Return of Box 20000 by T1 undone.\n" { panic("it printed {printed}") }
+  })
 }
 
 fn main() {
