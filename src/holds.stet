@@ -135,9 +135,17 @@ fn Holds.add(edit self, archive: Catalog, day: Date, slip: Arrival) {
 // Returns the position of one of `others` that holds something that `slip` issues. A new order is
 // judged by `Holds.cover`, but this slip is already written, so it's whole only if it says so.
 pub fn find_rival(archive: Catalog, day: Date, slip: Arrival, others: [Arrival]) -> Size? {
-  claim (result is none) == every other in others { not is_rival(other, slip, archive, day) }
+  claim if result is none {
+    every other in others { not is_rival(other, slip, archive, day) }
+  }
+
   claim if result is some(at) {
     at < others.size and is_rival(others[at], slip, archive, day)
+  }
+
+  // With no rival, putting the slip back gives no original or copy to two readers.
+  claim if result is none {
+    every other in others { other.is_returned or share_nothing(archive, slip, other) }
   }
 
   wanted = Reach.new(archive, slip)
@@ -149,6 +157,33 @@ pub fn find_rival(archive: Catalog, day: Date, slip: Arrival, others: [Arrival])
         or (slip.is_whole and held.extends_to(wanted.box))
         or (holds_box and wanted.extends_to(held.box)))
   })
+}
+
+// A slip gives the items that it lists, and all that's now in its box if it's whole.
+pub spec fn share_nothing(archive: Catalog, slip: Arrival, other: Arrival) -> Bool {
+  every series in archive.series {
+    every file in series.files {
+      every item in file.items {
+        every is_copy: Bool {
+          not (gives(slip, archive, series.code, file.number, item, is_copy)
+            and gives(other, archive, series.code, file.number, item, is_copy))
+        }
+      }
+    }
+  }
+}
+
+spec fn gives(
+  slip: Arrival,
+  archive: Catalog,
+  series: Text,
+  file: Int,
+  item: Item,
+  is_copy: Bool,
+) -> Bool {
+  home = if is_copy { item.copy_box } else { some(item.box) }
+  slip.lists(series, file, item.number, is_copy)
+    or (slip.is_whole and home == some(slip.booking_in(archive).box))
 }
 
 // It's still out, and it lists one of the slip's items, or holds part of a box that the slip issues
@@ -179,10 +214,13 @@ fn Reach.new(archive: Catalog, slip: Arrival) -> Reach {
   claim every box: Text { result.homes.has(box) == lists_part_of(slip, archive, box) }
 
   pulls = slip.named(archive)
+  homes = pulls.filter_map(pull => box_of(pull.document.item, pull.is_copy))
+  prove every box: Text { homes.has(box) == lists_part_of(slip, archive, box) }
+
   Reach {
     box: slip.booking_in(archive).box,
     pieces: Set.of(pulls.map(pull => Piece.new(pull.document, pull.is_copy))),
-    homes: Set.of(pulls.filter_map(pull => box_of(pull.document.item, pull.is_copy))),
+    homes: Set.of(homes),
   }
 }
 

@@ -281,14 +281,28 @@ pub fn return_box(orders: Folder, chosen: Visit, box: Str) -> Text {
 // Takes the mark off the visit's slip for this box. That promises its reader what it issues all
 // over again, so it's refused if another reader has come to hold any of that.
 pub fn undo_return(orders: Folder, catalog_file: Path?, chosen: Visit, box: Str) -> Undone {
+  claim before find_slips(_, _) { io.lock returned _ }
+  claim before check_free(_, _, _, _) { io.lock returned _ }
+
+  // Every slip that's put back has been found to be free.
+  claim before save_mark(order, _, _) {
+    last find_slips(_, box) returned found_then
+      and found_then.has(order)
+      and (returned_slips(found_then, box).is_empty()
+        or last check_free(
+          orders,
+          catalog_file,
+          chosen,
+          returned_slips(found_then, box),
+        ) returned _)
+  }
+
   folder = folder_for(orders, chosen)
   {
     if not io.exists(folder) { fail NotMarked.no_such_slip }
     _turn = lock_day(orders, chosen.day)
     found = find_slips(folder, box)
-    returned = found
-      .flat_map(order => copy order.arrivals)
-      .filter(each => is_for(each, box) and each.is_returned)
+    returned = returned_slips(found, box)
     if not returned.is_empty() { check_free(orders, catalog_file, chosen, returned) }
 
     for order in found {
@@ -307,8 +321,29 @@ pub fn undo_return(orders: Folder, catalog_file: Path?, chosen: Visit, box: Str)
   }
 }
 
+fn returned_slips(found: [Found], box: Str) -> List<Arrival> {
+  claim every order in found {
+    every each in order.arrivals { result.has(each) == (is_for(each, box) and each.is_returned) }
+  }
+
+  found
+    .flat_map(order => copy order.arrivals)
+    .filter(each => is_for(each, box) and each.is_returned)
+}
+
 // Fails unless it's known that no other reader holds anything that these slips issue.
 fn check_free(orders: Folder, catalog_file: Path?, chosen: Visit, slips: [Arrival]) {
+  claim if succeeds {
+    last Catalog.load(catalog_file) returned current
+      and last survey_day(orders, chosen.day, some(chosen.ticket)) returned saved
+      and saved.problems.is_empty()
+      and every slip in slips {
+        every other in saved.slips {
+          other.arrival.is_returned or holds.share_nothing(current, slip, other.arrival)
+        }
+      }
+  }
+
   // The catalog may have changed while this run waited for its turn.
   archive = Catalog.load(catalog_file) catch e {
     fail NotMarked.failed("can't use the catalog: {e.reason}")
@@ -377,6 +412,13 @@ fn with_mark(arrivals: [Arrival], box: Str, is_returned: Bool) -> List<Arrival> 
   }
 
   arrivals.map(each => if is_for(each, box) { Arrival { ..each, is_returned } } else { copy each })
+}
+
+// Undoing a return leaves the order's slips exactly as they were before it.
+pub proof fn undoing_restores(arrivals: [Arrival], box: Str) {
+  require every each in arrivals { not (is_for(each, box) and each.is_returned) }
+
+  claim with_mark(with_mark(arrivals, box, is_returned: true), box, is_returned: false) == arrivals
 }
 
 fn is_for(slip: Arrival, box: Str) -> Bool { natural.key(slip.booking.box) == natural.key(box) }
