@@ -60,6 +60,16 @@ returned slip leaves the recall list and the fetch list, but still counts toward
 and its reader can't order that box again that day. The mark is kept in `order.json`. A build from
 before there were holds takes no notice of holds or returns, so replace it on all terminals together.
 
+    tmp/main sample/catalog.json --orders orders --undo-return "Box 8" --reader R1
+
+This undoes a return that was made by mistake, and prints `Return of Box 8 by R1 undone.` The slip is
+found as for `--return`, and is back as it was, in its own order and round. Saved papers aren't
+rewritten. If it isn't returned, nothing changes, and it prints `Box 8 wasn't returned by R1.` Both
+exit 0. It says why, changes nothing and exits 1 if there's no such slip, **if another reader now holds
+anything that the slip issues,** or if another reader's order for that day can't be read. The message
+names the slip or the order that's in the way. If the disk fails so that the old record can't be put
+back either, the message says that the return may be undone all the same.
+
 ## The fetch list
     tmp/main sample/catalog.json --orders orders --fetch
 
@@ -78,7 +88,8 @@ Shelves are the catalog's as it is now, and a box that has none comes last. `--r
 round, and a time that no round or slip has exits 1. Each order that can't be read is named on standard
 error, and makes it exit 1. If all were read and there's no slip, it prints `Nothing to fetch.`
 
-`--fetch` and `--return` open no screen, and are for today unless they're given `--date 2030-03-04`.
+`--fetch`, `--return` and `--undo-return` open no screen, and are for today unless they're given
+`--date 2030-03-04`.
 
 ## Recalling slips
 A slip that's been written doesn't change with the catalog, so run this after each change:
@@ -120,8 +131,8 @@ takes a second or two and over 1 GB, if a dozen boxes are coming. Each box adds 
 such a form, so a limit of thousands of boxes can take minutes. Reading the catalog again takes the
 memory to 400 MB, or to 1 GB if each item has a box of its own. With 3,000 slips in the day, a change
 to a form of a dozen boxes takes about 10 ms, and entering a visit, saving and `--fetch` each take from
-half a second to a second and a half. `--recalls` adds 10 to 30 ms for each whole box that it lists.
-With the sample catalog, it lists 30,000 orders in a second.
+half a second to a second and a half. `--undo-return` takes one to two and a half. `--recalls` adds 10
+to 30 ms for each whole box that it lists. With the sample catalog, it lists 30,000 orders in a second.
 
 ## What's proved
 The proofs start from the catalog, the requests, the time and the day's orders as they were read.
@@ -180,7 +191,11 @@ the calls that return, so they don't rule out a crash.
 - An order is saved only after the terminal has got its turn and read the other readers' slips again,
   with none failing to be read or decoded, and only if it promises nothing that they hold.
 - Nothing is promised from a slip that has been returned, and it still counts towards the limit.
-- Marking a return in an order's list of slips loses none, and changes nothing but that box's mark.
+- Marking a return in an order's list of slips, or taking the mark off, loses none and changes nothing
+  but that box's mark. Marking slips that were out and then taking it off gives the same list again.
+- A return is undone only after the command has got its turn and read the catalog and the other
+  readers' slips, with no problem reported. None of those that's unreturned gives an original or a
+  copy that the slip does, counting all that's in a box that goes whole.
 
 **The fetch list**
 - Of the slips that were read, it has each unreturned one for the chosen rounds exactly once.
@@ -204,6 +219,9 @@ the calls that return, so they don't rule out a crash.
   terminals are only tested: in random turns, at the same moment, and with six of the built program.
 - That a reader confirms again exactly when other readers' holds have changed the plan.
 - For `--return`: finding the slip, saving the mark despite crashes and power cuts, and what's printed.
+- For `--undo-return`: the same, that an order that can't be read is noticed, that a failure changes
+  nothing, and that it goes through when nothing is in the way. Which slips are in the way is compared
+  with a plain model as a random catalog is changed. Six of the built program undo returns at once.
 - For `--fetch`: its text, the order of a shelf's boxes and of a box's readers, `--round`'s errors and
   the exit code. The text is compared with a plain model's as a random catalog is changed.
 - For `--recalls`: finding every slip from today on, naming what can't be read, each line's text and
