@@ -139,6 +139,16 @@ The proofs start from the catalog, the requests, the time and the day's orders a
 They end at the plan, and at the ranges of items that are printed and saved for each box. They cover
 the calls that return, so they don't rule out a crash.
 
+A box is *whole* if the reader is handed all of it, and an *extract* if staff hand over only the items
+on its slip. A slip is *in doubt*, or *recalled*, if it's wrong by the catalog as it is now. A terminal
+or a command *gets its turn* by locking the day's orders.
+
+Two limits apply throughout:
+- Boxes are known by their labels. Once a box is renamed, only the items that its old slip lists are
+  followed, and not the rest of what's in it.
+- It's proved that the turn is taken before a save. That it's kept until the save is done, and keeps
+  other terminals out, is only tested, and only on one computer. On a network disk it may not.
+
 **The catalog**
 - One that's accepted has the same files, items, closure dates and shelves as were read. It has no
   repeated series, file or item and no empty series or file, and it's in order.
@@ -155,8 +165,8 @@ the calls that return, so they don't rule out a crash.
   Every delivery has an item, and has only items that were asked for.
 - A refusal's reason is true. "Over your limit" means that every open round is full and the item's
   box isn't coming. "Box already ordered" means that it was, and that the earlier order either
-  doesn't bring the item or is in doubt (see below). "Box already returned" means that the visit has
-  a returned slip for it.
+  doesn't bring the item or is in doubt. "Box already returned" means that the visit has a returned
+  slip for it.
 
 **What's issued**
 - A new slip marks its box to be issued whole exactly when it holds no part of a closed file, no
@@ -175,27 +185,31 @@ the calls that return, so they don't rule out a crash.
   exactly those items, with copies apart from originals, and each series' ranges are in order.
 
 **Earlier orders**
-- If reading or decoding one of them fails, none is used, so a damaged order is never left out.
+- If one of the visit's orders is found but can't be read, no new one is saved. Finding them all is
+  only tested.
 - If an unreturned slip would hand over something that the catalog now has as closed or fragile, it's
-  in doubt: nothing is promised from it, and its box still counts as ordered. The slip itself stands
-  until staff recall it.
+  in doubt: nothing is promised from it, and its box still counts as ordered. The printed slip stays
+  as it is until staff take it back.
 - An order is saved only after the visit's orders have been read again, and found to be the ones that
   it was planned around.
 
 **Holds and returns**
-- The form newly promises no original or copy that another reader's unreturned slip lists. If such a
-  slip is for the same box, that slip is an extract that isn't recalled, and the box doesn't go whole.
-- An item is "in use" only if such a slip holds it or its box, or holds part of a box that would go
+- A new slip lists no original or copy that another reader's unreturned slip lists. The two share a
+  box only if both are extracts and the other isn't recalled.
+- That covers new slips only. If the catalog moves a held item into a box that the reader already has
+  whole, the form promises it to them all the same.
+- An item is "in use" only if another reader holds it or its box, or holds part of a box that would go
   whole. It's never said of what's closed, fragile with no copy, or in one of the visit's own boxes,
   and what's in use is never called too late or over the limit.
-- An order is saved only after the terminal has got its turn and read the other readers' slips again,
-  with none failing to be read or decoded, and only if it promises nothing that they hold.
+- An order is saved only after the terminal has got its turn and read the other readers' slips again.
+  All that it finds must be readable, and the new slips must list nothing that they hold.
 - Nothing is promised from a slip that has been returned, and it still counts towards the limit.
-- Marking a return in an order's list of slips, or taking the mark off, loses none and changes nothing
-  but that box's mark. Marking slips that were out and then taking it off gives the same list again.
+- A return or an undoing changes nothing in an order but whether that box is returned. Returning a box
+  that was out, and then undoing that, leaves the order as it was. Finding the slip and saving it are
+  only tested.
 - A return is undone only after the command has got its turn and read the catalog and the other
-  readers' slips, with no problem reported. None of those that's unreturned gives an original or a
-  copy that the slip does, counting all that's in a box that goes whole.
+  readers' slips. None of their unreturned slips may hand over an original or a copy that this one
+  does, counting everything in a whole box. Noticing an order that can't be read is only tested.
 
 **The fetch list**
 - Of the slips that were read, it has each unreturned one for the chosen rounds exactly once.
@@ -208,7 +222,8 @@ the calls that return, so they don't rule out a crash.
 - It has every unreturned one that would hand over something closed on the day of the visit, or a
   fragile original.
 - It has none that's returned or still right. A right slip hands over nothing closed or fragile, and
-  the catalog has each of its items in its box, as a copy exactly if the item is fragile.
+  the catalog has each item that it lists in its box, as a copy exactly if the item is fragile. Its
+  shelf and its round aren't checked, nor is an item that was asked for later from its whole box.
 - Finding and printing the list changes no file.
 
 ## What's only tested
@@ -244,5 +259,6 @@ the calls that return, so they don't rule out a crash.
   number, just before an order is saved.
 
 Nothing checks that all terminals, and the staff's commands, were given the same folder and the same catalog.
+A command that's given no catalog goes by the built-in sample without saying so, so always name yours.
 The catalog isn't locked, so a change in the instant between its last reading and the save is found
 only by `--recalls` and `--fetch`.
