@@ -58,3 +58,69 @@ catalog unless it says otherwise. "Orders" means for the same day to come.
 10. **Terminals on different computers may not take turns.** They lock the day's folder, and
     `stet doc io.lock` warns that on NFS and SMB this may keep out only programs on the same computer.
     Two readers could then be promised one box. I had no network disk to try it on.
+
+## 2027-01-07, a second look, at f1da627
+I read the code, and drove the built program where the review above hadn't. I tried:
+- labels whose punctuation, spaces or case change inside a word or a number
+- catalogs with a byte order mark, odd spaces, or null and mistyped dates and marks, and one from a pipe
+- repeated, empty and misspelled options, saves and output that can't be written, and the modes of saved
+  files under three umasks
+- keys pressed while a save waits, forms left open over midnight, and a trial beside real orders
+- a confirmation of 71 boxes, and 96,000 random keys, clicks, resizes and catalog changes in 80 runs,
+  which saved 3,330 slips
+- a million files of one item each, and a million items of which every third file is closed. Adding
+  the whole series took 3 s, and saving it took 4 s
+
+I saw no lost or damaged order and no panic. I found one bug. I didn't try the slow `--recalls` again,
+and the code hasn't changed since it was found.
+
+### Bug: punctuation or a space inside a word makes another box, so a closed file's box goes whole
+NOTES.md says that labels name the same box if they differ only in case, spaces or punctuation, and
+README.md that another spelling isn't a new name. Each input starts from the sample catalog, with a
+visit on 2030-03-04.
+
+- **Input:** call Box 11 `H.O. Box 11` throughout. Add `"HO Box 11": "A-10-1"` to `shelves`, and give
+  the two items of the closed file HO 45/11 that spelling. R1 orders HO 45/10/1.
+  - **Right answer:** the catalog is refused for listing a box twice, as it is with `Box 11` and
+    `BOX-011`. By the spec, a box with a closed file is never issued whole.
+  - **What it did:** it saved a slip for `H.O. Box 11` that says `Issue the whole box.`, and
+    `--recalls` printed `No slips to recall.` So did `Children's Box 11` with `Childrens Box 11`,
+    `Strong room 11` with `Strongroom 11`, and `Box 1,011` with `Box 1011`. It also accepts a catalog
+    with both `DİZİ 11` and `Dizi 11`, or `GROẞ 11` and `Groß 11`, which differ only in case.
+- **Input:** call Box 12 `H.O. Box 12`, and R1 orders HO 45/12/1. Respell it `HO Box 12` throughout,
+  and R1 orders HO 45/12/2.
+  - **Right answer:** there's nothing new to fetch or to recall. No box is requested twice for a visit.
+  - **What it did:** it recalled the first slip as `changed`, and saved a second for the same box.
+- **Input:** after that first order, `--return "HO Box 12" --reader R1 --date 2030-03-04`.
+  - **Right answer:** `H.O. Box 12 returned by R1.`, since any spelling will do.
+  - **What it did:** it said `R1 has no slip for HO Box 12 on 2030-03-04`, and exited 1.
+
+The code means to keep `A-1-2` apart from `A-12`, so for numbers it may be the rule that's too wide.
+
+### For the owner to decide
+I saw each of these, and none is on the list above.
+
+1. **A trial's orders are real ones.** With the real orders in the default `./orders`, run `tmp/main`
+   with no arguments, and order HO 45/8. The slip is saved among them, and is like any other. It's on the
+   fetch list, and R2 is told that Box 8 is in use. If the real catalog has that file closed, the
+   slip still says `Issue the whole box.`, and only a later `--recalls` or `--fetch` would show it.
+2. **The next reader's ticket is typed onto the end of the last one's.** After R1's order, press `v`,
+   type `R2` and press Enter twice. The field and the header show `R1R2`, which is accepted. The order
+   is saved under it, has a limit of its own, and isn't found by `--return … --reader R2`.
+3. **A save that's waiting looks like a question that's still open.** While another terminal has the
+   day's turn, which it waits up to 30 s for, `y` leaves `y place it  Esc go back` on the screen. Press
+   Esc or Ctrl-C, and the order is placed all the same once the turn is free. `Order placed` is
+   dismissed by that key, and the order can't be withdrawn.
+4. **`y` and then Enter hides `Not placed`.** R1 is confirming HO 45/8 and HO 45/12 when R2 orders
+   HO 45/12. R1 types `y` and Enter, and is left at a timetable that has Box 8 at 09:45, though nothing
+   was saved. The only sign is `1 box not ordered yet` in the corner.
+5. **The wrong orders folder gives an all-clear.** With a slip out for a file that has been closed,
+   `--orders . --recalls` prints `No slips to recall.` With `--orders orders/2030-03-04`, `--fetch`
+   prints `Nothing to fetch.` for that day. Both exit 0.
+6. **A box that's never returned is forgotten at midnight.** With yesterday's slip for Box 8 still out,
+   R2 is promised it today. Today's `--fetch` sends the porter to its shelf, and doesn't mention R1.
+7. **Only the last `--return` counts.** `--return "Box 31" --return "Box 32" --reader R1` returns
+   Box 32 and exits 0. Box 31 stays held, with no word about it.
+8. **A thousands comma breaks shelf order.** Shelves `C-1,000` and `C-1,001` come before `C-999`.
+9. **A note with only digits in its name counts as a damaged order.** A file `0945` in a visit's folder
+   is reported as an order that can't be read, which by NOTES.md stops all ordering for that day.
