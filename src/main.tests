@@ -900,3 +900,24 @@ test "another reader's order that can't be read stops an undoing, but the reader
   io.remove_tree("orders/2030-03-04/R2/1")
   expect run_undo("Box 8", "R1") == Printed { exit_code: 0, out: "Return of Box 8 by R1 undone.\n" }
 }
+
+test "real orders aren't judged by the sample if the catalog is left out" {
+  set_up()
+  place_order("R1", ["HO 45/12"])
+  edit_catalog(`1953",`, `1953", "closed_until": "2070-01-01",`)
+  saved = all_saved()
+  words: List<Text> = each(
+    ["--recalls"],
+    ["--fetch", "--date", "2030-03-04"],
+    ["--return", "Box 12", "--reader", "R1", "--date", "2030-03-04"],
+    ["--undo-return", "Box 12", "--reader", "R1", "--date", "2030-03-04"],
+    [],
+  )
+
+  Stdin.after(1s, "\x03")
+  printed = run_with(words + ["--orders", "orders"])
+  expect printed.exit_code == 2 and printed.out == "" and all_saved() == saved
+  expect printed.errors is [line] and line.contains("a catalog must be named")
+  expect list_recalls()
+    == Printed { exit_code: 1, out: "2030-03-04  09:45  Box 12  reader R1  order 1  closed\n" }
+}
