@@ -147,6 +147,10 @@ fn report_unmarked(failure: orders.NotMarked, action: Str, box: Str, chosen: Vis
 }
 
 fn main() -> u8 {
+  // Nothing that staff are told, and no return or undoing, goes by the sample.
+  claim before Console.print(_) { Catalog.sample never called }
+  claim before io.save(_, _, _) { Catalog.sample never called }
+
   options = cli.read<Options>("slips") catch e { return cli.report(e) }
   catalog_file = options.catalog?.path()
   archive = Catalog.load(catalog_file) catch e {

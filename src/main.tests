@@ -921,3 +921,43 @@ test "real orders aren't judged by the sample if the catalog is left out" {
   expect list_recalls()
     == Printed { exit_code: 1, out: "2030-03-04  09:45  Box 12  reader R1  order 1  closed\n" }
 }
+
+// Each option that the help lists, with a good value if it takes one.
+fn all_options() -> List<List<Text>> {
+  Env.arguments = ["--help"]
+  _ = cli.read<Options>("slips", prints_help: false) catch e {
+    usages = e.help.map(line => "{line}").filter(line => line.starts_with("  --"))
+    return usages.map(usage => usage[2..].cut_text("  ").0.words().map(word => example_of(word)))
+  }
+
+  panic("--help should stop the reading")
+}
+
+fn example_of(word: Str) -> Text {
+  match word {
+    "FOLDER" => "orders"
+    "TIME" => "09:45"
+    "BOX" => "Box 12"
+    "TICKET" => "R1"
+    "DATE" => "2030-03-04"
+    else => if word.starts_with("--") { word } else { panic("{word} needs an example") }
+  }
+}
+
+test "no choice of options does anything unless a catalog is named" {
+  set_up()
+  place_order("R1", ["HO 45/12"])
+  options = all_options()
+  expect options.size >= 8
+
+  var choices: List<List<Text>> = [[]]
+  for option in options { choices.append(choices.map(words => words + option)) }
+
+  changes = Fs.changes_tried
+  Terminal.attached = false
+  for words in choices[1..] + [["--"]] {
+    printed = run_with(words)
+    expect printed.exit_code == 2 and printed.out == "" and Fs.changes_tried == changes
+    expect printed.errors is [line] and line.contains("a catalog must be named")
+  }
+}
