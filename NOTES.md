@@ -21,6 +21,7 @@
     over anything closed or fragile.
 11. Undoing a return leaves that slip exactly as it was before the return, and changes no other slip.
 12. A crash while undoing a return never loses or damages an order.
+13. Staff's lists and commands go only by a catalog that was named.
 
 ## Other rules
 - The per-reader limit counts the boxes in each round. There's no separate limit for a day.
@@ -65,7 +66,6 @@
   from its box and tells the reader to ask staff. Items from that box are refused in the same way.
 - A recall's last word counts each item that the slip names, even if the catalog now has it in another
   box, and all else in a box that's issued whole.
-- With no catalog named, `--recalls` goes by the built-in sample, as the form does.
 - Labels name the same box if they differ only in case, spaces, punctuation, leading zeros, the script
   of their digits, characters that don't show or how an accent is encoded.
 - Words in labels are in Unicode's order, so É comes after Z, and a Roman numeral such as IX is a word.

@@ -10,9 +10,12 @@ reader.
     mkdir -p orders
     tmp/main sample/catalog.json --orders orders  # names the catalog, and where orders go
 
-Only the trial with no arguments makes its own orders folder, for its first order. Otherwise the folder
-has to exist, even if it's the default `./orders`, or the program names it and exits 1. If it vanishes
-later, nothing is placed until it's back.
+Only the trial with no arguments uses the built-in sample. With any option but `--help` a catalog must
+be named, or the program says so and exits 2.
+
+Only the trial makes its own orders folder, for its first order. Otherwise the folder has to exist, even
+if it's the default `./orders`, or the program names it and exits 1. If it vanishes later, nothing is
+placed until it's back.
 
 Give any ticket, such as `R1024`, and a date. Then press `a` and type a reference:
 
@@ -154,6 +157,8 @@ Two limits apply throughout:
   repeated series, file or item and no empty series or file, and it's in order.
 - An order is saved only after the terminal has got its turn, read the catalog's file again, and found
   the catalog that the order was planned from.
+- No list is printed, and no return is made or undone, by a run that has opened the built-in sample.
+  That the form uses the sample only in the trial is only tested.
 
 **Requests**
 - A request expands to exactly the items that it names in the catalog, each once and in order. The
@@ -259,6 +264,5 @@ Two limits apply throughout:
   number, just before an order is saved.
 
 Nothing checks that all terminals, and the staff's commands, were given the same folder and the same catalog.
-A command that's given no catalog goes by the built-in sample without saying so, so always name yours.
 The catalog isn't locked, so a change in the instant between its last reading and the save is found
 only by `--recalls` and `--fetch`.

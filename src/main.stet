@@ -18,17 +18,17 @@ import ./recalls
 import ./view { Screen }
 import ./visit { Visit }
 
-// Orders documents for a visit to the reading room.
+// Orders documents for a visit to the reading room. With no arguments, it tries a small sample.
 data Options {
-  catalog: cli.File?,  // the archive's catalog, in JSON. Without one, a small sample is used
-  orders: cli.File?,   // the folder that orders are saved in. The default is ./orders
-  recalls: Bool,       // list the saved slips that are now wrong by the catalog, and change nothing
-  fetch: Bool,         // list what the porters have to fetch, and change nothing
-  round: Text?,        // keep just the round that arrives at this time, such as 09:45
-  returned: Text?,     // end a reader's hold on this box
-  undone: Text?,       // undo the return of this box, if no other reader has it now
-  reader: Text?,       // the reader who has returned it
-  date: Date?,         // the day for --fetch, --return or --undo-return. The default is today
+  catalog: cli.File,  // the archive's catalog, in JSON
+  orders: cli.File?,  // the folder that orders are saved in. The default is ./orders
+  recalls: Bool,      // list the saved slips that are now wrong by the catalog, and change nothing
+  fetch: Bool,        // list what the porters have to fetch, and change nothing
+  round: Text?,       // keep just the round that arrives at this time, such as 09:45
+  returned: Text?,    // end a reader's hold on this box
+  undone: Text?,      // undo the return of this box, if no other reader has it now
+  reader: Text?,      // the reader who has returned it
+  date: Date?,        // the day for --fetch, --return or --undo-return. The default is today
 }
   where [recalls, fetch, returned is not none, undone is not none].count(is_given => is_given) <= 1,
     "give only one of --recalls, --fetch, --return and --undo-return",
@@ -45,10 +45,6 @@ Options is cli.Cli {
   undone as "--undo-return BOX",
   reader as "--reader TICKET",
   date as "--date DATE"
-}
-
-fn Options.opens_form(self) -> Bool {
-  not @recalls and not @fetch and @returned is none and @undone is none
 }
 
 // How long the program has to finish after a signal such as SIGTERM.
@@ -123,7 +119,7 @@ fn return_box(orders_folder: orders.Folder, box: Str, chosen: Visit) -> u8 {
   0
 }
 
-fn undo_return(orders_folder: orders.Folder, catalog_file: Path?, box: Str, chosen: Visit) -> u8 {
+fn undo_return(orders_folder: orders.Folder, catalog_file: Path, box: Str, chosen: Visit) -> u8 {
   undone = orders.undo_return(orders_folder, catalog_file, chosen, box) catch e {
     return report_unmarked(e, "undo the return of", box, chosen)
   }
@@ -146,23 +142,45 @@ fn report_unmarked(failure: orders.NotMarked, action: Str, box: Str, chosen: Vis
   io.report(1, "slips: {system.unquoted_line(message)}")
 }
 
+fn run_form(take form: Screen, local_zone: Zone) -> u8 {
+  ending = run_on_screen(edit form, local_zone) catch e {
+    return io.report(1, "slips: can't use the terminal: {e}")
+  }
+
+  match ending {
+    :quit => 0
+    :interrupted => 130  // as a shell reports Ctrl-C
+  }
+}
+
+fn run_trial() -> u8 {
+  local_zone = zone.local(system.time_zone()) catch e { return io.report(1, "slips: {e}") }
+  sample = App.new(Catalog.sample(), local_zone.to_local(Clock.now()))
+  run_form(Screen.new(sample, none, orders.Folder { path: "orders", is_trial: true }), local_zone)
+}
+
 fn main() -> u8 {
   // Nothing that staff are told, and no return or undoing, goes by the sample.
   claim before Console.print(_) { Catalog.sample never called }
   claim before io.save(_, _, _) { Catalog.sample never called }
 
-  options = cli.read<Options>("slips") catch e { return cli.report(e) }
-  catalog_file = options.catalog?.path()
+  if Env.args().is_empty() { return run_trial() }
+
+  options = cli.read<Options>("slips") catch e {
+    if e.reason is :too_few {
+      return cli.report(cli.invalid("slips", "a catalog must be named"))
+    }
+
+    return cli.report(e)
+  }
+
+  catalog_file = options.catalog.path()
   archive = Catalog.load(catalog_file) catch e {
     return io.report(1, "slips: can't use the catalog: {system.unquoted_line(e.reason)}")
   }
 
   local_zone = zone.local(system.time_zone()) catch e { return io.report(1, "slips: {e}") }
-  orders_folder = orders.Folder {
-    path: options.orders?.path() else "orders",
-    is_trial: options.catalog is none and options.orders is none and options.opens_form(),
-  }
-
+  orders_folder = orders.Folder { path: options.orders?.path() else "orders" }
   orders_folder.check() catch e {
     return io.report(1, "slips: can't use the orders folder: {system.unquoted_line(e.reason)}")
   }
@@ -183,13 +201,5 @@ fn main() -> u8 {
     if options.undone is some(box) { return undo_return(orders_folder, catalog_file, box, chosen) }
   }
 
-  var form = Screen.new(App.new(archive, now), catalog_file, orders_folder)
-  ending = run_on_screen(edit form, local_zone) catch e {
-    return io.report(1, "slips: can't use the terminal: {e}")
-  }
-
-  match ending {
-    :quit => 0
-    :interrupted => 130  // as a shell reports Ctrl-C
-  }
+  run_form(Screen.new(App.new(archive, now), catalog_file, orders_folder), local_zone)
 }

@@ -359,6 +359,9 @@ test "only the trial makes its own orders folder, whatever the arguments" {
   printed = run_with(arguments)
   if arguments.is_empty() {
     expect io.exists("orders/2030-03-04/R1/1") == (state is not :a_file)
+  } else if catalog_words.is_empty() {
+    expect printed.exit_code == 2 and printed.out == "" and io.list_names(".") == names
+    expect not io.exists("./{folder}/2030-03-04")
   } else if state is :present {
     expect printed.errors.is_empty() and io.list_names(".") == names
     expect io.exists("./{folder}/2030-03-04/R1/1") == recalls_words.is_empty()
@@ -526,7 +529,7 @@ test "options that don't go together are refused" {
     ["--undo-return", "Box 8", "--reader", "R1", "--round", "09:45"],
   )
 
-  printed = run_with(words)
+  printed = run_with(words + ["catalog.json"])
   expect printed.exit_code == 2 and printed.out == ""
 }
 
@@ -691,12 +694,13 @@ test "the fetch list is for today unless it's given a date, and knows a round th
 
 test "no staff command is a trial, so each needs the orders folder" {
   run_as_written()
+  io.save("catalog.json", sample_json)
   words: List<Text> = each(
     ["--fetch"],
     ["--return", "Box 8", "--reader", "R1"],
     ["--undo-return", "Box 8", "--reader", "R1"],
   )
-  printed = run_with(words)
+  printed = run_with(words + ["catalog.json"])
   expect printed.exit_code == 1 and printed.out == "" and not io.exists("orders")
   expect printed.errors is [line] and line.contains("can't use the orders folder")
 }
