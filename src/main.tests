@@ -965,3 +965,37 @@ test "no choice of options does anything unless a catalog is named" {
     expect printed.errors is [line] and line.contains("a catalog must be named")
   }
 }
+
+test "an option that's given twice is named, and isn't dropped" {
+  set_up()
+  place_order("R1", ["RAIL 2/1/1-3"])
+  (option, words): (Str, List<Text>) = each(
+    ("--return", ["--return", "Box 31", "--return", "Box 32", "--reader", "R1"]),
+    ("--round", ["--fetch", "--round", "09:45", "--round", "11:15"]),
+    ("--reader", ["--return", "Box 31", "--reader", "R1", "--reader", "R1"]),
+  )
+
+  printed = run_with(words + ["catalog.json", "--date", "2030-03-04"])
+  expect printed.exit_code == 2 and printed.out == ""
+  expect printed.errors is [line] and line.contains(option)
+  expect list_fetches().out.starts_with("2030-03-04  09:45  3 boxes\n")
+}
+
+test "an option that takes no value may be repeated" {
+  set_up()
+  expect list_fetches(["--fetch"]) == nothing_to_fetch
+  expect run_with(["catalog.json", "--recalls", "--recalls"]) == nothing_to_recall
+}
+
+test "no option that takes a value can be given twice, however it's written" {
+  set_up()
+  Terminal.attached = false
+  for option in all_options() {
+    [name, value] = option else continue
+    for again in [option, ["{name}={value}"]] {
+      printed = run_with(option + ["catalog.json"] + again)
+      expect printed.exit_code == 2 and printed.out == ""
+      expect printed.errors is [line] and line.contains("{name} was given twice")
+    }
+  }
+}
