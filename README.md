@@ -11,7 +11,7 @@ reader.
     tmp/main sample/catalog.json --orders orders  # names the catalog, and where orders go
 
 Only the trial with no arguments uses the built-in sample. With any option but `--help` a catalog must
-be named, or the program says so and exits 2.
+be named, or the program says so and exits 2. So it does if an option that takes a value is given twice.
 
 Only the trial makes its own orders folder, for its first order. Otherwise the folder has to exist, even
 if it's the default `./orders`, or the program names it and exits 1. If it vanishes later, nothing is
@@ -248,6 +248,7 @@ Two limits apply throughout:
   last word, the order of the lines, and the exit code. The lines for one order are compared with a
   plain model's as a random catalog is changed.
 - That a missing orders folder is refused, and that only the trial makes one.
+- That every choice of options is refused without a catalog, and that no option takes two values.
 - That labels compare by their words and numbers, so that A-9 is before A-10 and ADM 9 before ADM 10.
   Random labels are compared with what they were made to mean.
 - The printed slips and timetable. After each step of random visits to two series, their text is

@@ -166,7 +166,7 @@ fn main() -> u8 {
 
   if Env.args().is_empty() { return run_trial() }
 
-  options = cli.read<Options>("slips") catch e {
+  options = cli.read<Options>("slips", reject_repeats: true) catch e {
     if e.reason is :too_few {
       return cli.report(cli.invalid("slips", "a catalog must be named"))
     }
