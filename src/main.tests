@@ -999,3 +999,19 @@ test "no option that takes a value can be given twice, however it's written" {
     }
   }
 }
+
+test "the next reader's ticket replaces the last one's, unless they edit it or keep it" {
+  set_up()
+  at_terminal(() => {
+    expect press("{visit_keys("R1")}aHO 45/8\rpy").contains("Order placed")
+    expect press("\rv").contains("Reader's ticket > R1")
+    screen = press("R2\r\r")
+    expect screen.contains("Reader R2, visiting on 2030-03-04")
+    expect screen.contains("Nothing is on the form yet")
+    expect press("aHO 45/12\rpy").contains("Order placed")
+    expect press("\rv\x7f5\r\r").contains("Reader R5, visiting on 2030-03-04")
+    expect press("v\r\r").contains("Reader R5, visiting on 2030-03-04")
+  })
+
+  expect io.list_names("orders/2030-03-04") == ["R1", "R2"]
+}
