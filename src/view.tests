@@ -750,3 +750,60 @@ test "however returns are undone, no item is promised to two readers" (
     expect not promised_to("R1").has_any(promised_to("R2"))
   }
 }
+
+// What a reader may do in the ticket's field. The idle ones leave its text and cursor as they were.
+type Effect = types | edits | idle
+
+table Stroke | keys: Str              | effect: Effect {
+  letter     | "r"                    | :types
+  capital    | "R"                    | :types
+  digit      | "2"                    | :types
+  paste      | "\x1b[200~R7\x1b[201~" | :types
+  backspace  | "\x7f"                 | :edits
+  left       | "\x1b[D"               | :edits
+  right      | "\x1b[C"               | :edits
+  home       | "\x1b[H"               | :edits
+  end        | "\x1b[F"               | :edits
+  ctrl_a     | "\x01"                 | :edits
+  ctrl_b     | "\x02"                 | :edits
+  ctrl_e     | "\x05"                 | :edits
+  ctrl_f     | "\x06"                 | :edits
+  ctrl_h     | "\x08"                 | :edits
+  ctrl_u     | "\x15"                 | :edits
+  ctrl_w     | "\x17"                 | :edits
+  alt_b      | "\x1bb"                | :edits
+  alt_f      | "\x1bf"                | :edits
+  delete     | "\x1b[3~"              | :idle
+  page_up    | "\x1b[5~"              | :idle
+  tab_around | "\t\t"                 | :idle
+  enter_back | "\r\x1b[Z"             | :idle
+  date_back  | "\t\x7f6\t"            | :idle
+}
+
+// What a plain field, which starts with this ticket in it, has after these keys.
+fn in_plain_field(ticket: Str, keys: Str) -> Text {
+  var value = "{ticket}", day = "", session = ui.Session.new((80, 24))
+  session.send_keys(keys)
+  _ = session.render((edit provider) => with ui.View = edit provider {
+    if field("Ticket", edit value) { ui.focus("Day") }
+    _ = field("Day", edit day)
+  })
+
+  value
+}
+
+test "nothing is typed onto the last ticket unless it has been edited first" (
+  visits: [[Stroke; 3]; 3],
+) {
+  var desk = Desk.new("r10")
+  for strokes in visits {
+    last = desk.screen.app.visit?.ticket else panic("it has a ticket")
+    keys = strokes.map(stroke => "{stroke.keys}").join("")
+    first = strokes.first_where(stroke => stroke.effect is not :idle)
+    is_replaced = first?.effect == some(:types)
+    desk.start_afresh("v{keys}")
+    expect desk.screen.typed_ticket == in_plain_field(if is_replaced { "" } else { last }, keys)
+    expect desk.screen.typed_day == "2027-01-06"
+    _ = desk.press("\r\r")
+  }
+}
