@@ -71,6 +71,8 @@
 - Words in labels are in Unicode's order, so É comes after Z, and a Roman numeral such as IX is a word.
 - A series is shown in capitals, with the digits 0 to 9.
 - A ticket is letters and digits, in any case. It isn't checked against a list of readers.
+- After `v`, Home, End and the field's other keys that move the cursor or delete backwards begin an
+  edit of the last ticket. After any other key, such as Delete or Tab, typing still replaces it.
 - If a round closes while a reader is confirming, or the visit's saved orders have changed since the
   form read them, nothing is placed until they confirm the new plan. The form reads them whenever it
   reads holds, and returning one of the reader's own boxes, or undoing that, is such a change.

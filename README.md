@@ -36,6 +36,9 @@ Give any ticket, such as `R1024`, and a date. Then press `a` and type a referenc
 | `p` | places the order |
 | `q` | quits |
 
+After `v` the last ticket is shown, and typing or pasting replaces it. Press Backspace, Left or Right
+first to edit it, or just Enter to keep it.
+
 Once an order has been placed from the form, changing to another ticket empties it. Until then the
 requests stay, so that a mistyped ticket can be corrected. Changing only the date keeps them.
 
@@ -254,7 +257,7 @@ Two limits apply throughout:
 - The printed slips and timetable. After each step of random visits to two series, their text is
   compared with a plain model: whole or not, every item and copy, every refusal, and their order.
 - The screen and its keys, including giving the form the right time, the right visit's orders and a
-  changed catalog, and emptying it for the next reader.
+  changed catalog, and emptying it for the next reader and replacing the last one's ticket.
 - Saving orders, finding them and reading them back, including crashes and power cuts. So "no box
   twice" is only tested between terminals: in random turns, at the same moment, and with the built
   program in different folders that share one by `--orders`.

@@ -15,16 +15,35 @@ fn Screen.dialog_footer(edit self, keys: Str) {
 
 fn Screen.open_visit_dialog(edit self) {
   @typed_ticket = if @app.visit is some(chosen) { chosen.ticket } else { "" }
+  @is_ticket_untouched = true
   @typed_day = "{@app.day()}"
   @open(:visit)
 }
 
 fn Screen.visit_dialog(edit self) {
   ui.dialog("visit", "Your visit", width: dialog_width, gap: 1, () => {
+    ui.intercept_keys(event => {
+      if @is_ticket_untouched and ui.has_focus("Reader's ticket") { @touch_ticket(event) }
+      false
+    })
+
     if field("Reader's ticket", edit @typed_ticket) { ui.focus("Date of visit") }
     if field("Date of visit", edit @typed_day) { @accept_visit() }
     @dialog_footer("Enter continue  Tab other field  Esc cancel")
   })
+}
+
+// Typing replaces the last ticket, unless a key has first moved the cursor or deleted something.
+// The field then gets the event as usual.
+fn Screen.touch_ticket(edit self, event: tui.Event) {
+  match event {
+    :key(:char(_), :plain) | :paste(_) => @typed_ticket.clear()
+    :key(:backspace | :left | :right | :home | :end, _) => {}
+    :key(:char('a' | 'b' | 'e' | 'f' | 'h' | 'u' | 'w'), :ctrl) | :key(:char('b' | 'f'), :alt) => {}
+    else => return
+  }
+
+  @is_ticket_untouched = false
 }
 
 // An input with a title beside it. Returns true when Enter is pressed.

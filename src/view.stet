@@ -65,6 +65,8 @@ pub type Screen {
   dialog: Dialog? = none,
   typed_reference: Text = "",
   typed_ticket: Text = "",
+  // The field shows the last ticket, which nobody has begun to edit.
+  is_ticket_untouched: Bool = false,
   typed_day: Text = "",
   // Why the open dialog couldn't accept what was typed.
   problem: Text = "",
