@@ -807,3 +807,17 @@ test "nothing is typed onto the last ticket unless it has been edited first" (
     _ = desk.press("\r\r")
   }
 }
+
+test "a reader who types y and Enter is told that another reader got there first" {
+  var first = Desk.new(), second = Desk.new("r2")
+  _ = first.press("aHO 45/8\raHO 45/12\rp")
+  expect second.press("aHO 45/12\rpy").contains("Order placed")
+  screen = first.press("y\r\r")
+  expect screen.contains("Not placed") and screen.contains("Another reader has taken")
+  expect screen.contains("Esc") and screen.contains("p place order")
+  expect not screen.contains("Enter") and slips_for("R1").is_empty()
+
+  expect first.press("py").contains("Order placed")
+  expect slips_for("R1") == ["09:45 round  Shelf A-9-2  Box 8"]
+  expect not first.press("\r").contains("Order placed")
+}
