@@ -22,6 +22,7 @@
 11. Undoing a return leaves that slip exactly as it was before the return, and changes no other slip.
 12. A crash while undoing a return never loses or damages an order.
 13. Staff's lists and commands go only by a catalog that was named.
+14. A reader whose confirmed order wasn't placed is told so, even if they press Enter.
 
 ## Other rules
 - The per-reader limit counts the boxes in each round. There's no separate limit for a day.
@@ -76,6 +77,8 @@
 - If a round closes while a reader is confirming, or the visit's saved orders have changed since the
   form read them, nothing is placed until they confirm the new plan. The form reads them whenever it
   reads holds, and returning one of the reader's own boxes, or undoing that, is such a change.
+- If a round closes while the question is showing, Enter closes that notice, unless the reader has
+  pressed `y` at it. Every `Not placed` that follows `y` offers `p`.
 - The catalog has changed if anything that it says has, even about other boxes. Its layout doesn't
   count. If the form finds that out on saving, it turns to the new timetable.
 - A visit can't be entered while the catalog is missing or invalid. The form stays as it was.

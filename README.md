@@ -42,6 +42,9 @@ first to edit it, or just Enter to keep it.
 Once an order has been placed from the form, changing to another ticket empties it. Until then the
 requests stay, so that a mistyped ticket can be corrected. Changing only the date keeps them.
 
+If `y` doesn't place the order, or can't save it safely, the notice stays until Esc, or `p` where that's
+offered. Enter closes only the other notices.
+
 Placing an order writes `slips.txt`, `timetable.txt` and `order.json` in `orders/DATE/TICKET/1`, and
 the visit's next order goes in `2`. Leave those folders in place until the visit is over, and have
 all terminals share them, since they're how the form knows what has been ordered. To recall an
@@ -258,6 +261,8 @@ Two limits apply throughout:
   compared with a plain model: whole or not, every item and copy, every refusal, and their order.
 - The screen and its keys, including giving the form the right time, the right visit's orders and a
   changed catalog, and emptying it for the next reader and replacing the last one's ticket.
+- That a reader whose confirmed order wasn't placed is told so even after Enter, for each reason, and
+  with each of a save's calls to the disk failing in turn.
 - Saving orders, finding them and reading them back, including crashes and power cuts. So "no box
   twice" is only tested between terminals: in random turns, at the same moment, and with the built
   program in different folders that share one by `--orders`.

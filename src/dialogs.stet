@@ -115,7 +115,7 @@ fn Screen.add_typed_reference(edit self) {
 fn Screen.ask_to_place(edit self) {
   chosen = @app.visit else return @open_visit_dialog()
   @read_orders(chosen) catch e {
-    return @open(unavailable("Your orders can't be read: {e.reason}"))
+    return @open(:place_again(unavailable("Your orders can't be read: {e.reason}")))
   }
 
   if not @app.others.is_complete { return @open(:place_again(holds_unknown)) }
@@ -134,9 +134,7 @@ fn Screen.read_orders(edit self, chosen: visit.Visit) {
   }
 }
 
-fn unavailable(reason: Str) -> Dialog {
-  :place_again("The order wasn't placed, so please ask staff. {reason}")
-}
+fn unavailable(reason: Str) -> Text { "The order wasn't placed, so please ask staff. {reason}" }
 
 fn Screen.place_dialog(edit self, refused: Int, clock: fn() -> LocalTime) {
   ui.dialog("place", "Place this order?", width: dialog_width, gap: 1, () => {
@@ -154,7 +152,11 @@ fn Screen.place_dialog(edit self, refused: Int, clock: fn() -> LocalTime) {
     @dialog_footer("y place it  Esc go back")
     if ui.is_pressed(:char('y')) {
       @keep_time(clock())
-      if @dialog is some(:place(_)) { @place_order(clock) }
+      if @dialog is some(:place(_)) {
+        @place_order(clock)
+      } else {
+        @open(:not_placed(round_closed))
+      }
     }
   })
 }
@@ -168,7 +170,7 @@ fn Screen.place_order(edit self, clock: fn() -> LocalTime) {
   // Even a save that failed may have gone through, so the folder has the last word.
   @read_orders(order.visit) catch e {
     // The form may now be out of date, but `orders.place` would refuse it.
-    if outcome is :place_again(_) { return }
+    if outcome is :not_placed(_) | :not_safely_saved(_) { return }
     return @open(:notice("Please ask staff", "Your orders can't be read back: {e.reason}"))
   }
 
@@ -187,31 +189,55 @@ fn Screen.save(edit self, order: orders.Order, clock: fn() -> LocalTime) -> Dial
       :catalog_changed(current) => {
         @take_up(current)
         @page = :timetable
-        :place_again("The catalog has changed. Check the new timetable, and press p again.")
+        :not_placed("The catalog has changed. Check the new timetable, and press p again.")
       }
-      :catalog_unusable(reason) => :place_again(unusable_catalog(reason))
-      :out_of_date => :notice(
-        "Not placed",
-        "Another order has been placed or recalled for this visit, or a box returned, or a return undone. Check the form, and press p again.",
+      :catalog_unusable(reason) => :not_placed(unusable_catalog(reason))
+      :out_of_date => :not_placed(
+        "Another order has been placed or recalled for this visit, or a box returned, or a return undone. Check the form, and press p again."
       )
-      :holds_unknown => :place_again(holds_unknown)
+      :holds_unknown => :not_placed(holds_unknown)
       :holds_changed => {
         @page = :timetable
-        :place_again(
+        :not_placed(
           "Another reader has taken or freed something that you asked for. Check the new timetable, and press p again."
         )
       }
-      :too_late => round_closed
-      :unavailable(reason) => unavailable(reason)
+      :too_late => :not_placed(round_closed)
+      :unavailable(reason) => :not_placed(unavailable(reason))
       :failed(reason) => {
         if orders.is_saved(@orders_folder, order) { @has_ordered = true }
-        :notice("Please ask staff", "The order couldn't be saved safely: {reason}")
+        :not_safely_saved(reason)
       }
     }
   }
 
   @has_ordered = true
   :notice("Order placed", "The porters' slips and your timetable are in {folder.display()}")
+}
+
+fn Screen.not_placed_dialog(edit self, message: Str) {
+  ui.dialog("not placed", "Not placed", width: dialog_width, gap: 1, () => {
+    ui.text(message)
+    @dialog_footer("Esc continue  p place order")
+    if ui.is_pressed(:char('p')) { @ask_to_place() }
+  })
+}
+
+fn Screen.not_safely_saved_dialog(edit self, reason: Str) {
+  ui.dialog("not safely saved", "Please ask staff", width: dialog_width, gap: 1, () => {
+    ui.text("The order couldn't be saved safely: {reason}")
+    @dialog_footer("Esc continue")
+  })
+}
+
+// A round closed while the question was showing, so the reader's `y` may be on its way.
+fn Screen.question_lapsed_dialog(edit self) {
+  ui.dialog("question lapsed", "Not placed", width: dialog_width, gap: 1, () => {
+    ui.text(round_closed)
+    @dialog_footer("Enter continue")
+    if ui.is_pressed(:enter) { @dialog = none }
+    if ui.is_pressed(:char('y')) { @open(:not_placed(round_closed)) }
+  })
 }
 
 fn Screen.place_again_dialog(edit self, message: Str) {

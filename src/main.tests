@@ -107,7 +107,8 @@ test "a box that's closed while the reader is confirming isn't issued whole" {
     screen = press("y")
     expect saved_slips().is_empty()
     expect screen.contains("The catalog has changed") and screen.contains("Box 8, these items only")
-    expect press("{each("", "\r")}py").contains("Order placed")
+    if each(false, true) { _ = press("\x1b") }
+    expect press("py").contains("Order placed")
   })
 
   expect io.read_text("orders/2030-03-04/R1/1/slips.txt") == """
@@ -129,7 +130,8 @@ test "nothing is placed until a missing or invalid catalog is mended" {
     expect screen.contains("The catalog can't be used") and screen.contains("HO 45/8/1")
 
     io.save("catalog.json", sample_json)
-    expect press("{each("", "\r")}py").contains("Order placed")
+    if each(false, true) { _ = press("\x1b") }
+    expect press("py").contains("Order placed")
   })
 
   expect io.read_text("orders/2030-03-04/R1/1/slips.txt").contains("Issue the whole box")
@@ -332,7 +334,8 @@ test "nothing is placed while the orders folder is away, and it isn't made again
     screen = press("y")
     expect not io.exists("orders")
     expect screen.contains("Not placed") and screen.contains("The order wasn't placed")
-    expect press("\rv\r\r").contains("Your earlier orders can't be read")
+    _ = press("\x1b")
+    expect press("v\r\r").contains("Your earlier orders can't be read")
 
     io.rename("moved", "orders")
     expect press("\rpy").contains("Order placed")

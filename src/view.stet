@@ -44,11 +44,14 @@ type Dialog =
   | add
   | place(refused: Int)
   | place_again(message: Text)
+  | question_lapsed
   | quit
   | notice(title: Text, message: Text)
+  // These two answer `y`, which many readers follow with Enter, so Enter doesn't close them.
+  | not_placed(message: Text)
+  | not_safely_saved(reason: Text)
 
-const round_closed: Dialog =
-  :notice("Not placed", "A round has just closed. Check the new times, and press p again.")
+const round_closed = "A round has just closed. Check the new times, and press p again."
 
 // Staff learn which order it is from `--fetch`. A reader isn't told who else is coming.
 const holds_unknown = "An order for this day can't be read, so please ask staff before you order."
@@ -112,14 +115,17 @@ pub fn Screen.show(edit self, clock: fn() -> LocalTime) {
     some(:add) => @add_dialog()
     some(:place(refused)) => @place_dialog(refused, clock)
     some(:place_again(message)) => @place_again_dialog(message)
+    some(:question_lapsed) => @question_lapsed_dialog()
     some(:quit) => @quit_dialog()
     some(:notice(title, message)) => @notice_dialog(title, message)
+    some(:not_placed(message)) => @not_placed_dialog(message)
+    some(:not_safely_saved(reason)) => @not_safely_saved_dialog(reason)
   }
 }
 
 // A reader never confirms an order that has changed since they asked to place it.
 fn Screen.keep_time(edit self, now: LocalTime) {
-  if @app.set_time(now) and @dialog is some(:place(_)) { @open(round_closed) }
+  if @app.set_time(now) and @dialog is some(:place(_)) { @open(:question_lapsed) }
 }
 
 fn Screen.take_up(edit self, take current: Catalog) {

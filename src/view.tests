@@ -201,7 +201,7 @@ test "a form that has missed another order is planned again" {
   _ = second.press("aHO 45/8,12\rp")
   expect first.press("aHO 45/8\rpy").contains("Order placed")
   expect second.press("y").contains("Another order has been placed")
-  expect second.press("\rpy").contains("Order placed")
+  expect second.press("py").contains("Order placed")
   expect saved_slips(2) == ["09:45 round  Shelf A-10-2  Box 12"]
 }
 
@@ -253,7 +253,9 @@ test "the catalog page starts again if the catalog has changed under it" {
   var listing = json.decode<catalog.Listing>(sample_json)
   _ = listing.series.pop()
   io.save("catalog.json", json.encode(listing))
-  expect desk.press(each("v\r\r", "py\r4")).contains("All series")
+  _ = desk.press(each("v\r\r", "py"))
+  desk.start_afresh("4")
+  expect desk.press("").contains("All series")
 }
 
 test "an order isn't placed for a round that closed while the reader was deciding" {
@@ -262,7 +264,7 @@ test "an order isn't placed for a round that closed while the reader was decidin
   desk.now = today_at(9, 0)
   expect desk.press("y").contains("A round has just closed") and io.list_names("orders").is_empty()
 
-  _ = desk.press("\rpy")
+  _ = desk.press("py")
   expect saved_slips(1) == ["11:15 round  Shelf A-9-2  Box 8"]
 }
 
@@ -295,7 +297,7 @@ test "an order isn't placed for a round that closed while it waited for another 
   expect desk.press_while_busy("aHO 45/8\rpy", hour: 9).contains("A round has just closed")
   expect slips_for("R1").is_empty()
 
-  _ = desk.press("\rpy")
+  _ = desk.press("py")
   expect saved_slips(1) == ["11:15 round  Shelf A-9-2  Box 8"]
 }
 
@@ -311,7 +313,8 @@ test "an order that can't be saved stays on the form" {
   Fs.free_bytes = 0
   expect desk.press("aHO 45/8\rpy").contains("couldn't be saved")
   Fs.free_bytes = 1 << 20
-  expect desk.press("\rpy").contains("Order placed")
+  _ = desk.press("\x1b")
+  expect desk.press("py").contains("Order placed")
 }
 
 test "a visit whose orders can't be read can't order more" {
@@ -584,7 +587,8 @@ test "an order isn't placed if another reader has taken part of it since it was 
   expect first.press("y").contains("Order placed")
   expect second.press("y").contains("Not placed") and slips_for("R2").is_empty()
   expect second.screen.app.timetable.text().contains("HO 45/12/1-3  in use by another reader")
-  expect second.press("{each("", "\r")}py").contains("Order placed")
+  if each(false, true) { _ = second.press("\x1b") }
+  expect second.press("py").contains("Order placed")
   expect slips_for("R2") == ["09:45 round  Shelf B-1-1  Box 25"]
 }
 
@@ -827,7 +831,7 @@ table Mishap          | told: Str {
   catalog_changes     | "The catalog has changed"
   catalog_goes        | "The catalog can't be used"
   own_order           | "Another order has been placed"
-  own_order_damaged   | "Your orders can't be read"
+  own_order_damaged   | "please ask staff. Your orders"
   rival_order         | "Another reader has taken"
   rival_order_damaged | "An order for this day can't be read"
   folder_goes         | "The order wasn't placed"
@@ -887,13 +891,14 @@ test "wherever the disk fails as well, y and Enter leaves either an order or a w
   if mishap is some(first) { _ = desk.confirm_despite(first, "") }
 
   // The last choice is past every call that a save makes.
-  calls = each(0..=100)
+  calls = each(0..=160)
   Fs.failing_calls = [calls]
   screen = desk.press("y\r")
-  if calls == 100 { expect not Fs.failing_calls.is_empty() }
+  if calls == 160 { expect not Fs.failing_calls.is_empty() }
 
   Fs.failing_calls = []
-  expect has_warning(screen) or slips_for("R1").any(row => row.ends_with("Box 8"))
+  saved = orders.load(office, visit_of("R1")).arrivals
+  expect has_warning(screen) or saved.any(slip => slip.booking.box == "Box 8")
 }
 
 test "Enter closes a notice that doesn't follow y" {

@@ -63,10 +63,18 @@ pub fn Desk.text(self) -> Text { @screen.frame(0).text() }
 pub fn Desk.shows(self, text: Str) -> Bool { @text().contains(text) }
 
 pub fn Desk.wait_for(edit self, text: Str) {
-  while not @shows(text) {
-    output = tasks.limit_waits(patience, () => @terminal.next()) catch _ { none }
-    _ = @screen.push(output else panic("it didn't show {text}, but {@text()}"))
-  }
+  while not @shows(text) { @read_more("show {text}") }
+}
+
+// Closes a notice with Esc. This waits, since a key straight after Esc would be read as Alt.
+pub fn Desk.dismiss(edit self) {
+  @press("\x1b")
+  while @shows(" continue") { @read_more("close its notice") }
+}
+
+fn Desk.read_more(edit self, expected: Str) {
+  output = tasks.limit_waits(patience, () => @terminal.next()) catch _ { none }
+  _ = @screen.push(output else panic("it didn't {expected}, but has {@text()}"))
 }
 
 pub fn Desk.quit(edit self) {

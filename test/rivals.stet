@@ -23,7 +23,7 @@ fn main() {
   }
 
   for edit desk in desks { desk.press("y") }
-  for edit desk in desks { desk.wait_for("Enter continue") }
+  for edit desk in desks { desk.wait_for(" continue") }
   if desks.count(desk => desk.shows("Another reader has taken")) != 5 {
     panic("five should be turned away: {desks.map(desk => desk.text()).join("\n")}")
   }
@@ -46,7 +46,7 @@ fn main() {
   expect_fetched_for("R{second}")
 
   for edit desk in desks {
-    desk.press("\r")
+    desk.dismiss()
     desk.quit()
   }
 }

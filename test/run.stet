@@ -14,7 +14,7 @@ fn main() {
   }
 
   for edit desk in desks { desk.press("y") }
-  for edit desk in desks { desk.wait_for("Enter continue") }
+  for edit desk in desks { desk.wait_for(" continue") }
   if desks.count(desk => desk.shows("Order placed")) != 1 { panic("exactly one should be placed") }
 
   if not desks.any(desk => desk.shows("Another order has been placed")) {
@@ -22,7 +22,7 @@ fn main() {
   }
 
   for edit desk in desks {
-    desk.press("\r")
+    desk.dismiss()
     desk.quit()
   }
 

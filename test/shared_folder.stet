@@ -27,7 +27,7 @@ fn main() {
 
   west.press("y")
   west.wait_for("Another order has been placed")
-  west.press("\rpy")
+  west.press("py")
   west.wait_for("Order placed")
   west.press("\r")
   west.quit()
