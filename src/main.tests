@@ -1030,3 +1030,55 @@ test "a change to the catalog is still reported after y and Enter, until Esc" {
     expect press("1").contains("HO 45/8 3 items coming") and saved_slips().is_empty()
   })
 }
+
+test "a closed file can't hide from its box under another spelling" {
+  set_up()
+  (usual, other) = each(
+    ("H.O. Box 11", "HO Box 11"),
+    ("Children's Box 11", "Childrens Box 11"),
+    ("Strong room 11", "Strongroom 11"),
+    ("DİZİ 11", "Dizi 11"),
+    ("GROẞ 11", "Groß 11"),
+  )
+
+  edit_catalog("Box 11", usual)
+  edit_catalog(`"Box 12": `, "\"{other}\": \"A-10-1\", \"Box 12\": ")
+  for title in ["payments", "Correspondence"] {
+    edit_catalog("{title}\", \"box\": \"{usual}", "{title}\", \"box\": \"{other}")
+  }
+
+  Terminal.attached = false
+  printed = run_with(["catalog.json"])
+  expect printed.exit_code == 1 and printed.out == ""
+  expect printed.errors is [line] and line.contains("{other} is listed twice")
+}
+
+test "a box that loses its full stops is still the box on the slip" {
+  set_up()
+  edit_catalog("Box 12", "H.O. Box 12")
+  place_order("R1", ["HO 45/12/1"])
+  edit_catalog("H.O. Box 12", "HO Box 12")
+  expect list_recalls() == nothing_to_recall
+  at_terminal(() => {
+    expect press("{visit_keys("R1")}aHO 45/12/2\r").contains("accounts HO Box 12 09:45")
+    expect press("p").contains("There's nothing new to fetch")
+  })
+
+  expect run_return("ho box 12", "R1")
+    == Printed { exit_code: 0, out: "H.O. Box 12 returned by R1.\n" }
+  expect run_undo("HOBOX12", "R1").out == "Return of H.O. Box 12 by R1 undone.\n"
+}
+
+test "punctuation between digits still parts two numbers" {
+  set_up()
+  edit_catalog("Box 31", "Box 1-2")
+  place_order("R1", ["RAIL 2/1/1", "HO 45/12"])
+  expect list_fetches().out == """
+    2030-03-04  09:45  2 boxes
+    A-10-2  Box 12
+      R1  whole box
+    C-4-1  Box 1-2
+      R1  whole box
+
+    """
+}
