@@ -21,6 +21,8 @@ table Spelling | before_number: Str {
   plain        | "Box "
   padded       | "Box 00"
   capitals     | "BOX-"
+  initials     | "B.O.X. "
+  split        | "bo x"
 }
 
 // Series 9 is ADM 9. A whole file has -1 for its item, and a whole series for its file too.

@@ -1,3 +1,5 @@
+import unicode
+
 // Returns why the sample is refused once `original` has been changed to `changed`.
 fn problem_after(original: Str, changed: Str) -> Text {
   _ = Catalog.parse(sample_json.replace(original, changed)) catch e { return e.reason }
@@ -39,6 +41,100 @@ test "labels that are printed alike can't be two boxes" {
 
 test "boxes may differ by a digit or a mark of any script" {
   (first, second) = each(("箱１", "箱２"), ("ป่า 1", "ป้า 1"), ("Box 1", "Box 1½"))
+  expect problem_with_boxes(first, second) == "accepted"
+}
+
+// A letter, a mark or a numeral of a label. Those with the same `meaning` differ only in case or
+// encoding.
+table Sign      | written: Str | meaning: Str {
+  h             | "h"          | "h"
+  capital_h     | "H"          | "h"
+  i             | "i"          | "i"
+  capital_i     | "I"          | "i"
+  dotless_i     | "ı"          | "i"
+  dotted_i      | "İ"          | "i"
+  s             | "s"          | "s"
+  sharp_s       | "ß"          | "ss"
+  capital_sharp | "ẞ"          | "ss"
+  sigma         | "Σ"          | "σ"
+  final_sigma   | "ς"          | "σ"
+  e             | "e"          | "e"
+  acute         | "\u{e9}"     | "é"
+  capital_acute | "E\u{301}"   | "é"
+  one           | "1"          | "1"
+  two           | "2"          | "2"
+  wide_two      | "２"         | "2"
+}
+
+table Gap  | written: Str {
+  nothing  | ""
+  space    | " "
+  stop     | ". "
+  comma    | ","
+  dash     | "–"
+  quote    | "'"
+  curly    | "’"
+  modifier | "ʼ"
+}
+
+fn label_of(signs: [(Gap, Sign)]) -> Text {
+  "Z" + signs.map(((gap, sign)) => "{gap.written}{sign.written}").join("")
+}
+
+// A gap counts only between two digits.
+fn meaning_of(signs: [(Gap, Sign)]) -> Text {
+  var meaning = "z"
+  for (gap, sign) in signs {
+    if gap is not :nothing and meaning[meaning.size - 1].is_digit() and sign.meaning[0].is_digit() {
+      meaning.add(" ")
+    }
+
+    meaning.add(sign.meaning)
+  }
+
+  meaning
+}
+
+// Writes the signs again with other gaps, and with another of the signs that mean the same.
+fn respelled(signs: [(Gap, Sign); 5], choices: [(Gap, u8); 5]) -> List<(Gap, Sign)> {
+  List.filled_by(5, index => {
+    alike = Sign.all.filter(sign => sign.meaning == signs[index].1.meaning)
+    (choices[index].0, alike[choices[index].1 % alike.size])
+  })
+}
+
+test "two labels are one box exactly if they have the same letters and numbers" (
+  signs: [(Gap, Sign); 5],
+  choices: [(Gap, u8); 5],
+  changed: Sign?,
+) {
+  var others = respelled(signs, choices)
+  if changed is some(sign) { others[2].1 = sign }
+  (first, second) = (label_of(signs), label_of(others))
+  is_one_box = meaning_of(signs) == meaning_of(others)
+  if first != second {
+    expect problem_with_boxes(first, second)
+      == if is_one_box { "{second} is listed twice" } else { "accepted" }
+  }
+
+  archive = Catalog.parse(sample_json.replace("Box 8", first))
+  expect archive.spelling_of(second) == if is_one_box { first } else { second }
+}
+
+test "no letter of any script makes another box by its case" {
+  for number in 0..0x20000 {
+    char = Char.of(u32(number)) else continue
+    label = "Z{char}z"
+    others = [unicode.upper(label), unicode.lower(label), unicode.fold_full(label)]
+    if unicode.upper_char(char) == unicode.lower_char(char) and others[0] == "Z{char}Z" { continue }
+
+    archive = Catalog.parse(sample_json.replace("Box 8", label))
+    for other in others { expect archive.spelling_of(other) == label }
+  }
+}
+
+test "a gap between numerals of any kind makes another box" {
+  (first, second) = each(("Box 1,011", "Box 1011"), ("Box 7 2", "Box 072"), ("①-②", "①②"))
   expect problem_with_boxes(first, second) == "accepted"
 }
 

@@ -1082,3 +1082,66 @@ test "punctuation between digits still parts two numbers" {
 
     """
 }
+
+test "a box that has left the catalog is one stop, in the place of its first slip's label" {
+  set_up()
+  edit_catalog("Box 11", "H.O. Box 11")
+  edit_catalog("Box 12", "HA Box 12")
+  (first, second) = each(("R1", "R3"), ("R3", "R1"))
+  place_order(first, ["HO 45/10/1"])
+  edit_catalog("H.O. Box 11", "HO Box 11")
+  place_order(second, ["HO 45/10/2"])
+  place_order("R2", ["HO 45/12"])
+  edit_catalog(" Box 1", " Crate 1")
+  rows = list_fetches().out.replace("  DO NOT ISSUE, recalled", "").lines().map(row => "{row}")
+  expect rows[0] == "2030-03-04  09:45  2 boxes"
+  expect rows[1..].join("")
+    == if first == "R1" {
+      "?  H.O. Box 11  R1  R3?  HA Box 12  R2"
+    } else {
+      "?  HA Box 12  R2?  HO Box 11  R1  R3"
+    }
+}
+
+test "a box that has left the catalog isn't put back while another reader has it, however spelled" {
+  set_up()
+  edit_catalog("Box 12", "H.O. Box 12")
+  place_order("R1", ["HO 45/12/1"])
+  return_all(["H.O. Box 12"], "R1")
+  edit_catalog("H.O. Box 12", "HO Box 12")
+  place_order("R2", ["HO 45/12/2"])
+  edit_catalog("HO Box 12", "Crate 12")
+  expect_undoing_refused("H.O. Box 12", "R1", "until R2 returns HO Box 12")
+}
+
+// Saves R1's order of one slip, as a build that took each spelling for another box could have.
+fn save_old_slip(number: Int, box: Str, is_whole: Bool, reference: Str) {
+  booking = "\"booking\":\{\"box\":\"{box}\",\"arrives\":\"09:45:00\"}"
+  rest = "\"is_whole\":{is_whole},\"originals\":[\"{reference}\"],\"copies\":[]"
+  folder: Path = "orders/2030-03-04/R1/{number}"
+  io.make_folders(folder)
+  io.save("{folder}/order.json", "\{\"arrivals\":[\{{booking},{rest}}]}")
+}
+
+test "a saved slip for a closed file's whole box is recalled, even beside one that's right" {
+  set_up()
+  edit_catalog("Box 11", "HO Box 11")
+  save_old_slip(1, "H.O. Box 11", is_whole: true, "HO 45/10/1")
+  save_old_slip(2, "HO Box 11", is_whole: false, "HO 45/10/2")
+  expect list_recalls().out == "2030-03-04  09:45  H.O. Box 11  reader R1  order 1  closed\n"
+  expect list_fetches().out == """
+    2030-03-04  09:45  1 box
+    A-10-1  HO Box 11
+      R1  DO NOT ISSUE, recalled
+      R1  only HO 45/10/2
+
+    """
+
+  at_terminal(() => {
+    screen = press("{visit_keys("R1")}aHO 45/10/2\r2")
+    expect screen.contains("HO Box 11, ask staff") and screen.count("HO 45/10/2") == 1
+  })
+
+  return_all(["HO Box 11"], "R1")
+  expect list_fetches() == nothing_to_fetch
+}
