@@ -6,7 +6,8 @@
   The same goes for a recalled slip, since it would be good again if the catalog were changed back.
 
 ## Rules that must always hold
-1. A box that contains a closed file, or a copy of part of one, is never issued whole.
+1. A box that contains a closed file, or a copy of part of one, is never issued whole, however the letters
+   of its label are spaced, punctuated or capitalized.
 2. Nobody is handed a closed document or a fragile original.
 3. No box is requested twice for one visit.
 4. Every reference is either assigned to a delivery or refused with a reason.
@@ -67,8 +68,12 @@
   from its box and tells the reader to ask staff. Items from that box are refused in the same way.
 - A recall's last word counts each item that the slip names, even if the catalog now has it in another
   box, and all else in a box that's issued whole.
-- Labels name the same box if they differ only in case, spaces, punctuation, leading zeros, the script
-  of their digits, characters that don't show or how an accent is encoded.
+- Labels also name the same box if they differ only in symbols, leading zeros, the script of their
+  digits, characters that don't show or how an accent is encoded. Accents count, but i, ı, I and İ are
+  one letter. A gap parts any two numerals, such as ① and ②, as it does two digits.
+- If a visit's saved orders have two slips for one box, its timetable shows both, and both count
+  towards the limit.
+- Labels are sorted word by word, so another spelling can move a box among those on its shelf.
 - Words in labels are in Unicode's order, so É comes after Z, and a Roman numeral such as IX is a word.
 - A series is shown in capitals, with the digits 0 to 9.
 - A ticket is letters and digits, in any case. It isn't checked against a list of readers.

@@ -129,6 +129,11 @@ placed and the requests stay. Mending the file is enough, without a restart.
 - A file may be `closed_until` a date. An item is in a `box`, may be `fragile`, and may have a copy in
   a `copy_box`.
 
+Spaces, punctuation and case among a label's letters never make another box, so `H.O. Box 11` is
+`HO Box 11`, on saved slips too. A catalog that lists both is refused, and so is one that spells an item's
+box otherwise than `shelves` does. **Between two digits, a space or punctuation still parts two numbers,**
+so `Box 1-2` isn't `Box 12`, and `Box 1,011` isn't `Box 1011`.
+
 **A renamed box and a moved round count as new ones.** So a reader who ordered Box 12 can order it again
 once it's Box 12A, though the old slip is then on the recall list. A round whose `arrives` time has
 changed has a limit of its own, and slips for the old time aren't recalled for that. Another spelling,
@@ -161,6 +166,8 @@ Two limits apply throughout:
 **The catalog**
 - One that's accepted has the same files, items, closure dates and shelves as were read. It has no
   repeated series, file or item and no empty series or file, and it's in order.
+- Its shelves list no box twice, and a saved slip's box is given the catalog's spelling if it has one.
+  Which labels count as one box is only tested.
 - An order is saved only after the terminal has got its turn, read the catalog's file again, and found
   the catalog that the order was planned from.
 - No list is printed, and no return is made or undone, by a run that has opened the built-in sample.
@@ -239,8 +246,9 @@ Two limits apply throughout:
 
 ## What's only tested
 - Reading a typed reference, a ticket and the catalog's JSON, and finding a box's shelf.
-- That a good catalog is accepted, and that one with a box under two spellings isn't.
-- That a saved slip's box is known again if the catalog spells it another way.
+- That a good catalog is accepted.
+- Which labels name the same box. Random ones are compared with what they were made to mean, every
+  letter is tried in each case, and boxes are respelled during random visits.
 - Finding all of a day's slips, and that all of its terminals wait for the same turn. So holds between
   terminals are only tested: in random turns, at the same moment, and with six of the built program.
 - That a reader confirms again exactly when other readers' holds have changed the plan.

@@ -2,6 +2,7 @@
 import io
 import json { Json }
 import time { Date, TimeOfDay }
+import ./box_id { BoxId }
 import ./natural
 import ./reference { Number, Span }
 import ./restrictions { Restrictions }
@@ -53,13 +54,13 @@ pub type Catalog {
   pub readonly series: List<Series>,
   pub readonly restrictions: Restrictions,
   shelves: Map<Label, Label>,
-  // Each box's label, by the key that all its spellings share.
-  labels: Map<List<natural.Part>, Label>,
+  // Each box's label, by the id that all its spellings share.
+  labels: Map<BoxId, Label>,
   // Where each series is in `series`, by its code.
   positions: Map<Text, Size>,
 }
   claim @restrictions.are_those_of(@series)
-  claim every key, label in @labels { natural.key(label) == key }
+  claim are_labels_of(@shelves, @labels)
   claim are_positions_of(@series, @positions)
 
   claim every j in 0..@rounds.size {
@@ -75,6 +76,12 @@ pub type Catalog {
 
   // ADM 9 comes before ADM 10.
   claim has_codes_in_order(@series)
+
+// Each box is found by its id, so no two of the labels name one box.
+spec fn are_labels_of(shelves: Map<Label, Label>, labels: Map<BoxId, Label>) -> Bool {
+  (every id, label in labels { BoxId.new(label) == id })
+    and every box, _ in shelves { labels.get(BoxId.new(box)) == some(box) }
+}
 
 spec fn are_positions_of(series: [Series], positions: Map<Text, Size>) -> Bool {
   (every code, index in positions { index < series.size and series[index].code == code })
@@ -166,16 +173,14 @@ fn positions_of(series: [Series]) -> Map<Text, Size> {
 }
 
 // A box with two spellings would be fetched twice, and one of them could hide a closed file.
-fn labels_of(shelves: Map<Label, Label>) -> Map<List<natural.Part>, Label> {
-  claim if succeeds {
-    every key, label in result { natural.key(label) == key }
-  }
+fn labels_of(shelves: Map<Label, Label>) -> Map<BoxId, Label> {
+  claim if succeeds { are_labels_of(shelves, result) }
 
-  var labels = Map<List<natural.Part>, Label>()
+  var labels = Map<BoxId, Label>()
   for box, _ in shelves {
-    key = natural.key(box)
-    if labels.has(key) { fail Invalid { reason: "{box} is listed twice" } }
-    labels[key] = box
+    id = BoxId.new(box)
+    if labels.has(id) { fail Invalid { reason: "{box} is listed twice" } }
+    labels[id] = box
   }
 
   labels
@@ -300,10 +305,13 @@ pub fn Catalog.find_shelf(self, box: Str) -> Text? { copy try @shelves.get(box) 
 
 // Returns this catalog's label for a box that an earlier one may have spelled another way.
 pub fn Catalog.spelling_of(self, box: Text) -> Text {
-  claim natural.key(result) == natural.key(box)
+  claim BoxId.new(result) == BoxId.new(box)
+  claim every label, _ in @shelves {
+    if BoxId.new(label) == BoxId.new(box) { result == label }
+  }
 
   if @shelves.has(box) { return box }
-  @labels.get(natural.key(box)) else box
+  @labels.get(BoxId.new(box)) else box
 }
 
 const sample_json: [u8] = embed "../sample/catalog.json"

@@ -1,18 +1,37 @@
 // The porters' list of what to fetch, for all of a day's readers.
 import time { Date, TimeOfDay }
 import ./arrival { Arrival }
+import ./box_id { BoxId }
 import ./catalog { Catalog }
 import ./natural
 import ./orders { Slip }
-import ./schedule { Booking }
+import ./schedule
 
 // A slip, with what it issues and where its box is by the catalog as it is now.
-pub data Errand { slip: Slip, current: Arrival, shelf: Text?, place: Place }
+pub data Errand { slip: Slip, current: Arrival, label: Text, shelf: Text?, place: Place }
 
-fn Errand.new(archive: Catalog, slip: Slip) -> Errand {
+fn Errand.new(archive: Catalog, slip: Slip, labels: Labels) -> Errand {
   current = slip.arrival.rechecked(archive, slip.visit.day)
+  label = labels.get((current.booking.arrives, BoxId.new(current.booking.box)))
+    else panic("every slip's box has a label")
   shelf = archive.find_shelf(current.booking.box)
-  Errand { slip, current, shelf, place: place_of(slip, current.booking, shelf) }
+  Errand { slip, current, label, shelf, place: place_of(slip, label, shelf) }
+}
+
+// The one spelling that a round's list has for each box.
+type Labels = Map<(TimeOfDay, BoxId), Text>
+
+// A box that has left the catalog is spelled as on its first slip.
+fn labels_of(archive: Catalog, slips: [Slip]) -> Labels {
+  claim every stop, label in result { BoxId.new(label) == stop.1 }
+
+  var labels: Labels = Map()
+  for slip in slips.sorted_by(each => turn_of(each)) {
+    booking = slip.arrival.booking_in(archive)
+    _ = labels.get_or_insert((booking.arrives, BoxId.new(booking.box)), booking.box)
+  }
+
+  labels
 }
 
 // With no round, this is for all of them.
@@ -31,7 +50,8 @@ pub fn errands(archive: Catalog, slips: [Slip], round: TimeOfDay?) -> List<Erran
     (written, day) = (errand.slip.arrival, errand.slip.visit.day)
     errand.current == written.rechecked(archive, day)
       and errand.shelf == archive.find_shelf(written.booking_in(archive).box)
-      and errand.place == place_of(errand.slip, errand.current.booking, errand.shelf)
+      and BoxId.new(errand.label) == BoxId.new(errand.current.booking.box)
+      and errand.place == place_of(errand.slip, errand.label, errand.shelf)
   }
 
   // No porter is told to hand over anything closed or fragile.
@@ -43,7 +63,8 @@ pub fn errands(archive: Catalog, slips: [Slip], round: TimeOfDay?) -> List<Erran
   claim result.sorted((a, b) => is_passed_before(a, b))
 
   due = slips.filter(slip => is_due(slip, round))
-  unsorted = due.map(slip => Errand.new(archive, slip))
+  labels = labels_of(archive, due)
+  unsorted = due.map(slip => Errand.new(archive, slip, labels))
   prove unsorted.map(errand => errand.slip) == due
 
   sorted = in_order(unsorted)
@@ -74,11 +95,17 @@ fn in_order(unsorted: [Errand]) -> List<Errand> {
 type Stop = (TimeOfDay, Bool, List<natural.Part>, List<natural.Part>)
 
 // Its readers go by ticket. R09 and R9 are two, so the ticket's own text keeps them apart.
-type Place = (Stop, List<natural.Part>, Text, Int)
+type Turn = (List<natural.Part>, Text, Int)
 
-fn place_of(slip: Slip, booking: Booking, shelf: Text?) -> Place {
-  stop = (booking.arrives, shelf is none, natural.key(shelf else ""), natural.key(booking.box))
-  (stop, natural.key(slip.visit.ticket), slip.visit.ticket, slip.order_number)
+type Place = (Stop, Turn)
+
+fn turn_of(slip: Slip) -> Turn {
+  (natural.key(slip.visit.ticket), slip.visit.ticket, slip.order_number)
+}
+
+fn place_of(slip: Slip, label: Str, shelf: Text?) -> Place {
+  arrives = slip.arrival.booking.arrives
+  ((arrives, shelf is none, natural.key(shelf else ""), natural.key(label)), turn_of(slip))
 }
 
 pub fn lines(day: Date, listed: [Errand]) -> List<Text> {
@@ -89,7 +116,7 @@ pub fn lines(day: Date, listed: [Errand]) -> List<Text> {
     if not printed.is_empty() { printed.push("") }
     printed.push("{day}  {arrives}  {stops.size} {if stops.size == 1 { "box" } else { "boxes" }}")
     for stop in stops {
-      printed.push("{stop[0].shelf else "?"}  {stop[0].current.booking.box}")
+      printed.push("{stop[0].shelf else "?"}  {stop[0].label}")
       for errand in stop {
         printed.push("  {errand.slip.visit.ticket}  {instruction(errand.current)}")
       }

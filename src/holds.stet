@@ -2,9 +2,9 @@
 import time { Date }
 import ./access { Source }
 import ./arrival { Arrival }
+import ./box_id { BoxId }
 import ./catalog { Catalog, Item }
 import ./expand { Document }
-import ./natural
 
 // An item's original or its copy. They're on different shelves, so they're held apart.
 data Piece { series: Text, file: Int, item: Int, is_copy: Bool }
@@ -199,7 +199,7 @@ spec fn is_rival(other: Arrival, slip: Arrival, archive: Catalog, day: Date) -> 
 }
 
 spec fn draws_on(slip: Arrival, archive: Catalog, box: Text) -> Bool {
-  natural.key(slip.booking.box) == natural.key(box) or lists_part_of(slip, archive, box)
+  BoxId.new(slip.booking.box) == BoxId.new(box) or lists_part_of(slip, archive, box)
 }
 
 // The box that a slip names, the items that it lists, and the boxes that those are in now.
@@ -226,7 +226,7 @@ fn Reach.new(archive: Catalog, slip: Arrival) -> Reach {
 
 // A box that has left the catalog keeps its slip's spelling, so two slips may spell it differently.
 fn Reach.extends_to(self, box: Text) -> Bool {
-  natural.key(@box) == natural.key(box) or @homes.has(box)
+  BoxId.new(@box) == BoxId.new(box) or @homes.has(box)
 }
 
 fn box_of(item: Item, is_copy: Bool) -> Text? {

@@ -8,9 +8,9 @@ import json { Json }
 import system
 import time { Date }
 import ./arrival { Arrival }
+import ./box_id { BoxId }
 import ./catalog { Catalog }
 import ./holds { Holds }
-import ./natural
 import ./paper { Paper }
 import ./plan { Plan }
 import ./visit { Ticket, Visit }
@@ -421,7 +421,7 @@ pub proof fn undoing_restores(arrivals: [Arrival], box: Str) {
   claim with_mark(with_mark(arrivals, box, is_returned: true), box, is_returned: false) == arrivals
 }
 
-fn is_for(slip: Arrival, box: Str) -> Bool { natural.key(slip.booking.box) == natural.key(box) }
+fn is_for(slip: Arrival, box: Str) -> Bool { BoxId.new(slip.booking.box) == BoxId.new(box) }
 
 // Makes the visit's folder, and locks the whole day's, since its readers compete for boxes.
 fn wait_for_turn(orders: Folder, chosen: Visit) -> io.Lock {

@@ -18,10 +18,13 @@ pub fn write(for_visit: Visit, planned: Plan, earlier: [Arrival] = []) -> Paper 
   page
 }
 
-// Adds what's now wanted from a box that was ordered earlier.
+// Adds what's now wanted from a box that was ordered whole. Old orders may have a second slip for
+// the box, which brings no more than it lists.
 fn with_requests(take ordered: Arrival, lines: [Line]) -> Arrival {
   for line in lines {
-    if line.outcome is :ordered_earlier(source, _) and source.box == ordered.booking.box {
+    if ordered.is_whole
+        and line.outcome is :ordered_earlier(source, _)
+        and source.box == ordered.booking.box {
       edit requests = if source.is_copy { ordered.copies } else { ordered.originals }
       requests.push(line.entry.reference())
     }
