@@ -1,9 +1,8 @@
 # Notes
 
 ## Open questions
-- Should a return be undone if another reader now holds what the slip issues? The ticket names no
-  exception, but that would break rule 9, so it's refused until the other reader's slip is returned.
-  The same goes for a recalled slip, since it would be good again if the catalog were changed back.
+- Should the trial keep its orders apart? It saves in `./orders`, which is also the default for real
+  ones. If it's run beside them, it plans by the sample, and its slips hold boxes and are fetched.
 
 ## Rules that must always hold
 1. A box that contains a closed file, or a copy of part of one, is never issued whole, however the letters
@@ -17,7 +16,9 @@
 8. Every unreturned slip for today or later that would hand over something closed or fragile is on
    the recall list, and no slip that's still right is.
 9. Nothing is newly promised to a reader while another holds it that day, however many terminals order
-   at once.
+   at once. So a return isn't undone while another reader holds what the slip issues, recalled or not.
+   But an item that's moved into a reader's own whole box comes with that box, even if another's
+   recalled slip lists it.
 10. The fetch list has every unreturned slip once, in shelf order, and never tells a porter to hand
     over anything closed or fragile.
 11. Undoing a return leaves that slip exactly as it was before the return, and changes no other slip.

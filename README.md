@@ -55,7 +55,8 @@ and the reader can then order again.
 A saved slip holds what it issues for all of its day: the box if it's whole, and else its listed items.
 A slip on the recall list holds all of the box that it names, as well as its items. Another reader's
 item is refused as `in use by another reader` if it or its box is held, or if its box would go whole
-and part is held. So readers can share an extract's box, but never an item.
+and part is held. So readers can share an extract's box, but never an item. An item that's moved into a
+reader's own whole box does come with that box, even if another's recalled slip lists it.
 
 The form reads holds on entering a visit, on `p` and just before saving. If that last reading changes
 the plan, the reader confirms again. While any order for a day can't be read, nothing is placed for

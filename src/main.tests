@@ -1145,3 +1145,15 @@ test "a saved slip for a closed file's whole box is recalled, even beside one th
   return_all(["HO Box 11"], "R1")
   expect list_fetches() == nothing_to_fetch
 }
+
+test "an item that's moved into a reader's own whole box comes with it, whoever else lists it" {
+  set_up()
+  place_order("R1", ["HO 45/12/1"])
+  place_order("R2", ["HO 45/8/1"])
+  edit_catalog(`ratepayers", "box": "Box 8"`, `ratepayers", "box": "Box 12"`)
+  expect list_recalls().out == "2030-03-04  09:45  Box 8  reader R2  order 1  changed\n"
+  at_terminal(() => {
+    expect press("{visit_keys("R1")}aHO 45/8/1\r").contains("ratepayers Box 12 09:45")
+    expect press("v{visit_keys("R3")}").contains("ratepayers in use by another reader")
+  })
+}
