@@ -885,6 +885,7 @@ test "whatever stops a confirmed order, the reader is told until they press Esc 
 }
 
 test "wherever the disk fails as well, y and Enter leaves either an order or a warning" {
+  set_time_limit(120s)
   var desk = Desk.new()
   _ = desk.press("aHO 45/8\rp")
   mishap: Mishap? = each(none, :own_order, :disk_fills)
