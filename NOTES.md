@@ -1,9 +1,5 @@
 # Notes
 
-## Open questions
-- Should the trial keep its orders apart? It saves in `./orders`, which is also the default for real
-  ones. If it's run beside them, it plans by the sample, and its slips hold boxes and are fetched.
-
 ## Rules that must always hold
 1. A box that contains a closed file, or a copy of part of one, is never issued whole, however the letters
    of its label are spaced, punctuated or capitalized.

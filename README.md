@@ -17,6 +17,8 @@ Only the trial makes its own orders folder, for its first order. Otherwise the f
 if it's the default `./orders`, or the program names it and exits 1. If it vanishes later, nothing is
 placed until it's back.
 
+Run the trial away from real orders. It saves in `./orders`, which is also the default for real ones.
+
 Give any ticket, such as `R1024`, and a date. Then press `a` and type a reference:
 
 | Reference | Asks for |
