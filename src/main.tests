@@ -1,17 +1,17 @@
 // These tests run the real main on a fake terminal. Time is simulated, so waiting takes no time.
 import json
 import sockets { FakeSignals }
-import system { FakeDisk, FakeEnv, FakeLog, FakeStdin, FakeStdout }
+import system { FakeEnv, FakeLog, FakeStdin, FakeStdout }
 import tasks
-import time
-import unix { FakeProcess, FakeTerminal }
+import unix { FakeTerminal }
 import extra/tui
 import ./fixtures { edit_catalog, sample_json }
+import ./orders { all_saved, order_count, save_old_slip, words_in }
+
+with orders
 
 with Env = FakeEnv.new(),
-  Fs, Disk, FileInfo, FileControl = FakeDisk.new(),
   Log = FakeLog.new(),
-  Process = FakeProcess.new(),
   Signals = FakeSignals.new(),
   Stdin = FakeStdin { input: [], stays_open: true },
   Stdout, Console = FakeStdout.new(),
@@ -45,6 +45,7 @@ test "it says so if there's no terminal" {
 }
 
 test "a catalog that's missing or damaged is reported" {
+  io.remove("catalog.json")
   Env.arguments = ["catalog.json"]
   expect main() == 1 and Log.lines.any(line => line.contains("no such file"))
 
@@ -52,15 +53,9 @@ test "a catalog that's missing or damaged is reported" {
   expect main() == 1 and Log.lines.any(line => line.contains("archive"))
 }
 
-// Gives the archive a copy of the sample catalog, and an empty orders folder.
-fn set_up() {
-  run_as_written()
-  io.save("catalog.json", sample_json)
-  io.make_folders("orders")
-}
-
 // Runs the form on catalog.json until `reader` has finished with it.
 fn at_terminal(reader: fn()) {
+  run_as_written()
   Stdout.out = []
   Env.arguments = ["catalog.json"]
   _ = tasks.all(
@@ -92,20 +87,12 @@ fn close_box_8() {
   edit_catalog(file_8, closed_file + file_8)
 }
 
-fn saved_slips() -> List<Text> {
-  io
-    .walk("orders", _ => true)
-    .filter(entry => entry.name.ends_with("slips.txt"))
-    .map(entry => io.read_text(entry.path))
-}
-
 test "a box that's closed while the reader is confirming isn't issued whole" {
-  set_up()
   at_terminal(() => {
     _ = press("{visit_keys("R1")}aHO 45/8/1\rp")
     close_box_8()
     screen = press("y")
-    expect saved_slips().is_empty()
+    expect order_count() == 0
     expect screen.contains("The catalog has changed") and screen.contains("Box 8, these items only")
     if each(false, true) { _ = press("\x1b") }
     expect press("py").contains("Order placed")
@@ -121,12 +108,11 @@ test "a box that's closed while the reader is confirming isn't issued whole" {
 }
 
 test "nothing is placed until a missing or invalid catalog is mended" {
-  set_up()
   at_terminal(() => {
     _ = press("{visit_keys("R1")}aHO 45/8/1\rp")
     if each(true, false) { io.save("catalog.json", "\{") } else { io.remove("catalog.json") }
     screen = press("y")
-    expect saved_slips().is_empty()
+    expect order_count() == 0
     expect screen.contains("The catalog can't be used") and screen.contains("HO 45/8/1")
 
     io.save("catalog.json", sample_json)
@@ -138,7 +124,6 @@ test "nothing is placed until a missing or invalid catalog is mended" {
 }
 
 test "entering a visit takes up the catalog afresh, or says why it can't" {
-  set_up()
   at_terminal(() => {
     _ = press("{visit_keys("R1")}aHO 45/8/1\r")
     io.save("catalog.json", "\{")
@@ -168,6 +153,7 @@ fn place_old_order(ticket: Str, references: [Str], day: Str = "2030-03-04") {
 data Printed { exit_code: u8, out: Text = "", errors: List<Text> = [] }
 
 fn run_with(arguments: List<Text>) -> Printed {
+  run_as_written()
   Env.arguments = arguments
   Stdout.out = []
   Log.lines = []
@@ -185,7 +171,6 @@ fn list_recalls() -> Printed {
 const nothing_to_recall = Printed { exit_code: 0, out: "No slips to recall.\n" }
 
 test "staff are told which slips to recall, and which orders can't be read" {
-  set_up()
   expect list_recalls() == nothing_to_recall
   place_order("R10", ["HO 45/12", "ADM 10/1"])
   place_order("R9", ["HO 45/8/1"])
@@ -205,7 +190,6 @@ test "staff are told which slips to recall, and which orders can't be read" {
 }
 
 test "a slip is judged by the day of its visit, and a renamed box has changed" {
-  set_up()
   place_order("R1", ["HO 45/10/1", "HO 45/12"])
   edit_catalog(`1926",`, `1926", "closed_until": "2030-03-04",`)
   expect list_recalls() == nothing_to_recall
@@ -223,7 +207,6 @@ test "a slip is judged by the day of its visit, and a renamed box has changed" {
 }
 
 test "a slip that names something closed or fragile says so, even if its box has been renamed" {
-  set_up()
   place_order("R1", ["HO 45/10/1", "HO 45/12"])
   edit_catalog(`1926",`, `1926", "closed_until": "2030-03-05",`)
   edit_catalog(`accounts",`, `accounts", "fragile": true,`)
@@ -236,7 +219,6 @@ test "a slip that names something closed or fragile says so, even if its box has
 }
 
 test "an order is recalled until its day is over, and then says nothing even if it's damaged" {
-  set_up()
   today = "{time.date(Clock.now())}"
   place_order("R1", ["HO 45/8/1"], today)
   place_old_order("R3", ["HO 45/8/1"], today)
@@ -250,7 +232,6 @@ test "an order is recalled until its day is over, and then says nothing even if 
 }
 
 test "recalls go by date, round, ticket and order, and then as the slips were printed" {
-  set_up()
   edit_catalog(`round": 3`, `round": 11`)
   place_order("R1", ["HO 45/8"], "2030-03-05")
   for item in 1..=10 { place_order("R10", ["RAIL 2/1/{item}"]) }
@@ -278,7 +259,6 @@ test "recalls go by date, round, ticket and order, and then as the slips were pr
 }
 
 test "what can't be read hides no other order, even of the same visit" {
-  set_up()
   for reference in ["HO 45/12", "ADM 10/1", "HO 45/8"] { place_order("R1", [reference]) }
   place_old_order("R2", ["HO 45/8"])
   io.save("orders/2030-03-04/R1/1/order.json", "")
@@ -297,11 +277,7 @@ test "what can't be read hides no other order, even of the same visit" {
 }
 
 test "an order that was saved before there were recalls is covered too" {
-  set_up()
-  io.make_folders("orders/2030-03-04/R9/1")
-  booking = `"booking":{"box":"Box 8","arrives":"09:45:00"}`
-  rest = `"is_whole":true,"originals":["HO 45/8/1"],"copies":[]`
-  io.save("orders/2030-03-04/R9/1/order.json", `{"arrivals":[{` + "{booking},{rest}" + `}]}`)
+  save_old_slip("R9", 1, "Box 8", is_whole: true, "HO 45/8/1")
   expect list_recalls() == nothing_to_recall
 
   close_box_8()
@@ -309,14 +285,12 @@ test "an order that was saved before there were recalls is covered too" {
 }
 
 test "notes that staff leave among the orders aren't taken for orders" {
-  set_up()
   place_order("R1", ["HO 45/8"])
   for folder in ["", "/2030-03-04", "/2030-03-04/R1"] { Fs.write_file("orders{folder}/README", "") }
   expect list_recalls() == nothing_to_recall
 }
 
 test "a mistyped orders folder is named, and isn't made" {
-  set_up()
   Stdin.after(1s, "{visit_keys("R1")}aHO 45/12\rpy")
   Stdin.after(2s, "\x03")
   printed = run_with(["catalog.json", "--orders", "ordres"])
@@ -327,7 +301,6 @@ test "a mistyped orders folder is named, and isn't made" {
 }
 
 test "nothing is placed while the orders folder is away, and it isn't made again" {
-  set_up()
   at_terminal(() => {
     _ = press("{visit_keys("R1")}aHO 45/8/1\rp")
     io.rename("orders", "moved")
@@ -345,8 +318,7 @@ test "nothing is placed while the orders folder is away, and it isn't made again
 type FolderState = missing | a_file | present
 
 test "only the trial makes its own orders folder, whatever the arguments" {
-  run_as_written()
-  io.save("catalog.json", sample_json)
+  io.remove("orders")
   catalog_words: List<Text> = if each(false, true) { ["catalog.json"] } else { [] }
   recalls_words: List<Text> = if each(false, true) { ["--recalls"] } else { [] }
   (folder, orders_words): (Text, List<Text>) =
@@ -376,7 +348,6 @@ test "only the trial makes its own orders folder, whatever the arguments" {
 }
 
 test "the next reader doesn't inherit the requests of one who has ordered" {
-  set_up()
   at_terminal(() => {
     expect press("{visit_keys("R1")}aHO 45/8/1\rpy").contains("Order placed")
     expect press("\rv{visit_keys("r1", "2030-03-05")}1").contains("HO 45/8/1 1 item coming")
@@ -387,11 +358,7 @@ test "the next reader doesn't inherit the requests of one who has ordered" {
   })
 }
 
-// A saved paper's words, with single spaces.
-fn words_in(path: Path) -> Text { io.read_text(path).words().list().join(" ") }
-
 test "a box that one reader has is refused to another that day, and takes no place in a round" {
-  set_up()
   place_order("R1", ["HO 45/8/1"])
   at_terminal(() => {
     screen = press("{visit_keys("R2")}aHO 45/8/2\r")
@@ -412,7 +379,6 @@ test "a box that one reader has is refused to another that day, and takes no pla
 }
 
 test "orders from before there were holds hold too, and both stand if they clash" {
-  set_up()
   place_order("R1", ["HO 45/8/1"])
   place_old_order("R2", ["HO 45/8/1"])
   at_terminal(() => {
@@ -425,13 +391,7 @@ fn run_return(box: Str, ticket: Str) -> Printed {
   run_with(["catalog.json", "--return", box, "--reader", ticket, "--date", "2030-03-04"])
 }
 
-// Every file and folder among the orders, with what each file holds.
-fn all_saved() -> List<(Text, List<u8>)> {
-  io.walk("orders", _ => true).map(entry => (copy entry.name, io.read(entry.path) catch _ { [] }))
-}
-
 test "a returned box is free for another reader, and still counts for the one who had it" {
-  set_up()
   place_order("R1", ["RAIL 2/1/1-3"])
   at_terminal(() => {
     expect press("{visit_keys("R2")}aRAIL 2/1/1\r").contains("in use by another reader")
@@ -473,7 +433,6 @@ test "a returned box is free for another reader, and still counts for the one wh
 }
 
 test "a return that matches no slip says so, and changes nothing" {
-  set_up()
   if each(false, true) { place_order("R1", ["HO 45/8"]) }
   saved = all_saved()
   (box, ticket) = each(("Box 12", "R1"), ("", "R1"), ("Box 8", "R2"), ("Box 8", "../R1"))
@@ -483,7 +442,6 @@ test "a return that matches no slip says so, and changes nothing" {
 }
 
 test "a return is for today unless it's given a date, and goes by the box on the slip" {
-  set_up()
   place_order("R1", ["HO 45/8"], "{time.date(Clock.now())}")
   edit_catalog("Box 8", "Box 8A")
   expect run_return("Box 8", "R1").exit_code == 1
@@ -493,7 +451,6 @@ test "a return is for today unless it's given a date, and goes by the box on the
 }
 
 test "an order that can't be read stops no other's return" {
-  set_up()
   for reference in ["HO 45/12", "HO 45/8"] { place_order("R1", [reference]) }
   io.save("orders/2030-03-04/R1/1/order.json", "\{")
   expect run_return("Box 8", "R1") == Printed { exit_code: 0, out: "Box 8 returned by R1.\n" }
@@ -502,7 +459,6 @@ test "an order that can't be read stops no other's return" {
 }
 
 test "a box that would now go whole is in use until another reader's extract is returned" {
-  set_up()
   place_order("R1", ["HO 45/10/1"])
   var listing = json.decode<catalog.Listing>(sample_json)
   listing.series[0].files.retain(file => file.number != 11)
@@ -517,7 +473,6 @@ test "a box that would now go whole is in use until another reader's extract is 
 }
 
 test "options that don't go together are refused" {
-  set_up()
   words: List<Text> = each(
     ["--return", "Box 8"],
     ["--reader", "R1"],
@@ -547,7 +502,6 @@ fn list_fetches(more: List<Text> = []) -> Printed {
 const nothing_to_fetch = Printed { exit_code: 0, out: "Nothing to fetch.\n" }
 
 fn place_two_readers_orders() {
-  set_up()
   place_order("R10", ["HO 45/10/4", "HO 45/8", "ADM 9/1/2"])
   place_order("R9", ["HO 45/10-11", "ADM 9/2/1", "HO 45/9/9", "HO 45/12"])
 }
@@ -617,14 +571,13 @@ test "the fetch list goes by the catalog as it is now, and a recalled slip still
 }
 
 test "an order that's cut short stops the day's orders, and hides no other from the porters" {
-  set_up()
   place_order("R1", ["HO 45/8/1"])
   place_order("R2", ["HO 45/12"])
   damaged: Path = "orders/2030-03-04/R1/1/order.json"
   io.save(damaged, io.read(damaged)[..20])
   at_terminal(() => {
     expect press("{visit_keys("R3")}aADM 10/1\r").contains("ask staff")
-    expect press("py").contains("Not placed") and saved_slips().size == 2
+    expect press("py").contains("Not placed") and order_count() == 2
     expect press("\rv{visit_keys("R3", "2030-03-05")}py").contains("Order placed")
   })
 
@@ -636,7 +589,6 @@ test "an order that's cut short stops the day's orders, and hides no other from 
 }
 
 test "a returned slip isn't recalled, and removing its order undoes the return" {
-  set_up()
   place_order("R1", ["HO 45/8/1"])
   close_box_8()
   expect list_recalls().out == "2030-03-04  09:45  Box 8  reader R1  order 1  closed\n"
@@ -656,7 +608,6 @@ test "a returned slip isn't recalled, and removing its order undoes the return" 
 }
 
 test "a box is one stop however its slips spell it, and an extract lists originals before copies" {
-  set_up()
   edit_catalog(
     `"Box 21", "fragile": true, "copy_box": "Film 1"`,
     `"Box 21", "fragile": true, "copy_box": "Box 9"`,
@@ -681,7 +632,6 @@ test "a box is one stop however its slips spell it, and an extract lists origina
 }
 
 test "the fetch list is for today unless it's given a date, and knows a round that has moved" {
-  set_up()
   expect list_fetches() == nothing_to_fetch
 
   // The clock starts after the first round has closed, so this waits for midnight.
@@ -696,8 +646,7 @@ test "the fetch list is for today unless it's given a date, and knows a round th
 }
 
 test "no staff command is a trial, so each needs the orders folder" {
-  run_as_written()
-  io.save("catalog.json", sample_json)
+  io.remove("orders")
   words: List<Text> = each(
     ["--fetch"],
     ["--return", "Box 8", "--reader", "R1"],
@@ -718,7 +667,6 @@ fn return_all(boxes: [Str], ticket: Str) {
 
 // R1 has three boxes, of which Box 31 is returned, and Box 32 was by mistake.
 fn undo_mistaken_return() {
-  set_up()
   place_order("R1", ["RAIL 2/1/1-3"])
   return_all(["Box 31"], "R1")
   saved = all_saved()
@@ -787,7 +735,6 @@ fn expect_undoing_refused(box: Str, ticket: Str, reason: Str) {
 }
 
 test "an undoing with no slip, or with the wrong options, changes nothing" {
-  set_up()
   place_order("R1", ["HO 45/8"])
   saved = all_saved()
   for (box, ticket) in [("Box 12", "R1"), ("Box 8", "R7"), ("", "R1"), ("Box 8", "../R1")] {
@@ -801,7 +748,6 @@ test "an undoing with no slip, or with the wrong options, changes nothing" {
 }
 
 test "an extract and a copy are as they were once their returns are undone" {
-  set_up()
   place_order("R1", ["HO 45/10/1-2", "ADM 9/1/2"])
   return_all(["Box 11", "Film 2"], "R1")
   expect list_fetches() == nothing_to_fetch
@@ -817,7 +763,6 @@ test "an extract and a copy are as they were once their returns are undone" {
 }
 
 test "a return is undone under the box's old name, and the slip is then recalled" {
-  set_up()
   place_order("R1", ["HO 45/12"])
   return_all(["Box 12"], "R1")
   edit_catalog("Box 12", "Box 12A")
@@ -828,7 +773,6 @@ test "a return is undone under the box's old name, and the slip is then recalled
 }
 
 test "an undoing is for today unless it's given a date, and keeps a round that has passed" {
-  set_up()
   now = time.time_of_day(Clock.now())
   _ = tasks.sleep(24h - Duration.from_ms(now.ms_since_midnight()))
   today = "{time.date(Clock.now())}"
@@ -843,7 +787,6 @@ test "an undoing is for today unless it's given a date, and keeps a round that h
 }
 
 test "a return isn't undone until another reader who has the box has returned it" {
-  set_up()
   place_order("R1", ["HO 45/8/1"])
   return_all(["Box 8"], "R1")
   place_order("R2", ["HO 45/8/2"])
@@ -856,7 +799,6 @@ test "a return isn't undone until another reader who has the box has returned it
 }
 
 test "an extract's return is undone beside another reader's, unless they share an item" {
-  set_up()
   place_order("R1", ["HO 45/10/1-2"])
   return_all(["Box 11"], "R1")
   place_order("R2", ["HO 45/10/4"])
@@ -876,7 +818,6 @@ test "an extract's return is undone beside another reader's, unless they share a
 }
 
 test "a renamed box isn't put back while another reader has it under its new name" {
-  set_up()
   place_order("R1", ["HO 45/12/1"])
   return_all(["Box 12"], "R1")
   edit_catalog("Box 12", "Box 12A")
@@ -885,7 +826,6 @@ test "a renamed box isn't put back while another reader has it under its new nam
 }
 
 test "a reader's own order for a renamed box doesn't stop an undoing" {
-  set_up()
   place_order("R1", ["HO 45/12"])
   return_all(["Box 12"], "R1")
   edit_catalog("Box 12", "Box 12A")
@@ -894,7 +834,6 @@ test "a reader's own order for a renamed box doesn't stop an undoing" {
 }
 
 test "another reader's order that can't be read stops an undoing, but the reader's own doesn't" {
-  set_up()
   for reference in ["HO 45/12", "HO 45/8", "ADM 10/1"] { place_order("R1", [reference]) }
   place_order("R2", ["RAIL 2/1/1"])
   return_all(["Box 8"], "R1")
@@ -909,7 +848,6 @@ test "another reader's order that can't be read stops an undoing, but the reader
 }
 
 test "real orders aren't judged by the sample if the catalog is left out" {
-  set_up()
   place_order("R1", ["HO 45/12"])
   edit_catalog(`1953",`, `1953", "closed_until": "2070-01-01",`)
   saved = all_saved()
@@ -952,7 +890,6 @@ fn example_of(word: Str) -> Text {
 }
 
 test "no choice of options does anything unless a catalog is named" {
-  set_up()
   place_order("R1", ["HO 45/12"])
   options = all_options()
   expect options.size >= 8
@@ -970,7 +907,6 @@ test "no choice of options does anything unless a catalog is named" {
 }
 
 test "an option that's given twice is named, and isn't dropped" {
-  set_up()
   place_order("R1", ["RAIL 2/1/1-3"])
   (option, words): (Str, List<Text>) = each(
     ("--return", ["--return", "Box 31", "--return", "Box 32", "--reader", "R1"]),
@@ -985,13 +921,11 @@ test "an option that's given twice is named, and isn't dropped" {
 }
 
 test "an option that takes no value may be repeated" {
-  set_up()
   expect list_fetches(["--fetch"]) == nothing_to_fetch
   expect run_with(["catalog.json", "--recalls", "--recalls"]) == nothing_to_recall
 }
 
 test "no option that takes a value can be given twice, however it's written" {
-  set_up()
   Terminal.attached = false
   for option in all_options() {
     [name, value] = option else continue
@@ -1004,7 +938,6 @@ test "no option that takes a value can be given twice, however it's written" {
 }
 
 test "the next reader's ticket replaces the last one's, unless they edit it or keep it" {
-  set_up()
   at_terminal(() => {
     expect press("{visit_keys("R1")}aHO 45/8\rpy").contains("Order placed")
     expect press("\rv").contains("Reader's ticket > R1")
@@ -1020,19 +953,17 @@ test "the next reader's ticket replaces the last one's, unless they edit it or k
 }
 
 test "a change to the catalog is still reported after y and Enter, until Esc" {
-  set_up()
   at_terminal(() => {
     _ = press("{visit_keys("R1")}aHO 45/8\rp")
     edit_catalog("Saltmarsh viaduct", "Saltmarsh bridge")
     screen = press("y\r")
     expect screen.contains("Not placed") and screen.contains("The catalog has changed")
     expect not press("\x1b").contains("Not placed")
-    expect press("1").contains("HO 45/8 3 items coming") and saved_slips().is_empty()
+    expect press("1").contains("HO 45/8 3 items coming") and order_count() == 0
   })
 }
 
 test "a closed file can't hide from its box under another spelling" {
-  set_up()
   (usual, other) = each(
     ("H.O. Box 11", "HO Box 11"),
     ("Children's Box 11", "Childrens Box 11"),
@@ -1054,7 +985,6 @@ test "a closed file can't hide from its box under another spelling" {
 }
 
 test "a box that loses its full stops is still the box on the slip" {
-  set_up()
   edit_catalog("Box 12", "H.O. Box 12")
   place_order("R1", ["HO 45/12/1"])
   edit_catalog("H.O. Box 12", "HO Box 12")
@@ -1070,7 +1000,6 @@ test "a box that loses its full stops is still the box on the slip" {
 }
 
 test "punctuation between digits still parts two numbers" {
-  set_up()
   edit_catalog("Box 31", "Box 1-2")
   place_order("R1", ["RAIL 2/1/1", "HO 45/12"])
   expect list_fetches().out == """
@@ -1084,7 +1013,6 @@ test "punctuation between digits still parts two numbers" {
 }
 
 test "a box that has left the catalog is one stop, in the place of its first slip's label" {
-  set_up()
   edit_catalog("Box 11", "H.O. Box 11")
   edit_catalog("Box 12", "HA Box 12")
   (first, second) = each(("R1", "R3"), ("R3", "R1"))
@@ -1104,7 +1032,6 @@ test "a box that has left the catalog is one stop, in the place of its first sli
 }
 
 test "a box that has left the catalog isn't put back while another reader has it, however spelled" {
-  set_up()
   edit_catalog("Box 12", "H.O. Box 12")
   place_order("R1", ["HO 45/12/1"])
   return_all(["H.O. Box 12"], "R1")
@@ -1114,20 +1041,10 @@ test "a box that has left the catalog isn't put back while another reader has it
   expect_undoing_refused("H.O. Box 12", "R1", "until R2 returns HO Box 12")
 }
 
-// Saves R1's order of one slip, as a build that took each spelling for another box could have.
-fn save_old_slip(number: Int, box: Str, is_whole: Bool, reference: Str) {
-  booking = "\"booking\":\{\"box\":\"{box}\",\"arrives\":\"09:45:00\"}"
-  rest = "\"is_whole\":{is_whole},\"originals\":[\"{reference}\"],\"copies\":[]"
-  folder: Path = "orders/2030-03-04/R1/{number}"
-  io.make_folders(folder)
-  io.save("{folder}/order.json", "\{\"arrivals\":[\{{booking},{rest}}]}")
-}
-
 test "a saved slip for a closed file's whole box is recalled, even beside one that's right" {
-  set_up()
   edit_catalog("Box 11", "HO Box 11")
-  save_old_slip(1, "H.O. Box 11", is_whole: true, "HO 45/10/1")
-  save_old_slip(2, "HO Box 11", is_whole: false, "HO 45/10/2")
+  save_old_slip("R1", 1, "H.O. Box 11", is_whole: true, "HO 45/10/1")
+  save_old_slip("R1", 2, "HO Box 11", is_whole: false, "HO 45/10/2")
   expect list_recalls().out == "2030-03-04  09:45  H.O. Box 11  reader R1  order 1  closed\n"
   expect list_fetches().out == """
     2030-03-04  09:45  1 box
@@ -1147,7 +1064,6 @@ test "a saved slip for a closed file's whole box is recalled, even beside one th
 }
 
 test "an item that's moved into a reader's own whole box comes with it, whoever else lists it" {
-  set_up()
   place_order("R1", ["HO 45/12/1"])
   place_order("R2", ["HO 45/8/1"])
   edit_catalog(`ratepayers", "box": "Box 8"`, `ratepayers", "box": "Box 12"`)

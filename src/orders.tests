@@ -1,20 +1,10 @@
 import sim
-import system { FakeDisk }
 import tasks
-import unix { FakeProcess }
 import ./fixtures { at, today }
 import ./reference
 import ./schedule { Booking }
 
-const office = Folder { path: "orders" }
-
-fn disk_with_office() -> FakeDisk {
-  var disk = FakeDisk.new()
-  disk.folders["orders"] = true
-  disk
-}
-
-with Fs, Disk, FileInfo, FileControl = disk_with_office(), Process = FakeProcess.new()
+with orders
 
 const reader = Visit { ticket: "R1", day: today }
 

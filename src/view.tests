@@ -1,22 +1,12 @@
 // A Session runs the view with no terminal.
 import io
 import json
-import system { FakeDisk }
 import tasks
-import unix { FakeProcess }
-import ./catalog { Catalog }
 import ./fixtures { edit_catalog, sample_json, today_at }
+import ./orders { cancel_order, expect_nothing_promised_twice, office, order_count, slips_for }
 
-fn archives_disk() -> FakeDisk {
-  var disk = FakeDisk.new()
-  disk.write_file("catalog.json", sample_json)
-  disk.folders["orders"] = true
-  disk
-}
+with orders
 
-with Fs, Disk, FileInfo, FileControl = archives_disk(), Process = FakeProcess.new()
-
-const office = orders.Folder { path: "orders" }
 const down = "\x1b[B"
 
 type Desk { screen: Screen, session: ui.Session, now: LocalTime }
@@ -150,12 +140,6 @@ test "the catalog says which items are fragile" {
   expect row_with(screen, "Muster book").ends_with("fragile, and has no copy")
 }
 
-// Returns the first row of each slip in one of R1's orders.
-fn saved_slips(number: Int) -> List<Text> {
-  text = io.read_text("orders/2027-01-06/R1/{number}/slips.txt")
-  text.lines().filter(line => line.contains("Shelf")).map(line => "{line}")
-}
-
 test "an order is placed once, and can be added to from another terminal" {
   var desk = Desk.new()
   expect desk.press("aHO 45/8/1\rp").contains("09:45  Box 8")
@@ -165,8 +149,8 @@ test "an order is placed once, and can be added to from another terminal" {
   var later = Desk.new()
   expect later.press("2").contains("Box 8, whole box")
   expect later.press("aHO 45/8,12\rpy").contains("Order placed")
-  expect saved_slips(1) == ["09:45 round  Shelf A-9-2  Box 8"]
-  expect saved_slips(2) == ["09:45 round  Shelf A-10-2  Box 12"]
+  expect slips_for("R1", order: 1) == ["09:45 round  Shelf A-9-2  Box 8"]
+  expect slips_for("R1", order: 2) == ["09:45 round  Shelf A-10-2  Box 12"]
 }
 
 test "what's refused is counted once, however many requests name it" {
@@ -182,7 +166,7 @@ test "changing the ticket plans around that visit's own orders" {
 
   // The first visit has Box 11 already, but not Box 9.
   expect desk.press("\rv\x15r1\r\raHO 45/10/1\raHO 45/9/2\rpy").contains("Order placed")
-  expect saved_slips(2) == ["09:45 round  Shelf A-9-9  Box 9"]
+  expect slips_for("R1", order: 2) == ["09:45 round  Shelf A-9-9  Box 9"]
 }
 
 test "changing the day plans around that visit's own orders" {
@@ -193,7 +177,7 @@ test "changing the day plans around that visit's own orders" {
 
   // The first visit has Box 8 already, but not Box 12.
   expect desk.press("\rv\x15r1\r\x152027-01-06\raHO 45/8,12\rpy").contains("Order placed")
-  expect saved_slips(2) == ["09:45 round  Shelf A-10-2  Box 12"]
+  expect slips_for("R1", order: 2) == ["09:45 round  Shelf A-10-2  Box 12"]
 }
 
 test "a form that has missed another order is planned again" {
@@ -202,10 +186,10 @@ test "a form that has missed another order is planned again" {
   expect first.press("aHO 45/8\rpy").contains("Order placed")
   expect second.press("y").contains("Another order has been placed")
   expect second.press("py").contains("Order placed")
-  expect saved_slips(2) == ["09:45 round  Shelf A-10-2  Box 12"]
+  expect slips_for("R1", order: 2) == ["09:45 round  Shelf A-10-2  Box 12"]
 }
 
-test "a form that has missed an order is planned again, even if staff have recalled the first" {
+test "a form that has missed an order is planned again, even if staff have canceled the first" {
   var first = Desk.new(), second = Desk.new()
   _ = second.press("aHO 45/12\rp")
   _ = first.press("aHO 45/8\rpy\raHO 45/12\rpy")
@@ -265,7 +249,7 @@ test "an order isn't placed for a round that closed while the reader was decidin
   expect desk.press("y").contains("A round has just closed") and io.list_names("orders").is_empty()
 
   _ = desk.press("py")
-  expect saved_slips(1) == ["11:15 round  Shelf A-9-2  Box 8"]
+  expect slips_for("R1", order: 1) == ["11:15 round  Shelf A-9-2  Box 8"]
 }
 
 fn do_nothing() {}
@@ -298,7 +282,7 @@ test "an order isn't placed for a round that closed while it waited for another 
   expect slips_for("R1").is_empty()
 
   _ = desk.press("py")
-  expect saved_slips(1) == ["11:15 round  Shelf A-9-2  Box 8"]
+  expect slips_for("R1", order: 1) == ["11:15 round  Shelf A-9-2  Box 8"]
 }
 
 test "an order isn't placed if the folder goes while it waits for another terminal" {
@@ -367,53 +351,12 @@ type Move =
   | change_ticket(is_r1: Bool)
   | restart
   | wait
-  | recall(u8)
+  | cancel(u8)
 
 // Closes any dialog, and then types the keys.
 fn Desk.start_afresh(edit self, keys: Str) {
   if @screen.dialog is not none { _ = @press("\x1b") }
   _ = @press(keys)
-}
-
-// The first row of each slip that the porters have for this reader.
-fn slips_for(ticket: Str) -> List<Text> {
-  folder: Path = "orders/2027-01-06/{ticket}"
-  if not io.exists(folder) { return [] }
-  io.list_names(folder).flat_map(name => {
-    text = io.read_text("{folder}/{name}/slips.txt")
-    text.lines().filter(line => line.contains("Shelf")).map(line => "{line}")
-  })
-}
-
-// Staff take back the slips of one of R1's orders, and remove its folder.
-fn recall_order(choice: u8) {
-  folder: Path = "orders/2027-01-06/R1"
-  if not io.exists(folder) { return }
-  names = io.list_names(folder)
-  if not names.is_empty() { io.remove_tree("{folder}/{names[choice % names.size]}") }
-}
-
-// By the printed slips, no item is for two readers, and a box that goes whole is on no other slip.
-fn expect_nothing_promised_twice(tickets: [Str]) {
-  var slips = List<List<Text>>()
-  for ticket in tickets {
-    folder: Path = "orders/2027-01-06/{ticket}"
-    if not io.exists(folder) { continue }
-    for name in io.list_names(folder) {
-      for line in io.read_text("{folder}/{name}/slips.txt").lines() {
-        if line.contains("Shelf") { slips.push([]) }
-        slips[slips.size - 1].push(line)
-      }
-    }
-  }
-
-  items = slips.flat_map(slip => slip.filter(line => line.starts_with("  ")))
-  expect Set.of(items.map(line => line.words().list().join(" "))).size == items.size
-  for slip in slips {
-    if slip[2].starts_with("Issue the whole box") {
-      expect slips.count(other => other[0][5..] == slip[0][5..]) == 1
-    }
-  }
 }
 
 test "however two terminals take turns, the porters fetch no box twice and keep the limit" (
@@ -436,7 +379,7 @@ test "however two terminals take turns, the porters fetch no box twice and keep 
       :change_ticket(is_r1) => desk.start_afresh("v\x15{if is_r1 { "r1" } else { "r2" }}\r\r")
       :restart => desk = Desk.new()
       :wait => hour += 1
-      :recall(choice) => recall_order(choice)
+      :cancel(choice) => cancel_order(choice)
     }
 
     expect_nothing_promised_twice(["R1", "R2"])
@@ -522,10 +465,6 @@ type Action =
   | place_after_another_terminal
   | enter_visit(is_r1: Bool, is_today: Bool)
 
-fn order_count() -> Int {
-  io.walk("orders", _ => true).count(entry => entry.name.ends_with("order.json"))
-}
-
 // The page that's showing, then the catalog, and then the dialog that adds a reference.
 fn Desk.look_around(edit self) -> List<Text> { ["", "4", "a"].map(keys => @press(keys)) }
 
@@ -604,7 +543,7 @@ test "an order isn't placed if something that it was refused has been freed" {
   var first = Desk.new(), second = Desk.new("r2")
   _ = first.press("aHO 45/12\rpy")
   expect second.press("aHO 45/12\raADM 10/1\rp").contains("3 refused. The timetable")
-  recall_order(0)
+  cancel_order(0)
   expect second.press("y").contains("Not placed") and slips_for("R2").is_empty()
   expect second.press("py").contains("Order placed") and slips_for("R2").size == 2
 }
