@@ -1,5 +1,6 @@
 // What the tests of several modules share.
 import io
+import json
 import time { Date, TimeOfDay }
 import zone { LocalTime }
 import ./catalog { Catalog }
@@ -29,4 +30,20 @@ pub fn sample_entries(lines: [Str]) -> List<Entry> {
   lines
     .flat_map(line => reference.parse(line))
     .flat_map(request => expand.entries(archive, request))
+}
+
+// Staff add a closed file, which is in Box 8.
+pub fn close_box_8() {
+  items = `"items": [{"number": 1, "title": "Names", "box": "Box 8"}]`
+  closed_file =
+    `{"number": 13, "title": "Informants", "closed_until": "2070-01-01", ` + items + "},"
+  file_8 = `{"number": 8, "title": "Street`
+  edit_catalog(file_8, closed_file + file_8)
+}
+
+// Staff withdraw the closed file HO 45/11, so that Box 11 can go whole.
+pub fn withdraw_closed_file() {
+  var listing = json.decode<catalog.Listing>(sample_json)
+  listing.series[0].files.retain(file => file.number != 11)
+  io.save("catalog.json", json.encode(listing))
 }

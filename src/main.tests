@@ -1,21 +1,9 @@
 // These tests run the real main on a fake terminal. Time is simulated, so waiting takes no time.
-import json
-import sockets { FakeSignals }
-import system { FakeEnv, FakeLog, FakeStdin, FakeStdout }
 import tasks
-import unix { FakeTerminal }
-import extra/tui
-import ./fixtures { edit_catalog, sample_json }
+import ./fixtures { close_box_8, edit_catalog, sample_json, withdraw_closed_file }
 import ./orders { all_saved, order_count, save_old_slip, words_in }
 
-with orders
-
-with Env = FakeEnv.new(),
-  Log = FakeLog.new(),
-  Signals = FakeSignals.new(),
-  Stdin = FakeStdin { input: [], stays_open: true },
-  Stdout, Console = FakeStdout.new(),
-  Terminal = FakeTerminal.new()
+with main
 
 test "q quits, and the terminal is put back" {
   // If the q were lost, the program would rightly keep running.
@@ -51,40 +39,6 @@ test "a catalog that's missing or damaged is reported" {
 
   io.save("catalog.json", `{"archive": 1}`)
   expect main() == 1 and Log.lines.any(line => line.contains("archive"))
-}
-
-// Runs the form on catalog.json until `reader` has finished with it.
-fn at_terminal(reader: fn()) {
-  run_as_written()
-  Stdout.out = []
-  Env.arguments = ["catalog.json"]
-  _ = tasks.all(
-    () => main(),
-    () => {
-      reader()
-      _ = press("\x03")
-    },
-  )
-}
-
-// Types these keys, and returns the words on the screen, with single spaces and no borders.
-fn press(keys: Str) -> Text {
-  Stdin.after(1s, keys)
-  _ = tasks.sleep(2s)
-  var screen = tui.Pane.new(80, 24, 0)
-  _ = screen.push(Stdout.out)
-  screen.frame(0).text().replace("│", " ").words().list().join(" ")
-}
-
-// The keys that fill in the dialog about the visit.
-fn visit_keys(ticket: Str, day: Str = "2030-03-04") -> Text { "\x15{ticket}\r\x15{day}\r" }
-
-fn close_box_8() {
-  items = `"items": [{"number": 1, "title": "Names", "box": "Box 8"}]`
-  closed_file =
-    `{"number": 13, "title": "Informants", "closed_until": "2070-01-01", ` + items + "},"
-  file_8 = `{"number": 8, "title": "Street`
-  edit_catalog(file_8, closed_file + file_8)
 }
 
 test "a box that's closed while the reader is confirming isn't issued whole" {
@@ -135,40 +89,6 @@ test "entering a visit takes up the catalog afresh, or says why it can't" {
     expect press("py").contains("Order placed")
   })
 }
-
-// Places one order for these references, at a terminal of its own.
-fn place_order(ticket: Str, references: [Str], day: Str = "2030-03-04") {
-  keys = visit_keys(ticket, day) + references.map(each => "a{each}\r").join("") + "py"
-  at_terminal(() => { expect press(keys).contains("Order placed") })
-}
-
-// Places an order that takes no notice of other readers, as all did before there were holds.
-fn place_old_order(ticket: Str, references: [Str], day: Str = "2030-03-04") {
-  others = io.list_names("orders/{day}").filter(name => name != ticket)
-  for name in others { io.rename("orders/{day}/{name}", "./{name}") }
-  place_order(ticket, references, day)
-  for name in others { io.rename("./{name}", "orders/{day}/{name}") }
-}
-
-data Printed { exit_code: u8, out: Text = "", errors: List<Text> = [] }
-
-fn run_with(arguments: List<Text>) -> Printed {
-  run_as_written()
-  Env.arguments = arguments
-  Stdout.out = []
-  Log.lines = []
-  exit_code = main()
-  Printed { exit_code, out: Stdout.out.utf8_lossy(), errors: Log.lines }
-}
-
-fn list_recalls() -> Printed {
-  changes = Fs.changes_tried
-  printed = run_with(["catalog.json", "--recalls"])
-  expect Fs.changes_tried == changes
-  printed
-}
-
-const nothing_to_recall = Printed { exit_code: 0, out: "No slips to recall.\n" }
 
 test "staff are told which slips to recall, and which orders can't be read" {
   expect list_recalls() == nothing_to_recall
@@ -387,10 +307,6 @@ test "orders from before there were holds hold too, and both stand if they clash
   })
 }
 
-fn run_return(box: Str, ticket: Str) -> Printed {
-  run_with(["catalog.json", "--return", box, "--reader", ticket, "--date", "2030-03-04"])
-}
-
 test "a returned box is free for another reader, and still counts for the one who had it" {
   place_order("R1", ["RAIL 2/1/1-3"])
   at_terminal(() => {
@@ -460,9 +376,7 @@ test "an order that can't be read stops no other's return" {
 
 test "a box that would now go whole is in use until another reader's extract is returned" {
   place_order("R1", ["HO 45/10/1"])
-  var listing = json.decode<catalog.Listing>(sample_json)
-  listing.series[0].files.retain(file => file.number != 11)
-  io.save("catalog.json", json.encode(listing))
+  withdraw_closed_file()
   at_terminal(() => {
     expect press("{visit_keys("R2")}aHO 45/10/2\r").contains("in use by another reader")
   })
@@ -490,16 +404,6 @@ test "options that don't go together are refused" {
   printed = run_with(words + ["catalog.json"])
   expect printed.exit_code == 2 and printed.out == ""
 }
-
-fn list_fetches(more: List<Text> = []) -> Printed {
-  changes = Fs.changes_tried
-  words: List<Text> = ["catalog.json", "--fetch", "--date", "2030-03-04"]
-  printed = run_with(words + more)
-  expect Fs.changes_tried == changes
-  printed
-}
-
-const nothing_to_fetch = Printed { exit_code: 0, out: "Nothing to fetch.\n" }
 
 fn place_two_readers_orders() {
   place_order("R10", ["HO 45/10/4", "HO 45/8", "ADM 9/1/2"])
@@ -634,10 +538,7 @@ test "a box is one stop however its slips spell it, and an extract lists origina
 test "the fetch list is for today unless it's given a date, and knows a round that has moved" {
   expect list_fetches() == nothing_to_fetch
 
-  // The clock starts after the first round has closed, so this waits for midnight.
-  now = time.time_of_day(Clock.now())
-  _ = tasks.sleep(24h - Duration.from_ms(now.ms_since_midnight()))
-  today = "{time.date(Clock.now())}"
+  today = wait_for_midnight()
   place_order("R1", ["HO 45/8"], today)
   edit_catalog("09:45", "09:50")
   expect run_with(["catalog.json", "--fetch", "--round", "09:45"])
@@ -655,14 +556,6 @@ test "no staff command is a trial, so each needs the orders folder" {
   printed = run_with(words + ["catalog.json"])
   expect printed.exit_code == 1 and printed.out == "" and not io.exists("orders")
   expect printed.errors is [line] and line.contains("can't use the orders folder")
-}
-
-fn run_undo(box: Str, ticket: Str) -> Printed {
-  run_with(["catalog.json", "--undo-return", box, "--reader", ticket, "--date", "2030-03-04"])
-}
-
-fn return_all(boxes: [Str], ticket: Str) {
-  for box in boxes { expect run_return(box, ticket).exit_code == 0 }
 }
 
 // R1 has three boxes, of which Box 31 is returned, and Box 32 was by mistake.
@@ -773,9 +666,7 @@ test "a return is undone under the box's old name, and the slip is then recalled
 }
 
 test "an undoing is for today unless it's given a date, and keeps a round that has passed" {
-  now = time.time_of_day(Clock.now())
-  _ = tasks.sleep(24h - Duration.from_ms(now.ms_since_midnight()))
-  today = "{time.date(Clock.now())}"
+  today = wait_for_midnight()
   place_order("R1", ["HO 45/8"], today)
   expect run_with(["catalog.json", "--return", "Box 8", "--reader", "R1"]).exit_code == 0
 
@@ -805,11 +696,7 @@ test "an extract's return is undone beside another reader's, unless they share a
   place_order("R3", ["HO 45/10/2"])
 
   // They're still extracts if a new slip would issue the box whole.
-  if each(false, true) {
-    var listing = json.decode<catalog.Listing>(sample_json)
-    listing.series[0].files.retain(file => file.number != 11)
-    io.save("catalog.json", json.encode(listing))
-  }
+  if each(false, true) { withdraw_closed_file() }
 
   expect_undoing_refused("Box 11", "R1", "until R3 returns Box 11")
   return_all(["Box 11"], "R3")
