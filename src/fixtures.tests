@@ -47,3 +47,34 @@ pub fn withdraw_closed_file() {
   listing.series[0].files.retain(file => file.number != 11)
   io.save("catalog.json", json.encode(listing))
 }
+
+// Each edition of the catalog is the sample with one change.
+pub table Edition | original: Str                | changed: Str {
+  as_it_was       | "Sample"                     | "Sample"
+  closed_in_box   | `pondence", "box": "Box 11"` | `pondence", "box": "Box 8"`
+  closed_file     | `1926",`                     | `1926", "closed_until": "2090-01-01",`
+  fragile_item    | `reply",`                    | `reply", "fragile": true,`
+  moved_shelf     | "A-9-2"                      | "Z-1-1"
+  moved_round     | "09:45"                      | "09:50"
+  lower_limit     | `round": 3`                  | `round": 1`
+  invalid         | "]"                          | ""
+}
+
+// With no edition, the file is missing.
+pub fn publish(edition: Edition?) {
+  chosen = edition else return io.remove("catalog.json")
+  io.save("catalog.json", sample_json.replace(chosen.original, chosen.changed))
+}
+
+// What a reader may ask for, and the first box that it needs.
+pub table Wish | line: Str       | box: Str {
+  whole        | "HO 45/8"       | "Box 8"
+  one_item     | "HO 45/8/1"     | "Box 8"
+  same_box     | "HO 45/8/2"     | "Box 8"
+  extract      | "HO 45/10/1"    | "Box 11"
+  beside       | "HO 45/10/2"    | "Box 11"
+  both         | "HO 45/10/1-2"  | "Box 11"
+  closed       | "HO 45/10-11"   | "Box 11"
+  fragile      | "ADM 9/1"       | "Film 1"
+  many         | "RAIL 2/1/6-10" | "Box 36"
+}

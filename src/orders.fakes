@@ -76,3 +76,5 @@ pub fn save_old_slip(ticket: Str, number: Int, box: Str, is_whole: Bool, referen
   io.make_folders(folder)
   io.save("{folder}/order.json", "\{\"arrivals\":[\{{booking},{rest}}]}")
 }
+
+pub fn visit_of(ticket: Str) -> Visit { visit.parse(ticket, "{today}", today) }

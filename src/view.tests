@@ -2,43 +2,12 @@
 import io
 import json
 import tasks
-import ./fixtures { edit_catalog, sample_json, today_at }
-import ./orders { cancel_order, expect_nothing_promised_twice, office, order_count, slips_for }
+import ./fixtures { Edition, Wish, edit_catalog, publish, sample_json, today_at }
+import ./orders {
+  cancel_order, expect_nothing_promised_twice, office, order_count, slips_for, visit_of,
+}
 
 with orders
-
-const down = "\x1b[B"
-
-type Desk { screen: Screen, session: ui.Session, now: LocalTime }
-
-fn Desk.at_start() -> Desk {
-  now = today_at(8, 0)
-  Desk {
-    screen: Screen.new(App.new(Catalog.load("catalog.json"), now), "catalog.json", office),
-    session: ui.Session.new((80, 24)),
-    now,
-  }
-}
-
-// A desk at which this reader is ordering for today.
-fn Desk.new(ticket: Str = "r1") -> Desk {
-  var desk = Desk.at_start()
-  _ = desk.press("{ticket}\r\r")
-  desk
-}
-
-// Types these keys, and returns the text on the screen. The desk's clock runs while the form waits.
-fn Desk.press(edit self, keys: Str) -> Text {
-  @session.send_keys(keys)
-  (start, started_at) = (@now, Clock.monotonic())
-  @session
-    .render((edit provider) => with ui.View = edit provider {
-      @screen.show(() => start.plus(Clock.monotonic() - started_at) else panic("it's today"))
-    })
-    .text()
-}
-
-fn Desk.requests(self) -> Text { @screen.app.requests.map(request => "{request}").join("; ") }
 
 test "references are added once each, and can be deleted" {
   var desk = Desk.new()
@@ -73,19 +42,6 @@ test "the form starts by asking about the visit" {
 
   _ = desk.press("v8")
   expect desk.press("\x1b").contains("Reader R7, visiting on 2027-01-09")
-}
-
-// Moves the clock on, and returns the text on the screen.
-fn Desk.wait_until(edit self, now: LocalTime) -> Text {
-  @now = now
-  @session.advance(1s)
-  @press("")
-}
-
-// Returns the row that has this text, with single spaces and no border.
-fn row_with(screen: Str, text: Str) -> Text {
-  row = screen.lines().first_where(line => line.contains(text)) else panic("no {text} in {screen}")
-  row.replace("│", " ").words().list().join(" ")
 }
 
 test "moving a request up brings its box sooner" {
@@ -252,30 +208,6 @@ test "an order isn't placed for a round that closed while the reader was decidin
   expect slips_for("R1", order: 1) == ["11:15 round  Shelf A-9-2  Box 8"]
 }
 
-fn do_nothing() {}
-
-// Types these keys 10 seconds before the hour, while another terminal holds the day's folder
-// until 10 seconds after it. `meanwhile` runs just before it lets go.
-fn Desk.press_while_busy(edit self, keys: Str, hour: Int, meanwhile: fn() = do_nothing) -> Text {
-  @now = today_at(hour, 0).plus(-10s) else panic("it's today")
-  folder: Path = "orders/2027-01-06/"
-  io.make_folders(folder)
-  (screen, _) = tasks.all(
-    () => {
-      _ = tasks.sleep(1s)
-      @press(keys)
-    },
-    () => {
-      _turn = io.lock(folder)
-      _ = tasks.sleep(21s)
-      meanwhile()
-    },
-  )
-
-  @now = today_at(hour, 0).plus(10s) else panic("it's today")
-  screen
-}
-
 test "an order isn't placed for a round that closed while it waited for another terminal" {
   var desk = Desk.new()
   expect desk.press_while_busy("aHO 45/8\rpy", hour: 9).contains("A round has just closed")
@@ -334,15 +266,6 @@ test "no run of keys breaks the form, however small the screen" (choices: List<u
   }
 }
 
-table Wish | line: Str {
-  whole    | "HO 45/8"
-  extract  | "HO 45/10/1"
-  beside   | "HO 45/10/2"
-  closed   | "HO 45/10-11"
-  fragile  | "ADM 9/1"
-  many     | "RAIL 2/1/6-10"
-}
-
 type Move =
   | order(Wish)
   | order_while_busy(Wish)
@@ -352,12 +275,6 @@ type Move =
   | restart
   | wait
   | cancel(u8)
-
-// Closes any dialog, and then types the keys.
-fn Desk.start_afresh(edit self, keys: Str) {
-  if @screen.dialog is not none { _ = @press("\x1b") }
-  _ = @press(keys)
-}
 
 test "however two terminals take turns, the porters fetch no box twice and keep the limit" (
   moves: [(Bool, Move); 10],
@@ -399,24 +316,6 @@ test "however two terminals take turns, the porters fetch no box twice and keep 
       }
     }
   }
-}
-
-// Each edition of the catalog is the sample with one change.
-table Edition   | original: Str                | changed: Str {
-  as_it_was     | "Sample"                     | "Sample"
-  closed_in_box | `pondence", "box": "Box 11"` | `pondence", "box": "Box 8"`
-  closed_file   | `1926",`                     | `1926", "closed_until": "2090-01-01",`
-  fragile_item  | `reply",`                    | `reply", "fragile": true,`
-  moved_shelf   | "A-9-2"                      | "Z-1-1"
-  moved_round   | "09:45"                      | "09:50"
-  lower_limit   | `round": 3`                  | `round": 1`
-  invalid       | "]"                          | ""
-}
-
-// With no edition, the file is missing.
-fn publish(edition: Edition?) {
-  chosen = edition else return io.remove("catalog.json")
-  io.save("catalog.json", sample_json.replace(chosen.original, chosen.changed))
 }
 
 // When staff change the catalog, as a reader goes through the form.
@@ -609,8 +508,6 @@ test "a reader's own return is on the timetable that's saved with their next ord
   expect io.read_text("orders/2027-01-06/R1/2/timetable.txt").contains("Box 8, returned")
 }
 
-fn visit_of(ticket: Str) -> visit.Visit { visit.parse(ticket, "2027-01-06", fixtures.today) }
-
 // Returns whether the box is out with that reader afterwards.
 fn undo_return(ticket: Str, box: Str) -> Bool {
   _ = orders.undo_return(office, "catalog.json", visit_of(ticket), box) catch _ { return false }
@@ -661,13 +558,8 @@ test "of an undoing and another reader's order at the same moment, just one gets
   expect orders.load(office, visit_of("R1")).arrivals[0].is_returned == is_placed
 }
 
-table Extra | line: Str      | box: Str {
-  whole     | "HO 45/8/1"    | "Box 8"
-  same_box  | "HO 45/8/2"    | "Box 8"
-  extract   | "HO 45/10/1"   | "Box 11"
-  beside    | "HO 45/10/2"   | "Box 11"
-  both      | "HO 45/10/1-2" | "Box 11"
-}
+// These need just two boxes, so that readers often want the same one.
+type Contested = Wish where it.box is "Box 8" | "Box 11"
 
 // What the reader's unreturned slips are good for, by the catalog as it is now.
 fn promised_to(ticket: Str) -> Set<Text> {
@@ -681,15 +573,15 @@ fn promised_to(ticket: Str) -> Set<Text> {
 }
 
 test "however returns are undone, no item is promised to two readers" (
-  turns: [(Bool, Extra, Bool, Edition); 6],
+  turns: [(Bool, Contested, Bool, Edition); 6],
 ) {
-  for (is_r1, extra, is_undone, edition) in turns {
+  for (is_r1, wish, is_undone, edition) in turns {
     if edition is not :invalid { publish(edition) }
     (ticket, other) = if is_r1 { ("R1", "R2") } else { ("R2", "R1") }
-    _ = orders.return_box(office, visit_of(other), extra.box) catch :no_such_slip { "" }
+    _ = orders.return_box(office, visit_of(other), wish.box) catch :no_such_slip { "" }
     var desk = Desk.new(ticket)
-    _ = desk.press("a{extra.line}\rpy")
-    if is_undone { _ = undo_return(other, extra.box) }
+    _ = desk.press("a{wish.line}\rpy")
+    if is_undone { _ = undo_return(other, wish.box) }
     expect not promised_to("R1").has_any(promised_to("R2"))
   }
 }
