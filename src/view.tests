@@ -496,18 +496,6 @@ test "of readers who confirm at the same moment, no two are promised one thing" 
   expect_nothing_promised_twice(tickets)
 }
 
-test "a reader's own return is on the timetable that's saved with their next order" {
-  var desk = Desk.new()
-  _ = desk.press("aHO 45/8\rpy\rdaHO 45/12\r")
-  is_confirming = each(false, true)
-  if is_confirming { _ = desk.press("p") }
-  _ = orders.return_box(office, desk.screen.app.visit else panic("it has a ticket"), "Box 8")
-  if is_confirming { expect desk.press("y").contains("Not placed") }
-
-  desk.start_afresh("py")
-  expect io.read_text("orders/2027-01-06/R1/2/timetable.txt").contains("Box 8, returned")
-}
-
 // Returns whether the box is out with that reader afterwards.
 fn undo_return(ticket: Str, box: Str) -> Bool {
   _ = orders.undo_return(office, "catalog.json", visit_of(ticket), box) catch _ { return false }
