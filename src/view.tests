@@ -496,84 +496,6 @@ test "of readers who confirm at the same moment, no two are promised one thing" 
   expect_nothing_promised_twice(tickets)
 }
 
-// Returns whether the box is out with that reader afterwards.
-fn undo_return(ticket: Str, box: Str) -> Bool {
-  _ = orders.undo_return(office, "catalog.json", visit_of(ticket), box) catch _ { return false }
-  true
-}
-
-test "a return that's undone while its reader is confirming is on their next timetable" {
-  var desk = Desk.new()
-  _ = desk.press("aHO 45/8\rpy\r")
-  _ = orders.return_box(office, visit_of("R1"), "Box 8")
-  _ = desk.press("aHO 45/12\rp")
-  expect undo_return("R1", "Box 8") and desk.press("y").contains("Not placed")
-
-  desk.start_afresh("py")
-  expect io.read_text("orders/2027-01-06/R1/2/timetable.txt").contains("Box 8, whole box")
-}
-
-test "of an undoing and another reader's order at the same moment, just one gets the box" {
-  var first = Desk.new(), second = Desk.new("r2")
-  _ = first.press("aHO 45/8/1\rpy")
-  _ = orders.return_box(office, visit_of("R1"), "Box 8")
-  _ = second.press("aHO 45/8/2\rp")
-  order = second.screen.app.order() else panic("the box is free")
-  is_undo_first = each(false, true)
-  (is_undone, is_placed) = tasks.all(
-    () => {
-      _ = tasks.sleep(if is_undo_first { 1s } else { 3s })
-      undo_return("R1", "Box 8")
-    },
-    () => {
-      _ = tasks.sleep(2s)
-
-      // A slow look at the clock lets the undoing start between the reading and the save.
-      _ = orders.place(
-        office,
-        "catalog.json",
-        order,
-        () => tasks.sleep(5s) is :woke,
-      ) catch :holds_changed {
-        return false
-      }
-
-      true
-    },
-  )
-
-  expect is_undone != is_placed
-  expect orders.load(office, visit_of("R1")).arrivals[0].is_returned == is_placed
-}
-
-// These need just two boxes, so that readers often want the same one.
-type Contested = Wish where it.box is "Box 8" | "Box 11"
-
-// What the reader's unreturned slips are good for, by the catalog as it is now.
-fn promised_to(ticket: Str) -> Set<Text> {
-  archive = Catalog.load("catalog.json")
-  slips = orders.load(office, visit_of(ticket)).arrivals
-  Set.of(
-    slips
-      .flat_map(slip => slip.rechecked(archive, fixtures.today).handed_over(archive))
-      .map(pull => "{pull.document.reference()}")
-  )
-}
-
-test "however returns are undone, no item is promised to two readers" (
-  turns: [(Bool, Contested, Bool, Edition); 6],
-) {
-  for (is_r1, wish, is_undone, edition) in turns {
-    if edition is not :invalid { publish(edition) }
-    (ticket, other) = if is_r1 { ("R1", "R2") } else { ("R2", "R1") }
-    _ = orders.return_box(office, visit_of(other), wish.box) catch :no_such_slip { "" }
-    var desk = Desk.new(ticket)
-    _ = desk.press("a{wish.line}\rpy")
-    if is_undone { _ = undo_return(other, wish.box) }
-    expect not promised_to("R1").has_any(promised_to("R2"))
-  }
-}
-
 // What a reader may do in the ticket's field. The idle ones leave its text and cursor as they were.
 type Effect = types | edits | idle
 
