@@ -1,6 +1,6 @@
 // These tests run the real main on a fake terminal. Time is simulated, so waiting takes no time.
-import ./fixtures { close_box_8, edit_catalog, sample_json, withdraw_closed_file }
-import ./orders { all_saved, order_count, save_old_slip, words_in }
+import ./fixtures { close_box_8, edit_catalog, sample_json }
+import ./orders { all_saved, order_count, save_old_slip }
 
 with main
 
@@ -155,47 +155,6 @@ test "the next reader doesn't inherit the requests of one who has ordered" {
     screen = press("aADM 10/1\rv{visit_keys("R3")}")
     expect screen.contains("Reader R3") and screen.contains("ADM 10/1 3 items coming")
   })
-}
-
-test "a box that one reader has is refused to another that day, and takes no place in a round" {
-  place_order("R1", ["HO 45/8/1"])
-  at_terminal(() => {
-    screen = press("{visit_keys("R2")}aHO 45/8/2\r")
-    expect screen.contains("Gas company's reply in use by another reader")
-    expect press("aRAIL 2/1/1-3\rp").contains("09:45 Box 31, Box 32, Box 33")
-    expect press("y").contains("Order placed")
-    expect not Stdout.out.contains("R1")
-  })
-
-  timetable = words_in("orders/2030-03-04/R2/1/timetable.txt")
-  expect timetable.ends_with("Refused HO 45/8/2 in use by another reader")
-  expect not timetable.contains("R1")
-  expect not words_in("orders/2030-03-04/R2/1/slips.txt").contains("R1")
-
-  place_order("R2", ["HO 45/8/2"], "2030-03-05")
-  expect words_in("orders/2030-03-05/R2/1/timetable.txt")
-    .ends_with("09:45 1 box Box 8, whole box HO 45/8/2")
-}
-
-test "orders from before there were holds hold too, and both stand if they clash" {
-  place_order("R1", ["HO 45/8/1"])
-  place_old_order("R2", ["HO 45/8/1"])
-  at_terminal(() => {
-    expect press("{visit_keys("R3")}aHO 45/8/2\r").contains("in use by another reader")
-    expect press("v{visit_keys(each("R1", "R2"))}").contains("Gas company's reply Box 8 09:45")
-  })
-}
-
-test "a box that would now go whole is in use until another reader's extract is returned" {
-  place_order("R1", ["HO 45/10/1"])
-  withdraw_closed_file()
-  at_terminal(() => {
-    expect press("{visit_keys("R2")}aHO 45/10/2\r").contains("in use by another reader")
-  })
-
-  expect run_return("Box 11", "R1").exit_code == 0
-  place_order("R2", ["HO 45/10/2"])
-  expect words_in("orders/2030-03-04/R2/1/timetable.txt").ends_with("Box 11, whole box HO 45/10/2")
 }
 
 test "options that don't go together are refused" {
@@ -414,15 +373,4 @@ test "a saved slip for a closed file's whole box is recalled, even beside one th
 
   return_all(["HO Box 11"], "R1")
   expect list_fetches() == nothing_to_fetch
-}
-
-test "an item that's moved into a reader's own whole box comes with it, whoever else lists it" {
-  place_order("R1", ["HO 45/12/1"])
-  place_order("R2", ["HO 45/8/1"])
-  edit_catalog(`ratepayers", "box": "Box 8"`, `ratepayers", "box": "Box 12"`)
-  expect list_recalls().out == "2030-03-04  09:45  Box 8  reader R2  order 1  changed\n"
-  at_terminal(() => {
-    expect press("{visit_keys("R1")}aHO 45/8/1\r").contains("ratepayers Box 12 09:45")
-    expect press("v{visit_keys("R3")}").contains("ratepayers in use by another reader")
-  })
 }

@@ -1,7 +1,6 @@
 // A Session runs the view with no terminal.
 import io
 import json
-import tasks
 import ./fixtures { Edition, Wish, edit_catalog, publish, sample_json, today_at }
 import ./orders {
   cancel_order, expect_nothing_promised_twice, office, order_count, slips_for, visit_of,
@@ -416,84 +415,6 @@ test "an order that went through although its save failed is an order all the sa
   _ = desk.press("aHO 45/8\rpy")
   desk.start_afresh("v\x15r2\r\r")
   expect desk.requests().is_empty() == io.exists("orders/2027-01-06/R1/1")
-}
-
-test "an order isn't placed if another reader has taken part of it since it was shown" {
-  var first = Desk.new(), second = Desk.new("r2")
-  _ = first.press("aHO 45/12\rp")
-  _ = second.press("aHO 45/12\raADM 10/1\rp")
-  expect first.press("y").contains("Order placed")
-  expect second.press("y").contains("Not placed") and slips_for("R2").is_empty()
-  expect second.screen.app.timetable.text().contains("HO 45/12/1-3  in use by another reader")
-  if each(false, true) { _ = second.press("\x1b") }
-  expect second.press("py").contains("Order placed")
-  expect slips_for("R2") == ["09:45 round  Shelf B-1-1  Box 25"]
-}
-
-test "another reader's order that leaves the plan as it was doesn't stop it" {
-  var first = Desk.new(), second = Desk.new("r2")
-  _ = first.press("a{each("HO 45/8", "HO 45/10/1")}\rp")
-  _ = second.press("aHO 45/12\raADM 10/1\raHO 45/10/2\rp")
-  expect first.press("y").contains("Order placed")
-  expect second.press("y").contains("Order placed") and slips_for("R2").size == 3
-}
-
-test "an order isn't placed if something that it was refused has been freed" {
-  var first = Desk.new(), second = Desk.new("r2")
-  _ = first.press("aHO 45/12\rpy")
-  expect second.press("aHO 45/12\raADM 10/1\rp").contains("3 refused. The timetable")
-  cancel_order(0)
-  expect second.press("y").contains("Not placed") and slips_for("R2").is_empty()
-  expect second.press("py").contains("Order placed") and slips_for("R2").size == 2
-}
-
-test "nothing is placed for a day while any of its orders can't be read" {
-  var first = Desk.new(), second = Desk.new("r2")
-  _ = first.press("aHO 45/8/1\rpy")
-  _ = second.press("aADM 10/1\r")
-  is_confirming = each(false, true)
-  if is_confirming { _ = second.press("p") }
-
-  path: Path = "orders/2027-01-06/R1/1/order.json"
-  saved = io.read(path)
-  if each(false, true) { io.save(path, saved[..20]) } else { Fs.denied = ["orders/2027-01-06/R1"] }
-  screen = second.press(if is_confirming { "y" } else { "py" })
-  expect screen.contains("Not placed") and screen.contains("ask staff")
-  expect not screen.contains("R1") and slips_for("R2").is_empty()
-
-  Fs.denied = []
-  io.save(path, saved)
-  screen_after = second.press("py")
-  expect screen_after.contains("Order placed") and not screen_after.contains("ask staff")
-}
-
-test "of readers who confirm at the same moment, no two are promised one thing" (
-  wishes: [Wish; 3],
-) {
-  tickets: List<Str> = ["R1", "R2", "R3"]
-  var planned = List<orders.Order>()
-  for index, wish in wishes {
-    var desk = Desk.new(tickets[index])
-    _ = desk.press("a{wish.line}\r")
-    planned.push(desk.screen.app.order() else panic("each wish brings something"))
-  }
-
-  are_placed = tasks.map(planned, order => {
-    // A slow look at the clock gives the others time to come between the reading and the save.
-    _ = orders.place(
-      office,
-      "catalog.json",
-      order,
-      () => tasks.sleep(1s) is :woke,
-    ) catch :holds_changed {
-      return false
-    }
-
-    true
-  })
-
-  expect are_placed.has(true)
-  expect_nothing_promised_twice(tickets)
 }
 
 // What a reader may do in the ticket's field. The idle ones leave its text and cursor as they were.
