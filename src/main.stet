@@ -19,7 +19,7 @@ import ./view { Screen }
 import ./visit { Visit }
 
 // Orders documents for a visit to the reading room. With no arguments, it tries a small sample.
-data Options {
+pub data Options {
   catalog: cli.File,  // the archive's catalog, in JSON
   orders: cli.File?,  // the folder that orders are saved in. The default is ./orders
   recalls: Bool,      // list the saved slips that are now wrong by the catalog, and change nothing

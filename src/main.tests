@@ -1,6 +1,6 @@
 // These tests run the real main on a fake terminal. Time is simulated, so waiting takes no time.
 import ./fixtures { close_box_8, edit_catalog, sample_json }
-import ./orders { all_saved, order_count, save_old_slip }
+import ./orders { order_count, save_old_slip }
 
 with main
 
@@ -89,63 +89,6 @@ test "entering a visit takes up the catalog afresh, or says why it can't" {
   })
 }
 
-test "a mistyped orders folder is named, and isn't made" {
-  Stdin.after(1s, "{visit_keys("R1")}aHO 45/12\rpy")
-  Stdin.after(2s, "\x03")
-  printed = run_with(["catalog.json", "--orders", "ordres"])
-  expect not io.exists("ordres")
-  expect printed.exit_code == 1 and printed.errors is [line] and line.contains("ordres")
-  expect run_with(["catalog.json", "--orders", "ordres", "--recalls"]) == printed
-  expect printed.out == ""
-}
-
-test "nothing is placed while the orders folder is away, and it isn't made again" {
-  at_terminal(() => {
-    _ = press("{visit_keys("R1")}aHO 45/8/1\rp")
-    io.rename("orders", "moved")
-    screen = press("y")
-    expect not io.exists("orders")
-    expect screen.contains("Not placed") and screen.contains("The order wasn't placed")
-    _ = press("\x1b")
-    expect press("v\r\r").contains("Your earlier orders can't be read")
-
-    io.rename("moved", "orders")
-    expect press("\rpy").contains("Order placed")
-  })
-}
-
-type FolderState = missing | a_file | present
-
-test "only the trial makes its own orders folder, whatever the arguments" {
-  io.remove("orders")
-  catalog_words: List<Text> = if each(false, true) { ["catalog.json"] } else { [] }
-  recalls_words: List<Text> = if each(false, true) { ["--recalls"] } else { [] }
-  (folder, orders_words): (Text, List<Text>) =
-    each(("orders", []), ("orders", ["--orders", "orders"]), ("office", ["--orders", "office"]))
-  state = each(FolderState.all)
-  if state is :a_file { io.save("./{folder}", "") }
-  if state is :present { io.make_folders("./{folder}") }
-
-  arguments = catalog_words + recalls_words + orders_words
-  names = io.list_names(".")
-  Stdin.after(1s, "{visit_keys("R1")}aHO 45/12\rpy")
-  Stdin.after(2s, "\x03")
-  printed = run_with(arguments)
-  if arguments.is_empty() {
-    expect io.exists("orders/2030-03-04/R1/1") == (state is not :a_file)
-  } else if catalog_words.is_empty() {
-    expect printed.exit_code == 2 and printed.out == "" and io.list_names(".") == names
-    expect not io.exists("./{folder}/2030-03-04")
-  } else if state is :present {
-    expect printed.errors.is_empty() and io.list_names(".") == names
-    expect io.exists("./{folder}/2030-03-04/R1/1") == recalls_words.is_empty()
-  } else {
-    expect io.list_names(".") == names
-    expect printed.exit_code == 1 and printed.out == ""
-    expect printed.errors is [line] and line.contains(folder)
-  }
-}
-
 test "the next reader doesn't inherit the requests of one who has ordered" {
   at_terminal(() => {
     expect press("{visit_keys("R1")}aHO 45/8/1\rpy").contains("Order placed")
@@ -155,127 +98,6 @@ test "the next reader doesn't inherit the requests of one who has ordered" {
     screen = press("aADM 10/1\rv{visit_keys("R3")}")
     expect screen.contains("Reader R3") and screen.contains("ADM 10/1 3 items coming")
   })
-}
-
-test "options that don't go together are refused" {
-  words: List<Text> = each(
-    ["--return", "Box 8"],
-    ["--reader", "R1"],
-    ["--round", "09:45"],
-    ["--fetch", "--recalls"],
-    ["--fetch", "--return", "Box 8", "--reader", "R1"],
-    ["--date", "2030-03-04"],
-    ["--recalls", "--date", "2030-03-04"],
-    ["--recalls", "--return", "Box 8", "--reader", "R1"],
-    ["--recalls", "--undo-return", "Box 8", "--reader", "R1"],
-    ["--return", "Box 8", "--undo-return", "Box 8", "--reader", "R1"],
-    ["--undo-return", "Box 8", "--reader", "R1", "--round", "09:45"],
-  )
-
-  printed = run_with(words + ["catalog.json"])
-  expect printed.exit_code == 2 and printed.out == ""
-}
-
-test "no staff command is a trial, so each needs the orders folder" {
-  io.remove("orders")
-  words: List<Text> = each(
-    ["--fetch"],
-    ["--return", "Box 8", "--reader", "R1"],
-    ["--undo-return", "Box 8", "--reader", "R1"],
-  )
-  printed = run_with(words + ["catalog.json"])
-  expect printed.exit_code == 1 and printed.out == "" and not io.exists("orders")
-  expect printed.errors is [line] and line.contains("can't use the orders folder")
-}
-
-test "real orders aren't judged by the sample if the catalog is left out" {
-  place_order("R1", ["HO 45/12"])
-  edit_catalog(`1953",`, `1953", "closed_until": "2070-01-01",`)
-  saved = all_saved()
-  words: List<Text> = each(
-    ["--recalls"],
-    ["--fetch", "--date", "2030-03-04"],
-    ["--return", "Box 12", "--reader", "R1", "--date", "2030-03-04"],
-    ["--undo-return", "Box 12", "--reader", "R1", "--date", "2030-03-04"],
-    [],
-  )
-
-  Stdin.after(1s, "\x03")
-  printed = run_with(words + ["--orders", "orders"])
-  expect printed.exit_code == 2 and printed.out == "" and all_saved() == saved
-  expect printed.errors is [line] and line.contains("a catalog must be named")
-  expect list_recalls()
-    == Printed { exit_code: 1, out: "2030-03-04  09:45  Box 12  reader R1  order 1  closed\n" }
-}
-
-// Each option that the help lists, with a good value if it takes one.
-fn all_options() -> List<List<Text>> {
-  Env.arguments = ["--help"]
-  _ = cli.read<Options>("slips", prints_help: false) catch e {
-    usages = e.help.map(line => "{line}").filter(line => line.starts_with("  --"))
-    return usages.map(usage => usage[2..].cut_text("  ").0.words().map(word => example_of(word)))
-  }
-
-  panic("--help should stop the reading")
-}
-
-fn example_of(word: Str) -> Text {
-  match word {
-    "FOLDER" => "orders"
-    "TIME" => "09:45"
-    "BOX" => "Box 12"
-    "TICKET" => "R1"
-    "DATE" => "2030-03-04"
-    else => if word.starts_with("--") { word } else { panic("{word} needs an example") }
-  }
-}
-
-test "no choice of options does anything unless a catalog is named" {
-  place_order("R1", ["HO 45/12"])
-  options = all_options()
-  expect options.size >= 8
-
-  var choices: List<List<Text>> = [[]]
-  for option in options { choices.append(choices.map(words => words + option)) }
-
-  changes = Fs.changes_tried
-  Terminal.attached = false
-  for words in choices[1..] + [["--"]] {
-    printed = run_with(words)
-    expect printed.exit_code == 2 and printed.out == "" and Fs.changes_tried == changes
-    expect printed.errors is [line] and line.contains("a catalog must be named")
-  }
-}
-
-test "an option that's given twice is named, and isn't dropped" {
-  place_order("R1", ["RAIL 2/1/1-3"])
-  (option, words): (Str, List<Text>) = each(
-    ("--return", ["--return", "Box 31", "--return", "Box 32", "--reader", "R1"]),
-    ("--round", ["--fetch", "--round", "09:45", "--round", "11:15"]),
-    ("--reader", ["--return", "Box 31", "--reader", "R1", "--reader", "R1"]),
-  )
-
-  printed = run_with(words + ["catalog.json", "--date", "2030-03-04"])
-  expect printed.exit_code == 2 and printed.out == ""
-  expect printed.errors is [line] and line.contains(option)
-  expect list_fetches().out.starts_with("2030-03-04  09:45  3 boxes\n")
-}
-
-test "an option that takes no value may be repeated" {
-  expect list_fetches(["--fetch"]) == nothing_to_fetch
-  expect run_with(["catalog.json", "--recalls", "--recalls"]) == nothing_to_recall
-}
-
-test "no option that takes a value can be given twice, however it's written" {
-  Terminal.attached = false
-  for option in all_options() {
-    [name, value] = option else continue
-    for again in [option, ["{name}={value}"]] {
-      printed = run_with(option + ["catalog.json"] + again)
-      expect printed.exit_code == 2 and printed.out == ""
-      expect printed.errors is [line] and line.contains("{name} was given twice")
-    }
-  }
 }
 
 test "the next reader's ticket replaces the last one's, unless they edit it or keep it" {

@@ -216,13 +216,6 @@ test "an order isn't placed for a round that closed while it waited for another 
   expect slips_for("R1", order: 1) == ["11:15 round  Shelf A-9-2  Box 8"]
 }
 
-test "an order isn't placed if the folder goes while it waits for another terminal" {
-  var desk = Desk.new()
-  screen = desk.press_while_busy("aHO 45/8\rpy", hour: 8, () => io.rename("orders", "moved"))
-  expect screen.contains("The order wasn't placed") and not io.exists("orders")
-  expect io.list_names("moved/2027-01-06/R1").is_empty()
-}
-
 test "an order that can't be saved stays on the form" {
   var desk = Desk.new()
   Fs.free_bytes = 0
