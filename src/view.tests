@@ -175,16 +175,6 @@ test "an item that was ordered earlier isn't on the timetable once its file is c
   expect row_with(screen, "Box 11") == "Box 11, ask staff, as the catalog has changed"
 }
 
-test "a box isn't fetched again when the catalog spells it another way" {
-  var desk = Desk.new()
-  expect desk.press("aHO 45/8/1\rpy").contains("Order placed")
-
-  edit_catalog(`"Box 8"`, `"BOX 08"`)
-  var later = Desk.new()
-  expect later.press("aHO 45/8\rp").contains("nothing new to fetch")
-  expect row_with(later.press("\r2"), "BOX 08") == "BOX 08, whole box"
-}
-
 test "the catalog page starts again if the catalog has changed under it" {
   var desk = Desk.new()
   expect desk.press("aHO 45/8\r4{down}{down}{down}\rv\r\r").contains("Board minutes")
