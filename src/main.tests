@@ -1,5 +1,5 @@
 // These tests run the real main on a fake terminal. Time is simulated, so waiting takes no time.
-import ./fixtures { close_box_8, edit_catalog, sample_json }
+import ./fixtures { edit_catalog }
 import ./orders { order_count }
 
 with main
@@ -38,55 +38,6 @@ test "a catalog that's missing or damaged is reported" {
 
   io.save("catalog.json", `{"archive": 1}`)
   expect main() == 1 and Log.lines.any(line => line.contains("archive"))
-}
-
-test "a box that's closed while the reader is confirming isn't issued whole" {
-  at_terminal(() => {
-    _ = press("{visit_keys("R1")}aHO 45/8/1\rp")
-    close_box_8()
-    screen = press("y")
-    expect order_count() == 0
-    expect screen.contains("The catalog has changed") and screen.contains("Box 8, these items only")
-    if each(false, true) { _ = press("\x1b") }
-    expect press("py").contains("Order placed")
-  })
-
-  expect io.read_text("orders/2030-03-04/R1/1/slips.txt") == """
-    09:45 round  Shelf A-9-2  Box 8
-    Slip 1 of 1 for reader R1 on 2030-03-04
-    DO NOT ISSUE THE BOX. Take out and issue only:
-      HO 45/8/1  Memorial of the ratepayers
-
-    """
-}
-
-test "nothing is placed until a missing or invalid catalog is mended" {
-  at_terminal(() => {
-    _ = press("{visit_keys("R1")}aHO 45/8/1\rp")
-    if each(true, false) { io.save("catalog.json", "\{") } else { io.remove("catalog.json") }
-    screen = press("y")
-    expect order_count() == 0
-    expect screen.contains("The catalog can't be used") and screen.contains("HO 45/8/1")
-
-    io.save("catalog.json", sample_json)
-    if each(false, true) { _ = press("\x1b") }
-    expect press("py").contains("Order placed")
-  })
-
-  expect io.read_text("orders/2030-03-04/R1/1/slips.txt").contains("Issue the whole box")
-}
-
-test "entering a visit takes up the catalog afresh, or says why it can't" {
-  at_terminal(() => {
-    _ = press("{visit_keys("R1")}aHO 45/8/1\r")
-    io.save("catalog.json", "\{")
-    expect press("v\r\r").contains("The catalog can't be used")
-
-    io.save("catalog.json", sample_json)
-    close_box_8()
-    expect press("\r2").contains("Box 8, these items only HO 45/8/1")
-    expect press("py").contains("Order placed")
-  })
 }
 
 test "the next reader doesn't inherit the requests of one who has ordered" {

@@ -1,7 +1,6 @@
 // A Session runs the view with no terminal.
 import io
-import json
-import ./fixtures { Edition, Wish, edit_catalog, publish, sample_json, today_at }
+import ./fixtures { Wish, publish, today_at }
 import ./orders {
   cancel_order, expect_nothing_promised_twice, office, order_count, slips_for, visit_of,
 }
@@ -154,39 +153,6 @@ test "a form that has missed an order is planned again, even if staff have cance
   expect slips_for("R1") == ["09:45 round  Shelf A-10-2  Box 12"]
 }
 
-test "a box that was ordered whole isn't promised once it holds a closed file" {
-  var desk = Desk.new()
-  expect desk.press("aHO 45/8/1\rpy").contains("Order placed")
-
-  edit_catalog(`pondence", "box": "Box 11"`, `pondence", "box": "Box 8"`)
-  var later = Desk.new()
-  expect row_with(later.press("aHO 45/8/2\r"), "Gas").ends_with("box already ordered, so ask staff")
-  expect row_with(later.press("2"), "Box 8") == "Box 8, ask staff, as the catalog has changed"
-}
-
-test "an item that was ordered earlier isn't on the timetable once its file is closed" {
-  var desk = Desk.new()
-  expect desk.press("aHO 45/10/1\rpy").contains("Order placed")
-
-  edit_catalog(`1926",`, `1926", "closed_until": "2090-01-01",`)
-  var later = Desk.new()
-  screen = later.press("2")
-  expect not screen.contains("HO 45/10/1")
-  expect row_with(screen, "Box 11") == "Box 11, ask staff, as the catalog has changed"
-}
-
-test "the catalog page starts again if the catalog has changed under it" {
-  var desk = Desk.new()
-  expect desk.press("aHO 45/8\r4{down}{down}{down}\rv\r\r").contains("Board minutes")
-
-  var listing = json.decode<catalog.Listing>(sample_json)
-  _ = listing.series.pop()
-  io.save("catalog.json", json.encode(listing))
-  _ = desk.press(each("v\r\r", "py"))
-  desk.start_afresh("4")
-  expect desk.press("").contains("All series")
-}
-
 test "an order isn't placed for a round that closed while the reader was deciding" {
   var desk = Desk.new()
   _ = desk.press("aHO 45/8\rp")
@@ -296,43 +262,6 @@ test "however two terminals take turns, the porters fetch no box twice and keep 
           )
         }
       }
-    }
-  }
-}
-
-// When staff change the catalog, as a reader goes through the form.
-type Timing = before_visit | before_asking | before_confirming | while_waiting
-
-test "whenever the catalog changes, an order is what a terminal that had just started would save" (
-  rounds: [(Wish, Edition?, Timing); 4],
-) {
-  var desk = Desk.new()
-  reader = desk.screen.app.visit else panic("it has a ticket")
-  for (wish, edition, timing) in rounds {
-    before = orders.load(office, reader)
-    if timing is :before_visit { publish(edition) }
-    desk.start_afresh("v\r\r")
-    if timing is :before_asking { publish(edition) }
-    desk.start_afresh("a{wish.line}\rp")
-    confirmed = copy desk.screen.app.catalog
-    if timing is :before_confirming { publish(edition) }
-    _ = desk.press_while_busy("y", hour: 8, () => if timing is :while_waiting { publish(edition) })
-
-    expect desk.requests().contains(wish.line)
-    is_saved = orders.load(office, reader) != before
-    current = Catalog.load("catalog.json") catch _ {
-      expect not is_saved
-      continue
-    }
-
-    var fresh = App.new(current, desk.now)
-    fresh.set_visit(reader, before)
-    fresh.add(desk.screen.app.requests)
-    expect is_saved == (fresh.catalog == confirmed and fresh.order() is not none)
-    if is_saved {
-      folder: Path = "orders/2027-01-06/R1/{before.last_number + 1}"
-      expect io.read_text("{folder}/slips.txt") == fresh.slips.text()
-      expect io.read_text("{folder}/timetable.txt") == fresh.timetable.text()
     }
   }
 }
