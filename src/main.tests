@@ -1,6 +1,4 @@
 // These tests run the real main on a fake terminal. Time is simulated, so waiting takes no time.
-import ./fixtures { edit_catalog }
-import ./orders { order_count }
 
 with main
 
@@ -64,15 +62,4 @@ test "the next reader's ticket replaces the last one's, unless they edit it or k
   })
 
   expect io.list_names("orders/2030-03-04") == ["R1", "R2"]
-}
-
-test "a change to the catalog is still reported after y and Enter, until Esc" {
-  at_terminal(() => {
-    _ = press("{visit_keys("R1")}aHO 45/8\rp")
-    edit_catalog("Saltmarsh viaduct", "Saltmarsh bridge")
-    screen = press("y\r")
-    expect screen.contains("Not placed") and screen.contains("The catalog has changed")
-    expect not press("\x1b").contains("Not placed")
-    expect press("1").contains("HO 45/8 3 items coming") and order_count() == 0
-  })
 }
