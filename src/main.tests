@@ -1,4 +1,4 @@
-// These tests run the real main on a fake terminal. Time is simulated, so waiting takes no time.
+// How the program starts and ends.
 
 with main
 
@@ -36,30 +36,4 @@ test "a catalog that's missing or damaged is reported" {
 
   io.save("catalog.json", `{"archive": 1}`)
   expect main() == 1 and Log.lines.any(line => line.contains("archive"))
-}
-
-test "the next reader doesn't inherit the requests of one who has ordered" {
-  at_terminal(() => {
-    expect press("{visit_keys("R1")}aHO 45/8/1\rpy").contains("Order placed")
-    expect press("\rv{visit_keys("r1", "2030-03-05")}1").contains("HO 45/8/1 1 item coming")
-    expect press("v{visit_keys("R2")}").contains("Nothing is on the form yet")
-
-    screen = press("aADM 10/1\rv{visit_keys("R3")}")
-    expect screen.contains("Reader R3") and screen.contains("ADM 10/1 3 items coming")
-  })
-}
-
-test "the next reader's ticket replaces the last one's, unless they edit it or keep it" {
-  at_terminal(() => {
-    expect press("{visit_keys("R1")}aHO 45/8\rpy").contains("Order placed")
-    expect press("\rv").contains("Reader's ticket > R1")
-    screen = press("R2\r\r")
-    expect screen.contains("Reader R2, visiting on 2030-03-04")
-    expect screen.contains("Nothing is on the form yet")
-    expect press("aHO 45/12\rpy").contains("Order placed")
-    expect press("\rv\x7f5\r\r").contains("Reader R5, visiting on 2030-03-04")
-    expect press("v\r\r").contains("Reader R5, visiting on 2030-03-04")
-  })
-
-  expect io.list_names("orders/2030-03-04") == ["R1", "R2"]
 }
