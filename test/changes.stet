@@ -2,18 +2,15 @@
 import io
 import ./driver { Desk }
 
-const sample: [u8] = embed "../sample/catalog.json"
-
 // HO 45/11 stays closed until after the driver's visit, and part of it goes into this box. The save
 // renames a new file over the old one.
 fn close_box(box: Str) {
-  closed = sample.replace("2062-01-01", "2900-01-02")
+  closed = driver.sample.replace("2062-01-01", "2900-01-02")
   io.save("catalog.json", closed.replace(`pondence", "box": "Box 11`, `pondence", "box": "` + box))
 }
 
 fn main() {
-  io.make_folders("orders")
-  io.save("catalog.json", sample)
+  driver.set_up()
   (_, errors) = driver.complaints(["catalog.json", "--orders", "ordres"])
   if not errors.contains("ordres") or io.exists("ordres") { panic("ordres should be refused") }
 

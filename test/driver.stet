@@ -1,10 +1,19 @@
 // Runs the built program, PROGRAM, on a terminal of its own.
 import exec
+import io
 import net
 import tasks
 import extra/tui
 
+pub const sample: [u8] = embed "../sample/catalog.json"
+
 const patience = 60s
+
+// Gives this folder a catalog.json, and an empty orders folder.
+pub fn set_up(catalog: [u8] = sample) {
+  io.make_folders("orders")
+  io.save("catalog.json", catalog)
+}
 
 fn command(words: [Text]) -> Command {
   exec.any_program(Env.get("PROGRAM") else panic("PROGRAM isn't set"), words)

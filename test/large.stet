@@ -79,8 +79,7 @@ fn order_on_busy_day() {
 }
 
 fn main() {
-  io.make_folders("orders")
-  io.save("catalog.json", catalog())
+  driver.set_up(catalog())
   var desk = Desk.start()
   desk.press("aFO 371\r")
   desk.wait_for("600 items coming  999400 refused")

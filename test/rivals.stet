@@ -1,8 +1,5 @@
 // Six readers confirm an order for the same box at once. One gets it, and another after its return.
-import io
 import ./driver { Desk }
-
-const sample: [u8] = embed "../sample/catalog.json"
 
 fn expect_fetched_for(ticket: Str) {
   list = driver.output_of(["catalog.json", "--fetch", "--date", "2900-01-01"])
@@ -12,8 +9,7 @@ fn expect_fetched_for(ticket: Str) {
 }
 
 fn main() {
-  io.make_folders("orders")
-  io.save("catalog.json", sample)
+  driver.set_up()
   var desks = List<Desk>()
   for number in 0..6 {
     var desk = Desk.start(ticket: "r{number}")

@@ -2,11 +2,8 @@
 import io
 import ./driver { Desk }
 
-const sample: [u8] = embed "../sample/catalog.json"
-
 fn main() {
-  io.make_folders("orders")
-  io.save("catalog.json", sample)
+  driver.set_up()
   var desks = [Desk.start(), Desk.start()]
   for edit desk in desks {
     desk.press("aho45/9/9-10\rp")

@@ -2,8 +2,6 @@
 import io
 import ./driver { Desk }
 
-const sample: [u8] = embed "../sample/catalog.json"
-
 fn boxes_on_slips(number: Int) -> List<Text> {
   slips = io.read_text("office/placed/2900-01-01/R1/{number}/slips.txt")
   slips.lines().filter(line => line.contains("Shelf")).map(line => "{line}")
@@ -12,7 +10,7 @@ fn boxes_on_slips(number: Int) -> List<Text> {
 fn main() {
   for folder in ["east", "west"] {
     io.make_folders("./{folder}")
-    io.save("./{folder}/catalog.json", sample)
+    io.save("./{folder}/catalog.json", driver.sample)
   }
 
   io.make_folders("office/placed")

@@ -1,9 +1,6 @@
 // Six readers have each returned one box, and staff undo all six returns at once. One is undone.
-import io
 import tasks
 import ./driver { Desk }
-
-const sample: [u8] = embed "../sample/catalog.json"
 
 fn words_for(option: Text, ticket: Text) -> List<Text> {
   ["catalog.json", option, "Box 8", "--reader", ticket, "--date", "2900-01-01"]
@@ -12,8 +9,7 @@ fn words_for(option: Text, ticket: Text) -> List<Text> {
 fn main() {
   if not driver.output_of(["--help"]).contains("--undo-return BOX") { panic("--help lacks it") }
 
-  io.make_folders("orders")
-  io.save("catalog.json", sample)
+  driver.set_up()
   tickets = List.filled_by(6, number => "R{number}")
   for ticket in tickets {
     var desk = Desk.start(ticket: ticket)
