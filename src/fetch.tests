@@ -1,9 +1,9 @@
 // The list that --fetch prints. app.tests compares it with a model.
 import io
-import ./fixtures { close_box_8, edit_catalog }
+import ./fixtures { close_box_8, close_file, edit_catalog }
 import ./main {
-  Printed, at_terminal, list_fetches, nothing_to_fetch, place_order, press, run_with, visit_keys,
-  wait_for_midnight,
+  Printed, at_terminal, list_fetches, list_recalls, nothing_to_fetch, nothing_to_recall,
+  place_order, press, return_all, run_with, visit_keys, wait_for_midnight,
 }
 import ./orders { order_count, words_in }
 
@@ -48,6 +48,23 @@ test "the fetch list merges all readers' slips, round by round and in shelf orde
   expect printed.errors is [line] and line.contains(unknown)
 }
 
+test "a box's readers go by ticket, and R09 comes before R9" {
+  place_order("R10", ["HO 45/10/4"])
+  place_order("R9", ["HO 45/10/2"])
+  place_order("R09", ["HO 45/10/1"])
+  expect list_fetches() == Printed {
+    exit_code: 0,
+    out: """
+      2030-03-04  09:45  1 box
+      A-10-1  Box 11
+        R09  only HO 45/10/1
+        R9  only HO 45/10/2
+        R10  only HO 45/10/4
+
+      """,
+  }
+}
+
 test "the fetch list goes by the catalog as it is now, and a recalled slip still holds" {
   place_two_readers_orders()
   close_box_8()
@@ -87,6 +104,30 @@ test "the fetch list is for today unless it's given a date, and knows a round th
   expect run_with(["catalog.json", "--fetch", "--round", "09:45"])
     == Printed { exit_code: 0, out: "{today}  09:45  1 box\nA-9-2  Box 8\n  R1  whole box\n" }
   expect list_fetches() == nothing_to_fetch and list_fetches(["--round", "09:45"]).exit_code == 1
+}
+
+test "a round is known by the catalog or by a slip, even a returned one" {
+  place_order("R1", ["HO 45/8"])
+  return_all(["Box 8"], "R1")
+  edit_catalog("09:45", "09:50")
+  for round in ["09:45", "09:50"] { expect list_fetches(["--round", round]) == nothing_to_fetch }
+  printed = list_fetches(["--round", "09:55"])
+  expect printed.exit_code == 1 and printed.out == ""
+  expect printed.errors is [line] and line.contains("09:55")
+}
+
+test "a past day's wrong slip is recalled on its fetch list alone, and can still be returned" {
+  place_order("R1", ["HO 45/12"])
+  io.rename("orders/2030-03-04", "orders/2020-03-04")
+  close_file(12)
+  expect list_recalls() == nothing_to_recall
+
+  on_that_day: List<Text> = ["catalog.json", "--date", "2020-03-04"]
+  printed = run_with(on_that_day + ["--fetch"])
+  expect printed.exit_code == 0
+  expect printed.out.ends_with("A-10-2  Box 12\n  R1  DO NOT ISSUE, recalled\n")
+  expect run_with(on_that_day + ["--return", "Box 12", "--reader", "R1"])
+    == Printed { exit_code: 0, out: "Box 12 returned by R1.\n" }
 }
 
 test "a box is one stop however its slips spell it, and an extract lists originals before copies" {

@@ -32,6 +32,15 @@ pub fn sample_entries(lines: [Str]) -> List<Entry> {
     .flat_map(request => expand.entries(archive, request))
 }
 
+// Staff close this file of HO 45 until 2070.
+pub fn close_file(number: Int) {
+  var listing = json.decode<catalog.Listing>(io.read("catalog.json"))
+  edit file = listing.series[0].files.first_where(file => file.number == number)
+    else panic("it's in the sample")
+  file.closed_until = Date { year: 2070, month: 1, day: 1 }
+  io.save("catalog.json", json.encode(listing))
+}
+
 // Staff add a closed file, which is in Box 8.
 pub fn close_box_8() {
   items = `"items": [{"number": 1, "title": "Names", "box": "Box 8"}]`

@@ -14,11 +14,11 @@ with Env = FakeEnv.new(),
   Stdout, Console = FakeStdout.new(),
   Terminal = FakeTerminal.new()
 
-// Runs the form on catalog.json until `reader` has finished with it.
-pub fn at_terminal(reader: fn()) {
+// Runs the form until `reader` has finished with it.
+pub fn at_terminal(reader: fn(), arguments: List<Text> = ["catalog.json"]) {
   run_as_written()
   Stdout.out = []
-  Env.arguments = ["catalog.json"]
+  Env.arguments = arguments
   _ = tasks.all(
     () => main(),
     () => {

@@ -126,3 +126,20 @@ test "Enter closes a notice that doesn't follow y" {
   expect has_warning(screen) and screen.contains("Enter continue")
   expect not has_warning(desk.press("\r"))
 }
+
+test "a notice that offers only Enter ignores the form's keys, and Esc closes it too" {
+  at_terminal(() => {
+    refusal = press("{visit_keys("R1")}p")
+    expect refusal.contains("Not placed") and refusal.contains("There's nothing new to fetch.")
+    expect refusal.contains("Enter continue")
+    for key in ["p", "y", "a", "q"] { expect press(key) == refusal }
+    expect not press("\x1b").contains("Not placed")
+
+    receipt = press("aHO 45/8\rpy")
+    expect receipt.contains("Order placed")
+    for key in ["p", "y", "a", "q"] { expect press(key) == receipt }
+    expect not press("\x1b").contains("Order placed")
+  })
+
+  expect order_count() == 1
+}

@@ -1,6 +1,6 @@
-// The orders folder, which has to be there unless the run is the trial.
+// The trial, and the orders folder that any other run has to find.
 import io
-import ./main { at_terminal, press, run_with, visit_keys }
+import ./main { Printed, at_terminal, press, run_with, visit_keys }
 import ./view { Desk }
 
 with main
@@ -35,6 +35,18 @@ test "only the trial makes its own orders folder, whatever the arguments" {
     expect printed.exit_code == 1 and printed.out == ""
     expect printed.errors is [line] and line.contains(folder)
   }
+}
+
+test "the trial ignores catalog.json, and saves where real orders go by default" {
+  io.remove("orders")
+  io.rename("catalog.json", "sample.json")
+  io.save("catalog.json", "\{")
+  at_terminal(() => {
+    expect press("{visit_keys("R1")}aHO 45/8\rpy").contains("Order placed")
+  }, arguments: [])
+
+  expect run_with(["sample.json", "--fetch", "--date", "2030-03-04"])
+    == Printed { exit_code: 0, out: "2030-03-04  09:45  1 box\nA-9-2  Box 8\n  R1  whole box\n" }
 }
 
 test "a mistyped orders folder is named, and isn't made" {

@@ -1,6 +1,6 @@
 // Which command lines are refused.
 import cli
-import ./fixtures { edit_catalog }
+import ./fixtures { close_file }
 import ./main {
   Printed, list_fetches, list_recalls, nothing_to_fetch, nothing_to_recall, place_order, run_with,
 }
@@ -51,7 +51,7 @@ test "options that don't go together are refused" {
 
 test "real orders aren't judged by the sample if the catalog is left out" {
   place_order("R1", ["HO 45/12"])
-  edit_catalog(`1953",`, `1953", "closed_until": "2070-01-01",`)
+  close_file(12)
   saved = all_saved()
   words: List<Text> = each(
     ["--recalls"],

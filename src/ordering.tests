@@ -2,11 +2,12 @@
 import io
 import ./catalog { Catalog }
 import ./fixtures { Wish, today_at }
-import ./orders { cancel_order, expect_nothing_promised_twice, slips_for }
+import ./main { place_order }
+import ./orders { cancel_order, expect_nothing_promised_twice, slips_for, words_in }
 import ./schedule
 import ./view { Desk }
 
-with orders
+with main
 
 type Move =
   | order(Wish)
@@ -56,6 +57,19 @@ test "changing the day plans around that visit's own orders" {
   // The first visit has Box 8 already, but not Box 12.
   expect desk.press("\rv\x15r1\r\x152027-01-06\raHO 45/8,12\rpy").contains("Order placed")
   expect slips_for("R1", order: 2) == ["09:45 round  Shelf A-10-2  Box 12"]
+}
+
+test "two saved slips for one box are both on the timetable, and both count towards the limit" {
+  place_order("R1", ["HO 45/8"])
+  folder: Path = "orders/2030-03-04/R1"
+  io.make_folders("{folder}/2")
+  for name in io.list_names("{folder}/1") { io.copy_file("{folder}/1/{name}", "{folder}/2/{name}") }
+
+  place_order("R1", ["RAIL 2/1/1-2"])
+  expect io.read_text("{folder}/3/slips.txt").lines().filter(line => line.contains("Shelf"))
+    == ["09:45 round  Shelf C-4-1  Box 31", "11:15 round  Shelf C-4-2  Box 32"]
+  expect words_in("{folder}/3/timetable.txt")
+    .contains("09:45 3 boxes Box 8, whole box HO 45/8/1-3 Box 8, whole box HO 45/8/1-3 Box 31")
 }
 
 test "a form that has missed another order is planned again" {

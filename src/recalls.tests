@@ -1,7 +1,7 @@
 // The list that --recalls prints. app.tests compares it with a model.
 import io
 import tasks
-import ./fixtures { close_box_8, edit_catalog }
+import ./fixtures { close_box_8, close_file, edit_catalog }
 import ./main { Printed, list_recalls, nothing_to_recall, place_old_order, place_order }
 import ./orders { save_old_slip }
 
@@ -93,6 +93,23 @@ test "recalls go by date, round, ticket and order, and then as the slips were pr
     2030-03-05  09:45  Box 8  reader R1  order 1
 
     """
+}
+
+test "an order keeps its number when an earlier one is removed, and the next follows it" {
+  for reference in ["HO 45/8", "HO 45/12"] { place_order("R1", [reference]) }
+  io.remove_tree("orders/2030-03-04/R1/1")
+  place_order("R1", ["HO 45/8"])
+  expect io.list_names("orders/2030-03-04/R1") == ["2", "3"]
+
+  for number in [8, 12] { close_file(number) }
+  expect list_recalls() == Printed {
+    exit_code: 1,
+    out: """
+      2030-03-04  09:45  Box 12  reader R1  order 2  closed
+      2030-03-04  09:45  Box 8  reader R1  order 3  closed
+
+      """,
+  }
 }
 
 test "what can't be read hides no other order, even of the same visit" {

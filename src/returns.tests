@@ -1,10 +1,10 @@
 // Returning a box with --return. undo.tests has the undoing of a return.
 import io
 import time
-import ./fixtures { close_box_8, edit_catalog }
+import ./fixtures { close_box_8, close_file, edit_catalog }
 import ./main {
   Printed, at_terminal, list_fetches, list_recalls, nothing_to_fetch, nothing_to_recall,
-  place_order, press, run_return, run_with, visit_keys,
+  place_order, press, return_all, run_return, run_with, visit_keys,
 }
 import ./orders { all_saved, office, words_in }
 import ./view { Desk }
@@ -93,6 +93,27 @@ test "a returned slip isn't recalled, and removing its order undoes the return" 
     A-9-2  Box 8
       R1  only HO 45/8/2-3
       R2  only HO 45/8/1
+
+    """
+}
+
+test "a timetable tells a returned slip from a recalled one, and both count towards the limit" {
+  place_order("R1", ["HO 45/8", "HO 45/12"])
+  return_all(["Box 8"], "R1")
+  for number in [8, 12] { close_file(number) }
+  place_order("R1", ["RAIL 2/1/1-2"])
+  expect io.read_text("orders/2030-03-04/R1/2/timetable.txt") == """
+    Timetable for reader R1 on 2030-03-04
+
+    09:45  3 boxes
+      Box 8, returned
+      Box 12, ask staff, as the catalog has changed
+      Box 31, whole box
+        RAIL 2/1/1
+
+    11:15  1 box
+      Box 32, whole box
+        RAIL 2/1/2
 
     """
 }
