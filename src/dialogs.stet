@@ -115,12 +115,12 @@ fn Screen.add_typed_reference(edit self) {
 fn Screen.ask_to_place(edit self) {
   chosen = @app.visit else return @open_visit_dialog()
   @read_orders(chosen) catch e {
-    return @open(:place_again(unavailable("Your orders can't be read: {e.reason}")))
+    return @notify(:orders_unreadable, unavailable("Your orders can't be read: {e.reason}"))
   }
 
-  if not @app.others.is_complete { return @open(:place_again(holds_unknown)) }
+  if not @app.others.is_complete { return @notify(:orders_unreadable, holds_unknown) }
   if @app.plan.deliveries.is_empty() {
-    return @open(:notice("Not placed", "There's nothing new to fetch."))
+    return @notify(:nothing_new, "There's nothing new to fetch.")
   }
 
   @open(:place(timetable.refusal_count(@app.plan.lines)))
@@ -155,7 +155,7 @@ fn Screen.place_dialog(edit self, refused: Int, clock: fn() -> LocalTime) {
       if @dialog is some(:place(_)) {
         @place_order(clock)
       } else {
-        @open(:not_placed(round_closed))
+        @notify(:not_placed, round_closed)
       }
     }
   })
@@ -164,89 +164,60 @@ fn Screen.place_dialog(edit self, refused: Int, clock: fn() -> LocalTime) {
 fn Screen.place_order(edit self, clock: fn() -> LocalTime) {
   order = @app.order() else panic("the dialog opens only if there's an order")
   outcome = @save(order, clock)
-  @open(outcome)
+  @open(:notice(outcome))
   @keep_time(clock())
 
   // Even a save that failed may have gone through, so the folder has the last word.
   @read_orders(order.visit) catch e {
     // The form may now be out of date, but `orders.place` would refuse it.
-    if outcome is :not_placed(_) | :not_safely_saved(_) { return }
-    return @open(:notice("Please ask staff", "Your orders can't be read back: {e.reason}"))
+    if outcome.kind is not :placed { return }
+    return @notify(:placed_but_unreadable, "Your orders can't be read back: {e.reason}")
   }
 
   if @app.history.last_number >= order.number() { @page = :timetable }
 }
 
 // Returns what to tell the reader.
-fn Screen.save(edit self, order: orders.Order, clock: fn() -> LocalTime) -> Dialog {
+fn Screen.save(edit self, order: orders.Order, clock: fn() -> LocalTime) -> Notice {
   folder = orders.place(
     @orders_folder,
     @catalog_file,
     order,
     () => @app.holds_at(clock()),
   ) catch e {
-    return match e {
+    match e {
       :catalog_changed(current) => {
         @take_up(current)
         @page = :timetable
-        :not_placed("The catalog has changed. Check the new timetable, and press p again.")
       }
-      :catalog_unusable(reason) => :not_placed(unusable_catalog(reason))
-      :out_of_date => :not_placed(
-        "Another order has been placed or recalled for this visit, or a box returned, or a return undone. Check the form, and press p again."
-      )
-      :holds_unknown => :not_placed(holds_unknown)
-      :holds_changed => {
-        @page = :timetable
-        :not_placed(
-          "Another reader has taken or freed something that you asked for. Check the new timetable, and press p again."
-        )
-      }
-      :too_late => :not_placed(round_closed)
-      :unavailable(reason) => :not_placed(unavailable(reason))
-      :failed(reason) => {
-        if orders.is_saved(@orders_folder, order) { @has_ordered = true }
-        :not_safely_saved(reason)
-      }
+      :holds_changed => @page = :timetable
+      :failed(_) => if orders.is_saved(@orders_folder, order) { @has_ordered = true }
+      else => {}
     }
+
+    return notice_of(e)
   }
 
   @has_ordered = true
-  :notice("Order placed", "The porters' slips and your timetable are in {folder.display()}")
+  Notice {
+    kind: :placed,
+    message: "The porters' slips and your timetable are in {folder.display()}",
+  }
 }
 
-fn Screen.not_placed_dialog(edit self, message: Str) {
-  ui.dialog("not placed", "Not placed", width: dialog_width, gap: 1, () => {
-    ui.text(message)
-    @dialog_footer("Esc continue  p place order")
-    if ui.is_pressed(:char('p')) { @ask_to_place() }
-  })
-}
+fn notice_of(failure: orders.NotPlaced) -> Notice {
+  message: Text = match failure {
+    :catalog_changed(_) => "The catalog has changed. Check the new timetable, and press p again."
+    :catalog_unusable(reason) => unusable_catalog(reason)
+    :out_of_date => "Another order has been placed or recalled for this visit, or a box returned, or a return undone. Check the form, and press p again."
+    :holds_unknown => holds_unknown
+    :holds_changed => "Another reader has taken or freed something that you asked for. Check the new timetable, and press p again."
+    :too_late => round_closed
+    :unavailable(reason) => unavailable(reason)
+    :failed(reason) => "The order couldn't be saved safely: {reason}"
+  }
 
-fn Screen.not_safely_saved_dialog(edit self, reason: Str) {
-  ui.dialog("not safely saved", "Please ask staff", width: dialog_width, gap: 1, () => {
-    ui.text("The order couldn't be saved safely: {reason}")
-    @dialog_footer("Esc continue")
-  })
-}
-
-// A round closed while the question was showing, so the reader's `y` may be on its way.
-fn Screen.question_lapsed_dialog(edit self) {
-  ui.dialog("question lapsed", "Not placed", width: dialog_width, gap: 1, () => {
-    ui.text(round_closed)
-    @dialog_footer("Enter continue")
-    if ui.is_pressed(:enter) { @dialog = none }
-    if ui.is_pressed(:char('y')) { @open(:not_placed(round_closed)) }
-  })
-}
-
-fn Screen.place_again_dialog(edit self, message: Str) {
-  ui.dialog("place again", "Not placed", width: dialog_width, gap: 1, () => {
-    ui.text(message)
-    @dialog_footer("Enter continue  p place order")
-    if ui.is_pressed(:enter) { @dialog = none }
-    if ui.is_pressed(:char('p')) { @ask_to_place() }
-  })
+  Notice { kind: if failure is :failed(_) { :not_safely_saved } else { :not_placed }, message }
 }
 
 fn Screen.quit_dialog(edit self) {
@@ -254,13 +225,5 @@ fn Screen.quit_dialog(edit self) {
     ui.text("The order hasn't been placed, so these boxes won't be fetched.")
     @dialog_footer("y leave  Esc go back")
     if ui.is_pressed(:char('y')) { ui.quit() }
-  })
-}
-
-fn Screen.notice_dialog(edit self, title: Str, message: Str) {
-  ui.dialog("notice", title, width: dialog_width, gap: 1, () => {
-    ui.text(message)
-    @dialog_footer("Enter continue")
-    if ui.is_pressed(:enter) { @dialog = none }
   })
 }

@@ -3,7 +3,6 @@ import io
 import ./fixtures { edit_catalog, publish, today_at }
 import ./main { at_terminal, press, visit_keys }
 import ./orders { office, order_count, slips_for, visit_of }
-import ./view { Desk }
 
 with main
 

@@ -1,5 +1,5 @@
 // What the screen shows, and what each key does.
-part pages, dialogs
+part pages, dialogs, notices
 
 import unicode
 import zone { LocalTime }
@@ -39,17 +39,7 @@ table style_of(emphasis: Emphasis) -> Style {
   :faint   => muted
 }
 
-type Dialog =
-  | visit
-  | add
-  | place(refused: Int)
-  | place_again(message: Text)
-  | question_lapsed
-  | quit
-  | notice(title: Text, message: Text)
-  // These two answer `y`, which many readers follow with Enter, so Enter doesn't close them.
-  | not_placed(message: Text)
-  | not_safely_saved(reason: Text)
+type Dialog = visit | add | place(refused: Int) | quit | notice(Notice)
 
 const round_closed = "A round has just closed. Check the new times, and press p again."
 
@@ -114,18 +104,14 @@ pub fn Screen.show(edit self, clock: fn() -> LocalTime) {
     some(:visit) => @visit_dialog()
     some(:add) => @add_dialog()
     some(:place(refused)) => @place_dialog(refused, clock)
-    some(:place_again(message)) => @place_again_dialog(message)
-    some(:question_lapsed) => @question_lapsed_dialog()
     some(:quit) => @quit_dialog()
-    some(:notice(title, message)) => @notice_dialog(title, message)
-    some(:not_placed(message)) => @not_placed_dialog(message)
-    some(:not_safely_saved(reason)) => @not_safely_saved_dialog(reason)
+    some(:notice(notice)) => @notice_dialog(notice)
   }
 }
 
 // A reader never confirms an order that has changed since they asked to place it.
 fn Screen.keep_time(edit self, now: LocalTime) {
-  if @app.set_time(now) and @dialog is some(:place(_)) { @open(:question_lapsed) }
+  if @app.set_time(now) and @dialog is some(:place(_)) { @notify(:question_lapsed, round_closed) }
 }
 
 fn Screen.take_up(edit self, take current: Catalog) {
