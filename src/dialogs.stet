@@ -112,30 +112,6 @@ fn Screen.add_typed_reference(edit self) {
   @dialog = none
 }
 
-fn Screen.ask_to_place(edit self) {
-  chosen = @app.visit else return @open_visit_dialog()
-  @read_orders(chosen) catch e {
-    return @notify(:orders_unreadable, unavailable("Your orders can't be read: {e.reason}"))
-  }
-
-  if not @app.others.is_complete { return @notify(:orders_unreadable, holds_unknown) }
-  if @app.plan.deliveries.is_empty() {
-    return @notify(:nothing_new, "There's nothing new to fetch.")
-  }
-
-  @open(:place(timetable.refusal_count(@app.plan.lines)))
-}
-
-fn Screen.read_orders(edit self, chosen: visit.Visit) {
-  history = orders.load(@orders_folder, chosen)
-  others = orders.load_others(@orders_folder, chosen)
-  if history != @app.history.value or others != @app.others.value {
-    @app.set_visit(chosen, history, others)
-  }
-}
-
-fn unavailable(reason: Str) -> Text { "The order wasn't placed, so please ask staff. {reason}" }
-
 fn Screen.place_dialog(edit self, refused: Int, clock: fn() -> LocalTime) {
   ui.dialog("place", "Place this order?", width: dialog_width, gap: 1, () => {
     ui.column(() => {
@@ -150,74 +126,8 @@ fn Screen.place_dialog(edit self, refused: Int, clock: fn() -> LocalTime) {
 
     ui.text("An order can be added to later, but not withdrawn.")
     @dialog_footer("y place it  Esc go back")
-    if ui.is_pressed(:char('y')) {
-      @keep_time(clock())
-      if @dialog is some(:place(_)) {
-        @place_order(clock)
-      } else {
-        @notify(:not_placed, round_closed)
-      }
-    }
+    if ui.is_pressed(:char('y')) { @confirm(clock) }
   })
-}
-
-fn Screen.place_order(edit self, clock: fn() -> LocalTime) {
-  order = @app.order() else panic("the dialog opens only if there's an order")
-  outcome = @save(order, clock)
-  @open(:notice(outcome))
-  @keep_time(clock())
-
-  // Even a save that failed may have gone through, so the folder has the last word.
-  @read_orders(order.visit) catch e {
-    // The form may now be out of date, but `orders.place` would refuse it.
-    if outcome.kind is not :placed { return }
-    return @notify(:placed_but_unreadable, "Your orders can't be read back: {e.reason}")
-  }
-
-  if @app.history.last_number >= order.number() { @page = :timetable }
-}
-
-// Returns what to tell the reader.
-fn Screen.save(edit self, order: orders.Order, clock: fn() -> LocalTime) -> Notice {
-  folder = orders.place(
-    @orders_folder,
-    @catalog_file,
-    order,
-    () => @app.holds_at(clock()),
-  ) catch e {
-    match e {
-      :catalog_changed(current) => {
-        @take_up(current)
-        @page = :timetable
-      }
-      :holds_changed => @page = :timetable
-      :failed(_) => if orders.is_saved(@orders_folder, order) { @has_ordered = true }
-      else => {}
-    }
-
-    return notice_of(e)
-  }
-
-  @has_ordered = true
-  Notice {
-    kind: :placed,
-    message: "The porters' slips and your timetable are in {folder.display()}",
-  }
-}
-
-fn notice_of(failure: orders.NotPlaced) -> Notice {
-  message: Text = match failure {
-    :catalog_changed(_) => "The catalog has changed. Check the new timetable, and press p again."
-    :catalog_unusable(reason) => unusable_catalog(reason)
-    :out_of_date => "Another order has been placed or recalled for this visit, or a box returned, or a return undone. Check the form, and press p again."
-    :holds_unknown => holds_unknown
-    :holds_changed => "Another reader has taken or freed something that you asked for. Check the new timetable, and press p again."
-    :too_late => round_closed
-    :unavailable(reason) => unavailable(reason)
-    :failed(reason) => "The order couldn't be saved safely: {reason}"
-  }
-
-  Notice { kind: if failure is :failed(_) { :not_safely_saved } else { :not_placed }, message }
 }
 
 fn Screen.quit_dialog(edit self) {

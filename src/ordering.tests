@@ -1,11 +1,8 @@
 // Placing an order from the form, despite other terminals, closing rounds and a failing disk.
 import io
-import ./catalog { Catalog }
 import ./fixtures { Wish, today_at }
 import ./main { place_order }
 import ./orders { cancel_order, expect_nothing_promised_twice, slips_for, words_in }
-import ./schedule
-import ./view { Desk }
 
 with main
 

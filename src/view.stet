@@ -1,5 +1,5 @@
 // What the screen shows, and what each key does.
-part pages, dialogs, notices
+part pages, dialogs, notices, ordering
 
 import unicode
 import zone { LocalTime }
@@ -40,11 +40,6 @@ table style_of(emphasis: Emphasis) -> Style {
 }
 
 type Dialog = visit | add | place(refused: Int) | quit | notice(Notice)
-
-const round_closed = "A round has just closed. Check the new times, and press p again."
-
-// Staff learn which order it is from `--fetch`. A reader isn't told who else is coming.
-const holds_unknown = "An order for this day can't be read, so please ask staff before you order."
 
 pub type Screen {
   pub readonly app: App,
@@ -107,11 +102,6 @@ pub fn Screen.show(edit self, clock: fn() -> LocalTime) {
     some(:quit) => @quit_dialog()
     some(:notice(notice)) => @notice_dialog(notice)
   }
-}
-
-// A reader never confirms an order that has changed since they asked to place it.
-fn Screen.keep_time(edit self, now: LocalTime) {
-  if @app.set_time(now) and @dialog is some(:place(_)) { @notify(:question_lapsed, round_closed) }
 }
 
 fn Screen.take_up(edit self, take current: Catalog) {
