@@ -25,6 +25,9 @@ pub data Folder { path: Path, is_trial: Bool = false }
 data Record { arrivals: List<Arrival> }
 Record is Json { is_saved = true }
 
+// Where one order is saved. `name` is its number as the folder spells it.
+pub data OrderFolder { path: Path, name: Text, number: Int }
+
 // All that has been ordered for one visit.
 pub data History { last_number: Int = 0, arrivals: List<Arrival> = [] }
 
@@ -95,12 +98,41 @@ fn folder_for(orders: Folder, chosen: Visit) -> Path {
   "{folder_for_day(orders, chosen.day)}/{chosen.ticket}"
 }
 
+// Other names in a visit's folder are unfinished saves, or notes that staff have left.
+pub fn list_orders(folder: Path) -> List<OrderFolder> {
+  io.list_names(folder).filter_map(name => {
+    OrderFolder { path: "{folder}/{name}", name, number: try name.to_int() }
+  })
+}
+
+fn OrderFolder.record_file(self) -> Path { "{@path}/order.json" }
+
+pub fn OrderFolder.read_slips(self) -> List<Arrival> {
+  saved = io.read(@record_file()) catch e { fail Unreadable { reason: "{e}" } }
+  record = json.decode<Record>(saved) catch e { fail Unreadable { reason: "order {@name}: {e}" } }
+  record.arrivals
+}
+
+// Replaces the order's record, and leaves its papers as they were printed.
+pub fn OrderFolder.save_slips(self, arrivals: [Arrival]) {
+  io.save(@record_file(), json.encode(Record { arrivals: copy arrivals }))
+}
+
+// The order's folder appears whole or not at all, and never replaces another.
+pub fn save_new(folder: Path, arrivals: [Arrival], slips: Paper, timetable: Paper) {
+  options = system.TreeOptions { max_total_bytes: Size.largest(), mode: 0o666 }
+  file_trees.save_tree_with(folder, options, (edit tree) => {
+    tree.add_file("order.json", add => add(json.encode(Record { arrivals: copy arrivals })))
+    tree.add_file("slips.txt", add => add(slips.text()))
+    tree.add_file("timetable.txt", add => add(timetable.text()))
+  })
+}
+
 // A damaged order is an error, since leaving it out could fetch its boxes again.
 pub fn load(orders: Folder, chosen: Visit) -> History {
   claim if succeeds { io.read never failed and json.decode never failed }
 
-  folder = folder_for(orders, chosen)
-  names = io.list_names(folder) catch e {
+  placed = list_orders(folder_for(orders, chosen)) catch e {
     if e.reason is not :missing { fail Unreadable { reason: "{e}" } }
 
     // The visit has no orders, unless it's the whole orders folder that has gone.
@@ -109,16 +141,16 @@ pub fn load(orders: Folder, chosen: Visit) -> History {
   }
 
   var history = History {}
-  for name in names {
-    // Other names are unfinished saves, or notes that staff have left.
-    number = name.to_int() else continue
-    history.arrivals.append(read_order(folder, name))
-    history.last_number = max(history.last_number, number)
+  for order in placed {
+    history.arrivals.append(order.read_slips())
+    history.last_number = max(history.last_number, order.number)
   }
 
   history
 }
 
+// Nothing is placed while any order for the day can't be read, even the reader's own. So this reads
+// them all and then drops the reader's slips, where `survey_day`'s `except` would skip them unread.
 pub fn load_others(orders: Folder, chosen: Visit) -> Others {
   claim if result.is_complete { io.read never failed and json.decode never failed }
 
@@ -129,19 +161,18 @@ pub fn load_others(orders: Folder, chosen: Visit) -> Others {
   }
 }
 
-fn read_order(folder: Path, name: Str) -> List<Arrival> {
-  saved = io.read("{folder}/{name}/order.json") catch e { fail Unreadable { reason: "{e}" } }
-  record = json.decode<Record>(saved) catch e { fail Unreadable { reason: "order {name}: {e}" } }
-  record.arrivals
-}
-
 // Every slip that could be read, and a message for each order or folder that couldn't.
 pub data Survey { slips: List<Slip> = [], problems: List<Text> = [] }
 
 // Reads the orders of all visits from this day on. One that's damaged hides no other.
 pub fn survey(orders: Folder, first_day: Date) -> Survey {
   var found = Survey {}
-  for day_name in found.names_in(orders.path) {
+  names = io.list_names(orders.path) catch e {
+    found.add_unlisted(e)
+    return found
+  }
+
+  for day_name in names {
     day = Date.parse(day_name) else continue
     if day >= first_day { found.add_day(orders, day) }
   }
@@ -149,6 +180,7 @@ pub fn survey(orders: Folder, first_day: Date) -> Survey {
   found
 }
 
+// The orders of the reader who is `except` aren't read, so they can't be among the problems.
 pub fn survey_day(orders: Folder, day: Date, except: Ticket? = none) -> Survey {
   var found = Survey {}
   {
@@ -169,36 +201,36 @@ pub fn survey_day(orders: Folder, day: Date, except: Ticket? = none) -> Survey {
 }
 
 fn Survey.add_day(edit self, orders: Folder, day: Date, except: Ticket? = none) {
-  for name in @names_in(folder_for_day(orders, day)) {
+  names = io.list_names(folder_for_day(orders, day)) catch e { return @add_unlisted(e) }
+  for name in names {
     ticket = Ticket.of(name) else continue
     if some(ticket) != except { @add_visit(orders, Visit { ticket, day }) }
   }
 }
 
 fn Survey.add_visit(edit self, orders: Folder, chosen: Visit) {
-  folder = folder_for(orders, chosen)
-  for name in @names_in(folder) {
-    order_number = name.to_int() else continue
-    arrivals = read_order(folder, name) catch e {
-      @problems.push("can't read {chosen.day} reader {chosen.ticket} order {name}: {e.reason}")
+  placed = list_orders(folder_for(orders, chosen)) catch e { return @add_unlisted(e) }
+  for order in placed {
+    arrivals = order.read_slips() catch e {
+      @problems.push(
+        "can't read {chosen.day} reader {chosen.ticket} order {order.name}: {e.reason}"
+      )
       continue
     }
 
-    for arrival in arrivals { @slips.push(Slip { visit: chosen, order_number, arrival }) }
+    for arrival in arrivals {
+      @slips.push(Slip { visit: chosen, order_number: order.number, arrival })
+    }
   }
 }
 
-fn Survey.names_in(edit self, folder: Path) -> List<Text> {
-  io.list_names(folder) catch e {
-    // A file that staff have left, such as README, may have a name that could be a ticket.
-    if e.reason is not :not_folder { @problems.push("can't read the orders in {e}") }
-    []
-  }
+fn Survey.add_unlisted(edit self, failure: io.Error) {
+  // A file that staff have left, such as README, may have a name that could be a ticket.
+  if failure.reason is not :not_folder { @problems.push("can't read the orders in {failure}") }
 }
 
-// The order's folder appears whole or not at all, and never replaces another. So of two terminals
-// that planned around the same history, only one can place its order. Returns the folder.
-// This may have to wait, so it asks `is_in_time` just before it saves.
+// Of two terminals that planned around the same history, only one can place its order. This may
+// have to wait, so it asks `is_in_time` just before it saves. Returns the order's folder.
 pub fn place(orders: Folder, catalog_file: Path?, order: Order, is_in_time: fn() -> Bool) -> Path {
   // It's saved only if the visit's orders are still those that it was planned around.
   claim before file_trees.save_tree_with(_, _, _) {
@@ -242,12 +274,7 @@ pub fn place(orders: Folder, catalog_file: Path?, order: Order, is_in_time: fn()
   if not is_in_time() { fail NotPlaced.too_late }
 
   folder: Path = "{folder_for(orders, order.visit)}/{order.number()}"
-  options = system.TreeOptions { max_total_bytes: Size.largest(), mode: 0o666 }
-  file_trees.save_tree_with(folder, options, (edit tree) => {
-    tree.add_file("order.json", add => add(json.encode(Record { arrivals: order.arrivals })))
-    tree.add_file("slips.txt", add => add(order.slips.text()))
-    tree.add_file("timetable.txt", add => add(order.timetable.text()))
-  }) catch e {
+  save_new(folder, order.arrivals, order.slips, order.timetable) catch e {
     if e is error.Error { code: "exists", .. } { fail NotPlaced.out_of_date }
     fail NotPlaced.failed("{e}")
   }
@@ -349,6 +376,7 @@ fn check_free(orders: Folder, catalog_file: Path?, chosen: Visit, slips: [Arriva
     fail NotMarked.failed("can't use the catalog: {e.reason}")
   }
 
+  // The reader's own orders can't be in the way, so it doesn't matter if one can't be read.
   others = survey_day(orders, chosen.day, except: chosen.ticket)
   if others.problems.first() is some(problem) {
     fail NotMarked.failed("another reader may have it, but {problem}")
@@ -365,29 +393,26 @@ fn check_free(orders: Folder, catalog_file: Path?, chosen: Visit, slips: [Arriva
 // Puts these orders back as they were found. Even a save that failed may have gone through.
 fn restore(found: [Found]) {
   for order in found {
-    path: Path = "{order.folder}/order.json"
-    record = Record { arrivals: order.arrivals }
-    if json.decode<Record>(io.read(path)) != record { io.save(path, json.encode(record)) }
+    if order.folder.read_slips() != order.arrivals { order.folder.save_slips(order.arrivals) }
   }
 }
 
 // A saved order that has a slip for some box, and the first such slip.
-data Found { folder: Path, arrivals: List<Arrival>, slip: Arrival }
+data Found { folder: OrderFolder, arrivals: List<Arrival>, slip: Arrival }
 
 // Looks through the orders in a visit's folder. One that's damaged hides no other.
 fn find_slips(folder: Path, box: Str) -> List<Found> {
   claim if succeeds { result.size > 0 }
 
   var found = List<Found>(), failure = NotMarked.no_such_slip
-  for name in io.list_names(folder) {
-    if name.to_int() is none { continue }
-    arrivals = read_order(folder, name) catch e {
-      failure = :failed("can't read order {name}, which may have its slip: {e.reason}")
+  for order in list_orders(folder) {
+    arrivals = order.read_slips() catch e {
+      failure = :failed("can't read order {order.name}, which may have its slip: {e.reason}")
       continue
     }
 
     slip = arrivals.first_where(each => is_for(each, box)) else continue
-    found.push(Found { folder: "{folder}/{name}", arrivals, slip })
+    found.push(Found { folder: order, arrivals, slip })
   }
 
   if found.is_empty() { fail failure }
@@ -397,10 +422,10 @@ fn find_slips(folder: Path, box: Str) -> List<Found> {
 fn save_mark(order: Found, box: Str, is_returned: Bool) {
   marked = with_mark(order.arrivals, box, is_returned)
   if marked != order.arrivals {
-    io.save("{order.folder}/order.json", json.encode(Record { arrivals: marked }))
+    order.folder.save_slips(marked)
   } else {
     // The run that marked it may have crashed before the mark was safe from a power cut.
-    io.sync(order.folder)
+    io.sync(order.folder.path)
   }
 }
 

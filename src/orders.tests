@@ -59,6 +59,14 @@ test "a damaged order isn't passed over" {
   expect load(office, reader) fails Unreadable { .. }
 }
 
+test "the day's holds leave out the reader's own slips, but not their damaged order" {
+  folder = place_in_time(order_for("Box 1"))
+  expect load_others(office, reader) == Others {}
+  io.save("{folder}/order.json", "\{")
+  expect load_others(office, reader) == Others { is_complete: false }
+  expect survey_day(office, today, except: reader.ticket) == Survey {}
+}
+
 test "whatever fails, an order is saved whole or not at all" { place_despite_faults(office) }
 
 test "so is the order for which a trial makes its folder" {
