@@ -110,15 +110,13 @@ pub spec fn has_items_in_order(file: File) -> Bool {
 
 pub data Invalid { reason: Text }
 
-// Reads the catalog as it is now. With no file, that's the sample.
-pub fn Catalog.load(file: Path?) -> Catalog {
-  claim if succeeds and file is some(path) {
+pub fn Catalog.load(path: Path) -> Catalog {
+  claim if succeeds {
     any io.read(from, _) returned contents {
       from == path and last Catalog.parse(contents) returned parsed and identical(parsed, result)
     }
   }
 
-  path = file else return Catalog.sample()
   Catalog.parse(io.read(path) catch e { fail Invalid { reason: "{e}" } })
 }
 

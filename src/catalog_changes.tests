@@ -5,7 +5,7 @@ import ./app { App }
 import ./catalog { Catalog }
 import ./fixtures { Edition, Wish, close_box_8, edit_catalog, publish, sample_json }
 import ./main { at_terminal, press, visit_keys }
-import ./orders { office, order_count }
+import ./orders { at_office, order_count }
 import ./view { Desk, down, row_with }
 
 with main
@@ -101,7 +101,7 @@ test "whenever the catalog changes, an order is what a terminal that had just st
   var desk = Desk.new()
   reader = desk.screen.app.visit else panic("it has a ticket")
   for (wish, edition, timing) in rounds {
-    before = orders.load(office, reader)
+    before = orders.load(at_office, reader)
     if timing is :before_visit { publish(edition) }
     desk.start_afresh("v\r\r")
     if timing is :before_asking { publish(edition) }
@@ -111,7 +111,7 @@ test "whenever the catalog changes, an order is what a terminal that had just st
     _ = desk.press_while_busy("y", hour: 8, () => if timing is :while_waiting { publish(edition) })
 
     expect desk.requests().contains(wish.line)
-    is_saved = orders.load(office, reader) != before
+    is_saved = orders.load(at_office, reader) != before
     current = Catalog.load("catalog.json") catch _ {
       expect not is_saved
       continue

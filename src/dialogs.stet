@@ -65,23 +65,23 @@ fn Screen.accept_visit(edit self) {
     return
   }
 
-  current = Catalog.load(@catalog_file) catch e {
+  current = @setup.load_catalog() catch e {
     @problem = unusable_catalog(e.reason)
     return
   }
 
-  history = orders.load(@orders_folder, chosen) catch e {
+  history = orders.load(@setup, chosen) catch e {
     @problem = "Your earlier orders can't be read, so please ask staff: {e.reason}"
     return
   }
 
   if @has_ordered and @app.visit?.ticket != some(chosen.ticket) {
-    self = Screen.new(App.new(current, @app.now), @catalog_file, @orders_folder)
+    self = Screen.new(App.new(current, @app.now), @setup)
   } else {
     @take_up(current)
   }
 
-  @app.set_visit(chosen, history, orders.load_others(@orders_folder, chosen))
+  @app.set_visit(chosen, history, orders.load_others(@setup, chosen))
   @dialog = none
 }
 

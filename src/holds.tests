@@ -5,7 +5,7 @@ import ./fixtures { Wish, edit_catalog, withdraw_closed_file }
 import ./main {
   at_terminal, list_recalls, place_old_order, place_order, press, run_return, visit_keys,
 }
-import ./orders { cancel_order, expect_nothing_promised_twice, office, slips_for, words_in }
+import ./orders { at_office, cancel_order, expect_nothing_promised_twice, slips_for, words_in }
 import ./view { Desk }
 
 with main
@@ -124,12 +124,7 @@ test "of readers who confirm at the same moment, no two are promised one thing" 
 
   are_placed = tasks.map(planned, order => {
     // A slow look at the clock gives the others time to come between the reading and the save.
-    _ = orders.place(
-      office,
-      "catalog.json",
-      order,
-      () => tasks.sleep(1s) is :woke,
-    ) catch :holds_changed {
+    _ = orders.place(at_office, order, () => tasks.sleep(1s) is :woke) catch :holds_changed {
       return false
     }
 

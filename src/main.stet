@@ -15,6 +15,7 @@ import ./catalog { Catalog }
 import ./fetch
 import ./orders
 import ./recalls
+import ./setup { Office }
 import ./view { Screen }
 import ./visit { Visit }
 
@@ -67,10 +68,10 @@ fn run_on_screen(edit form: Screen, local_zone: Zone) -> ui.Ending {
 }
 
 // Returns the exit code, which is 0 only if every order was read and none is wrong.
-fn print_recalls(archive: Catalog, orders_folder: orders.Folder, today: Date) -> u8 {
+fn print_recalls(archive: Catalog, office: Office, today: Date) -> u8 {
   claim never uses files except [files.read]
 
-  saved = orders.survey(orders_folder, today)
+  saved = orders.survey(office.orders_folder, today)
   wrong = recalls.find(archive, saved.slips)
   for recall in wrong { Console.print("{recall}") }
   for problem in saved.problems { Log.line("slips: {system.unquoted_line(problem)}") }
@@ -81,15 +82,10 @@ fn print_recalls(archive: Catalog, orders_folder: orders.Folder, today: Date) ->
 }
 
 // Returns the exit code, which is 0 only if every order was read and the round is known.
-fn print_fetch_list(
-  archive: Catalog,
-  orders_folder: orders.Folder,
-  day: Date,
-  typed_round: Text?,
-) -> u8 {
+fn print_fetch_list(archive: Catalog, office: Office, day: Date, typed_round: Text?) -> u8 {
   claim never uses files except [files.read]
 
-  saved = orders.survey_day(orders_folder, day)
+  saved = orders.survey_day(:real(office), day)
   for problem in saved.problems { Log.line("slips: {system.unquoted_line(problem)}") }
 
   var round: TimeOfDay? = none
@@ -110,8 +106,8 @@ fn print_fetch_list(
   0
 }
 
-fn return_box(orders_folder: orders.Folder, box: Str, chosen: Visit) -> u8 {
-  spelling = orders.return_box(orders_folder, chosen, box) catch e {
+fn return_box(office: Office, box: Str, chosen: Visit) -> u8 {
+  spelling = orders.return_box(office, chosen, box) catch e {
     return report_unmarked(e, "return", box, chosen)
   }
 
@@ -119,8 +115,8 @@ fn return_box(orders_folder: orders.Folder, box: Str, chosen: Visit) -> u8 {
   0
 }
 
-fn undo_return(orders_folder: orders.Folder, catalog_file: Path, box: Str, chosen: Visit) -> u8 {
-  undone = orders.undo_return(orders_folder, catalog_file, chosen, box) catch e {
+fn undo_return(office: Office, box: Str, chosen: Visit) -> u8 {
+  undone = orders.undo_return(office, chosen, box) catch e {
     return report_unmarked(e, "undo the return of", box, chosen)
   }
 
@@ -156,7 +152,7 @@ fn run_form(take form: Screen, local_zone: Zone) -> u8 {
 fn run_trial() -> u8 {
   local_zone = zone.local(system.time_zone()) catch e { return io.report(1, "slips: {e}") }
   sample = App.new(Catalog.sample(), local_zone.to_local(Clock.now()))
-  run_form(Screen.new(sample, none, orders.Folder { path: "orders", is_trial: true }), local_zone)
+  run_form(Screen.new(sample, :trial), local_zone)
 }
 
 fn main() -> u8 {
@@ -174,32 +170,33 @@ fn main() -> u8 {
     return cli.report(e)
   }
 
-  catalog_file = options.catalog.path()
-  archive = Catalog.load(catalog_file) catch e {
+  office = Office {
+    catalog_file: options.catalog.path(),
+    orders_folder: options.orders?.path() else setup.default_orders_folder(),
+  }
+
+  archive = Catalog.load(office.catalog_file) catch e {
     return io.report(1, "slips: can't use the catalog: {system.unquoted_line(e.reason)}")
   }
 
   local_zone = zone.local(system.time_zone()) catch e { return io.report(1, "slips: {e}") }
-  orders_folder = orders.Folder { path: options.orders?.path() else "orders" }
-  orders_folder.check() catch e {
+  orders.check_folder(:real(office)) catch e {
     return io.report(1, "slips: can't use the orders folder: {system.unquoted_line(e.reason)}")
   }
 
   now = local_zone.to_local(Clock.now())
-  if options.recalls { return print_recalls(archive, orders_folder, now.date) }
+  if options.recalls { return print_recalls(archive, office, now.date) }
 
   day = options.date else now.date
-  if options.fetch {
-    return print_fetch_list(archive, orders_folder, day, options.round)
-  }
+  if options.fetch { return print_fetch_list(archive, office, day, options.round) }
 
   if options.reader is some(reader) {
     ticket = visit.parse_ticket(reader)
       else return io.report(1, "slips: there's no slip for {reader}, which isn't a ticket")
     chosen = Visit { ticket, day }
-    if options.returned is some(box) { return return_box(orders_folder, box, chosen) }
-    if options.undone is some(box) { return undo_return(orders_folder, catalog_file, box, chosen) }
+    if options.returned is some(box) { return return_box(office, box, chosen) }
+    if options.undone is some(box) { return undo_return(office, box, chosen) }
   }
 
-  run_form(Screen.new(App.new(archive, now), catalog_file, orders_folder), local_zone)
+  run_form(Screen.new(App.new(archive, now), :real(office)), local_zone)
 }

@@ -2,7 +2,7 @@
 import io
 import ./fixtures { edit_catalog, publish, today_at }
 import ./main { at_terminal, press, visit_keys }
-import ./orders { office, order_count, slips_for, visit_of }
+import ./orders { at_office, order_count, slips_for, visit_of }
 
 with main
 
@@ -103,7 +103,7 @@ test "wherever the disk fails as well, y and Enter leaves either an order or a w
   if calls == 160 { expect not Fs.failing_calls.is_empty() }
 
   Fs.failing_calls = []
-  saved = orders.load(office, visit_of("R1")).arrivals
+  saved = orders.load(at_office, visit_of("R1")).arrivals
   expect has_warning(screen) or saved.any(slip => slip.booking.box == "Box 8")
 }
 

@@ -49,12 +49,7 @@ fn Screen.place_order(edit self, clock: fn() -> LocalTime) {
 
 // Returns what to tell the reader.
 fn Screen.save(edit self, order: orders.Order, clock: fn() -> LocalTime) -> Notice {
-  folder = orders.place(
-    @orders_folder,
-    @catalog_file,
-    order,
-    () => @app.holds_at(clock()),
-  ) catch e {
+  folder = orders.place(@setup, order, () => @app.holds_at(clock())) catch e {
     notice = notice_of(e)
     match take e {
       :catalog_changed(current) => {
@@ -62,7 +57,7 @@ fn Screen.save(edit self, order: orders.Order, clock: fn() -> LocalTime) -> Noti
         @page = :timetable
       }
       :holds_changed => @page = :timetable
-      :failed(_) => if orders.is_saved(@orders_folder, order) { @has_ordered = true }
+      :failed(_) => if orders.is_saved(@setup, order) { @has_ordered = true }
       else => {}
     }
 
@@ -77,8 +72,8 @@ fn Screen.save(edit self, order: orders.Order, clock: fn() -> LocalTime) -> Noti
 }
 
 fn Screen.read_orders(edit self, chosen: visit.Visit) {
-  history = orders.load(@orders_folder, chosen)
-  others = orders.load_others(@orders_folder, chosen)
+  history = orders.load(@setup, chosen)
+  others = orders.load_others(@setup, chosen)
   if history != @app.history.value or others != @app.others.value {
     @app.set_visit(chosen, history, others)
   }

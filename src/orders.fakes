@@ -13,7 +13,8 @@ fn office_disk() -> FakeDisk {
   disk
 }
 
-pub const office = Folder { path: "orders" }
+pub const office = Office { catalog_file: "catalog.json", orders_folder: "orders" }
+pub const at_office: Setup = :real(office)
 
 pub fn order_count() -> Int {
   io.walk("orders", _ => true).count(entry => entry.name.ends_with("order.json"))

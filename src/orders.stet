@@ -13,13 +13,11 @@ import ./catalog { Catalog }
 import ./holds { Holds }
 import ./paper { Paper }
 import ./plan { Plan }
+import ./setup { Office, Setup }
 import ./visit { Ticket, Visit }
 
 // How long to wait for another terminal that's saving an order for the same day.
 const time_to_wait = 30s
-
-// Where the orders are kept. Only a trial makes its own, since no porter would look in a new one.
-pub data Folder { path: Path, is_trial: Bool = false }
 
 // What a later order for the same visit has to know of this one.
 data Record { arrivals: List<Arrival> }
@@ -82,20 +80,20 @@ pub type NotMarked = no_such_slip | failed(reason: Text)
 // The box as its slip spells it, and whether there was a return to undo.
 pub data Undone { box: Text, was_returned: Bool }
 
-// Fails unless the folder is there, or is a trial's, which is made for its first order.
-pub fn Folder.check(self) {
-  if @is_trial { return }
-  found = io.stat(@path) catch e { fail Unreadable { reason: "{e}" } }
+// Fails unless the orders folder is there, or is the trial's, which may not have been made yet.
+pub fn check_folder(setup: Setup) {
+  :real(office) = setup else return
+  found = io.stat(office.orders_folder) catch e { fail Unreadable { reason: "{e}" } }
   if found?.kind == some(:folder) { return }
   fail Unreadable {
-    reason: "{io.error(@path, if found is none { :missing } else { :not_folder })}",
+    reason: "{io.error(office.orders_folder, if found is none { :missing } else { :not_folder })}",
   }
 }
 
-fn folder_for_day(orders: Folder, day: Date) -> Path { "{orders.path}/{day}" }
+fn folder_for_day(orders_folder: Path, day: Date) -> Path { "{orders_folder}/{day}" }
 
-fn folder_for(orders: Folder, chosen: Visit) -> Path {
-  "{folder_for_day(orders, chosen.day)}/{chosen.ticket}"
+fn folder_for(orders_folder: Path, chosen: Visit) -> Path {
+  "{folder_for_day(orders_folder, chosen.day)}/{chosen.ticket}"
 }
 
 // Other names in a visit's folder are unfinished saves, or notes that staff have left.
@@ -129,14 +127,14 @@ pub fn save_new(folder: Path, arrivals: [Arrival], slips: Paper, timetable: Pape
 }
 
 // A damaged order is an error, since leaving it out could fetch its boxes again.
-pub fn load(orders: Folder, chosen: Visit) -> History {
+pub fn load(setup: Setup, chosen: Visit) -> History {
   claim if succeeds { io.read never failed and json.decode never failed }
 
-  placed = list_orders(folder_for(orders, chosen)) catch e {
+  placed = list_orders(folder_for(setup.orders_folder(), chosen)) catch e {
     if e.reason is not :missing { fail Unreadable { reason: "{e}" } }
 
     // The visit has no orders, unless it's the whole orders folder that has gone.
-    orders.check()
+    check_folder(setup)
     return History {}
   }
 
@@ -151,10 +149,10 @@ pub fn load(orders: Folder, chosen: Visit) -> History {
 
 // Nothing is placed while any order for the day can't be read, even the reader's own. So this reads
 // them all and then drops the reader's slips, where `survey_day`'s `except` would skip them unread.
-pub fn load_others(orders: Folder, chosen: Visit) -> Others {
+pub fn load_others(setup: Setup, chosen: Visit) -> Others {
   claim if result.is_complete { io.read never failed and json.decode never failed }
 
-  found = survey_day(orders, chosen.day)
+  found = survey_day(setup, chosen.day)
   Others {
     arrivals: found.slips.filter(slip => slip.visit != chosen).map(slip => copy slip.arrival),
     is_complete: found.problems.is_empty(),
@@ -165,30 +163,30 @@ pub fn load_others(orders: Folder, chosen: Visit) -> Others {
 pub data Survey { slips: List<Slip> = [], problems: List<Text> = [] }
 
 // Reads the orders of all visits from this day on. One that's damaged hides no other.
-pub fn survey(orders: Folder, first_day: Date) -> Survey {
+pub fn survey(orders_folder: Path, first_day: Date) -> Survey {
   var found = Survey {}
-  names = io.list_names(orders.path) catch e {
+  names = io.list_names(orders_folder) catch e {
     found.add_unlisted(e)
     return found
   }
 
   for day_name in names {
     day = Date.parse(day_name) else continue
-    if day >= first_day { found.add_day(orders, day) }
+    if day >= first_day { found.add_day(orders_folder, day) }
   }
 
   found
 }
 
 // The orders of the reader who is `except` aren't read, so they can't be among the problems.
-pub fn survey_day(orders: Folder, day: Date, except: Ticket? = none) -> Survey {
+pub fn survey_day(setup: Setup, day: Date, except: Ticket? = none) -> Survey {
   var found = Survey {}
   {
     // The day has no orders if it has no folder, unless it's the whole orders folder that has gone.
-    if io.exists(folder_for_day(orders, day)) {
-      found.add_day(orders, day, except)
+    if io.exists(folder_for_day(setup.orders_folder(), day)) {
+      found.add_day(setup.orders_folder(), day, except)
     } else {
-      orders.check()
+      check_folder(setup)
     }
   } catch e {
     found.problems.push(match e {
@@ -200,16 +198,16 @@ pub fn survey_day(orders: Folder, day: Date, except: Ticket? = none) -> Survey {
   found
 }
 
-fn Survey.add_day(edit self, orders: Folder, day: Date, except: Ticket? = none) {
-  names = io.list_names(folder_for_day(orders, day)) catch e { return @add_unlisted(e) }
+fn Survey.add_day(edit self, orders_folder: Path, day: Date, except: Ticket? = none) {
+  names = io.list_names(folder_for_day(orders_folder, day)) catch e { return @add_unlisted(e) }
   for name in names {
     ticket = Ticket.of(name) else continue
-    if some(ticket) != except { @add_visit(orders, Visit { ticket, day }) }
+    if some(ticket) != except { @add_visit(orders_folder, Visit { ticket, day }) }
   }
 }
 
-fn Survey.add_visit(edit self, orders: Folder, chosen: Visit) {
-  placed = list_orders(folder_for(orders, chosen)) catch e { return @add_unlisted(e) }
+fn Survey.add_visit(edit self, orders_folder: Path, chosen: Visit) {
+  placed = list_orders(folder_for(orders_folder, chosen)) catch e { return @add_unlisted(e) }
   for order in placed {
     arrivals = order.read_slips() catch e {
       @problems.push(
@@ -231,49 +229,49 @@ fn Survey.add_unlisted(edit self, failure: io.Error) {
 
 // Of two terminals that planned around the same history, only one can place its order. This may
 // have to wait, so it asks `is_in_time` just before it saves. Returns the order's folder.
-pub fn place(orders: Folder, catalog_file: Path?, order: Order, is_in_time: fn() -> Bool) -> Path {
+pub fn place(setup: Setup, order: Order, is_in_time: fn() -> Bool) -> Path {
   // It's saved only if the visit's orders are still those that it was planned around.
   claim before file_trees.save_tree_with(_, _, _) {
-    last load(orders, order.visit) returned found and found == order.follows
+    last load(setup, order.visit) returned found and found == order.follows
   }
 
   // The catalog is still the one that it was planned from, however long it waited for its turn.
   claim before file_trees.save_tree_with(_, _, _) {
-    last Catalog.load(catalog_file) returned current and current == order.catalog.value
+    last Setup.load_catalog(setup) returned current and current == order.catalog.value
   }
 
   // Every order for the day was read, and what other readers hold leaves the plan as it was.
   claim before file_trees.save_tree_with(_, _, _) {
-    last load_others(orders, order.visit) returned others
+    last load_others(setup, order.visit) returned others
       and others.is_complete
       and order.stands_with(others)
   }
 
-  claim before Catalog.load(_) { io.lock returned _ }
+  claim before Setup.load_catalog(_) { io.lock returned _ }
   claim before load_others(_, _) { io.lock returned _ }
 
   // That call would also make the orders folder, if it had gone.
-  claim if not orders.is_trial { io.make_folders never called }
+  claim if setup is not :trial { io.make_folders never called }
 
   // Terminals take turns, so that no other order is saved between this look and this save.
-  _turn = wait_for_turn(orders, order.visit) catch e {
+  _turn = wait_for_turn(setup, order.visit) catch e {
     fail NotPlaced.unavailable("It couldn't be saved: {e}")
   }
 
-  history = load(orders, order.visit) catch e {
+  history = load(setup, order.visit) catch e {
     fail NotPlaced.unavailable("Your orders can't be read: {e.reason}")
   }
 
-  current = Catalog.load(catalog_file) catch e { fail NotPlaced.catalog_unusable(e.reason) }
+  current = setup.load_catalog() catch e { fail NotPlaced.catalog_unusable(e.reason) }
   if current != order.catalog.value { fail NotPlaced.catalog_changed(current) }
   if history != order.follows { fail NotPlaced.out_of_date }
 
-  others = load_others(orders, order.visit)
+  others = load_others(setup, order.visit)
   if not others.is_complete { fail NotPlaced.holds_unknown }
   if not order.stands_with(others) { fail NotPlaced.holds_changed }
   if not is_in_time() { fail NotPlaced.too_late }
 
-  folder: Path = "{folder_for(orders, order.visit)}/{order.number()}"
+  folder: Path = "{folder_for(setup.orders_folder(), order.visit)}/{order.number()}"
   save_new(folder, order.arrivals, order.slips, order.timetable) catch e {
     if e is error.Error { code: "exists", .. } { fail NotPlaced.out_of_date }
     fail NotPlaced.failed("{e}")
@@ -283,20 +281,20 @@ pub fn place(orders: Folder, catalog_file: Path?, order: Order, is_in_time: fn()
 }
 
 // Returns whether an order whose save failed is known to have gone through all the same.
-pub fn is_saved(orders: Folder, order: Order) -> Bool {
-  history = load(orders, order.visit) catch _ { return false }
+pub fn is_saved(setup: Setup, order: Order) -> Bool {
+  history = load(setup, order.visit) catch _ { return false }
   order.arrivals.all(each => history.arrivals.has(each))
 }
 
 // Marks the visit's slip for this box as returned, and returns the box as that slip spells it. The
 // mark is in the order's own record, so it goes if staff remove the order.
-pub fn return_box(orders: Folder, chosen: Visit, box: Str) -> Text {
+pub fn return_box(office: Office, chosen: Visit, box: Str) -> Text {
   claim before io.save(_, _, _) { io.lock returned _ }
 
-  folder = folder_for(orders, chosen)
+  folder = folder_for(office.orders_folder, chosen)
   {
     if not io.exists(folder) { fail NotMarked.no_such_slip }
-    _turn = lock_day(orders, chosen.day)
+    _turn = lock_day(office.orders_folder, chosen.day)
     found = find_slips(folder, box)
     for order in found { save_mark(order, box, is_returned: true) }
     found[0].slip.booking.box
@@ -307,30 +305,25 @@ pub fn return_box(orders: Folder, chosen: Visit, box: Str) -> Text {
 
 // Takes the mark off the visit's slip for this box. That promises its reader what it issues all
 // over again, so it's refused if another reader has come to hold any of that.
-pub fn undo_return(orders: Folder, catalog_file: Path?, chosen: Visit, box: Str) -> Undone {
+pub fn undo_return(office: Office, chosen: Visit, box: Str) -> Undone {
   claim before find_slips(_, _) { io.lock returned _ }
-  claim before check_free(_, _, _, _) { io.lock returned _ }
+  claim before check_free(_, _, _) { io.lock returned _ }
 
   // Every slip that's put back has been found to be free.
   claim before save_mark(order, _, _) {
     last find_slips(_, box) returned found_then
       and found_then.has(order)
       and (returned_slips(found_then, box).is_empty()
-        or last check_free(
-          orders,
-          catalog_file,
-          chosen,
-          returned_slips(found_then, box),
-        ) returned _)
+        or last check_free(office, chosen, returned_slips(found_then, box)) returned _)
   }
 
-  folder = folder_for(orders, chosen)
+  folder = folder_for(office.orders_folder, chosen)
   {
     if not io.exists(folder) { fail NotMarked.no_such_slip }
-    _turn = lock_day(orders, chosen.day)
+    _turn = lock_day(office.orders_folder, chosen.day)
     found = find_slips(folder, box)
     returned = returned_slips(found, box)
-    if not returned.is_empty() { check_free(orders, catalog_file, chosen, returned) }
+    if not returned.is_empty() { check_free(office, chosen, returned) }
 
     for order in found {
       save_mark(order, box, is_returned: false) catch e {
@@ -359,10 +352,10 @@ fn returned_slips(found: [Found], box: Str) -> List<Arrival> {
 }
 
 // Fails unless it's known that no other reader holds anything that these slips issue.
-fn check_free(orders: Folder, catalog_file: Path?, chosen: Visit, slips: [Arrival]) {
+fn check_free(office: Office, chosen: Visit, slips: [Arrival]) {
   claim if succeeds {
-    last Catalog.load(catalog_file) returned current
-      and last survey_day(orders, chosen.day, some(chosen.ticket)) returned saved
+    last Catalog.load(office.catalog_file) returned current
+      and last survey_day(:real(office), chosen.day, some(chosen.ticket)) returned saved
       and saved.problems.is_empty()
       and every slip in slips {
         every other in saved.slips {
@@ -372,12 +365,12 @@ fn check_free(orders: Folder, catalog_file: Path?, chosen: Visit, slips: [Arriva
   }
 
   // The catalog may have changed while this run waited for its turn.
-  archive = Catalog.load(catalog_file) catch e {
+  archive = Catalog.load(office.catalog_file) catch e {
     fail NotMarked.failed("can't use the catalog: {e.reason}")
   }
 
   // The reader's own orders can't be in the way, so it doesn't matter if one can't be read.
-  others = survey_day(orders, chosen.day, except: chosen.ticket)
+  others = survey_day(:real(office), chosen.day, except: chosen.ticket)
   if others.problems.first() is some(problem) {
     fail NotMarked.failed("another reader may have it, but {problem}")
   }
@@ -449,21 +442,22 @@ pub proof fn undoing_restores(arrivals: [Arrival], box: Str) {
 fn is_for(slip: Arrival, box: Str) -> Bool { BoxId.new(slip.booking.box) == BoxId.new(box) }
 
 // Makes the visit's folder, and locks the whole day's, since its readers compete for boxes.
-fn wait_for_turn(orders: Folder, chosen: Visit) -> io.Lock {
+fn wait_for_turn(setup: Setup, chosen: Visit) -> io.Lock {
   // A run that crashed may have left any of these names unsynced, so each is synced even if it's
   // there.
-  if orders.is_trial { io.make_folders(orders.path) } else { io.sync_parent(orders.path) }
+  folder = setup.orders_folder()
+  if setup is :trial { io.make_folders(folder) } else { io.sync_parent(folder) }
 
-  levels: List<Path> = [folder_for_day(orders, chosen.day), folder_for(orders, chosen)]
+  levels: List<Path> = [folder_for_day(folder, chosen.day), folder_for(folder, chosen)]
   for level in levels {
     file_details.make_folder(level, 0o777) catch io.Error { reason: :exists, .. } {
       io.sync_parent(level)
     }
   }
 
-  lock_day(orders, chosen.day)
+  lock_day(folder, chosen.day)
 }
 
-fn lock_day(orders: Folder, day: Date) -> io.Lock {
-  io.lock("{folder_for_day(orders, day)}/", wait: time_to_wait)
+fn lock_day(orders_folder: Path, day: Date) -> io.Lock {
+  io.lock("{folder_for_day(orders_folder, day)}/", wait: time_to_wait)
 }

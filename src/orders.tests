@@ -29,64 +29,65 @@ fn order_for(box: Str, take follows: History = History {}) -> Order {
   }
 }
 
-fn place_in_time(order: Order) -> Path { place(office, none, order, () => true) }
+fn place_in_time(order: Order) -> Path { place(at_office, order, () => true) }
 
 test "a visit's orders are read back, and no other visit's" {
-  expect load(office, reader) == History {}
+  expect load(at_office, reader) == History {}
   for number in 1..=10 {
-    _ = place_in_time(order_for("Box {number}", load(office, reader)))
+    _ = place_in_time(order_for("Box {number}", load(at_office, reader)))
   }
 
-  history = load(office, reader)
+  history = load(at_office, reader)
   expect history.last_number == 10 and history.arrivals.size == 10
   expect history.arrivals.has(order_for("Box 9").arrivals[0])
   expect io.read_text("orders/2027-01-06/R1/9/slips.txt") == "Fetch Box 9\n"
-  expect load(office, Visit { ..reader, ticket: "R2" }) == History {}
-  expect load(office, Visit { ..reader, day: today.with_day(7) }) == History {}
+  expect load(at_office, Visit { ..reader, ticket: "R2" }) == History {}
+  expect load(at_office, Visit { ..reader, day: today.with_day(7) }) == History {}
 }
 
 test "an order that didn't know of another is refused" {
   _ = place_in_time(order_for("Box 1"))
   expect place_in_time(order_for("Box 2")) fails :out_of_date
-  expect load(office, reader).arrivals == order_for("Box 1").arrivals
+  expect load(at_office, reader).arrivals == order_for("Box 1").arrivals
 }
 
 test "a damaged order isn't passed over" {
   folder = place_in_time(order_for("Box 1"))
   io.save("{folder}/order.json", "\{")
-  expect load(office, reader) fails Unreadable { .. }
+  expect load(at_office, reader) fails Unreadable { .. }
   io.remove("{folder}/order.json")
-  expect load(office, reader) fails Unreadable { .. }
+  expect load(at_office, reader) fails Unreadable { .. }
 }
 
 test "the day's holds leave out the reader's own slips, but not their damaged order" {
   folder = place_in_time(order_for("Box 1"))
-  expect load_others(office, reader) == Others {}
+  expect load_others(at_office, reader) == Others {}
   io.save("{folder}/order.json", "\{")
-  expect load_others(office, reader) == Others { is_complete: false }
-  expect survey_day(office, today, except: reader.ticket) == Survey {}
+  expect load_others(at_office, reader) == Others { is_complete: false }
+  expect survey_day(at_office, today, except: reader.ticket) == Survey {}
 }
 
-test "whatever fails, an order is saved whole or not at all" { place_despite_faults(office) }
+test "whatever fails, an order is saved whole or not at all" { place_despite_faults(at_office) }
 
 test "so is the order for which a trial makes its folder" {
-  place_despite_faults(Folder { path: "trial", is_trial: true })
+  io.remove("orders")
+  place_despite_faults(:trial)
 }
 
-fn place_despite_faults(folder: Folder) {
+fn place_despite_faults(setup: Setup) {
   var is_placed = false
   simulate(() => {
     is_placed = sim.with_crashes(() => {
-      _ = place(folder, none, order_for("Box 1"), () => true) catch _ { return false }
+      _ = place(setup, order_for("Box 1"), () => true) catch _ { return false }
       true
     })
   })
 
   Disk.restart(Sim.below(9))
-  history = load(folder, reader)
+  history = load(setup, reader)
   if is_placed or history != History {} {
     expect history == History { last_number: 1, arrivals: order_for("Box 1").arrivals }
-    expect io.read_text("{folder.path}/2027-01-06/R1/1/slips.txt") == "Fetch Box 1\n"
+    expect io.read_text("orders/2027-01-06/R1/1/slips.txt") == "Fetch Box 1\n"
   }
 }
 
@@ -97,7 +98,7 @@ test "of several orders at the same moment, one is placed and the rest are out o
   })
 
   expect results.sorted() == ["out_of_date", "out_of_date", "placed"]
-  expect load(office, reader).arrivals.size == 1
+  expect load(at_office, reader).arrivals.size == 1
 }
 
 // The capitals of ΐ and ǰ have accents that are characters of their own.
@@ -105,7 +106,7 @@ test "an order is read back, whatever the letters in its series" {
   var order = order_for("Box 1")
   order.arrivals[0].originals = reference.parse("{each("Straße", "Μαΐου", "ǰ", "文書")} 1/9/1")
   _ = place_in_time(order)
-  expect load(office, reader).arrivals == order.arrivals
+  expect load(at_office, reader).arrivals == order.arrivals
 }
 
 test "any order is read back as it was placed" (drawn: List<Arrival>) {
@@ -121,7 +122,7 @@ test "any order is read back as it was placed" (drawn: List<Arrival>) {
   }
 
   _ = place_in_time(Order { ..order_for("Box 1"), arrivals })
-  expect load(office, reader) == History { last_number: 1, arrivals }
+  expect load(at_office, reader) == History { last_number: 1, arrivals }
 }
 
 test "whatever fails, a return loses no order, and one that's reported survives a power cut" {
@@ -136,7 +137,7 @@ test "whatever fails, a return loses no order, and one that's reported survives 
 
   Disk.restart(Sim.below(9))
   out = order_for("Box 1").arrivals[0]
-  found = load(office, reader).arrivals
+  found = load(at_office, reader).arrivals
   expect found == [Arrival { ..out, is_returned: true }] or (found == [out] and not is_reported)
 }
 
@@ -148,16 +149,16 @@ test "boxes of one order that are returned at the same moment are all marked" {
   })
 
   expect tasks.map(boxes, box => return_box(office, reader, box)) == boxes
-  expect load(office, reader).arrivals.map(each => each.is_returned) == [true, true, true]
+  expect load(at_office, reader).arrivals.map(each => each.is_returned) == [true, true, true]
 }
 
 test "a box that a visit has on two slips is returned on both" {
-  for box in ["Box 1", "BOX 01"] { _ = place_in_time(order_for(box, load(office, reader))) }
+  for box in ["Box 1", "BOX 01"] { _ = place_in_time(order_for(box, load(at_office, reader))) }
   expect return_box(office, reader, "box1") == "Box 1"
-  expect load(office, reader).arrivals.map(each => each.is_returned) == [true, true]
+  expect load(at_office, reader).arrivals.map(each => each.is_returned) == [true, true]
 }
 
-fn undo(box: Str) -> Undone { undo_return(office, none, reader, box) }
+fn undo(box: Str) -> Undone { undo_return(office, reader, box) }
 
 test "undoing a return restores that slip, and changes no other" (slips: List<(u8, Bool, Bool)>) {
   var arrivals = order_for("Box 1").arrivals
@@ -167,19 +168,21 @@ test "undoing a return restores that slip, and changes no other" (slips: List<(u
   }
 
   _ = place_in_time(Order { ..order_for("Box 1"), arrivals: arrivals.reversed() })
-  before = load(office, reader)
+  before = load(at_office, reader)
   _ = return_box(office, reader, "Box 1")
   expect undo("box01") == Undone { box: "Box 1", was_returned: true }
-  expect load(office, reader) == before
+  expect load(at_office, reader) == before
 }
 
 // Gives the visit two orders with a slip for one box, and returns that box.
 fn return_on_two_slips() {
-  for box in ["Box 1", "BOX 01"] { _ = place_in_time(order_for(box, load(office, reader))) }
+  for box in ["Box 1", "BOX 01"] { _ = place_in_time(order_for(box, load(at_office, reader))) }
   _ = return_box(office, reader, "Box 1")
 }
 
-fn marks() -> List<Bool> { load(office, reader).arrivals.map(each => each.is_returned) }
+fn marks() -> List<Bool> {
+  load(at_office, reader).arrivals.map(each => each.is_returned)
+}
 
 test "a return of two slips is undone on both" {
   return_on_two_slips()
@@ -198,7 +201,7 @@ test "whatever fails, an undoing loses no order, and one that's reported survive
   out = order_for("Box 1").arrivals + order_for("Box 2").arrivals
   _ = place_in_time(Order { ..order_for("Box 1"), arrivals: out })
   _ = return_box(office, reader, "Box 1")
-  before = load(office, reader).arrivals
+  before = load(at_office, reader).arrivals
   var is_reported = false
   simulate(() => {
     is_reported = sim.with_crashes(() => {
@@ -208,7 +211,7 @@ test "whatever fails, an undoing loses no order, and one that's reported survive
   })
 
   Disk.restart(Sim.below(9))
-  found = load(office, reader).arrivals
+  found = load(at_office, reader).arrivals
   expect found == out or (found == before and not is_reported)
   expect io.read_text("orders/2027-01-06/R1/1/slips.txt") == "Fetch Box 1\n"
 }

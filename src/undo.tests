@@ -7,7 +7,7 @@ import ./main {
   Printed, at_terminal, list_fetches, list_recalls, nothing_to_fetch, place_order, press,
   return_all, run_return, run_undo, run_with, visit_keys, wait_for_midnight,
 }
-import ./orders { all_saved, office, visit_of, words_in }
+import ./orders { all_saved, at_office, office, visit_of, words_in }
 import ./view { Desk }
 
 with main
@@ -35,14 +35,14 @@ fn expect_undoing_refused(box: Str, ticket: Str, reason: Str) {
 
 // Returns whether the box is out with that reader afterwards.
 fn try_to_undo(ticket: Str, box: Str) -> Bool {
-  _ = orders.undo_return(office, "catalog.json", visit_of(ticket), box) catch _ { return false }
+  _ = orders.undo_return(office, visit_of(ticket), box) catch _ { return false }
   true
 }
 
 // What the reader's unreturned slips are good for, by the catalog as it is now.
 fn promised_to(ticket: Str) -> Set<Text> {
   archive = Catalog.load("catalog.json")
-  slips = orders.load(office, visit_of(ticket)).arrivals
+  slips = orders.load(at_office, visit_of(ticket)).arrivals
   Set.of(
     slips
       .flat_map(slip => slip.rechecked(archive, fixtures.today).handed_over(archive))
@@ -245,12 +245,7 @@ test "of an undoing and another reader's order at the same moment, just one gets
       _ = tasks.sleep(2s)
 
       // A slow look at the clock lets the undoing start between the reading and the save.
-      _ = orders.place(
-        office,
-        "catalog.json",
-        order,
-        () => tasks.sleep(5s) is :woke,
-      ) catch :holds_changed {
+      _ = orders.place(at_office, order, () => tasks.sleep(5s) is :woke) catch :holds_changed {
         return false
       }
 
@@ -259,7 +254,7 @@ test "of an undoing and another reader's order at the same moment, just one gets
   )
 
   expect is_undone != is_placed
-  expect orders.load(office, visit_of("R1")).arrivals[0].is_returned == is_placed
+  expect orders.load(at_office, visit_of("R1")).arrivals[0].is_returned == is_placed
 }
 
 test "however returns are undone, no item is promised to two readers" (

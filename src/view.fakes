@@ -2,7 +2,7 @@
 import io
 import tasks
 import ./fixtures { today_at }
-import ./orders { office }
+import ./orders { at_office }
 
 pub const down = "\x1b[B"
 
@@ -11,7 +11,7 @@ pub data Desk { screen: Screen, session: ui.Session, now: LocalTime }
 pub fn Desk.at_start() -> Desk {
   now = today_at(8, 0)
   Desk {
-    screen: Screen.new(App.new(Catalog.load("catalog.json"), now), "catalog.json", office),
+    screen: Screen.new(App.new(Catalog.load("catalog.json"), now), at_office),
     session: ui.Session.new((80, 24)),
     now,
   }

@@ -13,6 +13,7 @@ import ./paper { Emphasis, Paper }
 import ./plan { Line }
 import ./reference { Request }
 import ./schedule
+import ./setup { Setup }
 import ./timetable
 import ./visit
 
@@ -43,8 +44,7 @@ type Dialog = visit | add | place(refused: Int) | quit | notice(Notice)
 
 pub type Screen {
   pub readonly app: App,
-  catalog_file: Path?,
-  orders_folder: orders.Folder,
+  setup: Setup,
   // Once this is true, another ticket is another reader, and not a correction.
   has_ordered: Bool = false,
   page: Page = :order,
@@ -60,12 +60,8 @@ pub type Screen {
   problem: Text = "",
 }
 
-pub fn Screen.new(
-  take app: App,
-  take catalog_file: Path?,
-  take orders_folder: orders.Folder,
-) -> Screen {
-  var screen = Screen { app, catalog_file, orders_folder }
+pub fn Screen.new(take app: App, take setup: Setup) -> Screen {
+  var screen = Screen { app, setup }
   screen.open_visit_dialog()
   screen
 }
