@@ -15,6 +15,7 @@ import ./catalog { Catalog }
 import ./fetch
 import ./orders
 import ./recalls
+import ./returns
 import ./setup { Office }
 import ./view { Screen }
 import ./visit { Visit }
@@ -107,7 +108,7 @@ fn print_fetch_list(archive: Catalog, office: Office, day: Date, typed_round: Te
 }
 
 fn return_box(office: Office, box: Str, chosen: Visit) -> u8 {
-  spelling = orders.return_box(office, chosen, box) catch e {
+  spelling = returns.return_box(office, chosen, box) catch e {
     return report_unmarked(e, "return", box, chosen)
   }
 
@@ -116,7 +117,7 @@ fn return_box(office: Office, box: Str, chosen: Visit) -> u8 {
 }
 
 fn undo_return(office: Office, box: Str, chosen: Visit) -> u8 {
-  undone = orders.undo_return(office, chosen, box) catch e {
+  undone = returns.undo_return(office, chosen, box) catch e {
     return report_unmarked(e, "undo the return of", box, chosen)
   }
 
@@ -129,7 +130,7 @@ fn undo_return(office: Office, box: Str, chosen: Visit) -> u8 {
   0
 }
 
-fn report_unmarked(failure: orders.NotMarked, action: Str, box: Str, chosen: Visit) -> u8 {
+fn report_unmarked(failure: returns.NotMarked, action: Str, box: Str, chosen: Visit) -> u8 {
   message = match failure {
     :no_such_slip => "{chosen.ticket} has no slip for {box} on {chosen.day}"
     :failed(reason) => "can't {action} {box} for {chosen.ticket}: {reason}"

@@ -1,7 +1,10 @@
 // The disk that tests start with, and ways to see and tamper with the orders on it.
 import system { FakeDisk }
 import unix { FakeProcess }
-import ./fixtures { sample_json, today }
+import ./fixtures { at, sample_json, today }
+import ./reference
+import ./schedule { Booking }
+import ./setup { Office }
 
 with Fs, Disk, FileInfo, FileControl = office_disk(), Process = FakeProcess.new()
 
@@ -79,3 +82,29 @@ pub fn save_old_slip(ticket: Str, number: Int, box: Str, is_whole: Bool, referen
 }
 
 pub fn visit_of(ticket: Str) -> Visit { visit.parse(ticket, "{today}", today) }
+
+pub const reader = Visit { ticket: "R1", day: today }
+
+// An order of one slip, made without a form.
+pub fn order_for(box: Str, take follows: History = History {}) -> Order {
+  arrival = Arrival {
+    booking: Booking { box, arrives: at(9, 45) },
+    is_whole: false,
+    originals: reference.parse("HO 45/9/1-6,8"),
+    copies: [],
+  }
+
+  var slips = Paper {}
+  slips.add("Fetch {box}")
+  Order {
+    visit: reader,
+    catalog: Frozen.of(Catalog.sample()),
+    plan: Frozen.of(Plan {}),
+    follows,
+    arrivals: [arrival],
+    slips,
+    timetable: Paper {},
+  }
+}
+
+pub fn place_in_time(order: Order) -> Path { place(at_office, order, () => true) }

@@ -1,35 +1,9 @@
 import sim
 import tasks
-import ./fixtures { at, today }
+import ./fixtures { today }
 import ./reference
-import ./schedule { Booking }
 
 with orders
-
-const reader = Visit { ticket: "R1", day: today }
-
-fn order_for(box: Str, take follows: History = History {}) -> Order {
-  arrival = Arrival {
-    booking: Booking { box, arrives: at(9, 45) },
-    is_whole: false,
-    originals: reference.parse("HO 45/9/1-6,8"),
-    copies: [],
-  }
-
-  var slips = Paper {}
-  slips.add("Fetch {box}")
-  Order {
-    visit: reader,
-    catalog: Frozen.of(Catalog.sample()),
-    plan: Frozen.of(Plan {}),
-    follows,
-    arrivals: [arrival],
-    slips,
-    timetable: Paper {},
-  }
-}
-
-fn place_in_time(order: Order) -> Path { place(at_office, order, () => true) }
 
 test "a visit's orders are read back, and no other visit's" {
   expect load(at_office, reader) == History {}
@@ -123,112 +97,4 @@ test "any order is read back as it was placed" (drawn: List<Arrival>) {
 
   _ = place_in_time(Order { ..order_for("Box 1"), arrivals })
   expect load(at_office, reader) == History { last_number: 1, arrivals }
-}
-
-test "whatever fails, a return loses no order, and one that's reported survives a power cut" {
-  _ = place_in_time(order_for("Box 1"))
-  var is_reported = false
-  simulate(() => {
-    is_reported = sim.with_crashes(() => {
-      _ = return_box(office, reader, "Box 1") catch _ { return false }
-      true
-    })
-  })
-
-  Disk.restart(Sim.below(9))
-  out = order_for("Box 1").arrivals[0]
-  found = load(at_office, reader).arrivals
-  expect found == [Arrival { ..out, is_returned: true }] or (found == [out] and not is_reported)
-}
-
-test "boxes of one order that are returned at the same moment are all marked" {
-  boxes: List<Text> = ["Box 1", "Box 2", "Box 3"]
-  _ = place_in_time(Order {
-    ..order_for("Box 1"),
-    arrivals: boxes.flat_map(box => order_for(box).arrivals),
-  })
-
-  expect tasks.map(boxes, box => return_box(office, reader, box)) == boxes
-  expect load(at_office, reader).arrivals.map(each => each.is_returned) == [true, true, true]
-}
-
-test "a box that a visit has on two slips is returned on both" {
-  for box in ["Box 1", "BOX 01"] { _ = place_in_time(order_for(box, load(at_office, reader))) }
-  expect return_box(office, reader, "box1") == "Box 1"
-  expect load(at_office, reader).arrivals.map(each => each.is_returned) == [true, true]
-}
-
-fn undo(box: Str) -> Undone { undo_return(office, reader, box) }
-
-test "undoing a return restores that slip, and changes no other" (slips: List<(u8, Bool, Bool)>) {
-  var arrivals = order_for("Box 1").arrivals
-  for (number, is_whole, is_returned) in slips {
-    box = "Box {number % 4 + 2}"
-    arrivals.push(Arrival { ..order_for(box).arrivals[0], is_whole, is_returned })
-  }
-
-  _ = place_in_time(Order { ..order_for("Box 1"), arrivals: arrivals.reversed() })
-  before = load(at_office, reader)
-  _ = return_box(office, reader, "Box 1")
-  expect undo("box01") == Undone { box: "Box 1", was_returned: true }
-  expect load(at_office, reader) == before
-}
-
-// Gives the visit two orders with a slip for one box, and returns that box.
-fn return_on_two_slips() {
-  for box in ["Box 1", "BOX 01"] { _ = place_in_time(order_for(box, load(at_office, reader))) }
-  _ = return_box(office, reader, "Box 1")
-}
-
-fn marks() -> List<Bool> {
-  load(at_office, reader).arrivals.map(each => each.is_returned)
-}
-
-test "a return of two slips is undone on both" {
-  return_on_two_slips()
-  expect undo("box1") == Undone { box: "Box 1", was_returned: true }
-  expect marks() == [false, false]
-}
-
-test "an undoing that meets a disk's error changes nothing" {
-  return_on_two_slips()
-  Fs.failing_changes = [each(0..20)]
-  is_undone = undo("Box 1").was_returned catch _ { false }
-  expect marks() == [not is_undone, not is_undone]
-}
-
-test "whatever fails, an undoing loses no order, and one that's reported survives a power cut" {
-  out = order_for("Box 1").arrivals + order_for("Box 2").arrivals
-  _ = place_in_time(Order { ..order_for("Box 1"), arrivals: out })
-  _ = return_box(office, reader, "Box 1")
-  before = load(at_office, reader).arrivals
-  var is_reported = false
-  simulate(() => {
-    is_reported = sim.with_crashes(() => {
-      _ = undo("Box 1") catch _ { return false }
-      true
-    })
-  })
-
-  Disk.restart(Sim.below(9))
-  found = load(at_office, reader).arrivals
-  expect found == out or (found == before and not is_reported)
-  expect io.read_text("orders/2027-01-06/R1/1/slips.txt") == "Fetch Box 1\n"
-}
-
-test "returns and undoings in one order at the same moment are all kept" {
-  boxes: List<Text> = ["Box 1", "Box 2", "Box 3"]
-  _ = place_in_time(Order {
-    ..order_for("Box 1"),
-    arrivals: boxes.flat_map(box => order_for(box).arrivals),
-  })
-
-  for box in ["Box 1", "Box 3"] { _ = return_box(office, reader, box) }
-  _ = tasks.map(boxes, box => if box == "Box 2" {
-    return_box(office, reader, box)
-  } else {
-    undo(box).box
-  })
-
-  expect marks() == [false, true, false]
 }

@@ -1,12 +1,13 @@
 // Returning a box with --return. undo.tests has the undoing of a return.
-import io
+import sim
+import tasks
 import time
 import ./fixtures { close_box_8, close_file, edit_catalog }
 import ./main {
   Printed, at_terminal, list_fetches, list_recalls, nothing_to_fetch, nothing_to_recall,
   place_order, press, return_all, run_return, run_with, visit_keys,
 }
-import ./orders { all_saved, office, words_in }
+import ./orders { all_saved, at_office, office, order_for, place_in_time, reader, words_in }
 import ./view { Desk }
 
 with main
@@ -123,9 +124,45 @@ test "a reader's own return is on the timetable that's saved with their next ord
   _ = desk.press("aHO 45/8\rpy\rdaHO 45/12\r")
   is_confirming = each(false, true)
   if is_confirming { _ = desk.press("p") }
-  _ = orders.return_box(office, desk.screen.app.visit else panic("it has a ticket"), "Box 8")
+  _ = return_box(office, desk.screen.app.visit else panic("it has a ticket"), "Box 8")
   if is_confirming { expect desk.press("y").contains("Not placed") }
 
   desk.start_afresh("py")
   expect io.read_text("orders/2027-01-06/R1/2/timetable.txt").contains("Box 8, returned")
+}
+
+test "a box that a visit has on two slips is returned on both" {
+  for box in ["Box 1", "BOX 01"] {
+    _ = place_in_time(order_for(box, orders.load(at_office, reader)))
+  }
+
+  expect return_box(office, reader, "box1") == "Box 1"
+  expect orders.load(at_office, reader).arrivals.map(each => each.is_returned) == [true, true]
+}
+
+test "boxes of one order that are returned at the same moment are all marked" {
+  boxes: List<Text> = ["Box 1", "Box 2", "Box 3"]
+  _ = place_in_time(orders.Order {
+    ..order_for("Box 1"),
+    arrivals: boxes.flat_map(box => order_for(box).arrivals),
+  })
+
+  expect tasks.map(boxes, box => return_box(office, reader, box)) == boxes
+  expect orders.load(at_office, reader).arrivals.map(each => each.is_returned) == [true, true, true]
+}
+
+test "whatever fails, a return loses no order, and one that's reported survives a power cut" {
+  _ = place_in_time(order_for("Box 1"))
+  var is_reported = false
+  simulate(() => {
+    is_reported = sim.with_crashes(() => {
+      _ = return_box(office, reader, "Box 1") catch _ { return false }
+      true
+    })
+  })
+
+  Disk.restart(Sim.below(9))
+  out = order_for("Box 1").arrivals[0]
+  found = orders.load(at_office, reader).arrivals
+  expect found == [Arrival { ..out, is_returned: true }] or (found == [out] and not is_reported)
 }

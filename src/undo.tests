@@ -1,13 +1,18 @@
 // Undoing a return with --undo-return.
 import io
+import sim
 import tasks
+import ./arrival { Arrival }
 import ./catalog { Catalog }
 import ./fixtures { Edition, Wish, edit_catalog, publish, withdraw_closed_file }
 import ./main {
   Printed, at_terminal, list_fetches, list_recalls, nothing_to_fetch, place_order, press,
   return_all, run_return, run_undo, run_with, visit_keys, wait_for_midnight,
 }
-import ./orders { all_saved, at_office, office, visit_of, words_in }
+import ./orders {
+  all_saved, at_office, office, order_for, place_in_time, reader, visit_of, words_in,
+}
+import ./returns { Undone }
 import ./view { Desk }
 
 with main
@@ -35,7 +40,7 @@ fn expect_undoing_refused(box: Str, ticket: Str, reason: Str) {
 
 // Returns whether the box is out with that reader afterwards.
 fn try_to_undo(ticket: Str, box: Str) -> Bool {
-  _ = orders.undo_return(office, visit_of(ticket), box) catch _ { return false }
+  _ = returns.undo_return(office, visit_of(ticket), box) catch _ { return false }
   true
 }
 
@@ -48,6 +53,21 @@ fn promised_to(ticket: Str) -> Set<Text> {
       .flat_map(slip => slip.rechecked(archive, fixtures.today).handed_over(archive))
       .map(pull => "{pull.document.reference()}")
   )
+}
+
+fn undo(box: Str) -> Undone { returns.undo_return(office, reader, box) }
+
+// Gives the visit two orders with a slip for one box, and returns that box.
+fn return_on_two_slips() {
+  for box in ["Box 1", "BOX 01"] {
+    _ = place_in_time(order_for(box, orders.load(at_office, reader)))
+  }
+
+  _ = returns.return_box(office, reader, "Box 1")
+}
+
+fn marks() -> List<Bool> {
+  orders.load(at_office, reader).arrivals.map(each => each.is_returned)
 }
 
 test "a slip whose return is undone is back on the fetch list" {
@@ -221,7 +241,7 @@ test "another reader's order that can't be read stops an undoing, but the reader
 test "a return that's undone while its reader is confirming is on their next timetable" {
   var desk = Desk.new()
   _ = desk.press("aHO 45/8\rpy\r")
-  _ = orders.return_box(office, visit_of("R1"), "Box 8")
+  _ = returns.return_box(office, visit_of("R1"), "Box 8")
   _ = desk.press("aHO 45/12\rp")
   expect try_to_undo("R1", "Box 8") and desk.press("y").contains("Not placed")
 
@@ -232,7 +252,7 @@ test "a return that's undone while its reader is confirming is on their next tim
 test "of an undoing and another reader's order at the same moment, just one gets the box" {
   var first = Desk.new(), second = Desk.new("r2")
   _ = first.press("aHO 45/8/1\rpy")
-  _ = orders.return_box(office, visit_of("R1"), "Box 8")
+  _ = returns.return_box(office, visit_of("R1"), "Box 8")
   _ = second.press("aHO 45/8/2\rp")
   order = second.screen.app.order() else panic("the box is free")
   is_undo_first = each(false, true)
@@ -263,10 +283,73 @@ test "however returns are undone, no item is promised to two readers" (
   for (is_r1, wish, is_undone, edition) in steps {
     if edition is not :invalid { publish(edition) }
     (ticket, other) = if is_r1 { ("R1", "R2") } else { ("R2", "R1") }
-    _ = orders.return_box(office, visit_of(other), wish.box) catch :no_such_slip { "" }
+    _ = returns.return_box(office, visit_of(other), wish.box) catch :no_such_slip { "" }
     var desk = Desk.new(ticket)
     _ = desk.press("a{wish.line}\rpy")
     if is_undone { _ = try_to_undo(other, wish.box) }
     expect not promised_to("R1").has_any(promised_to("R2"))
   }
+}
+
+test "undoing a return restores that slip, and changes no other" (slips: List<(u8, Bool, Bool)>) {
+  var arrivals = order_for("Box 1").arrivals
+  for (number, is_whole, is_returned) in slips {
+    box = "Box {number % 4 + 2}"
+    arrivals.push(Arrival { ..order_for(box).arrivals[0], is_whole, is_returned })
+  }
+
+  _ = place_in_time(orders.Order { ..order_for("Box 1"), arrivals: arrivals.reversed() })
+  before = orders.load(at_office, reader)
+  _ = returns.return_box(office, reader, "Box 1")
+  expect undo("box01") == Undone { box: "Box 1", was_returned: true }
+  expect orders.load(at_office, reader) == before
+}
+
+test "a return of two slips is undone on both" {
+  return_on_two_slips()
+  expect undo("box1") == Undone { box: "Box 1", was_returned: true }
+  expect marks() == [false, false]
+}
+
+test "returns and undoings in one order at the same moment are all kept" {
+  boxes: List<Text> = ["Box 1", "Box 2", "Box 3"]
+  _ = place_in_time(orders.Order {
+    ..order_for("Box 1"),
+    arrivals: boxes.flat_map(box => order_for(box).arrivals),
+  })
+
+  for box in ["Box 1", "Box 3"] { _ = returns.return_box(office, reader, box) }
+  _ = tasks.map(boxes, box => if box == "Box 2" {
+    returns.return_box(office, reader, box)
+  } else {
+    undo(box).box
+  })
+
+  expect marks() == [false, true, false]
+}
+
+test "an undoing that meets a disk's error changes nothing" {
+  return_on_two_slips()
+  Fs.failing_changes = [each(0..20)]
+  is_undone = undo("Box 1").was_returned catch _ { false }
+  expect marks() == [not is_undone, not is_undone]
+}
+
+test "whatever fails, an undoing loses no order, and one that's reported survives a power cut" {
+  out = order_for("Box 1").arrivals + order_for("Box 2").arrivals
+  _ = place_in_time(orders.Order { ..order_for("Box 1"), arrivals: out })
+  _ = returns.return_box(office, reader, "Box 1")
+  before = orders.load(at_office, reader).arrivals
+  var is_reported = false
+  simulate(() => {
+    is_reported = sim.with_crashes(() => {
+      _ = undo("Box 1") catch _ { return false }
+      true
+    })
+  })
+
+  Disk.restart(Sim.below(9))
+  found = orders.load(at_office, reader).arrivals
+  expect found == out or (found == before and not is_reported)
+  expect io.read_text("orders/2027-01-06/R1/1/slips.txt") == "Fetch Box 1\n"
 }
