@@ -5,8 +5,9 @@ import ./arrival { Arrival }
 import ./catalog { Catalog }
 import ./expand { Entry }
 import ./holds { Holds }
-import ./orders { History, Order, Others }
+import ./orders { History, Others }
 import ./paper { Paper }
+import ./placing { Order }
 import ./plan { Line, Plan }
 import ./reference { Request }
 import ./schedule

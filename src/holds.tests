@@ -6,6 +6,7 @@ import ./main {
   at_terminal, list_recalls, place_old_order, place_order, press, run_return, visit_keys,
 }
 import ./orders { at_office, cancel_order, expect_nothing_promised_twice, slips_for, words_in }
+import ./placing { Order }
 import ./view { Desk }
 
 with main
@@ -115,7 +116,7 @@ test "of readers who confirm at the same moment, no two are promised one thing" 
   wishes: [Wish; 3],
 ) {
   tickets: List<Str> = ["R1", "R2", "R3"]
-  var planned = List<orders.Order>()
+  var planned = List<Order>()
   for index, wish in wishes {
     var desk = Desk.new(tickets[index])
     _ = desk.press("a{wish.line}\r")
@@ -124,7 +125,7 @@ test "of readers who confirm at the same moment, no two are promised one thing" 
 
   are_placed = tasks.map(planned, order => {
     // A slow look at the clock gives the others time to come between the reading and the save.
-    _ = orders.place(at_office, order, () => tasks.sleep(1s) is :woke) catch :holds_changed {
+    _ = placing.place(at_office, order, () => tasks.sleep(1s) is :woke) catch :holds_changed {
       return false
     }
 

@@ -14,6 +14,7 @@ import ./app { App }
 import ./catalog { Catalog }
 import ./fetch
 import ./orders
+import ./placing
 import ./recalls
 import ./returns
 import ./setup { Office }
@@ -53,7 +54,7 @@ Options is cli.Cli {
 const time_to_stop = 5s
 
 // There's one way to save an order, so its claims hold for the whole program.
-claim never uses file_trees.save_tree_with except [orders.place]
+claim never uses file_trees.save_tree_with except [placing.place]
 
 // Takes over the terminal, runs the view until it ends, and then puts the terminal back.
 fn run_on_screen(edit form: Screen, local_zone: Zone) -> ui.Ending {

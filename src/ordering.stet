@@ -39,7 +39,7 @@ fn Screen.place_order(edit self, clock: fn() -> LocalTime) {
 
   // Even a save that failed may have gone through, so the folder has the last word.
   @read_orders(order.visit) catch e {
-    // The form may now be out of date, but `orders.place` would refuse it.
+    // The form may now be out of date, but `placing.place` would refuse it.
     if outcome.kind is not :placed { return }
     return @notify(:placed_but_unreadable, "Your orders can't be read back: {e.reason}")
   }
@@ -48,8 +48,8 @@ fn Screen.place_order(edit self, clock: fn() -> LocalTime) {
 }
 
 // Returns what to tell the reader.
-fn Screen.save(edit self, order: orders.Order, clock: fn() -> LocalTime) -> Notice {
-  folder = orders.place(@setup, order, () => @app.holds_at(clock())) catch e {
+fn Screen.save(edit self, order: placing.Order, clock: fn() -> LocalTime) -> Notice {
+  folder = placing.place(@setup, order, () => @app.holds_at(clock())) catch e {
     notice = notice_of(e)
     match take e {
       :catalog_changed(current) => {
@@ -57,7 +57,7 @@ fn Screen.save(edit self, order: orders.Order, clock: fn() -> LocalTime) -> Noti
         @page = :timetable
       }
       :holds_changed => @page = :timetable
-      :failed(_) => if orders.is_saved(@setup, order) { @has_ordered = true }
+      :failed(_) => if placing.is_saved(@setup, order) { @has_ordered = true }
       else => {}
     }
 
@@ -79,7 +79,7 @@ fn Screen.read_orders(edit self, chosen: visit.Visit) {
   }
 }
 
-fn notice_of(failure: orders.NotPlaced) -> Notice {
+fn notice_of(failure: placing.NotPlaced) -> Notice {
   message: Text = match failure {
     :catalog_changed(_) => "The catalog has changed. Check the new timetable, and press p again."
     :catalog_unusable(reason) => unusable_catalog(reason)

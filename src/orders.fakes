@@ -1,7 +1,10 @@
 // The disk that tests start with, and ways to see and tamper with the orders on it.
 import system { FakeDisk }
 import unix { FakeProcess }
+import ./catalog { Catalog }
 import ./fixtures { at, sample_json, today }
+import ./placing { Order }
+import ./plan { Plan }
 import ./reference
 import ./schedule { Booking }
 import ./setup { Office }
@@ -107,4 +110,4 @@ pub fn order_for(box: Str, take follows: History = History {}) -> Order {
   }
 }
 
-pub fn place_in_time(order: Order) -> Path { place(at_office, order, () => true) }
+pub fn place_in_time(order: Order) -> Path { placing.place(at_office, order, () => true) }

@@ -1,6 +1,5 @@
-import sim
-import tasks
 import ./fixtures { today }
+import ./placing { Order }
 import ./reference
 
 with orders
@@ -19,12 +18,6 @@ test "a visit's orders are read back, and no other visit's" {
   expect load(at_office, Visit { ..reader, day: today.with_day(7) }) == History {}
 }
 
-test "an order that didn't know of another is refused" {
-  _ = place_in_time(order_for("Box 1"))
-  expect place_in_time(order_for("Box 2")) fails :out_of_date
-  expect load(at_office, reader).arrivals == order_for("Box 1").arrivals
-}
-
 test "a damaged order isn't passed over" {
   folder = place_in_time(order_for("Box 1"))
   io.save("{folder}/order.json", "\{")
@@ -39,40 +32,6 @@ test "the day's holds leave out the reader's own slips, but not their damaged or
   io.save("{folder}/order.json", "\{")
   expect load_others(at_office, reader) == Others { is_complete: false }
   expect survey_day(at_office, today, except: reader.ticket) == Survey {}
-}
-
-test "whatever fails, an order is saved whole or not at all" { place_despite_faults(at_office) }
-
-test "so is the order for which a trial makes its folder" {
-  io.remove("orders")
-  place_despite_faults(:trial)
-}
-
-fn place_despite_faults(setup: Setup) {
-  var is_placed = false
-  simulate(() => {
-    is_placed = sim.with_crashes(() => {
-      _ = place(setup, order_for("Box 1"), () => true) catch _ { return false }
-      true
-    })
-  })
-
-  Disk.restart(Sim.below(9))
-  history = load(setup, reader)
-  if is_placed or history != History {} {
-    expect history == History { last_number: 1, arrivals: order_for("Box 1").arrivals }
-    expect io.read_text("orders/2027-01-06/R1/1/slips.txt") == "Fetch Box 1\n"
-  }
-}
-
-test "of several orders at the same moment, one is placed and the rest are out of date" {
-  results = tasks.map_index(3, index => {
-    _ = place_in_time(order_for("Box {index}")) catch :out_of_date { return "out_of_date" }
-    "placed"
-  })
-
-  expect results.sorted() == ["out_of_date", "out_of_date", "placed"]
-  expect load(at_office, reader).arrivals.size == 1
 }
 
 // The capitals of ΐ and ǰ have accents that are characters of their own.

@@ -8,6 +8,7 @@ import ./main {
   place_order, press, return_all, run_return, run_with, visit_keys,
 }
 import ./orders { all_saved, at_office, office, order_for, place_in_time, reader, words_in }
+import ./placing { Order }
 import ./view { Desk }
 
 with main
@@ -142,7 +143,7 @@ test "a box that a visit has on two slips is returned on both" {
 
 test "boxes of one order that are returned at the same moment are all marked" {
   boxes: List<Text> = ["Box 1", "Box 2", "Box 3"]
-  _ = place_in_time(orders.Order {
+  _ = place_in_time(Order {
     ..order_for("Box 1"),
     arrivals: boxes.flat_map(box => order_for(box).arrivals),
   })

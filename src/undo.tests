@@ -12,6 +12,7 @@ import ./main {
 import ./orders {
   all_saved, at_office, office, order_for, place_in_time, reader, visit_of, words_in,
 }
+import ./placing { Order }
 import ./returns { Undone }
 import ./view { Desk }
 
@@ -265,7 +266,7 @@ test "of an undoing and another reader's order at the same moment, just one gets
       _ = tasks.sleep(2s)
 
       // A slow look at the clock lets the undoing start between the reading and the save.
-      _ = orders.place(at_office, order, () => tasks.sleep(5s) is :woke) catch :holds_changed {
+      _ = placing.place(at_office, order, () => tasks.sleep(5s) is :woke) catch :holds_changed {
         return false
       }
 
@@ -298,7 +299,7 @@ test "undoing a return restores that slip, and changes no other" (slips: List<(u
     arrivals.push(Arrival { ..order_for(box).arrivals[0], is_whole, is_returned })
   }
 
-  _ = place_in_time(orders.Order { ..order_for("Box 1"), arrivals: arrivals.reversed() })
+  _ = place_in_time(Order { ..order_for("Box 1"), arrivals: arrivals.reversed() })
   before = orders.load(at_office, reader)
   _ = returns.return_box(office, reader, "Box 1")
   expect undo("box01") == Undone { box: "Box 1", was_returned: true }
@@ -313,7 +314,7 @@ test "a return of two slips is undone on both" {
 
 test "returns and undoings in one order at the same moment are all kept" {
   boxes: List<Text> = ["Box 1", "Box 2", "Box 3"]
-  _ = place_in_time(orders.Order {
+  _ = place_in_time(Order {
     ..order_for("Box 1"),
     arrivals: boxes.flat_map(box => order_for(box).arrivals),
   })
@@ -337,7 +338,7 @@ test "an undoing that meets a disk's error changes nothing" {
 
 test "whatever fails, an undoing loses no order, and one that's reported survives a power cut" {
   out = order_for("Box 1").arrivals + order_for("Box 2").arrivals
-  _ = place_in_time(orders.Order { ..order_for("Box 1"), arrivals: out })
+  _ = place_in_time(Order { ..order_for("Box 1"), arrivals: out })
   _ = returns.return_box(office, reader, "Box 1")
   before = orders.load(at_office, reader).arrivals
   var is_reported = false

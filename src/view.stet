@@ -10,6 +10,7 @@ import ./browser { Browser }
 import ./catalog { Catalog }
 import ./orders
 import ./paper { Emphasis, Paper }
+import ./placing
 import ./plan { Line }
 import ./reference { Request }
 import ./schedule
