@@ -12,6 +12,7 @@ import ./plan { Line, Plan }
 import ./reference { Request }
 import ./schedule
 import ./slips
+import ./standing { Standing }
 import ./timetable
 import ./visit { Visit }
 
@@ -43,7 +44,7 @@ pub type App {
     entries_of(@plan),
     day_of(@visit, @now),
     schedule.open_rounds(@catalog.rounds, day_of(@visit, @now), @now),
-    rechecked(@catalog, day_of(@visit, @now), @history),
+    standings(@catalog, day_of(@visit, @now), @history),
     @holds,
   )
 
@@ -53,7 +54,7 @@ pub type App {
   claim if @visit is some(chosen) {
     @slips.value == slips.write(chosen, @plan.deliveries)
       and @timetable.value
-        == timetable.write(chosen, @plan, rechecked(@catalog, chosen.day, @history))
+        == timetable.write(chosen, @plan, standings(@catalog, chosen.day, @history))
   }
 
 spec fn entries_of(planned: Plan) -> List<Entry> { planned.lines.map(line => line.entry) }
@@ -102,7 +103,7 @@ fn App.planned_around(
 
   (entries, line_starts) = expand_all(archive, requests)
   day = day_of(chosen, now)
-  earlier = rechecked(archive, day, history)
+  earlier = standings(archive, day, history)
   rounds = schedule.open_rounds(archive.rounds, day, now)
   planned = plan.make(archive, entries, day, rounds, earlier, holds)
   prove entries_of(planned) == entries
@@ -142,14 +143,14 @@ fn expand_all(archive: Catalog, requests: [Request]) -> (List<Entry>, List<Size>
   (entries, starts)
 }
 
-fn rechecked(archive: Catalog, day: Date, history: History) -> List<Arrival> {
+fn standings(archive: Catalog, day: Date, history: History) -> List<Standing> {
   claim every each in result { each.is_safe(archive, day) }
 
   // Every box that has been ordered still counts, towards the limit and against a second slip.
   claim result.size == history.arrivals.size
   claim every index, each in result { each.booking == history.arrivals[index].booking_in(archive) }
 
-  history.arrivals.map(each => each.rechecked(archive, day))
+  history.arrivals.map(each => Standing.new(archive, day, each))
 }
 
 fn day_of(chosen: Visit?, now: LocalTime) -> Date {

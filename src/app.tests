@@ -348,7 +348,7 @@ fn Model.slips(self) -> List<List<Text>> {
 // What a reader learns from a timetable. Each refusal is a row, which may stand for several names.
 data Reading {
   trips: List<Trip> = [],
-  in_doubt: List<Int> = [],
+  recalled: List<Int> = [],
   refusals: List<(List<Name>, Text)> = [],
 }
 
@@ -368,7 +368,7 @@ fn read_timetable(sheet: Paper) -> Reading {
         is_whole = issue == some("whole box")
         is_returned = issue == some("returned")
         if issue == some("ask staff, as the catalog has changed") {
-          reading.in_doubt.push(box)
+          reading.recalled.push(box)
         } else if not is_whole and not is_returned and issue != some("these items only") {
           panic("can't read {text}")
         }
@@ -530,7 +530,7 @@ test "whatever staff change, the slips to recall are those that the model has as
     }
 
     expect recalls.find(app.catalog, slips).map(recall => "{recall}") == expected
-    expect read_timetable(app.timetable).in_doubt.sorted() == boxes.sorted()
+    expect read_timetable(app.timetable).recalled.sorted() == boxes.sorted()
   }
 }
 
@@ -555,7 +555,7 @@ test "a visit goes as the model says" (
     expect cells_of(app.slips) == model.slips()
     reading = read_timetable(app.timetable)
     expect reading.trips == model.arrivals()
-    expect reading.in_doubt
+    expect reading.recalled
       == reading.trips
         .filter(trip => trip.items.is_empty() and not trip.is_returned)
         .map(trip => trip.box)

@@ -1,6 +1,5 @@
-// A delivery as the reader knows it: which box, when, and what's been asked for from it.
-import time { Date }
-import ./access { Source }
+// A slip as it's saved: which box, when, and what's been asked for from it. It may no longer be
+// right, so to learn what a reader can count on, make a `Standing` from it.
 import ./catalog { Catalog }
 import ./delivery { Delivery, Pull }
 import ./expand { Document }
@@ -30,24 +29,6 @@ pub fn Arrival.new(trip: Delivery) -> Arrival {
     copies: references(trip, is_copy: true),
     is_returned: false,
   }
-}
-
-// Returns whether the reader gets this document, which is in the box, without another slip.
-pub fn Arrival.brings(self, document: Document, is_copy: Bool) -> Bool {
-  spec listed = if is_copy { @copies } else { @originals }
-
-  claim if reference.are_items(listed) {
-    result
-      == (@is_whole
-        or reference.any_names(listed, document.series, document.file, document.item.number))
-  }
-
-  @is_whole or (if is_copy { @copies } else { @originals }).any(request => {
-    request.series == document.series
-      and request.scope is :items(file, items)
-      and file == document.file
-      and items.first <= document.item.number <= items.last
-  })
 }
 
 // All that its slip would hand over, as this catalog has it, whether or not that's allowed. An item
@@ -138,66 +119,9 @@ fn contents_of(archive: Catalog, box: Text) -> List<Pull> {
   inside
 }
 
-// The catalog may have changed since the slip was written. If the slip is now wrong, staff have to
-// recall it, so it keeps its place in the round, but the reader can count on nothing from it.
-// The same goes for a slip that has been returned, except that there's nothing to recall.
-pub fn Arrival.rechecked(self, archive: Catalog, day: Date) -> Arrival {
-  claim result.is_safe(archive, day)
-  claim result.booking == @booking_in(archive) and result.is_returned == @is_returned
-  claim if @is_returned {
-    result.is_empty()
-  } else {
-    result == Arrival { ..self, booking: result.booking } or result.is_in_doubt()
-  }
-
-  claim if Arrival { ..self, booking: result.booking }.is_still_right(archive, day) {
-    not result.is_in_doubt()
-  }
-
-  booking = @booking_in(archive)
-  box = booking.box
-  stands = not @is_returned
-    and (not @is_whole or access.can_issue_whole(archive, box, day))
-    and @originals.all(
-      each => access.comes_from(archive, each, Source { box, is_copy: false }, day)
-    )
-    and @copies.all(each => access.comes_from(archive, each, Source { box, is_copy: true }, day))
-  if stands {
-    Arrival { ..self, booking }
-  } else {
-    Arrival { ..self, booking, is_whole: false, originals: [], copies: [] }
-  }
-}
-
 // The same box in the same round, as this catalog spells it.
 pub fn Arrival.booking_in(self, archive: Catalog) -> Booking {
   Booking { ..@booking, box: archive.spelling_of(@booking.box) }
-}
-
-pub fn Arrival.is_in_doubt(self) -> Bool { @is_empty() and not @is_returned }
-
-// Every slip has an item, so only `rechecked` leaves an arrival with nothing.
-fn Arrival.is_empty(self) -> Bool {
-  not @is_whole and @originals.is_empty() and @copies.is_empty()
-}
-
-// All that it hands over, asked for or not, is open by this catalog, and no original is fragile.
-pub spec fn Arrival.is_safe(self, archive: Catalog, day: Date) -> Bool {
-  (if @is_whole { access.holds_nothing_restricted(archive, @booking.box, day) })
-    and (every request in @originals {
-      access.names_only_safe(archive, request, Source { box: @booking.box, is_copy: false }, day)
-    })
-    and every request in @copies {
-      access.names_only_safe(archive, request, Source { box: @booking.box, is_copy: true }, day)
-    }
-}
-
-// It's safe, and it lists items, all of which the catalog still has.
-pub spec fn Arrival.is_still_right(self, archive: Catalog, day: Date) -> Bool {
-  @is_safe(archive, day)
-    and @originals.size + @copies.size > 0
-    and (every request in @originals { expand.has_all_items(archive, request) })
-    and every request in @copies { expand.has_all_items(archive, request) }
 }
 
 fn references(trip: Delivery, is_copy: Bool) -> List<Request> {

@@ -1,17 +1,17 @@
 // The porters' list of what to fetch, for all of a day's readers.
 import time { Date, TimeOfDay }
-import ./arrival { Arrival }
 import ./box_id { BoxId }
 import ./catalog { Catalog }
 import ./natural
 import ./orders { Slip }
 import ./schedule
+import ./standing { Standing }
 
 // A slip, with what it issues and where its box is by the catalog as it is now.
-pub data Errand { slip: Slip, current: Arrival, label: Text, shelf: Text?, place: Place }
+pub data Errand { slip: Slip, current: Standing, label: Text, shelf: Text?, place: Place }
 
 fn Errand.new(archive: Catalog, slip: Slip, labels: Labels) -> Errand {
-  current = slip.arrival.rechecked(archive, slip.visit.day)
+  current = Standing.new(archive, slip.visit.day, slip.arrival)
   label = labels.get((current.booking.arrives, BoxId.new(current.booking.box)))
     else panic("every slip's box has a label")
   shelf = archive.find_shelf(current.booking.box)
@@ -48,7 +48,7 @@ pub fn errands(archive: Catalog, slips: [Slip], round: TimeOfDay?) -> List<Erran
   // Each is for its own box and round, and is either as it was written or recalled.
   claim every errand in result {
     (written, day) = (errand.slip.arrival, errand.slip.visit.day)
-    errand.current == written.rechecked(archive, day)
+    errand.current == Standing.new(archive, day, written)
       and errand.shelf == archive.find_shelf(written.booking_in(archive).box)
       and BoxId.new(errand.label) == BoxId.new(errand.current.booking.box)
       and errand.place == place_of(errand.slip, errand.label, errand.shelf)
@@ -126,10 +126,14 @@ pub fn lines(day: Date, listed: [Errand]) -> List<Text> {
   printed
 }
 
-fn instruction(current: Arrival) -> Text {
-  if current.is_in_doubt() { return "DO NOT ISSUE, recalled" }
-  if current.is_whole { return "whole box" }
-
-  ranges = current.originals.map(each => "{each}") + current.copies.map(each => "{each} (copy)")
-  "only {ranges.join(", ")}"
+fn instruction(current: Standing) -> Text {
+  match current.status {
+    :right(issue) if issue.is_whole => "whole box"
+    :right(issue) => {
+      ranges = issue.originals.map(each => "{each}") + issue.copies.map(each => "{each} (copy)")
+      "only {ranges.join(", ")}"
+    }
+    :recalled => "DO NOT ISSUE, recalled"
+    :returned => panic("a returned slip isn't listed")
+  }
 }

@@ -5,6 +5,7 @@ import ./arrival { Arrival }
 import ./box_id { BoxId }
 import ./catalog { Catalog, Item }
 import ./expand { Document }
+import ./standing { Standing }
 
 // An item's original or its copy. They're on different shelves, so they're held apart.
 data Piece { series: Text, file: Int, item: Int, is_copy: Bool }
@@ -34,7 +35,7 @@ pub fn Holds.cover(self, document: Document, source: Source) -> Bool {
 }
 
 // What a reader needs of a promise: no slip that's still out lists the item, and any that's for its
-// box is an extract that stands, of a box that won't go whole.
+// box is an extract that's right, of a box that won't go whole.
 pub spec fn is_free(
   archive: Catalog,
   day: Date,
@@ -47,7 +48,7 @@ pub spec fn is_free(
       not slip.lists(document.series, document.file, document.item.number, source.is_copy)
         and if slip.booking_in(archive).box == source.box {
           not slip.is_whole
-            and not slip.rechecked(archive, day).is_in_doubt()
+            and not Standing.new(archive, day, slip).is_recalled()
             and not access.holds_nothing_restricted(archive, source.box, day)
         }
     }
@@ -81,7 +82,7 @@ pub spec fn Holds.are_those_of(self, archive: Catalog, day: Date, slips: [Arriva
 spec fn keeps_box(slip: Arrival, archive: Catalog, day: Date, box: Text) -> Bool {
   goes_whole = access.holds_nothing_restricted(archive, box, day)
   (slip.booking_in(archive).box == box
-      and (slip.is_whole or slip.rechecked(archive, day).is_in_doubt() or goes_whole))
+      and (slip.is_whole or Standing.new(archive, day, slip).is_recalled() or goes_whole))
     or (goes_whole and lists_part_of(slip, archive, box))
 }
 
@@ -115,9 +116,9 @@ fn Holds.add(edit self, archive: Catalog, day: Date, slip: Arrival) {
     @pieces.has(piece) == ((old @pieces).has(piece) or keeps_piece(slip, archive, piece))
   }
 
-  current = slip.rechecked(archive, day)
+  current = Standing.new(archive, day, slip)
   named_box = current.booking.box
-  if slip.is_whole or current.is_in_doubt() or access.can_issue_whole(archive, named_box, day) {
+  if slip.is_whole or current.is_recalled() or access.can_issue_whole(archive, named_box, day) {
     _ = @boxes.add(named_box)
   }
 
@@ -151,7 +152,7 @@ pub fn find_rival(archive: Catalog, day: Date, slip: Arrival, others: [Arrival])
   wanted = Reach.new(archive, slip)
   others.find_where(other => {
     held = Reach.new(archive, other)
-    holds_box = other.is_whole or other.rechecked(archive, day).is_in_doubt()
+    holds_box = other.is_whole or Standing.new(archive, day, other).is_recalled()
     not other.is_returned
       and (held.pieces.has_any(wanted.pieces)
         or (slip.is_whole and held.extends_to(wanted.box))
@@ -194,7 +195,7 @@ spec fn is_rival(other: Arrival, slip: Arrival, archive: Catalog, day: Date) -> 
       keeps_piece(other, archive, piece) and keeps_piece(slip, archive, piece)
     })
       or (slip.is_whole and draws_on(other, archive, slip.booking_in(archive).box))
-      or ((other.is_whole or other.rechecked(archive, day).is_in_doubt())
+      or ((other.is_whole or Standing.new(archive, day, other).is_recalled())
         and draws_on(slip, archive, other.booking_in(archive).box)))
 }
 

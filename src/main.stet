@@ -69,15 +69,15 @@ fn run_on_screen(edit form: Screen, local_zone: Zone) -> ui.Ending {
   ending
 }
 
-// Returns the exit code, which is 0 only if every order was read and none is wrong.
+// Returns the exit code, which is 0 only if every order was read and no slip is recalled.
 fn print_recalls(archive: Catalog, office: Office, today: Date) -> u8 {
   claim never uses files except [files.read]
 
   saved = orders.survey(office.orders_folder, today)
-  wrong = recalls.find(archive, saved.slips)
-  for recall in wrong { Console.print("{recall}") }
+  recalled = recalls.find(archive, saved.slips)
+  for recall in recalled { Console.print("{recall}") }
   for problem in saved.problems { Log.line("slips: {system.unquoted_line(problem)}") }
-  if not wrong.is_empty() or not saved.problems.is_empty() { return 1 }
+  if not recalled.is_empty() or not saved.problems.is_empty() { return 1 }
 
   Console.print("No slips to recall.")
   0

@@ -7,6 +7,7 @@ import ./delivery { Delivery, Pull }
 import ./expand { Document, Entry }
 import ./holds { Holds }
 import ./schedule { Booking, Capacity }
+import ./standing { Standing }
 
 pub type Refusal =
   | not_in_catalog
@@ -52,7 +53,7 @@ pub fn make(
   entries: [Entry],
   day: Date,
   rounds: [TimeOfDay],
-  earlier: [Arrival] = [],
+  earlier: [Standing] = [],
   holds: Holds = Holds.empty(),
 ) -> Plan {
   proved require every entry in entries { expand.is_true_to(archive, entry) }
@@ -237,7 +238,7 @@ spec fn keeps_turns(
   }
 }
 
-fn capacity(archive: Catalog, rounds: [TimeOfDay], earlier: [Arrival]) -> Capacity {
+fn capacity(archive: Catalog, rounds: [TimeOfDay], earlier: [Standing]) -> Capacity {
   claim result.rounds == rounds and result.limit == archive.boxes_per_round
   claim result.earlier == earlier.map(each => copy each.booking)
 
@@ -312,14 +313,14 @@ spec fn is_kept(line: Line, deliveries: [Delivery]) -> Bool {
   }
 }
 
-spec fn is_kept_by_earlier(line: Line, earlier: [Arrival]) -> Bool {
+spec fn is_kept_by_earlier(line: Line, earlier: [Standing]) -> Bool {
   :ordered_earlier(source, arrives) = line.outcome else return true
   :listed(document) = line.entry else return false
   any each in earlier {
     each.booking.box == source.box
       and each.booking.arrives == arrives
       and each.brings(document, source.is_copy)
-      and not each.is_returned
+      and not each.is_returned()
   }
 }
 
@@ -349,7 +350,7 @@ spec fn has_true_reason(
   day: Date,
   bookings: [Booking],
   room: Capacity,
-  earlier: [Arrival],
+  earlier: [Standing],
 ) -> Bool {
   :refused(reason) = line.outcome else return true
   :listed(document) = line.entry else return reason is :not_in_catalog
@@ -367,7 +368,7 @@ spec fn has_true_reason(
         if each.booking.box == source.box { not each.brings(document, source.is_copy) }
       }
     :box_already_returned => access.decide(document, day) is :allowed(source)
-      and any each in earlier { each.booking.box == source.box and each.is_returned }
+      and any each in earlier { each.booking.box == source.box and each.is_returned() }
     :in_use => access.decide(document, day) is :allowed(source)
       and not schedule.is_booked(room.earlier, source.box)
   }
@@ -430,7 +431,7 @@ fn outcome(
   day: Date,
   rounds: [TimeOfDay],
   bookings: [Booking],
-  earlier: [Arrival],
+  earlier: [Standing],
   holds: Holds,
 ) -> Outcome {
   claim if result is :assigned(source, _) | :ordered_earlier(source, _) {
@@ -442,7 +443,7 @@ fn outcome(
     :closed(until) => :refused(:closed(until))
     :fragile_with_no_copy => :refused(:fragile)
     :allowed(source) => {
-      if earlier.any(each => each.booking.box == source.box and each.is_returned) {
+      if earlier.any(each => each.booking.box == source.box and each.is_returned()) {
         return :refused(:box_already_returned)
       }
 

@@ -69,7 +69,7 @@ test "each round's deliveries are in shelf order" {
 test "a later order fetches no box again, and shares the limit" {
   (archive, ten) = (Catalog.sample(), at(10, 0))
   first = make(archive, sample_entries(["HO 45/8/1", "HO 45/10/1"]), today, [ten])
-  earlier = first.deliveries.map(trip => Arrival.new(trip))
+  earlier = first.deliveries.map(trip => Standing.planned(trip))
 
   entries = sample_entries(["HO 45/8/2", "HO 45/10/1-2", "RAIL 2/1/1-2"])
   second = make(archive, entries, today, [ten], earlier)
@@ -87,7 +87,7 @@ test "a later order fetches no box again, and shares the limit" {
 test "an item comes if any earlier order brings it, even if its box was ordered twice" {
   archive = Catalog.sample()
   earlier = [("HO 45/10/1", at(10, 0)), ("HO 45/10/2", at(14, 0))].map(((line, arrives)) => {
-    Arrival.new(make(archive, sample_entries([line]), today, [arrives]).deliveries[0])
+    Standing.planned(make(archive, sample_entries([line]), today, [arrives]).deliveries[0])
   })
 
   planned = make(archive, sample_entries(["HO 45/10"]), today, [at(15, 0)], earlier)

@@ -1,13 +1,13 @@
-// Tells staff which saved slips are wrong by the catalog as it is now.
+// Tells staff which saved slips are recalled, and why.
 import time { Date, TimeOfDay }
 import ./access
-import ./arrival { Arrival }
 import ./catalog { Catalog }
 import ./natural
 import ./orders { Slip }
 import ./schedule
+import ./standing { Standing }
 
-// The worst that a wrong slip would do.
+// The worst that a recalled slip would do.
 pub type Reason = closed | fragile | changed
 
 pub data Recall { slip: Slip, reason: Reason }
@@ -25,25 +25,25 @@ pub fn find(archive: Catalog, slips: [Slip]) -> List<Recall> {
   // These are exactly the slips for which a timetable says to ask staff.
   claim every recall in result { slips.has(recall.slip) }
   claim every slip in slips {
-    is_listed(slip, result) == slip.arrival.rechecked(archive, slip.visit.day).is_in_doubt()
+    is_listed(slip, result) == Standing.new(archive, slip.visit.day, slip.arrival).is_recalled()
   }
 
   // No slip that's still out is missed if it hands over something closed or fragile, and none is
   // listed needlessly.
   claim every slip in slips {
-    arrival = Arrival { ..slip.arrival, booking: slip.arrival.booking_in(archive) }
-    (if not arrival.is_safe(archive, slip.visit.day) {
+    (arrival, day) = (slip.arrival, slip.visit.day)
+    (if not standing.is_safe_as_written(arrival, archive, day) {
       is_listed(slip, result) != arrival.is_returned
     })
-      and if arrival.is_returned or arrival.is_still_right(archive, slip.visit.day) {
+      and if arrival.is_returned or standing.is_still_right(arrival, archive, day) {
         not is_listed(slip, result)
       }
   }
 
   claim result.sorted((a, b) => place(a.slip) < place(b.slip))
 
-  wrong = slips.filter(slip => slip.arrival.rechecked(archive, slip.visit.day).is_in_doubt())
-  in_order(wrong).map(slip => Recall { slip, reason: reason_for(archive, slip) })
+  recalled = slips.filter(slip => Standing.new(archive, slip.visit.day, slip.arrival).is_recalled())
+  in_order(recalled).map(slip => Recall { slip, reason: reason_for(archive, slip) })
 }
 
 fn in_order(slips: [Slip]) -> List<Slip> {

@@ -1,18 +1,18 @@
 // The reader's timetable, which says what arrives when, and what won't come and why.
 import unicode
-import ./arrival { Arrival }
 import ./natural
 import ./paper { Paper }
 import ./plan { Line, Plan, Refusal }
 import ./reference { Request }
 import ./schedule
+import ./standing { Issue, Standing }
 import ./visit { Visit }
 
-pub fn write(for_visit: Visit, planned: Plan, earlier: [Arrival] = []) -> Paper {
+pub fn write(for_visit: Visit, planned: Plan, earlier: [Standing] = []) -> Paper {
   var page = Paper {}
   page.add("Timetable for reader {for_visit.ticket} on {for_visit.day}", :heading)
   arrivals = earlier.map(each => with_requests(each, planned.lines))
-    + planned.deliveries.map(trip => Arrival.new(trip))
+    + planned.deliveries.map(trip => Standing.planned(trip))
   add_arrivals(edit page, arrivals)
   add_refusals(edit page, planned.lines)
   page
@@ -20,24 +20,25 @@ pub fn write(for_visit: Visit, planned: Plan, earlier: [Arrival] = []) -> Paper 
 
 // Adds what's now wanted from a box that was ordered whole. Old orders may have a second slip for
 // the box, which brings no more than it lists.
-fn with_requests(take ordered: Arrival, lines: [Line]) -> Arrival {
-  for line in lines {
-    if ordered.is_whole
-        and line.outcome is :ordered_earlier(source, _)
-        and source.box == ordered.booking.box {
-      edit requests = if source.is_copy { ordered.copies } else { ordered.originals }
-      requests.push(line.entry.reference())
+fn with_requests(take ordered: Standing, lines: [Line]) -> Standing {
+  if edit ordered.status is :right(issue) {
+    for line in lines {
+      if issue.is_whole
+          and line.outcome is :ordered_earlier(source, _)
+          and source.box == ordered.booking.box {
+        edit requests = if source.is_copy { issue.copies } else { issue.originals }
+        requests.push(line.entry.reference())
+      }
     }
+
+    issue.originals = reference.merged(issue.originals)
+    issue.copies = reference.merged(issue.copies)
   }
 
-  Arrival {
-    ..ordered,
-    originals: reference.merged(ordered.originals),
-    copies: reference.merged(ordered.copies),
-  }
+  ordered
 }
 
-fn add_arrivals(edit page: Paper, arrivals: [Arrival]) {
+fn add_arrivals(edit page: Paper, arrivals: [Standing]) {
   if arrivals.is_empty() { return page.add("Nothing is coming.") }
 
   sorted = arrivals.sorted_by(each => (each.booking.arrives, natural.key(each.booking.box)))
@@ -48,24 +49,21 @@ fn add_arrivals(edit page: Paper, arrivals: [Arrival]) {
       :heading,
     )
     for each in round {
-      if each.is_returned {
-        page.add("  {each.booking.box}, returned")
-        continue
-      }
-
-      if each.is_in_doubt() {
-        page.add("  {each.booking.box}, ask staff, as the catalog has changed", :warning)
-        continue
-      }
-
-      page.add(
-        "  {each.booking.box}, {if each.is_whole { "whole box" } else { "these items only" }}"
-      )
-      for request in each.originals { page.add("    {request}") }
-      for request in each.copies {
-        page.add("    {request} (a copy, as the original is fragile)")
+      box = each.booking.box
+      match each.status {
+        :right(issue) => add_issue(edit page, box, issue)
+        :recalled => page.add("  {box}, ask staff, as the catalog has changed", :warning)
+        :returned => page.add("  {box}, returned")
       }
     }
+  }
+}
+
+fn add_issue(edit page: Paper, box: Str, issue: Issue) {
+  page.add("  {box}, {if issue.is_whole { "whole box" } else { "these items only" }}")
+  for request in issue.originals { page.add("    {request}") }
+  for request in issue.copies {
+    page.add("    {request} (a copy, as the original is fragile)")
   }
 }
 

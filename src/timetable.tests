@@ -40,7 +40,7 @@ test "the timetable accounts for everything that was asked for" {
 
 test "the timetable includes the visit's earlier orders" {
   first = plan.make(Catalog.sample(), sample_entries(["HO 45/8/1"]), today, [at(9, 45)])
-  earlier = first.deliveries.map(trip => Arrival.new(trip))
+  earlier = first.deliveries.map(trip => Standing.planned(trip))
   entries = sample_entries(["HO 45/8/2", "HO 45/12"])
   second = plan.make(Catalog.sample(), entries, today, [at(13, 45)], earlier)
   expect write(Visit { ticket: "R1", day: today }, second, earlier).text() == """

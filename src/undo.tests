@@ -14,6 +14,7 @@ import ./orders {
 }
 import ./placing { Order }
 import ./returns { Undone }
+import ./standing { Standing }
 import ./view { Desk }
 
 with main
@@ -51,7 +52,8 @@ fn promised_to(ticket: Str) -> Set<Text> {
   slips = orders.load(at_office, visit_of(ticket)).arrivals
   Set.of(
     slips
-      .flat_map(slip => slip.rechecked(archive, fixtures.today).handed_over(archive))
+      .filter(slip => Standing.new(archive, fixtures.today, slip).status is :right(_))
+      .flat_map(slip => slip.handed_over(archive))
       .map(pull => "{pull.document.reference()}")
   )
 }
