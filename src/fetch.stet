@@ -3,7 +3,7 @@ import time { Date, TimeOfDay }
 import ./box_id { BoxId }
 import ./catalog { Catalog }
 import ./natural
-import ./orders { Slip }
+import ./orders { ReaderKey, Slip }
 import ./schedule
 import ./standing { Standing }
 
@@ -26,7 +26,7 @@ fn labels_of(archive: Catalog, slips: [Slip]) -> Labels {
   claim every stop, label in result { BoxId.new(label) == stop.1 }
 
   var labels: Labels = Map()
-  for slip in slips.sorted_by(each => turn_of(each)) {
+  for slip in slips.sorted_by(each => each.reader_key()) {
     booking = slip.arrival.booking_in(archive)
     _ = labels.get_or_insert((booking.arrives, BoxId.new(booking.box)), booking.box)
   }
@@ -94,18 +94,11 @@ fn in_order(unsorted: [Errand]) -> List<Errand> {
 // Where a porter stops: by round, then by shelf, with no shelf last, and then by label.
 type Stop = (TimeOfDay, Bool, List<natural.Part>, List<natural.Part>)
 
-// Its readers go by ticket. R09 and R9 are two, so the ticket's own text keeps them apart.
-type Turn = (List<natural.Part>, Text, Int)
-
-type Place = (Stop, Turn)
-
-fn turn_of(slip: Slip) -> Turn {
-  (natural.key(slip.visit.ticket), slip.visit.ticket, slip.order_number)
-}
+type Place = (Stop, ReaderKey)
 
 fn place_of(slip: Slip, label: Str, shelf: Text?) -> Place {
   arrives = slip.arrival.booking.arrives
-  ((arrives, shelf is none, natural.key(shelf else ""), natural.key(label)), turn_of(slip))
+  ((arrives, shelf is none, natural.key(shelf else ""), natural.key(label)), slip.reader_key())
 }
 
 pub fn lines(day: Date, listed: [Errand]) -> List<Text> {

@@ -14,6 +14,38 @@ fn Piece.new(document: Document, is_copy: Bool) -> Piece {
   Piece { series: document.series, file: document.file, item: document.item.number, is_copy }
 }
 
+// The box that a slip names, the items that it lists, and the boxes that those are in now. An item
+// is followed to wherever it is, since its box may only have been renamed.
+data Reach { box: Text, pieces: List<Piece>, homes: Set<Text> }
+
+fn Reach.new(archive: Catalog, slip: Arrival) -> Reach {
+  claim result.box == slip.booking_in(archive).box
+  claim every piece: Piece {
+    result.pieces.has(piece) == keeps_piece(slip, archive, piece)
+  }
+
+  claim every box: Text { result.homes.has(box) == lists_part_of(slip, archive, box) }
+
+  pulls = slip.named(archive)
+  homes = pulls.filter_map(pull => box_of(pull.document.item, pull.is_copy))
+  prove every box: Text { homes.has(box) == lists_part_of(slip, archive, box) }
+
+  Reach {
+    box: slip.booking_in(archive).box,
+    pieces: pulls.map(pull => Piece.new(pull.document, pull.is_copy)),
+    homes: Set.of(homes),
+  }
+}
+
+// A box that has left the catalog keeps its slip's spelling, so two slips may spell it differently.
+fn Reach.extends_to(self, box: Text) -> Bool {
+  BoxId.new(@box) == BoxId.new(box) or @homes.has(box)
+}
+
+fn box_of(item: Item, is_copy: Bool) -> Text? {
+  if is_copy { item.copy_box } else { item.box }
+}
+
 // Nothing can come from one of `boxes`. Any other box can still bring what isn't in `pieces`.
 pub type Holds { boxes: Set<Text>, pieces: Set<Piece> }
 
@@ -116,21 +148,18 @@ fn Holds.add(edit self, archive: Catalog, day: Date, slip: Arrival) {
     @pieces.has(piece) == ((old @pieces).has(piece) or keeps_piece(slip, archive, piece))
   }
 
-  current = Standing.new(archive, day, slip)
-  named_box = current.booking.box
-  if slip.is_whole or current.is_recalled() or access.can_issue_whole(archive, named_box, day) {
-    _ = @boxes.add(named_box)
+  reach = Reach.new(archive, slip)
+  if holds_its_box(archive, day, slip) or access.can_issue_whole(archive, reach.box, day) {
+    _ = @boxes.add(reach.box)
   }
 
-  // An item is held wherever it is now, since its box may only have been renamed.
-  pulls = slip.named(archive)
-  pieces = pulls.map(pull => Piece.new(pull.document, pull.is_copy))
-  prove every piece: Piece { pieces.has(piece) == keeps_piece(slip, archive, piece) }
-  @pieces.extend(pieces)
+  @pieces.extend(reach.pieces)
+  @boxes.add_all(reach.homes.filter(box => access.can_issue_whole(archive, box, day)))
+}
 
-  homes = pulls.filter_map(pull => box_of(pull.document.item, pull.is_copy))
-  prove every box: Text { homes.has(box) == lists_part_of(slip, archive, box) }
-  @boxes.extend(homes.filter(box => access.can_issue_whole(archive, box, day)))
+// A recalled slip holds all of the box that it names, as one that's whole does.
+fn holds_its_box(archive: Catalog, day: Date, slip: Arrival) -> Bool {
+  slip.is_whole or Standing.new(archive, day, slip).is_recalled()
 }
 
 // Returns the position of one of `others` that holds something that `slip` issues. A new order is
@@ -150,13 +179,13 @@ pub fn find_rival(archive: Catalog, day: Date, slip: Arrival, others: [Arrival])
   }
 
   wanted = Reach.new(archive, slip)
+  wanted_pieces = Set.of(wanted.pieces)
   others.find_where(other => {
     held = Reach.new(archive, other)
-    holds_box = other.is_whole or Standing.new(archive, day, other).is_recalled()
     not other.is_returned
-      and (held.pieces.has_any(wanted.pieces)
+      and (held.pieces.any(piece => wanted_pieces.has(piece))
         or (slip.is_whole and held.extends_to(wanted.box))
-        or (holds_box and wanted.extends_to(held.box)))
+        or (holds_its_box(archive, day, other) and wanted.extends_to(held.box)))
   })
 }
 
@@ -201,35 +230,4 @@ spec fn is_rival(other: Arrival, slip: Arrival, archive: Catalog, day: Date) -> 
 
 spec fn draws_on(slip: Arrival, archive: Catalog, box: Text) -> Bool {
   BoxId.new(slip.booking.box) == BoxId.new(box) or lists_part_of(slip, archive, box)
-}
-
-// The box that a slip names, the items that it lists, and the boxes that those are in now.
-data Reach { box: Text, pieces: Set<Piece>, homes: Set<Text> }
-
-fn Reach.new(archive: Catalog, slip: Arrival) -> Reach {
-  claim result.box == slip.booking_in(archive).box
-  claim every piece: Piece {
-    result.pieces.has(piece) == keeps_piece(slip, archive, piece)
-  }
-
-  claim every box: Text { result.homes.has(box) == lists_part_of(slip, archive, box) }
-
-  pulls = slip.named(archive)
-  homes = pulls.filter_map(pull => box_of(pull.document.item, pull.is_copy))
-  prove every box: Text { homes.has(box) == lists_part_of(slip, archive, box) }
-
-  Reach {
-    box: slip.booking_in(archive).box,
-    pieces: Set.of(pulls.map(pull => Piece.new(pull.document, pull.is_copy))),
-    homes: Set.of(homes),
-  }
-}
-
-// A box that has left the catalog keeps its slip's spelling, so two slips may spell it differently.
-fn Reach.extends_to(self, box: Text) -> Bool {
-  BoxId.new(@box) == BoxId.new(box) or @homes.has(box)
-}
-
-fn box_of(item: Item, is_copy: Bool) -> Text? {
-  if is_copy { item.copy_box } else { item.box }
 }

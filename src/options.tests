@@ -1,5 +1,4 @@
 // Which command lines are refused.
-import cli
 import ./fixtures { close_file }
 import ./main {
   Printed, list_fetches, list_recalls, nothing_to_fetch, nothing_to_recall, place_order, run_with,
@@ -11,7 +10,7 @@ with main
 // Each option that the help lists, with a good value if it takes one.
 fn all_options() -> List<List<Text>> {
   Env.arguments = ["--help"]
-  _ = cli.read<main.Options>("slips", prints_help: false) catch e {
+  _ = cli.read<Options>("slips", prints_help: false) catch e {
     usages = e.help.map(line => "{line}").filter(line => line.starts_with("  --"))
     return usages.map(usage => usage[2..].cut_text("  ").0.words().map(word => example_of(word)))
   }

@@ -6,6 +6,7 @@ import json { Json }
 import system
 import time { Date }
 import ./arrival { Arrival }
+import ./natural
 import ./paper { Paper }
 import ./setup { Setup }
 import ./visit { Ticket, Visit }
@@ -26,6 +27,14 @@ pub data Others { arrivals: List<Arrival> = [], is_complete: Bool = true }
 
 // One slip of a saved order.
 pub data Slip { visit: Visit, order_number: Int, arrival: Arrival }
+
+// Staff's lists go by ticket and then by order. R09 and R9 are two readers, so the ticket's own
+// text keeps them apart.
+pub type ReaderKey = (List<natural.Part>, Text, Int)
+
+pub fn Slip.reader_key(self) -> ReaderKey {
+  (natural.key(@visit.ticket), @visit.ticket, @order_number)
+}
 
 pub data Unreadable { reason: Text }
 

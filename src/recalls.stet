@@ -2,8 +2,7 @@
 import time { Date, TimeOfDay }
 import ./access
 import ./catalog { Catalog }
-import ./natural
-import ./orders { Slip }
+import ./orders { ReaderKey, Slip }
 import ./schedule
 import ./standing { Standing }
 
@@ -52,10 +51,8 @@ fn in_order(slips: [Slip]) -> List<Slip> {
   slips.sorted_by(slip => place(slip))
 }
 
-// R09 and R9 are two readers, so the ticket's own text keeps their orders apart.
-fn place(slip: Slip) -> (Date, TimeOfDay, List<natural.Part>, Text, Int) {
-  ticket = slip.visit.ticket
-  (slip.visit.day, slip.arrival.booking.arrives, natural.key(ticket), ticket, slip.order_number)
+fn place(slip: Slip) -> (Date, TimeOfDay, ReaderKey) {
+  (slip.visit.day, slip.arrival.booking.arrives, slip.reader_key())
 }
 
 fn reason_for(archive: Catalog, slip: Slip) -> Reason {
