@@ -163,7 +163,7 @@ fn day_of(chosen: Visit?, now: LocalTime) -> Date {
 pub fn App.day(self) -> Date { day_of(@visit, @now) }
 
 // Returns whether the plan would be the same at this time.
-pub fn App.holds_at(self, now: LocalTime) -> Bool {
+pub fn App.is_current_at(self, now: LocalTime) -> Bool {
   day = day_of(@visit, now)
   day == @day() and schedule.open_rounds(@catalog.rounds, day, now) == @open_rounds()
 }
@@ -172,7 +172,7 @@ pub fn App.holds_at(self, now: LocalTime) -> Bool {
 pub fn App.set_time(edit self, now: LocalTime) -> Bool {
   claim @now == now
 
-  has_changed = not @holds_at(now)
+  has_changed = not @is_current_at(now)
   if has_changed {
     self = App.planned(@catalog, now, @visit, @history, @others, @requests)
   } else {

@@ -662,13 +662,13 @@ fn World.stops_undoing(self, other: Trip, returned: Trip) -> Bool {
 test "whatever staff change, a slip's rivals are those that the model says" (
   drawn: World,
   more: [Holding; 16],
-  turns: [((SeriesNumber, Small, Small), Change); 5],
+  events: [((SeriesNumber, Small, Small), Change); 5],
   returned: u8,
 ) {
   world = drawn.filled(more)
   var app = App.new(world.catalog(), today_at(8, 0)), model = Model { world }
   var steps = List<Step>()
-  for ((series, file, item), change) in turns {
+  for ((series, file, item), change) in events {
     steps.append([:other_orders(series, :items(file, 8, item)), :change(change)])
   }
 

@@ -54,9 +54,9 @@ pub fn entries(archive: Catalog, request: Request) -> List<Entry> {
     :items(number, span) => {
       file = series.files[series.find_file(number) else return [:missing(request)]]
       items = file.items_within(span)
-      divide(span, items.map(item => item.number)).map(piece => match piece.index {
+      divide(span, items.map(item => item.number)).map(segment => match segment.index {
         some(at) => :listed(Document.new(series, index, file, items[at]))
-        none => :missing(Request { ..request, scope: :items(number, piece.span) })
+        none => :missing(Request { ..request, scope: :items(number, segment.span) })
       })
     }
   }
@@ -101,30 +101,30 @@ fn some_files(series: Series, series_index: Size, span: Span) -> List<Entry> {
     }
   }
 
-  pieces = divide(span, series.files.map(file => file.number))
+  segments = divide(span, series.files.map(file => file.number))
   var found = List<Entry>()
-  for at, piece in pieces {
+  for at, segment in segments {
     invariant every entry in found {
-      if entry is :listed(document) { at > 0 and document.file <= pieces[at - 1].span.last }
+      if entry is :listed(document) { at > 0 and document.file <= segments[at - 1].span.last }
     }
 
     invariant every done in 0..at {
-      if pieces[done].index is some(index) { lists_file(series, series.files[index], found) }
+      if segments[done].index is some(index) { lists_file(series, series.files[index], found) }
     }
 
     invariant every done in 0..at {
       any entry in found {
         every file: Int {
-          if pieces[done].span.first <= file <= pieces[done].span.last {
+          if segments[done].span.first <= file <= segments[done].span.last {
             is_about_file(entry, file)
           }
         }
       }
     }
 
-    match piece.index {
+    match segment.index {
       some(index) => found.append(whole_file(series, series_index, series.files[index]))
-      none => found.push(:missing(Request { series: series.code, scope: :files(piece.span) }))
+      none => found.push(:missing(Request { series: series.code, scope: :files(segment.span) }))
     }
   }
 
@@ -155,22 +155,22 @@ fn whole_file(series: Series, series_index: Size, file: File) -> List<Entry> {
 }
 
 // Either one of the catalog's numbers, with its index, or a gap between them.
-data Piece { span: Span, index: Size? }
+data Segment { span: Span, index: Size? }
 
 // Divides a span among the catalog's numbers, which are in order, and the gaps between them.
-fn divide(span: Span, numbers: [Number]) -> List<Piece> {
+fn divide(span: Span, numbers: [Number]) -> List<Segment> {
   proved require every j in 0..numbers.size {
     every i in 0..j { numbers[i] < numbers[j] }
   }
 
-  claim every piece in result { is_piece_of(span, numbers, piece) }
+  claim every segment in result { is_segment_of(span, numbers, segment) }
   claim every j in 0..result.size {
     every i in 0..j { result[i].span.last < result[j].span.first }
   }
 
   claim every index, number in numbers {
     if span.first <= number <= span.last {
-      any piece in result { piece.index == some(index) }
+      any segment in result { segment.index == some(index) }
     }
   }
 
@@ -179,36 +179,36 @@ fn divide(span: Span, numbers: [Number]) -> List<Piece> {
     if span.first <= number <= span.last { is_covered(number, result) }
   }
 
-  // The pieces cover the span as far as `done`.
-  var pieces = List<Piece>(), done = span.first - 1
+  // The segments cover the span as far as `done`.
+  var segments = List<Segment>(), done = span.first - 1
   for index, number in numbers {
     invariant done < span.first or (index > 0 and done <= numbers[index - 1])
 
     if number <= done or number > span.last { continue }
     if number - 1 > done {
-      pieces.push(Piece { span: Span { first: done + 1, last: number - 1 }, index: none })
+      segments.push(Segment { span: Span { first: done + 1, last: number - 1 }, index: none })
     }
 
-    pieces.push(Piece { span: Span.single(number), index })
+    segments.push(Segment { span: Span.single(number), index })
     done = number
   }
 
   if done < span.last {
-    pieces.push(Piece { span: Span { first: done + 1, last: span.last }, index: none })
+    segments.push(Segment { span: Span { first: done + 1, last: span.last }, index: none })
   }
 
-  pieces
+  segments
 }
 
-spec fn is_piece_of(span: Span, numbers: [Number], piece: Piece) -> Bool {
-  span.first <= piece.span.first and piece.span.last <= span.last and match piece.index {
-    some(at) => at < numbers.size and piece.span.first == numbers[at] == piece.span.last
-    none => every number in numbers { number < piece.span.first or piece.span.last < number }
+spec fn is_segment_of(span: Span, numbers: [Number], segment: Segment) -> Bool {
+  span.first <= segment.span.first and segment.span.last <= span.last and match segment.index {
+    some(at) => at < numbers.size and segment.span.first == numbers[at] == segment.span.last
+    none => every number in numbers { number < segment.span.first or segment.span.last < number }
   }
 }
 
-spec fn is_covered(number: Int, pieces: [Piece]) -> Bool {
-  any piece in pieces { piece.span.first <= number <= piece.span.last }
+spec fn is_covered(number: Int, segments: [Segment]) -> Bool {
+  any segment in segments { segment.span.first <= number <= segment.span.last }
 }
 
 // A listed document is the catalog's own, and the catalog has nothing of what's called missing.

@@ -36,8 +36,8 @@ test "each number in a span is either found or in one gap" (
   span = Span { first: min(a, b), last: max(a, b) }
 
   var found = List<(Int, Size?)>(), expected = List<(Int, Size?)>()
-  for piece in divide(span, numbers) {
-    for number in piece.span.first..=piece.span.last { found.push((number, piece.index)) }
+  for segment in divide(span, numbers) {
+    for number in segment.span.first..=segment.span.last { found.push((number, segment.index)) }
   }
 
   for number in span.first..=span.last { expected.push((number, numbers.find(number))) }

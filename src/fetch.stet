@@ -23,7 +23,7 @@ type Labels = Map<(TimeOfDay, BoxId), Text>
 
 // A box that has left the catalog is spelled as on its first slip.
 fn labels_of(archive: Catalog, slips: [Slip]) -> Labels {
-  claim every stop, label in result { BoxId.new(label) == stop.1 }
+  claim every key, label in result { BoxId.new(label) == key.1 }
 
   var labels: Labels = Map()
   for slip in slips.sorted_by(each => each.reader_key()) {

@@ -49,7 +49,7 @@ fn Screen.place_order(edit self, clock: fn() -> LocalTime) {
 
 // Returns what to tell the reader.
 fn Screen.save(edit self, order: placing.Order, clock: fn() -> LocalTime) -> Notice {
-  folder = placing.place(@setup, order, () => @app.holds_at(clock())) catch e {
+  folder = placing.place(@setup, order, () => @app.is_current_at(clock())) catch e {
     notice = notice_of(e)
     match take e {
       :catalog_changed(current) => {

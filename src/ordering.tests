@@ -116,7 +116,7 @@ test "an order that can't be saved stays on the form" {
   expect desk.press("py").contains("Order placed")
 }
 
-test "however two terminals take turns, the porters fetch no box twice and keep the limit" (
+test "however two terminals alternate, the porters fetch no box twice and keep the limit" (
   moves: [(Bool, Move); 10],
 ) {
   var desks = [Desk.new(), Desk.new()], hour = 8

@@ -115,7 +115,7 @@ pub fn make(
 
   // Boxes come as early as they can, and those that are wanted first come first.
   claim schedule.takes_earliest_rounds(bookings_of(result.deliveries), room)
-  claim keeps_turns(entries, day, holds, bookings_of(result.deliveries), room.earlier)
+  claim keeps_priority(entries, day, holds, bookings_of(result.deliveries), room.earlier)
 
   // The slips are in shelf order, by the shelves that the catalog gives.
   claim every trip in result.deliveries { trip.shelf == archive.shelf_of(trip.box) }
@@ -185,7 +185,7 @@ fn book(entries: [Entry], day: Date, holds: Holds, room: Capacity) -> List<Booki
 
   claim schedule.has_no_box_twice(result, room.earlier) and schedule.is_within_limit(result, room)
   claim schedule.takes_earliest_rounds(result, room)
-  claim keeps_turns(entries, day, holds, result, room.earlier)
+  claim keeps_priority(entries, day, holds, result, room.earlier)
   claim every booking in result {
     any entry in entries { box_for(entry, day, holds) == some(booking.box) }
   }
@@ -221,7 +221,7 @@ fn book(entries: [Entry], day: Date, holds: Holds, room: Capacity) -> List<Booki
 }
 
 // No entry's box is overtaken, or crowded out, by a box that only later entries need.
-spec fn keeps_turns(
+spec fn keeps_priority(
   entries: [Entry],
   day: Date,
   holds: Holds,

@@ -164,22 +164,22 @@ pub fn in_shelf_order(archive: Catalog, bookings: [Booking]) -> List<Booking> {
   })
 
   by_box = bookings.sorted_by(booking => natural.key(booking.box))
-  stops = by_box.map(booking => Stop { booking, shelf: archive.shelf_of(booking.box) })
-  route = in_walking_order(stops)
-  prove every stop in route { stop.shelf == archive.shelf_of(stop.booking.box) }
-  route.map(stop => copy stop.booking)
+  shelved = by_box.map(booking => Shelved { booking, shelf: archive.shelf_of(booking.box) })
+  route = in_walking_order(shelved)
+  prove every each in route { each.shelf == archive.shelf_of(each.booking.box) }
+  route.map(each => copy each.booking)
 }
 
-data Stop { booking: Booking, shelf: Text }
+data Shelved { booking: Booking, shelf: Text }
 
 // Boxes on the same shelf keep the order that they had.
-fn in_walking_order(stops: [Stop]) -> List<Stop> {
-  claim is_permutation(result, stops)
+fn in_walking_order(shelved: [Shelved]) -> List<Shelved> {
+  claim is_permutation(result, shelved)
   claim result.sorted(
     (a, b) => is_fetched_before(a.booking.arrives, a.shelf, b.booking.arrives, b.shelf)
   )
 
-  route = stops.sorted_by(stop => (stop.booking.arrives, natural.key(stop.shelf)))
+  route = shelved.sorted_by(each => (each.booking.arrives, natural.key(each.shelf)))
   prove route.sorted(
     (a, b) => (a.booking.arrives, natural.key(a.shelf)) < (b.booking.arrives, natural.key(b.shelf))
   )

@@ -50,7 +50,7 @@ pub fn Desk.wait_until(edit self, now: LocalTime) -> Text {
 
 pub fn do_nothing() {}
 
-// Types these keys 10 seconds before the hour, while another terminal holds the day's folder
+// Types these keys 10 seconds before the hour, while another terminal has the day's lock
 // until 10 seconds after it. `meanwhile` runs just before it lets go.
 pub fn Desk.press_while_busy(
   edit self,
@@ -67,7 +67,7 @@ pub fn Desk.press_while_busy(
       @press(keys)
     },
     () => {
-      _turn = io.lock(folder)
+      _lock = io.lock(folder)
       _ = tasks.sleep(21s)
       meanwhile()
     },
