@@ -37,3 +37,17 @@ test "a catalog that's missing or damaged is reported" {
   io.save("catalog.json", `{"archive": 1}`)
   expect main() == 1 and Log.lines.any(line => line.contains("archive"))
 }
+
+test "the example in README.md runs as it's shown" {
+  place_order("R1", ["HO 45/8", "HO 45/10-11"])
+  expect list_fetches().out == """
+    2030-03-04  09:45  2 boxes
+    A-9-2  Box 8
+      R1  whole box
+    A-10-1  Box 11
+      R1  only HO 45/10/1-2, HO 45/10/4
+
+    """
+
+  expect run_return("Box 8", "R1") == Printed { exit_code: 0, out: "Box 8 returned by R1.\n" }
+}
