@@ -505,36 +505,62 @@ fn World.filled(self, more: [Holding]) -> World {
   world
 }
 
-test "whatever staff change, the slips to recall are those that the model has as wrong" (
-  drawn: World,
-  more: [Holding; 6],
-  asks: [(SeriesNumber, Ask); 3],
-  changes: [Change; 8],
-) {
-  world = drawn.filled(more)
-  var app = App.new(world.catalog(), today_at(8, 0)), model = Model { world }
-  app.set_visit(reader, History {})
-  for (series, ask) in asks { take_step(edit app, edit model, :ask(series, ask)) }
-  take_step(edit app, edit model, :place)
-  slips =
-    app.history.arrivals.map(arrival => orders.Slip { visit: reader, order_number: 1, arrival })
-
-  for change in changes {
-    take_step(edit app, edit model, :change(change))
-    var expected = List<Text>(), boxes = List<Int>()
-    for index, trip in model.placed {
-      if not model.earlier()[index].items.is_empty() { continue }
-      slip = "2027-01-06  {trip.hour.zero_pad(2)}:30  {world.label(trip.box)}  reader R1  order 1"
-      expected.push("{slip}  {model.world.harm_of(trip)}")
-      boxes.push(trip.box)
+// The fetch list if each of the others' trips is for a reader of its own, numbered from R0.
+fn Model.fetch_list(self) -> List<Text> {
+  var lines = List<Text>()
+  for hour in [9, 10] {
+    due = @others.filter(trip => trip.hour == hour and not trip.is_returned)
+    boxes = Set.of(due.map(trip => trip.box)).keys().sorted_by(box => (@world.shelf(box), box))
+    if boxes.is_empty() { continue }
+    if not lines.is_empty() { lines.push("") }
+    lines.push("2027-01-06  {hour.zero_pad(2)}:30  {boxes.size.with_noun("box", "boxes")}")
+    for box in boxes {
+      lines.push("{@world.shelf_label(box)}  {@world.label(box)}")
+      for index, trip in @others {
+        if trip.box != box or not due.has(trip) { continue }
+        items = trip.items.sorted_by(((name, is_copy)) => (is_copy, name))
+        issue = if trip.is_whole { "whole box" } else { "only {items}" }
+        lines.push(
+          "  R{index}  {if @world.is_right(trip) { issue } else { "DO NOT ISSUE, recalled" }}"
+        )
+      }
     }
-
-    expect recalls.find(app.catalog, slips).map(recall => "{recall}") == expected
-    expect read_timetable(app.timetable).recalled.sorted() == boxes.sorted()
   }
+
+  lines
 }
 
-// `first` gives the steps something to act on too.
+// Spells out the ranges in a line of the fetch list, as the model does.
+fn item_by_item(line: Str) -> Text {
+  (start, some(ranges)) = line.cut_text("only ") else return line
+  items = ranges.split_text(", ").list().flat_map(range => {
+    names_in(range.trim_suffix(" (copy)")).map(name => (name, range.ends_with(" (copy)")))
+  })
+
+  "{start}only {items}"
+}
+
+// The originals and copies that a slip lists, and all that are in its box if `with_box`.
+fn World.things_in(self, trip: Trip, with_box: Bool) -> List<(Name, Bool)> {
+  @holdings.flat_map(holding => {
+    [false, true]
+      .filter(is_copy => {
+        trip.items.has((holding.name(), is_copy)) or (with_box and holding.is_in(trip.box, is_copy))
+      })
+      .map(is_copy => (holding.name(), is_copy))
+  })
+}
+
+// Whether another reader's trip holds the box of a returned one, or anything that it would issue.
+fn World.stops_undoing(self, other: Trip, returned: Trip) -> Bool {
+  holds_box = other.is_whole or not @is_right(other)
+  held = @things_in(other, holds_box)
+  not other.is_returned
+    and ((other.box == returned.box and (holds_box or returned.is_whole))
+      or @things_in(returned, returned.is_whole).any(thing => held.has(thing)))
+}
+
+// `first` gives the steps something to act on, as `more` does.
 test "a visit goes as the model says" (
   drawn: World,
   more: [Holding; 16],
@@ -571,39 +597,33 @@ test "a visit goes as the model says" (
   expect Set.of(boxes).size == app.history.arrivals.size
 }
 
-// The fetch list if each of the others' trips is for a reader of its own, numbered from R0.
-fn Model.fetch_list(self) -> List<Text> {
-  var lines = List<Text>()
-  for hour in [9, 10] {
-    due = @others.filter(trip => trip.hour == hour and not trip.is_returned)
-    boxes = Set.of(due.map(trip => trip.box)).keys().sorted_by(box => (@world.shelf(box), box))
-    if boxes.is_empty() { continue }
-    if not lines.is_empty() { lines.push("") }
-    lines.push("2027-01-06  {hour.zero_pad(2)}:30  {boxes.size.with_noun("box", "boxes")}")
-    for box in boxes {
-      lines.push("{@world.shelf_label(box)}  {@world.label(box)}")
-      for index, trip in @others {
-        if trip.box != box or not due.has(trip) { continue }
-        items = trip.items.sorted_by(((name, is_copy)) => (is_copy, name))
-        issue = if trip.is_whole { "whole box" } else { "only {items}" }
-        lines.push(
-          "  R{index}  {if @world.is_right(trip) { issue } else { "DO NOT ISSUE, recalled" }}"
-        )
-      }
+test "whatever staff change, the slips to recall are those that the model has as wrong" (
+  drawn: World,
+  more: [Holding; 6],
+  asks: [(SeriesNumber, Ask); 3],
+  changes: [Change; 8],
+) {
+  world = drawn.filled(more)
+  var app = App.new(world.catalog(), today_at(8, 0)), model = Model { world }
+  app.set_visit(reader, History {})
+  for (series, ask) in asks { take_step(edit app, edit model, :ask(series, ask)) }
+  take_step(edit app, edit model, :place)
+  slips =
+    app.history.arrivals.map(arrival => orders.Slip { visit: reader, order_number: 1, arrival })
+
+  for change in changes {
+    take_step(edit app, edit model, :change(change))
+    var expected = List<Text>(), boxes = List<Int>()
+    for index, trip in model.placed {
+      if not model.earlier()[index].items.is_empty() { continue }
+      slip = "2027-01-06  {trip.hour.zero_pad(2)}:30  {world.label(trip.box)}  reader R1  order 1"
+      expected.push("{slip}  {model.world.harm_of(trip)}")
+      boxes.push(trip.box)
     }
+
+    expect recalls.find(app.catalog, slips).map(recall => "{recall}") == expected
+    expect read_timetable(app.timetable).recalled.sorted() == boxes.sorted()
   }
-
-  lines
-}
-
-// Spells out the ranges in a line of the fetch list, as the model does.
-fn item_by_item(line: Str) -> Text {
-  (start, some(ranges)) = line.cut_text("only ") else return line
-  items = ranges.split_text(", ").list().flat_map(range => {
-    names_in(range.trim_suffix(" (copy)")).map(name => (name, range.ends_with(" (copy)")))
-  })
-
-  "{start}only {items}"
 }
 
 test "whatever staff change, what's in use and what's to fetch are what the model says" (
@@ -637,26 +657,6 @@ test "whatever staff change, what's in use and what's to fetch are what the mode
     printed = fetch.lines(today, fetch.errands(app.catalog, slips.reversed(), none))
     expect printed.map(line => item_by_item(line)) == model.fetch_list()
   }
-}
-
-// The originals and copies that a slip lists, and all that are in its box if `with_box`.
-fn World.things_in(self, trip: Trip, with_box: Bool) -> List<(Name, Bool)> {
-  @holdings.flat_map(holding => {
-    [false, true]
-      .filter(is_copy => {
-        trip.items.has((holding.name(), is_copy)) or (with_box and holding.is_in(trip.box, is_copy))
-      })
-      .map(is_copy => (holding.name(), is_copy))
-  })
-}
-
-// Whether another reader's trip holds the box of a returned one, or anything that it would issue.
-fn World.stops_undoing(self, other: Trip, returned: Trip) -> Bool {
-  holds_box = other.is_whole or not @is_right(other)
-  held = @things_in(other, holds_box)
-  not other.is_returned
-    and ((other.box == returned.box and (holds_box or returned.is_whole))
-      or @things_in(returned, returned.is_whole).any(thing => held.has(thing)))
 }
 
 test "whatever staff change, a slip's rivals are those that the model says" (
