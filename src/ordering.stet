@@ -1,5 +1,4 @@
-// Placing the form's order, from the reader's `p` to the notice that ends it. Nothing is drawn
-// here.
+// Placing the form's order, from the reader's `p` to the notice that ends it. This draws nothing.
 part of view
 
 const round_closed = "A round has just closed. Check the new times, and press p again."

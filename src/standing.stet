@@ -49,9 +49,26 @@ pub fn Standing.is_recalled(self) -> Bool { @status is :recalled }
 
 pub fn Standing.is_returned(self) -> Bool { @status is :returned }
 
-// A reader can count on nothing from a slip that's recalled or returned.
+// Returns whether the reader gets this document, which is in the box, without another slip.
 pub fn Standing.brings(self, document: Document, is_copy: Bool) -> Bool {
-  @status is :right(issue) and issue.brings(document, is_copy)
+  // A reader can count on nothing from a slip that's recalled or returned.
+  claim if @status is not :right(_) { not result }
+  claim if @status is :right(issue) {
+    listed = if is_copy { issue.copies } else { issue.originals }
+    if reference.are_items(listed) {
+      result
+        == (issue.is_whole
+          or reference.any_names(listed, document.series, document.file, document.item.number))
+    }
+  }
+
+  :right(issue) = @status else return false
+  issue.is_whole or (if is_copy { issue.copies } else { issue.originals }).any(request => {
+    request.series == document.series
+      and request.scope is :items(file, items)
+      and file == document.file
+      and items.first <= document.item.number <= items.last
+  })
 }
 
 fn Issue.new(take slip: Arrival) -> Issue {
@@ -59,24 +76,6 @@ fn Issue.new(take slip: Arrival) -> Issue {
   claim result.originals == (old slip).originals and result.copies == (old slip).copies
 
   Issue { is_whole: slip.is_whole, originals: slip.originals, copies: slip.copies }
-}
-
-// Returns whether the reader gets this document, which is in the box, without another slip.
-fn Issue.brings(self, document: Document, is_copy: Bool) -> Bool {
-  spec listed = if is_copy { @copies } else { @originals }
-
-  claim if reference.are_items(listed) {
-    result
-      == (@is_whole
-        or reference.any_names(listed, document.series, document.file, document.item.number))
-  }
-
-  @is_whole or (if is_copy { @copies } else { @originals }).any(request => {
-    request.series == document.series
-      and request.scope is :items(file, items)
-      and file == document.file
-      and items.first <= document.item.number <= items.last
-  })
 }
 
 pub spec fn Standing.is_safe(self, archive: Catalog, day: Date) -> Bool {
